@@ -1,0 +1,163 @@
+// What a computer receives from a keyboard, and the names that people have for it.
+import unicode
+
+pub data Modifiers {
+  ctrl: Bool = false,
+  shift: Bool = false,
+  alt: Bool = false,
+  gui: Bool = false,  // Command, Windows or Super
+  alt_gr: Bool = false,
+}
+
+pub fn Modifiers.union(self, other: Modifiers) -> Modifiers {
+  Modifiers {
+    ctrl: @ctrl or other.ctrl,
+    shift: @shift or other.shift,
+    alt: @alt or other.alt,
+    gui: @gui or other.gui,
+    alt_gr: @alt_gr or other.alt_gr,
+  }
+}
+
+pub fn Modifiers.has_all(self, other: Modifiers) -> Bool { @union(other) == self }
+
+// Modifiers and a key, or modifiers alone. A key has one name here, whatever it was called, and a
+// symbol such as `+` is Shift and the key that has it in the US layout.
+pub data Combination { modifiers: Modifiers = Modifiers {}, key: Text? = none }
+
+// `shown` has no punctuation that Markdown, HTML or the reader could take for something else.
+pub data Name { meaning: Combination, shown: Text }
+
+pub fn Name.is_modifier(self) -> Bool { @meaning.key is none }
+
+// Each row below lists the spellings of one key, and a symbol is shown as the row's first. An
+// underscore divides words, which may also be run together.
+const modifier_rows: List<(Text, Modifiers)> = [
+  ("Ctrl Control Ctl Strg ⌃", Modifiers { ctrl: true }),
+  ("Shift Sft ⇧", Modifiers { shift: true }),
+  ("Alt ⎇", Modifiers { alt: true }),
+  ("Option Opt ⌥", Modifiers { alt: true }),
+  ("Cmd Command ⌘", Modifiers { gui: true }),
+  ("Win Windows Super Gui Meta ⊞ ❖", Modifiers { gui: true }),
+]
+
+const other_modifier_rows: List<(Text, Modifiers)> = [
+  ("Alt_Gr Alt_Graph", Modifiers { alt_gr: true }),
+  ("Meh", Modifiers { ctrl: true, shift: true, alt: true }),
+  ("Hyper", Modifiers { ctrl: true, shift: true, alt: true, gui: true }),
+]
+
+const key_rows: List<Text> = [
+  "Enter Return Ret CR Ent ↵ ⏎ ↩",
+  "Esc Escape ⎋",
+  "Tab ⇥ ↹",
+  "Space Space_Bar Spc ␣",
+  "Backspace Back_Space Bksp Bspc BS ⌫ ←_Backspace",
+  "Delete Del Forward_Delete ⌦",
+  "Insert Ins",
+  "Home ↖",
+  "End ↘",
+  "Page_Up Pg_Up ⇞",
+  "Page_Down Pg_Down Pg_Dn Page_Dn ⇟",
+  "Left Left_Arrow Arrow_Left ←",
+  "Right Right_Arrow Arrow_Right →",
+  "Up Up_Arrow Arrow_Up ↑",
+  "Down Down_Arrow Arrow_Down ↓",
+  "Caps_Lock Caps ⇪",
+  "Num_Lock",
+  "Scroll_Lock Scr_Lk",
+  "Print_Screen Prt_Sc Prt_Scr Prt_Scn Sys_Rq",
+  "Pause Break",
+  "Menu Context_Menu Apps",
+  "Volume_Up Vol_Up",
+  "Volume_Down Vol_Down",
+  "Mute",
+  "Play_Pause Play",
+  "Next_Track",
+  "Previous_Track Prev_Track",
+]
+
+// The keys of the US layout that type a symbol: alone, and with Shift.
+const symbol_rows: List<(Text, Text)> = [
+  ("Backtick Grave Backquote `", "Tilde ~"),
+  ("1", "Exclamation Exclamation_Mark !"),
+  ("2", "At_Sign @"),
+  ("3", "Hash #"),
+  ("4", "Dollar $"),
+  ("5", "Percent %"),
+  ("6", "Caret ^"),
+  ("7", "Ampersand &"),
+  ("8", "Asterisk Star *"),
+  ("9", "Left_Paren ("),
+  ("0", "Right_Paren )"),
+  ("Minus Hyphen Dash - − –", "Underscore _"),
+  ("Equals Equal =", "Plus +"),
+  ("Left_Bracket Bracket_Left [", "Left_Brace \{"),
+  ("Right_Bracket Bracket_Right ]", "Right_Brace }"),
+  ("Backslash Bslash \\", "Pipe Bar |"),
+  ("Semicolon ;", "Colon :"),
+  ("Quote Apostrophe '", "Double_Quote \""),
+  ("Comma ,", "Less_Than Lt <"),
+  ("Period Dot Full_Stop .", "Greater_Than Gt >"),
+  ("Slash Forward_Slash /", "Question_Mark Question ?"),
+]
+
+const numpad_rows =
+  "0,1,2,3,4,5,6,7,8,9,Plus Add +,Minus Subtract -,Multiply *,Divide /,Decimal .,Enter"
+
+const names: Map<Text, Name> = list_names()
+
+fn list_names() -> Map<Text, Name> {
+  var listed = Map<Text, Name>()
+  for (row, modifiers) in modifier_rows {
+    add_row(edit listed, row, Combination { modifiers })
+    for word in row.words() {
+      sided = "Left_{word} Right_{word} L{word} R{word}"
+      if word.is_ascii() { add_row(edit listed, sided, Combination { modifiers }) }
+    }
+  }
+
+  for (row, modifiers) in other_modifier_rows {
+    add_row(edit listed, row, Combination { modifiers })
+  }
+
+  for row in key_rows { add_key(edit listed, row) }
+  for number in 1..=24 { add_key(edit listed, "F{number}") }
+  for (plain, shifted) in symbol_rows {
+    add_key(edit listed, plain)
+    meaning = Combination { modifiers: Modifiers { shift: true }, key: first_spelling(plain) }
+    add_row(edit listed, shifted, meaning)
+  }
+
+  for row in numpad_rows.split(',') {
+    spellings = row.words().map(word => "Numpad_{word} Num_{word} Keypad_{word} KP_{word}")
+    add_key(edit listed, spellings.join(" "))
+  }
+
+  listed
+}
+
+fn first_spelling(row: Str) -> Text { row.cut(' ').0.replace("_", "") }
+
+fn add_key(edit listed: Map<Text, Name>, row: Str) {
+  add_row(edit listed, row, Combination { key: first_spelling(row) })
+}
+
+fn add_row(edit listed: Map<Text, Name>, row: Str, meaning: Combination) {
+  for spelling in row.words() {
+    joined = if spelling == "_" { "_" } else { spelling.replace("_", "") }
+    is_word = joined.bytes.all(byte => byte.is_letter() or byte.is_digit())
+    name = Name { meaning, shown: if is_word { joined } else { first_spelling(row) } }
+    listed[spelling.lower_ascii()] = name
+    listed[joined.lower_ascii()] = name
+  }
+}
+
+// Looks up a spelling in any case, with underscores between its words. Any one letter is a key.
+pub fn find(spelling: Str) -> Name? {
+  if names.get(spelling.lower_ascii()) is some(name) { return name }
+  [letter] = spelling.char_list() else return none
+  if not unicode.is_letter(letter) { return none }
+  key = "{unicode.upper_char(letter)}"
+  Name { meaning: Combination { key }, shown: key }
+}
