@@ -1,0 +1,131 @@
+// Splits a shortcut's text into names and the separators between them.
+//
+// Position decides what punctuation is. Where a name is due, it's a key. After a name, it's a
+// separator, unless it has nothing to separate or its spacing says otherwise.
+import unicode
+import ./keys { Name }
+
+pub type Separator =
+  | space        // Ctrl C, g g
+  | nothing      // ⌘C
+  | plus         // Ctrl+C, Ctrl-C
+  | then         // Ctrl+K, V
+  | either       // F5 or Ctrl+R
+  | tight_slash  // Ctrl/Cmd
+
+pub type Word = known(Name) | unknown(Text)
+
+// A word, and what separates it from the one before. The first has a space.
+pub data Term { separator: Separator, word: Word }
+
+// A phrase comes before any that it begins with.
+const phrases: List<(Text, Separator)> = [
+  (", and then", :then),
+  (", then", :then),
+  (", followed by", :then),
+  (", or", :either),
+  (",", :then),
+  ("and then", :then),
+  ("then", :then),
+  ("followed by", :then),
+  ("or", :either),
+  ("/", :either),
+  ("|", :either),
+  ("+", :plus),
+  ("plus", :plus),
+  ("-", :plus),
+]
+
+pub fn split(text: Str) -> List<Term> {
+  var terms = List<Term>(), rest = unicode.trim(text), separator = Separator.space
+  while not rest.is_empty() {
+    (word, after_word) = read_word(rest, follows_modifier(terms))
+    is_modifier_symbol = word is :known(name) and name.is_modifier() and is_symbol(rest)
+    terms.push(Term { separator, word })
+    (separator, rest) = read_separator(after_word, is_modifier_symbol)
+  }
+
+  terms
+}
+
+fn follows_modifier(terms: [Term]) -> Bool {
+  terms.last()?.word is some(:known(name)) and name.is_modifier()
+}
+
+fn is_word_char(char: Char) -> Bool { unicode.is_letter(char) or char.is_digit() }
+
+fn is_symbol(text: Str) -> Bool { not text.first_chars(1).char_list().all(is_word_char) }
+
+// Cuts off a run of letters and digits, or else one character.
+fn cut_piece(text: Str) -> (Str, Str) {
+  if not is_symbol(text) { return unicode.split_prefix_where(text, is_word_char) }
+  symbol = text.first_chars(1)
+  (symbol, text[symbol.size..])
+}
+
+fn read_word(text: Str, follows_modifier: Bool) -> (Word, Str) {
+  (first, after_first) = cut_piece(text)
+  has_gap = after_first.get(0) is some(' ' | '_' | '-')
+  (second, after_second) = cut_piece(if has_gap { after_first[1..] } else { after_first })
+  if (has_gap or is_symbol(first) != is_symbol(second)) and find_pair(first, second) is some(name) {
+    // In "Shift+Right Shift+Left", Right is the arrow key and not a side.
+    is_arrow = follows_modifier and name.is_modifier() and after_second.get(0) is some('+' | '-')
+    if not (is_arrow and not is_symbol(first)) { return (:known(name), after_second) }
+  }
+
+  (if keys.find(first) is some(name) { :known(name) } else { :unknown(first) }, after_first)
+}
+
+// Finds a name of two words, or a keycap that has a symbol beside its name, such as "⇧ Shift".
+fn find_pair(first: Str, second: Str) -> Name? {
+  if second.is_empty() { return none }
+  if keys.find("{first}_{second}") is some(name) { return name }
+  if first.is_ascii() == second.is_ascii() or is_symbol(first) == is_symbol(second) { return none }
+  name = try keys.find(first)
+  if keys.find(second)?.meaning == name.meaning { name } else { none }
+}
+
+// Returns the separator at the start of `text`, and the text from the next word on.
+fn read_separator(text: Str, follows_modifier_symbol: Bool) -> (Separator, Str) {
+  trimmed = unicode.trim(text)
+  is_spaced = trimmed.size < text.size
+  gap: Separator = if is_spaced { :space } else { :nothing }
+
+  // A separating comma clings to the word before it, so this one is a key, as in "g ," and "⌘,".
+  if trimmed.starts_with(",") and (is_spaced or follows_modifier_symbol) { return (gap, trimmed) }
+  if is_sign_key(trimmed, is_spaced) { return (gap, trimmed) }
+  for (phrase, separator) in phrases {
+    after = strip_phrase(trimmed, phrase) else continue
+    next = unicode.trim(after)
+    if next.is_empty() or ["or", "then"].any(word => strip_phrase(next, word) is not none) { break }
+    is_tight = phrase == "/" and not is_spaced and next.size == after.size
+    return (if is_tight { :tight_slash } else { separator }, next)
+  }
+
+  (gap, trimmed)
+}
+
+// Whether `text` begins with a plus or minus key that more follows, as after the first Ctrl of
+// "Ctrl+/-", "Ctrl +, Ctrl -" and "Ctrl + / Ctrl -".
+fn is_sign_key(text: Str, is_spaced: Bool) -> Bool {
+  if text.get(0) is not some('+' | '-') { return false }
+  after = text[1..]
+  other_sign = if text.starts_with("+") { "-" } else { "+" }
+  after.starts_with("/{other_sign}")
+    or (is_spaced and after.starts_with(", "))
+    or (after.starts_with(" / ") and after.ends_with(other_sign) and is_operand(after[3..]))
+}
+
+fn is_operand(text: Str) -> Bool {
+  phrases.all(((phrase, _)) => strip_phrase(text, phrase) is none)
+}
+
+// Ignores case, and doesn't match the start of a longer word.
+fn strip_phrase(text: Str, phrase: Str) -> Str? {
+  start = try text.slice(0, phrase.size)
+  if not start.equals_no_case_ascii(phrase) { return none }
+  after = text[phrase.size..]
+  splits_word =
+    phrase[phrase.size - 1].is_letter() and not after.is_empty() and not is_symbol(after)
+  if splits_word { none } else { after }
+}

@@ -1,0 +1,57 @@
+table sign(separator: Separator) -> Str {
+  :space       => " "
+  :nothing     => "~"
+  :plus        => "+"
+  :then        => ","
+  :either      => "|"
+  :tight_slash => "/"
+}
+
+// Writes each key as a word, so that any punctuation in the result is a separator.
+fn sketch(text: Str) -> Text {
+  sketches = split(text).map(term => match term.word {
+    :known(name) => "{sign(term.separator)}{name.shown}"
+    :unknown(word) => "{sign(term.separator)}?{word}"
+  })
+
+  sketches.join("").trim()
+}
+
+test "a plus sign is a key or a separator by its place" {
+  expect sketch(each("Ctrl++", "Ctrl + +", "Ctrl-+", "ctrl plus plus")) == "Ctrl+Plus"
+  expect sketch("+") == "Plus"
+  expect sketch("Ctrl +") == "Ctrl Plus"
+  expect sketch("⌘+") == "Cmd~Plus"
+  expect sketch("⌘+ or ⌘-") == "Cmd~Plus|Cmd~Minus"
+  expect sketch("Ctrl++, Ctrl+-") == "Ctrl+Plus,Ctrl+Minus"
+  expect sketch("Ctrl +, Ctrl -") == "Ctrl Plus,Ctrl Minus"
+  expect sketch("Ctrl + / Ctrl -") == "Ctrl Plus|Ctrl Minus"
+  expect sketch("Ctrl + / or Ctrl + -") == "Ctrl+Slash|Ctrl+Minus"
+  expect sketch("Ctrl+/-") == "Ctrl~Plus/Minus"
+  expect sketch("Ctrl+Num +") == "Ctrl+NumpadPlus"
+}
+
+test "a comma is a key or a separator by its place" {
+  expect sketch(each("Ctrl+,", "Ctrl + ,")) == "Ctrl+Comma"
+  expect sketch(each("Ctrl+,,Ctrl+.", "Ctrl+,, then Ctrl+.")) == "Ctrl+Comma,Ctrl+Period"
+  expect sketch("Ctrl+K, ,") == "Ctrl+K,Comma"
+  expect sketch("Space , a") == "Space Comma A"
+  expect sketch("Alt, F, S") == "Alt,F,S"
+  expect sketch("⌘, or Ctrl+,") == "Cmd~Comma|Ctrl+Comma"
+  expect sketch("Ctrl+C, or Esc") == "Ctrl+C|Esc"
+}
+
+test "a name may have two words" {
+  expect sketch(each("Page Up", "page-up", "Page_Up")) == "PageUp"
+  expect sketch("⇧ Shift + Tab ↹") == "Shift+Tab"
+  expect sketch("Right Ctrl+Left Arrow") == "RightCtrl+LeftArrow"
+  expect sketch("Shift+Right Shift+Left") == "Shift+Right Shift+Left"
+  expect sketch("F 1") == "F 1"
+}
+
+expect sketch("Ctrl+Order") == "Ctrl+?Order"
+expect sketch("Ctrl\u{a0}+\u{a0}C") == "Ctrl+C"
+
+test "any text has at most a term for each byte" (text: Text) {
+  expect split(text).size <= text.size
+}
