@@ -1,0 +1,126 @@
+// Reads terms as combinations, sequences and alternatives.
+import ./keys { Combination, Name }
+import ./terms { Separator, Term }
+
+// One combination, or a sequence of them. `shown` is as safe to print as a Name's.
+pub data Shortcut { combinations: List<Combination>, shown: Text }
+
+pub type Unreadable = unknown_name(Text) | not_a_shortcut
+
+// The place of one name in a shortcut, which several may share, as in "Ctrl/Cmd+C".
+type Place { separator: Separator, choices: List<Name> }
+
+// Returns each of the alternatives that the terms spell. There's at least one.
+pub fn read_alternatives(terms: [Term]) -> List<Shortcut> {
+  // A name that isn't known never gets a guess.
+  claim if terms.any(term => term.word is :unknown(_)) { fails }
+
+  var alternatives = List<List<Place>>()
+  for at, term in terms {
+    invariant terms[..at].all(earlier => earlier.word is :known(_))
+
+    name = match term.word {
+      :known(name) => name
+      :unknown(word) => fail Unreadable.unknown_name(word)
+    }
+
+    if starts_alternative(terms, at) { alternatives.push([]) }
+    edit places = alternatives[alternatives.size - 1]
+    if not places.is_empty() and term.separator is :either | :tight_slash {
+      edit choices = places[places.size - 1].choices
+      if choices.all(choice => choice.meaning != name.meaning) { choices.push(name) }
+    } else {
+      places.push(Place { separator: term.separator, choices: [name] })
+    }
+  }
+
+  if alternatives.is_empty() { fail Unreadable.not_a_shortcut }
+  alternatives.flat_map(places => expand(places))
+}
+
+// Whether a whole new shortcut begins at this term. After "or" or a slash it does, unless the term
+// only stands in for the name before it, as in "Ctrl or Cmd+C" and "Alt+Left/Right".
+pub fn starts_alternative(terms: [Term], at: Size) -> Bool {
+  if at == 0 { return true }
+  if terms[at].separator is not (:either | :tight_slash) { return false }
+  is_tight = terms[at].separator == :tight_slash
+  (:known(before), :known(after)) = (terms[at - 1].word, terms[at].word) else return not is_tight
+  if before.is_modifier() != after.is_modifier() { return true }
+  if is_tight { return false }
+  if before.is_modifier() { return terms[at - 1].separator is :plus | :nothing }
+  not are_opposites(before, after)
+}
+
+const opposites: List<List<Text>> = [
+  ["Left", "Right", "Up", "Down"],
+  ["Home", "End"],
+  ["PageUp", "PageDown"],
+  ["LeftBracket", "RightBracket"],
+  ["Equals", "Minus"],
+]
+
+fn are_opposites(first: Name, second: Name) -> Bool {
+  (some(one), some(other)) = (first.meaning.key, second.meaning.key) else return false
+  one != other and opposites.any(group => group.has(one) and group.has(other))
+}
+
+// Choices of modifiers go together in order, so "Ctrl/Cmd+K Ctrl/Cmd+C" has two readings and not
+// four, and so do choices of keys. Each choice of modifiers goes with each choice of keys.
+fn expand(places: [Place]) -> List<Shortcut> {
+  var shortcuts = List<Shortcut>()
+  for modifier_choice in 0..count_choices(places, of_modifiers: true) {
+    for key_choice in 0..count_choices(places, of_modifiers: false) {
+      chosen = places.map(place => {
+        choice = if place.choices[0].is_modifier() { modifier_choice } else { key_choice }
+        (place.separator, place.choices[if place.choices.size == 1 { 0 } else { choice }])
+      })
+
+      shortcuts.push(read_sequence(chosen))
+    }
+  }
+
+  shortcuts
+}
+
+fn count_choices(places: [Place], of_modifiers: Bool) -> Int {
+  var count = 1
+  for place in places {
+    if place.choices.size == 1 or place.choices[0].is_modifier() != of_modifiers { continue }
+    if count > 1 and count != place.choices.size { fail Unreadable.not_a_shortcut }
+    count = place.choices.size
+  }
+
+  count
+}
+
+fn read_sequence(names: [(Separator, Name)]) -> Shortcut {
+  var combinations = List<Combination>(), shown = ""
+  for (separator, name) in names {
+    if edit combinations.last() is some(last) and continues(last, separator, name) {
+      last = Combination { ..name.meaning, modifiers: last.modifiers.union(name.meaning.modifiers) }
+      shown.add("+")
+    } else {
+      if not combinations.is_empty() { shown.add(" then ") }
+      combinations.push(name.meaning)
+    }
+
+    shown.add(name.shown)
+  }
+
+  Shortcut { combinations, shown }
+}
+
+// Whether `name` is part of the combination before it, or else begins the next.
+fn continues(before: Combination, separator: Separator, name: Name) -> Bool {
+  if before.key is none {
+    // A modifier that's repeated, as in "Shift Shift", is pressed twice.
+    return separator != :then and before != name.meaning
+  }
+
+  // A combination has one key, so "A+B" isn't one, and ":w" is text. But "⌘K⌘C" is a sequence.
+  if separator == :plus or (separator == :nothing and not name.is_modifier()) {
+    fail Unreadable.not_a_shortcut
+  }
+
+  false
+}

@@ -1,0 +1,80 @@
+import ./keys { Modifiers }
+
+fn parse(text: Str) -> List<Shortcut> { read_alternatives(terms.split(text)) }
+
+fn shown(text: Str) -> Text { parse(text).map(shortcut => shortcut.shown).join(" or ") }
+
+fn meanings(text: Str) -> List<List<Combination>> {
+  parse(text).map(shortcut => shortcut.combinations)
+}
+
+test "a combination means the same in each of its spellings" {
+  text = each("Cmd+Shift+P", "shift-command-p", "⇧⌘P", "⌘ ⇧ P", "Shift + Win + p", "Super Shift P")
+  expect meanings(text)
+    == [[Combination { modifiers: Modifiers { gui: true, shift: true }, key: "P" }]]
+}
+
+test "a symbol brings its Shift" {
+  expect meanings(each("Ctrl++", "Ctrl+Shift+=", "Ctrl+Shift++", "Ctrl +"))
+    == [[Combination { modifiers: Modifiers { ctrl: true, shift: true }, key: "Equals" }]]
+}
+
+test "sequences" {
+  expect shown(each("Ctrl+K Ctrl+C", "Ctrl+K, Ctrl+C", "Ctrl+K then Ctrl+C", "⌃K⌃C"))
+    == "Ctrl+K then Ctrl+C"
+  expect shown("Alt, F, S") == "Alt then F then S"
+  expect shown(each("Shift Shift", "Shift+Shift")) == "Shift then Shift"
+  expect shown("Ctrl+Shift") == "Ctrl+Shift"
+}
+
+test "alternatives" {
+  expect shown(each("Ctrl+C or Cmd+C", "Ctrl+C/Cmd+C", "Ctrl/Cmd+C", "Ctrl or Cmd + C"))
+    == "Ctrl+C or Cmd+C"
+  expect shown(each("Alt+Up/Down", "Alt+ ↑ / ↓")) == "Alt+Up or Alt+Down"
+  expect shown(each("Ctrl+C / Esc", "Ctrl+C | Esc")) == "Ctrl+C or Esc"
+  expect shown("F5/Ctrl+R") == "F5 or Ctrl+R"
+  expect shown("Ctrl+Shift or Alt+Shift") == "Ctrl+Shift or Alt+Shift"
+  expect shown("Ctrl/Cmd+K Ctrl/Cmd+C") == "Ctrl+K then Ctrl+C or Cmd+K then Cmd+C"
+  expect shown("Ctrl/Cmd+Alt/Option+I") == "Ctrl+Alt+I or Cmd+Alt+I"
+  expect shown("Ctrl/Cmd+Z/Y") == "Ctrl+Z or Ctrl+Y or Cmd+Z or Cmd+Y"
+  expect shown(each("Ctrl+/-", "Ctrl++/-")) == "Ctrl+Plus or Ctrl+Minus"
+}
+
+test "what isn't a shortcut is refused" {
+  expect parse("Ctrl+Click") fails :unknown_name("Click")
+  expect parse("cd /home") fails :unknown_name("cd")
+  expect parse(each("", " ", "A+B", ":w", "Ctrl+K,", "a/b c/d/e")) fails :not_a_shortcut
+}
+
+test "a long run of choices doesn't multiply" { expect parse("a/b ".repeat(100)).size == 2 }
+
+// The keys that look like separators, and one that doesn't.
+table Lookalike | text: Str | key: Str    | needs_shift: Bool {
+  plus          | "+"       | "Equals"    | true
+  comma         | ","       | "Comma"     | false
+  minus         | "-"       | "Minus"     | false
+  slash         | "/"       | "Slash"     | false
+  pipe          | "|"       | "Backslash" | true
+  letter        | "k"       | "K"         | false
+}
+
+fn Lookalike.meaning(self, ctrl: Bool) -> Combination {
+  Combination { modifiers: Modifiers { ctrl, shift: @needs_shift }, key: @key }
+}
+
+test "keys that look like separators read back, in every place" {
+  (first, second) = (each(Lookalike.all), each(Lookalike.all))
+  (prefix, next_prefix) = (each("", "Ctrl+", "Ctrl-", "Ctrl + "), each("", "Ctrl+", "Ctrl + "))
+  (one, other) = (first.meaning(prefix != ""), second.meaning(next_prefix != ""))
+  expect meanings("{prefix}{first.text}") == [[one]]
+  for separator in [", ", " then ", ", then "] {
+    expect meanings("{prefix}{first.text}{separator}{next_prefix}{second.text}") == [[one, other]]
+  }
+
+  if next_prefix != "" {
+    for separator in [" or ", " / ", " | "] {
+      expect meanings("{prefix}{first.text}{separator}{next_prefix}{second.text}")
+        == [[one], [other]]
+    }
+  }
+}
