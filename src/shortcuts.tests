@@ -40,6 +40,19 @@ test "alternatives" {
   expect shown(each("Ctrl+/-", "Ctrl++/-")) == "Ctrl+Plus or Ctrl+Minus"
 }
 
+test "the notations of Emacs, Vim and terminals" {
+  expect shown(each("C-x C-s", "<C-x><c-s>", "^X^S", "^X ^S")) == "Ctrl+X then Ctrl+S"
+  expect shown(each("C-M-<left>", "<C-A-Left>", "C-Meta-Left")) == "Ctrl+Alt+Left"
+  expect shown("S-TAB s-a") == "Shift+Tab then Super+A"
+  expect shown("M-< M->") == "Alt+LessThan then Alt+GreaterThan"
+  expect shown("C-x + or C--") == "Ctrl+X then Plus or Ctrl+Minus"
+  expect shown("C-, C-+") == "Ctrl+Comma then Ctrl+Plus"
+  expect shown("<C-w>+") == "Ctrl+W then Plus"
+  expect shown("g<C->>") == "G then Ctrl+GreaterThan"
+  expect shown("^") == "Caret"
+  expect parse("<leader>f") fails :unknown_name("leader")
+}
+
 test "what isn't a shortcut is refused" {
   expect parse("Ctrl+Click") fails :unknown_name("Click")
   expect parse("cd /home") fails :unknown_name("cd")

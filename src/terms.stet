@@ -39,13 +39,78 @@ const phrases: List<(Text, Separator)> = [
 pub fn split(text: Str) -> List<Term> {
   var terms = List<Term>(), rest = unicode.trim(text), separator = Separator.space
   while not rest.is_empty() {
-    (word, after_word) = read_word(rest, follows_modifier(terms))
-    is_modifier_symbol = word is :known(name) and name.is_modifier() and is_symbol(rest)
-    terms.push(Term { separator, word })
-    (separator, rest) = read_separator(after_word, is_modifier_symbol)
+    if cut_brackets(rest) is some((inside, after)) {
+      add_bracketed(edit terms, separator, inside)
+      (separator, rest) = read_separator(after, follows_modifier_symbol: false)
+      if separator == :nothing { separator = :space }  // <C-w>h is a sequence.
+    } else if cut_prefix(rest) is some((modifier, after)) {
+      terms.push(Term { separator, word: word_for(modifier) })
+      (separator, rest) = (:plus, after)
+    } else {
+      (word, after) = read_word(rest, follows_modifier(terms))
+      is_modifier_symbol = word is :known(name) and name.is_modifier() and is_symbol(rest)
+      terms.push(Term { separator, word })
+      (separator, rest) = read_separator(after, is_modifier_symbol)
+      if separator == :nothing and cut_brackets(rest) is not none { separator = :space }
+    }
   }
 
   terms
+}
+
+const emacs_prefixes: List<(Text, Text)> = [
+  ("C-", "Ctrl"),
+  ("M-", "Alt"),
+  ("Meta-", "Alt"),
+  ("S-", "Shift"),
+  ("s-", "Super"),
+]
+
+// Cuts off a modifier that's written as Emacs does, as in "C-x", or as a terminal does, as in "^C".
+fn cut_prefix(text: Str) -> (Str, Str)? {
+  if text.strip_prefix("^") is some(after) and after.get(0) is some('@'..='_' | 'a'..='z') {
+    return ("Ctrl", after)
+  }
+
+  for (prefix, modifier) in emacs_prefixes {
+    after = text.strip_prefix(prefix) else continue
+    if after.get(0) is some(next) and not next.is_space() { return (modifier, after) }
+  }
+
+  none
+}
+
+const bracket_ends = ascii_set("<> ")
+
+// Cuts off a key in angle brackets, as Vim writes <C-w> and Emacs writes <f5>.
+fn cut_brackets(text: Str) -> (Str, Str)? {
+  body = try text.strip_prefix("<")
+  if not (try body.get(0)).is_letter() { return none }
+  var end = try body.find_in(bracket_ends)
+  if body[end - 1] == '-' and body[end..].starts_with(">>") { end += 1 }  // <C->>
+  (body[..end], try body[end..].strip_prefix(">"))
+}
+
+table vim_modifier(letter: u8) -> Str? {
+  'c'        => "Ctrl"
+  's'        => "Shift"
+  'm' or 'a' => "Alt"
+  'd'        => "Cmd"
+  else       => none
+}
+
+fn add_bracketed(edit terms: List<Term>, first_separator: Separator, inside: Str) {
+  var rest = inside, separator = first_separator
+  while rest.size > 2 and rest[1] == '-' and vim_modifier(rest[0].lower_ascii()) is some(modifier) {
+    terms.push(Term { separator, word: word_for(modifier) })
+    (separator, rest) = (:plus, rest[2..])
+  }
+
+  terms.push(Term { separator, word: word_for(rest) })
+}
+
+fn word_for(spelling: Str) -> Word {
+  if keys.find(spelling) is some(name) { :known(name) } else { :unknown(spelling) }
 }
 
 fn follows_modifier(terms: [Term]) -> Bool {
@@ -73,7 +138,7 @@ fn read_word(text: Str, follows_modifier: Bool) -> (Word, Str) {
     if not (is_arrow and not is_symbol(first)) { return (:known(name), after_second) }
   }
 
-  (if keys.find(first) is some(name) { :known(name) } else { :unknown(first) }, after_first)
+  (word_for(first), after_first)
 }
 
 // Finds a name of two words, or a keycap that has a symbol beside its name, such as "⇧ Shift".
