@@ -1,0 +1,68 @@
+// A layered keyboard, and what each of its keys does while others are held.
+import ./keys { Combination, Modifiers }
+
+// Keys and layers are numbered in the order of the layout's file. Layer 0 is always on.
+pub type Key = Size
+pub type Hold = modifiers(Modifiers) | layer(Size)
+
+// What a key does on one layer. With both, it's a dual-role key.
+pub data Binding { tap: Combination? = none, hold: Hold? = none }
+
+// Has a binding for each key, or none where the layers below show through.
+pub data Layer { bindings: List<Binding?> }
+
+pub type Hand = left | right
+pub data PhysicalKey { name: Text, hand: Hand }
+
+pub data Keyboard { keys: List<PhysicalKey>, layers: List<Layer> }
+  where layers.all(layer => layer.bindings.size == keys.size)
+
+// A key that's down. It goes on doing what it did when it was pressed, whatever happens to the
+// layer that it was pressed on.
+pub data Held { key: Key, hold: Hold }
+
+pub fn is_on(layer: Size, held: [Held]) -> Bool {
+  layer == 0 or held.any(down => down.hold == :layer(layer))
+}
+
+pub fn is_down(key: Key, held: [Held]) -> Bool { held.any(down => down.key == key) }
+
+pub fn held_modifiers(held: [Held]) -> Modifiers {
+  var all = Modifiers {}
+  for down in held {
+    if down.hold is :modifiers(modifiers) { all = all.union(modifiers) }
+  }
+
+  all
+}
+
+// Returns the layer that decides what `key` does. As in QMK and ZMK, that's the highest layer
+// that's on and binds the key, and not the latest to be turned on.
+fn Keyboard.deciding_layer(self, key: Key, held: [Held]) -> Size? {
+  require key < @keys.size
+  claim if result is some(layer) {
+    layer < @layers.size and is_on(layer, held) and @layers[layer].bindings[key] is not none
+  }
+
+  claim every layer in 0..@layers.size {
+    if is_on(layer, held) and @layers[layer].bindings[key] is not none {
+      result is some(deciding) and layer <= deciding
+    }
+  }
+
+  for layer in reverse 0..@layers.size {
+    if @layers[layer].bindings[key] is not none and is_on(layer, held) { return layer }
+  }
+
+  none
+}
+
+pub fn Keyboard.hold_of(self, key: Key, held: [Held]) -> Hold? {
+  @layers[try @deciding_layer(key, held)].bindings[key]?.hold
+}
+
+// Returns what the computer receives if `key` is tapped.
+pub fn Keyboard.tap_of(self, key: Key, held: [Held]) -> Combination? {
+  tap = try @layers[try @deciding_layer(key, held)].bindings[key]?.tap
+  Combination { key: tap.key, modifiers: tap.modifiers.union(held_modifiers(held)) }
+}

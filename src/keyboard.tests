@@ -1,0 +1,29 @@
+const ctrl = Modifiers { ctrl: true }
+
+fn typing(key: Str) -> Binding? { Binding { tap: Combination { key } } }
+
+fn two_keys() -> Keyboard {
+  Keyboard {
+    keys: [PhysicalKey { name: "A", hand: :left }, PhysicalKey { name: "B", hand: :right }],
+    layers: [
+      Layer { bindings: [typing("A"), typing("B")] },
+      Layer { bindings: [typing("1"), typing("2")] },
+      Layer { bindings: [Binding { hold: :modifiers(ctrl) }, none] },
+    ],
+  }
+}
+
+test "the highest layer that's on and binds a key decides, in whichever order they came on" {
+  (lower, upper) = (Held { key: 8, hold: :layer(1) }, Held { key: 9, hold: :layer(2) })
+  expect two_keys().tap_of(0, []) == Combination { key: "A" }
+  expect two_keys().tap_of(1, [upper]) == Combination { key: "B" }
+  held = each([lower, upper], [upper, lower])
+  expect two_keys().tap_of(0, held) is none
+  expect two_keys().hold_of(0, held) == :modifiers(ctrl)
+  expect two_keys().tap_of(1, held) == Combination { key: "2" }
+}
+
+test "a tap is sent with the modifiers that are held" {
+  expect two_keys().tap_of(1, [Held { key: 0, hold: :modifiers(ctrl) }])
+    == Combination { modifiers: ctrl, key: "B" }
+}
