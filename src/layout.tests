@@ -1,0 +1,67 @@
+import ./keys { Combination, Modifiers }
+
+const split34: Str = embed "../examples/split34.layout"
+
+fn binding(cell: Str) -> Binding? {
+  parse("layer base\n{cell}\nlayer Nav\n___").layers[0].bindings[0]
+}
+
+fn key_names(rows: Str) -> List<Text> { parse("layer base\n{rows}").keys.map(key => key.name) }
+
+test "the example" {
+  board = parse(split34)
+  expect board.keys.size == 34 and board.layers.size == 4
+  expect board.keys[30] == PhysicalKey { name: "Space", hand: :left }
+  expect board.keys[19] == PhysicalKey { name: "Semicolon", hand: :right }
+}
+
+test "each kind of cell" {
+  (ctrl, shift) = (Modifiers { ctrl: true }, Modifiers { shift: true })
+  expect binding("___") is none
+  expect binding("xxx") == Binding {}
+  expect binding("a // a comment") == Binding { tap: Combination { key: "A" } }
+  expect binding("#") == Binding { tap: Combination { modifiers: shift, key: "3" } }
+  expect binding("_") == Binding { tap: Combination { modifiers: shift, key: "Minus" } }
+  expect binding("Ctrl+,") == Binding { tap: Combination { modifiers: ctrl, key: "Comma" } }
+  expect binding(each("Ctrl", "(Ctrl)")) == Binding { hold: :modifiers(ctrl) }
+  expect binding("(Ctrl+Shift)") == Binding { hold: :modifiers(ctrl.union(shift)) }
+  expect binding("(nav)") == Binding { hold: :layer(1) }
+  expect binding("((nav)")
+    == Binding { tap: Combination { modifiers: shift, key: "9" }, hold: :layer(1) }
+}
+
+test "no two keys have the same name" {
+  expect key_names("Shift , xxx shift") == ["left Shift", "Comma", "row 1 key 3", "right Shift"]
+  expect key_names("A A Ctrl+C (base)")
+    == ["A at row 1 key 1", "A at row 1 key 2", "row 1 key 3", "base"]
+}
+
+test "a byte-order mark and CR LF are accepted" {
+  expect parse("\u{feff}layer base\r\nA B\r\n").keys.size == 2
+}
+
+table Faulty  | text: Str                   | line_number: Int | message: Str {
+  empty       | "// nothing"                | 1                | "there are no layers"
+  no_heading  | "\nA B"                     | 2                | "expected \"layer\""
+  no_name     | "layer"                     | 1                | "expected one name"
+  odd_name    | "layer <b>"                 | 1                | "letters and digits"
+  taken_name  | "layer shift"               | 1                | "is a modifier"
+  twice       | "layer a\nA\nlayer A\nA"    | 3                | "already a layer"
+  no_keys     | "layer a"                   | 1                | "has no keys"
+  extra_row   | "layer a\nA\nlayer b\nA\nB" | 3                | "has 2 rows, but the first has 1"
+  short_row   | "layer a\nA B\nlayer b\nA"  | 4                | "has 1 key, but the first layer's has 2"
+  unknown_key | "layer a\nA Boot"           | 2                | "\"Boot\" isn't a known key"
+  sequence    | "layer a\nA,B"              | 2                | "isn't a known key"
+  bad_hold    | "layer a\nA(B)"             | 2                | "\"B\" isn't a layer or a modifier"
+  two_holds   | "layer a\nShift(a)"         | 2                | "has to be held"
+}
+
+test "a mistake is reported with its line" {
+  faulty = each(Faulty.all)
+  _ = parse(faulty.text) catch found {
+    expect found.line_number == faulty.line_number and found.message.contains(faulty.message)
+    return
+  }
+
+  panic("the layout was accepted")
+}
