@@ -1,0 +1,96 @@
+// A fingering is a list of moves. This module works out what one types, and puts it into words.
+import ./keyboard { Held, Key, Keyboard, held_modifiers, is_down }
+import ./keys { Combination }
+
+// Each combination ends with a tap, or with a touch if it's only modifiers. A touch holds the last
+// of them down for a moment, since tapping a dual-role key would type something else.
+pub type Move = hold(Key) | release(Key) | tap(Key) | touch(Key)
+
+// Returns the combination that touching `key` completes, if it adds a modifier.
+pub fn touch_of(board: Keyboard, key: Key, held: [Held]) -> Combination? {
+  :modifiers(added) = try board.hold_of(key, held) else return none
+  before = held_modifiers(held)
+  if before.has_all(added) { none } else { Combination { modifiers: before.union(added) } }
+}
+
+spec fn is_up_after(moves: [Move], key: Key) -> Bool {
+  moves.count(move => move == :hold(key)) == moves.count(move => move == :release(key))
+}
+
+spec fn ends_combination(move: Move) -> Bool { move is :tap(_) | :touch(_) }
+
+// A key is only tapped if each hold of it has been released, and was for an earlier combination.
+pub spec fn never_taps_held_key(moves: [Move]) -> Bool {
+  every at in 0..moves.size {
+    if moves[at] is :tap(key) {
+      is_up_after(moves[..at], key) and is_unused_since_last_combination(moves, at, key)
+    }
+  }
+}
+
+spec fn is_unused_since_last_combination(moves: [Move], at: Int, key: Key) -> Bool {
+  every earlier in 0..min(at, moves.size) {
+    if moves[earlier] == :hold(key) {
+      any between in earlier..min(at, moves.size) { ends_combination(moves[between]) }
+    }
+  }
+}
+
+// Plays the moves on the keyboard, and returns what the computer receives. Returns none if a move
+// can't be made, does nothing, or uses one key for two jobs in a combination.
+pub fn typed_by(board: Keyboard, moves: [Move]) -> List<Combination>? {
+  claim if result is not none { never_taps_held_key(moves) }
+
+  var typed = List<Combination>(), held = List<Held>(), newly_held = List<Key>()
+  spec var start = 0
+  for at, move in moves {
+    invariant never_taps_held_key(moves[..at])
+    invariant every key: Key {
+      moves[..at].count(made => made == :hold(key))
+        == moves[..at].count(made => made == :release(key)) + if is_down(key, held) { 1 } else { 0 }
+    }
+
+    invariant 0 <= start <= at and (start == 0 or ends_combination(moves[start - 1]))
+    invariant every since in start..at {
+      if moves[since] is :hold(key) { newly_held.has(key) }
+    }
+
+    match move {
+      :hold(key) => {
+        if is_down(key, held) { return none }
+        held.push(Held { key, hold: try board.hold_of(key, held) })
+        newly_held.push(key)
+      }
+      :release(key) => {
+        if not is_down(key, held) { return none }
+        held.retain(down => down.key != key)
+      }
+      :tap(key) | :touch(key) => {
+        if is_down(key, held) or newly_held.has(key) { return none }
+        typed.push(
+          try if move is :tap(_) { board.tap_of(key, held) } else { touch_of(board, key, held) }
+        )
+        newly_held.clear()
+        spec start = at + 1
+      }
+    }
+  }
+
+  typed
+}
+
+// Whatever is still down after the last move is released without being mentioned.
+pub fn describe(board: Keyboard, moves: [Move]) -> Text {
+  var phrases = List<Text>()
+  for at, move in moves {
+    phrases.push(match move {
+      :hold(key) => "hold {board.keys[key].name}"
+      :release(key) => "release {board.keys[key].name}"
+      :tap(key) => "tap {board.keys[key].name}"
+      :touch(key) if at == moves.size - 1 => "hold {board.keys[key].name}"
+      :touch(key) => "hold {board.keys[key].name}, release {board.keys[key].name}"
+    })
+  }
+
+  phrases.join(", ")
+}
