@@ -1,0 +1,173 @@
+// Compares the search with a plain model of a keyboard, which tries every move and rules out none.
+// The model shares no code with the program: they only meet in the text of layouts and shortcuts.
+import random
+import ./fingering { Move }
+import ./layout
+import ./search
+import ./shortcuts
+import ./terms
+
+const key_count = 5
+const layer_count = 4
+
+// Modifiers are bits: 1 for Ctrl and 2 for Shift. A `letter` or a `layer` of 0 means none.
+table Cell        | text: Str      | letter: Int | tapped: u8 | held: u8 | layer: Int {
+  see_through     | "___"          | 0           | 0          | 0        | 0
+  dead            | "xxx"          | 0           | 0          | 0        | 0
+  a               | "A"            | 1           | 0          | 0        | 0
+  equals          | "="            | 2           | 0          | 0        | 0
+  plus            | "+"            | 2           | 2          | 0        | 0
+  ctrl_a          | "Ctrl+A"       | 1           | 1          | 0        | 0
+  ctrl            | "Ctrl"         | 0           | 0          | 1        | 0
+  shift           | "Shift"        | 0           | 0          | 2        | 0
+  both            | "(Ctrl+Shift)" | 0           | 0          | 3        | 0
+  a_or_ctrl       | "A(Ctrl)"      | 1           | 0          | 1        | 0
+  equals_or_shift | "=(Shift)"     | 2           | 0          | 2        | 0
+  one             | "(n1)"         | 0           | 0          | 0        | 1
+  two             | "(n2)"         | 0           | 0          | 0        | 2
+  three           | "(n3)"         | 0           | 0          | 0        | 3
+  a_or_one        | "A(n1)"        | 1           | 0          | 0        | 1
+  equals_or_two   | "=(n2)"        | 2           | 0          | 0        | 2
+}
+
+table Goal     | text: Str      | letter: Int | modifiers: u8 {
+  a            | "A"            | 1           | 0
+  ctrl_a       | "Ctrl+A"       | 1           | 1
+  shift_a      | "Shift+A"      | 1           | 2
+  ctrl_shift_a | "Ctrl+Shift+A" | 1           | 3
+  equals       | "="            | 2           | 0
+  plus         | "+"            | 2           | 2
+  ctrl_equals  | "Ctrl+="       | 2           | 1
+  ctrl_plus    | "Ctrl++"       | 2           | 3
+  ctrl         | "Ctrl"         | 0           | 1
+  ctrl_shift   | "Ctrl+Shift"   | 0           | 3
+}
+
+// `down` has what each key was when it was pressed. `used` has the keys held for this combination.
+data Hands { down: [Cell?; key_count], used: [Bool; key_count], done: Int }
+
+const at_rest = Hands { down: [none; key_count], used: [false; key_count], done: 0 }
+
+fn after_move(grid: [List<Cell>], goals: [Goal], hands: Hands, move: Move) -> Hands? {
+  key = match move {
+    :hold(k) | :release(k) | :tap(k) | :touch(k) => k
+  }
+
+  var cell = Cell.dead, modifiers: u8 = 0, next = hands
+  for layer, cells in grid {
+    is_on = layer == 0 or hands.down.any(down => down?.layer == layer)
+    if is_on and cells[key] != :see_through { cell = cells[key] }
+  }
+
+  for down in hands.down { modifiers |= down?.held else 0 }
+  if (hands.down[key] is not none) != (move is :release(_)) { return none }
+  match move {
+    :release(_) => next.down[key] = none
+    :hold(_) => {
+      if cell.held == 0 and cell.layer == 0 { return none }
+      next.down[key] = cell
+      next.used[key] = true
+    }
+    :tap(_) | :touch(_) => {
+      goal = try goals.get(hands.done)
+      is_right = if move is :tap(_) {
+        cell.letter != 0
+          and cell.letter == goal.letter
+          and (modifiers | cell.tapped) == goal.modifiers
+      } else {
+        goal.letter == 0
+          and modifiers != goal.modifiers
+          and (modifiers | cell.held) == goal.modifiers
+      }
+
+      if hands.used[key] or not is_right { return none }
+      next.used = [false; key_count]
+      next.done += 1
+    }
+  }
+
+  next
+}
+
+fn fewest_by_model(grid: [List<Cell>], goals: [Goal]) -> Int? {
+  var seen = Set.of([at_rest]), reached: List<Hands> = [at_rest], presses = 0
+  while not reached.is_empty() {
+    // Releases are free, so they add to the states that this many presses reach.
+    var at = 0
+    while at < reached.size {
+      for key in 0..key_count {
+        next = after_move(grid, goals, reached[at], :release(key)) else continue
+        if seen.add(next) { reached.push(next) }
+      }
+
+      at += 1
+    }
+
+    if reached.any(hands => hands.done == goals.size) { return presses }
+    var further = List<Hands>()
+    for hands in reached {
+      for key in 0..key_count {
+        for move in [Move.hold(key), Move.tap(key), Move.touch(key)] {
+          next = after_move(grid, goals, hands, move) else continue
+          if seen.add(next) { further.push(next) }
+        }
+      }
+    }
+
+    (reached, presses) = (further, presses + 1)
+  }
+
+  none
+}
+
+// Returns the search's fingering, after checking it against the model.
+fn compare(grid: [List<Cell>], goals: [Goal]) -> List<Move>? {
+  var description = ""
+  for layer, cells in grid {
+    description.add("layer n{layer}\n{cells.map(cell => cell.text).join(" ")}\n")
+  }
+
+  shortcut = goals.map(goal => goal.text).join(" then ")
+  wanted = shortcuts.read_alternatives(terms.split(shortcut))[0].combinations
+  found = search.fewest_presses(layout.parse(description), wanted)
+  presses = found.map(moves => moves.count(move => move is not :release(_)))
+  expect (description, shortcut, presses) == (description, shortcut, fewest_by_model(grid, goals))
+
+  var hands = at_rest
+  for move in try found {
+    hands = after_move(grid, goals, hands, move) else panic("{shortcut} is wrong on {description}")
+  }
+
+  expect hands.done == goals.size
+  found
+}
+
+fn compare_at_random(edit rng: random.Rng) -> List<Move>? {
+  grid = List.filled_by(layer_count, _ => List.filled_by(key_count, _ => {
+    if rng.below(5) == 0 { Cell.see_through } else { Cell.all[rng.below(Cell.all.size)] }
+  }))
+
+  goals = List.filled_by(1 + rng.below(3), _ => Goal.all[rng.below(Goal.all.size)])
+  compare(grid, goals)
+}
+
+test "a fingering works and is the shortest, and one is found if there is one" (seed: u64) {
+  var rng = random.new(seed)
+  _ = compare_at_random(edit rng)
+}
+
+test "the same on many keyboards, which include the hard cases" {
+  set_time_limit(120s)
+  var rng = random.new(1), impossible = 0, with_releases = 0, long = 0
+  for _ in 0..5_000 {
+    moves = compare_at_random(edit rng) else {
+      impossible += 1
+      continue
+    }
+
+    if moves.any(move => move is :release(_)) { with_releases += 1 }
+    if moves.size >= 8 { long += 1 }
+  }
+
+  expect impossible > 500 and with_releases > 500 and long > 50
+}
