@@ -161,3 +161,10 @@ pub fn find(spelling: Str) -> Name? {
   key = "{unicode.upper_char(letter)}"
   Name { meaning: Combination { key }, shown: key }
 }
+
+// These take the `key` of a Combination.
+pub fn types_character(key: Str) -> Bool {
+  key.char_count() == 1 or symbol_rows.any(((plain, _)) => first_spelling(plain) == key)
+}
+
+pub fn is_function_key(key: Str) -> Bool { key.strip_prefix("F")?.to_int() is not none }

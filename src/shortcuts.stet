@@ -46,22 +46,29 @@ pub fn starts_alternative(terms: [Term], at: Size) -> Bool {
   is_tight = terms[at].separator == :tight_slash
   (:known(before), :known(after)) = (terms[at - 1].word, terms[at].word) else return not is_tight
   if before.is_modifier() != after.is_modifier() { return true }
-  if is_tight { return false }
-  if before.is_modifier() { return terms[at - 1].separator is :plus | :nothing }
-  not are_opposites(before, after)
+  (some(one), some(other)) = (before.meaning.key, after.meaning.key)
+    else return not is_tight and terms[at - 1].separator is :plus | :nothing
+
+  one == other or not (are_opposites(one, other) or (is_tight and are_alike(one, other)))
 }
 
 const opposites: List<List<Text>> = [
   ["Left", "Right", "Up", "Down"],
   ["Home", "End"],
   ["PageUp", "PageDown"],
+  ["Backspace", "Delete"],
   ["LeftBracket", "RightBracket"],
   ["Equals", "Minus"],
 ]
 
-fn are_opposites(first: Name, second: Name) -> Bool {
-  (some(one), some(other)) = (first.meaning.key, second.meaning.key) else return false
-  one != other and opposites.any(group => group.has(one) and group.has(other))
+fn are_opposites(one: Str, other: Str) -> Bool {
+  opposites.any(group => group.has(one) and group.has(other))
+}
+
+// "Ctrl+C/V" and "Alt+F1/F2" share their modifier, but "Ctrl+C/Esc" doesn't.
+fn are_alike(one: Str, other: Str) -> Bool {
+  (keys.types_character(one) and keys.types_character(other))
+    or (keys.is_function_key(one) and keys.is_function_key(other))
 }
 
 // Choices of modifiers go together in order, so "Ctrl/Cmd+K Ctrl/Cmd+C" has two readings and not

@@ -31,7 +31,10 @@ test "alternatives" {
   expect shown(each("Ctrl+C or Cmd+C", "Ctrl+C/Cmd+C", "Ctrl/Cmd+C", "Ctrl or Cmd + C"))
     == "Ctrl+C or Cmd+C"
   expect shown(each("Alt+Up/Down", "Alt+ ↑ / ↓")) == "Alt+Up or Alt+Down"
-  expect shown(each("Ctrl+C / Esc", "Ctrl+C | Esc")) == "Ctrl+C or Esc"
+  expect shown(each("Ctrl+C/Esc", "Ctrl+C / Esc", "Ctrl+C | Esc")) == "Ctrl+C or Esc"
+  expect shown("Alt+F1/F2") == "Alt+F1 or Alt+F2"
+  expect shown("Shift+F3/F3") == "Shift+F3 or F3"
+  expect shown("Ctrl+./,") == "Ctrl+Period or Ctrl+Comma"
   expect shown("F5/Ctrl+R") == "F5 or Ctrl+R"
   expect shown("Ctrl+Shift or Alt+Shift") == "Ctrl+Shift or Alt+Shift"
   expect shown("Ctrl/Cmd+K Ctrl/Cmd+C") == "Ctrl+K then Ctrl+C or Cmd+K then Cmd+C"
