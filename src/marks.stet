@@ -1,0 +1,168 @@
+// Finds the <kbd> elements of a tutorial.
+import html
+import html/scan
+
+pub type Format = markdown | html
+
+// A run of text between two <kbd> tags, with its escapes decoded. It's a keycap if it's all of an
+// element, and otherwise stands between nested ones.
+pub data Piece { text: Text, is_keycap: Bool }
+
+// An outermost <kbd> element, from the byte at `start` to just before `end`. It has no pieces if
+// it's never closed.
+pub data Mark { start: Size, end: Size, pieces: List<Piece> }
+
+// The tags that may style a key's name.
+const inline_tags: List<Text> = ["abbr", "b", "code", "em", "i", "samp", "span", "strong", "var"]
+const raw_text_tags: List<Text> = ["script", "style", "textarea", "title"]
+const tag_name_bytes = ascii_set_where(byte => byte.is_letter() or byte.is_digit() or byte == '-')
+
+// Returns the marks in order. Those in comments, scripts and Markdown's code aren't shown as keys
+// to a reader, so they're left out.
+pub fn find_all(text: Str, format: Format) -> List<Mark> {
+  var marks = List<Mark>(), at = 0
+  while at < text.size {
+    if format == :markdown and markdown_literal_end(text, at) is some(end) {
+      at = end
+    } else if text.bytes[at..].starts_with("<!--") {
+      at = scan.comment(text, at).end
+    } else if tag_at(text, at) is some(tag) and not tag.is_closing {
+      if tag.name == "kbd" {
+        mark = read_mark(text, at, format)
+        at = mark.end
+        marks.push(mark)
+      } else if raw_text_tags.has(tag.name) {
+        at = scan.raw_text_end(text, tag_end(text, tag), tag.name)
+      } else {
+        // In Markdown, this may be no tag at all, as in "if a<b".
+        at = if format == :html { tag_end(text, tag) } else { at + 1 }
+      }
+    } else {
+      at += 1
+    }
+  }
+
+  marks
+}
+
+type Tag { name: Text, name_start: Size, is_closing: Bool }
+
+fn tag_at(text: [u8], at: Size) -> Tag? {
+  if text[at] != '<' { return none }
+  is_closing = text.get(at + 1) == '/'
+  name_start = at + if is_closing { 2 } else { 1 }
+  if not (try text.get(name_start)).is_letter() { return none }
+  name = text[name_start..text.skip(name_start, tag_name_bytes)].utf8_lossy().lower_ascii()
+  Tag { name, name_start, is_closing }
+}
+
+// As in a browser, a tag that's never closed runs to the end of the text.
+fn tag_end(text: Str, tag: Tag) -> Size {
+  var attributes = List<scan.Attribute>()
+  scan.tag(text, tag.name_start, edit attributes)?.end else text.size
+}
+
+// Reads the element whose <kbd> tag is at `start`. A blank line or another element's closing tag
+// ends one that was left open. Any other tag may be a key, such as Vim's <C-w>.
+fn read_mark(text: Str, start: Size, format: Format) -> Mark {
+  var pieces = List<Piece>(), written = "", written_to = start, at = start
+  var depth = 0, has_just_opened = false
+  while at < text.size and not is_before_blank_line(text, at) {
+    if tag_at(text, at) is some(tag) {
+      if tag.name == "kbd" or inline_tags.has(tag.name) {
+        written.add(text[written_to..at])
+        at = tag_end(text, tag)
+        written_to = at
+        if tag.name != "kbd" { continue }
+
+        is_keycap = has_just_opened and tag.is_closing
+        if depth > 0 {
+          pieces.push(Piece { text: decode(written, format), is_keycap })
+        }
+
+        written.clear()
+        has_just_opened = not tag.is_closing
+        depth += if tag.is_closing { -1 } else { 1 }
+        if depth == 0 { return Mark { start, end: at, pieces } }
+        continue
+      }
+
+      if tag.is_closing { break }
+    }
+
+    at += 1
+  }
+
+  Mark { start, end: at, pieces: [] }
+}
+
+const line_blanks = ascii_set(" \t\r")
+
+fn is_before_blank_line(text: [u8], at: Size) -> Bool {
+  text[at] == '\n' and text.get(text.skip(at + 1, line_blanks)) == '\n'
+}
+
+fn is_punctuation(byte: u8) -> Bool {
+  byte is '!'..='~' and not byte.is_letter() and not byte.is_digit()
+}
+
+fn decode(written: Str, format: Format) -> Text {
+  if format == :html { return html.unescape(written) }
+  var decoded = "", rest = written
+  while rest.cut('\\') is (before, some(after)) {
+    escaped_size = if after.get(0) is some(next) and is_punctuation(next) { 1 } else { 0 }
+    decoded.add(html.unescape(before))
+    decoded.add(if escaped_size == 1 { after[..1] } else { "\\" })
+    rest = after[escaped_size..]
+  }
+
+  decoded + html.unescape(rest)
+}
+
+// If a fenced block, a code span or an escape begins at `at`, returns where it ends.
+fn markdown_literal_end(text: [u8], at: Size) -> Size? {
+  if (at == 0 or text[at - 1] == '\n') and fenced_block_end(text, at) is some(end) { return end }
+  match text[at] {
+    '\\' if text.get(at + 1) is some(next) and is_punctuation(next) => at + 2
+    '`' => code_span_end(text, at)
+    else => none
+  }
+}
+
+// A span has to close on its own line, so that a stray backtick can't hide the marks below it.
+fn code_span_end(text: [u8], start: Size) -> Size {
+  opened = text.skip(start, "`")
+  var at = opened
+  while at < text.size and text[at] != '\n' {
+    end = text.skip(at, "`")
+    if end - at == opened - start { return end }
+    at = max(end, at + 1)
+  }
+
+  opened
+}
+
+// What may come before a fence that's in a list or a quotation.
+const list_margin = ascii_set(" \t>-*+.)0123456789")
+const quote_margin = ascii_set(" \t>")
+const fence_bytes = ascii_set("`~")
+
+fn line_from(text: [u8], start: Size) -> [u8] { text[start..].cut('\n').0 }
+
+fn fenced_block_end(text: [u8], start: Size) -> Size? {
+  first_line = line_from(text, start)
+  opening = first_line[first_line.skip(0, list_margin)..]
+  if not opening.starts_with("```") and not opening.starts_with("~~~") { return none }
+  fence = opening[..opening.skip(0, fence_bytes)]
+  if opening[fence.size..].has('`') { return none }  // This is a code span.
+
+  var end = start + first_line.size
+  while end < text.size {
+    line = line_from(text, end + 1)
+    end += 1 + line.size
+    closing = line[line.skip(0, quote_margin)..].trim()
+    if closing.starts_with(fence) and closing.all(byte => byte == fence[0]) { break }
+  }
+
+  end
+}
