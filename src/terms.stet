@@ -150,6 +150,14 @@ fn find_pair(first: Str, second: Str) -> Name? {
   if keys.find(second)?.meaning == name.meaning { name } else { none }
 }
 
+// Reads the text between two keycaps, where punctuation is never a key.
+pub fn separator_between(text: Str) -> Separator? {
+  if text == "/" { return :tight_slash }
+  words = unicode.words(text).join(" ")
+  if words.is_empty() { return :space }
+  phrases.first_where(((phrase, _)) => words.equals_no_case_ascii(phrase))?.1
+}
+
 // Returns the separator at the start of `text`, and the text from the next word on.
 fn read_separator(text: Str, follows_modifier_symbol: Bool) -> (Separator, Str) {
   trimmed = unicode.trim(text)

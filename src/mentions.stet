@@ -1,0 +1,95 @@
+// Groups a tutorial's marks into the shortcuts that it mentions. One shortcut often has a mark for
+// each key, as in <kbd>Ctrl</kbd>+<kbd>C</kbd>.
+import html
+import unicode
+import ./marks { Format, Piece }
+import ./shortcuts
+import ./terms { Separator, Term }
+
+// Covers the bytes from `start` to just before `end`. It has no terms if its mark is empty or is
+// never closed.
+pub data Mention { start: Size, end: Size, terms: List<Term> }
+
+// Returns the mentions in order.
+pub fn find_all(text: Str, format: Format) -> List<Mention> {
+  var mentions = List<Mention>(), previous = List<Term>()
+  for mark in marks.find_all(text, format) {
+    own = read_pieces(mark.pieces)
+    if edit mentions.last() is some(last)
+        and link(last.terms, previous, html.unescape(text[last.end..mark.start]), own)
+          is some(separator) {
+      append(edit last.terms, separator, own)
+      last.end = mark.end
+    } else {
+      mentions.push(Mention { start: mark.start, end: mark.end, terms: own })
+    }
+
+    previous = own
+  }
+
+  mentions
+}
+
+fn append(edit whole: List<Term>, separator: Separator, part: [Term]) {
+  for at, term in part {
+    whole.push(if at == 0 { Term { ..term, separator } } else { term })
+  }
+}
+
+// Nested marks say which text is keys and which is separators. If there's other text between them,
+// all of it is read as one.
+fn read_pieces(pieces: [Piece]) -> List<Term> {
+  var whole = List<Term>(), between = ""
+  for piece in pieces {
+    if not piece.is_keycap {
+      between.add(piece.text)
+      continue
+    }
+
+    separator = terms.separator_between(between) else return read_as_one(pieces)
+    if whole.is_empty() and separator != :space { return read_as_one(pieces) }
+    append(edit whole, separator, terms.split(piece.text))
+    between.clear()
+  }
+
+  if terms.separator_between(between) == :space { whole } else { read_as_one(pieces) }
+}
+
+fn read_as_one(pieces: [Piece]) -> List<Term> {
+  terms.split(pieces.map(piece => piece.text).join(""))
+}
+
+// After a modifier, these make a combination, as in "hold Ctrl and press C".
+const holding_phrases: List<Text> = ["and press", "and tap", "and hit", "while pressing"]
+
+// Returns the separator by which the mark `next` continues the mention `so_far`, whose last mark is
+// `previous`. Marks stay apart unless joining them could change a fingering.
+fn link(so_far: [Term], previous: [Term], between: Str, next: [Term]) -> Separator? {
+  (last, first) = (try so_far.last(), try next.first())
+  if previous.is_empty() or between.count("\n") > 1 { return none }
+  words = unicode.words(between).join(" ")
+  if holding_phrases.has(words) and last.word is :known(name) and name.is_modifier() {
+    return :plus
+  }
+
+  // A comma divides a list in prose, and a bar the cells of a table. A line break divides anything,
+  // unless a separator clearly runs over it. A sign that begins a line is a bullet.
+  if words == "," or words == "|" { return none }
+  if between.cut('\n') is (line_end, some(_)) and line_end.is_blank() and words.size <= 1 {
+    return none
+  }
+
+  separator = try terms.separator_between(between)
+  if separator == :plus { return separator }
+  if not is_shortcut(previous) or not is_shortcut(next) { return none }
+  if shortcuts.starts_alternative([last, Term { ..first, separator }], 1) {
+    none
+  } else {
+    separator
+  }
+}
+
+fn is_shortcut(mark: [Term]) -> Bool {
+  _ = shortcuts.read_alternatives(mark) catch _ { return false }
+  true
+}
