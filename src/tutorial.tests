@@ -2,9 +2,9 @@ import ./layout
 
 const split34: Str = embed "../examples/split34.layout"
 
-fn rewritten(text: Str, format: Format = :markdown) -> Text {
+fn rewritten(text: Str, format: Format = :markdown, description: Str = split34) -> Text {
   var output = List<u8>()
-  for part in annotate(layout.parse(split34), text, format).parts {
+  for part in annotate(layout.parse(description), text, format).parts {
     match part {
       :kept(bytes) => output.extend(bytes)
       :added(note) => output.extend(note)
@@ -32,6 +32,63 @@ test "what can't be read stays unchanged, with a warning" {
     Warning { line_number: 3, reason: :not_a_shortcut },
     Warning { line_number: 4, reason: :not_a_shortcut },
   ]
+}
+
+test "what can't be typed is listed once, with its lines and the reason" {
+  text = """
+    <kbd>Ctrl+A</kbd>, <kbd>^a</kbd>
+    <kbd>Ctrl+B or Ins</kbd>
+    <kbd>Alt+B</kbd>, <kbd>C-a</kbd>
+    """
+  expect rewritten(text, description: "layer base\nA(Ctrl) B") == """
+    <kbd>Ctrl+A</kbd> (can't be typed), <kbd>^a</kbd> (can't be typed)
+    <kbd>Ctrl+B or Ins</kbd> (Ctrl+B: hold A, tap B; Ins: can't be typed)
+    <kbd>Alt+B</kbd> (can't be typed), <kbd>C-a</kbd> (can't be typed)
+
+    ## Shortcuts that this keyboard can't type
+
+    - Ctrl+A (lines 1, 3): its keys are in the layout, but no order of presses reaches it
+    - Ins (line 2): no key types Insert
+    - Alt+B (line 3): no key gives Alt
+
+    """
+}
+
+test "in HTML, the list is inside the body, and its lines end as the others do" {
+  expect rewritten("<body><kbd>F13</kbd>\r\n</BODY></html>", :html).split_text("\r\n") == [
+    "<body><kbd>F13</kbd> (can't be typed)",
+    "<h2>Shortcuts that this keyboard can't type</h2>",
+    "<ul>",
+    "<li>F13 (line 1): no key types F13</li>",
+    "</ul>",
+    "</BODY></html>",
+  ]
+}
+
+// With these, generated tutorials are full of marks that nest, touch and don't close.
+table Fragment | text: Str {
+  open         | "<kbd>"
+  close        | "</kbd>"
+  ctrl         | "<kbd>Ctrl</kbd>"
+  missing      | "<kbd>F13</kbd>"
+  name         | "⌘"
+  plus         | "+"
+  slash        | "/"
+  comma        | ","
+  space        | " "
+  line         | "\n"
+  code         | "`"
+  escape       | "\\"
+  comment      | "<!--"
+  body         | "</body>"
+}
+
+test "any tutorial is rewritten, and has a list if a note calls for one" (
+  fragments: List<Fragment>,
+  format: Format,
+) {
+  output = rewritten(fragments.map(fragment => fragment.text).join(""), format)
+  expect output.contains("can't be typed") == output.contains("this keyboard can't type")
 }
 
 test "text without marks comes back as it is" (text: Text, format: Format) {

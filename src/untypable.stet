@@ -1,0 +1,73 @@
+// The list, for the end of a tutorial, of the shortcuts that a keyboard can't type.
+import ./keyboard { Binding, Keyboard }
+import ./keys { Combination, Modifiers }
+import ./marks { Format }
+import ./shortcuts { Shortcut }
+
+// A shortcut is listed once, as it was first spelled.
+pub type Untypable { entries: Map<List<Combination>, Entry> }
+
+type Entry { shown: Text, line_numbers: List<Int> }
+
+pub fn Untypable.new() -> Untypable { Untypable { entries: Map() } }
+
+pub fn Untypable.is_empty(self) -> Bool { @entries.is_empty() }
+
+// Lines have to be added in order.
+pub fn Untypable.add(edit self, shortcut: Shortcut, line_number: Int) {
+  new_entry = Entry { shown: shortcut.shown, line_numbers: [] }
+  edit entry = @entries.get_or_insert(shortcut.combinations, new_entry)
+  if entry.line_numbers.last() != line_number { entry.line_numbers.push(line_number) }
+}
+
+const heading = "Shortcuts that this keyboard can't type"
+
+pub fn Untypable.section(self, board: Keyboard, format: Format) -> Text {
+  items = @entries.map((combinations, entry) => {
+    noun = if entry.line_numbers.size == 1 { "line" } else { "lines" }
+    numbers = entry.line_numbers.map(number => "{number}").join(", ")
+    "{entry.shown} ({noun} {numbers}): {obstacle(board, combinations)}"
+  })
+
+  match format {
+    :markdown => "\n## {heading}\n\n" + items.map(item => "- {item}\n").join("")
+    :html => "<h2>{heading}</h2>\n<ul>\n{items.map(item => "<li>{item}</li>\n").join("")}</ul>\n"
+  }
+}
+
+const modifier_names: List<(Modifiers, Text)> = [
+  (Modifiers { ctrl: true }, "Ctrl"),
+  (Modifiers { shift: true }, "Shift"),
+  (Modifiers { alt: true }, "Alt"),
+  (Modifiers { gui: true }, "Cmd or Win"),
+  (Modifiers { alt_gr: true }, "AltGr"),
+]
+
+// Says what the reader would have to change in her layout.
+fn obstacle(board: Keyboard, combinations: [Combination]) -> Text {
+  for wanted in combinations {
+    if wanted.key is some(key) and not has_binding(board, binding => binding.tap?.key == key) {
+      return "no key types {key}"
+    }
+
+    for (modifier, name) in modifier_names {
+      if not wanted.modifiers.has_all(modifier) { continue }
+      is_given = has_binding(board, binding => {
+        (binding.hold is some(:modifiers(held)) and held.has_all(modifier))
+          or (binding.tap is some(tap)
+            and tap.key == wanted.key
+            and tap.modifiers.has_all(modifier))
+      })
+
+      if not is_given { return "no key gives {name}" }
+    }
+  }
+
+  "its keys are in the layout, but no order of presses reaches it"
+}
+
+fn has_binding(board: Keyboard, is_match: fn(Binding) -> Bool) -> Bool {
+  board.layers.any(
+    layer => layer.bindings.any(bound => bound is some(binding) and is_match(binding))
+  )
+}
