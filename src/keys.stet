@@ -26,7 +26,7 @@ pub fn Modifiers.has_all(self, other: Modifiers) -> Bool { @union(other) == self
 pub data Combination { modifiers: Modifiers = Modifiers {}, key: Text? = none }
 
 // `shown` has no punctuation that Markdown, HTML or the reader could take for something else.
-pub data Name { meaning: Combination, shown: Text }
+pub data Name { meaning: Combination, shown: Text, is_capital: Bool = false }
 
 pub fn Name.is_modifier(self) -> Bool { @meaning.key is none }
 
@@ -159,7 +159,7 @@ pub fn find(spelling: Str) -> Name? {
   [letter] = spelling.char_list() else return none
   if not unicode.is_letter(letter) { return none }
   key = "{unicode.upper_char(letter)}"
-  Name { meaning: Combination { key }, shown: key }
+  Name { meaning: Combination { key }, shown: key, is_capital: unicode.is_upper(letter) }
 }
 
 // These take the `key` of a Combination.

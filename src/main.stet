@@ -4,6 +4,7 @@ import io
 import system
 import ./layout
 import ./marks { Format }
+import ./shortcuts { Capitals }
 import ./tutorial { Warning }
 
 // Prints a tutorial with your own fingering beside each shortcut that's marked with <kbd>.
@@ -11,6 +12,7 @@ data Options {
   layout: cli.File,     // the description of your keyboard
   tutorial: cli.File?,  // a Markdown or HTML file. Without one, standard input is read
   format: Format?,      // by default, the tutorial's name and first line decide
+  exact_case: Bool,     // a capital letter means Shift too, as in Vim and Emacs
 }
 
 Options is cli.Cli {
@@ -48,7 +50,9 @@ fn run(options: Options) {
   }
 
   (name, text) = (name_of(options.tutorial), read_text(options.tutorial))
-  annotated = tutorial.annotate(board, text, options.format else guess_format(name, text))
+  format = options.format else guess_format(name, text)
+  capitals: Capitals = if options.exact_case { :need_shift } else { :are_legends }
+  annotated = tutorial.annotate(board, text, format, capitals)
   for warning in annotated.warnings {
     say("{name}:{warning.line_number}: left unchanged: {explain(warning)}")
   }

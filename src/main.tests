@@ -41,6 +41,14 @@ test "backticks only hide a mark in Markdown" with scenarios {
   })
 }
 
+test "--exact-case tells G from g" with scenarios {
+  with_tool(() => {
+    expect run_command("keys", input: "<kbd>G</kbd>").stdout == "<kbd>G</kbd> (tap G)"
+    expect run_command("keys --exact-case", input: "<kbd>G</kbd>").stdout
+      == "<kbd>G</kbd> (hold J, tap G)"
+  })
+}
+
 test "each failure has its message and exit code" with scenarios {
   with_tool(() => {
     write_file("bad", "layer base\nA(nav)")

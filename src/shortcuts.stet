@@ -7,11 +7,14 @@ pub data Shortcut { combinations: List<Combination>, shown: Text }
 
 pub type Unreadable = unknown_name(Text) | not_a_shortcut
 
+// Most tutorials write G for the key with that legend. Vim's and Emacs's mean Shift too.
+pub type Capitals = are_legends | need_shift
+
 // The place of one name in a shortcut, which several may share, as in "Ctrl/Cmd+C".
 type Place { separator: Separator, choices: List<Name> }
 
 // Returns each of the alternatives that the terms spell. There's at least one.
-pub fn read_alternatives(terms: [Term]) -> List<Shortcut> {
+pub fn read_alternatives(terms: [Term], capitals: Capitals = :are_legends) -> List<Shortcut> {
   // A name that isn't known never gets a guess.
   claim if terms.any(term => term.word is :unknown(_)) { fails }
 
@@ -35,7 +38,7 @@ pub fn read_alternatives(terms: [Term]) -> List<Shortcut> {
   }
 
   if alternatives.is_empty() { fail Unreadable.not_a_shortcut }
-  alternatives.flat_map(places => expand(places))
+  alternatives.flat_map(places => expand(places, capitals))
 }
 
 // Whether a whole new shortcut begins at this term. After "or" or a slash it does, unless the term
@@ -73,7 +76,7 @@ fn are_alike(one: Str, other: Str) -> Bool {
 
 // Choices of modifiers go together in order, so "Ctrl/Cmd+K Ctrl/Cmd+C" has two readings and not
 // four, and so do choices of keys. Each choice of modifiers goes with each choice of keys.
-fn expand(places: [Place]) -> List<Shortcut> {
+fn expand(places: [Place], capitals: Capitals) -> List<Shortcut> {
   var shortcuts = List<Shortcut>()
   for modifier_choice in 0..count_choices(places, of_modifiers: true) {
     for key_choice in 0..count_choices(places, of_modifiers: false) {
@@ -82,7 +85,7 @@ fn expand(places: [Place]) -> List<Shortcut> {
         (place.separator, place.choices[if place.choices.size == 1 { 0 } else { choice }])
       })
 
-      shortcuts.push(read_sequence(chosen))
+      shortcuts.push(read_sequence(chosen, capitals))
     }
   }
 
@@ -100,7 +103,7 @@ fn count_choices(places: [Place], of_modifiers: Bool) -> Int {
   count
 }
 
-fn read_sequence(names: [(Separator, Name)]) -> Shortcut {
+fn read_sequence(names: [(Separator, Name)], capitals: Capitals) -> Shortcut {
   var combinations = List<Combination>(), shown = ""
   for (separator, name) in names {
     if edit combinations.last() is some(last) and continues(last, separator, name) {
@@ -109,6 +112,13 @@ fn read_sequence(names: [(Separator, Name)]) -> Shortcut {
     } else {
       if not combinations.is_empty() { shown.add(" then ") }
       combinations.push(name.meaning)
+    }
+
+    // Even in those editors, Ctrl with a letter ignores its case.
+    edit modifiers = combinations[combinations.size - 1].modifiers
+    if capitals == :need_shift and name.is_capital and not modifiers.ctrl and not modifiers.shift {
+      modifiers.shift = true
+      shown.add("Shift+")
     }
 
     shown.add(name.shown)

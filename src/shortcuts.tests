@@ -56,6 +56,14 @@ test "the notations of Emacs, Vim and terminals" {
   expect parse("<leader>f") fails :unknown_name("leader")
 }
 
+test "a capital letter needs Shift if that's asked for, unless it follows Ctrl" {
+  alternatives =
+    read_alternatives(terms.split("n/N or <C-W>H or M-F or Shift+A or Esc"), :need_shift)
+  expect alternatives.map(shortcut => shortcut.shown)
+    == ["N", "Shift+N", "Ctrl+W then Shift+H", "Alt+Shift+F", "Shift+A", "Esc"]
+  expect alternatives[1].combinations == meanings("Shift+n")[0]
+}
+
 test "what isn't a shortcut is refused" {
   expect parse("Ctrl+Click") fails :unknown_name("Click")
   expect parse("cd /home") fails :unknown_name("cd")

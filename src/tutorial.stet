@@ -5,7 +5,7 @@ import ./keys { Combination }
 import ./marks { Format }
 import ./mentions
 import ./search
-import ./shortcuts { Shortcut, Unreadable }
+import ./shortcuts { Capitals, Shortcut, Unreadable }
 import ./untypable { Untypable }
 
 pub type Part = kept([u8]) | added(Text)
@@ -21,7 +21,12 @@ spec fn kept_bytes(parts: [Part]) -> [u8] {
   kept_bytes(parts[..parts.size - 1]) + if last is :kept(bytes) { bytes } else { [] }
 }
 
-pub fn annotate(board: Keyboard, text: Str, format: Format) -> Annotated {
+pub fn annotate(
+  board: Keyboard,
+  text: Str,
+  format: Format,
+  capitals: Capitals = :are_legends,
+) -> Annotated {
   // Without what's added, the result is the original.
   claim kept_bytes(result.parts) == text.bytes
 
@@ -33,7 +38,7 @@ pub fn annotate(board: Keyboard, text: Str, format: Format) -> Annotated {
 
     line_number += text[counted_to..mention.start].count("\n")
     counted_to = mention.start
-    alternatives = shortcuts.read_alternatives(mention.terms) catch reason {
+    alternatives = shortcuts.read_alternatives(mention.terms, capitals) catch reason {
       warnings.push(Warning { line_number, reason })
       continue
     }
