@@ -31,9 +31,22 @@ pub fn find_all(text: Str, format: Format) -> List<Mention> {
 }
 
 fn append(edit whole: List<Term>, separator: Separator, part: [Term]) {
+  // In <kbd>Ctrl+</kbd><kbd>C</kbd>, the first mark's plus sign turns out to be a separator.
+  if separator == :space and ends_with_loose_plus(whole) and part.first()?.is_modifier() == false {
+    whole.truncate(whole.size - 1)
+  }
+
   for at, term in part {
     whole.push(if at == 0 { Term { ..term, separator } } else { term })
   }
+}
+
+fn ends_with_loose_plus(whole: [Term]) -> Bool {
+  [modifier, plus] = whole.last_items(2) else return false
+  modifier.is_modifier()
+    and plus.separator == :nothing
+    and plus.word is :known(name)
+    and name.shown == "Plus"
 }
 
 // Nested marks say which text is keys and which is separators. If there's other text between them,
@@ -68,9 +81,7 @@ fn link(so_far: [Term], previous: [Term], between: Str, next: [Term]) -> Separat
   (last, first) = (try so_far.last(), try next.first())
   if previous.is_empty() or between.count("\n") > 1 { return none }
   words = unicode.words(between).join(" ")
-  if holding_phrases.has(words) and last.word is :known(name) and name.is_modifier() {
-    return :plus
-  }
+  if holding_phrases.has(words) and last.is_modifier() { return :plus }
 
   // A comma divides a list in prose, and a bar the cells of a table. A line break divides anything,
   // unless a separator clearly runs over it. A sign that begins a line is a bullet.

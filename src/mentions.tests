@@ -13,6 +13,7 @@ test "a combination may have a mark for each key" {
     "[Ctrl] +\n[C]",
     "[Ctrl]-[C]",
     "[⌃][C]",
+    "[Ctrl+][C]",
     "[Ctrl]&nbsp;[C]",
     "[[Ctrl] + [C]]",
     "[\n[Ctrl]\n[C]\n]",
@@ -27,6 +28,7 @@ test "punctuation in a mark of its own is a key" {
   expect readings(each("[Ctrl]+[+]", "[Ctrl] [+]", "[[Ctrl][+]]")) == ["Ctrl+Plus"]
   expect readings("[Ctrl] [+] [A]") == ["Ctrl+Plus then A"]
   expect readings(each("[g][,][x]", "[[g], [,], [x]]")) == ["G then Comma then X"]
+  expect readings("[⌘+] [⌘-]") == ["Cmd+Plus then Cmd+Minus"]
   expect readings("[⌘+]/[⌘-]") == ["Cmd+Plus", "Cmd+Minus"]
 }
 

@@ -41,16 +41,17 @@ pub fn split(text: Str) -> List<Term> {
   while not rest.is_empty() {
     if cut_brackets(rest) is some((inside, after)) {
       add_bracketed(edit terms, separator, inside)
-      (separator, rest) = read_separator(after, follows_modifier_symbol: false)
+      (separator, rest) = read_separator(after, :key)
       if separator == :nothing { separator = :space }  // <C-w>h is a sequence.
     } else if cut_prefix(rest) is some((modifier, after)) {
       terms.push(Term { separator, word: word_for(modifier) })
       (separator, rest) = (:plus, after)
     } else {
       (word, after) = read_word(rest, follows_modifier(terms))
-      is_modifier_symbol = word is :known(name) and name.is_modifier() and is_symbol(rest)
       terms.push(Term { separator, word })
-      (separator, rest) = read_separator(after, is_modifier_symbol)
+      modifier: Previous = if is_symbol(rest) { :modifier_symbol } else { :modifier }
+      (separator, rest) =
+        read_separator(after, if follows_modifier(terms) { modifier } else { :key })
       if separator == :nothing and cut_brackets(rest) is not none { separator = :space }
     }
   }
@@ -113,9 +114,9 @@ fn word_for(spelling: Str) -> Word {
   if keys.find(spelling) is some(name) { :known(name) } else { :unknown(spelling) }
 }
 
-fn follows_modifier(terms: [Term]) -> Bool {
-  terms.last()?.word is some(:known(name)) and name.is_modifier()
-}
+pub fn Term.is_modifier(self) -> Bool { @word is :known(name) and name.is_modifier() }
+
+fn follows_modifier(terms: [Term]) -> Bool { terms.last()?.is_modifier() == true }
 
 fn is_word_char(char: Char) -> Bool { unicode.is_letter(char) or char.is_digit() }
 
@@ -158,15 +159,19 @@ pub fn separator_between(text: Str) -> Separator? {
   phrases.first_where(((phrase, _)) => words.equals_no_case_ascii(phrase))?.1
 }
 
+// What kind of word a separator would follow.
+type Previous = key | modifier | modifier_symbol
+
 // Returns the separator at the start of `text`, and the text from the next word on.
-fn read_separator(text: Str, follows_modifier_symbol: Bool) -> (Separator, Str) {
+fn read_separator(text: Str, previous: Previous) -> (Separator, Str) {
   trimmed = unicode.trim(text)
   is_spaced = trimmed.size < text.size
   gap: Separator = if is_spaced { :space } else { :nothing }
+  is_key = is_comma_key(trimmed, is_spaced, previous)
+    or is_sign_key(trimmed, is_spaced)
+    or (previous == :modifier_symbol and not is_spaced and trimmed.get(1) == ' ')  // ⌘+ ⌘/
+  if is_key { return (gap, trimmed) }
 
-  // A separating comma clings to the word before it, so this one is a key, as in "g ," and "⌘,".
-  if trimmed.starts_with(",") and (is_spaced or follows_modifier_symbol) { return (gap, trimmed) }
-  if is_sign_key(trimmed, is_spaced) { return (gap, trimmed) }
   for (phrase, separator) in phrases {
     after = strip_phrase(trimmed, phrase) else continue
     next = unicode.trim(after)
@@ -176,6 +181,17 @@ fn read_separator(text: Str, follows_modifier_symbol: Bool) -> (Separator, Str) 
   }
 
   (gap, trimmed)
+}
+
+// A separating comma clings to the word before it, unlike the keys of "Space , a" and "Ctrl ,". But
+// "⌘," has a key, and "Ctrl+K , Ctrl+C" a separator.
+fn is_comma_key(text: Str, is_spaced: Bool, previous: Previous) -> Bool {
+  after = text.strip_prefix(",") else return false
+  match previous {
+    :modifier_symbol => true
+    :modifier => is_spaced
+    :key => is_spaced and keys.find(cut_piece(unicode.trim(after)).0)?.is_modifier() != true
+  }
 }
 
 // Whether `text` begins with a plus or minus key that more follows, as after the first Ctrl of

@@ -23,6 +23,7 @@ test "a plus sign is a key or a separator by its place" {
   expect sketch("Ctrl +") == "Ctrl Plus"
   expect sketch("⌘+") == "Cmd~Plus"
   expect sketch("⌘+ or ⌘-") == "Cmd~Plus|Cmd~Minus"
+  expect sketch("⌘+ ⌘/ ⌘K") == "Cmd~Plus Cmd~Slash Cmd~K"
   expect sketch("Ctrl++, Ctrl+-") == "Ctrl+Plus,Ctrl+Minus"
   expect sketch("Ctrl +, Ctrl -") == "Ctrl Plus,Ctrl Minus"
   expect sketch("Ctrl + / Ctrl -") == "Ctrl Plus|Ctrl Minus"
@@ -36,6 +37,7 @@ test "a comma is a key or a separator by its place" {
   expect sketch(each("Ctrl+,,Ctrl+.", "Ctrl+,, then Ctrl+.")) == "Ctrl+Comma,Ctrl+Period"
   expect sketch("Ctrl+K, ,") == "Ctrl+K,Comma"
   expect sketch("Space , a") == "Space Comma A"
+  expect sketch("Ctrl+K , Ctrl+C") == "Ctrl+K,Ctrl+C"
   expect sketch("Alt, F, S") == "Alt,F,S"
   expect sketch("⌘, or Ctrl+,") == "Cmd~Comma|Ctrl+Comma"
   expect sketch("Ctrl+C, or Esc") == "Ctrl+C|Esc"
