@@ -73,7 +73,9 @@ fn read_as_one(pieces: [Piece]) -> List<Term> {
 }
 
 // After a modifier, these make a combination, as in "hold Ctrl and press C".
-const holding_phrases: List<Text> = ["and press", "and tap", "and hit", "while pressing"]
+const holding_phrases: List<Text> = [
+  "and", "and press", "key and press", "and tap", "and hit", "while pressing",
+]
 
 // Returns the separator by which the mark `next` continues the mention `so_far`, whose last mark is
 // `previous`. Marks stay apart unless joining them could change a fingering.

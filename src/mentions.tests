@@ -18,6 +18,7 @@ test "a combination may have a mark for each key" {
     "[[Ctrl] + [C]]",
     "[\n[Ctrl]\n[C]\n]",
     "[Ctrl+[C]]",
+    "[Ctrl] and [C]",
     "hold [Ctrl] and press [C]",
   )
 

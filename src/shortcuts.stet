@@ -52,20 +52,22 @@ pub fn starts_alternative(terms: [Term], at: Size) -> Bool {
   (some(one), some(other)) = (before.meaning.key, after.meaning.key)
     else return not is_tight and terms[at - 1].separator is :plus | :nothing
 
-  one == other or not (are_opposites(one, other) or (is_tight and are_alike(one, other)))
+  one == other or not (are_related(one, other) or (is_tight and are_alike(one, other)))
 }
 
-const opposites: List<List<Text>> = [
+// Keys that are written as a set, which shares its modifiers even across spaces.
+const families: List<List<Text>> = [
   ["Left", "Right", "Up", "Down"],
   ["Home", "End"],
   ["PageUp", "PageDown"],
   ["Backspace", "Delete"],
   ["LeftBracket", "RightBracket"],
   ["Equals", "Minus"],
+  ["0", "1", "2", "3", "4", "5", "6", "7", "8", "9"],
 ]
 
-fn are_opposites(one: Str, other: Str) -> Bool {
-  opposites.any(group => group.has(one) and group.has(other))
+fn are_related(one: Str, other: Str) -> Bool {
+  families.any(group => group.has(one) and group.has(other))
 }
 
 // "Ctrl+C/V" and "Alt+F1/F2" share their modifier, but "Ctrl+C/Esc" doesn't.

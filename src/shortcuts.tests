@@ -32,6 +32,7 @@ test "alternatives" {
     == "Ctrl+C or Cmd+C"
   expect shown(each("Alt+Up/Down", "Alt+ ↑ / ↓")) == "Alt+Up or Alt+Down"
   expect shown(each("Ctrl+C/Esc", "Ctrl+C / Esc", "Ctrl+C | Esc")) == "Ctrl+C or Esc"
+  expect shown("Ctrl+ 1 / 2 / 3") == "Ctrl+1 or Ctrl+2 or Ctrl+3"
   expect shown("Alt+F1/F2") == "Alt+F1 or Alt+F2"
   expect shown("Shift+F3/F3") == "Shift+F3 or F3"
   expect shown("Ctrl+./,") == "Ctrl+Period or Ctrl+Comma"

@@ -34,6 +34,7 @@ const phrases: List<(Text, Separator)> = [
   ("+", :plus),
   ("plus", :plus),
   ("-", :plus),
+  ("–", :plus),
 ]
 
 pub fn split(text: Str) -> List<Term> {
@@ -47,7 +48,8 @@ pub fn split(text: Str) -> List<Term> {
       terms.push(Term { separator, word: word_for(modifier) })
       (separator, rest) = (:plus, after)
     } else {
-      (word, after) = read_word(rest, follows_modifier(terms))
+      (word, after_word) = read_word(rest, follows_modifier(terms))
+      after = skip_gloss(after_word, word)
       terms.push(Term { separator, word })
       modifier: Previous = if is_symbol(rest) { :modifier_symbol } else { :modifier }
       (separator, rest) =
@@ -130,6 +132,10 @@ fn cut_piece(text: Str) -> (Str, Str) {
 }
 
 fn read_word(text: Str, follows_modifier: Bool) -> (Word, Str) {
+  if text.get(0) is some('"' | '\'') and text.get(2) == text[0] and text[1] != ' ' {
+    return (word_for(text[1..2]), text[3..])  // Ctrl+"+"
+  }
+
   (first, after_first) = cut_piece(text)
   has_gap = after_first.get(0) is some(' ' | '_' | '-')
   (second, after_second) = cut_piece(if has_gap { after_first[1..] } else { after_first })
@@ -140,6 +146,22 @@ fn read_word(text: Str, follows_modifier: Bool) -> (Word, Str) {
   }
 
   (word_for(first), after_first)
+}
+
+// Skips what manuals add to a name, as in "Windows logo key" and "Plus sign (+)".
+fn skip_gloss(text: Str, word: Word) -> Str {
+  from text
+
+  :known(name) = word else return text
+  var rest = text
+  for noun in [" logo", " sign", " key"] { rest = strip_phrase(rest, noun) else rest }
+  if rest.starts_with(" (")
+      and rest.get(3) == ')'
+      and keys.find(rest[2..3])?.meaning == name.meaning {
+    return rest[4..]
+  }
+
+  rest
 }
 
 // Finds a name of two words, or a keycap that has a symbol beside its name, such as "⇧ Shift".

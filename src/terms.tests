@@ -51,6 +51,11 @@ test "a name may have two words" {
   expect sketch("F 1") == "F 1"
 }
 
+test "the manuals' ways to spell out a key" {
+  expect sketch(each("Ctrl+\"+\"", "Ctrl+'+'", "Ctrl+Plus sign (+)", "Ctrl–Plus")) == "Ctrl+Plus"
+  expect sketch("Windows logo key + comma (,)") == "Windows+Comma"
+}
+
 expect sketch("Ctrl+Order") == "Ctrl+?Order"
 expect sketch("Ctrl\u{a0}+\u{a0}C") == "Ctrl+C"
 
