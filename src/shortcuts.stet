@@ -133,7 +133,14 @@ fn read_sequence(names: [(Separator, Name)], capitals: Capitals) -> Shortcut {
 fn continues(before: Combination, separator: Separator, name: Name) -> Bool {
   if before.key is none {
     // A modifier that's repeated, as in "Shift Shift", is pressed twice.
-    return separator != :then and before != name.meaning
+    if separator == :then or before == name.meaning { return false }
+
+    // One that's repeated among others means that "Ctrl+Shift/Cmd+Shift+P" was split wrongly.
+    if name.is_modifier() and before.modifiers.has_all(name.meaning.modifiers) {
+      fail Unreadable.not_a_shortcut
+    }
+
+    return true
   }
 
   // A combination has one key, so "A+B" isn't one, and ":w" is text. But "⌘K⌘C" is a sequence.

@@ -67,6 +67,7 @@ test "a capital letter needs Shift if that's asked for, unless it follows Ctrl" 
 
 test "what isn't a shortcut is refused" {
   expect parse("Ctrl+Click") fails :unknown_name("Click")
+  expect parse("Ctrl+Shift/Cmd+Shift+P") fails :not_a_shortcut
   expect parse("cd /home") fails :unknown_name("cd")
   expect parse(each("", " ", "A+B", ":w", "Ctrl+K,", "a/b c/d/e")) fails :not_a_shortcut
 }
