@@ -1,0 +1,31 @@
+#!/bin/sh
+# Runs a long tutorial, a long sequence and a keyboard with many layers through $PROGRAM.
+set -eu
+
+# Each of 12 layers has a key that works on all the others, so any set of them can be on at once.
+awk 'BEGIN {
+  print "layer base"
+  for (n = 1; n <= 12; n++) printf "(n%d) ", n
+  print "A B C"
+  for (layer = 1; layer <= 12; layer++) {
+    print "layer n" layer
+    for (n = 1; n <= 12; n++) printf "___ "
+    print "Ctrl Shift F" layer
+  }
+}' > keys
+
+awk 'BEGIN {
+  for (n = 0; n < 100000; n++) printf "Press <kbd>Ctrl</kbd>+<kbd>F%d</kbd> now.\n", n % 10 + 1
+}' > long.md
+"$PROGRAM" keys long.md > out
+test "$(grep -c '</kbd> (hold n[0-9]*, hold A, tap C) now\.$' out)" = 100000
+sed 's/ ([^)]*)//' out | cmp - long.md
+
+awk 'BEGIN { printf "<kbd>"; for (n = 0; n < 10000; n++) printf "F1 "; print "</kbd>" }' > sequence.md
+"$PROGRAM" keys sequence.md > out
+test "$(tr ',' '\n' < out | grep -c 'hold')" = 1
+test "$(tr ',' '\n' < out | grep -c 'tap C')" = 10000
+
+# A is the only Ctrl key, so every set of layers is tried before this is given up.
+echo '<kbd>Ctrl+Shift+A</kbd>' | "$PROGRAM" keys > out
+grep -qF -- '- Ctrl+Shift+A (line 1): its keys are in the layout' out
