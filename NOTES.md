@@ -19,3 +19,28 @@
 5. A shortcut with a name that the program doesn't know stays as it is, and gets no guess.
 6. Every byte of my tutorial comes back, in order. The program only adds to it.
 7. Every shortcut that I can't type is in the list at the end.
+
+## Other rules
+- Every hold and every tap is one press, and a release is none. A key may stay down through a
+  sequence, and a layer key may be released while a modifier from its layer stays down.
+- Among fingerings with the fewest presses, the one with the fewest releases wins, and then the one
+  that holds the fewest keys with the hand that taps. The first half of each row is the left hand's.
+- A shortcut is typed with exactly its modifiers, and no others.
+- Modifiers alone are held and not tapped, since tapping a dual-role key types something else.
+- Left and right modifiers are the same. Cmd, Win, Super and Meta are one modifier, but Emacs's `M-`
+  and `Meta-` are Alt. AltGr and the number pad's keys are distinct from Alt and the main keys.
+- Any single letter, such as Ö, is a key. It can only be typed if the layout has it.
+- With `--exact-case`, a capital letter still doesn't add Shift to a combination that has Ctrl.
+- Where a name is due, punctuation is a key, so `Ctrl+, Ctrl+.` is Ctrl and comma, and then Ctrl and
+  period. A comma with a space before it is a key too, unless it's between a key and a modifier.
+- Across a slash without spaces, two characters or two function keys share their modifiers, as in
+  `Ctrl+C/V`. Across a spaced slash or "or", only digits, arrows and pairs such as Home and End do.
+- Two keys joined by a plus sign, as in `A+B`, and typed text, such as `gg` or `:w`, aren't shortcuts.
+- One unknown name leaves its whole mark unchanged, with any alternatives in that mark.
+- Neighboring marks are one shortcut if a plus sign, a hyphen, a space or "then" joins them, or "and"
+  or "and press" after a modifier. A comma between marks is prose, so each gets its own fingering.
+- Marks in comments and scripts, and in Markdown's fenced blocks and code spans, are left alone.
+- A key with no one-word legend is called by its row and place. Keys with the same legend are told
+  apart by hand, or else by row and place.
+- The list is left out if it would be empty. Its line numbers are the original tutorial's.
+- An unknown name in a layout is a mistake, since a typo there would make shortcuts look untypable.
