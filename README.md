@@ -80,8 +80,8 @@ Proved:
 Checked on every run, where a failure would stop the program:
 - Each fingering is played on your layout, move by move, and has to type exactly the shortcut. It's
   proved that this check passes no fingering that taps a key that's still down, or that was held for
-  the same combination. It's also proved that, of the layers that are on, the check uses the highest
-  one that binds the key. Putting the moves into words is only tested.
+  the same combination. Picking the highest layer that's on and binds a key is proved too. The rest
+  of how the keyboard is played, and putting the moves into words, are only tested.
 
 Only tested:
 - No fingering has fewer presses, and one is found whenever there is one. The search is compared

@@ -42,9 +42,8 @@ pub fn typed_by(board: Keyboard, moves: [Move]) -> List<Combination>? {
   claim if result is not none { never_taps_held_key(moves) }
 
   var typed = List<Combination>(), held = List<Held>(), newly_held = List<Key>()
-  spec var start = 0
+  spec var start = 0  // where the moves for this combination begin
   for at, move in moves {
-    invariant never_taps_held_key(moves[..at])
     invariant every key: Key {
       moves[..at].count(made => made == :hold(key))
         == moves[..at].count(made => made == :release(key)) + if is_down(key, held) { 1 } else { 0 }

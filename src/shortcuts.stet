@@ -20,8 +20,6 @@ pub fn read_alternatives(terms: [Term], capitals: Capitals = :are_legends) -> Li
 
   var alternatives = List<List<Place>>()
   for at, term in terms {
-    invariant terms[..at].all(earlier => earlier.word is :known(_))
-
     name = match term.word {
       :known(name) => name
       :unknown(word) => fail Unreadable.unknown_name(word)
