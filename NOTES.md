@@ -36,7 +36,8 @@
 - Across a slash without spaces, two characters or two function keys share their modifiers, as in
   `Ctrl+C/V`. Across a spaced slash or "or", only digits, arrows and pairs such as Home and End do.
 - Two keys joined by a plus sign, as in `A+B`, and typed text, such as `gg` or `:w`, aren't shortcuts.
-- One unknown name leaves its whole mark unchanged, with any alternatives in that mark.
+- One unknown name leaves its whole mark unchanged, with any alternatives in that mark and every
+  mark that's joined to it. It may be a modifier, so "hold `Fn` and press `F5`" is joined too.
 - Neighboring marks are one shortcut if a plus sign, a hyphen, a space or "then" joins them, or "and"
   or "and press" after a modifier. A comma between marks is prose, so each gets its own fingering.
 - Marks in comments and scripts, and in Markdown's fenced blocks and code spans, are left alone.

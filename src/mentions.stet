@@ -12,19 +12,16 @@ pub data Mention { start: Size, end: Size, terms: List<Term> }
 
 // Returns the mentions in order.
 pub fn find_all(text: Str, format: Format) -> List<Mention> {
-  var mentions = List<Mention>(), previous = List<Term>()
+  var mentions = List<Mention>()
   for mark in marks.find_all(text, format) {
     own = read_pieces(mark.pieces)
     if edit mentions.last() is some(last)
-        and link(last.terms, previous, html.unescape(text[last.end..mark.start]), own)
-          is some(separator) {
+        and link(last.terms, html.unescape(text[last.end..mark.start]), own) is some(separator) {
       append(edit last.terms, separator, own)
       last.end = mark.end
     } else {
       mentions.push(Mention { start: mark.start, end: mark.end, terms: own })
     }
-
-    previous = own
   }
 
   mentions
@@ -77,13 +74,13 @@ const holding_phrases: List<Text> = [
   "and", "and press", "key and press", "and tap", "and hit", "while pressing",
 ]
 
-// Returns the separator by which the mark `next` continues the mention `so_far`, whose last mark is
-// `previous`. Marks stay apart unless joining them could change a fingering.
-fn link(so_far: [Term], previous: [Term], between: Str, next: [Term]) -> Separator? {
+// Returns the separator by which the mark `next` continues the mention `so_far`. A mark that can't
+// be read is joined like any other, or its neighbors would get fingerings for half a shortcut.
+fn link(so_far: [Term], between: Str, next: [Term]) -> Separator? {
   (last, first) = (try so_far.last(), try next.first())
-  if previous.is_empty() or between.count("\n") > 1 { return none }
+  if between.count("\n") > 1 { return none }
   words = unicode.words(between).join(" ")
-  if holding_phrases.has(words) and last.is_modifier() { return :plus }
+  if holding_phrases.has(words) and may_end_with_modifier(so_far) { return :plus }
 
   // A comma divides a list in prose, and a bar the cells of a table. A line break divides anything,
   // unless a separator clearly runs over it. A sign that begins a line is a bullet.
@@ -93,8 +90,6 @@ fn link(so_far: [Term], previous: [Term], between: Str, next: [Term]) -> Separat
   }
 
   separator = try terms.separator_between(between)
-  if separator == :plus { return separator }
-  if not is_shortcut(previous) or not is_shortcut(next) { return none }
   if shortcuts.starts_alternative([last, Term { ..first, separator }], 1) {
     none
   } else {
@@ -102,7 +97,11 @@ fn link(so_far: [Term], previous: [Term], between: Str, next: [Term]) -> Separat
   }
 }
 
-fn is_shortcut(mark: [Term]) -> Bool {
-  _ = shortcuts.read_alternatives(mark) catch _ { return false }
-  true
+// An unknown name may be a modifier, as Fn is, unless it clings to a key, as in the text ":wq".
+fn may_end_with_modifier(so_far: [Term]) -> Bool {
+  if so_far.last_items(2) is [before, last] and last.word is not :known(_) {
+    return last.separator != :nothing or not before.is_key()
+  }
+
+  so_far.last()?.is_key() == false
 }

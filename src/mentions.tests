@@ -43,9 +43,36 @@ test "sequences, and alternatives that share a key, are joined" {
 test "other marks stay apart" {
   between = each(", ", " | ", "\n", " or ", " and ", " to copy, ", " and press ", "\n- ", "\n\n+ ")
   expect readings("[Ctrl+C]{between}[Esc]") == ["Ctrl+C", "Esc"]
-  expect readings("[:wq] then [Enter]") == ["?", "Enter"]
 }
 
 test "an unknown name takes its whole combination with it" {
   expect readings(each("[Fn]+[F5]", "[Ctrl]+[Click]")) == ["?"]
+}
+
+test "a mark that can't be read takes its whole shortcut with it, wherever it stands" {
+  (one, other) = (each("+", " - ", " ", "", " then "), each("+", " - ", " ", "", " then "))
+  unreadable = each("[Fn]", "[:wq]", "[A+B]")
+  expect readings("{unreadable}{one}[Enter]") == ["?"]
+  expect readings("{unreadable}{one}[Ctrl]{other}[D]") == ["?"]
+  expect readings("[Ctrl]{one}{unreadable}{other}[D]") == ["?"]
+  expect readings("[Ctrl]{one}[D]{other}{unreadable}") == ["?"]
+}
+
+test "an unknown name may be a modifier, or share one" {
+  sketch = each(
+    "hold [Fn] and press [F5]",
+    "[⌃Fn] and [F5]",
+    "[Ctrl]/[Apple]+[D]",
+    "[Ctrl] or [Apple]+[D]",
+    "[Ctrl]+[Click]/[D]",
+  )
+
+  expect readings(sketch) == ["?"]
+}
+
+test "an unknown name leaves other shortcuts alone" {
+  between = each(", ", " or ", " / ", " | ", " to open, ", "\n- ")
+  expect readings("[Ctrl+Click]{between}[Enter]") == ["?", "Enter"]
+  expect readings("[Enter]{between}[Fn]+[F5]") == ["Enter", "?"]
+  expect readings("type [:wq] and press [Enter]") == ["?", "Enter"]
 }

@@ -45,11 +45,14 @@ pub fn starts_alternative(terms: [Term], at: Size) -> Bool {
   if at == 0 { return true }
   if terms[at].separator is not (:either | :tight_slash) { return false }
   is_tight = terms[at].separator == :tight_slash
-  (:known(before), :known(after)) = (terms[at - 1].word, terms[at].word) else return not is_tight
-  if before.is_modifier() != after.is_modifier() { return true }
-  (some(one), some(other)) = (before.meaning.key, after.meaning.key)
-    else return not is_tight and terms[at - 1].separator is :plus | :nothing
 
+  // A name that isn't known may be a modifier too, as in "Ctrl or Apple+C".
+  if terms[at - 1].is_modifier() and not terms[at].is_key() {
+    return not is_tight and terms[at - 1].separator is :plus | :nothing
+  }
+
+  (:known(before), :known(after)) = (terms[at - 1].word, terms[at].word) else return not is_tight
+  (some(one), some(other)) = (before.meaning.key, after.meaning.key) else return true
   one == other or not (are_related(one, other) or (is_tight and are_alike(one, other)))
 }
 

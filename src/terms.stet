@@ -118,6 +118,8 @@ fn word_for(spelling: Str) -> Word {
 
 pub fn Term.is_modifier(self) -> Bool { @word is :known(name) and name.is_modifier() }
 
+pub fn Term.is_key(self) -> Bool { @word is :known(name) and not name.is_modifier() }
+
 fn follows_modifier(terms: [Term]) -> Bool { terms.last()?.is_modifier() == true }
 
 fn is_word_char(char: Char) -> Bool { unicode.is_letter(char) or char.is_digit() }
