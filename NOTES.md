@@ -38,6 +38,7 @@
 - Two keys joined by a plus sign, as in `A+B`, and typed text, such as `gg` or `:w`, aren't shortcuts.
 - One unknown name leaves its whole mark unchanged, with any alternatives in that mark and every
   mark that's joined to it. It may be a modifier, so "hold `Fn` and press `F5`" is joined too.
+  A mark with no text, such as an icon, counts as an unknown name.
 - Neighboring marks are one shortcut if a plus sign, a hyphen, a space or "then" joins them, or "and"
   or "and press" after a modifier. A comma between marks is prose, so each gets its own fingering.
 - Marks in comments and scripts, and in Markdown's fenced blocks and code spans, are left alone.

@@ -6,8 +6,7 @@ import ./marks { Format, Piece }
 import ./shortcuts
 import ./terms { Separator, Term }
 
-// Covers the bytes from `start` to just before `end`. It has no terms if its mark is empty or is
-// never closed.
+// Covers the bytes from `start` to just before `end`.
 pub data Mention { start: Size, end: Size, terms: List<Term> }
 
 // Returns the mentions in order.
@@ -58,15 +57,21 @@ fn read_pieces(pieces: [Piece]) -> List<Term> {
 
     separator = terms.separator_between(between) else return read_as_one(pieces)
     if whole.is_empty() and separator != :space { return read_as_one(pieces) }
-    append(edit whole, separator, terms.split(piece.text))
+    append(edit whole, separator, split_or_blank(piece.text))
     between.clear()
   }
 
-  if terms.separator_between(between) == :space { whole } else { read_as_one(pieces) }
+  ends_with_keycap = not whole.is_empty() and terms.separator_between(between) == :space
+  if ends_with_keycap { whole } else { read_as_one(pieces) }
 }
 
 fn read_as_one(pieces: [Piece]) -> List<Term> {
-  terms.split(pieces.map(piece => piece.text).join(""))
+  split_or_blank(pieces.map(piece => piece.text).join(""))
+}
+
+fn split_or_blank(text: Str) -> List<Term> {
+  found = terms.split(text)
+  if found.is_empty() { [Term { separator: :space, word: :blank }] } else { found }
 }
 
 // After a modifier, these make a combination, as in "hold Ctrl and press C".

@@ -51,12 +51,15 @@ test "an unknown name takes its whole combination with it" {
 
 test "a mark that can't be read takes its whole shortcut with it, wherever it stands" {
   (one, other) = (each("+", " - ", " ", "", " then "), each("+", " - ", " ", "", " then "))
-  unreadable = each("[Fn]", "[:wq]", "[A+B]")
+  unreadable = each("[Fn]", "[:wq]", "[A+B]", "[]", "[ ]", "[<i class=globe></i>]")
   expect readings("{unreadable}{one}[Enter]") == ["?"]
   expect readings("{unreadable}{one}[Ctrl]{other}[D]") == ["?"]
   expect readings("[Ctrl]{one}{unreadable}{other}[D]") == ["?"]
   expect readings("[Ctrl]{one}[D]{other}{unreadable}") == ["?"]
+  expect readings("[[Ctrl]{one}{unreadable}{other}[D]]") == ["?"]
 }
+
+test "so does a mark that's never closed" { expect readings("[Ctrl]+[D\n\n[Esc]") == ["?", "Esc"] }
 
 test "an unknown name may be a modifier, or share one" {
   sketch = each(

@@ -16,13 +16,14 @@ type Place { separator: Separator, choices: List<Name> }
 // Returns each of the alternatives that the terms spell. There's at least one.
 pub fn read_alternatives(terms: [Term], capitals: Capitals = :are_legends) -> List<Shortcut> {
   // A name that isn't known never gets a guess.
-  claim if terms.any(term => term.word is :unknown(_)) { fails }
+  claim if terms.any(term => term.word is not :known(_)) { fails }
 
   var alternatives = List<List<Place>>()
   for at, term in terms {
     name = match term.word {
       :known(name) => name
       :unknown(word) => fail Unreadable.unknown_name(word)
+      :blank => fail Unreadable.not_a_shortcut
     }
 
     if starts_alternative(terms, at) { alternatives.push([]) }

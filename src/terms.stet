@@ -13,7 +13,8 @@ pub type Separator =
   | either       // F5 or Ctrl+R
   | tight_slash  // Ctrl/Cmd
 
-pub type Word = known(Name) | unknown(Text)
+// A blank stands for a mark with no text to read, such as an icon, or one that's never closed.
+pub type Word = known(Name) | unknown(Text) | blank
 
 // A word, and what separates it from the one before. The first has a space.
 pub data Term { separator: Separator, word: Word }
