@@ -39,8 +39,9 @@
 - One unknown name leaves its whole mark unchanged, with any alternatives in that mark and every
   mark that's joined to it. It may be a modifier, so "hold `Fn` and press `F5`" is joined too.
   A mark with no text, such as an icon, counts as an unknown name.
-- Neighboring marks are one shortcut if a plus sign, a hyphen, a space or "then" joins them, or "and"
-  or "and press" after a modifier. A comma between marks is prose, so each gets its own fingering.
+- Neighboring marks are one shortcut if a plus sign, a hyphen, a space or "then" joins them, or
+  "and", "and press" or a line break after a modifier. Styling between them is ignored. A comma
+  between marks is prose, so each gets its own fingering, as it does after a blank line or a bullet.
 - Marks in comments and scripts, and in Markdown's fenced blocks and code spans, are left alone.
 - A key with no one-word legend is called by its row and place. Keys with the same legend are told
   apart by hand, or else by row and place.

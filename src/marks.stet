@@ -119,6 +119,26 @@ fn decode(written: Str, format: Format) -> Text {
   decoded + html.unescape(rest)
 }
 
+const emphasis = ascii_set("*_")
+
+// Returns what a reader sees of the text between two marks. Either mark may be in bold, and some
+// tools put each plus sign in a <span>.
+pub fn without_styling(between: Str, format: Format) -> Text {
+  var written = "", written_to = 0, at = 0
+  while at < between.size {
+    if tag_at(between, at) is some(tag) and inline_tags.has(tag.name) {
+      written.add(between[written_to..at])
+      at = tag_end(between, tag)
+      written_to = at
+    } else {
+      at += 1
+    }
+  }
+
+  written.add(between[written_to..])
+  decode(if format == :markdown { written.trim_chars(emphasis) } else { written }, format)
+}
+
 // If a fenced block, a code span or an escape begins at `at`, returns where it ends.
 fn markdown_literal_end(text: [u8], at: Size) -> Size? {
   if (at == 0 or text[at - 1] == '\n') and fenced_block_end(text, at) is some(end) { return end }

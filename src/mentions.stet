@@ -1,6 +1,5 @@
 // Groups a tutorial's marks into the shortcuts that it mentions. One shortcut often has a mark for
 // each key, as in <kbd>Ctrl</kbd>+<kbd>C</kbd>.
-import html
 import unicode
 import ./marks { Format, Piece }
 import ./shortcuts
@@ -15,7 +14,7 @@ pub fn find_all(text: Str, format: Format) -> List<Mention> {
   for mark in marks.find_all(text, format) {
     own = read_pieces(mark.pieces)
     if edit mentions.last() is some(last)
-        and link(last.terms, html.unescape(text[last.end..mark.start]), own) is some(separator) {
+        and link(last.terms, read_gap(text[last.end..mark.start], format), own) is some(separator) {
       append(edit last.terms, separator, own)
       last.end = mark.end
     } else {
@@ -79,26 +78,46 @@ const holding_phrases: List<Text> = [
   "and", "and press", "key and press", "and tap", "and hit", "while pressing",
 ]
 
-// Returns the separator by which the mark `next` continues the mention `so_far`. A mark that can't
-// be read is joined like any other, or its neighbors would get fingerings for half a shortcut.
-fn link(so_far: [Term], between: Str, next: [Term]) -> Separator? {
-  (last, first) = (try so_far.last(), try next.first())
-  if between.count("\n") > 1 { return none }
-  words = unicode.words(between).join(" ")
-  if holding_phrases.has(words) and may_end_with_modifier(so_far) { return :plus }
+// What the text between two marks does to them.
+type Gap = divides | joins(Separator) | joins_a_modifier(Separator) | offers_choice(Separator)
 
-  // A comma divides a list in prose, and a bar the cells of a table. A line break divides anything,
-  // unless a separator clearly runs over it. A sign that begins a line is a bullet.
-  if words == "," or words == "|" { return none }
-  if between.cut('\n') is (line_end, some(_)) and line_end.is_blank() and words.size <= 1 {
-    return none
+fn read_gap(written: Str, format: Format) -> Gap {
+  seen = marks.without_styling(written, format)
+  words = unicode.words(seen).join(" ").lower_ascii()
+
+  // A comma divides a list in prose, and a bar the cells of a table.
+  if words == "," or words == "|" or ends_paragraph(seen, format) { return :divides }
+  if holding_phrases.has(words) { return :joins_a_modifier(:plus) }
+
+  // A line break may divide a list, or be where a combination was wrapped.
+  if words.is_empty() and seen.has('\n') { return :joins_a_modifier(:space) }
+  separator = terms.separator_between(seen) else return :divides
+  if separator is :either | :tight_slash { :offers_choice(separator) } else { :joins(separator) }
+}
+
+// Whether the text between two marks has a blank line, or begins an item of a Markdown list.
+fn ends_paragraph(between: Str, format: Format) -> Bool {
+  lines = between.split('\n').list()
+  for at in 1..lines.size {
+    if at < lines.size - 1 and lines[at].is_blank() { return true }
+    is_bullet = lines[at].trim_start().bytes is ['+' | '-', ' ' | '\t', ..]
+    if format == :markdown and is_bullet { return true }
   }
 
-  separator = try terms.separator_between(between)
-  if shortcuts.starts_alternative([last, Term { ..first, separator }], 1) {
-    none
-  } else {
-    separator
+  false
+}
+
+// Returns the separator by which the mark `next` continues the mention `so_far`. A mark that can't
+// be read is joined like any other, or its neighbors would get fingerings for half a shortcut.
+fn link(so_far: [Term], gap: Gap, next: [Term]) -> Separator? {
+  match gap {
+    :divides => none
+    :joins(separator) => separator
+    :joins_a_modifier(separator) => if may_end_with_modifier(so_far) { separator } else { none }
+    :offers_choice(separator) => {
+      sides = [try so_far.last(), Term { ..try next.first(), separator }]
+      if shortcuts.starts_alternative(sides, 1) { none } else { separator }
+    }
   }
 }
 

@@ -1,7 +1,7 @@
 // Takes square brackets for <kbd> tags, and returns how each mention is read.
-fn readings(sketch: Str) -> List<Text> {
+fn readings(sketch: Str, format: Format = :markdown) -> List<Text> {
   text = sketch.replace("[", "<kbd>").replace("]", "</kbd>")
-  find_all(text, :markdown).map(mention => {
+  find_all(text, format).map(mention => {
     alternatives = shortcuts.read_alternatives(mention.terms) catch _ { return "?" }
     alternatives.map(shortcut => shortcut.shown).join(" or ")
   })
@@ -23,6 +23,31 @@ test "a combination may have a mark for each key" {
   )
 
   expect readings(sketch) == ["Ctrl+C"]
+}
+
+test "styling and wrapped lines don't cut a combination in two" {
+  sketch = each(
+    "[Ctrl]<span>+</span>[D]",
+    "<b>[Ctrl]</b> + <b>[D]</b>",
+    "[Ctrl]&minus;[D]",
+    "[Ctrl]\n  +\n  [D]",
+    "[Ctrl]\r\n+[D]",
+    "[Ctrl]\n[D]",
+    "Hold [Ctrl] And\nPress [D]",
+  )
+
+  expect readings(sketch, each(Format.all)) == ["Ctrl+D"]
+}
+
+test "only Markdown has emphasis, escapes and bullets" {
+  expect readings(each("**[Ctrl]**+**[D]**", "_[Ctrl]_ _[D]_", "[Ctrl]\\+[D]")) == ["Ctrl+D"]
+  expect readings("[Ctrl]\n+ [D]", :html) == ["Ctrl+D"]
+  expect readings("[Ctrl]\n{each("+", "  -", "*")} [D]") == ["Ctrl", "D"]
+}
+
+test "a modifier doesn't reach into the next paragraph, cell or item" {
+  between = each("\n\n", " +\r\n \r\n", "</td><td>", "</li>\n<li>", "<br>")
+  expect readings("[Ctrl]{between}[D]", each(Format.all)) == ["Ctrl", "D"]
 }
 
 test "punctuation in a mark of its own is a key" {

@@ -36,6 +36,7 @@ const phrases: List<(Text, Separator)> = [
   ("plus", :plus),
   ("-", :plus),
   ("–", :plus),
+  ("−", :plus),
 ]
 
 pub fn split(text: Str) -> List<Term> {
