@@ -33,6 +33,8 @@
 - With `--exact-case`, a capital letter still doesn't add Shift to a combination that has Ctrl.
 - Where a name is due, punctuation is a key, so `Ctrl+, Ctrl+.` is Ctrl and comma, and then Ctrl and
   period. A comma with a space before it is a key too, unless it's between a key and a modifier.
+- If a mark puts a key straight after its modifier anywhere, a sign that could be read either way is
+  a key. So `⌘+, ⌘-` begins with Cmd and plus, and `⌘+, ⌘+-` with Cmd and comma.
 - Across a slash without spaces, two characters or two function keys share their modifiers, as in
   `Ctrl+C/V`. Across a spaced slash or "or", only digits, arrows and pairs such as Home and End do.
 - Two keys joined by a plus sign, as in `A+B`, and typed text, such as `gg` or `:w`, aren't shortcuts.

@@ -39,7 +39,22 @@ const phrases: List<(Text, Separator)> = [
   ("−", :plus),
 ]
 
+// Whether a text puts a sign between a modifier and its key, as "⌘+K" does and "⌘K" doesn't.
+type Style = with_signs | without_signs
+
 pub fn split(text: Str) -> List<Term> {
+  terms = split_in_style(text, :with_signs)
+  for at in 1..terms.size {
+    has_no_sign = terms[at].separator is :space | :nothing
+    if has_no_sign and terms[at - 1].is_modifier() and terms[at].is_key() {
+      return split_in_style(text, :without_signs)
+    }
+  }
+
+  terms
+}
+
+fn split_in_style(text: Str, style: Style) -> List<Term> {
   var terms = List<Term>(), rest = unicode.trim(text), separator = Separator.space
   while not rest.is_empty() {
     if cut_brackets(rest) is some((inside, after)) {
@@ -54,8 +69,14 @@ pub fn split(text: Str) -> List<Term> {
       after = skip_gloss(after_word, word)
       terms.push(Term { separator, word })
       modifier: Previous = if is_symbol(rest) { :modifier_symbol } else { :modifier }
-      (separator, rest) =
-        read_separator(after, if follows_modifier(terms) { modifier } else { :key })
+      (separator, rest) = if not follows_modifier(terms) {
+        read_separator(after, :key)
+      } else if is_modified_sign(after, modifier, terms, style) {
+        read_gap(after)
+      } else {
+        read_separator(after, modifier)
+      }
+
       if separator == :nothing and cut_brackets(rest) is not none { separator = :space }
     }
   }
@@ -188,13 +209,17 @@ pub fn separator_between(text: Str) -> Separator? {
 // What kind of word a separator would follow.
 type Previous = key | modifier | modifier_symbol
 
+fn read_gap(text: Str) -> (Separator, Str) {
+  trimmed = unicode.trim(text)
+  (if trimmed.size < text.size { :space } else { :nothing }, trimmed)
+}
+
 // Returns the separator at the start of `text`, and the text from the next word on.
 fn read_separator(text: Str, previous: Previous) -> (Separator, Str) {
-  trimmed = unicode.trim(text)
-  is_spaced = trimmed.size < text.size
-  gap: Separator = if is_spaced { :space } else { :nothing }
+  (gap, trimmed) = read_gap(text)
+  is_spaced = gap == :space
   is_key = is_comma_key(trimmed, is_spaced, previous)
-    or is_sign_key(trimmed, is_spaced)
+    or is_sign_key(trimmed, is_spaced, previous)
     or (previous == :modifier_symbol and not is_spaced and trimmed.get(1) == ' ')  // ⌘+ ⌘/
   if is_key { return (gap, trimmed) }
 
@@ -221,14 +246,46 @@ fn is_comma_key(text: Str, is_spaced: Bool, previous: Previous) -> Bool {
 }
 
 // Whether `text` begins with a plus or minus key that more follows, as after the first Ctrl of
-// "Ctrl+/-", "Ctrl +, Ctrl -" and "Ctrl + / Ctrl -".
-fn is_sign_key(text: Str, is_spaced: Bool) -> Bool {
+// "Ctrl+/-", "Ctrl +, Ctrl -" and "Ctrl Plus sign", or the first W of "^W + / ^W -".
+fn is_sign_key(text: Str, is_spaced: Bool, previous: Previous) -> Bool {
+  if strip_phrase(text, "plus") is some(rest) {
+    return skip_gloss(rest, word_for("+")).size < rest.size
+  }
+
   if text.get(0) is not some('+' | '-') { return false }
   after = text[1..]
   other_sign = if text.starts_with("+") { "-" } else { "+" }
+  is_pair = after.starts_with(" / ") and after.ends_with(other_sign) and is_operand(after[3..])
   after.starts_with("/{other_sign}")
     or (is_spaced and after.starts_with(", "))
-    or (after.starts_with(" / ") and after.ends_with(other_sign) and is_operand(after[3..]))
+    or (previous == :key and is_pair)
+}
+
+// Whether `text` begins with a sign that's the key for the modifiers that end `terms`. The rest of
+// the text may decide: "⌘+," has a plus key in "⌘+, ⌘-", but a comma key in "⌘+, ⌘+K".
+fn is_modified_sign(text: Str, previous: Previous, terms: [Term], style: Style) -> Bool {
+  (gap, trimmed) = read_gap(text)
+  if trimmed.starts_with("/, ") or trimmed.starts_with("|, ") { return true }
+  if style == :with_signs { return false }
+
+  (sign, after) = cut_piece(trimmed)
+  if not ["+", "-", "/", "|", "plus"].any(each => sign.equals_no_case_ascii(each)) { return false }
+  if after.strip_prefix(" / ") is some(alternative) { return is_operand(alternative) }
+
+  // One mark often has both styles, as "Ctrl+, / ⌘," does.
+  if gap == :nothing and previous == :modifier { return false }
+  after.starts_with(", ") or repeats_modifier(terms, word_for(cut_piece(unicode.trim(after)).0))
+}
+
+// Whether `word` is one of the modifiers that end `terms`, and so begins another combination.
+pub fn repeats_modifier(terms: [Term], word: Word) -> Bool {
+  :known(name) = word else return false
+  for term in reverse terms {
+    if not term.is_modifier() { break }
+    if term.word is :known(earlier) and earlier.meaning == name.meaning { return true }
+  }
+
+  false
 }
 
 fn is_operand(text: Str) -> Bool {

@@ -29,6 +29,8 @@ test "a plus sign is a key or a separator by its place" {
   expect sketch("Ctrl +, Ctrl -") == "Ctrl Plus,Ctrl Minus"
   expect sketch("Ctrl + / Ctrl -") == "Ctrl Plus|Ctrl Minus"
   expect sketch("Ctrl + / or Ctrl + -") == "Ctrl+Slash|Ctrl+Minus"
+  expect sketch("^W + / ^W -") == "Ctrl+W Plus|Ctrl+W Minus"
+  expect sketch(each("Ctrl Plus sign", "Ctrl Plus (+)")) == "Ctrl Plus"
   expect sketch("Ctrl+/-") == "Ctrl~Plus/Minus"
   expect sketch("Ctrl+Num +") == "Ctrl+NumpadPlus"
 }
@@ -42,6 +44,23 @@ test "a comma is a key or a separator by its place" {
   expect sketch("Alt, F, S") == "Alt,F,S"
   expect sketch("⌘, or Ctrl+,") == "Cmd~Comma|Ctrl+Comma"
   expect sketch("Ctrl+C, or Esc") == "Ctrl+C|Esc"
+}
+
+test "the rest of a mark shows whether it writes a sign before each key" {
+  expect sketch("⌘+, ⌘-") == "Cmd~Plus,Cmd~Minus"
+  expect sketch("⌘+, ⌘+-") == "Cmd+Comma Cmd+Minus"
+  expect sketch("⌘+⌘-") == "Cmd~Plus~Cmd~Minus"
+  expect sketch("Ctrl + / Ctrl + -") == "Ctrl+Slash Ctrl+Minus"
+  expect sketch("Ctrl+ / Ctrl-") == "Ctrl~Plus|Ctrl~Minus"
+  expect sketch("Ctrl + Ctrl + Up") == "Ctrl+Ctrl+Up"
+}
+
+test "a mark may have both styles" {
+  expect sketch(each("Ctrl+, / ⌘,", "Ctrl + , or ⌘,")) == "Ctrl+Comma|Cmd~Comma"
+  expect sketch(each("Ctrl+/ / ⌘/", "Ctrl + / or ⌘/")) == "Ctrl+Slash|Cmd~Slash"
+  expect sketch("⌃+C or ⌘C") == "Ctrl+C|Cmd~C"
+  expect sketch("Ctrl + Alt K") == "Ctrl+Alt K"
+  expect sketch("⌃/⌘K") == "Ctrl/Cmd~K"
 }
 
 test "a name may have two words" {
