@@ -44,6 +44,8 @@
 - Neighboring marks are one shortcut if a plus sign, a hyphen, a space or "then" joins them, or
   "and", "and press" or a line break after a modifier. Styling between them is ignored. A comma
   between marks is prose, so each gets its own fingering, as it does after a blank line or a bullet.
+- A plus sign or hyphen that clings to a modifier at the end of a mark is a separator if the next
+  mark goes on with that combination, as in `Ctrl+` `Shift+` `P`.
 - Marks in comments and scripts, and in Markdown's fenced blocks and code spans, are left alone.
 - A key with no one-word legend is called by its row and place. Keys with the same legend are told
   apart by hand, or else by row and place.

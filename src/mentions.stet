@@ -26,8 +26,7 @@ pub fn find_all(text: Str, format: Format) -> List<Mention> {
 }
 
 fn append(edit whole: List<Term>, separator: Separator, part: [Term]) {
-  // In <kbd>Ctrl+</kbd><kbd>C</kbd>, the first mark's plus sign turns out to be a separator.
-  if separator == :space and ends_with_loose_plus(whole) and part.first()?.is_modifier() == false {
+  if separator == :space and part.first() is some(next) and ends_with_loose_sign(whole, next) {
     whole.truncate(whole.size - 1)
   }
 
@@ -36,12 +35,14 @@ fn append(edit whole: List<Term>, separator: Separator, part: [Term]) {
   }
 }
 
-fn ends_with_loose_plus(whole: [Term]) -> Bool {
-  [modifier, plus] = whole.last_items(2) else return false
+// In <kbd>Ctrl+</kbd><kbd>C</kbd>, the first mark's plus sign turns out to be a separator.
+fn ends_with_loose_sign(whole: [Term], next: Term) -> Bool {
+  [modifier, sign] = whole.last_items(2) else return false
   modifier.is_modifier()
-    and plus.separator == :nothing
-    and plus.word is :known(name)
-    and name.shown == "Plus"
+    and sign.separator == :nothing
+    and sign.word is :known(name)
+    and name.shown is "Plus" | "Minus"
+    and not terms.repeats_modifier(whole[..whole.size - 1], next.word)
 }
 
 // Nested marks say which text is keys and which is separators. If there's other text between them,

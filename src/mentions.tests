@@ -58,6 +58,11 @@ test "punctuation in a mark of its own is a key" {
   expect readings("[⌘+]/[⌘-]") == ["Cmd+Plus", "Cmd+Minus"]
 }
 
+test "a sign that ends a mark leads to the next, unless that repeats a modifier" {
+  expect readings(each("[Ctrl+][Shift+][P]", "[Ctrl-] [Shift-P]")) == ["Ctrl+Shift+P"]
+  expect readings("[⌥⌘+] [⌥⌘-]") == ["Option+Cmd+Plus then Option+Cmd+Minus"]
+}
+
 test "sequences, and alternatives that share a key, are joined" {
   expect readings(each("[Ctrl]+[K] [Ctrl]+[C]", "[Ctrl+K], then [Ctrl+C]"))
     == ["Ctrl+K then Ctrl+C"]

@@ -32,6 +32,8 @@ table Notation | ctrl: Str  | alt: Str  | key: Str | omits_signs: Bool {
   symbols      | "⌃"        | "⌥"       | "#"      | true
   marks_plus   | "[Ctrl]+"  | "[Alt]+"  | "[#]"    | false
   marks_spaced | "[Ctrl] "  | "[Alt] "  | "[#]"    | false
+  marks_ending | "[Ctrl+]"  | "[Alt+]"  | "[#]"    | false
+  marks_hyphen | "[Ctrl-]"  | "[Alt-]"  | "[#]"    | false
 }
 
 table Link   | text: Str | is_choice: Bool {
