@@ -24,7 +24,8 @@
 - Every hold and every tap is one press, and a release is none. A key may stay down through a
   sequence, and a layer key may be released while a modifier from its layer stays down.
 - Among fingerings with the fewest presses, the one with the fewest releases wins, and then the one
-  that holds the fewest keys with the hand that taps. The first half of each row is the left hand's.
+  that holds the fewest keys with the hand that taps. The first half of each row is the left hand's,
+  with any middle key.
 - A shortcut is typed with exactly its modifiers, and no others.
 - Modifiers alone are held and not tapped, since tapping a dual-role key types something else.
 - Left and right modifiers are the same. Cmd, Win, Super and Meta are one modifier, but Emacs's `M-`

@@ -89,35 +89,53 @@ fn after_move(grid: [List<Cell>], goals: [Goal], hands: Hands, move: Move) -> Ha
   next
 }
 
-fn fewest_by_model(grid: [List<Cell>], goals: [Goal]) -> Int? {
-  var seen = Set.of([at_rest]), reached: List<Hands> = [at_rest], presses = 0
-  while not reached.is_empty() {
-    // Releases are free, so they add to the states that this many presses reach.
-    var at = 0
-    while at < reached.size {
-      for key in 0..key_count {
-        next = after_move(grid, goals, reached[at], :release(key)) else continue
-        if seen.add(next) { reached.push(next) }
-      }
+// What NOTES.md ranks fingerings by, in order.
+data Effort { presses: Int = 0, releases: Int = 0, held_by_tapping_hand: Int = 0 }
 
-      at += 1
+Effort is Ordered
+
+const is_left: [Bool; key_count] = [true, true, true, false, false]
+
+fn Effort.after(self, hands: Hands, move: Move) -> Effort {
+  var effort = self
+  if move is :release(_) { effort.releases += 1 } else { effort.presses += 1 }
+  if move is :tap(tapped) | :touch(tapped) {
+    for key, down in hands.down {
+      if down is not none and is_left[key] == is_left[tapped] { effort.held_by_tapping_hand += 1 }
     }
-
-    if reached.any(hands => hands.done == goals.size) { return presses }
-    var further = List<Hands>()
-    for hands in reached {
-      for key in 0..key_count {
-        for move in [Move.hold(key), Move.tap(key), Move.touch(key)] {
-          next = after_move(grid, goals, hands, move) else continue
-          if seen.add(next) { further.push(next) }
-        }
-      }
-    }
-
-    (reached, presses) = (further, presses + 1)
   }
 
-  none
+  effort
+}
+
+// Tries every move from every state, and again whenever it finds an easier way to that state.
+fn least_by_model(grid: [List<Cell>], goals: [Goal]) -> Effort? {
+  var least = Map.of_pairs([(at_rest, Effort {})]), waiting = Deque<Hands>()
+  waiting.push_back(at_rest)
+  while waiting.pop_front() is some(hands) {
+    for key in 0..key_count {
+      for move in [Move.hold(key), Move.release(key), Move.tap(key), Move.touch(key)] {
+        next = after_move(grid, goals, hands, move) else continue
+        effort = least[hands].after(hands, move)
+        if least.get(next) is some(known) and known <= effort { continue }
+        least[next] = effort
+        if next.done < goals.size { waiting.push_back(next) }
+      }
+    }
+  }
+
+  least.filter_map((hands, effort) => if hands.done == goals.size { effort } else { none }).min()
+}
+
+// Returns none unless the moves type just the goals.
+fn play(grid: [List<Cell>], goals: [Goal], moves: [Move]) -> Effort? {
+  var hands = at_rest, effort = Effort {}
+  for move in moves {
+    effort = effort.after(hands, move)
+    hands = try after_move(grid, goals, hands, move)
+  }
+
+  if hands.done == goals.size { effort } else { none }
 }
 
 // Returns the search's fingering, after checking it against the model.
@@ -130,15 +148,11 @@ fn compare(grid: [List<Cell>], goals: [Goal]) -> List<Move>? {
   shortcut = goals.map(goal => goal.text).join(" then ")
   wanted = shortcuts.read_alternatives(terms.split(shortcut))[0].combinations
   found = search.fewest_presses(layout.parse(description), wanted)
-  presses = found.map(moves => moves.count(move => move is not :release(_)))
-  expect (description, shortcut, presses) == (description, shortcut, fewest_by_model(grid, goals))
+  effort = found.map(moves => {
+    play(grid, goals, moves) else panic("{shortcut} is wrong on {description}")
+  })
 
-  var hands = at_rest
-  for move in try found {
-    hands = after_move(grid, goals, hands, move) else panic("{shortcut} is wrong on {description}")
-  }
-
-  expect hands.done == goals.size
+  expect (description, shortcut, effort) == (description, shortcut, least_by_model(grid, goals))
   found
 }
 
@@ -151,7 +165,7 @@ fn compare_at_random(edit rng: random.Rng) -> List<Move>? {
   compare(grid, goals)
 }
 
-test "a fingering works and is the shortest, and one is found if there is one" (seed: u64) {
+test "a fingering works and takes the least effort, and one is found if there is one" (seed: u64) {
   var rng = random.new(seed)
   _ = compare_at_random(edit rng)
 }
