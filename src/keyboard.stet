@@ -14,8 +14,13 @@ pub data Layer { bindings: List<Binding?> }
 pub type Hand = left | right
 pub data PhysicalKey { name: Text, hand: Hand }
 
+// A fingering calls keys by name, so no two may share one.
 pub data Keyboard { keys: List<PhysicalKey>, layers: List<Layer> }
-  where layers.all(layer => layer.bindings.size == keys.size)
+  where layers.all(layer => layer.bindings.size == keys.size) and have_distinct_names(keys)
+
+fn have_distinct_names(physical: [PhysicalKey]) -> Bool {
+  Set.of(physical.map(key => key.name)).size == physical.size
+}
 
 // A key that's down. It goes on doing what it did when it was pressed, whatever happens to the
 // layer that it was pressed on.

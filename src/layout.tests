@@ -1,4 +1,5 @@
 import ./keys { Combination, Modifiers }
+import ./reader
 
 const split34: Str = embed "../examples/split34.layout"
 
@@ -34,6 +35,53 @@ test "no two keys have the same name" {
   expect key_names("Shift , xxx shift") == ["left Shift", "Comma", "row 1 key 3", "right Shift"]
   expect key_names("A A Ctrl+C (base)")
     == ["A at row 1 key 1", "A at row 1 key 2", "row 1 key 3", "base"]
+}
+
+// Cells whose legends clash with each other, or with the words that tell keys apart.
+table Keycap   | cell: Str    | legend: Str {
+  a            | "A"          | "A"
+  small_a      | "a(Ctrl)"    | "A"
+  layer_a      | "(a)"        | "a"
+  shift        | "Shift"      | "Shift"
+  shift_symbol | "(⇧)"        | "Shift"
+  left         | "←"          | "Left"
+  comma        | ","          | "Comma"
+  comma_word   | "comma(row)" | "Comma"
+  layer_row    | "(row)"      | "row"
+  whole        | "Ctrl+A(a)"  | ""
+  dead         | "xxx"        | ""
+  see_through  | "___"        | ""
+}
+
+type KeycapRow = List<Keycap> where 1 <= it.size <= 12
+type KeycapRows = List<KeycapRow> where 1 <= it.size <= 4
+
+fn expect_clear_names(rows: [KeycapRow]) {
+  grid = rows.map(row => row.map(keycap => keycap.cell).join(" ")).join("\n// a comment\n")
+  board = parse("layer base\n{grid}\nlayer a\n{grid}\nlayer row\n{grid}")
+  legends = rows.map(row => row.map(keycap => "{keycap.legend}"))
+  expect board.keys.size == rows.sum(row => row.size)
+  for at, key in board.keys {
+    expect (key.name, reader.keys_called(key.name, legends)) == (key.name, [at])
+
+    // Notes aren't escaped, and commas divide their moves.
+    expect key.name.bytes.all(byte => byte.is_letter() or byte.is_digit() or byte == ' ')
+  }
+}
+
+test "a key's name means that key to a reader, and no other" (rows: KeycapRows) {
+  expect_clear_names(rows)
+}
+
+test "the same for every three keys, in one row or two" {
+  for one in Keycap.all {
+    for two in Keycap.all {
+      for three in Keycap.all {
+        expect_clear_names([[one, two, three]])
+        expect_clear_names([[one, two], [three]])
+      }
+    }
+  }
 }
 
 test "a byte-order mark and CR LF are accepted" {
