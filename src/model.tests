@@ -1,11 +1,11 @@
-// Compares the search with a plain model of a keyboard, which tries every move and rules out none.
-// The model shares no code with the program: they only meet in the text of layouts and shortcuts.
+// Compares the printed fingerings with a plain model of a keyboard, which tries every move and
+// rules out none. The model shares no code with the program: they only meet in the text of layouts,
+// tutorials and notes.
 import random
 import ./fingering { Move }
 import ./layout
-import ./search
-import ./shortcuts
-import ./terms
+import ./reader
+import ./tutorial
 
 const key_count = 5
 const layer_count = 4
@@ -32,15 +32,62 @@ table Cell        | text: Str      | letter: Int | tapped: u8 | held: u8 | layer
 
 table Goal     | text: Str      | letter: Int | modifiers: u8 {
   a            | "A"            | 1           | 0
-  ctrl_a       | "Ctrl+A"       | 1           | 1
-  shift_a      | "Shift+A"      | 1           | 2
-  ctrl_shift_a | "Ctrl+Shift+A" | 1           | 3
+  ctrl_a       | "Ctrl A"       | 1           | 1
+  shift_a      | "Shift A"      | 1           | 2
+  ctrl_shift_a | "Ctrl Shift A" | 1           | 3
   equals       | "="            | 2           | 0
   plus         | "+"            | 2           | 2
-  ctrl_equals  | "Ctrl+="       | 2           | 1
-  ctrl_plus    | "Ctrl++"       | 2           | 3
+  ctrl_equals  | "Ctrl ="       | 2           | 1
+  ctrl_plus    | "Ctrl +"       | 2           | 3
   ctrl         | "Ctrl"         | 0           | 1
-  ctrl_shift   | "Ctrl+Shift"   | 0           | 3
+  ctrl_shift   | "Ctrl Shift"   | 0           | 3
+}
+
+// What the program is given in place of the model's A and Ctrl.
+table RealKey | cell: Str | legend: Str | written: Str {
+  letter      | "A"       | "A"         | "a"
+  comma       | ","       | "Comma"     | ","
+  named_comma | ","       | "Comma"     | "comma"
+  minus       | "-"       | "Minus"     | "-"
+  slash       | "Slash"   | "Slash"     | "/"
+  page_up     | "PgUp"    | "PgUp"      | "Page Up"
+}
+
+table RealModifier | cell: Str | written: Str {
+  ctrl             | "Ctrl"    | "Ctrl"
+  alt              | "Alt"     | "option"
+  gui              | "Gui"     | "⌘"
+  alt_gr           | "AltGr"   | "Alt Gr"
+}
+
+data Spelling { key: RealKey, modifier: RealModifier, joiner: Text }
+
+const joiners: List<Text> = ["+", " + ", "-", " ", "</kbd>+<kbd>", "</kbd> <kbd>"]
+
+fn Spelling.of_cell(self, cell: Cell) -> Text {
+  cell.text.replace("A", @key.cell).replace("Ctrl", @modifier.cell)
+}
+
+fn Spelling.of_goal(self, goal: Goal) -> Text {
+  names = goal.text.words().map(name => match name {
+    "A" => @key.written
+    "Ctrl" => @modifier.written
+    else => name
+  })
+
+  names.join(@joiner)
+}
+
+fn Spelling.of_legend(self, cell: Cell) -> Text {
+  match cell {
+    :see_through | :dead | :ctrl_a | :both => ""
+    :a | :a_or_ctrl | :a_or_one => @key.legend
+    :equals | :equals_or_shift | :equals_or_two => "Equals"
+    :plus => "Plus"
+    :ctrl => @modifier.cell
+    :shift => "Shift"
+    :one | :two | :three => "n{cell.layer}"
+  }
 }
 
 // `down` has what each key was when it was pressed. `used` has the keys held for this combination.
@@ -138,22 +185,33 @@ fn play(grid: [List<Cell>], goals: [Goal], moves: [Move]) -> Effort? {
   if hands.done == goals.size { effort } else { none }
 }
 
-// Returns the search's fingering, after checking it against the model.
-fn compare(grid: [List<Cell>], goals: [Goal]) -> List<Move>? {
+fn note_for(description: Str, shortcut: Str) -> Text {
+  text = "<kbd>{shortcut}</kbd>"
+  parts = tutorial.annotate(layout.parse(description), text, :markdown).parts
+  [:kept(before), :added(note), ..] = parts else panic("{shortcut} has no note")
+  expect before == text.bytes
+  note.trim_prefix(" (").trim_suffix(")")
+}
+
+// Returns the moves that a reader would make, after checking them against the model.
+fn compare(grid: [List<Cell>], goals: [Goal], spelling: Spelling) -> List<Move>? {
   var description = ""
   for layer, cells in grid {
-    description.add("layer n{layer}\n{cells.map(cell => cell.text).join(" ")}\n")
+    description.add("layer n{layer}\n{cells.map(cell => spelling.of_cell(cell)).join(" ")}\n")
   }
 
-  shortcut = goals.map(goal => goal.text).join(" then ")
-  wanted = shortcuts.read_alternatives(terms.split(shortcut))[0].combinations
-  found = search.fewest_presses(layout.parse(description), wanted)
-  effort = found.map(moves => {
-    play(grid, goals, moves) else panic("{shortcut} is wrong on {description}")
-  })
+  shortcut = goals.map(goal => spelling.of_goal(goal)).join(" then ")
+  note = note_for(description, shortcut)
+  context = "{shortcut} ({note}) on {description}"
+  least = least_by_model(grid, goals) else {
+    expect (context, note) == (context, "can't be typed")
+    return none
+  }
 
-  expect (description, shortcut, effort) == (description, shortcut, least_by_model(grid, goals))
-  found
+  moves = reader.moves_in(note, [grid[0].map(cell => spelling.of_legend(cell))])
+    else panic("can't follow {context}")
+  expect (context, play(grid, goals, moves)) == (context, least)
+  moves
 }
 
 fn compare_at_random(edit rng: random.Rng) -> List<Move>? {
@@ -162,7 +220,11 @@ fn compare_at_random(edit rng: random.Rng) -> List<Move>? {
   }))
 
   goals = List.filled_by(1 + rng.below(3), _ => Goal.all[rng.below(Goal.all.size)])
-  compare(grid, goals)
+  compare(grid, goals, Spelling {
+    key: RealKey.all[rng.below(RealKey.all.size)],
+    modifier: RealModifier.all[rng.below(RealModifier.all.size)],
+    joiner: joiners[rng.below(joiners.size)],
+  })
 }
 
 test "a fingering works and takes the least effort, and one is found if there is one" (seed: u64) {

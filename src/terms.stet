@@ -166,8 +166,11 @@ fn read_word(text: Str, follows_modifier: Bool) -> (Word, Str) {
   (second, after_second) = cut_piece(if has_gap { after_first[1..] } else { after_first })
   if (has_gap or is_symbol(first) != is_symbol(second)) and find_pair(first, second) is some(name) {
     // In "Shift+Right Shift+Left", Right is the arrow key and not a side.
-    is_arrow = follows_modifier and name.is_modifier() and after_second.get(0) is some('+' | '-')
-    if not (is_arrow and not is_symbol(first)) { return (:known(name), after_second) }
+    is_arrow = follows_modifier
+      and name.is_modifier()
+      and after_second.get(0) is some('+' | '-')
+      and keys.find(first)?.is_modifier() == false
+    if not is_arrow { return (:known(name), after_second) }
   }
 
   (word_for(first), after_first)

@@ -68,6 +68,7 @@ test "a name may have two words" {
   expect sketch("⇧ Shift + Tab ↹") == "Shift+Tab"
   expect sketch("Right Ctrl+Left Arrow") == "RightCtrl+LeftArrow"
   expect sketch("Shift+Right Shift+Left") == "Shift+Right Shift+Left"
+  expect sketch("Shift+Alt Gr+E") == "Shift+AltGr+E"
   expect sketch("F 1") == "F 1"
 }
 
