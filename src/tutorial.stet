@@ -3,7 +3,7 @@ import ./fingering
 import ./keyboard { Keyboard }
 import ./keys { Combination }
 import ./marks { Format }
-import ./mentions
+import ./mentions { Mention }
 import ./search
 import ./shortcuts { Capitals, Shortcut, Unreadable }
 import ./untypable { Untypable }
@@ -13,12 +13,28 @@ pub type Part = kept([u8]) | added(Text)
 // A mark that's left as it is.
 pub data Warning { line_number: Int, reason: Unreadable }
 
-// The tutorial is its parts, one after another.
-pub data Annotated { parts: List<Part>, warnings: List<Warning> }
+// The tutorial is its parts, one after another. `missing` is what its list was written from.
+pub data Annotated { parts: List<Part>, warnings: List<Warning>, missing: Untypable }
 
 spec fn kept_bytes(parts: [Part]) -> [u8] {
   last = parts.last() else return []
   kept_bytes(parts[..parts.size - 1]) + if last is :kept(bytes) { bytes } else { [] }
+}
+
+spec fn line_at(text: [u8], at: Size) -> Int {
+  1 + text[..min(at, text.size)].count(byte => byte == '\n')
+}
+
+spec fn are_typed_or_listed(
+  board: Keyboard,
+  alternatives: [Shortcut],
+  line_number: Int,
+  missing: Untypable,
+) -> Bool {
+  every shortcut in alternatives {
+    words_for(board, shortcut.combinations) is not none
+      or missing.lists(shortcut.combinations, line_number)
+  }
 }
 
 pub fn annotate(
@@ -30,30 +46,37 @@ pub fn annotate(
   // Without what's added, the result is the original.
   claim kept_bytes(result.parts) == text.bytes
 
-  var parts = List<Part>(), kept_to = 0
-  var warnings = List<Warning>(), fingerings = Fingerings {}, missing = Untypable.new()
-  var line_number = 1, counted_to = 0
-  for mention in mentions.find_all(text, format) {
-    invariant 0 <= kept_to <= text.size and kept_bytes(parts) == text.bytes[..kept_to]
+  // Each shortcut that has no fingering is listed, with every line that it's on.
+  claim every mention in mentions.find_all(text, format) {
+    if shortcuts.read_alternatives(mention.terms, capitals) returns alternatives {
+      are_typed_or_listed(board, alternatives, line_at(text.bytes, mention.start), result.missing)
+    }
+  }
 
-    line_number += text[counted_to..mention.start].count("\n")
+  var parts = List<Part>(), kept_to = 0
+  var warnings = List<Warning>(), fingerings = Fingerings { board }, missing = Untypable.new()
+  var line_number = 1, counted_to = 0
+  found = mentions.find_all(text, format)
+  for at, mention in found {
+    invariant 0 <= kept_to <= text.size and kept_bytes(parts) == text.bytes[..kept_to]
+    invariant 0 <= counted_to <= text.size and line_number == line_at(text.bytes, counted_to)
+    invariant fingerings.board == board
+    invariant every earlier in found[..at] {
+      if shortcuts.read_alternatives(earlier.terms, capitals) returns read {
+        are_typed_or_listed(board, read, line_at(text.bytes, earlier.start), missing)
+      }
+    }
+
+    line_number += text.bytes[counted_to..mention.start].count(byte => byte == '\n')
     counted_to = mention.start
     alternatives = shortcuts.read_alternatives(mention.terms, capitals) catch reason {
       warnings.push(Warning { line_number, reason })
       continue
     }
 
-    // The notes need no escaping, since keys are named by letters, digits and spaces.
-    var notes = List<Text>()
-    for shortcut in alternatives {
-      found = fingerings.find(board, shortcut)
-      if found is none { missing.add(shortcut, line_number) }
-      presses = found else "can't be typed"
-      notes.push(if alternatives.size == 1 { presses } else { "{shortcut.shown}: {presses}" })
-    }
-
+    note = write_note(edit fingerings, edit missing, alternatives, line_number)
     parts.push(:kept(text.bytes[kept_to..mention.end]))
-    parts.push(:added(" ({notes.join("; ")})"))
+    parts.push(:added(note))
     kept_to = mention.end
   }
 
@@ -65,7 +88,41 @@ pub fn annotate(
   }
 
   parts.push(:kept(text.bytes[kept_to..]))
-  Annotated { parts, warnings }
+  Annotated { parts, warnings, missing }
+}
+
+// A note needs no escaping, since keys are named by letters, digits and spaces.
+fn write_note(
+  edit fingerings: Fingerings,
+  edit missing: Untypable,
+  alternatives: [Shortcut],
+  line_number: Int,
+) -> Text {
+  claim fingerings.board == old fingerings.board
+  claim are_typed_or_listed(fingerings.board, alternatives, line_number, missing)
+  claim every other: List<Combination> {
+    every line: Int {
+      if (old missing).lists(other, line) { missing.lists(other, line) }
+    }
+  }
+
+  var notes = List<Text>()
+  for at, shortcut in alternatives {
+    invariant fingerings.board == old fingerings.board
+    invariant are_typed_or_listed(fingerings.board, alternatives[..at], line_number, missing)
+    invariant every other: List<Combination> {
+      every line: Int {
+        if (old missing).lists(other, line) { missing.lists(other, line) }
+      }
+    }
+
+    words = fingerings.find(shortcut.combinations)
+    if words is none { missing.add(shortcut, line_number) }
+    presses = words else "can't be typed"
+    notes.push(if alternatives.size == 1 { presses } else { "{shortcut.shown}: {presses}" })
+  }
+
+  " ({notes.join("; ")})"
 }
 
 // Returns where the last thing that a reader sees ends.
@@ -85,12 +142,17 @@ fn as_lines_after(text: Str, lines: Str) -> Text {
   if text.contains("\r\n") { separated.replace("\n", "\r\n") } else { separated }
 }
 
-// The fingerings found so far, in words, since a tutorial repeats its shortcuts.
-type Fingerings { known: Map<List<Combination>, Text?> = Map() }
+fn words_for(board: Keyboard, combinations: [Combination]) -> Text? {
+  fingering.describe(board, try search.fewest_presses(board, combinations))
+}
 
-fn Fingerings.find(edit self, board: Keyboard, shortcut: Shortcut) -> Text? {
-  @known.get_or_insert_by(shortcut.combinations, () => {
-    search.fewest_presses(board, shortcut.combinations)
-      .map(moves => fingering.describe(board, moves))
-  })
+// The fingerings found so far, in words, since a tutorial repeats its shortcuts.
+type Fingerings { board: Keyboard, known: Map<List<Combination>, Text?> = Map() }
+  claim every combinations, words in @known { words == words_for(@board, combinations) }
+
+fn Fingerings.find(edit self, combinations: [Combination]) -> Text? {
+  // A shortcut that's repeated gets the fingering that a new search would give.
+  claim result == words_for(@board, combinations) and @board == old @board
+
+  @known.get_or_insert_by(combinations, () => words_for(@board, combinations))
 }

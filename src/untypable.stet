@@ -9,12 +9,23 @@ pub type Untypable { entries: Map<List<Combination>, Entry> }
 
 type Entry { shown: Text, line_numbers: List<Int> }
 
+pub spec fn Untypable.lists(self, combinations: [Combination], line_number: Int) -> Bool {
+  @entries.get(combinations) is some(entry) and entry.line_numbers.has(line_number)
+}
+
 pub fn Untypable.new() -> Untypable { Untypable { entries: Map() } }
 
 pub fn Untypable.is_empty(self) -> Bool { @entries.is_empty() }
 
 // Lines have to be added in order.
 pub fn Untypable.add(edit self, shortcut: Shortcut, line_number: Int) {
+  claim @lists(shortcut.combinations, line_number)
+  claim every other: List<Combination> {
+    every line: Int {
+      if (old self).lists(other, line) { @lists(other, line) }
+    }
+  }
+
   new_entry = Entry { shown: shortcut.shown, line_numbers: [] }
   edit entry = @entries.get_or_insert(shortcut.combinations, new_entry)
   if entry.line_numbers.last() != line_number { entry.line_numbers.push(line_number) }
