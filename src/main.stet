@@ -61,7 +61,7 @@ fn run(options: Options) {
     for part in annotated.parts {
       match part {
         :kept(bytes) => add(bytes)
-        :added(note) => add(note)
+        :note(added) | :list(added) => add(added)
       }
     }
   }) catch e {

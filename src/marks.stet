@@ -10,7 +10,7 @@ pub data Piece { text: Text, is_keycap: Bool }
 
 // An outermost <kbd> element, from the byte at `start` to just before `end`. It has no pieces if
 // it's never closed.
-pub data Mark { start: Size, end: Size, pieces: List<Piece> }
+pub data Mark { start: Size, end: Size, pieces: List<Piece> } where start < end
 
 // The tags that may style a key's name.
 const inline_tags: List<Text> = ["abbr", "b", "code", "em", "i", "samp", "span", "strong", "var"]

@@ -1,20 +1,72 @@
 // Groups a tutorial's marks into the shortcuts that it mentions. One shortcut often has a mark for
 // each key, as in <kbd>Ctrl</kbd>+<kbd>C</kbd>.
 import unicode
-import ./marks { Format, Piece }
+import ./marks { Format, Mark, Piece }
 import ./shortcuts
-import ./terms { Separator, Term }
+import ./terms { Separator, Term, has_unknown }
 
 // Covers the bytes from `start` to just before `end`.
 pub data Mention { start: Size, end: Size, terms: List<Term> }
 
+spec fn Mention.covers(self, mark: Mark) -> Bool { @start <= mark.start and mark.end <= @end }
+
+spec fn are_apart(mentions: [Mention]) -> Bool {
+  every later in 0..mentions.size {
+    every earlier in 0..later { mentions[earlier].end <= mentions[later].start }
+  }
+}
+
+// The mark is in a mention, which has an unknown name if the mark has.
+spec fn is_gathered(mark: Mark, mentions: [Mention]) -> Bool {
+  any mention in mentions {
+    mention.covers(mark)
+      and (if has_unknown(read_pieces(mark.pieces)) { has_unknown(mention.terms) })
+  }
+}
+
+// If a plus sign, a hyphen, a space or "then" joins two marks, they're in one mention, whatever
+// they hold.
+spec fn stay_together(
+  text: Str,
+  format: Format,
+  one: Mark,
+  next: Mark,
+  mentions: [Mention],
+) -> Bool {
+  if gap_between(text, format, one.end, next.start) is :joins(_) {
+    any mention in mentions { mention.covers(one) and mention.covers(next) }
+  }
+}
+
 // Returns the mentions in order.
 pub fn find_all(text: Str, format: Format) -> List<Mention> {
+  group(text, format, marks.find_all(text, format))
+}
+
+fn group(text: Str, format: Format, found: [Mark]) -> List<Mention> {
+  claim are_apart(result)
+  claim every mark in found { is_gathered(mark, result) }
+  claim every at in 1..found.size {
+    stay_together(text, format, found[at - 1], found[at], result)
+  }
+
   var mentions = List<Mention>()
-  for mark in marks.find_all(text, format) {
+  for done, mark in found {
+    invariant are_apart(mentions)
+    invariant mentions.is_empty() == (done == 0)
+    invariant if mentions.last() is some(latest) {
+      latest.covers(found[done - 1]) and latest.end == found[done - 1].end
+    }
+
+    invariant every earlier in found[..done] { is_gathered(earlier, mentions) }
+    invariant every at in 1..done {
+      stay_together(text, format, found[at - 1], found[at], mentions)
+    }
+
     own = read_pieces(mark.pieces)
     if edit mentions.last() is some(last)
-        and link(last.terms, read_gap(text[last.end..mark.start], format), own) is some(separator) {
+        and link(last.terms, gap_between(text, format, last.end, mark.start), own)
+          is some(separator) {
       append(edit last.terms, separator, own)
       last.end = mark.end
     } else {
@@ -26,11 +78,15 @@ pub fn find_all(text: Str, format: Format) -> List<Mention> {
 }
 
 fn append(edit whole: List<Term>, separator: Separator, part: [Term]) {
+  claim if has_unknown(old whole) or has_unknown(part) { has_unknown(whole) }
+
   if separator == :space and part.first() is some(next) and ends_with_loose_sign(whole, next) {
     whole.truncate(whole.size - 1)
   }
 
   for at, term in part {
+    invariant if has_unknown(old whole) or has_unknown(part[..at]) { has_unknown(whole) }
+
     whole.push(if at == 0 { Term { ..term, separator } } else { term })
   }
 }
@@ -82,8 +138,8 @@ const holding_phrases: List<Text> = [
 // What the text between two marks does to them.
 type Gap = divides | joins(Separator) | joins_a_modifier(Separator) | offers_choice(Separator)
 
-fn read_gap(written: Str, format: Format) -> Gap {
-  seen = marks.without_styling(written, format)
+fn gap_between(text: Str, format: Format, start: Size, end: Size) -> Gap {
+  seen = marks.without_styling(text[start..end], format)
   words = unicode.words(seen).join(" ").lower_ascii()
 
   // A comma divides a list in prose, and a bar the cells of a table.

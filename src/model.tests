@@ -188,7 +188,7 @@ fn play(grid: [List<Cell>], goals: [Goal], moves: [Move]) -> Effort? {
 fn note_for(description: Str, shortcut: Str) -> Text {
   text = "<kbd>{shortcut}</kbd>"
   parts = tutorial.annotate(layout.parse(description), text, :markdown).parts
-  [:kept(before), :added(note), ..] = parts else panic("{shortcut} has no note")
+  [:kept(before), :note(note), ..] = parts else panic("{shortcut} has no note")
   expect before == text.bytes
   note.trim_prefix(" (").trim_suffix(")")
 }

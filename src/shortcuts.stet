@@ -1,6 +1,6 @@
 // Reads terms as combinations, sequences and alternatives.
 import ./keys { Combination, Name }
-import ./terms { Separator, Term }
+import ./terms { Separator, Term, has_unknown }
 
 // One combination, or a sequence of them. `shown` is as safe to print as a Name's.
 pub data Shortcut { combinations: List<Combination>, shown: Text }
@@ -16,7 +16,7 @@ type Place { separator: Separator, choices: List<Name> }
 // Returns each of the alternatives that the terms spell. There's at least one.
 pub fn read_alternatives(terms: [Term], capitals: Capitals = :are_legends) -> List<Shortcut> {
   // A name that isn't known never gets a guess.
-  claim if terms.any(term => term.word is not :known(_)) { fails }
+  claim if has_unknown(terms) { fails }
 
   var alternatives = List<List<Place>>()
   for at, term in terms {

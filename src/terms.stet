@@ -19,6 +19,10 @@ pub type Word = known(Name) | unknown(Text) | blank
 // A word, and what separates it from the one before. The first has a space.
 pub data Term { separator: Separator, word: Word }
 
+pub spec fn has_unknown(terms: [Term]) -> Bool {
+  any term in terms { term.word is not :known(_) }
+}
+
 // A phrase comes before any that it begins with.
 const phrases: List<(Text, Separator)> = [
   (", and then", :then),

@@ -6,9 +6,10 @@ import ./marks { Format }
 import ./mentions { Mention }
 import ./search
 import ./shortcuts { Capitals, Shortcut, Unreadable }
+import ./terms { has_unknown }
 import ./untypable { Untypable }
 
-pub type Part = kept([u8]) | added(Text)
+pub type Part = kept([u8]) | note(Text) | list(Text)
 
 // A mark that's left as it is.
 pub data Warning { line_number: Int, reason: Unreadable }
@@ -19,6 +20,17 @@ pub data Annotated { parts: List<Part>, warnings: List<Warning>, missing: Untypa
 spec fn kept_bytes(parts: [Part]) -> [u8] {
   last = parts.last() else return []
   kept_bytes(parts[..parts.size - 1]) + if last is :kept(bytes) { bytes } else { [] }
+}
+
+// Each note comes just after a whole mention, all of whose names are known.
+spec fn has_no_stray_note(parts: [Part], found: [Mention]) -> Bool {
+  last = parts.last() else return true
+  before = parts[..parts.size - 1]
+  is_in_place = any mention in found {
+    mention.end == kept_bytes(before).size and not has_unknown(mention.terms)
+  }
+
+  has_no_stray_note(before, found) and (last is not :note(_) or is_in_place)
 }
 
 spec fn line_at(text: [u8], at: Size) -> Int {
@@ -45,6 +57,7 @@ pub fn annotate(
 ) -> Annotated {
   // Without what's added, the result is the original.
   claim kept_bytes(result.parts) == text.bytes
+  claim has_no_stray_note(result.parts, mentions.find_all(text, format))
 
   // Each shortcut that has no fingering is listed, with every line that it's on.
   claim every mention in mentions.find_all(text, format) {
@@ -53,6 +66,8 @@ pub fn annotate(
     }
   }
 
+  claim result.missing.is_empty() or result.parts.any(part => part is :list(_))
+
   var parts = List<Part>(), kept_to = 0
   var warnings = List<Warning>(), fingerings = Fingerings { board }, missing = Untypable.new()
   var line_number = 1, counted_to = 0
@@ -60,6 +75,7 @@ pub fn annotate(
   for at, mention in found {
     invariant 0 <= kept_to <= text.size and kept_bytes(parts) == text.bytes[..kept_to]
     invariant 0 <= counted_to <= text.size and line_number == line_at(text.bytes, counted_to)
+    invariant has_no_stray_note(parts, found)
     invariant fingerings.board == board
     invariant every earlier in found[..at] {
       if shortcuts.read_alternatives(earlier.terms, capitals) returns read {
@@ -76,14 +92,14 @@ pub fn annotate(
 
     note = write_note(edit fingerings, edit missing, alternatives, line_number)
     parts.push(:kept(text.bytes[kept_to..mention.end]))
-    parts.push(:added(note))
+    parts.push(:note(note))
     kept_to = mention.end
   }
 
   if not missing.is_empty() {
     end = kept_to + body_end(text[kept_to..], format)
     parts.push(:kept(text.bytes[kept_to..end]))
-    parts.push(:added(as_lines_after(text[..end], missing.section(board, format))))
+    parts.push(:list(as_lines_after(text[..end], missing.section(board, format))))
     kept_to = end
   }
 

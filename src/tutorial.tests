@@ -7,7 +7,7 @@ fn rewritten(text: Str, format: Format = :markdown, description: Str = split34) 
   for part in annotate(layout.parse(description), text, format).parts {
     match part {
       :kept(bytes) => output.extend(bytes)
-      :added(note) => output.extend(note)
+      :note(added) | :list(added) => output.extend(added)
     }
   }
 
