@@ -5,7 +5,7 @@ import system
 import ./layout
 import ./marks { Format }
 import ./shortcuts { Capitals }
-import ./tutorial { Warning }
+import ./tutorial { Part, Warning }
 
 // Prints a tutorial with your own fingering beside each shortcut that's marked with <kbd>.
 data Options {
@@ -57,16 +57,29 @@ fn run(options: Options) {
     say("{name}:{warning.line_number}: left unchanged: {explain(warning)}")
   }
 
+  print(annotated.parts) catch e {
+    fail Failure.write_failed("the output is incomplete: {e.text()}")
+  }
+}
+
+spec fn bytes_of(part: Part) -> [u8] {
+  match part {
+    :kept(bytes) => bytes
+    :note(added) | :list(added) => added.bytes
+  }
+}
+
+fn print(parts: [Part]) {
+  claim if succeeds { io.printed() == parts.flat_map(part => bytes_of(part)) }
+
   io.with_stdout(add => {
-    for part in annotated.parts {
+    for part in parts {
       match part {
         :kept(bytes) => add(bytes)
         :note(added) | :list(added) => add(added)
       }
     }
-  }) catch e {
-    fail Failure.write_failed("the output is incomplete: {e.text()}")
-  }
+  })
 }
 
 // Prints the message on standard error, with any control characters escaped.
