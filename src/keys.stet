@@ -158,7 +158,10 @@ pub fn find(spelling: Str) -> Name? {
   if names.get(spelling.lower_ascii()) is some(name) { return name }
   [letter] = spelling.char_list() else return none
   if not unicode.is_letter(letter) { return none }
-  key = "{unicode.upper_char(letter)}"
+
+  // Turkish ı and Greek ς have keys of their own, though their capitals are those of i and σ.
+  capital = unicode.upper_char(letter)
+  key = "{if unicode.lower_char(capital) == letter { capital } else { letter }}"
   Name { meaning: Combination { key }, shown: key, is_capital: unicode.is_upper(letter) }
 }
 

@@ -10,6 +10,29 @@ test "a key means the same in each of its spellings" {
     == Combination { modifiers: Modifiers { gui: true } }
 }
 
+test "letters that only share a capital are different keys" {
+  expect meaning("ı") != meaning("i")
+  expect meaning("ς") != meaning("σ")
+}
+
+// A spelling that's in two rows would quietly take the later row's meaning.
+test "no spelling is taken over by another key" {
+  for (row, modifiers) in modifier_rows + other_modifier_rows {
+    expect_row(row, Combination { modifiers })
+  }
+
+  for row in key_rows { expect_row(row, Combination { key: first_spelling(row) }) }
+  for (plain, shifted) in symbol_rows {
+    key = first_spelling(plain)
+    expect_row(plain, Combination { key })
+    expect_row(shifted, Combination { modifiers: Modifiers { shift: true }, key })
+  }
+}
+
+fn expect_row(row: Str, meant: Combination) {
+  for spelling in row.words() { expect (spelling, meaning(spelling)) == (spelling, meant) }
+}
+
 test "each symbol of the US layout is its key with Shift" {
   plain = "`1234567890-=[]\\;',./".char_list()
   shifted = "~!@#$%^&*()_+\{}|:\"<>?".char_list()

@@ -56,13 +56,22 @@ table Keycap   | cell: Str    | legend: Str {
 type KeycapRow = List<Keycap> where 1 <= it.size <= 12
 type KeycapRows = List<KeycapRow> where 1 <= it.size <= 4
 
+fn on_each_layer(grid: Str) -> Keyboard {
+  parse("layer base\n{grid}\nlayer a\n{grid}\nlayer row\n{grid}")
+}
+
 fn expect_clear_names(rows: [KeycapRow]) {
   grid = rows.map(row => row.map(keycap => keycap.cell).join(" ")).join("\n// a comment\n")
-  board = parse("layer base\n{grid}\nlayer a\n{grid}\nlayer row\n{grid}")
+  board = on_each_layer(grid)
+  cells = rows.flat_map(row => row.map(keycap => keycap.cell))
   legends = rows.map(row => row.map(keycap => "{keycap.legend}"))
   expect board.keys.size == rows.sum(row => row.size)
   for at, key in board.keys {
     expect (key.name, reader.keys_called(key.name, legends)) == (key.name, [at])
+
+    // The key of that name does what its own cell says.
+    alone = on_each_layer(cells[at]).layers[0].bindings[0]
+    expect board.layers.all(layer => layer.bindings[at] == alone)
 
     // Notes aren't escaped, and commas divide their moves.
     expect key.name.bytes.all(byte => byte.is_letter() or byte.is_digit() or byte == ' ')

@@ -53,6 +53,8 @@ test "the notations of Emacs, Vim and terminals" {
   expect shown("C-, C-+") == "Ctrl+Comma then Ctrl+Plus"
   expect shown("<C-w>+") == "Ctrl+W then Plus"
   expect shown("g<C->>") == "G then Ctrl+GreaterThan"
+  expect shown("<S-Tab><D-s><M-x>") == "Shift+Tab then Cmd+S then Alt+X"
+  expect parse("<T-x>") fails :unknown_name("T-x")
   expect shown("^") == "Caret"
   expect parse("<leader>f") fails :unknown_name("leader")
 }
