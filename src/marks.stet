@@ -45,6 +45,29 @@ pub fn find_all(text: Str, format: Format) -> List<Mark> {
   marks
 }
 
+// Returns where the last thing that a reader sees ends. A closing tag in a comment, a script or an
+// attribute doesn't count, since whatever is put there would be hidden.
+pub fn body_end(text: Str, format: Format) -> Size {
+  if format == :markdown { return text.size }
+  var body: Size? = none, page: Size? = none, at = 0
+  while at < text.size {
+    if text.bytes[at..].starts_with("<!--") {
+      at = scan.comment(text, at).end
+    } else if tag_at(text, at) is some(tag) {
+      if tag.is_closing and tag.name == "body" { body = at }
+      if tag.is_closing and tag.name == "html" { page = at }
+      at = tag_end(text, tag)
+      if not tag.is_closing and raw_text_tags.has(tag.name) {
+        at = scan.raw_text_end(text, at, tag.name)
+      }
+    } else {
+      at += 1
+    }
+  }
+
+  body else page else text.size
+}
+
 type Tag { name: Text, name_start: Size, is_closing: Bool }
 
 fn tag_at(text: [u8], at: Size) -> Tag? {

@@ -97,7 +97,7 @@ pub fn annotate(
   }
 
   if not missing.is_empty() {
-    end = kept_to + body_end(text[kept_to..], format)
+    end = kept_to + marks.body_end(text[kept_to..], format)
     parts.push(:kept(text.bytes[kept_to..end]))
     parts.push(:list(as_lines_after(text[..end], missing.section(board, format))))
     kept_to = end
@@ -139,17 +139,6 @@ fn write_note(
   }
 
   " ({notes.join("; ")})"
-}
-
-// Returns where the last thing that a reader sees ends.
-fn body_end(text: Str, format: Format) -> Size {
-  if format == :markdown { return text.size }
-  lower = text.lower_ascii()
-  for closing in ["</body", "</html"] {
-    if lower.cut_last_text(closing) is (body, some(_)) { return body.size }
-  }
-
-  text.size
 }
 
 // Starts `lines` on a line of their own, and ends them as the lines of `text` end.

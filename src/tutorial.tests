@@ -65,6 +65,20 @@ test "in HTML, the list is inside the body, and its lines end as the others do" 
   ]
 }
 
+test "the list isn't hidden in a comment, a script or an attribute" {
+  decoy = each("<!-- </body> -->", "<script>'</body>'</script>", "<a title='</html>'></a>")
+  list = """
+    <h2>Shortcuts that this keyboard can't type</h2>
+    <ul>
+    <li>F13 (line 1): no key types F13</li>
+    </ul>
+    """
+  noted = "<kbd>F13</kbd> (can't be typed)"
+  expect rewritten("<kbd>F13</kbd>{decoy}", :html) == "{noted}{decoy}\n{list}\n"
+  closing = each("</body>", "</html>")
+  expect rewritten("<kbd>F13</kbd>{closing}{decoy}", :html) == "{noted}\n{list}\n{closing}{decoy}"
+}
+
 // With these, generated tutorials are full of marks that nest, touch and don't close.
 table Fragment | text: Str {
   open         | "<kbd>"
