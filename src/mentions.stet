@@ -139,7 +139,11 @@ const holding_phrases: List<Text> = [
 type Gap = divides | joins(Separator) | joins_a_modifier(Separator) | offers_choice(Separator)
 
 fn gap_between(text: Str, format: Format, start: Size, end: Size) -> Gap {
-  seen = marks.without_styling(text[start..end], format)
+  // A separator has at most a line to itself, so longer prose needn't be read.
+  written = text[start..end]
+  if written.count("\n") > 2 { return :divides }
+
+  seen = marks.without_styling(written, format)
   words = unicode.words(seen).join(" ").lower_ascii()
 
   // A comma divides a list in prose, and a bar the cells of a table.
