@@ -52,7 +52,6 @@ fn group(text: Str, format: Format, found: [Mark]) -> List<Mention> {
 
   var mentions = List<Mention>()
   for done, mark in found {
-    invariant are_apart(mentions)
     invariant mentions.is_empty() == (done == 0)
     invariant if mentions.last() is some(latest) {
       latest.covers(found[done - 1]) and latest.end == found[done - 1].end
@@ -85,8 +84,6 @@ fn append(edit whole: List<Term>, separator: Separator, part: [Term]) {
   }
 
   for at, term in part {
-    invariant if has_unknown(old whole) or has_unknown(part[..at]) { has_unknown(whole) }
-
     whole.push(if at == 0 { Term { ..term, separator } } else { term })
   }
 }

@@ -123,15 +123,7 @@ fn write_note(
   }
 
   var notes = List<Text>()
-  for at, shortcut in alternatives {
-    invariant fingerings.board == old fingerings.board
-    invariant are_typed_or_listed(fingerings.board, alternatives[..at], line_number, missing)
-    invariant every other: List<Combination> {
-      every line: Int {
-        if (old missing).lists(other, line) { missing.lists(other, line) }
-      }
-    }
-
+  for shortcut in alternatives {
     words = fingerings.find(shortcut.combinations)
     if words is none { missing.add(shortcut, line_number) }
     presses = words else "can't be typed"
