@@ -9,6 +9,11 @@
   typed where holding A gives Ctrl.
 - **What does the computer make of the keys?** It's taken to use the US layout, so `+` is Shift and
   `=`, and either a `+` key or those two will type it.
+- **What if a spelling has two meanings?** A sign that stands alone between two names is taken for a
+  separator. So `Ctrl + K` is never Ctrl and plus and then K, `G / K` is G or K, and Emacs's
+  `C-x + C-f` stays unchanged, as `A+B` does. Commas have their own rules, below.
+- **How far does an unknown name reach?** `Fn` can't be told from text such as `gg`, so no mark
+  that's joined to either gets a fingering. In "`:wq` then `Enter`", that costs Enter its own.
 
 ## Rules that must always hold
 1. I'm never asked to tap a key that I'm holding, or that I held for the same combination.
@@ -50,5 +55,6 @@
 - Marks in comments and scripts, and in Markdown's fenced blocks and code spans, are left alone.
 - A key with no one-word legend is called by its row and place. Keys with the same legend are told
   apart by hand, or else by row and place.
-- The list is left out if it would be empty. Its line numbers are the original tutorial's.
+- The list is left out if it would be empty. It gives the line of the original tutorial on which
+  each shortcut begins.
 - An unknown name in a layout is a mistake, since a typo there would make shortcuts look untypable.

@@ -72,22 +72,33 @@ can't be described.
 ## What's proved and what's tested
 
 Proved:
-- Without the notes and the list, the rewritten tutorial is the original, byte for byte. Reading
-  and printing it are only tested.
-- A shortcut in which a name wasn't recognized is never read as keys. Recognizing names, and
-  deciding which marks make up one shortcut, are only tested.
+- Without the notes and the list, the rewritten tutorial is the original, byte for byte, and the
+  function that prints it prints all of it, in order, or fails. Reading the file, and passing it
+  from one step to the next, are only tested.
+- Marks that a plus sign, a hyphen, a space or "then" joins are one shortcut, whatever they hold. If
+  one of them has a name that wasn't recognized, none of them gets a note. Finding the marks, and
+  recognizing the names in them and the signs between them, are only tested.
+- Each shortcut that was read and got no fingering is recorded for the list, with every line that it
+  begins on, and a list is then added. Putting that record into words is only tested.
+- A shortcut that's repeated gets the fingering that a new search would give.
 
 Checked on every run, where a failure would stop the program:
 - Each fingering is played on your layout, move by move, and has to type exactly the shortcut. It's
   proved that this check passes no fingering that taps a key that's still down, or that was held for
   the same combination. Picking the highest layer that's on and binds a key is proved too. The rest
   of how the keyboard is played, and putting the moves into words, are only tested.
+- No two of your keys have the same name.
 
 Only tested:
-- No fingering has fewer presses, and one is found whenever there is one. The search is compared
-  with a model that tries every move, on thousands of small keyboards.
-- Plus signs and commas that are keys are told from separators.
-- Reading layouts, finding marks, and listing what can't be typed.
+- The printed words type the shortcut, no fingering has fewer presses, ties go to the fewest
+  releases and then to the other hand, and a fingering is found whenever there is one. The words are
+  followed on a model that tries every move, on 5,000 keyboards of five keys and four layers.
+- A key's name means that key to a reader, and no other, on layouts whose legends clash.
+- Plus signs and commas that are keys are told from separators. Shortcuts made of those keys and
+  their lookalikes are written in 16 notations and read back: all of up to two combinations, and
+  random longer ones. That leaves out spellings with two meanings, which NOTES.md describes.
+- The whole output, with its list and warnings, is as expected for random tutorials.
+- Reading layouts.
 
 A tutorial with 100,000 shortcuts takes under a second. The search's time can double with each layer
 that can be on together with all the others, and is about a second with 16 of them.
