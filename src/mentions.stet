@@ -44,7 +44,7 @@ pub fn find_all(text: Str, format: Format) -> List<Mention> {
 }
 
 fn group(text: Str, format: Format, found: [Mark]) -> List<Mention> {
-  claim are_apart(result)
+  claim are_apart(result) and result.all(mention => mention.start < mention.end)
   claim every mark in found { is_gathered(mark, result) }
   claim every at in 1..found.size {
     stay_together(text, format, found[at - 1], found[at], result)

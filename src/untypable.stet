@@ -15,7 +15,13 @@ pub spec fn Untypable.lists(self, combinations: [Combination], line_number: Int)
 
 pub fn Untypable.new() -> Untypable { Untypable { entries: Map() } }
 
-pub fn Untypable.is_empty(self) -> Bool { @entries.is_empty() }
+pub fn Untypable.is_empty(self) -> Bool {
+  claim every combinations: List<Combination> {
+    every line: Int { not (result and @lists(combinations, line)) }
+  }
+
+  @entries.is_empty()
+}
 
 // Lines have to be added in order.
 pub fn Untypable.add(edit self, shortcut: Shortcut, line_number: Int) {
