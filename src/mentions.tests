@@ -1,11 +1,4 @@
-// Takes square brackets for <kbd> tags, and returns how each mention is read.
-fn readings(sketch: Str, format: Format = :markdown) -> List<Text> {
-  text = sketch.replace("[", "<kbd>").replace("]", "</kbd>")
-  find_all(text, format).map(mention => {
-    alternatives = shortcuts.read_alternatives(mention.terms) catch _ { return "?" }
-    alternatives.map(shortcut => shortcut.shown).join(" or ")
-  })
-}
+import ./sketches { readings }
 
 test "a combination may have a mark for each key" {
   sketch = each(

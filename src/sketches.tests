@@ -1,0 +1,13 @@
+// A sketch is a piece of a tutorial, with square brackets for <kbd> tags.
+import ./marks { Format }
+import ./mentions
+import ./shortcuts
+
+// Returns how each mention is read, or "?" for one that's left unchanged.
+pub fn readings(sketch: Str, format: Format = :markdown) -> List<Text> {
+  text = sketch.replace("[", "<kbd>").replace("]", "</kbd>")
+  mentions.find_all(text, format).map(mention => {
+    alternatives = shortcuts.read_alternatives(mention.terms) catch _ { return "?" }
+    alternatives.map(shortcut => shortcut.shown).join(" or ")
+  })
+}
