@@ -102,3 +102,17 @@ test "an unknown name leaves other shortcuts alone" {
   expect readings("[Enter]{between}[Fn]+[F5]") == ["Enter", "?"]
   expect readings("type [:wq] and press [Enter]") == ["?", "Enter"]
 }
+
+test "a no-break space or a wrapped line doesn't cut a name in two" {
+  expect readings(each("[Left&nbsp;Shift]+[A]", "[Left\nShift+A]")) == ["LeftShift+A"]
+}
+
+test "the margin of a quotation isn't part of a shortcut" {
+  expect readings("> [Ctrl] +\n> [D]") == ["Ctrl+D"]
+  expect readings("> [Ctrl+K\n> Ctrl+C]") == ["Ctrl+K then Ctrl+C"]
+}
+
+test "what a reader can't see doesn't cut a combination in two" {
+  between = each("<!-- -->+<!-- -->", "+<wbr>", "+&#8203;", "\n<span>\n+\n</span>\n", "＋")
+  expect readings("[Ctrl]{between}[D]") == ["Ctrl+D"]
+}
