@@ -50,6 +50,8 @@
 - Neighboring marks are one shortcut if a plus sign, a hyphen, a space or "then" joins them, or
   "and", "and press" or a line break after a modifier. Styling between them is ignored. A comma
   between marks is prose, so each gets its own fingering, as it does after a blank line or a bullet.
+- Any run of white space in a shortcut is one space. Characters that can't be seen, and the margin
+  of a Markdown quotation, are ignored.
 - A plus sign or hyphen that clings to a modifier at the end of a mark is a separator if the next
   mark goes on with that combination, as in `Ctrl+` `Shift+` `P`.
 - Marks in comments and scripts, and in Markdown's fenced blocks and code spans, are left alone.

@@ -1,5 +1,6 @@
 // Finds the <kbd> elements of a tutorial.
 import html
+import unicode
 import html/scan
 
 pub type Format = markdown | html
@@ -12,8 +13,14 @@ pub data Piece { text: Text, is_keycap: Bool }
 // it's never closed.
 pub data Mark { start: Size, end: Size, pieces: List<Piece> } where start < end
 
-// The tags that may style a key's name.
-const inline_tags: List<Text> = ["abbr", "b", "code", "em", "i", "samp", "span", "strong", "var"]
+// The tags that may style a key's name. Links and underlines only count between marks, since <A>
+// and <U> may be keys.
+const inline_tags: List<Text> = [
+  "abbr", "b", "code", "em", "font", "i", "mark", "samp", "small", "span", "strong", "sub", "sup",
+  "tt", "var", "wbr",
+]
+
+const outer_inline_tags: List<Text> = inline_tags + ["a", "u"]
 const raw_text_tags: List<Text> = ["script", "style", "textarea", "title"]
 const tag_name_bytes = ascii_set_where(byte => byte.is_letter() or byte.is_digit() or byte == '-')
 
@@ -129,8 +136,28 @@ fn is_punctuation(byte: u8) -> Bool {
   byte is '!'..='~' and not byte.is_letter() and not byte.is_digit()
 }
 
+// Returns the characters that a reader sees.
 fn decode(written: Str, format: Format) -> Text {
-  if format == :html { return html.unescape(written) }
+  decoded = match format {
+    :html => html.unescape(written)
+    :markdown => unescape_markdown(without_quote_margins(written))
+  }
+
+  if decoded.is_ascii() { return decoded }
+  unicode.split_where(decoded, char => unicode.is_default_ignorable(char)).join("")
+}
+
+fn without_quote_margins(written: Str) -> Text {
+  var kept = "", rest = written
+  while rest.cut('\n') is (line, some(after)) {
+    kept.add("{line}\n")
+    rest = after[after.skip(0, quote_margin)..]
+  }
+
+  kept + rest
+}
+
+fn unescape_markdown(written: Str) -> Text {
   var decoded = "", rest = written
   while rest.cut('\\') is (before, some(after)) {
     escaped_size = if after.get(0) is some(next) and is_punctuation(next) { 1 } else { 0 }
@@ -142,24 +169,48 @@ fn decode(written: Str, format: Format) -> Text {
   decoded + html.unescape(rest)
 }
 
-const emphasis = ascii_set("*_")
-
 // Returns what a reader sees of the text between two marks. Either mark may be in bold, and some
-// tools put each plus sign in a <span>.
+// tools put each plus sign in a <span>, or between empty comments.
 pub fn without_styling(between: Str, format: Format) -> Text {
   var written = "", written_to = 0, at = 0
   while at < between.size {
-    if tag_at(between, at) is some(tag) and inline_tags.has(tag.name) {
+    if styling_end(between, at, format) is some(end) {
       written.add(between[written_to..at])
-      at = tag_end(between, tag)
-      written_to = at
+      (at, written_to) = (end, end)
     } else {
       at += 1
     }
   }
 
   written.add(between[written_to..])
-  decode(if format == :markdown { written.trim_chars(emphasis) } else { written }, format)
+  decode(written, format)
+}
+
+const emphasis = ascii_set("*_`")
+
+// If a styling tag, an empty comment or Markdown's emphasis begins at `at`, returns where it ends.
+fn styling_end(text: Str, at: Size, format: Format) -> Size? {
+  if format == :markdown and emphasis.has(text[at]) {
+    stands_alone = text.get(at - 1)?.is_space() == true and text.get(at + 1)?.is_space() == true
+    return if stands_alone { none } else { at + 1 }
+  }
+
+  if text[at] != '<' { return none }
+  if text.bytes[at..].starts_with("<!-- -->") { return scan.comment(text, at).end }
+  tag = try tag_at(text, at)
+  if outer_inline_tags.has(tag.name) { tag_end(text, tag) } else { none }
+}
+
+// Whether the text between two marks has a blank line, or begins an item of a Markdown list.
+pub fn ends_paragraph(between: Str, format: Format) -> Bool {
+  var rest = between
+  while rest.cut('\n').1 is some(after) {
+    rest = if format == :markdown { after[after.skip(0, quote_margin)..] } else { after }
+    if rest.get(rest.skip(0, line_blanks)) == '\n' { return true }
+    if format == :markdown and rest.bytes is ['+' | '-' | '*', ' ' | '\t', ..] { return true }
+  }
+
+  false
 }
 
 // If a fenced block, a code span or an escape begins at `at`, returns where it ends.

@@ -136,33 +136,20 @@ const holding_phrases: List<Text> = [
 type Gap = divides | joins(Separator) | joins_a_modifier(Separator) | offers_choice(Separator)
 
 fn gap_between(text: Str, format: Format, start: Size, end: Size) -> Gap {
-  // A separator has at most a line to itself, so longer prose needn't be read.
   written = text[start..end]
-  if written.count("\n") > 2 { return :divides }
+  if marks.ends_paragraph(written, format) { return :divides }
 
   seen = marks.without_styling(written, format)
   words = unicode.words(seen).join(" ").lower_ascii()
 
   // A comma divides a list in prose, and a bar the cells of a table.
-  if words == "," or words == "|" or ends_paragraph(seen, format) { return :divides }
+  if words == "," or words == "|" { return :divides }
   if holding_phrases.has(words) { return :joins_a_modifier(:plus) }
 
   // A line break may divide a list, or be where a combination was wrapped.
   if words.is_empty() and seen.has('\n') { return :joins_a_modifier(:space) }
   separator = terms.separator_between(seen) else return :divides
   if separator is :either | :tight_slash { :offers_choice(separator) } else { :joins(separator) }
-}
-
-// Whether the text between two marks has a blank line, or begins an item of a Markdown list.
-fn ends_paragraph(between: Str, format: Format) -> Bool {
-  lines = between.split('\n').list()
-  for at in 1..lines.size {
-    if at < lines.size - 1 and lines[at].is_blank() { return true }
-    is_bullet = lines[at].trim_start().bytes is ['+' | '-', ' ' | '\t', ..]
-    if format == :markdown and is_bullet { return true }
-  }
-
-  false
 }
 
 // Returns the separator by which the mark `next` continues the mention `so_far`. A mark that can't

@@ -41,12 +41,17 @@ const phrases: List<(Text, Separator)> = [
   ("-", :plus),
   ("–", :plus),
   ("−", :plus),
+  ("‐", :plus),  // U+2010, a hyphen
+  ("‑", :plus),  // U+2011, one that doesn't break
+  ("＋", :plus),
 ]
 
 // Whether a text puts a sign between a modifier and its key, as "⌘+K" does and "⌘K" doesn't.
 type Style = with_signs | without_signs
 
-pub fn split(text: Str) -> List<Term> {
+// Any run of white space counts as one space, since that's how a reader sees it.
+pub fn split(written: Str) -> List<Term> {
+  text = unicode.words(written).join(" ")
   terms = split_in_style(text, :with_signs)
   for at in 1..terms.size {
     has_no_sign = terms[at].separator is :space | :nothing
@@ -59,7 +64,7 @@ pub fn split(text: Str) -> List<Term> {
 }
 
 fn split_in_style(text: Str, style: Style) -> List<Term> {
-  var terms = List<Term>(), rest = unicode.trim(text), separator = Separator.space
+  var terms = List<Term>(), rest = text, separator = Separator.space
   while not rest.is_empty() {
     if cut_brackets(rest) is some((inside, after)) {
       add_bracketed(edit terms, separator, inside)
