@@ -116,3 +116,18 @@ test "what a reader can't see doesn't cut a combination in two" {
   between = each("<!-- -->+<!-- -->", "+<wbr>", "+&#8203;", "\n<span>\n+\n</span>\n", "＋")
   expect readings("[Ctrl]{between}[D]") == ["Ctrl+D"]
 }
+
+test "a key isn't fingered alone if a sign ties it to something else" {
+  expect readings(each("Ctrl+[D]", "Fn + [F5]", "[Ctrl]+D", "[Shift]-click")) == ["?"]
+}
+
+test "a remark in parentheses doesn't cut a combination in two" {
+  expect readings(each("[Ctrl] (or [Cmd]) + [D]", "[Ctrl] ([Cmd] on a Mac) + [D]"))
+    == ["Ctrl+D or Cmd+D"]
+  expect readings(each("[Ctrl] (on the left) + [D]", "[Ctrl] key + [D]")) == ["Ctrl+D"]
+}
+
+test "modifiers may be listed" {
+  expect readings("[Ctrl], [Alt] and [Del]") == ["Ctrl+Alt+Del"]
+  expect readings("[Ctrl], [Alt], [Shift] and press [D]") == ["Ctrl+Alt+Shift+D"]
+}
