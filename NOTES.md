@@ -50,6 +50,12 @@
 - Neighboring marks are one shortcut if a plus sign, a hyphen, a space or "then" joins them, or
   "and", "and press" or a line break after a modifier. Styling between them is ignored. A comma
   between marks is prose, so each gets its own fingering, as it does after a blank line or a bullet.
+  But modifiers that are listed, as in "`Ctrl`, `Alt` and `Del`", are one combination.
+- A remark in parentheses may stand between a modifier and its plus sign. A mark that begins the
+  remark is an alternative, as in "`Ctrl` (or `Cmd`) + `C`".
+- A shortcut that's only partly marked stays unchanged, with a warning, as "Fn+`F5`" and
+  "`Shift`-click" do. A plus sign ties a mark to text if it follows a modifier, or is spaced alike
+  on both sides. A hyphen does if it follows a modifier and has no spaces.
 - Any run of white space in a shortcut is one space. Characters that can't be seen, and the margin
   of a Markdown quotation, are ignored.
 - A plus sign or hyphen that clings to a modifier at the end of a mark is a separator if the next

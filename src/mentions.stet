@@ -1,9 +1,11 @@
 // Groups a tutorial's marks into the shortcuts that it mentions. One shortcut often has a mark for
 // each key, as in <kbd>Ctrl</kbd>+<kbd>C</kbd>.
 import unicode
+import ./keys { Modifiers }
 import ./marks { Format, Mark, Piece }
 import ./shortcuts
 import ./terms { Separator, Term, has_unknown }
+import ./unmarked
 
 // Covers the bytes from `start` to just before `end`.
 pub data Mention { start: Size, end: Size, terms: List<Term> }
@@ -40,7 +42,27 @@ spec fn stay_together(
 
 // Returns the mentions in order.
 pub fn find_all(text: Str, format: Format) -> List<Mention> {
-  group(text, format, marks.find_all(text, format))
+  var mentions = group(text, format, marks.find_all(text, format))
+  add_unmarked_parts(text, format, edit mentions)
+  mentions
+}
+
+fn add_unmarked_parts(text: Str, format: Format, edit mentions: List<Mention>) {
+  if mentions.is_empty() { return }
+  part = Term { separator: :plus, word: :unmarked }
+
+  // The first line may be an item of a list, like any other.
+  var prose = marks.without_styling("\n{text[..mentions[0].start]}", format)
+  for at in 0..mentions.size {
+    next_start = mentions.get(at + 1)?.start else text.size
+    edit mention = mentions[at]
+    has_part_before = unmarked.ends_with_part(prose, format)
+    prose = marks.without_styling(text[mention.end..next_start], format)
+    follows_modifier = terms.follows_modifier(mention.terms)
+    if has_part_before or unmarked.begins_with_part(prose, follows_modifier, format) {
+      mention.terms.push(part)
+    }
+  }
 }
 
 fn group(text: Str, format: Format, found: [Mark]) -> List<Mention> {
@@ -64,7 +86,7 @@ fn group(text: Str, format: Format, found: [Mark]) -> List<Mention> {
 
     own = read_pieces(mark.pieces)
     if edit mentions.last() is some(last)
-        and link(last.terms, gap_between(text, format, last.end, mark.start), own)
+        and link(last.terms, gap_before(text, format, last.end, found[done..]), own)
           is some(separator) {
       append(edit last.terms, separator, own)
       last.end = mark.end
@@ -129,11 +151,52 @@ fn split_or_blank(text: Str) -> List<Term> {
 
 // After a modifier, these make a combination, as in "hold Ctrl and press C".
 const holding_phrases: List<Text> = [
-  "and", "and press", "key and press", "and tap", "and hit", "while pressing",
+  "and", "and press", "key and press", "and tap", "and hit", "while pressing", "key +",
 ]
 
 // What the text between two marks does to them.
-type Gap = divides | joins(Separator) | joins_a_modifier(Separator) | offers_choice(Separator)
+type Gap =
+  | divides
+  | joins(Separator)
+  | joins_a_modifier(Separator)
+  | offers_choice(Separator)
+  | comma
+  | opens_choice   // the first gap of "Ctrl (or Cmd) + C"
+  | closes_choice  // and the second
+
+// Returns the gap from `start` to the first of the marks `ahead`. What a comma or a parenthesis
+// does depends on how those go on.
+fn gap_before(text: Str, format: Format, start: Size, ahead: [Mark]) -> Gap {
+  require not ahead.is_empty()
+
+  gap = gap_between(text, format, start, ahead[0].start)
+  match gap {
+    :comma if lists_modifiers(text, format, ahead) => :joins_a_modifier(:plus)
+    :opens_choice if gap_after_first(text, format, ahead) == :closes_choice => {
+      :joins_a_modifier(:tight_slash)
+    }
+    else => gap
+  }
+}
+
+fn gap_after_first(text: Str, format: Format, ahead: [Mark]) -> Gap {
+  [first, second, ..] = ahead else return :divides
+  gap_between(text, format, first.end, second.start)
+}
+
+// Whether the marks begin as the rest of "Ctrl, Alt, Shift and Del" does.
+fn lists_modifiers(text: Str, format: Format, ahead: [Mark]) -> Bool {
+  var listed = Modifiers {}
+  for at, mark in ahead {
+    [Term { word: :known(name), .. }] = read_pieces(mark.pieces) else return false
+    if not name.is_modifier() or listed.has_all(name.meaning.modifiers) { return false }
+    listed = listed.union(name.meaning.modifiers)
+    gap = gap_after_first(text, format, ahead[at..])
+    if gap != :comma { return gap == :joins_a_modifier(:plus) }
+  }
+
+  false
+}
 
 fn gap_between(text: Str, format: Format, start: Size, end: Size) -> Gap {
   written = text[start..end]
@@ -142,9 +205,14 @@ fn gap_between(text: Str, format: Format, start: Size, end: Size) -> Gap {
   seen = marks.without_styling(written, format)
   words = unicode.words(seen).join(" ").lower_ascii()
 
-  // A comma divides a list in prose, and a bar the cells of a table.
-  if words == "," or words == "|" { return :divides }
+  if words == "|" { return :divides }  // A bar divides the cells of a table.
+  if words == "," { return :comma }
+  if words is "(" | "(or" { return :opens_choice }
   if holding_phrases.has(words) { return :joins_a_modifier(:plus) }
+  if words.cut(')') is (remark, some("+" | " +")) {
+    if remark.starts_with("(") { return :joins_a_modifier(:plus) }
+    if not remark.has('(') { return :closes_choice }
+  }
 
   // A line break may divide a list, or be where a combination was wrapped.
   if words.is_empty() and seen.has('\n') { return :joins_a_modifier(:space) }
@@ -156,7 +224,8 @@ fn gap_between(text: Str, format: Format, start: Size, end: Size) -> Gap {
 // be read is joined like any other, or its neighbors would get fingerings for half a shortcut.
 fn link(so_far: [Term], gap: Gap, next: [Term]) -> Separator? {
   match gap {
-    :divides => none
+    :divides | :comma | :opens_choice => none
+    :closes_choice => if so_far.last()?.separator == :tight_slash { :plus } else { none }
     :joins(separator) => separator
     :joins_a_modifier(separator) => if may_end_with_modifier(so_far) { separator } else { none }
     :offers_choice(separator) => {

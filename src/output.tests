@@ -21,6 +21,7 @@ table Passage       | sketch: Str        | note: Str {
   hidden            | "<!-- [F13]\n -->" | ""
   unknown           | "[Ins] [Fn] [A]"   | ""
   typed_text        | "[:w]"             | ""
+  partly_marked     | "Fn+[B]"           | ""
   typable           | "[B]"              | "tap B"
   typable_with_ctrl | "[Ctrl]+[B]"       | "hold A, tap B"
   ctrl_a            | "[Ctrl+A]"         | "can't be typed"
@@ -45,9 +46,10 @@ fn Passage.missing(self) -> List<(Missing, Text)> {
 }
 
 table warning(passage: Passage) -> Str? {
-  :unknown    => "\"Fn\" isn't a known key"
-  :typed_text => "the mark isn't a shortcut, or isn't closed"
-  else        => none
+  :unknown       => "\"Fn\" isn't a known key"
+  :typed_text    => "the mark isn't a shortcut, or isn't closed"
+  :partly_marked => "a sign ties the mark to text that isn't marked"
+  else           => none
 }
 
 data Sighting { missing: Missing, shown: Text, line: Int }

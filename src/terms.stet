@@ -14,7 +14,8 @@ pub type Separator =
   | tight_slash  // Ctrl/Cmd
 
 // A blank stands for a mark with no text to read, such as an icon, or one that's never closed.
-pub type Word = known(Name) | unknown(Text) | blank
+// `unmarked` stands for a part of the shortcut that's in no mark.
+pub type Word = known(Name) | unknown(Text) | blank | unmarked
 
 // A word, and what separates it from the one before. The first has a space.
 pub data Term { separator: Separator, word: Word }
@@ -152,7 +153,7 @@ pub fn Term.is_modifier(self) -> Bool { @word is :known(name) and name.is_modifi
 
 pub fn Term.is_key(self) -> Bool { @word is :known(name) and not name.is_modifier() }
 
-fn follows_modifier(terms: [Term]) -> Bool { terms.last()?.is_modifier() == true }
+pub fn follows_modifier(terms: [Term]) -> Bool { terms.last()?.is_modifier() == true }
 
 fn is_word_char(char: Char) -> Bool { unicode.is_letter(char) or char.is_digit() }
 

@@ -12,7 +12,7 @@ fn sketch(text: Str) -> Text {
   sketches = split(text).map(term => match term.word {
     :known(name) => "{sign(term.separator)}{name.shown}"
     :unknown(word) => "{sign(term.separator)}?{word}"
-    :blank => panic("only a mark can be blank")
+    :blank | :unmarked => panic("only a mention has these")
   })
 
   sketches.join("").trim()
