@@ -44,6 +44,25 @@ test "alternatives" {
   expect shown(each("Ctrl+/-", "Ctrl++/-")) == "Ctrl+Plus or Ctrl+Minus"
 }
 
+test "an alternative keeps what it shares with the one before" {
+  expect shown("Ctrl+=/+") == "Ctrl+Equals or Ctrl+Plus"
+  expect shown("Ctrl+Enter/Return") == "Ctrl+Enter"
+  expect shown("Ctrl+Page Up/Down") == "Ctrl+PageUp or Ctrl+PageDown"
+  expect shown("Ctrl+F1/2") == "Ctrl+F1 or Ctrl+F2"
+}
+
+test "a choice of modifiers needn't come first" {
+  expect shown("Ctrl / Cmd + Alt / Option + I") == "Ctrl+Alt+I or Cmd+Alt+I"
+  expect shown("Shift + Ctrl or Cmd + P") == "Shift+Ctrl+P or Shift+Cmd+P"
+  expect shown("Alt+Shift or Win+Space") == "Alt+Shift or Win+Space"
+  expect shown("Ctrl+Shift or Shift+Space") == "Ctrl+Shift or Shift+Space"
+}
+
+test "a capital is a choice of its own if it needs Shift" {
+  expect read_alternatives(terms.split("h/l/H/L"), :need_shift).map(shortcut => shortcut.shown)
+    == ["H", "L", "Shift+H", "Shift+L"]
+}
+
 test "the notations of Emacs, Vim and terminals" {
   expect shown(each("C-x C-s", "<C-x><c-s>", "^X^S", "^X ^S")) == "Ctrl+X then Ctrl+S"
   expect shown(each("C-M-<left>", "<C-A-Left>", "C-Meta-Left")) == "Ctrl+Alt+Left"
