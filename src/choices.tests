@@ -1,0 +1,69 @@
+// Alternatives that are written short mean the same as each of them written out by itself.
+import ./keys { Combination }
+import ./shortcuts { Capitals }
+import ./sketches { readings }
+import ./terms
+
+fn meanings(text: Str, capitals: Capitals) -> Set<List<Combination>> {
+  alternatives = shortcuts.read_alternatives(terms.split(text), capitals)
+  Set.of(alternatives.map(shortcut => shortcut.combinations))
+}
+
+fn expect_short_for(short: Str, full: [Text], capitals: Capitals = :are_legends) {
+  var meant = Set<List<Combination>>()
+  for text in full { meant.add_all(meanings(text, capitals)) }
+  expect (short, meanings(short, capitals)) == (short, meant)
+}
+
+// Several of these are on one key.
+const characters: List<Text> = ["n", "N", "p", "P", "1", "!", "=", "+", "-", "_", ",", "<"]
+
+test "any two or three characters share their modifiers" {
+  (held, capitals) = (each("", "Ctrl+", "Alt+", "C-M-"), each(Capitals.all))
+  for one in characters {
+    for two in characters.filter(it => it != one) {
+      expect_short_for("{held}{one}/{two}", [held + one, held + two], capitals)
+      for three in characters.filter(it => it != two) {
+        expect_short_for(
+          "{held}{one}/{two}/{three}",
+          [held + one, held + two, held + three],
+          capitals,
+        )
+      }
+    }
+  }
+}
+
+table Series | stem: Str | endings: Str {
+  page       | "Page "   | "Up Down"
+  short_page | "Pg"      | "Dn Up"
+  volume     | "Volume " | "Down Up"
+  signs      | "Num "    | "+ -"
+  operators  | "Keypad " | "* /"
+  digits     | "Numpad"  | "4 6 8"
+}
+
+test "names that begin alike share that, and their modifiers" {
+  (series, held, between) = (each(Series.all), each("", "Ctrl+"), each("/", " / ", " or "))
+  endings = series.endings.words().list()
+  full = endings.map(ending => "{held}{series.stem}{ending}")
+  expect_short_for("{held}{series.stem}{endings.join(between)}", full)
+  expect_short_for(held + endings.map(ending => "{series.stem}{ending}").join(between), full)
+}
+
+test "a key that only ends like the one before it is another key" {
+  [one, other] = each("PgDn Down", "NumpadEnter Enter", "Num5 Home", "F3 3").words().list()
+    else panic("each has two names")
+  expect_short_for("{one}{each("/", " or ")}{other}", [one, other])
+}
+
+test "a Mac's modifier may stand beside its counterpart, in any place" {
+  (one, other) = each(("Ctrl", "Cmd"), ("⌘", "Control"), ("Alt", "⌥"), ("Command", "Win"))
+  (before, after) = each(("", ""), ("Shift+", ""), ("", "+Shift"), ("AltGr+", "+Shift"))
+  short = "{before}{one}{each("/", " / ", " or ")}{other}{after}+P"
+  expect_short_for(short, ["{before}{one}{after}+P", "{before}{other}{after}+P"])
+
+  // It's the same with a mark for each key.
+  marked = short.replace("+", "]+[").replace(" or ", "] or [").replace("/", "]/[")
+  expect readings("[{marked}]") == readings("[{short}]")
+}
