@@ -171,3 +171,8 @@ pub fn types_character(key: Str) -> Bool {
 }
 
 pub fn is_function_key(key: Str) -> Bool { key.strip_prefix("F")?.to_int() is not none }
+
+const stems: List<Text> = ["Page", "Volume", "Numpad"]
+
+// Returns the word that the key's name shares with its neighbors', if there is one.
+pub fn stem_of(key: Str) -> Text? { try stems.first_where(stem => key.starts_with(stem)) }

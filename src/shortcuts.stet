@@ -1,6 +1,6 @@
 // Reads terms as combinations, sequences and alternatives.
-import ./keys { Combination, Name }
-import ./terms { Separator, Term, has_unknown }
+import ./keys { Combination, Modifiers, Name }
+import ./terms { Separator, Term, Word, has_unknown }
 
 // One combination, or a sequence of them. `shown` is as safe to print as a Name's.
 pub data Shortcut { combinations: List<Combination>, shown: Text }
@@ -31,7 +31,7 @@ pub fn read_alternatives(terms: [Term], capitals: Capitals = :are_legends) -> Li
     edit places = alternatives[alternatives.size - 1]
     if not places.is_empty() and term.separator is :either | :tight_slash {
       edit choices = places[places.size - 1].choices
-      if choices.all(choice => choice.meaning != name.meaning) { choices.push(name) }
+      if not choices.any(choice => type_the_same(choice, name, capitals)) { choices.push(name) }
     } else {
       places.push(Place { separator: term.separator, choices: [name] })
     }
@@ -39,6 +39,10 @@ pub fn read_alternatives(terms: [Term], capitals: Capitals = :are_legends) -> Li
 
   if alternatives.is_empty() { fail Unreadable.not_a_shortcut }
   alternatives.flat_map(places => expand(places, capitals))
+}
+
+fn type_the_same(one: Name, other: Name, capitals: Capitals) -> Bool {
+  one.meaning == other.meaning and (capitals == :are_legends or one.is_capital == other.is_capital)
 }
 
 // Whether a whole new shortcut begins at this term. After "or" or a slash it does, unless the term
@@ -50,19 +54,36 @@ pub fn starts_alternative(terms: [Term], at: Size) -> Bool {
 
   // A name that isn't known may be a modifier too, as in "Ctrl or Apple+C".
   if terms[at - 1].is_modifier() and not terms[at].is_key() {
-    return not is_tight and terms[at - 1].separator is :plus | :nothing
+    is_pair = is_tight or are_counterparts(terms[at - 1].word, terms[at].word)
+    return not is_pair and terms[at - 1].separator is :plus | :nothing
   }
 
   (:known(before), :known(after)) = (terms[at - 1].word, terms[at].word) else return not is_tight
   (some(one), some(other)) = (before.meaning.key, after.meaning.key) else return true
-  one == other or not (are_related(one, other) or (is_tight and are_alike(one, other)))
+
+  // "Shift+F3/F3" has a key with its modifier and without, but "Ctrl+Enter/Return" has two names.
+  if before == after { return true }
+  if before.meaning == after.meaning { return not is_tight }
+  not (are_related(one, other) or (is_tight and are_alike(one, other)))
+}
+
+fn is_for_mac(name: Name) -> Bool { name.shown is "Cmd" | "Command" | "Option" | "Opt" }
+
+// Whether one is a Mac's modifier and the other does its job elsewhere. That tells
+// "Shift+Ctrl or Cmd+P" from "Alt+Shift or Win+Space".
+fn are_counterparts(one: Word, other: Word) -> Bool {
+  (:known(first), :known(second)) = (one, other) else return false
+  if is_for_mac(first) == is_for_mac(second) { return false }
+  both = first.meaning.modifiers.union(second.meaning.modifiers)
+  mac = if is_for_mac(first) { first } else { second }
+  first.meaning == second.meaning
+    or (mac.meaning.modifiers.gui and both == Modifiers { ctrl: true, gui: true })
 }
 
 // Keys that are written as a set, which shares its modifiers even across spaces.
 const families: List<List<Text>> = [
   ["Left", "Right", "Up", "Down"],
   ["Home", "End"],
-  ["PageUp", "PageDown"],
   ["Backspace", "Delete"],
   ["LeftBracket", "RightBracket"],
   ["Equals", "Minus"],
@@ -71,6 +92,7 @@ const families: List<List<Text>> = [
 
 fn are_related(one: Str, other: Str) -> Bool {
   families.any(group => group.has(one) and group.has(other))
+    or (keys.stem_of(one) is some(stem) and keys.stem_of(other) == stem)
 }
 
 // "Ctrl+C/V" and "Alt+F1/F2" share their modifier, but "Ctrl+C/Esc" doesn't.

@@ -75,7 +75,8 @@ fn split_in_style(text: Str, style: Style) -> List<Term> {
       terms.push(Term { separator, word: word_for(modifier) })
       (separator, rest) = (:plus, after)
     } else {
-      (word, after_word) = read_word(rest, follows_modifier(terms))
+      (alone, after_word) = read_word(rest, follows_modifier(terms))
+      word = with_shared_stem(terms, separator, rest.trim_suffix(after_word)) else alone
       after = skip_gloss(after_word, word)
       terms.push(Term { separator, word })
       modifier: Previous = if is_symbol(rest) { :modifier_symbol } else { :modifier }
@@ -184,6 +185,19 @@ fn read_word(text: Str, follows_modifier: Bool) -> (Word, Str) {
   }
 
   (word_for(first), after_first)
+}
+
+// Returns the key that `ending` stands for, if it's the last part of "Page Up/Down" or "F1/2".
+fn with_shared_stem(terms: [Term], separator: Separator, ending: Str) -> Word? {
+  if separator is not (:either | :tight_slash) { return none }
+  :known(before) = (try terms.last()).word else return none
+  key = try before.meaning.key
+  is_numbered = separator == :tight_slash and keys.is_function_key(key)
+  stem = if is_numbered { "F" } else { try keys.stem_of(key) }
+  name = try keys.find("{stem}{ending}")
+
+  // "PgDn/Down" names two keys.
+  if name.meaning == before.meaning { none } else { :known(name) }
 }
 
 // Skips what manuals add to a name, as in "Windows logo key" and "Plus sign (+)".
