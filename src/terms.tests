@@ -55,6 +55,11 @@ test "the rest of a mark shows whether it writes a sign before each key" {
   expect sketch("Ctrl + Ctrl + Up") == "Ctrl+Ctrl+Up"
 }
 
+test "a sign before a slash without spaces may be a key" {
+  expect sketch("⌘+/⌘-") == "Cmd~Plus/Cmd~Minus"
+  expect sketch("Ctrl -/Ctrl +") == "Ctrl Minus/Ctrl Plus"
+}
+
 test "a mark may have both styles" {
   expect sketch(each("Ctrl+, / ⌘,", "Ctrl + , or ⌘,")) == "Ctrl+Comma|Cmd~Comma"
   expect sketch(each("Ctrl+/ / ⌘/", "Ctrl + / or ⌘/")) == "Ctrl+Slash|Cmd~Slash"
