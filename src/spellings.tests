@@ -36,14 +36,15 @@ table Notation | ctrl: Str  | alt: Str  | key: Str | omits_signs: Bool {
   marks_hyphen | "[Ctrl-]"  | "[Alt-]"  | "[#]"    | false
 }
 
-table Link   | text: Str | is_choice: Bool {
-  nothing    | ""        | false
-  space      | " "       | false
-  comma      | ", "      | false
-  then       | " then "  | false
-  comma_then | ", then " | false
-  either     | " or "    | true
-  slash      | " / "     | true
+table Link    | text: Str | is_choice: Bool {
+  nothing     | ""        | false
+  space       | " "       | false
+  comma       | ", "      | false
+  then        | " then "  | false
+  comma_then  | ", then " | false
+  either      | " or "    | true
+  slash       | " / "     | true
+  tight_slash | "/"       | true
 }
 
 fn spell(step: Step, notation: Notation) -> Text {
