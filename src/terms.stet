@@ -268,7 +268,7 @@ fn is_comma_key(text: Str, is_spaced: Bool, previous: Previous) -> Bool {
   match previous {
     :modifier_symbol => true
     :modifier => is_spaced
-    :key => is_spaced and keys.find(cut_piece(unicode.trim(after)).0)?.is_modifier() != true
+    :key => is_spaced and not begins_with_modifier(unicode.trim(after))
   }
 }
 
@@ -298,6 +298,9 @@ fn is_modified_sign(text: Str, previous: Previous, terms: [Term], style: Style) 
   (sign, after) = cut_piece(trimmed)
   if not ["+", "-", "/", "|", "plus"].any(each => sign.equals_no_case_ascii(each)) { return false }
   if after.strip_prefix(" / ") is some(alternative) { return is_operand(alternative) }
+  if after.strip_prefix("/") is some(alternative) and begins_with_modifier(alternative) {
+    return true
+  }
 
   // One mark often has both styles, as "Ctrl+, / ⌘," does.
   if gap == :nothing and previous == :modifier { return false }
@@ -314,6 +317,8 @@ pub fn repeats_modifier(terms: [Term], word: Word) -> Bool {
 
   false
 }
+
+fn begins_with_modifier(text: Str) -> Bool { keys.find(cut_piece(text).0)?.is_modifier() == true }
 
 fn is_operand(text: Str) -> Bool {
   phrases.all(((phrase, _)) => strip_phrase(text, phrase) is none)
