@@ -93,6 +93,14 @@ test "what isn't a shortcut is refused" {
   expect parse(each("", " ", "A+B", ":w", "Ctrl+K,", "a/b c/d/e")) fails :not_a_shortcut
 }
 
+test "punctuation that belongs to a modifier isn't typed" {
+  expect parse(":command") fails :unknown_name(":command")
+  expect parse("[Ctrl]") fails :unknown_name("[Ctrl")
+  expect shown("Command (⌘)-C") == "Command+C"
+  expect shown("Shift (⇧) Tab") == "Shift+Tab"
+  expect shown("^⌘F") == "Ctrl+Cmd+F"
+}
+
 test "a long run of choices doesn't multiply" { expect parse("a/b ".repeat(100)).size == 2 }
 
 // The keys that look like separators, and one that doesn't.
