@@ -1,3 +1,6 @@
+import ./shortcuts
+import ./terms
+
 fn meaning(spelling: Str) -> Combination? { find(spelling)?.meaning }
 
 fn shown(spelling: Str) -> Text? { find(spelling)?.shown }
@@ -46,6 +49,47 @@ test "a name is shown in letters and digits, which read back as the same key" {
   for _, name in names {
     expect name.shown.bytes.all(byte => byte.is_letter() or byte.is_digit())
     expect meaning(name.shown) == name.meaning
+  }
+}
+
+fn read_whole(text: Str) -> List<Combination>? {
+  [only] = shortcuts.read_alternatives(terms.split(text)) catch _ { return none } else return none
+  only.combinations
+}
+
+fn is_word(spelling: Str) -> Bool { spelling.bytes.all(byte => byte.is_letter()) }
+
+test "a name with punctuation stuck to its front is text, whatever it names" {
+  sign = each(":/.-$*`[(\{\"".char_list())
+  for spelling in names.keys().filter(it => is_word(it)) {
+    expect (spelling, read_whole("{sign}{spelling}")) == (spelling, none)
+  }
+}
+
+test "a modifier's remark in parentheses is never typed" {
+  for spelling, name in names {
+    if not is_word(spelling) or name.meaning == meaning("Ctrl") { continue }
+    expect (spelling, read_whole("Ctrl ({spelling}) C")) == (spelling, none)
+  }
+}
+
+test "any other spelling of a key may follow its name in parentheses" {
+  for one, name in names {
+    if not is_word(one) { continue }
+    for other, gloss in names {
+      if gloss.meaning != name.meaning or not (is_word(other) or other.char_count() == 1) {
+        continue
+      }
+
+      expect (one, other, read_whole("{one} ({other})")) == (one, other, [name.meaning])
+    }
+  }
+}
+
+test "a caret is Ctrl before the symbol of any other modifier" {
+  for symbol, name in names {
+    if not name.is_modifier() or symbol.is_ascii() or name.meaning.modifiers.ctrl { continue }
+    expect read_whole("^{symbol}F") == read_whole("⌃{symbol}F")
   }
 }
 
