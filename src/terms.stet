@@ -74,6 +74,10 @@ fn split_in_style(text: Str, style: Style) -> List<Term> {
     } else if cut_prefix(rest) is some((modifier, after)) {
       terms.push(Term { separator, word: word_for(modifier) })
       (separator, rest) = (:plus, after)
+    } else if cut_typed_text(rest) is some((typed, after))
+        and (not follows_modifier(terms) or separator is :space | :then) {
+      terms.push(Term { separator, word: :unknown(typed) })
+      (separator, rest) = read_separator(after, :key)
     } else {
       (alone, after_word) = read_word(rest, follows_modifier(terms))
       word = with_shared_stem(terms, separator, rest.trim_suffix(after_word)) else alone
@@ -104,8 +108,10 @@ const emacs_prefixes: List<(Text, Text)> = [
 ]
 
 // Cuts off a modifier that's written as Emacs does, as in "C-x", or as a terminal does, as in "^C".
+// A caret stands in for ⌃ too, as in "^⌘F".
 fn cut_prefix(text: Str) -> (Str, Str)? {
-  if text.strip_prefix("^") is some(after) and after.get(0) is some('@'..='_' | 'a'..='z') {
+  if text.strip_prefix("^") is some(after)
+      and (after.get(0) is some('@'..='_' | 'a'..='z') or begins_with_modifier(after)) {
     return ("Ctrl", after)
   }
 
@@ -115,6 +121,15 @@ fn cut_prefix(text: Str) -> (Str, Str)? {
   }
 
   none
+}
+
+// Cuts off a sign that's stuck to a word, as in ":command", if the word would pass for a modifier.
+fn cut_typed_text(text: Str) -> (Str, Str)? {
+  if not is_symbol(text) or begins_with_modifier(text) { return none }
+  word_on = cut_piece(text).1
+  if is_symbol(word_on) or not begins_with_modifier(word_on) { return none }
+  after = cut_piece(word_on).1
+  (text.trim_suffix(after), after)
 }
 
 const bracket_ends = ascii_set("<> ")
@@ -200,20 +215,16 @@ fn with_shared_stem(terms: [Term], separator: Separator, ending: Str) -> Word? {
   if name.meaning == before.meaning { none } else { :known(name) }
 }
 
-// Skips what manuals add to a name, as in "Windows logo key" and "Plus sign (+)".
+// Skips what manuals add to a name, as in "Windows logo key", "Plus sign (+)" and "Command (⌘)".
 fn skip_gloss(text: Str, word: Word) -> Str {
   from text
 
   :known(name) = word else return text
   var rest = text
   for noun in [" logo", " sign", " key"] { rest = strip_phrase(rest, noun) else rest }
-  if rest.starts_with(" (")
-      and rest.get(3) == ')'
-      and keys.find(rest[2..3])?.meaning == name.meaning {
-    return rest[4..]
-  }
-
-  rest
+  (gloss, after) = cut_piece(rest.strip_prefix(" (") else return rest)
+  if keys.find(gloss)?.meaning != name.meaning { return rest }
+  after.strip_prefix(")") else rest
 }
 
 // Finds a name of two words, or a keycap that has a symbol beside its name, such as "⇧ Shift".
