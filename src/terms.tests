@@ -77,6 +77,11 @@ test "a name may have two words" {
   expect sketch("F 1") == "F 1"
 }
 
+test "Left and Right may be sides or arrows" {
+  expect sketch("Left Alt+Left Shift+Print Screen") == "LeftAlt+LeftShift+PrintScreen"
+  expect sketch("Ctrl + Left Ctrl + Right") == "Ctrl+Left Ctrl+Right"
+}
+
 test "the manuals' ways to spell out a key" {
   expect sketch(each("Ctrl+\"+\"", "Ctrl+'+'", "Ctrl+Plus sign (+)", "Ctrl–Plus")) == "Ctrl+Plus"
   expect sketch("Windows logo key + comma (,)") == "Windows+Comma"
