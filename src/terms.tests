@@ -82,6 +82,21 @@ test "Left and Right may be sides or arrows" {
   expect sketch("Ctrl + Left Ctrl + Right") == "Ctrl+Left Ctrl+Right"
 }
 
+test "the other modifiers say which, in any notation" {
+  (one, other, sign) = (each("Left", "Right"), each("Left", "Right"), each("+", " + ", "-", " "))
+  names: List<Text> = ["Ctrl", "Shift", "Alt", "Cmd"]
+  separator = if sign == " " { " " } else { "+" }
+  for first in names {
+    expect sketch("{first}{sign}{one} {first}{sign}{other}")
+      == "{first}{separator}{one} {first}{separator}{other}"
+
+    for second in names {
+      expect sketch("{one} {first}{sign}{other} {second}{sign}K")
+        == "{one}{first}{separator}{other}{second}{separator}K"
+    }
+  }
+}
+
 test "the manuals' ways to spell out a key" {
   expect sketch(each("Ctrl+\"+\"", "Ctrl+'+'", "Ctrl+Plus sign (+)", "Ctrl–Plus")) == "Ctrl+Plus"
   expect sketch("Windows logo key + comma (,)") == "Windows+Comma"
