@@ -35,6 +35,8 @@
 - Modifiers alone are held and not tapped, since tapping a dual-role key types something else.
 - Left and right modifiers are the same. Cmd, Win, Super and Meta are one modifier, but Emacs's `M-`
   and `Meta-` are Alt. AltGr and the number pad's keys are distinct from Alt and the main keys.
+- Between two modifiers, Left or Right is a side if the first has one too. Otherwise it's an arrow
+  if the modifier is repeated or a sign clings to the second, as in `Ctrl+Left Shift+Right`.
 - Any single letter, such as Ö, is a key. It can only be typed if the layout has it.
 - With `--exact-case`, a capital letter still doesn't add Shift to a combination that has Ctrl.
 - Where a name is due, punctuation is a key, so `Ctrl+, Ctrl+.` is Ctrl and comma, and then Ctrl and

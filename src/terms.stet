@@ -79,7 +79,7 @@ fn split_in_style(text: Str, style: Style) -> List<Term> {
       terms.push(Term { separator, word: :unknown(typed) })
       (separator, rest) = read_separator(after, :key)
     } else {
-      (alone, after_word) = read_word(rest, follows_modifier(terms))
+      (alone, after_word) = read_word(rest, terms)
       word = with_shared_stem(terms, separator, rest.trim_suffix(after_word)) else alone
       after = skip_gloss(after_word, word)
       terms.push(Term { separator, word })
@@ -182,7 +182,9 @@ fn cut_piece(text: Str) -> (Str, Str) {
   (symbol, text[symbol.size..])
 }
 
-fn read_word(text: Str, follows_modifier: Bool) -> (Word, Str) {
+fn read_word(text: Str, earlier: [Term]) -> (Word, Str) {
+  from text
+
   if text.get(0) is some('"' | '\'') and text.get(2) == text[0] and text[1] != ' ' {
     return (word_for(text[1..2]), text[3..])  // Ctrl+"+"
   }
@@ -191,15 +193,24 @@ fn read_word(text: Str, follows_modifier: Bool) -> (Word, Str) {
   has_gap = after_first.get(0) is some(' ' | '_' | '-')
   (second, after_second) = cut_piece(if has_gap { after_first[1..] } else { after_first })
   if (has_gap or is_symbol(first) != is_symbol(second)) and find_pair(first, second) is some(name) {
-    // In "Shift+Right Shift+Left", Right is the arrow key and not a side.
-    is_arrow = follows_modifier
-      and name.is_modifier()
-      and after_second.get(0) is some('+' | '-')
-      and keys.find(first)?.is_modifier() == false
-    if not is_arrow { return (:known(name), after_second) }
+    if not (has_side(name) and is_side_an_arrow(earlier, name, after_second)) {
+      return (:known(name), after_second)
+    }
   }
 
   (word_for(first), after_first)
+}
+
+fn has_side(name: Name) -> Bool {
+  name.is_modifier() and (name.shown.starts_with("Left") or name.shown.starts_with("Right"))
+}
+
+// Right is the arrow key in "Shift+Right Shift+Left", but a side in "Right Alt+Right Shift+K".
+fn is_side_an_arrow(earlier: [Term], sided: Name, after: Str) -> Bool {
+  some(:known(previous)) = earlier.last()?.word else return false
+  previous.is_modifier()
+    and not has_side(previous)
+    and (after.get(0) is some('+' | '-') or repeats_modifier(earlier, :known(sided)))
 }
 
 // Returns the key that `ending` stands for, if it's the last part of "Page Up/Down" or "F1/2".
