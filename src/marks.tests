@@ -48,3 +48,19 @@ test "a mark that's left open ends with its paragraph" {
   expect found(each("<kbd>A\n\n<kbd>B</kbd>", "<p><kbd>A</p><kbd>B</kbd>")) == ["", "[B]"]
   expect found(each("<kbd", "<kbd>A")) == [""]
 }
+
+test "what has ended hides no mark" {
+  before = each(
+    "Run `git\ncommit`, and",
+    "| ` |",
+    "\u{feff}```\ncode\n```\n",
+    "```\n> ```\n```\n",
+    "```\n    ```\n```\n",
+    "> ```\n> code\n\n",
+    "- ```\n  code\n\n",
+    "Put it in the <title> tag.\n\n",
+    "Begin with <!-- and\n\n",
+  )
+
+  expect found("{before} <kbd>B</kbd> | `x`") == ["[B]"]
+}
