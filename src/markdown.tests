@@ -1,0 +1,72 @@
+// Builds documents from blocks whose meaning CommonMark and its tables settle, and expects just the
+// marks that a reader sees. Each is sketched as S if it's seen, and as H if it's hidden.
+import ./marks
+
+table Inline    | sketch: Str {
+  seen          | "S"
+  backtick_key  | "<kbd>`</kbd>"
+  span          | "`H`"
+  double_span   | "`` ` H ``"
+  span_with_bar | "`H | H`"
+  wrapped_span  | "`git\ncommit`"
+  escaped       | "\\` \\H"
+  comment       | "<!-- H\nand H -->"
+  script        | "<script>H</script>"
+}
+
+table Block             | sketch: Str {
+  fence                 | "```\nH\n\nH\n```"
+  tildes                | "~~~~ md\n~~~\n```\nH\n~~~~~"
+  quote_in_fence        | "```\n> ```\nH\n```"
+  indent_in_fence       | "```\n    ```\n\t```\nH\n   ```"
+  fence_in_quote        | "> ```\n> H\n>\n> > ```\n> H\n> ```\n> S"
+  ended_by_quote        | "> > ```\n> > H\n> S"
+  fence_in_list         | "1. S\n\n    ```\n    H\n    ```\n\n    S"
+  ended_by_item         | "- ```\n  H\n\n  H\n- S"
+  long_comment          | "<!--\nH\n\nH\n-->"
+  long_script           | "<style>\nH\n\nH\n</style>"
+  open_comment          | "Type <!-- then S"
+  open_tag              | "Fill in <title> and <style> then S"
+  stray_backtick        | "A stray ` and S"
+  list_with_backticks   | "- the ` key\n- `H` S `H`"
+  heading_with_backtick | "# The ` key\nUse `x` S `y`"
+  backticks_in_cells    | "| a | b | c |\n|-|-|-|\n| ` | S | ` |\n| `H \\| H` | S | `H` |"
+}
+
+type Passage = paragraph(List<Inline>) | block(Block)
+
+fn Passage.sketch(self) -> Text {
+  match self {
+    :paragraph(inlines) => inlines.map(inline => "so {inline.sketch}").join(" ")
+    :block(block) => block.sketch
+  }
+}
+
+fn expect_seen(passages: [Passage], is_from_windows: Bool) {
+  sketch = passages.map(passage => passage.sketch()).join("\n\n") + "\n\nS"
+  text = sketch.replace("S", "<kbd>S</kbd>").replace("H", "<kbd>H</kbd>")
+  file = if is_from_windows { "\u{feff}" + text.replace("\n", "\r\n") } else { text }
+  found = marks.find_all(file, :markdown).flat_map(mark => mark.pieces.map(piece => piece.text))
+  expect (sketch, found.filter(key => key != "`").join(""))
+    == (sketch, "S".repeat(sketch.count("S")))
+}
+
+test "just the marks that a reader sees are found" (
+  passages: List<Passage>,
+  is_from_windows: Bool,
+) {
+  expect_seen(passages, is_from_windows)
+}
+
+test "the same for every two blocks, and every two pieces of a paragraph" {
+  is_from_windows = each(false, true)
+  for one in Block.all {
+    for two in Block.all { expect_seen([:block(one), :block(two)], is_from_windows) }
+  }
+
+  for one in Inline.all {
+    for two in Inline.all {
+      expect_seen([:paragraph([one, :seen, two])], is_from_windows)
+    }
+  }
+}
