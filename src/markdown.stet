@@ -34,23 +34,79 @@ pub fn decode(written: Str) -> Text {
   decoded + html.unescape(rest)
 }
 
+// Follows a text from front to back, and keeps what it has learned of the line and the paragraph.
+pub type Scanner {
+  is_table_row: Bool = false,
+  paragraph_end: Size = 0,
+  unclosed_until: Map<Text, Size> = Map(),  // how far each opener's end was looked for in vain
+}
+
+pub fn Scanner.new() -> Scanner { Scanner {} }
+
 // If a fenced block, a code span or an escape begins at `at`, returns where it ends.
-pub fn literal_end(text: [u8], at: Size) -> Size? {
-  if (at == 0 or text[at - 1] == '\n') and fenced_block_end(text, at) is some(end) { return end }
+pub fn Scanner.literal_end(edit self, text: Str, at: Size) -> Size? {
+  if is_line_start(text, at) {
+    if fenced_block_end(text, at) is some(end) { return end }
+    @is_table_row = text.get(text.skip(at, quote_margin)) == '|'
+  }
+
   match text[at] {
     '\\' if text.get(at + 1) is some(next) and is_punctuation(next) => at + 2
-    '`' => code_span_end(text, at)
+    '`' => @code_span_end(text, at)
     else => none
   }
 }
 
-// A span has to close on its own line, so that a stray backtick can't hide the marks below it.
-fn code_span_end(text: [u8], start: Size) -> Size {
+const byte_order_mark = "\u{feff}"
+
+fn is_line_start(text: [u8], at: Size) -> Bool {
+  at == 0 or text[at - 1] == '\n' or text[..at] == byte_order_mark.bytes
+}
+
+// Whether nothing but a margin comes before `at` on its line.
+pub fn begins_line(text: [u8], at: Size) -> Bool {
+  margin_start = text[..at].find_last_where(byte => not quote_margin.has(byte)) else return true
+  is_line_start(text, margin_start + 1)
+}
+
+// A comment or a script in the middle of a paragraph has to close in it, or it's only text.
+// `find_end` is given the text up to the end of the paragraph.
+pub fn Scanner.end_in_paragraph(
+  edit self,
+  text: Str,
+  at: Size,
+  opener: Str,
+  find_end: fn(Str) -> Size?,
+) -> Size? {
+  if @unclosed_until.get(opener) is some(until) and at < until { return none }
+  @paragraph_end = max(@paragraph_end, at)
+  while @paragraph_end < text.size and not is_before_blank_line(text, @paragraph_end) {
+    @paragraph_end += 1
+  }
+
+  end = find_end(text[..@paragraph_end])
+  if end is none { @unclosed_until[opener] = @paragraph_end }
+  end
+}
+
+// A span may be wrapped. But a backtick may also be a stray one, with a new block on the next line,
+// so a span that leaves its line or its cell may hide no mark, and has to end close to its text.
+fn Scanner.code_span_end(self, text: Str, start: Size) -> Size {
   opened = text.skip(start, "`")
-  var at = opened
-  while at < text.size and text[at] != '\n' {
+  var at = opened, has_mark = false, has_strayed = false
+  while at < text.size and not is_before_blank_line(text, at) {
+    is_cell_end = @is_table_row and text[at] == '|' and text[at - 1] != '\\'
+    if text[at] == '\n' or is_cell_end { has_strayed = true }
+    if text[at] == '<' and text.bytes[at..].first_items(4).equals_no_case_ascii("<kbd") {
+      has_mark = true
+    }
+
+    if has_strayed and has_mark { break }
     end = text.skip(at, "`")
-    if end - at == opened - start { return end }
+    if end - at == opened - start {
+      return if has_strayed and text[at - 1].is_space() { opened } else { end }
+    }
+
     at = max(end, at + 1)
   }
 
@@ -64,19 +120,37 @@ const fence_bytes = ascii_set("`~")
 
 fn line_from(text: [u8], start: Size) -> [u8] { text[start..].cut('\n').0 }
 
+data Margin { quotes: Int, columns: Int }
+
+fn cut_margin(line: [u8], margin_bytes: AsciiSet) -> (Margin, [u8]) {
+  size = line.skip(0, margin_bytes)
+  quotes = line[..size].count(byte => byte == '>')
+  columns = size + 3 * line[..size].count(byte => byte == '\t')
+  (Margin { quotes, columns }, line[size..])
+}
+
+// A block ends at its closing fence, or with the quotation or the item that it begins.
 fn fenced_block_end(text: [u8], start: Size) -> Size? {
   first_line = line_from(text, start)
-  opening = first_line[first_line.skip(0, list_margin)..]
+  (outer, opening) = cut_margin(first_line, list_margin)
   if not opening.starts_with("```") and not opening.starts_with("~~~") { return none }
   fence = opening[..opening.skip(0, fence_bytes)]
   if opening[fence.size..].has('`') { return none }  // This is a code span.
 
+  begins_item = cut_margin(first_line, quote_margin).0 != outer
   var end = start + first_line.size
   while end < text.size {
     line = line_from(text, end + 1)
+    (margin, rest) = cut_margin(line, quote_margin)
+    written = rest.trim()
+    leaves_item = begins_item and margin.columns < outer.columns and not written.is_empty()
+    is_closing = written.starts_with(fence)
+      and written.all(byte => byte == fence[0])
+      and margin.quotes == outer.quotes
+      and margin.columns < outer.columns + 4
+    if is_closing { return end + 1 + line.size }
+    if leaves_item or margin.quotes < outer.quotes { return end }
     end += 1 + line.size
-    closing = line[line.skip(0, quote_margin)..].trim()
-    if closing.starts_with(fence) and closing.all(byte => byte == fence[0]) { break }
   }
 
   end

@@ -28,19 +28,22 @@ const tag_name_bytes = ascii_set_where(byte => byte.is_letter() or byte.is_digit
 // Returns the marks in order. Those in comments, scripts and Markdown's code aren't shown as keys
 // to a reader, so they're left out.
 pub fn find_all(text: Str, format: Format) -> List<Mark> {
-  var marks = List<Mark>(), at = 0
+  var marks = List<Mark>(), at = 0, scanner = markdown.Scanner.new()
   while at < text.size {
-    if format == :markdown and markdown.literal_end(text, at) is some(end) {
+    if format == :markdown and scanner.literal_end(text, at) is some(end) {
       at = end
-    } else if text.bytes[at..].starts_with("<!--") {
-      at = scan.comment(text, at).end
+    } else if hiding_opener(text, at) is some(opener) {
+      at = if format == :html or (opener != "title" and markdown.begins_line(text, at)) {
+        hidden_end(text, at) else text.size
+      } else {
+        scanner.end_in_paragraph(text, at, opener, paragraph => hidden_end(paragraph, at))
+          else (at + 1)
+      }
     } else if tag_at(text, at) is some(tag) and not tag.is_closing {
       if tag.name == "kbd" {
         mark = read_mark(text, at, format)
         at = mark.end
         marks.push(mark)
-      } else if raw_text_tags.has(tag.name) {
-        at = scan.raw_text_end(text, tag_end(text, tag), tag.name)
       } else {
         // In Markdown, this may be no tag at all, as in "if a<b".
         at = if format == :html { tag_end(text, tag) } else { at + 1 }
@@ -51,6 +54,26 @@ pub fn find_all(text: Str, format: Format) -> List<Mark> {
   }
 
   marks
+}
+
+// If a comment or an element such as <script> begins at `at`, returns what it's called.
+fn hiding_opener(text: [u8], at: Size) -> Text? {
+  if text[at] != '<' { return none }
+  if text[at..].starts_with("<!--") { return "comment" }
+  tag = try tag_at(text, at)
+  if not tag.is_closing and raw_text_tags.has(tag.name) { tag.name } else { none }
+}
+
+// Returns where what such an opener hides ends, unless it's never closed.
+fn hidden_end(text: Str, at: Size) -> Size? {
+  if tag_at(text, at) is some(tag) {
+    end = scan.raw_text_end(text, tag_end(text, tag), tag.name)
+    return if end < text.size { end } else { none }
+  }
+
+  comment = scan.comment(text, at)
+  is_closed = comment.text_end < comment.end and text[comment.end - 1] == '>'
+  if is_closed { comment.end } else { none }
 }
 
 // Returns where the last thing that a reader sees ends. A closing tag in a comment, a script or an
