@@ -79,6 +79,18 @@ test "the list isn't hidden in a comment, a script or an attribute" {
   expect rewritten("<kbd>F13</kbd>{closing}{decoy}", :html) == "{noted}\n{list}\n{closing}{decoy}"
 }
 
+test "the list comes before whatever is never closed" {
+  (format, unclosed): (Format, Text) = each(
+    (Format.markdown, "```sh\nmake\n"),
+    (Format.markdown, "<!-- to do"),
+    (Format.html, "<script>run()"),
+    (Format.html, "<a href=\"x"),
+  )
+
+  closed = rewritten("<kbd>F13</kbd>\n", format)
+  expect rewritten("<kbd>F13</kbd>\n{unclosed}", format) == closed + unclosed
+}
+
 // With these, generated tutorials are full of marks that nest, touch and don't close.
 table Fragment | text: Str {
   open         | "<kbd>"
