@@ -107,6 +107,12 @@ table Fragment | text: Str {
   escape       | "\\"
   comment      | "<!--"
   body         | "</body>"
+  end_comment  | "-->"
+  fence        | "\n```\n"
+  quoted_fence | "\n> ```\n"
+  script       | "<script>"
+  end_script   | "</script>"
+  attribute    | "<a title='"
 }
 
 test "any tutorial is rewritten, and has a list if a note calls for one" (
@@ -115,6 +121,25 @@ test "any tutorial is rewritten, and has a list if a note calls for one" (
 ) {
   output = rewritten(fragments.map(fragment => fragment.text).join(""), format)
   expect output.contains("can't be typed") == output.contains("this keyboard can't type")
+}
+
+// If the list can be seen, so can a mark that's put in place of its heading.
+fn expect_visible_list(fragments: [Fragment], format: Format) {
+  text = "<kbd>F13</kbd>." + fragments.map(fragment => fragment.text).join("")
+  probed = rewritten(text, format, "layer base\nCtrl").replace("Shortcuts that", "<kbd>probe</kbd>")
+  found = marks.find_all(probed, format).flat_map(mark => mark.pieces.map(piece => piece.text))
+  expect (text, found.any(key => key.contains("probe"))) == (text, true)
+}
+
+test "the list can be seen, however the tutorial ends" (fragments: List<Fragment>, format: Format) {
+  expect_visible_list(fragments, format)
+}
+
+test "the same for every ending of three fragments" {
+  (format, one) = (each(Format.all), each(Fragment.all))
+  for two in Fragment.all {
+    for three in Fragment.all { expect_visible_list([one, two, three], format) }
+  }
 }
 
 test "text without marks comes back as it is" (text: Text, format: Format) {
