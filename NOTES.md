@@ -71,5 +71,5 @@
 - A key with no one-word legend is called by its row and place. Keys with the same legend are told
   apart by hand, or else by row and place.
 - The list is left out if it would be empty. It gives the line of the original tutorial on which
-  each shortcut begins.
+  each shortcut begins. It goes before any comment, script, tag or fence that's never closed.
 - An unknown name in a layout is a mistake, since a typo there would make shortcuts look untypable.

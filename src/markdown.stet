@@ -43,16 +43,19 @@ pub type Scanner {
 
 pub fn Scanner.new() -> Scanner { Scanner {} }
 
+// Something ends at a byte, or else would swallow whatever is added to the text.
+pub type End = at(Size) | never_closed
+
 // If a fenced block, a code span or an escape begins at `at`, returns where it ends.
-pub fn Scanner.literal_end(edit self, text: Str, at: Size) -> Size? {
+pub fn Scanner.literal_end(edit self, text: Str, at: Size) -> End? {
   if is_line_start(text, at) {
     if fenced_block_end(text, at) is some(end) { return end }
     @is_table_row = text.get(text.skip(at, quote_margin)) == '|'
   }
 
   match text[at] {
-    '\\' if text.get(at + 1) is some(next) and is_punctuation(next) => at + 2
-    '`' => @code_span_end(text, at)
+    '\\' if text.get(at + 1) is some(next) and is_punctuation(next) => :at(at + 2)
+    '`' => :at(@code_span_end(text, at))
     else => none
   }
 }
@@ -130,7 +133,7 @@ fn cut_margin(line: [u8], margin_bytes: AsciiSet) -> (Margin, [u8]) {
 }
 
 // A block ends at its closing fence, or with the quotation or the item that it begins.
-fn fenced_block_end(text: [u8], start: Size) -> Size? {
+fn fenced_block_end(text: [u8], start: Size) -> End? {
   first_line = line_from(text, start)
   (outer, opening) = cut_margin(first_line, list_margin)
   if not opening.starts_with("```") and not opening.starts_with("~~~") { return none }
@@ -148,10 +151,10 @@ fn fenced_block_end(text: [u8], start: Size) -> Size? {
       and written.all(byte => byte == fence[0])
       and margin.quotes == outer.quotes
       and margin.columns < outer.columns + 4
-    if is_closing { return end + 1 + line.size }
-    if leaves_item or margin.quotes < outer.quotes { return end }
+    if is_closing { return :at(end + 1 + line.size) }
+    if leaves_item or margin.quotes < outer.quotes { return :at(end) }
     end += 1 + line.size
   }
 
-  end
+  if begins_item or outer.quotes > 0 { :at(end) } else { :never_closed }
 }

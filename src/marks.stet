@@ -2,7 +2,7 @@
 import html
 import unicode
 import html/scan
-import ./markdown { is_before_blank_line, line_blanks, quote_margin }
+import ./markdown { End, is_before_blank_line, line_blanks, quote_margin }
 
 pub type Format = markdown | html
 
@@ -27,33 +27,66 @@ const tag_name_bytes = ascii_set_where(byte => byte.is_letter() or byte.is_digit
 
 // Returns the marks in order. Those in comments, scripts and Markdown's code aren't shown as keys
 // to a reader, so they're left out.
-pub fn find_all(text: Str, format: Format) -> List<Mark> {
-  var marks = List<Mark>(), at = 0, scanner = markdown.Scanner.new()
+pub fn find_all(text: Str, format: Format) -> List<Mark> { outline(text, 0, format).marks }
+
+// Returns the last place from `start` on where a reader would see what's added. That's before the
+// page's closing tags, and before a comment, a script, a tag or a fence that's never closed.
+pub fn body_end(text: Str, start: Size, format: Format) -> Size {
+  outline(text, start, format).body_end
+}
+
+data Outline { marks: List<Mark>, body_end: Size }
+
+fn outline(text: Str, start: Size, format: Format) -> Outline {
+  var marks = List<Mark>(), body: Size? = none, page: Size? = none
+  var at = start, scanner = markdown.Scanner.new()
   while at < text.size {
-    if format == :markdown and scanner.literal_end(text, at) is some(end) {
-      at = end
-    } else if hiding_opener(text, at) is some(opener) {
-      at = if format == :html or (opener != "title" and markdown.begins_line(text, at)) {
-        hidden_end(text, at) else text.size
-      } else {
-        scanner.end_in_paragraph(text, at, opener, paragraph => hidden_end(paragraph, at))
-          else (at + 1)
-      }
-    } else if tag_at(text, at) is some(tag) and not tag.is_closing {
-      if tag.name == "kbd" {
-        mark = read_mark(text, at, format)
-        at = mark.end
-        marks.push(mark)
-      } else {
-        // In Markdown, this may be no tag at all, as in "if a<b".
-        at = if format == :html { tag_end(text, tag) } else { at + 1 }
-      }
-    } else {
+    if unseen_end(text, at, format, edit scanner) is some(end) {
+      :at(next) = end else break
+      at = next
+      continue
+    }
+
+    tag = tag_at(text, at) else {
       at += 1
+      continue
+    }
+
+    if tag.name == "kbd" and not tag.is_closing {
+      mark = read_mark(text, at, format)
+      at = mark.end
+      marks.push(mark)
+    } else if format == :markdown {
+      at += 1  // This may be no tag at all, as in "if a<b".
+    } else {
+      if tag.is_closing and tag.name == "body" { body = at }
+      if tag.is_closing and tag.name == "html" { page = at }
+      at = closed_tag_end(text, tag) else break
     }
   }
 
-  marks
+  var end = body else page else at
+  if format == :html {
+    // What's added straight after a mark that was left open would be a part of it.
+    for mark in reverse marks {
+      if mark.end == end and mark.pieces.is_empty() { end = mark.start }
+    }
+  }
+
+  Outline { marks, body_end: end }
+}
+
+// If something that hides marks begins at `at`, returns where it ends.
+fn unseen_end(text: Str, at: Size, format: Format, edit scanner: markdown.Scanner) -> End? {
+  if format == :markdown and scanner.literal_end(text, at) is some(end) { return end }
+  opener = try hiding_opener(text, at)
+  if format == :markdown and (opener == "title" or not markdown.begins_line(text, at)) {
+    return :at(
+      try scanner.end_in_paragraph(text, at, opener, paragraph => hidden_end(paragraph, at))
+    )
+  }
+
+  :at(hidden_end(text, at) else return :never_closed)
 }
 
 // If a comment or an element such as <script> begins at `at`, returns what it's called.
@@ -76,29 +109,6 @@ fn hidden_end(text: Str, at: Size) -> Size? {
   if is_closed { comment.end } else { none }
 }
 
-// Returns where the last thing that a reader sees ends. A closing tag in a comment, a script or an
-// attribute doesn't count, since whatever is put there would be hidden.
-pub fn body_end(text: Str, format: Format) -> Size {
-  if format == :markdown { return text.size }
-  var body: Size? = none, page: Size? = none, at = 0
-  while at < text.size {
-    if text.bytes[at..].starts_with("<!--") {
-      at = scan.comment(text, at).end
-    } else if tag_at(text, at) is some(tag) {
-      if tag.is_closing and tag.name == "body" { body = at }
-      if tag.is_closing and tag.name == "html" { page = at }
-      at = tag_end(text, tag)
-      if not tag.is_closing and raw_text_tags.has(tag.name) {
-        at = scan.raw_text_end(text, at, tag.name)
-      }
-    } else {
-      at += 1
-    }
-  }
-
-  body else page else text.size
-}
-
 type Tag { name: Text, name_start: Size, is_closing: Bool }
 
 fn tag_at(text: [u8], at: Size) -> Tag? {
@@ -110,11 +120,13 @@ fn tag_at(text: [u8], at: Size) -> Tag? {
   Tag { name, name_start, is_closing }
 }
 
-// As in a browser, a tag that's never closed runs to the end of the text.
-fn tag_end(text: Str, tag: Tag) -> Size {
+fn closed_tag_end(text: Str, tag: Tag) -> Size? {
   var attributes = List<scan.Attribute>()
-  scan.tag(text, tag.name_start, edit attributes)?.end else text.size
+  scan.tag(text, tag.name_start, edit attributes)?.end
 }
+
+// As in a browser, a tag that's never closed runs to the end of the text.
+fn tag_end(text: Str, tag: Tag) -> Size { closed_tag_end(text, tag) else text.size }
 
 // Reads the element whose <kbd> tag is at `start`. A blank line or another element's closing tag
 // ends one that was left open. Any other tag may be a key, such as Vim's <C-w>.

@@ -97,7 +97,7 @@ pub fn annotate(
   }
 
   if not missing.is_empty() {
-    end = kept_to + marks.body_end(text[kept_to..], format)
+    end = marks.body_end(text, kept_to, format)
     parts.push(:kept(text.bytes[kept_to..end]))
     parts.push(:list(as_lines_after(text[..end], missing.section(board, format))))
     kept_to = end
