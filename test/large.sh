@@ -29,3 +29,8 @@ test "$(tr ',' '\n' < out | grep -c 'tap C')" = 10000
 # A is the only Ctrl key, so every set of layers is tried before this is given up.
 echo '<kbd>Ctrl+Shift+A</kbd>' | "$PROGRAM" keys > out
 grep -qF -- '- Ctrl+Shift+A (line 1): its keys are in the layout' out
+
+# An escaped backtick with another after it opens a code span that nothing closes.
+awk 'BEGIN { for (n = 0; n < 100000; n++) printf "\\`` "; print "<kbd>F1</kbd>" }' > ticks.md
+timeout 20 "$PROGRAM" keys ticks.md > out
+grep -qF '</kbd> (hold n1, tap C)' out
