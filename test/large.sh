@@ -30,7 +30,16 @@ test "$(tr ',' '\n' < out | grep -c 'tap C')" = 10000
 echo '<kbd>Ctrl+Shift+A</kbd>' | "$PROGRAM" keys > out
 grep -qF -- '- Ctrl+Shift+A (line 1): its keys are in the layout' out
 
-# An escaped backtick with another after it opens a code span that nothing closes.
-awk 'BEGIN { for (n = 0; n < 100000; n++) printf "\\`` "; print "<kbd>F1</kbd>" }' > ticks.md
-timeout 20 "$PROGRAM" keys ticks.md > out
-grep -qF '</kbd> (hold n1, tap C)' out
+# Each of these opens something that nothing closes, or leads a look ahead on. Searching the rest
+# of the text for each would take minutes. The first is a code span after an escaped backtick.
+for opener in '\`` ' '<!-- ' '<title> ' '<script ' '<a b="c" ' '<kbd>Alt</kbd>, ' '<kbd>A</kbd> (' '+ '
+do
+  for ending in '' '\n' '\n\n'; do
+    OPENER=$opener awk -v ending="$ending" 'BEGIN {
+      for (n = 0; n < 100000; n++) printf "a %s%s", ENVIRON["OPENER"], ending
+      print "\n\n<kbd>F1</kbd>"
+    }' > open.md
+    timeout 20 "$PROGRAM" keys open.md > out || { echo "too slow: $opener$ending"; exit 1; }
+    grep -qF '</kbd> (hold n1, tap C)' out
+  done
+done
