@@ -72,6 +72,10 @@ pub fn begins_line(text: [u8], at: Size) -> Bool {
   is_line_start(text, margin_start + 1)
 }
 
+fn Scanner.is_unclosed(self, opener: Str, at: Size) -> Bool {
+  @unclosed_until.get(opener) is some(until) and at < until
+}
+
 // A comment or a script in the middle of a paragraph has to close in it, or it's only text.
 // `find_end` is given the text up to the end of the paragraph.
 pub fn Scanner.end_in_paragraph(
@@ -81,7 +85,7 @@ pub fn Scanner.end_in_paragraph(
   opener: Str,
   find_end: fn(Str) -> Size?,
 ) -> Size? {
-  if @unclosed_until.get(opener) is some(until) and at < until { return none }
+  if @is_unclosed(opener, at) { return none }
   @paragraph_end = max(@paragraph_end, at)
   while @paragraph_end < text.size and not is_before_blank_line(text, @paragraph_end) {
     @paragraph_end += 1
@@ -94,8 +98,10 @@ pub fn Scanner.end_in_paragraph(
 
 // A span may be wrapped. But a backtick may also be a stray one, with a new block on the next line,
 // so a span that leaves its line or its cell may hide no mark, and has to end close to its text.
-fn Scanner.code_span_end(self, text: Str, start: Size) -> Size {
+fn Scanner.code_span_end(edit self, text: Str, start: Size) -> Size {
   opened = text.skip(start, "`")
+  opener = text[start..opened]
+  if @is_unclosed(opener, start) { return opened }
   var at = opened, has_mark = false, has_strayed = false
   while at < text.size and not is_before_blank_line(text, at) {
     is_cell_end = @is_table_row and text[at] == '|' and text[at - 1] != '\\'
@@ -113,6 +119,7 @@ fn Scanner.code_span_end(self, text: Str, start: Size) -> Size {
     at = max(end, at + 1)
   }
 
+  @unclosed_until[opener] = at
   opened
 }
 
