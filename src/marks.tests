@@ -64,3 +64,8 @@ test "what has ended hides no mark" {
 
   expect found("{before} <kbd>B</kbd> | `x`") == ["[B]"]
 }
+
+test "an element that closes itself hides nothing" {
+  icon = "<svg>\n<{each(raw_text_tags)}{each("", " ", " id=\"a\"")}/>\n</svg>"
+  expect found("{icon} <kbd>B</kbd>", each(Format.all)) == ["[B]"]
+}
