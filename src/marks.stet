@@ -61,7 +61,7 @@ fn outline(text: Str, start: Size, format: Format) -> Outline {
     } else {
       if tag.is_closing and tag.name == "body" { body = at }
       if tag.is_closing and tag.name == "html" { page = at }
-      at = closed_tag_end(text, tag) else break
+      at = scan_tag(text, tag)?.end else break
     }
   }
 
@@ -100,7 +100,9 @@ fn hiding_opener(text: [u8], at: Size) -> Text? {
 // Returns where what such an opener hides ends, unless it's never closed.
 fn hidden_end(text: Str, at: Size) -> Size? {
   if tag_at(text, at) is some(tag) {
-    end = scan.raw_text_end(text, tag_end(text, tag), tag.name)
+    opening = try scan_tag(text, tag)
+    if opening.is_self_closing { return opening.end }  // as SVG's <title/> is
+    end = scan.raw_text_end(text, opening.end, tag.name)
     return if end < text.size { end } else { none }
   }
 
@@ -120,13 +122,14 @@ fn tag_at(text: [u8], at: Size) -> Tag? {
   Tag { name, name_start, is_closing }
 }
 
-fn closed_tag_end(text: Str, tag: Tag) -> Size? {
+// Returns none if the tag is never closed.
+fn scan_tag(text: Str, tag: Tag) -> scan.Tag? {
   var attributes = List<scan.Attribute>()
-  scan.tag(text, tag.name_start, edit attributes)?.end
+  scan.tag(text, tag.name_start, edit attributes)
 }
 
 // As in a browser, a tag that's never closed runs to the end of the text.
-fn tag_end(text: Str, tag: Tag) -> Size { closed_tag_end(text, tag) else text.size }
+fn tag_end(text: Str, tag: Tag) -> Size { scan_tag(text, tag)?.end else text.size }
 
 // Reads the element whose <kbd> tag is at `start`. A blank line or another element's closing tag
 // ends one that was left open. Any other tag may be a key, such as Vim's <C-w>.
