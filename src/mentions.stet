@@ -40,20 +40,43 @@ spec fn stay_together(
   }
 }
 
+spec fn is_grouping(text: Str, format: Format, found: [Mark], mentions: [Mention]) -> Bool {
+  are_apart(mentions)
+    and (every mention in mentions { mention.start < mention.end })
+    and (every mark in found { is_gathered(mark, mentions) })
+    and (every at in 1..found.size {
+      stay_together(text, format, found[at - 1], found[at], mentions)
+    })
+}
+
 // Returns the mentions in order.
 pub fn find_all(text: Str, format: Format) -> List<Mention> {
+  claim is_grouping(text, format, marks.find_all(text, format), result)
+
   var mentions = group(text, format, marks.find_all(text, format))
   add_unmarked_parts(text, format, edit mentions)
   mentions
 }
 
+spec fn Mention.is_kept_from(self, before: Mention) -> Bool {
+  @start == before.start
+    and @end == before.end
+    and (if has_unknown(before.terms) { has_unknown(@terms) })
+}
+
 fn add_unmarked_parts(text: Str, format: Format, edit mentions: List<Mention>) {
+  claim mentions.size == old mentions.size
+  claim every at in 0..mentions.size { mentions[at].is_kept_from((old mentions)[at]) }
+
   if mentions.is_empty() { return }
   part = Term { separator: :plus, word: :unmarked }
 
   // The first line may be an item of a list, like any other.
   var prose = marks.without_styling("\n{text[..mentions[0].start]}", format)
   for at in 0..mentions.size {
+    invariant mentions.size == old mentions.size
+    invariant every each in 0..mentions.size { mentions[each].is_kept_from((old mentions)[each]) }
+
     next_start = mentions.get(at + 1)?.start else text.size
     edit mention = mentions[at]
     has_part_before = unmarked.ends_with_part(prose, format)
