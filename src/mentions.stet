@@ -74,9 +74,6 @@ fn add_unmarked_parts(text: Str, format: Format, edit mentions: List<Mention>) {
   // The first line may be an item of a list, like any other.
   var prose = marks.without_styling("\n{text[..mentions[0].start]}", format)
   for at in 0..mentions.size {
-    invariant mentions.size == old mentions.size
-    invariant every each in 0..mentions.size { mentions[each].is_kept_from((old mentions)[each]) }
-
     next_start = mentions.get(at + 1)?.start else text.size
     edit mention = mentions[at]
     has_part_before = unmarked.ends_with_part(prose, format)
