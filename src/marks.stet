@@ -37,9 +37,10 @@ pub fn body_end(text: Str, start: Size, format: Format) -> Size {
 
 data Outline { marks: List<Mark>, body_end: Size }
 
+// Reads the whole text, but takes no closing tag before `start` for the end of the page.
 fn outline(text: Str, start: Size, format: Format) -> Outline {
   var marks = List<Mark>(), body: Size? = none, page: Size? = none
-  var at = start, scanner = markdown.Scanner.new()
+  var at = 0, scanner = markdown.Scanner.new()
   while at < text.size {
     if unseen_end(text, at, format, edit scanner) is some(end) {
       :at(next) = end else break
@@ -59,8 +60,11 @@ fn outline(text: Str, start: Size, format: Format) -> Outline {
     } else if format == :markdown {
       at += 1  // This may be no tag at all, as in "if a<b".
     } else {
-      if tag.is_closing and tag.name == "body" { body = at }
-      if tag.is_closing and tag.name == "html" { page = at }
+      if tag.is_closing and at >= start {
+        if tag.name == "body" { body = at }
+        if tag.name == "html" { page = at }
+      }
+
       at = scan_tag(text, tag)?.end else break
     }
   }

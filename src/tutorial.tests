@@ -135,6 +135,10 @@ test "the list can be seen, however the tutorial ends" (fragments: List<Fragment
   expect_visible_list(fragments, format)
 }
 
+test "the same where a script before the last mark is never closed" {
+  expect_visible_list([:script, :comment, :ctrl, :script, :fence, :end_script], :markdown)
+}
+
 test "the same for every ending of three fragments" {
   (format, one) = (each(Format.all), each(Fragment.all))
   for two in Fragment.all {
