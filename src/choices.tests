@@ -52,7 +52,9 @@ test "names that begin alike share that, and their modifiers" {
 }
 
 test "a key that only ends like the one before it is another key" {
-  [one, other] = each("PgDn Down", "NumpadEnter Enter", "Num5 Home", "F3 3").words().list()
+  [one, other] = each("PgDn Down", "NumpadEnter Enter", "Num5 Home", "Num0 Enter", "F3 3")
+      .words()
+      .list()
     else panic("each has two names")
   expect_short_for("{one}{each("/", " or ")}{other}", [one, other])
 }

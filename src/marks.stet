@@ -188,6 +188,15 @@ pub fn without_styling(between: Str, format: Format) -> Text {
     if styling_end(between, at, format) is some(end) {
       written.add(between[written_to..at])
       (at, written_to) = (end, end)
+    } else if format == :markdown
+        and between[at] == '`'
+        and between[at + 1..].cut('`') is (code, some(_))
+        and not code.is_empty() {
+      // What's in a code span is seen as it's written.
+      written.add(between[written_to..at])
+      written.add(code)
+      at += code.size + 2
+      written_to = at
     } else {
       at += 1
     }
@@ -197,7 +206,7 @@ pub fn without_styling(between: Str, format: Format) -> Text {
   decode(written, format)
 }
 
-const emphasis = ascii_set("*_`")
+const emphasis = ascii_set("*_")
 
 // If a styling tag, an empty comment or Markdown's emphasis begins at `at`, returns where it ends.
 fn styling_end(text: Str, at: Size, format: Format) -> Size? {

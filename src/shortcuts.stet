@@ -62,8 +62,11 @@ pub fn starts_alternative(terms: [Term], at: Size) -> Bool {
   (some(one), some(other)) = (before.meaning.key, after.meaning.key) else return true
 
   // "Shift+F3/F3" has a key with its modifier and without, but "Ctrl+Enter/Return" has two names.
-  if before == after { return true }
-  if before.meaning == after.meaning { return not is_tight }
+  if before.meaning == after.meaning {
+    drops_shift = before.is_capital and terms.get(at - 2)?.is_shift() == true  // Shift+A/a
+    return before == after or drops_shift or not is_tight
+  }
+
   not (are_related(one, other) or (is_tight and are_alike(one, other)))
 }
 

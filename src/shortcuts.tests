@@ -49,6 +49,7 @@ test "an alternative keeps what it shares with the one before" {
   expect shown("Ctrl+Enter/Return") == "Ctrl+Enter"
   expect shown("Ctrl+Page Up/Down") == "Ctrl+PageUp or Ctrl+PageDown"
   expect shown("Ctrl+F1/2") == "Ctrl+F1 or Ctrl+F2"
+  expect shown("Shift+A/a") == "Shift+A or A"
 }
 
 test "a choice of modifiers needn't come first" {

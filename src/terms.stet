@@ -169,6 +169,10 @@ pub fn Term.is_modifier(self) -> Bool { @word is :known(name) and name.is_modifi
 
 pub fn Term.is_key(self) -> Bool { @word is :known(name) and not name.is_modifier() }
 
+pub fn Term.is_shift(self) -> Bool {
+  @word is :known(name) and name.is_modifier() and name.meaning.modifiers.shift
+}
+
 pub fn follows_modifier(terms: [Term]) -> Bool { terms.last()?.is_modifier() == true }
 
 fn is_word_char(char: Char) -> Bool { unicode.is_letter(char) or char.is_digit() }
@@ -222,8 +226,12 @@ fn with_shared_stem(terms: [Term], separator: Separator, ending: Str) -> Word? {
   stem = if is_numbered { "F" } else { try keys.stem_of(key) }
   name = try keys.find("{stem}{ending}")
 
-  // "PgDn/Down" names two keys.
-  if name.meaning == before.meaning { none } else { :known(name) }
+  // "PgDn/Down" and "Num 0 or Enter" name their second keys in full.
+  if name.meaning == before.meaning or name.meaning.key == "NumpadEnter" {
+    none
+  } else {
+    :known(name)
+  }
 }
 
 // Skips what manuals add to a name, as in "Windows logo key", "Plus sign (+)" and "Command (⌘)".

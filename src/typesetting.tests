@@ -68,3 +68,8 @@ test "a sign between marks joins them in any of its shapes and styles" {
   (style, space) = (each("", "*", "**", "_", "`"), each("", " "))
   expect readings("[Ctrl]{space}{style}{sign}{style}{space}[D]") == ["Ctrl+D"]
 }
+
+test "code between marks is seen, even if it looks like styling" {
+  code = each("`<b>`", "`*`", "`_`", "`", "``<b>``")
+  expect readings("[Ctrl+B] {code} [Ctrl+I]") == ["Ctrl+B", "Ctrl+I"]
+}
