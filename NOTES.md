@@ -12,8 +12,21 @@
 - **What if a spelling has two meanings?** A sign that stands alone between two names is taken for a
   separator. So `Ctrl + K` is never Ctrl and plus and then K, `G / K` is G or K, and Emacs's
   `C-x + C-f` stays unchanged, as `A+B` does. Commas have their own rules, below.
+  `Ctrl + / -` is Ctrl and slash and then minus, though it may mean the two keys that zoom.
+  `1 2 or 3 4` and `g t/g T` offer a choice of their middle key, and not two sequences.
 - **How far does an unknown name reach?** `Fn` can't be told from text such as `gg`, so no mark
   that's joined to either gets a fingering. In "`:wq` then `Enter`", that costs Enter its own.
+- **How much of the prose should be understood?** Only the joining words below are. So "hold `Ctrl`,
+  then press `D`" gets a fingering for each key, as "`Ctrl`, `Shift`, and `D`" does, and "hold
+  `Ctrl`, then `D`" is a sequence. Joining more would also join keys that are only being listed.
+- **Should a partly marked shortcut get a note?** "`Ctrl`+click" gets none, like `Ctrl+Click`.
+  Naming the key for Ctrl would help there, but in "`Ctrl`+D" it could be the D key.
+- **Should sides and editors' names be told apart?** `Left Shift+Right Shift` is taken for Shift
+  twice, and Emacs's `DEL` for Delete, though Emacs means Backspace.
+- **What if two held keys give the same layer or modifier?** It's taken to stay on until both are
+  released, and a sequence's fingering may rely on that. Some firmware turns it off with the first.
+- **Is indented Markdown code?** It can't be told from the rest of a list's item without reading
+  the list, so a mark in it gets a note.
 
 ## Rules that must always hold
 1. I'm never asked to tap a key that I'm holding, or that I held for the same combination.

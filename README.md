@@ -26,7 +26,7 @@ fingering ends. A key is called by its legend on your first layer.
 The tutorial is Markdown or HTML, from a file or standard input. `--format html` or
 `--format markdown` overrides the guess at which. `--exact-case` makes `G` mean Shift and G, as
 Vim's and Emacs's tutorials do. A mark that can't be read, such as `Ctrl+Click`, stays unchanged and
-gets a warning on standard error.
+gets a warning on standard error, and so does a shortcut that's only partly marked.
 
 It exits with 0 if it printed the tutorial, even if some shortcuts can't be typed, 1 for a mistake
 in the layout, 2 for a wrong option or input that can't be read, and 3 if output was lost.
@@ -65,7 +65,7 @@ can't be described.
 | Combinations | `Ctrl+Shift+P`, `Control-C`, `Ctrl C`, `⇧⌘P`, `C-M-f`, `<C-w>`, `^X`, or a mark for each key |
 | Punctuation as keys | `Ctrl++`, `Ctrl +`, `⌘,`, `C--`, `Ctrl+"+"`, `Ctrl+Plus sign (+)` |
 | Sequences | `Ctrl+K Ctrl+C`, `Alt, F, S`, `Ctrl+B then C`, `<C-w>h` |
-| Alternatives | `F5 or Ctrl+R`, `Ctrl+C / Esc`, `Ctrl/Cmd+S`, `Alt+↑/↓`, `Ctrl+/-` |
+| Alternatives | `F5 or Ctrl+R`, `Ctrl+C / Esc`, `Ctrl/Cmd+S`, `Alt+↑/↓`, `Page Up/Down`, `Ctrl+/-` |
 
 [src/keys.stet](src/keys.stet) lists the names of the keys.
 
@@ -79,7 +79,8 @@ Proved:
   one of them has a name that wasn't recognized, none of them gets a note. Finding the marks, and
   recognizing the names in them and the signs between them, are only tested.
 - Each shortcut that was read and got no fingering is recorded for the list, with every line that it
-  begins on, and a list is then added. Putting that record into words is only tested.
+  begins on, and a list is then added. Putting that record into words, and where a reader will see
+  it, are only tested.
 - A shortcut that's repeated gets the fingering that a new search would give.
 
 Checked on every run, where a failure would stop the program:
@@ -97,7 +98,11 @@ Only tested:
 - Plus signs and commas that are keys are told from separators. Shortcuts made of those keys and
   their lookalikes are written in 16 notations and read back: all of up to two combinations, and
   random longer ones. That leaves out spellings with two meanings, which NOTES.md describes.
-- The whole output, with its list and warnings, is as expected for random tutorials.
+- A shortcut means the same however it's spaced, wrapped or styled, and short alternatives mean what
+  they do when written out. Keys that plus signs tie together are read whole or left unchanged.
+- Just the marks that a reader sees are found, in random Markdown with code, quotations and tables.
+- Each shortcut that was read gets a note. The whole output, with its list and warnings, is as
+  expected for random tutorials.
 - Reading layouts.
 
 A tutorial with 100,000 shortcuts takes under a second. The search's time can double with each layer
