@@ -61,7 +61,8 @@
   In one mark, Page, Volume and Numpad are shared too, as in `Page Up/Down`, and so is `F1/2`'s F.
 - After another modifier, a spaced slash or "or" offers a choice of modifiers only between a Mac's
   and its counterpart, as in `Shift+Ctrl or Cmd+P`. `Alt+Shift or Win+Space` is two shortcuts.
-- Two keys joined by a plus sign, as in `A+B`, and typed text, such as `gg` or `:w`, aren't shortcuts.
+- Two keys joined by a plus sign, as in `A+B`, and typed text, such as `gg` or `:w`, aren't
+  shortcuts.
 - One unknown name leaves its whole mark unchanged, with any alternatives in that mark and every
   mark that's joined to it. It may be a modifier, so "hold `Fn` and press `F5`" is joined too.
   A mark with no text, such as an icon, counts as an unknown name.
