@@ -1,0 +1,36 @@
+// Runs the command on sentences as tutorials write them, and checks all that it prints.
+import server/scenarios { CommandResult, run_command }
+import ./main
+
+const layout = """
+  layer base
+  A(Alt) D(Ctrl) F(Shift) Space(nav) J K(Ctrl) C Tab
+
+  layer nav
+  Left Right F5 ___ + - / (
+  """
+
+// In `sketch`, square brackets stand for <kbd> tags, and what the command adds is between ~ signs.
+fn expect_rewritten(sketch: Str, warnings: [Text] = []) {
+  var input = "", stdout = ""
+  for at, piece in sketch.replace("[", "<kbd>").replace("]", "</kbd>").split('~').list() {
+    if at % 2 == 0 { input.add(piece) }
+    stdout.add(piece)
+  }
+
+  stderr =
+    warnings.map(reason => "fingerings: standard input:1: left unchanged: {reason}\n").join("")
+  scenarios.run(main.main, autostart: false, files: [("keys", layout)], () => {
+    expect run_command("keys", input: input) == CommandResult { stdout, stderr }
+  })
+}
+
+test "two signs with a spaced slash between them are the keys that zoom" with scenarios {
+  expect_rewritten(
+    each(
+      "Zoom with [Ctrl + / -]~ (Ctrl+Plus: hold D, hold Space, tap J; Ctrl+Minus: hold D, hold Space, tap K)~.",
+      "Or with [Alt - / +]~ (Alt+Minus: hold A, hold Space, tap K; Alt+Plus: hold A, hold Space, tap J)~.",
+      "Comment with [Ctrl + /]~ (hold D, hold Space, tap C)~.",
+    )
+  )
+}
