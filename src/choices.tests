@@ -69,3 +69,17 @@ test "a Mac's modifier may stand beside its counterpart, in any place" {
   marked = short.replace("+", "]+[").replace(" or ", "] or [").replace("/", "]/[")
   expect readings("[{marked}]") == readings("[{short}]")
 }
+
+test "plus and minus share any modifiers, however they're spelled and spaced" {
+  held = each("Ctrl", "Alt", "⌘", "Ctrl+Shift", "Ctrl + Alt", "⌥⌘", "Ctrl/Cmd", "Left Alt")
+  (plus, minus) = each(("+", "-"), ("+", "−"), ("+", "–"), (" plus", " Minus"))
+  for (one, other) in [(plus, minus), (minus, plus)] {
+    full: List<Text> = ["{held}+{one}", "{held}+{other}"]
+    for between in ["/", " / ", " /"] {
+      expect_short_for("{held}{one}{between}{other.trim()}", full)
+      expect_short_for("{held} {one}{between}{other} or F5", full + ["F5"])
+    }
+
+    expect readings("[{held} {one}/ {other}]") == readings("[{held}+{one}/{other.trim()}]")
+  }
+}
