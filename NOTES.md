@@ -12,7 +12,6 @@
 - **What if a spelling has two meanings?** A sign that stands alone between two names is taken for a
   separator. So `Ctrl + K` is never Ctrl and plus and then K, `G / K` is G or K, and Emacs's
   `C-x + C-f` stays unchanged, as `A+B` does. Commas have their own rules, below.
-  `Ctrl + / -` is Ctrl and slash and then minus, though it may mean the two keys that zoom.
   `1 2 or 3 4` and `g t/g T` offer a choice of their middle key, and not two sequences.
 - **How far does an unknown name reach?** `Fn` can't be told from text such as `gg`, so no mark
   that's joined to either gets a fingering. In "`:wq` then `Enter`", that costs Enter its own.
@@ -56,6 +55,8 @@
   period. A comma with a space before it is a key too, unless it's between a key and a modifier.
 - If a mark puts a key straight after its modifier anywhere, a sign that could be read either way is
   a key. So `⌘+, ⌘-` begins with Cmd and plus, and `⌘+, ⌘+-` with Cmd and comma.
+- After a modifier, plus and minus with a slash between them are two alternatives, in the order
+  written, so `Ctrl + / -` is `Ctrl+/-`. But `Ctrl + /` and `Ctrl+/ -` have a slash key.
 - Across a slash without spaces, two characters or two function keys share their modifiers, as in
   `Ctrl+C/V`. Across a spaced slash or "or", only digits, arrows and pairs such as Home and End do.
   In one mark, Page, Volume and Numpad are shared too, as in `Page Up/Down`, and so is `F1/2`'s F.

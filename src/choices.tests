@@ -74,12 +74,12 @@ test "plus and minus share any modifiers, however they're spelled and spaced" {
   held = each("Ctrl", "Alt", "⌘", "Ctrl+Shift", "Ctrl + Alt", "⌥⌘", "Ctrl/Cmd", "Left Alt")
   (plus, minus) = each(("+", "-"), ("+", "−"), ("+", "–"), (" plus", " Minus"))
   for (one, other) in [(plus, minus), (minus, plus)] {
-    full: List<Text> = ["{held}+{one}", "{held}+{other}"]
+    full: List<Text> = ["{held}+{one.trim()}", "{held}+{other.trim()}"]
     for between in ["/", " / ", " /"] {
       expect_short_for("{held}{one}{between}{other.trim()}", full)
       expect_short_for("{held} {one}{between}{other} or F5", full + ["F5"])
     }
 
-    expect readings("[{held} {one}/ {other}]") == readings("[{held}+{one}/{other.trim()}]")
+    expect readings("[{held} {one}/ {other}]") == readings("[{full[0]}/{other.trim()}]")
   }
 }

@@ -71,6 +71,10 @@ fn is_clear(before: Step, link: Link, after: Step, notation: Notation, is_last: 
     return false
   }
 
+  // "Ctrl + / -" is the two keys that zoom, which choices.tests covers.
+  has_slash = notation == :spaced_plus and before.holding != :nothing and before.key == :slash
+  if has_slash and link == :space and after.key == :minus { return false }
+
   // Between two other keys, a bare sign would be a separator, as in "K / K".
   can_be_bare = is_last or after.key == :letter
   match link {

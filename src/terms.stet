@@ -322,7 +322,7 @@ fn is_sign_key(text: Str, is_spaced: Bool, previous: Previous) -> Bool {
 // the text may decide: "⌘+," has a plus key in "⌘+, ⌘-", but a comma key in "⌘+, ⌘+K".
 fn is_modified_sign(text: Str, previous: Previous, terms: [Term], style: Style) -> Bool {
   (gap, trimmed) = read_gap(text)
-  if trimmed.starts_with("/, ") or trimmed.starts_with("|, ") { return true }
+  if trimmed.starts_with("/, ") or trimmed.starts_with("|, ") or is_sign_pair(text) { return true }
   if style == :with_signs { return false }
 
   (sign, after) = cut_piece(trimmed)
@@ -335,6 +335,15 @@ fn is_modified_sign(text: Str, previous: Previous, terms: [Term], style: Style) 
   // One mark often has both styles, as "Ctrl+, / ⌘," does.
   if gap == :nothing and previous == :modifier { return false }
   after.starts_with(", ") or repeats_modifier(terms, word_for(cut_piece(unicode.trim(after)).0))
+}
+
+// Whether `text` begins with a choice of plus or minus, as after the Ctrl of "Ctrl + / -". The sign
+// of "Ctrl+/ -" clings to both of its neighbors, so that has a slash key.
+fn is_sign_pair(text: Str) -> Bool {
+  (one, after) = cut_piece(unicode.trim(text))
+  rest = unicode.trim(after).strip_prefix("/") else return false
+  signs = [one, cut_piece(unicode.trim(rest)).0].filter_map(sign => keys.find(sign)?.shown)
+  signs.has("Plus") and signs.has("Minus") and not text.starts_with("{one}/ ")
 }
 
 // Whether `word` is one of the modifiers that end `terms`, and so begins another combination.
