@@ -34,3 +34,8 @@ test "two signs with a spaced slash between them are the keys that zoom" with sc
     )
   )
 }
+
+test "parentheses around another modifier aren't typed" with scenarios {
+  expect_rewritten("Copy with [Ctrl (⌘) C].", ["\"(⌘)\" isn't a known key"])
+  expect_rewritten("Go back with [Shift (⇧) Tab]~ (hold F, tap Tab)~.")
+}
