@@ -73,6 +73,31 @@ test "a modifier's remark in parentheses is never typed" {
   }
 }
 
+test "nor is any other modifier in parentheses, however it's spelled and spaced" {
+  before = each("Ctrl ", "Ctrl", "⌃", "Ctrl+", "C-", "Alt+Ctrl ", "Ctrl key ", "Ctrl+K ")
+  (opening, closing) = each(("(", ")"), ("( ", " )"), ("(or ", ")"), ("(", "+⇧)"), ("(⌥/", ")"))
+  for spelling, name in names {
+    if not name.is_modifier() or name.meaning == meaning("Ctrl") { continue }
+    for after in [" C", "C", "+C", ""] {
+      text = "{before}{opening}{spelling.replace("_", " ")}{closing}{after}"
+      read = shortcuts.read_alternatives(terms.split(text)) catch _ { [] }
+      expect (text, read) == (text, [])
+    }
+  }
+}
+
+test "a parenthesis that's a key is still typed" {
+  [x, left, right] = ["x", "(", ")"].filter_map(key => meaning(key)) else panic("each is a key")
+  expect read_whole("C-x (") == [with_ctrl(x), left]
+  expect read_whole("C-x ( C-x )") == [with_ctrl(x), left, with_ctrl(x), right]
+  expect read_whole(each("⌃( ⌃)", "⌃(, ⌃)", "Ctrl ( Ctrl )", "Ctrl+( Ctrl+)"))
+    == [with_ctrl(left), with_ctrl(right)]
+}
+
+fn with_ctrl(plain: Combination) -> Combination {
+  Combination { ..plain, modifiers: Modifiers { ..plain.modifiers, ctrl: true } }
+}
+
 test "any other spelling of a key may follow its name in parentheses" {
   for one, name in names {
     if not is_word(one) { continue }
