@@ -49,6 +49,7 @@
   and `Meta-` are Alt. AltGr and the number pad's keys are distinct from Alt and the main keys.
 - Between two modifiers, Left or Right is a side if the first has one too. Otherwise it's an arrow
   if the modifier is repeated or a sign clings to the second, as in `Ctrl+Left Shift+Right`.
+  After a slash or "or" it's a side, as in `Cmd or Right Alt+X`.
 - Any single letter, such as Ö, is a key. It can only be typed if the layout has it.
 - With `--exact-case`, a capital letter still doesn't add Shift to a combination that has Ctrl.
 - Where a name is due, punctuation is a key, so `Ctrl+, Ctrl+.` is Ctrl and comma, and then Ctrl and
@@ -73,6 +74,9 @@
   But modifiers that are listed, as in "`Ctrl`, `Alt` and `Del`", are one combination.
 - A remark in parentheses may stand between a modifier and its plus sign. A mark that begins the
   remark is an alternative, as in "`Ctrl` (or `Cmd`) + `C`".
+- Inside one mark, modifiers in parentheses count as an unknown name, so `Ctrl (⌘) C` stays
+  unchanged, with a warning. But `Shift (⇧) Tab` only spells Shift again, and the parentheses of
+  `C-x (` and `⌘( ⌘)` are keys.
 - A shortcut that's only partly marked stays unchanged, with a warning, as "Fn+`F5`" and
   "`Shift`-click" do. A plus sign ties a mark to text if it follows a modifier, or is spaced alike
   on both sides. A hyphen does if it follows a modifier and has no spaces.

@@ -74,12 +74,16 @@ fn split_in_style(text: Str, style: Style) -> List<Term> {
     } else if cut_prefix(rest) is some((modifier, after)) {
       terms.push(Term { separator, word: word_for(modifier) })
       (separator, rest) = (:plus, after)
+    } else if cut_modifier_remark(rest, terms) is some((remark, after)) {
+      terms.push(Term { separator, word: :unknown(remark) })
+      (separator, rest) = read_separator(after, :key)
     } else if cut_typed_text(rest) is some((typed, after))
         and (not follows_modifier(terms) or separator is :space | :then) {
       terms.push(Term { separator, word: :unknown(typed) })
       (separator, rest) = read_separator(after, :key)
     } else {
-      (alone, after_word) = read_word(rest, terms)
+      is_choice = separator is :either | :tight_slash
+      (alone, after_word) = read_word(rest, if is_choice { [] } else { terms })
       word = with_shared_stem(terms, separator, rest.trim_suffix(after_word)) else alone
       after = skip_gloss(after_word, word)
       terms.push(Term { separator, word })
@@ -129,6 +133,22 @@ fn cut_typed_text(text: Str) -> (Str, Str)? {
   word_on = cut_piece(text).1
   if is_symbol(word_on) or not begins_with_modifier(word_on) { return none }
   after = cut_piece(word_on).1
+  (text.trim_suffix(after), after)
+}
+
+const parentheses = ascii_set("()")
+
+// Cuts off modifiers in parentheses, as in "Ctrl (⌘) C". But "⌘( ⌘)" is two combinations.
+fn cut_modifier_remark(text: Str, earlier: [Term]) -> (Str, Str)? {
+  from text
+
+  body = try text.strip_prefix("(")
+  inside = body[..try body.find_in(parentheses)]
+  after = try body[inside.size..].strip_prefix(")")
+  named = split(strip_phrase(inside, "or") else inside)
+  if not named.all(term => term.is_modifier()) { return none }
+  is_repeat = repeats_modifier(earlier.last_items(1), (try named.last()).word)
+  if is_repeat and inside.starts_with(" ") { return none }
   (text.trim_suffix(after), after)
 }
 
@@ -186,6 +206,7 @@ fn cut_piece(text: Str) -> (Str, Str) {
   (symbol, text[symbol.size..])
 }
 
+// `earlier` is the terms that the word goes on from, which an alternative to them doesn't.
 fn read_word(text: Str, earlier: [Term]) -> (Word, Str) {
   from text
 

@@ -80,6 +80,7 @@ test "a name may have two words" {
 test "Left and Right may be sides or arrows" {
   expect sketch("Left Alt+Left Shift+Print Screen") == "LeftAlt+LeftShift+PrintScreen"
   expect sketch("Ctrl + Left Ctrl + Right") == "Ctrl+Left Ctrl+Right"
+  expect sketch("Cmd or Right Alt+X") == "Cmd|RightAlt+X"
 }
 
 test "the other modifiers say which, in any notation" {
