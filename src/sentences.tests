@@ -39,3 +39,20 @@ test "parentheses around another modifier aren't typed" with scenarios {
   expect_rewritten("Copy with [Ctrl (⌘) C].", ["\"(⌘)\" isn't a known key"])
   expect_rewritten("Go back with [Shift (⇧) Tab]~ (hold F, tap Tab)~.")
 }
+
+test "either side of a modifier is just that modifier" with scenarios {
+  expect_rewritten(
+    each(
+      "Run with [Left/Right Shift]~ (hold F)~.",
+      "Walk with [Right or Left Alt]~ (hold A)~.",
+      "Jump with [Left/Right Shift+J]~ (hold F, tap J)~.",
+      "Select with [Shift+Left/Right]~ (Shift+Left: hold F, hold Space, tap A; Shift+Right: hold F, hold Space, tap D)~.",
+    )
+  )
+}
+
+test "both sides of a modifier can't be told apart" with scenarios {
+  warning = "left and right modifiers aren't told apart"
+  expect_rewritten("Switch with [Left Shift+Right Shift].", [warning])
+  expect_rewritten("Search with [Shift Shift]~ (hold F, release F, hold F)~.")
+}
