@@ -1,0 +1,53 @@
+// A word that names a modifier's side is never pressed as an arrow key.
+import ./sketches { readings }
+
+const modifiers: List<Text> = [
+  "Ctrl", "control", "Shift", "Alt", "Option", "Cmd", "Windows key", "Super", "⌘", "⇧", "Alt Gr",
+]
+
+// Each is a shortcut, with # in the place of a modifier.
+const places: List<Text> = [
+  "[#]", "[#+A]", "[# A]", "[#]+[Left/Right]", "[F5 or #-A]", "[Esc, then # + A]",
+]
+
+test "a choice of sides reads as the modifier alone does" {
+  (one, other) = each(("Left", "Right"), ("Right", "Left"), ("left", "RIGHT"))
+  between = each("/", " / ", " or ")
+  for modifier in modifiers {
+    for place in places {
+      sketch = place.replace("#", "{one}{between}{other} {modifier}")
+      expect (sketch, readings(sketch)) == (sketch, readings(place.replace("#", modifier)))
+    }
+  }
+}
+
+test "so it does among other modifiers" {
+  (first, sign) = (each("Left/Right Ctrl", "Ctrl"), each("+", " + ", "-", " "))
+  expect readings("[{first}{sign}Right or Left Shift{sign}A]") == ["Ctrl+Shift+A"]
+  expect readings("[Left/Right Ctrl{sign}Left Shift{sign}A]") == ["Ctrl+LeftShift+A"]
+}
+
+test "both sides of a modifier are never fingered as one combination" {
+  (one, other) = each(("Left", "Right"), ("Right", "Left"))
+  sign = each("+", " + ", "-", "]+[", "+Meh+")
+  for modifier in modifiers {
+    // In a mark of its own, "Left ⌘" is the arrow and then Cmd.
+    if sign == "]+[" and modifier is "⌘" | "⇧" | "Alt Gr" { continue }
+    for place in places + ["[Meh+#+A]"] {
+      sketch = place.replace("#", "{one} {modifier}{sign}{other} {modifier}")
+      expect (sketch, readings(sketch)) == (sketch, ["?"])
+    }
+  }
+
+  expect readings(each("[LShift+RShift]", "[Right Ctrl+Left Control]")) == ["?"]
+}
+
+test "arrows, and sides that are pressed one after the other, are still read" {
+  expect readings("[Shift+Left Shift+Right Shift+Left]")
+    == ["Shift+Left then Shift+Right then Shift+Left"]
+  expect readings("[⌘Left ⌘Right]") == ["Cmd+Left then Cmd+Right"]
+  expect readings("[Left/Right, Shift]") == ["Left then Shift or Right then Shift"]
+  expect readings(each("[Left Shift, Right Shift]", "[Left Shift Right Shift]"))
+    == ["LeftShift then RightShift"]
+  expect readings("[Left Shift+Left Shift]") == ["LeftShift then LeftShift"]
+}
