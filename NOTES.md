@@ -20,8 +20,8 @@
   `Ctrl`, then `D`" is a sequence. Joining more would also join keys that are only being listed.
 - **Should a partly marked shortcut get a note?** "`Ctrl`+click" gets none, like `Ctrl+Click`.
   Naming the key for Ctrl would help there, but in "`Ctrl`+D" it could be the D key.
-- **Should sides and editors' names be told apart?** `Left Shift+Right Shift` is taken for Shift
-  twice, and Emacs's `DEL` for Delete, though Emacs means Backspace.
+- **Should editors' names be told apart?** Emacs's `DEL` is taken for Delete, though Emacs means
+  Backspace.
 - **What if two held keys give the same layer or modifier?** It's taken to stay on until both are
   released, and a sequence's fingering may rely on that. Some firmware turns it off with the first.
 - **Is indented Markdown code?** It can't be told from the rest of a list's item without reading
@@ -50,6 +50,9 @@
 - Between two modifiers, Left or Right is a side if the first has one too. Otherwise it's an arrow
   if the modifier is repeated or a sign clings to the second, as in `Ctrl+Left Shift+Right`.
   After a slash or "or" it's a side, as in `Cmd or Right Alt+X`.
+- `Left/Right Shift` and `Right or Left Shift` are just Shift, and so for any modifier, unless the
+  combination has that modifier already. Both sides of one modifier, joined by a plus sign, stay
+  unchanged, with a warning. `Shift Shift` is Shift twice.
 - Any single letter, such as Ö, is a key. It can only be typed if the layout has it.
 - With `--exact-case`, a capital letter still doesn't add Shift to a combination that has Ctrl.
 - Where a name is due, punctuation is a key, so `Ctrl+, Ctrl+.` is Ctrl and comma, and then Ctrl and

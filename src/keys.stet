@@ -25,10 +25,22 @@ pub fn Modifiers.has_all(self, other: Modifiers) -> Bool { @union(other) == self
 // symbol such as `+` is Shift and the key that has it in the US layout.
 pub data Combination { modifiers: Modifiers = Modifiers {}, key: Text? = none }
 
+// Which of a modifier's two keys a name asks for. The side is no part of its meaning.
+pub table Side | prefix: Str {
+  unsaid       | ""
+  left         | "Left"
+  right        | "Right"
+  either       | ""
+}
+
 // `shown` has no punctuation that Markdown, HTML or the reader could take for something else.
-pub data Name { meaning: Combination, shown: Text, is_capital: Bool = false }
+pub data Name { meaning: Combination, shown: Text, is_capital: Bool = false, side: Side = :unsaid }
 
 pub fn Name.is_modifier(self) -> Bool { @meaning.key is none }
+
+pub fn Name.is_other_side_of(self, other: Name) -> Bool {
+  @meaning == other.meaning and (@side, other.side) is (:left, :right) | (:right, :left)
+}
 
 // Each row below lists the spellings of one key, and a symbol is shown as the row's first. An
 // underscore divides words, which may also be run together.
@@ -112,8 +124,9 @@ fn list_names() -> Map<Text, Name> {
   for (row, modifiers) in modifier_rows {
     add_row(edit listed, row, Combination { modifiers })
     for word in row.words() {
-      sided = "Left_{word} Right_{word} L{word} R{word}"
-      if word.is_ascii() { add_row(edit listed, sided, Combination { modifiers }) }
+      if not word.is_ascii() { continue }
+      add_row(edit listed, "Left_{word} L{word}", Combination { modifiers }, :left)
+      add_row(edit listed, "Right_{word} R{word}", Combination { modifiers }, :right)
     }
   }
 
@@ -143,11 +156,11 @@ fn add_key(edit listed: Map<Text, Name>, row: Str) {
   add_row(edit listed, row, Combination { key: first_spelling(row) })
 }
 
-fn add_row(edit listed: Map<Text, Name>, row: Str, meaning: Combination) {
+fn add_row(edit listed: Map<Text, Name>, row: Str, meaning: Combination, side: Side = :unsaid) {
   for spelling in row.words() {
     joined = if spelling == "_" { "_" } else { spelling.replace("_", "") }
     is_word = joined.bytes.all(byte => byte.is_letter() or byte.is_digit())
-    name = Name { meaning, shown: if is_word { joined } else { first_spelling(row) } }
+    name = Name { meaning, shown: if is_word { joined } else { first_spelling(row) }, side }
     listed[spelling.lower_ascii()] = name
     listed[joined.lower_ascii()] = name
   }

@@ -42,6 +42,7 @@ fn explain(warning: Warning) -> Text {
     :unknown_name(name) => "\"{name}\" isn't a known key"
     :not_a_shortcut => "the mark isn't a shortcut, or isn't closed"
     :partly_marked => "a sign ties the mark to text that isn't marked"
+    :both_sides => "left and right modifiers aren't told apart"
   }
 }
 

@@ -5,7 +5,7 @@ import ./terms { Separator, Term, Word, has_unknown }
 // One combination, or a sequence of them. `shown` is as safe to print as a Name's.
 pub data Shortcut { combinations: List<Combination>, shown: Text }
 
-pub type Unreadable = unknown_name(Text) | not_a_shortcut | partly_marked
+pub type Unreadable = unknown_name(Text) | not_a_shortcut | partly_marked | both_sides
 
 // Most tutorials write G for the key with that legend. Vim's and Emacs's mean Shift too.
 pub type Capitals = are_legends | need_shift
@@ -135,7 +135,11 @@ fn count_choices(places: [Place], of_modifiers: Bool) -> Int {
 
 fn read_sequence(names: [(Separator, Name)], capitals: Capitals) -> Shortcut {
   var combinations = List<Combination>(), shown = ""
-  for (separator, name) in names {
+  for at, (separator, name) in names {
+    if separator == :plus and at > 0 and names[at - 1].1.is_other_side_of(name) {
+      fail Unreadable.both_sides
+    }
+
     if edit combinations.last() is some(last) and continues(last, separator, name) {
       last = Combination { ..name.meaning, modifiers: last.modifiers.union(name.meaning.modifiers) }
       shown.add("+")

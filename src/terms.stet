@@ -3,7 +3,7 @@
 // Position decides what punctuation is. Where a name is due, it's a key. After a name, it's a
 // separator, unless it has nothing to separate or its spacing says otherwise.
 import unicode
-import ./keys { Name }
+import ./keys { Name, Side }
 
 pub type Separator =
   | space        // Ctrl C, g g
@@ -214,6 +214,10 @@ fn read_word(text: Str, earlier: [Term]) -> (Word, Str) {
     return (word_for(text[1..2]), text[3..])  // Ctrl+"+"
   }
 
+  if cut_sided(text) is some((name, after)) and names_two_sides(earlier, name, after) {
+    return (:known(name), after)
+  }
+
   (first, after_first) = cut_piece(text)
   has_gap = after_first.get(0) is some(' ' | '_' | '-')
   (second, after_second) = cut_piece(if has_gap { after_first[1..] } else { after_first })
@@ -226,8 +230,49 @@ fn read_word(text: Str, earlier: [Term]) -> (Word, Str) {
   (word_for(first), after_first)
 }
 
+fn cut_side(text: Str) -> (Side, Str)? {
+  if strip_phrase(text, "left") is some(after) { return (:left, after) }
+  (:right, try strip_phrase(text, "right"))
+}
+
+fn cut_modifier(text: Str) -> (Name, Str)? {
+  if not begins_with_modifier(text) { return none }
+  (:known(name), after) = read_word(text, []) else return none
+  (name, skip_gloss(after, :known(name)))
+}
+
+// Cuts off what may be a modifier with a side, or with either, as "Left/Right Shift" is.
+fn cut_sided(text: Str) -> (Name, Str)? {
+  var (side, rest) = try cut_side(text)
+  if read_separator(rest, :key) is (:either | :tight_slash, next)
+      and cut_side(next) is some((other, after_other))
+      and other != side {
+    (side, rest) = (:either, after_other)
+  }
+
+  if rest.get(0) is not some(' ' | '_' | '-') { return none }
+  (name, after) = try cut_modifier(rest[1..])
+  (Name { ..name, shown: "{side.prefix}{name.shown}", side }, after)
+}
+
+// Where a combination has both sides of a modifier, or a choice of them, neither is an arrow key.
+fn names_two_sides(earlier: [Term], sided: Name, after: Str) -> Bool {
+  if same_modifier(earlier, sided) is some(before) { return before.is_other_side_of(sided) }
+  if sided.side == :either { return true }
+
+  var rest = after
+  while read_separator(rest, :modifier) is (:plus, next) {
+    if cut_sided(next) is some((later, _)) { return later.is_other_side_of(sided) }
+    rest = (cut_modifier(next) else break).1
+  }
+
+  false
+}
+
+// Whether a modifier is written with a word that could be an arrow key.
 fn has_side(name: Name) -> Bool {
-  name.is_modifier() and (name.shown.starts_with("Left") or name.shown.starts_with("Right"))
+  is_spelled_out = name.shown.starts_with("Left") or name.shown.starts_with("Right")
+  name.is_modifier() and (is_spelled_out or name.side == :either)
 }
 
 // Right is the arrow key in "Shift+Right Shift+Left", but a side in "Right Alt+Right Shift+K".
@@ -369,13 +414,17 @@ fn is_sign_pair(text: Str) -> Bool {
 
 // Whether `word` is one of the modifiers that end `terms`, and so begins another combination.
 pub fn repeats_modifier(terms: [Term], word: Word) -> Bool {
-  :known(name) = word else return false
+  word is :known(name) and same_modifier(terms, name) is not none
+}
+
+// Among the modifiers that end `terms`, returns the last that means what `name` does.
+fn same_modifier(terms: [Term], name: Name) -> Name? {
   for term in reverse terms {
     if not term.is_modifier() { break }
-    if term.word is :known(earlier) and earlier.meaning == name.meaning { return true }
+    if term.word is :known(earlier) and earlier.meaning == name.meaning { return earlier }
   }
 
-  false
+  none
 }
 
 fn begins_with_modifier(text: Str) -> Bool { keys.find(cut_piece(text).0)?.is_modifier() == true }
