@@ -56,3 +56,12 @@ test "both sides of a modifier can't be told apart" with scenarios {
   expect_rewritten("Switch with [Left Shift+Right Shift].", [warning])
   expect_rewritten("Search with [Shift Shift]~ (hold F, release F, hold F)~.")
 }
+
+test "no note lands inside a tag in Markdown" with scenarios {
+  expect_rewritten(
+    each(
+      "# Keys\n\nSee <img alt=\"[F5]\" src=\"a.png\"> and press [F5]~ (hold Space, tap F)~.\n",
+      "If a <b, press [J]~ (tap J)~ until a > b.\n",
+    )
+  )
+}
