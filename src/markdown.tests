@@ -12,6 +12,15 @@ table Inline    | sketch: Str {
   escaped       | "\\` \\H"
   comment       | "<!-- H\nand H -->"
   script        | "<script>H</script>"
+  attribute     | "<img alt=\"H\" src=\"a.png\">"
+  attributes    | "<a x y = 'H \" > H' z=1 data-b=\"'H\">S</a>"
+  wrapped_tag   | "<img\n  alt=\"H\nand H\"/>"
+  code_in_tag   | "<i title=\"` <!--\">S</i>"
+  escaped_tag   | "\\<img alt=\"S\">"
+  less_than     | "a <b, S until a > b"
+  like_a_tag    | "a <b and S > c"
+  like_a_value  | "a <b and c=\"S\", so c > a"
+  like_a_quote  | "a <b isn't S, isn't > c"
 }
 
 table Block             | sketch: Str {
@@ -27,6 +36,11 @@ table Block             | sketch: Str {
   long_script           | "<style>\nH\n\nH\n</style>"
   open_comment          | "Type <!-- then S"
   open_tag              | "Fill in <title> and <style> then S"
+  tag_in_quote          | "> > <img\n> > alt=\"H\"> S"
+  tag_on_lines          | "<div\n  title=\"H\"\n>\nS</div>"
+  broken_tag            | "a <b c=\"S\n\nS\"> d"
+  broken_in_quote       | "> a <b c=\"S\n>\n> S\"> d"
+  broken_by_item        | "- a <b c=\"S\n- S\"> d"
   stray_backtick        | "A stray ` and S"
   list_with_backticks   | "- the ` key\n- `H` S `H`"
   heading_with_backtick | "# The ` key\nUse `x` S `y`"
