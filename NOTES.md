@@ -90,6 +90,8 @@
 - Marks in comments and scripts, and in Markdown's fenced blocks and code spans, are left alone.
   A code span that runs past its line or its table's cell hides no mark, since its backtick may be a
   stray one. In a Markdown paragraph, a `<!--` or a `<script>` that isn't closed there is only text.
+- A mark in a tag's attribute is left alone. In Markdown, only what CommonMark takes for a tag is
+  one, so a less-than sign in prose hides nothing.
 - A key with no one-word legend is called by its row and place. Keys with the same legend are told
   apart by hand, or else by row and place.
 - The list is left out if it would be empty. It gives the line of the original tutorial on which

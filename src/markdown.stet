@@ -1,4 +1,5 @@
-// The parts of Markdown that change what a reader sees of a mark: escapes, quotations and code.
+// The parts of Markdown that change what a reader sees of a mark: escapes, quotations, tags and
+// code.
 import html
 
 pub const line_blanks = ascii_set(" \t\r")
@@ -121,6 +122,49 @@ fn Scanner.code_span_end(edit self, text: Str, start: Size) -> Size {
 
   @unclosed_until[opener] = at
   opened
+}
+
+const attribute_starts = ascii_set_where(byte => byte.is_letter() or byte is '_' | ':')
+
+const attribute_bytes =
+  ascii_set_where(byte => byte.is_letter() or byte.is_digit() or byte is '_' | ':' | '.' | '-')
+
+const bare_value_ends = ascii_set(" \t\r\n\"'=<>`")
+
+// Returns where an opening tag ends, if all that follows its name is as CommonMark asks. A browser
+// would take much more for a tag, such as the rest of "if a <b, press".
+pub fn opening_tag_end(text: [u8], name_end: Size) -> Size? {
+  var end = name_end
+  loop {
+    at = skip_space_in_tag(text, end)
+    for closer in [">", "/>"] {
+      if text[at..].starts_with(closer) { return at + closer.size }
+    }
+
+    if at == end or not attribute_starts.has(try text.get(at)) { return none }
+    end = text.skip(at, attribute_bytes)
+    sign = skip_space_in_tag(text, end)
+    if text.get(sign) == '=' { end = try value_end(text, skip_space_in_tag(text, sign + 1)) }
+  }
+}
+
+fn value_end(text: [u8], start: Size) -> Size? {
+  first = try text.get(start)
+  if first is '"' | '\'' { return start + 2 + try text[start + 1..].find(first) }
+  if bare_value_ends.has(first) { none } else { start + try text[start..].find_in(bare_value_ends) }
+}
+
+// A tag may be wrapped. Its next line then has the margin of any quotation that it's in.
+fn skip_space_in_tag(text: [u8], start: Size) -> Size {
+  var at = text.skip(start, line_blanks)
+  if text.get(at) != '\n' { return at }
+  line = text[..at].cut_last('\n').1 else text[..at].strip_prefix(byte_order_mark) else text[..at]
+  at = text.skip(at + 1, line_blanks)
+  for _ in 0..cut_margin(line, list_margin).0.quotes {
+    if text.get(at) == '>' { at = text.skip(at + 1, line_blanks) }
+  }
+
+  at
 }
 
 // What may come before a fence that's in a list or a quotation.

@@ -25,8 +25,8 @@ const outer_inline_tags: List<Text> = inline_tags + ["a", "u"]
 const raw_text_tags: List<Text> = ["script", "style", "textarea", "title"]
 const tag_name_bytes = ascii_set_where(byte => byte.is_letter() or byte.is_digit() or byte == '-')
 
-// Returns the marks in order. Those in comments, scripts and Markdown's code aren't shown as keys
-// to a reader, so they're left out.
+// Returns the marks in order. Those in tags, comments, scripts and Markdown's code aren't shown as
+// keys to a reader, so they're left out.
 pub fn find_all(text: Str, format: Format) -> List<Mark> { outline(text, 0, format).marks }
 
 // Returns the last place from `start` on where a reader would see what's added. That's before the
@@ -58,7 +58,7 @@ fn outline(text: Str, start: Size, format: Format) -> Outline {
       at = mark.end
       marks.push(mark)
     } else if format == :markdown {
-      at += 1  // This may be no tag at all, as in "if a<b".
+      at = markdown_tag_end(text, tag) else at + 1
     } else {
       if tag.is_closing and at >= start {
         if tag.name == "body" { body = at }
@@ -130,6 +130,13 @@ fn tag_at(text: [u8], at: Size) -> Tag? {
 fn scan_tag(text: Str, tag: Tag) -> scan.Tag? {
   var attributes = List<scan.Attribute>()
   scan.tag(text, tag.name_start, edit attributes)
+}
+
+// Returns none for what only begins like a tag, as "if a<b" does, and for a closing tag.
+fn markdown_tag_end(text: Str, tag: Tag) -> Size? {
+  if tag.is_closing { return none }
+  end = try markdown.opening_tag_end(text, tag.name_start + tag.name.size)
+  if ends_paragraph(text[tag.name_start..end], :markdown) { none } else { end }
 }
 
 // As in a browser, a tag that's never closed runs to the end of the text.
