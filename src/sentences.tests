@@ -65,3 +65,38 @@ test "no note lands inside a tag in Markdown" with scenarios {
     )
   )
 }
+
+test "a modifier that I'm told to hold stays down for the next key" with scenarios {
+  expect_rewritten(
+    each(
+      "Hold [Ctrl], then press [D]~ (hold K, tap D)~.",
+      "Hold down the [Ctrl] key and press the [D]~ (hold K, tap D)~ key.",
+      "While holding [Ctrl], press [D]~ (hold K, tap D)~.",
+      "Press and HOLD [Ctrl], then [D]~ (hold K, tap D)~.",
+      "Hold [Ctrl] and then tap [Left]/[Right]~ (Ctrl+Left: hold K, hold Space, tap A; Ctrl+Right: hold K, hold Space, tap D)~.",
+    )
+  )
+}
+
+test "what's held gets the list entry or the warning of a whole shortcut" with scenarios {
+  expect_rewritten("Hold [Fn], then press [F5].", ["\"Fn\" isn't a known key"])
+  expect_rewritten("""
+    Hold [Shift], then press [F]~ (can't be typed)~.
+    ~
+    ## Shortcuts that this keyboard can't type
+
+    - Shift+F (line 1): its keys are in the layout, but no order of presses reaches it
+    ~
+    """)
+}
+
+test "other wordings don't hold a modifier" with scenarios {
+  expect_rewritten(
+    each(
+      "Press [Alt], then [F]~ (hold A, release A, tap F)~.",
+      "Hold [Shift]~ (hold F)~. Then press [J]~ (tap J)~.",
+      "Hold [Shift]~ (hold F)~ to select, and press [C]~ (tap C)~ to cut.",
+      "The threshold [Alt], then [F]~ (hold A, release A, tap F)~.",
+    )
+  )
+}
