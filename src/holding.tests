@@ -1,0 +1,115 @@
+// A sentence that says to hold modifiers means what the same shortcut does with plus signs.
+import ./layout
+import ./marks { Format }
+import ./sketches { readings }
+import ./tutorial { Warning }
+
+const split34: Str = embed "../examples/split34.layout"
+
+// Returns the notes and the list, and the warnings.
+fn added(sketch: Str, format: Format) -> (List<Text>, List<Warning>) {
+  text = sketch.replace("[", "<kbd>").replace("]", "</kbd>")
+  annotated = tutorial.annotate(layout.parse(split34), text, format)
+  parts = annotated.parts.filter_map(part => if part is :note(new) | :list(new) {
+    copy new
+  } else {
+    none
+  })
+
+  (parts, annotated.warnings)
+}
+
+fn expect_same(sentence: Str, with_signs: Str, format: Format = :markdown) {
+  expect (sentence, readings(sentence, format)) == (sentence, readings(with_signs, format))
+  expect (sentence, added(sentence, format)) == (sentence, added(with_signs, format))
+}
+
+table Opening     | text: Str {
+  hold            | "Hold "
+  down            | "Press-and-HOLD down "
+  the             | "While holding the "
+  styled          | "Now <b>hold</b>&nbsp;Down  The "
+  item            | "<li>hold "
+  after_less_than | "If a <b, hold "
+}
+
+table Filler | text: Str {
+  comma      | ","
+  key        | " key"
+  keys       | " Keys"
+  down       | " down"
+  and_word   | " and"
+  then       | " THEN"
+  press      | " <em>press</em>"
+  tap        | "\u{a0}tap"
+  hit        | " hit"
+  the        | " the"
+}
+
+table Held | sketch: Str {
+  ctrl     | "[Ctrl]"
+  shift    | "[⇧]"
+  two      | "[Alt]+[Cmd]"
+  choice   | "[Ctrl] or [Cmd]"
+  left     | "[Left Alt]"
+  right    | "[Right Alt]"
+  unknown  | "[Fn]"
+}
+
+table Pressed   | sketch: Str {
+  letter        | "[D]"
+  plus          | "[+]"
+  comma         | "[,]"
+  combination   | "[Shift+Tab]"
+  arrows        | "[Left]/[Right]"
+  sequence      | "[K], then [C]"
+  two_steps     | "[K] and then press [C]"
+  missing       | "[Insert]"
+  text          | "[:wq]"
+  partly_marked | "[A]+B"
+}
+
+fn prose(fillers: [Filler]) -> Text { fillers.map(filler => filler.text).join("") + " " }
+
+test "held modifiers are joined to the next mark as a plus sign would join them" (
+  opening: Opening,
+  first: (Held, List<Filler>),
+  more: List<(Held, List<Filler>)>,
+  pressed: Pressed,
+  format: Format,
+) {
+  // HTML has no such prose, since a browser takes it for a tag.
+  if opening == :after_less_than and format == :html { return }
+  held = [first] + more
+  sentence = held.map(((keys, fillers)) => "{keys.sketch}{prose(fillers)}").join("")
+  with_signs = held.map(((keys, _)) => "{keys.sketch}+").join("")
+  expect_same("{opening.text}{sentence}{pressed.sketch}", "{with_signs}{pressed.sketch}", format)
+}
+
+test "the same after each opening, with any two words between" {
+  opening = each(Opening.all)
+  for one in Filler.all {
+    for two in Filler.all {
+      expect readings("{opening.text}[Ctrl]{prose([one, two])}[D]") == ["Ctrl+D"]
+    }
+  }
+}
+
+test "the same where the sentence is wrapped, or a sign is left in a mark" {
+  expect readings("> Hold\n> down [Ctrl],\n> then\r\n> press [D]") == ["Ctrl+D"]
+  expect readings("[Esc]\n\n- Hold [Ctrl+][Shift], then [D]") == ["Esc", "Ctrl+Shift+D"]
+}
+
+test "a full stop, a blank line, a bullet or another word ends what's held" {
+  ending = each(". ", "; ", "\n\n", "\n>\n> ", "\n- ", "\n* ", "\n2. ", " to ", " keypress ", " | ")
+  expect readings("Hold [Ctrl]{ending}press [D]") == ["Ctrl", "D"]
+  expect readings("Hold{ending}[Alt], then [F]") == ["Alt then F"]
+}
+
+test "nothing is held without the word, or once a key is reached" {
+  opening = each("threshold ", "Withholding ", "holds ", "éhold ", "Hold, ", "Hold both ", "the ")
+  expect readings("{opening}[Alt], then [F]") == ["Alt then F"]
+  expect readings("Hold [Space], then press [D]") == ["Space", "D"]
+  expect readings("Hold [Ctrl] and press [K], then [Alt], then [F]") == ["Ctrl+K then Alt then F"]
+  expect readings("Hold [Ctrl] to scroll. Press [Alt], then [F]") == ["Ctrl", "Alt then F"]
+}
