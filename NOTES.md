@@ -15,9 +15,6 @@
   `1 2 or 3 4` and `g t/g T` offer a choice of their middle key, and not two sequences.
 - **How far does an unknown name reach?** `Fn` can't be told from text such as `gg`, so no mark
   that's joined to either gets a fingering. In "`:wq` then `Enter`", that costs Enter its own.
-- **How much of the prose should be understood?** Only the joining words below are. So "hold `Ctrl`,
-  then press `D`" gets a fingering for each key, as "`Ctrl`, `Shift`, and `D`" does, and "hold
-  `Ctrl`, then `D`" is a sequence. Joining more would also join keys that are only being listed.
 - **Should a partly marked shortcut get a note?** "`Ctrl`+click" gets none, like `Ctrl+Click`.
   Naming the key for Ctrl would help there, but in "`Ctrl`+D" it could be the D key.
 - **Should editors' names be told apart?** Emacs's `DEL` is taken for Delete, though Emacs means
@@ -75,6 +72,12 @@
   "and", "and press" or a line break after a modifier. Styling between them is ignored. A comma
   between marks is prose, so each gets its own fingering, as it does after a blank line or a bullet.
   But modifiers that are listed, as in "`Ctrl`, `Alt` and `Del`", are one combination.
+- Marked modifiers are held if "hold" or "holding" comes before them, with at most "down" and "the"
+  between. If only commas, spaces and the words key, keys, down, and, then, press, tap, hit and the
+  stand before the next mark, they're joined to it as by a plus sign, and so on until a key is
+  reached. A full stop, a blank line, a bullet or any other word ends that. Case doesn't matter.
+- No other prose is understood, so "press `Alt`, then `F`" is a sequence, and each mark of "`Ctrl`,
+  `Shift`, and `D`" gets its own fingering.
 - A remark in parentheses may stand between a modifier and its plus sign. A mark that begins the
   remark is an alternative, as in "`Ctrl` (or `Cmd`) + `C`".
 - Inside one mark, modifiers in parentheses count as an unknown name, so `Ctrl (⌘) C` stays

@@ -190,9 +190,11 @@ fn decode(written: Str, format: Format) -> Text {
 // Returns what a reader sees of the text between two marks. Either mark may be in bold, and some
 // tools put each plus sign in a <span>, or between empty comments.
 pub fn without_styling(between: Str, format: Format) -> Text {
+  // A less-than sign that nothing closes is prose, as in "if a <b".
+  tags_end = between.find_last('>') else 0
   var written = "", written_to = 0, at = 0
   while at < between.size {
-    if styling_end(between, at, format) is some(end) {
+    if (between[at] != '<' or at < tags_end) and styling_end(between, at, format) is some(end) {
       written.add(between[written_to..at])
       (at, written_to) = (end, end)
     } else if format == :markdown
@@ -230,12 +232,23 @@ fn styling_end(text: Str, at: Size, format: Format) -> Size? {
 
 // Whether the text between two marks has a blank line, or begins an item of a Markdown list.
 pub fn ends_paragraph(between: Str, format: Format) -> Bool {
+  after_paragraph(between, format) is not none
+}
+
+// Returns the part of that text which is in the second mark's paragraph or item.
+pub fn last_paragraph(between: Str, format: Format) -> Str {
+  var rest = between
+  while after_paragraph(rest, format) is some(after) { rest = after }
+  rest
+}
+
+fn after_paragraph(between: Str, format: Format) -> Str? {
   var rest = between
   while rest.cut('\n').1 is some(after) {
     rest = if format == :markdown { after[after.skip(0, quote_margin)..] } else { after }
-    if rest.get(rest.skip(0, line_blanks)) == '\n' { return true }
-    if format == :markdown and rest.bytes is ['+' | '-' | '*', ' ' | '\t', ..] { return true }
+    if rest.get(rest.skip(0, line_blanks)) == '\n' { return rest }
+    if format == :markdown and rest.bytes is ['+' | '-' | '*', ' ' | '\t', ..] { return rest }
   }
 
-  false
+  none
 }

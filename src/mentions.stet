@@ -1,6 +1,7 @@
 // Groups a tutorial's marks into the shortcuts that it mentions. One shortcut often has a mark for
 // each key, as in <kbd>Ctrl</kbd>+<kbd>C</kbd>.
 import unicode
+import ./holding
 import ./keys { Modifiers }
 import ./marks { Format, Mark, Piece }
 import ./shortcuts
@@ -93,6 +94,7 @@ fn group(text: Str, format: Format, found: [Mark]) -> List<Mention> {
   }
 
   var mentions = List<Mention>()
+  var is_held = false, modifiers = 0  // Of the last mention, which begins with that many modifiers.
   for done, mark in found {
     invariant mentions.is_empty() == (done == 0)
     invariant if mentions.last() is some(latest) {
@@ -105,14 +107,25 @@ fn group(text: Str, format: Format, found: [Mark]) -> List<Mention> {
     }
 
     own = read_pieces(mark.pieces)
-    if edit mentions.last() is some(last)
-        and link(last.terms, gap_before(text, format, last.end, found[done..]), own)
-          is some(separator) {
-      append(edit last.terms, separator, own)
-      last.end = mark.end
-    } else {
-      mentions.push(Mention { start: mark.start, end: mark.end, terms: own })
+    if edit mentions.last() is some(last) {
+      modifiers += holding.count_modifiers(last.terms[modifiers..])
+      gap = if is_held and modifiers == last.terms.size {
+        gap_after_held(text, format, last.end, found[done..])
+      } else {
+        gap_before(text, format, last.end, found[done..])
+      }
+
+      if link(last.terms, gap, own) is some(separator) {
+        append(edit last.terms, separator, own)
+        last.end = mark.end
+        continue
+      }
     }
+
+    before = text[(mentions.last()?.end else 0)..mark.start]
+    modifiers = holding.count_modifiers(own)
+    is_held = modifiers > 0 and holding.says_hold(before, format)
+    mentions.push(Mention { start: mark.start, end: mark.end, terms: own })
   }
 
   mentions
@@ -197,6 +210,14 @@ fn gap_before(text: Str, format: Format, start: Size, ahead: [Mark]) -> Gap {
     }
     else => gap
   }
+}
+
+// The same, after modifiers that the reader was told to hold.
+fn gap_after_held(text: Str, format: Format, start: Size, ahead: [Mark]) -> Gap {
+  require not ahead.is_empty()
+
+  if holding.is_filler(text[start..ahead[0].start], format) { return :joins(:plus) }
+  gap_before(text, format, start, ahead)
 }
 
 fn gap_after_first(text: Str, format: Format, ahead: [Mark]) -> Gap {

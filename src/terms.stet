@@ -195,7 +195,7 @@ pub fn Term.is_shift(self) -> Bool {
 
 pub fn follows_modifier(terms: [Term]) -> Bool { terms.last()?.is_modifier() == true }
 
-fn is_word_char(char: Char) -> Bool { unicode.is_letter(char) or char.is_digit() }
+pub fn is_word_char(char: Char) -> Bool { unicode.is_letter(char) or char.is_digit() }
 
 fn is_symbol(text: Str) -> Bool { not text.first_chars(1).char_list().all(is_word_char) }
 
