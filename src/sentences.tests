@@ -100,3 +100,13 @@ test "other wordings don't hold a modifier" with scenarios {
     )
   )
 }
+
+test "the modifiers to hold may come after the key" with scenarios {
+  expect_rewritten(
+    each(
+      "Press [D] while holding [Ctrl]~ (hold K, tap D)~.",
+      "Press the [Tab] key while holding down the [Alt]~ (hold A, tap Tab)~ key.",
+      "Tap [Left/Right] while holding [Shift]~ (Shift+Left: hold F, hold Space, tap A; Shift+Right: hold F, hold Space, tap D)~.",
+    )
+  )
+}
