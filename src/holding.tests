@@ -113,3 +113,93 @@ test "nothing is held without the word, or once a key is reached" {
   expect readings("Hold [Ctrl] and press [K], then [Alt], then [F]") == ["Ctrl+K then Alt then F"]
   expect readings("Hold [Ctrl] to scroll. Press [Alt], then [F]") == ["Ctrl", "Alt then F"]
 }
+
+// A shortcut by itself, and with # wherever the held modifiers belong.
+table First     | sketch: Str               | with_signs: Str {
+  letter        | "[D]"                     | "#[D]"
+  plus          | "[+]"                     | "#[+]"
+  modifier      | "[AltGr]"                 | "#[AltGr]"
+  combination   | "[AltGr]+[Tab]"           | "#[AltGr]+[Tab]"
+  arrows        | "[Left]/[Right]"          | "#[Left]/[Right]"
+  sequence      | "[K], then [AltGr+C] [V]" | "#[K], then #[AltGr+C] #[V]"
+  one_mark      | "[K C, Insert]"           | "#[K] #[C] then #[Insert]"
+  unknown       | "[Click]"                 | "#[Click]"
+  two_keys      | "[A+B]"                   | "#[A+B]"
+  partly_marked | "[A]+B+[C]"               | "[A]+B+#[C]"
+}
+
+test "modifiers after \"while holding\" go before each combination of the shortcut" (
+  first: First,
+  around: (List<Filler>, List<Filler>),
+  held: Held,
+  more: List<(List<Filler>, Held)>,
+  format: Format,
+) {
+  rest = more.map(((fillers, keys)) => "{prose(fillers)}{keys.sketch}").join("")
+  sentence =
+    "Press {first.sketch}{prose(around.0)}While holding{prose(around.1)}{held.sketch}{rest}."
+  signs = ([held] + more.map(it => it.1)).map(keys => "{keys.sketch}+").join("")
+  expect_same(sentence, first.with_signs.replace("#", signs), format)
+}
+
+test "each alternative gets them" {
+  (held, one_mark) = each(("[Ctrl]", "Ctrl"), ("[Ctrl]/[Cmd] and [Shift]", "Ctrl/Cmd+Shift"))
+  for (sketch, with_signs) in [
+    ("[F5 or Alt+R]", "#F5 or #Alt+R"),
+    ("[Esc/J K]", "#Esc or #J #K"),
+    ("[J] or [K] / [Esc]", "#J or #K or #Esc"),
+    ("[Ins or Left/Right]", "#Ins or #Left/Right"),
+  ] {
+    expect_same("{sketch} while holding {held}", "[{with_signs.replace("#", "{one_mark}+")}]")
+  }
+
+  expect readings("[Alt] or [Shift]+[A] while holding [Ctrl]") == ["Ctrl+Alt+A or Ctrl+Shift+A"]
+}
+
+test "a modifier that the shortcut has already is held once" {
+  expect readings("[Ctrl+K] then [C] while holding [Control]") == ["Ctrl+K then Control+C"]
+  expect readings("Hold [Ctrl], and while holding [Ctrl], press [D]") == ["Ctrl+D"]
+  expect readings("[Right Shift] while holding [Left Shift]") == ["?"]
+}
+
+test "the modifiers may be named in two parts" {
+  expect readings("[D] while holding [Ctrl] while holding [Alt]") == ["Ctrl+Alt+D"]
+  expect readings("Hold [Alt] while holding [Ctrl], then press [D]") == ["Ctrl+Alt+D"]
+}
+
+test "they go to no other shortcut" {
+  next = each("[C]", "[Alt]+[F]", "[⌥][F]", "[Alt]/[Cmd]+[F]", "[C] while holding [Alt]")
+  for between in [", ", ", then press ", " and ", " or ", "\n", ". "] {
+    expect (between, readings("[D] while holding [Ctrl]{between}{next}"))
+      == (between, ["Ctrl+D"] + readings(next))
+  }
+
+  for between in [", ", ", or ", " and ", ". "] {
+    expect readings("{next}{between}[D] while holding [Ctrl]") == readings(next) + ["Ctrl+D"]
+  }
+}
+
+test "a sequence may go on after them" {
+  expect readings("[D] while holding [Ctrl], then [C]") == ["Ctrl+D then C"]
+  expect readings("[D] while holding [Ctrl], then [C] while holding [Alt]") == ["Ctrl+D then Alt+C"]
+}
+
+test "\"while holding\" may begin a clause about the next key" {
+  between = each(", then ", " and, ", ", ", ". ", "\n\n")
+  expect readings("Press [Esc]{between}while holding [Ctrl], press [D]") == ["Esc", "Ctrl+D"]
+}
+
+test "it joins only marked modifiers, within one sentence" {
+  between = each(
+    " twice while holding ",
+    ". While holding ",
+    "\n\nwhile holding ",
+    " holding ",
+    " while holding\n- ",
+    " while still holding ",
+  )
+  expect readings("[D]{between}[Ctrl]") == ["D", "Ctrl"]
+  expect readings("[D] while holding [Space]") == ["D", "Space"]
+  expect readings("[D] while holding [Ctrl]+[K]") == ["D", "Ctrl+K"]
+  expect readings(each("Fn+[D] while holding [Ctrl]", "[D] while holding [Ctrl]+Fn")) == ["?"]
+}
