@@ -76,6 +76,10 @@
   between. If only commas, spaces and the words key, keys, down, and, then, press, tap, hit and the
   stand before the next mark, they're joined to it as by a plus sign, and so on until a key is
   reached. A full stop, a blank line, a bullet or any other word ends that. Case doesn't matter.
+- "`D` while holding `Ctrl`" is Ctrl+D too, with those words allowed around "while holding". Each
+  alternative or combination of the first shortcut gets the modifiers, unless it has them all
+  already. A key after them isn't given them, unless a comma, "and" or "then" comes before "while",
+  as in "`Esc`, then while holding `Ctrl`, press `D`". Then they're that key's alone.
 - No other prose is understood, so "press `Alt`, then `F`" is a sequence, and each mark of "`Ctrl`,
   `Shift`, and `D`" gets its own fingering.
 - A remark in parentheses may stand between a modifier and its plus sign. A mark that begins the

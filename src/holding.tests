@@ -158,6 +158,7 @@ test "each alternative gets them" {
 
 test "a modifier that the shortcut has already is held once" {
   expect readings("[Ctrl+K] then [C] while holding [Control]") == ["Ctrl+K then Control+C"]
+  expect readings("[Alt+Shift or Ctrl+X] while holding [Ctrl]") == ["Ctrl+Alt+Shift or Ctrl+X"]
   expect readings("Hold [Ctrl], and while holding [Ctrl], press [D]") == ["Ctrl+D"]
   expect readings("[Right Shift] while holding [Left Shift]") == ["?"]
 }

@@ -1,7 +1,7 @@
 // Groups a tutorial's marks into the shortcuts that it mentions. One shortcut often has a mark for
 // each key, as in <kbd>Ctrl</kbd>+<kbd>C</kbd>.
 import unicode
-import ./holding
+import ./holding { Earlier, Purpose }
 import ./keys { Modifiers }
 import ./marks { Format, Mark, Piece }
 import ./shortcuts
@@ -9,7 +9,7 @@ import ./terms { Separator, Term, has_unknown }
 import ./unmarked
 
 // Covers the bytes from `start` to just before `end`.
-pub data Mention { start: Size, end: Size, terms: List<Term> }
+pub data Mention { start: Size, end: Size, terms: List<Term>, purpose: Purpose = :none_given }
 
 spec fn Mention.covers(self, mark: Mark) -> Bool { @start <= mark.start and mark.end <= @end }
 
@@ -56,7 +56,7 @@ pub fn find_all(text: Str, format: Format) -> List<Mention> {
 
   var mentions = group(text, format, marks.find_all(text, format))
   add_unmarked_parts(text, format, edit mentions)
-  mentions
+  join_while_holding(text, format, mentions)
 }
 
 spec fn Mention.is_kept_from(self, before: Mention) -> Bool {
@@ -94,7 +94,7 @@ fn group(text: Str, format: Format, found: [Mark]) -> List<Mention> {
   }
 
   var mentions = List<Mention>()
-  var is_held = false, modifiers = 0  // Of the last mention, which begins with that many modifiers.
+  var modifiers = 0  // The last mention has this many before its first key.
   for done, mark in found {
     invariant mentions.is_empty() == (done == 0)
     invariant if mentions.last() is some(latest) {
@@ -107,12 +107,14 @@ fn group(text: Str, format: Format, found: [Mark]) -> List<Mention> {
     }
 
     own = read_pieces(mark.pieces)
+    var earlier = Earlier.no_mark
     if edit mentions.last() is some(last) {
       modifiers += holding.count_modifiers(last.terms[modifiers..])
-      gap = if is_held and modifiers == last.terms.size {
-        gap_after_held(text, format, last.end, found[done..])
-      } else {
+      has_key = modifiers < last.terms.size
+      gap = if has_key or last.purpose == :none_given {
         gap_before(text, format, last.end, found[done..])
+      } else {
+        gap_after_held(text, format, last.end, found[done..], last.purpose)
       }
 
       if link(last.terms, gap, own) is some(separator) {
@@ -120,15 +122,92 @@ fn group(text: Str, format: Format, found: [Mark]) -> List<Mention> {
         last.end = mark.end
         continue
       }
+
+      earlier = if has_key or last.purpose is :last_key | :next_or_last { :key } else { :modifiers }
     }
 
     before = text[(mentions.last()?.end else 0)..mark.start]
     modifiers = holding.count_modifiers(own)
-    is_held = modifiers > 0 and holding.says_hold(before, format)
-    mentions.push(Mention { start: mark.start, end: mark.end, terms: own })
+    purpose: Purpose = if modifiers > 0 {
+      holding.read_purpose(before, format, earlier)
+    } else {
+      :none_given
+    }
+
+    mentions.push(Mention { start: mark.start, end: mark.end, terms: own, purpose })
   }
 
   mentions
+}
+
+// Whether the mention begins with modifiers that belong to the one before it.
+fn Mention.is_held_for_last(self) -> Bool {
+  match @purpose {
+    :none_given | :next_key => false
+    :last_key | :next_or_last =>
+      @terms.get(holding.count_held(@terms))?.separator is none | some(:then)
+    :last_modifiers => true
+  }
+}
+
+// Makes one mention of "D while holding Ctrl", and of "J or K while holding Ctrl".
+fn join_while_holding(text: Str, format: Format, take mentions: List<Mention>) -> List<Mention> {
+  if not mentions.any(mention => mention.is_held_for_last()) { return mentions }
+
+  joins_last = find_joins(text, format, mentions)
+  var joined = List<Mention>(), first = 0
+  for at in 0..mentions.size {
+    if joins_last.get(at + 1) == true { continue }
+    parts = mentions[first..at + 1]
+    joined.push(Mention {
+      start: mentions[first].start,
+      end: mentions[at].end,
+      terms: combine(parts),
+    })
+
+    first = at + 1
+  }
+
+  joined
+}
+
+// Returns whether each mention is joined to the one before it.
+fn find_joins(text: Str, format: Format, mentions: [Mention]) -> List<Bool> {
+  claim result.size == mentions.size
+
+  var joins_last = mentions.map(mention => mention.is_held_for_last())
+  for at in reverse 1..mentions.size {
+    if joins_last.get(at + 1) != true or mentions[at - 1].is_held_for_last() { continue }
+
+    // A comma sets the first shortcut apart in "F5, or R while holding Ctrl".
+    (start, end) = (mentions[at - 1].end, mentions[at].start)
+    if gap_between(text, format, start, end) is :offers_choice(_)
+        and not text[start..end].has(',') {
+      joins_last[at] = true
+    }
+  }
+
+  joins_last
+}
+
+// Returns the terms of mentions that are joined, as they'd be written with plus signs.
+fn combine(parts: [Mention]) -> List<Term> {
+  var whole = List<Term>(), pressed = List<Term>(), held = List<Term>()
+  for part in parts {
+    if not part.is_held_for_last() {
+      terms.attach(edit pressed, :either, part.terms)
+      continue
+    }
+
+    count = holding.count_held(part.terms)
+    terms.attach(edit held, :plus, part.terms[..count])
+    if count < part.terms.size {
+      whole += holding.with_modifiers(held, pressed)
+      (held, pressed) = ([], copy part.terms[count..])
+    }
+  }
+
+  whole + holding.with_modifiers(held, pressed)
 }
 
 fn append(edit whole: List<Term>, separator: Separator, part: [Term]) {
@@ -138,9 +217,7 @@ fn append(edit whole: List<Term>, separator: Separator, part: [Term]) {
     whole.truncate(whole.size - 1)
   }
 
-  for at, term in part {
-    whole.push(if at == 0 { Term { ..term, separator } } else { term })
-  }
+  terms.attach(edit whole, separator, part)
 }
 
 // In <kbd>Ctrl+</kbd><kbd>C</kbd>, the first mark's plus sign turns out to be a separator.
@@ -213,11 +290,29 @@ fn gap_before(text: Str, format: Format, start: Size, ahead: [Mark]) -> Gap {
 }
 
 // The same, after modifiers that the reader was told to hold.
-fn gap_after_held(text: Str, format: Format, start: Size, ahead: [Mark]) -> Gap {
+fn gap_after_held(text: Str, format: Format, start: Size, ahead: [Mark], purpose: Purpose) -> Gap {
   require not ahead.is_empty()
 
-  if holding.is_filler(text[start..ahead[0].start], format) { return :joins(:plus) }
-  gap_before(text, format, start, ahead)
+  gap = gap_before(text, format, start, ahead)
+  if purpose == :last_key and not gap.is_tight() and reaches_key(text, format, ahead) {
+    return if gap is :joins(_) { gap } else { :divides }  // They have their key already.
+  }
+
+  if holding.is_filler(text[start..ahead[0].start], format) { :joins(:plus) } else { gap }
+}
+
+fn Gap.is_tight(self) -> Bool {
+  self is :joins(:plus | :space) | :offers_choice(:tight_slash)
+}
+
+// Whether the marks begin with a combination that has a key.
+fn reaches_key(text: Str, format: Format, ahead: [Mark]) -> Bool {
+  for at, mark in ahead {
+    if read_pieces(mark.pieces).any(term => term.is_key()) { return true }
+    if not gap_after_first(text, format, ahead[at..]).is_tight() { break }
+  }
+
+  false
 }
 
 fn gap_after_first(text: Str, format: Format, ahead: [Mark]) -> Gap {

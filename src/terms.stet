@@ -24,6 +24,15 @@ pub spec fn has_unknown(terms: [Term]) -> Bool {
   any term in terms { term.word is not :known(_) }
 }
 
+// Adds `part` to `whole`, with `separator` between them.
+pub fn attach(edit whole: List<Term>, separator: Separator, part: [Term]) {
+  claim if has_unknown(old whole) or has_unknown(part) { has_unknown(whole) }
+
+  for at, term in part {
+    whole.push(if at == 0 { Term { ..term, separator } } else { term })
+  }
+}
+
 // A phrase comes before any that it begins with.
 const phrases: List<(Text, Separator)> = [
   (", and then", :then),
@@ -418,7 +427,7 @@ pub fn repeats_modifier(terms: [Term], word: Word) -> Bool {
 }
 
 // Among the modifiers that end `terms`, returns the last that means what `name` does.
-fn same_modifier(terms: [Term], name: Name) -> Name? {
+pub fn same_modifier(terms: [Term], name: Name) -> Name? {
   for term in reverse terms {
     if not term.is_modifier() { break }
     if term.word is :known(earlier) and earlier.meaning == name.meaning { return earlier }

@@ -44,3 +44,20 @@ do
     grep -qF '</kbd> (hold n1, tap C)' out
   done
 done
+
+# One sentence goes on for 100,000 marks, all of which are joined, or looked at ahead or behind.
+# This times reading it, so the keyboard has no layers to search.
+printf 'layer base\nCtrl Shift Alt F1 F2\n' > flat
+for marks in '<kbd>Ctrl</kbd>, then ' '<kbd>Ctrl</kbd> while holding ' '<kbd>F1</kbd> or ' \
+  '<kbd>Ctrl+Shift</kbd> or ' '<kbd>F1</kbd> while holding <kbd>Ctrl</kbd>, then ' '<kbd>Fn</kbd> '
+do
+  for opening in 'Hold' '<kbd>F1</kbd> while holding'; do
+    OPENING=$opening MARKS=$marks awk 'BEGIN {
+      printf "%s ", ENVIRON["OPENING"]
+      for (n = 0; n < 100000; n++) printf "%s", ENVIRON["MARKS"]
+      print "<kbd>F2</kbd> while holding <kbd>Alt</kbd>.\n\n<kbd>F1</kbd>"
+    }' > held.md
+    timeout 20 "$PROGRAM" flat held.md > out 2> err || { echo "too slow: $opening $marks"; exit 1; }
+    grep -qxF '<kbd>F1</kbd> (tap F1)' out
+  done
+done
