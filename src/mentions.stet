@@ -150,13 +150,30 @@ fn Mention.is_held_for_last(self) -> Bool {
   }
 }
 
+spec fn Mention.takes_in(self, part: Mention) -> Bool {
+  @start <= part.start and part.end <= @end and (if has_unknown(part.terms) { has_unknown(@terms) })
+}
+
 // Makes one mention of "D while holding Ctrl", and of "J or K while holding Ctrl".
 fn join_while_holding(text: Str, format: Format, take mentions: List<Mention>) -> List<Mention> {
+  proved require are_apart(mentions) and mentions.all(mention => mention.start < mention.end)
+  claim are_apart(result) and result.all(mention => mention.start < mention.end)
+  claim every part in old mentions {
+    any mention in result { mention.takes_in(part) }
+  }
+
   if not mentions.any(mention => mention.is_held_for_last()) { return mentions }
 
   joins_last = find_joins(text, format, mentions)
   var joined = List<Mention>(), first = 0
   for at in 0..mentions.size {
+    invariant 0 <= first <= at and (first == at or joins_last.get(at) == true)
+    invariant are_apart(joined) and joined.all(mention => mention.start < mention.end)
+    invariant every mention in joined { first > 0 and mention.end <= mentions[first - 1].end }
+    invariant every part in mentions[..first] {
+      any mention in joined { mention.takes_in(part) }
+    }
+
     if joins_last.get(at + 1) == true { continue }
     parts = mentions[first..at + 1]
     joined.push(Mention {
@@ -192,8 +209,18 @@ fn find_joins(text: Str, format: Format, mentions: [Mention]) -> List<Bool> {
 
 // Returns the terms of mentions that are joined, as they'd be written with plus signs.
 fn combine(parts: [Mention]) -> List<Term> {
+  claim every part in parts {
+    if has_unknown(part.terms) { has_unknown(result) }
+  }
+
   var whole = List<Term>(), pressed = List<Term>(), held = List<Term>()
-  for part in parts {
+  for done, part in parts {
+    invariant every earlier in parts[..done] {
+      if has_unknown(earlier.terms) {
+        has_unknown(whole) or has_unknown(pressed) or has_unknown(held)
+      }
+    }
+
     if not part.is_held_for_last() {
       terms.attach(edit pressed, :either, part.terms)
       continue
