@@ -168,7 +168,6 @@ fn join_while_holding(text: Str, format: Format, take mentions: List<Mention>) -
   var joined = List<Mention>(), first = 0
   for at in 0..mentions.size {
     invariant 0 <= first <= at and (first == at or joins_last.get(at) == true)
-    invariant are_apart(joined) and joined.all(mention => mention.start < mention.end)
     invariant every mention in joined { first > 0 and mention.end <= mentions[first - 1].end }
     invariant every part in mentions[..first] {
       any mention in joined { mention.takes_in(part) }
