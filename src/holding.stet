@@ -30,7 +30,7 @@ pub type Purpose =
   | last_modifiers  // Hold Alt while holding Ctrl, then press D
 
 // What the shortcut before those words has got to.
-pub type Earlier = no_mark | modifiers | key
+pub type Earlier = no_mark | modifiers | held_modifiers | key
 
 // `before` is all the text since the last mark.
 pub fn read_purpose(before: Str, format: Format, earlier: Earlier) -> Purpose {
@@ -44,9 +44,9 @@ pub fn read_purpose(before: Str, format: Format, earlier: Earlier) -> Purpose {
       and words.get(at + 1) == "holding"
       and are_filler(words[..at])
       and are_filler(words[at + 2..]) {
-    if earlier == :modifiers { return :last_modifiers }
-    begins_clause = words[..at].any(word => word is "," | "and" | "then")
-    return if begins_clause { :next_or_last } else { :last_key }
+    if earlier == :held_modifiers { return :last_modifiers }
+    if words[..at].any(word => word is "," | "and" | "then") { return :next_or_last }
+    return if earlier == :modifiers { :last_modifiers } else { :last_key }
   }
 
   last = words.last_where(word => word is not ("down" | "the")) else return :none_given
@@ -77,7 +77,7 @@ pub fn count_modifiers(named: [Term]) -> Size {
   named.find_where(term => term.is_key()) else named.size
 }
 
-// The same, but within the first combination of a sequence.
+// Counts those that are in the first combination of a sequence.
 pub fn count_held(named: [Term]) -> Size {
   for at, term in named {
     if term.is_key() or (at > 0 and term.separator == :then) { return at }

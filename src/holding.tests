@@ -187,7 +187,8 @@ test "a sequence may go on after them" {
 
 test "\"while holding\" may begin a clause about the next key" {
   between = each(", then ", " and, ", ", ", ". ", "\n\n")
-  expect readings("Press [Esc]{between}while holding [Ctrl], press [D]") == ["Esc", "Ctrl+D"]
+  (first, reading) = each(("Esc", "Esc"), ("Alt", "Alt"), ("Settings", "?"))
+  expect readings("Press [{first}]{between}while holding [Ctrl], press [D]") == [reading, "Ctrl+D"]
 }
 
 test "it joins only marked modifiers, within one sentence" {

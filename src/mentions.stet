@@ -123,7 +123,11 @@ fn group(text: Str, format: Format, found: [Mark]) -> List<Mention> {
         continue
       }
 
-      earlier = if has_key or last.purpose is :last_key | :next_or_last { :key } else { :modifiers }
+      earlier = match last.purpose {
+        :none_given if not has_key => :modifiers
+        :next_key | :last_modifiers if not has_key => :held_modifiers
+        else => :key
+      }
     }
 
     before = text[(mentions.last()?.end else 0)..mark.start]
