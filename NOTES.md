@@ -1,28 +1,12 @@
 # Notes
 
 ## Open questions about the spec
-- **How are shortcuts marked?** The spec doesn't say. They're read from `<kbd>` elements, which
-  Markdown and HTML tutorials both use.
-- **How far does "both held and tapped" reach?** It's taken to cover all that's pressed for one
-  combination, even a key that's released before the tap. A later combination of a sequence may tap
-  a key that was held for an earlier one, once it's released. Otherwise `Ctrl+X, A` couldn't be
-  typed where holding A gives Ctrl.
-- **What does the computer make of the keys?** It's taken to use the US layout, so `+` is Shift and
-  `=`, and either a `+` key or those two will type it.
-- **What if a spelling has two meanings?** A sign that stands alone between two names is taken for a
-  separator. So `Ctrl + K` is never Ctrl and plus and then K, `G / K` is G or K, and Emacs's
-  `C-x + C-f` stays unchanged, as `A+B` does. Commas have their own rules, below.
-  `1 2 or 3 4` and `g t/g T` offer a choice of their middle key, and not two sequences.
-- **How far does an unknown name reach?** `Fn` can't be told from text such as `gg`, so no mark
-  that's joined to either gets a fingering. In "`:wq` then `Enter`", that costs Enter its own.
-- **Should a partly marked shortcut get a note?** "`Ctrl`+click" gets none, like `Ctrl+Click`.
-  Naming the key for Ctrl would help there, but in "`Ctrl`+D" it could be the D key.
-- **Should editors' names be told apart?** Emacs's `DEL` is taken for Delete, though Emacs means
-  Backspace.
-- **What if two held keys give the same layer or modifier?** It's taken to stay on until both are
-  released, and a sequence's fingering may rely on that. Some firmware turns it off with the first.
-- **Is indented Markdown code?** It can't be told from the rest of a list's item without reading
-  the list, so a mark in it gets a note.
+- **Is "`J` or `K` while holding `Ctrl`" one shortcut?** It's taken to be, so both keys get Ctrl, as
+  they would in one mark. A comma keeps the first apart, as in "`F5`, or `R` while holding `Ctrl`".
+- **Whose are the modifiers if there's a key on both sides of "while holding"?** Both wordings fit,
+  and they go to one key only. That's the first in "`D` while holding `Ctrl`, then press `C`". It's
+  the second if a comma, "and" or "then" comes before "while", as in "`Esc`, then while holding
+  `Ctrl`, press `D`".
 
 ## Rules that must always hold
 1. I'm never asked to tap a key that I'm holding, or that I held for the same combination.
@@ -33,8 +17,20 @@
 5. A shortcut with a name that the program doesn't know stays as it is, and gets no guess.
 6. Every byte of my tutorial comes back, in order. The program only adds to it.
 7. Every shortcut that I can't type is in the list at the end.
+8. Where words about holding join marks, I get just the fingering, list entry or warning that the
+   same shortcut would get with plus signs.
+9. I'm never told to press a key that the shortcut doesn't ask for, in the wordings with "hold" or
+   in spellings like `Ctrl + / -`, `Ctrl (⌘) C`, `Left/Right Shift` and `Left Shift+Right Shift`.
 
 ## Other rules
+- Shortcuts are read from `<kbd>` elements, in Markdown and in HTML.
+- "Both held and tapped" covers all that's pressed for one combination, even a key that's released
+  before the tap. A later combination of a sequence may tap a key that was held for an earlier one,
+  once it's released. Otherwise `Ctrl+X, A` couldn't be typed where holding A gives Ctrl.
+- The computer is taken to use the US layout, so `+` is Shift and `=`, and either a `+` key or those
+  two will type it.
+- A layer or a modifier that two held keys give is taken to stay on until both are released, and a
+  sequence's fingering may rely on that.
 - Every hold and every tap is one press, and a release is none. A key may stay down through a
   sequence, and a layer key may be released while a modifier from its layer stays down.
 - Among fingerings with the fewest presses, the one with the fewest releases wins, and then the one
@@ -46,14 +42,19 @@
   and `Meta-` are Alt. AltGr and the number pad's keys are distinct from Alt and the main keys.
 - Between two modifiers, Left or Right is a side if the first has one too. Otherwise it's an arrow
   if the modifier is repeated or a sign clings to the second, as in `Ctrl+Left Shift+Right`.
-  After a slash or "or" it's a side, as in `Cmd or Right Alt+X`.
+  After a slash or "or" it's a side, as in `Cmd or Right Alt+X`. One side before a symbol, as in
+  `Left ⌘`, is an arrow.
 - `Left/Right Shift` and `Right or Left Shift` are just Shift, and so for any modifier, unless the
   combination has that modifier already. Both sides of one modifier, joined by a plus sign, stay
   unchanged, with a warning. `Shift Shift` is Shift twice.
 - Any single letter, such as Ö, is a key. It can only be typed if the layout has it.
+- Emacs's `DEL` is taken for Delete, though Emacs means Backspace.
 - With `--exact-case`, a capital letter still doesn't add Shift to a combination that has Ctrl.
 - Where a name is due, punctuation is a key, so `Ctrl+, Ctrl+.` is Ctrl and comma, and then Ctrl and
   period. A comma with a space before it is a key too, unless it's between a key and a modifier.
+- A sign that stands alone between two names is a separator. So `Ctrl + K` is never Ctrl and plus
+  and then K, `G / K` is G or K, and Emacs's `C-x + C-f` stays unchanged, as `A+B` does.
+- `1 2 or 3 4` and `g t/g T` offer a choice of their middle key, and not two sequences.
 - If a mark puts a key straight after its modifier anywhere, a sign that could be read either way is
   a key. So `⌘+, ⌘-` begins with Cmd and plus, and `⌘+, ⌘+-` with Cmd and comma.
 - After a modifier, plus and minus with a slash between them are two alternatives, in the order
@@ -67,7 +68,8 @@
   shortcuts.
 - One unknown name leaves its whole mark unchanged, with any alternatives in that mark and every
   mark that's joined to it. It may be a modifier, so "hold `Fn` and press `F5`" is joined too.
-  A mark with no text, such as an icon, counts as an unknown name.
+  A mark with no text, such as an icon, counts as an unknown name. `Fn` can't be told from text such
+  as `gg`, so in "`:wq` then `Enter`", Enter gets no fingering either.
 - Neighboring marks are one shortcut if a plus sign, a hyphen, a space or "then" joins them, or
   "and", "and press" or a line break after a modifier. Styling between them is ignored. A comma
   between marks is prose, so each gets its own fingering, as it does after a blank line or a bullet.
@@ -78,8 +80,7 @@
   reached. A full stop, a blank line, a bullet or any other word ends that. Case doesn't matter.
 - "`D` while holding `Ctrl`" is Ctrl+D too, with those words allowed around "while holding". Each
   alternative or combination of the first shortcut gets the modifiers, unless it has them all
-  already. A key after them isn't given them, unless a comma, "and" or "then" comes before "while",
-  as in "`Esc`, then while holding `Ctrl`, press `D`". Then they're that key's alone.
+  already. The note comes after the last mark.
 - No other prose is understood, so "press `Alt`, then `F`" is a sequence, and each mark of "`Ctrl`,
   `Shift`, and `D`" gets its own fingering.
 - A remark in parentheses may stand between a modifier and its plus sign. A mark that begins the
@@ -97,6 +98,8 @@
 - Marks in comments and scripts, and in Markdown's fenced blocks and code spans, are left alone.
   A code span that runs past its line or its table's cell hides no mark, since its backtick may be a
   stray one. In a Markdown paragraph, a `<!--` or a `<script>` that isn't closed there is only text.
+- Marks in Markdown's indented code get notes, since it can't be told from the rest of a list's item
+  without reading the list.
 - A mark in a tag's attribute is left alone. In Markdown, only what CommonMark takes for a tag is
   one, so a less-than sign in prose hides nothing.
 - A key with no one-word legend is called by its row and place. Keys with the same legend are told

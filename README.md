@@ -65,9 +65,30 @@ can't be described.
 | Combinations | `Ctrl+Shift+P`, `Control-C`, `Ctrl C`, `⇧⌘P`, `C-M-f`, `<C-w>`, `^X`, or a mark for each key |
 | Punctuation as keys | `Ctrl++`, `Ctrl +`, `⌘,`, `C--`, `Ctrl+"+"`, `Ctrl+Plus sign (+)` |
 | Sequences | `Ctrl+K Ctrl+C`, `Alt, F, S`, `Ctrl+B then C`, `<C-w>h` |
+| Sides | `Left Shift+A`, `Left/Right Shift`, `Right or Left Alt` |
 | Alternatives | `F5 or Ctrl+R`, `Ctrl+C / Esc`, `Ctrl/Cmd+S`, `Alt+↑/↓`, `Page Up/Down`, `Ctrl + / -` |
 
 [src/keys.stet](src/keys.stet) lists the names of the keys.
+
+Two wordings say to hold a modifier, and each gets one note, after its last mark:
+- "Hold `Ctrl`, then press `D`". "Hold" or "holding" has to come before the marked modifiers, with
+  at most "down" and "the" between.
+- "`D` while holding `Ctrl`".
+
+Between the marks there may be only commas, spaces and the words *key, keys, down, and, then, press,
+tap, hit* and *the*. A full stop, a blank line, a bullet or any other word ends the shortcut.
+
+## Limits
+
+- No other wording holds a modifier. "Press `Alt`, then `F`" is a sequence, and "Keep `Ctrl` down as
+  you press `D`" gets a fingering for each key.
+- `g t/g T` is read as a choice of its middle key, and not as two sequences.
+- Emacs's `DEL` is taken for Delete, though Emacs means Backspace.
+- Marks in Markdown's indented code get notes. Those in fenced code don't.
+- A layer or modifier that two held keys give is taken to stay on until both are released. Some
+  firmware turns it off with the first.
+- Left and right modifiers aren't told apart, so `Left Shift+Right Shift` stays unchanged, with a
+  warning. So does a mark with another modifier in parentheses, such as `Ctrl (⌘) C`.
 
 ## What's proved and what's tested
 
@@ -100,7 +121,12 @@ Only tested:
   random longer ones. That leaves out spellings with two meanings, which NOTES.md describes.
 - A shortcut means the same however it's spaced, wrapped or styled, and short alternatives mean what
   they do when written out. Keys that plus signs tie together are read whole or left unchanged.
-- Just the marks that a reader sees are found, in random Markdown with code, quotations and tables.
+- A sentence that says to hold modifiers gets the notes, list and warnings that the shortcut gets
+  with plus signs, for random sentences in both wordings.
+- A choice of sides reads as the modifier alone. Both sides of a modifier together, or another
+  modifier in parentheses, get no fingering.
+- Just the marks that a reader sees are found, in random Markdown with code, tags, quotations and
+  tables.
 - Each shortcut that was read gets a note. The whole output, with its list and warnings, is as
   expected for random tutorials.
 - Reading layouts.
