@@ -206,7 +206,10 @@ pub fn follows_modifier(terms: [Term]) -> Bool { terms.last()?.is_modifier() == 
 
 pub fn is_word_char(char: Char) -> Bool { unicode.is_letter(char) or char.is_digit() }
 
-fn is_symbol(text: Str) -> Bool { not text.first_chars(1).char_list().all(is_word_char) }
+fn is_symbol(text: Str) -> Bool {
+  for char in text.chars { return not is_word_char(char) }
+  false
+}
 
 // Cuts off a run of letters and digits, or else one character.
 fn cut_piece(text: Str) -> (Str, Str) {
