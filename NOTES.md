@@ -1,15 +1,17 @@
 # Notes
 
 ## Open questions about the spec
-- **Is "`J` or `K` while holding `Ctrl`" one shortcut?** It's taken to be, so both keys get Ctrl, as
-  they would in one mark. A comma keeps the first apart, as in "`F5`, or `R` while holding `Ctrl`".
-- **Whose are the modifiers if there's a key on both sides of "while holding"?** Both wordings fit,
-  and they go to one key only. That's the first in "`D` while holding `Ctrl`, then press `C`". It's
-  the second if a comma, "and" or "then" comes before "while", as in "`Esc`, then while holding
-  `Ctrl`, press `D`".
+- **Is a combo one tap or several, for "keys held by a hand that taps"?** It's taken to be a tap of
+  each of its keys, so a key that the right hand holds counts twice against "tap J+K together".
+- **Does the hold that completes a shortcut of modifiers alone count as a tap?** It did in two ways,
+  and old layouts keep their answers, so it does on every layout: ties prefer the other hand for it,
+  and its key can't have been held earlier for that combination.
+- **Can a combo name `LShift` if the first layer has `RShift` too?** They're taken for two spellings
+  of one legend, as `Esc` and `Escape` are, so that's a mistake, and it takes a row and place.
 
 ## Rules that must always hold
-1. I'm never asked to tap a key that I'm holding, or that I held for the same combination.
+1. I'm never asked to tap a key that I'm holding, or to both hold and tap a key for one combination,
+   in either order, alone or in a combo.
 2. If I press the keys in the order given, my keyboard types exactly the shortcut.
 3. No fingering with fewer presses exists, and I'm told that I can't type a shortcut only if there's
    no fingering at all.
@@ -21,23 +23,31 @@
    same shortcut would get with plus signs.
 9. I'm never told to press a key that the shortcut doesn't ask for, in the wordings with "hold" or
    in spellings like `Ctrl + / -`, `Ctrl (⌘) C`, `Left/Right Shift` and `Left Shift+Right Shift`.
+10. Once I finish a fingering and let go, nothing is armed and no layer is toggled on.
 
 ## Other rules
 - Shortcuts are read from `<kbd>` elements, in Markdown and in HTML.
 - "Both held and tapped" covers all that's pressed for one combination, even a key that's released
   before the tap. A later combination of a sequence may tap a key that was held for an earlier one,
   once it's released. Otherwise `Ctrl+X, A` couldn't be typed where holding A gives Ctrl.
+- A move belongs to the next combination that's completed, even if it undoes an earlier one's
+  toggle. The moves that undo the last toggles belong to the last combination.
+- A release doesn't use up an armed layer. Arming a modifier twice doesn't cancel or lock it.
 - The computer is taken to use the US layout, so `+` is Shift and `=`, and either a `+` key or those
   two will type it.
 - A layer or a modifier that two held keys give is taken to stay on until both are released, and a
   sequence's fingering may rely on that.
 - Every hold and every tap is one press, and a release is none. A key may stay down through a
   sequence, and a layer key may be released while a modifier from its layer stays down.
-- Among fingerings with the fewest presses, the one with the fewest releases wins, and then the one
-  that holds the fewest keys with the hand that taps. The first half of each row is the left hand's,
-  with any middle key.
+- Among fingerings with the fewest presses, ties go to the fewest releases, then the fewest holds,
+  then the fewest keys held by a hand that taps, summed over all taps. Each key of a combo counts
+  separately throughout. The first half of each row is the left hand's, with any middle key.
 - A shortcut is typed with exactly its modifiers, and no others.
-- Modifiers alone are held and not tapped, since tapping a dual-role key types something else.
+- Modifiers alone are held and not tapped, since tapping a dual-role key types something else. No
+  modifier is armed at that moment. If they end the shortcut, every key that gives them stays down
+  while the last toggles are undone, though layer keys may be held and released.
+- A layer's combo replaces an every-layer combo of the same keys whole, both its tap and its hold.
+  A held combo's keys are released together.
 - Left and right modifiers are the same. Cmd, Win, Super and Meta are one modifier, but Emacs's `M-`
   and `Meta-` are Alt. AltGr and the number pad's keys are distinct from Alt and the main keys.
 - Between two modifiers, Left or Right is a side if the first has one too. Otherwise it's an arrow
@@ -81,6 +91,11 @@
 - "`D` while holding `Ctrl`" is Ctrl+D too, with those words allowed around "while holding". Each
   alternative or combination of the first shortcut gets the modifiers, unless it has them all
   already. The note comes after the last mark.
+- "`J` or `K` while holding `Ctrl`" is one shortcut, so both keys get Ctrl. A comma keeps the first
+  apart, as in "`F5`, or `R` while holding `Ctrl`".
+- With a key on both sides of "while holding", the modifiers go to the first, as in "`D` while
+  holding `Ctrl`, then press `C`". They go to the second if a comma, "and" or "then" comes before
+  "while", as in "`Esc`, then while holding `Ctrl`, press `D`".
 - No other prose is understood, so "press `Alt`, then `F`" is a sequence, and each mark of "`Ctrl`,
   `Shift`, and `D`" gets its own fingering.
 - A remark in parentheses may stand between a modifier and its plus sign. A mark that begins the
@@ -103,7 +118,8 @@
 - A mark in a tag's attribute is left alone. In Markdown, only what CommonMark takes for a tag is
   one, so a less-than sign in prose hides nothing.
 - A key with no one-word legend is called by its row and place. Keys with the same legend are told
-  apart by hand, or else by row and place.
+  apart by hand, or else by row and place. So `once:Ctrl+Alt` is called by its row and place, though
+  a combo's line may name it `Ctrl+Alt`.
 - The list is left out if it would be empty. It gives the line of the original tutorial on which
   each shortcut begins. It goes before any comment, script, tag or fence that's never closed.
 - An unknown name in a layout is a mistake, since a typo there would make shortcuts look untypable.
