@@ -1,5 +1,5 @@
 // A fingering is a list of moves. This module works out what one types, and puts it into words.
-import ./keyboard { Held, Key, Keyboard, held_modifiers, is_down }
+import ./keyboard { Active, Key, Keyboard }
 import ./keys { Combination }
 
 // Each combination ends with a tap, or with a touch if it's only modifiers. A touch holds the last
@@ -7,9 +7,9 @@ import ./keys { Combination }
 pub type Move = hold(Key) | release(Key) | tap(Key) | touch(Key)
 
 // Returns the combination that touching `key` completes, if it adds a modifier.
-pub fn touch_of(board: Keyboard, key: Key, held: [Held]) -> Combination? {
-  :modifiers(added) = try board.hold_of(key, held) else return none
-  before = held_modifiers(held)
+pub fn touch_of(board: Keyboard, key: Key, active: Active) -> Combination? {
+  :modifiers(added) = try board.hold_of(key, active) else return none
+  before = active.modifiers()
   if before.has_all(added) { none } else { Combination { modifiers: before.union(added) } }
 }
 
@@ -41,12 +41,13 @@ spec fn is_unused_since_last_combination(moves: [Move], at: Int, key: Key) -> Bo
 pub fn typed_by(board: Keyboard, moves: [Move]) -> List<Combination>? {
   claim if result is not none { never_taps_held_key(moves) }
 
-  var typed = List<Combination>(), held = List<Held>(), newly_held = List<Key>()
+  var typed = List<Combination>(), active = Active {}, newly_held = List<Key>()
   spec var start = 0  // where the moves for this combination begin
   for at, move in moves {
     invariant every key: Key {
       moves[..at].count(made => made == :hold(key))
-        == moves[..at].count(made => made == :release(key)) + if is_down(key, held) { 1 } else { 0 }
+        == moves[..at].count(made => made == :release(key))
+          + if active.is_down(key) { 1 } else { 0 }
     }
 
     invariant 0 <= start <= at and (start == 0 or ends_combination(moves[start - 1]))
@@ -56,18 +57,18 @@ pub fn typed_by(board: Keyboard, moves: [Move]) -> List<Combination>? {
 
     match move {
       :hold(key) => {
-        if is_down(key, held) { return none }
-        held.push(Held { key, hold: try board.hold_of(key, held) })
+        if active.is_down(key) { return none }
+        active.hold(key, try board.hold_of(key, active))
         newly_held.push(key)
       }
       :release(key) => {
-        if not is_down(key, held) { return none }
-        held.retain(down => down.key != key)
+        if not active.is_down(key) { return none }
+        active.release(key)
       }
       :tap(key) | :touch(key) => {
-        if is_down(key, held) or newly_held.has(key) { return none }
+        if active.is_down(key) or newly_held.has(key) { return none }
         typed.push(
-          try if move is :tap(_) { board.tap_of(key, held) } else { touch_of(board, key, held) }
+          try if move is :tap(_) { board.tap_of(key, active) } else { touch_of(board, key, active) }
         )
         newly_held.clear()
         spec start = at + 1

@@ -26,48 +26,58 @@ fn have_distinct_names(physical: [PhysicalKey]) -> Bool {
 // layer that it was pressed on.
 pub data Held { key: Key, hold: Hold }
 
-pub fn is_on(layer: Size, held: [Held]) -> Bool {
-  layer == 0 or held.any(down => down.hold == :layer(layer))
+// All that earlier moves have left in effect.
+pub data Active { held: List<Held> = [] }
+
+pub fn Active.is_on(self, layer: Size) -> Bool {
+  layer == 0 or @held.any(down => down.hold == :layer(layer))
 }
 
-pub fn is_down(key: Key, held: [Held]) -> Bool { held.any(down => down.key == key) }
+pub fn Active.is_down(self, key: Key) -> Bool { @held.any(down => down.key == key) }
 
-pub fn held_modifiers(held: [Held]) -> Modifiers {
+pub fn Active.modifiers(self) -> Modifiers {
   var all = Modifiers {}
-  for down in held {
+  for down in @held {
     if down.hold is :modifiers(modifiers) { all = all.union(modifiers) }
   }
 
   all
 }
 
+// `held` is kept in order, so that one set of keys is one value.
+pub fn Active.hold(edit self, key: Key, hold: Hold) {
+  @held.insert(@held.count(down => down.key < key), Held { key, hold })
+}
+
+pub fn Active.release(edit self, key: Key) { @held.retain(down => down.key != key) }
+
 // Returns the layer that decides what `key` does. As in QMK and ZMK, that's the highest layer
 // that's on and binds the key, and not the latest to be turned on.
-fn Keyboard.deciding_layer(self, key: Key, held: [Held]) -> Size? {
+fn Keyboard.deciding_layer(self, key: Key, active: Active) -> Size? {
   require key < @keys.size
   claim if result is some(layer) {
-    layer < @layers.size and is_on(layer, held) and @layers[layer].bindings[key] is not none
+    layer < @layers.size and active.is_on(layer) and @layers[layer].bindings[key] is not none
   }
 
   claim every layer in 0..@layers.size {
-    if is_on(layer, held) and @layers[layer].bindings[key] is not none {
+    if active.is_on(layer) and @layers[layer].bindings[key] is not none {
       result is some(deciding) and layer <= deciding
     }
   }
 
   for layer in reverse 0..@layers.size {
-    if @layers[layer].bindings[key] is not none and is_on(layer, held) { return layer }
+    if @layers[layer].bindings[key] is not none and active.is_on(layer) { return layer }
   }
 
   none
 }
 
-pub fn Keyboard.hold_of(self, key: Key, held: [Held]) -> Hold? {
-  @layers[try @deciding_layer(key, held)].bindings[key]?.hold
+pub fn Keyboard.hold_of(self, key: Key, active: Active) -> Hold? {
+  @layers[try @deciding_layer(key, active)].bindings[key]?.hold
 }
 
 // Returns what the computer receives if `key` is tapped.
-pub fn Keyboard.tap_of(self, key: Key, held: [Held]) -> Combination? {
-  tap = try @layers[try @deciding_layer(key, held)].bindings[key]?.tap
-  Combination { key: tap.key, modifiers: tap.modifiers.union(held_modifiers(held)) }
+pub fn Keyboard.tap_of(self, key: Key, active: Active) -> Combination? {
+  tap = try @layers[try @deciding_layer(key, active)].bindings[key]?.tap
+  Combination { key: tap.key, modifiers: tap.modifiers.union(active.modifiers()) }
 }

@@ -15,15 +15,15 @@ fn two_keys() -> Keyboard {
 
 test "the highest layer that's on and binds a key decides, in whichever order they came on" {
   (lower, upper) = (Held { key: 8, hold: :layer(1) }, Held { key: 9, hold: :layer(2) })
-  expect two_keys().tap_of(0, []) == Combination { key: "A" }
-  expect two_keys().tap_of(1, [upper]) == Combination { key: "B" }
-  held = each([lower, upper], [upper, lower])
-  expect two_keys().tap_of(0, held) is none
-  expect two_keys().hold_of(0, held) == :modifiers(ctrl)
-  expect two_keys().tap_of(1, held) == Combination { key: "2" }
+  expect two_keys().tap_of(0, Active {}) == Combination { key: "A" }
+  expect two_keys().tap_of(1, Active { held: [upper] }) == Combination { key: "B" }
+  active = Active { held: each([lower, upper], [upper, lower]) }
+  expect two_keys().tap_of(0, active) is none
+  expect two_keys().hold_of(0, active) == :modifiers(ctrl)
+  expect two_keys().tap_of(1, active) == Combination { key: "2" }
 }
 
 test "a tap is sent with the modifiers that are held" {
-  expect two_keys().tap_of(1, [Held { key: 0, hold: :modifiers(ctrl) }])
+  expect two_keys().tap_of(1, Active { held: [Held { key: 0, hold: :modifiers(ctrl) }] })
     == Combination { modifiers: ctrl, key: "B" }
 }

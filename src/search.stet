@@ -3,7 +3,7 @@
 // A whole sequence is one search, since a key that stays down saves a press in the next
 // combination.
 import ./fingering { Move, never_taps_held_key, touch_of, typed_by }
-import ./keyboard { Binding, Held, Hold, Key, Keyboard, held_modifiers, is_down }
+import ./keyboard { Active, Binding, Hold, Key, Keyboard }
 import ./keys { Combination, Modifiers }
 
 // Returns none if there's no way to type `wanted`.
@@ -25,8 +25,8 @@ data Cost { holds: Int = 0, releases: Int = 0, same_hand: Int = 0 }
 Cost is Ordered
 
 // `done` combinations have been typed. The key that will end the next is chosen in advance, so that
-// it's never held for it. `held` is sorted by key, so that one set of keys is one state.
-data State { done: Size, last_key: Key, held: List<Held> }
+// it's never held for it.
+data State { done: Size, last_key: Key, active: Active }
 
 // A way to reach a state. `previous` is the route that it extends, and the move that does so.
 type Route { state: State, cost: Cost, previous: (Size, Move)? }
@@ -70,7 +70,7 @@ fn search(board: Keyboard, wanted: [Combination]) -> List<Move>? {
 
   var frontier = Frontier {}
   for last_key in last_keys[0] {
-    state = State { done: 0, last_key, held: [] }
+    state = State { done: 0, last_key, active: Active {} }
     frontier.offer(Route { state, cost: Cost {}, previous: none })
   }
 
@@ -80,11 +80,12 @@ fn search(board: Keyboard, wanted: [Combination]) -> List<Move>? {
 
     if ending_move(board, state, wanted[state.done]) is some(move) {
       hand = board.keys[state.last_key].hand
-      same_hand = cost.same_hand + state.held.count(down => board.keys[down.key].hand == hand)
+      held = state.active.held
+      same_hand = cost.same_hand + held.count(down => board.keys[down.key].hand == hand)
       done = state.done + 1
       for last_key in if done < wanted.size { last_keys[done] } else { [state.last_key] } {
         frontier.offer(Route {
-          state: State { done, last_key, held: state.held },
+          state: State { done, last_key, active: state.active },
           cost: Cost { ..cost, same_hand },
           previous: (index, move),
         })
@@ -92,18 +93,20 @@ fn search(board: Keyboard, wanted: [Combination]) -> List<Move>? {
     }
 
     for key in 0..board.keys.size {
-      if is_down(key, state.held) {
+      if state.active.is_down(key) {
+        var next = state
+        next.active.release(key)
         frontier.offer(Route {
-          state: State { ..state, held: state.held.filter(down => down.key != key) },
+          state: next,
           cost: Cost { ..cost, releases: cost.releases + 1 },
           previous: (index, :release(key)),
         })
-      } else if key != state.last_key and board.hold_of(key, state.held) is some(hold) {
-        if not may_help(hold, state.held, wanted[state.done..], is_useful) { continue }
-        var held = copy state.held
-        held.insert(held.partition_point(down => down.key < key), Held { key, hold })
+      } else if key != state.last_key and board.hold_of(key, state.active) is some(hold) {
+        if not may_help(hold, state.active, wanted[state.done..], is_useful) { continue }
+        var next = state
+        next.active.hold(key, hold)
         frontier.offer(Route {
-          state: State { ..state, held },
+          state: next,
           cost: Cost { ..cost, holds: cost.holds + 1 },
           previous: (index, :hold(key)),
         })
@@ -115,9 +118,9 @@ fn search(board: Keyboard, wanted: [Combination]) -> List<Move>? {
 }
 
 fn ending_move(board: Keyboard, state: State, wanted: Combination) -> Move? {
-  if is_down(state.last_key, state.held) { return none }
-  if board.tap_of(state.last_key, state.held) == wanted { return :tap(state.last_key) }
-  if touch_of(board, state.last_key, state.held) == wanted { return :touch(state.last_key) }
+  if state.active.is_down(state.last_key) { return none }
+  if board.tap_of(state.last_key, state.active) == wanted { return :tap(state.last_key) }
+  if touch_of(board, state.last_key, state.active) == wanted { return :touch(state.last_key) }
   none
 }
 
@@ -168,13 +171,13 @@ fn useful_layers(board: Keyboard, wanted: [Combination]) -> List<Bool> {
 
 // `remaining` begins with the combination that's being typed. A second key for modifiers that are
 // already down can only help by staying down for the combination after that.
-fn may_help(hold: Hold, held: [Held], remaining: [Combination], is_useful: [Bool]) -> Bool {
+fn may_help(hold: Hold, active: Active, remaining: [Combination], is_useful: [Bool]) -> Bool {
   match hold {
     :layer(layer) => is_useful[layer]
     :modifiers(modifiers) => {
       is_wanted_next = remaining.get(1) is some(next) and next.modifiers.has_all(modifiers)
       remaining[0].modifiers.has_all(modifiers)
-        and (is_wanted_next or not held_modifiers(held).has_all(modifiers))
+        and (is_wanted_next or not active.modifiers().has_all(modifiers))
     }
   }
 }
