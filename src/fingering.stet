@@ -1,16 +1,18 @@
 // A fingering is a list of moves. This module works out what one types, and puts it into words.
 import ./keyboard { Active, Key, Keyboard }
-import ./keys { Combination }
+import ./keys { Combination, Modifiers }
 
 // Each combination ends with a tap, or with a touch if it's only modifiers. A touch holds the last
-// of them down for a moment, since tapping a dual-role key would type something else.
-pub type Move = hold(Key) | release(Key) | tap(Key) | touch(Key)
+// of them down for a moment, since tapping a dual-role key would type something else. A switch is a
+// tap that types nothing, and changes what later moves do.
+pub type Move = hold(Key) | release(Key) | tap(Key) | touch(Key) | switch(Key)
 
-// Returns the combination that touching `key` completes, if it adds a modifier.
+// Returns the combination that touching `key` completes, if it adds a modifier and none is armed.
 pub fn touch_of(board: Keyboard, key: Key, active: Active) -> Combination? {
   :modifiers(added) = try board.hold_of(key, active) else return none
   before = active.modifiers()
-  if before.has_all(added) { none } else { Combination { modifiers: before.union(added) } }
+  if before.has_all(added) or active.armed_modifiers != Modifiers {} { return none }
+  Combination { modifiers: before.union(added) }
 }
 
 spec fn is_up_after(moves: [Move], key: Key) -> Bool {
@@ -37,11 +39,13 @@ spec fn is_unused_since_last_combination(moves: [Move], at: Int, key: Key) -> Bo
 }
 
 // Plays the moves on the keyboard, and returns what the computer receives. Returns none if a move
-// can't be made, does nothing, or uses one key for two jobs in a combination.
+// can't be made, does nothing, or uses one key for two jobs in a combination, or if the moves
+// leave anything armed.
 pub fn typed_by(board: Keyboard, moves: [Move]) -> List<Combination>? {
   claim if result is not none { never_taps_held_key(moves) }
 
-  var typed = List<Combination>(), active = Active {}, newly_held = List<Key>()
+  var typed = List<Combination>(), active = Active {}
+  var newly_held = List<Key>(), newly_tapped = List<Key>()
   spec var start = 0  // where the moves for this combination begin
   for at, move in moves {
     invariant every key: Key {
@@ -57,7 +61,7 @@ pub fn typed_by(board: Keyboard, moves: [Move]) -> List<Combination>? {
 
     match move {
       :hold(key) => {
-        if active.is_down(key) { return none }
+        if active.is_down(key) or newly_tapped.has(key) { return none }
         active.hold(key, try board.hold_of(key, active))
         newly_held.push(key)
       }
@@ -65,18 +69,32 @@ pub fn typed_by(board: Keyboard, moves: [Move]) -> List<Combination>? {
         if not active.is_down(key) { return none }
         active.release(key)
       }
+      :switch(key) => {
+        tap = try board.tap_of(key, active)
+        if active.is_down(key) or newly_held.has(key) or tap is :send(_) { return none }
+        active.tap(tap)
+        newly_tapped.push(key)
+      }
       :tap(key) | :touch(key) => {
         if active.is_down(key) or newly_held.has(key) { return none }
-        typed.push(
-          try if move is :tap(_) { board.tap_of(key, active) } else { touch_of(board, key, active) }
-        )
+        if move is :tap(_) {
+          tap = try board.tap_of(key, active)
+          typed.push(try active.sent_by(tap))
+          active.tap(tap)
+        } else {
+          if newly_tapped.has(key) { return none }
+          typed.push(try touch_of(board, key, active))
+          active.armed_layer = none
+        }
+
         newly_held.clear()
+        newly_tapped.clear()
         spec start = at + 1
       }
     }
   }
 
-  typed
+  if active.is_settled() { typed } else { none }
 }
 
 // Whatever is still down after the last move is released without being mentioned.
@@ -86,7 +104,7 @@ pub fn describe(board: Keyboard, moves: [Move]) -> Text {
     phrases.push(match move {
       :hold(key) => "hold {board.keys[key].name}"
       :release(key) => "release {board.keys[key].name}"
-      :tap(key) => "tap {board.keys[key].name}"
+      :tap(key) | :switch(key) => "tap {board.keys[key].name}"
       :touch(key) if at == moves.size - 1 => "hold {board.keys[key].name}"
       :touch(key) => "hold {board.keys[key].name}, release {board.keys[key].name}"
     })

@@ -52,3 +52,40 @@ test "a modifier alone is held and not tapped" {
 
 expect describe(board(), [:hold(a), :tap(b), :release(a), :tap(a)])
   == "hold A, tap B, release A, tap A"
+
+// The second key is one-shot Ctrl, or one-shot Alt on the layer that the third arms.
+fn with_one_shots(moves: [Move]) -> List<Combination>? {
+  typed_by(layout.parse("layer base\nA once:Ctrl once:nav\nlayer nav\nUp once:Alt Shift"), moves)
+}
+
+test "armed modifiers add up, and last through one tap that types" {
+  expect with_one_shots([:switch(1), :switch(2), :switch(1), :tap(a), :tap(a)]) == [
+    Combination { modifiers: Modifiers { ctrl: true, alt: true }, key: "A" },
+    Combination { key: "A" },
+  ]
+}
+
+test "an armed layer lasts for one hold or tap" {
+  expect with_one_shots([:switch(2), :tap(a), :tap(a)])
+    == [Combination { key: "Up" }, Combination { key: "A" }]
+  expect with_one_shots([:switch(2), :hold(1), :tap(a)])
+    == [Combination { modifiers: Modifiers { alt: true }, key: "A" }]
+}
+
+test "a one-shot key that's held arms nothing" {
+  key = each(1, 2)
+  expect with_one_shots([:hold(key), :release(key), :tap(a)]) == [Combination { key: "A" }]
+}
+
+test "a one-shot key isn't held and tapped for one combination, in either order" {
+  expect with_one_shots([:switch(1), :hold(1), :tap(a)]) is none
+  expect with_one_shots([:hold(1), :release(1), :switch(1), :tap(a)]) is none
+  expect with_one_shots([:switch(2), :touch(2)]) is none
+}
+
+test "modifiers alone are never armed, and nothing is left armed" {
+  expect with_one_shots([:switch(1), :tap(a), :touch(1)]) is not none
+  expect typed_by(layout.parse("layer base\nA once:Ctrl Alt"), [:switch(1), :touch(2), :tap(a)])
+    is none
+  expect with_one_shots([:tap(a), :switch(each(1, 2))]) is none
+}

@@ -5,8 +5,11 @@ import ./keys { Combination, Modifiers }
 pub type Key = Size
 pub type Hold = modifiers(Modifiers) | layer(Size)
 
+// A one-shot key's tap arms what another key would give while it's held.
+pub type Tap = send(Combination) | once(Hold)
+
 // What a key does on one layer. With both, it's a dual-role key.
-pub data Binding { tap: Combination? = none, hold: Hold? = none }
+pub data Binding { tap: Tap? = none, hold: Hold? = none }
 
 // Has a binding for each key, or none where the layers below show through.
 pub data Layer { bindings: List<Binding?> }
@@ -27,16 +30,23 @@ fn have_distinct_names(physical: [PhysicalKey]) -> Bool {
 pub data Held { key: Key, hold: Hold }
 
 // All that earlier moves have left in effect.
-pub data Active { held: List<Held> = [] }
+pub data Active {
+  held: List<Held> = [],
+  armed_modifiers: Modifiers = Modifiers {},
+  armed_layer: Size? = none,
+}
+
+// Whether letting go of every key would leave the keyboard as it started.
+pub fn Active.is_settled(self) -> Bool { @armed_modifiers == Modifiers {} and @armed_layer is none }
 
 pub fn Active.is_on(self, layer: Size) -> Bool {
-  layer == 0 or @held.any(down => down.hold == :layer(layer))
+  layer == 0 or @armed_layer == layer or @held.any(down => down.hold == :layer(layer))
 }
 
 pub fn Active.is_down(self, key: Key) -> Bool { @held.any(down => down.key == key) }
 
 pub fn Active.modifiers(self) -> Modifiers {
-  var all = Modifiers {}
+  var all = @armed_modifiers
   for down in @held {
     if down.hold is :modifiers(modifiers) { all = all.union(modifiers) }
   }
@@ -47,9 +57,25 @@ pub fn Active.modifiers(self) -> Modifiers {
 // `held` is kept in order, so that one set of keys is one value.
 pub fn Active.hold(edit self, key: Key, hold: Hold) {
   @held.insert(@held.count(down => down.key < key), Held { key, hold })
+  @armed_layer = none
 }
 
 pub fn Active.release(edit self, key: Key) { @held.retain(down => down.key != key) }
+
+pub fn Active.tap(edit self, tap: Tap) {
+  @armed_layer = none
+  match tap {
+    :send(_) => @armed_modifiers = Modifiers {}
+    :once(:modifiers(modifiers)) => @armed_modifiers = @armed_modifiers.union(modifiers)
+    :once(:layer(layer)) => @armed_layer = layer
+  }
+}
+
+// Returns what the computer receives from the tap, if anything.
+pub fn Active.sent_by(self, tap: Tap) -> Combination? {
+  :send(sent) = tap else return none
+  Combination { key: sent.key, modifiers: sent.modifiers.union(@modifiers()) }
+}
 
 // Returns the layer that decides what `key` does. As in QMK and ZMK, that's the highest layer
 // that's on and binds the key, and not the latest to be turned on.
@@ -76,8 +102,6 @@ pub fn Keyboard.hold_of(self, key: Key, active: Active) -> Hold? {
   @layers[try @deciding_layer(key, active)].bindings[key]?.hold
 }
 
-// Returns what the computer receives if `key` is tapped.
-pub fn Keyboard.tap_of(self, key: Key, active: Active) -> Combination? {
-  tap = try @layers[try @deciding_layer(key, active)].bindings[key]?.tap
-  Combination { key: tap.key, modifiers: tap.modifiers.union(active.modifiers()) }
+pub fn Keyboard.tap_of(self, key: Key, active: Active) -> read Tap? {
+  @layers[try @deciding_layer(key, active)].bindings[key]?.tap
 }

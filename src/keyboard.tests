@@ -1,6 +1,6 @@
 const ctrl = Modifiers { ctrl: true }
 
-fn typing(key: Str) -> Binding? { Binding { tap: Combination { key } } }
+fn typing(key: Str) -> Binding? { Binding { tap: :send(Combination { key }) } }
 
 fn two_keys() -> Keyboard {
   Keyboard {
@@ -13,17 +13,21 @@ fn two_keys() -> Keyboard {
   }
 }
 
+fn typed(key: Key, active: Active) -> Combination? {
+  active.sent_by(try two_keys().tap_of(key, active))
+}
+
 test "the highest layer that's on and binds a key decides, in whichever order they came on" {
   (lower, upper) = (Held { key: 8, hold: :layer(1) }, Held { key: 9, hold: :layer(2) })
-  expect two_keys().tap_of(0, Active {}) == Combination { key: "A" }
-  expect two_keys().tap_of(1, Active { held: [upper] }) == Combination { key: "B" }
+  expect typed(0, Active {}) == Combination { key: "A" }
+  expect typed(1, Active { held: [upper] }) == Combination { key: "B" }
   active = Active { held: each([lower, upper], [upper, lower]) }
-  expect two_keys().tap_of(0, active) is none
+  expect typed(0, active) is none
   expect two_keys().hold_of(0, active) == :modifiers(ctrl)
-  expect two_keys().tap_of(1, active) == Combination { key: "2" }
+  expect typed(1, active) == Combination { key: "2" }
 }
 
 test "a tap is sent with the modifiers that are held" {
-  expect two_keys().tap_of(1, Active { held: [Held { key: 0, hold: :modifiers(ctrl) }] })
+  expect typed(1, Active { held: [Held { key: 0, hold: :modifiers(ctrl) }] })
     == Combination { modifiers: ctrl, key: "B" }
 }

@@ -98,7 +98,13 @@ fn read_cell(text: Str, grids: [Grid], line_number: Int) -> Cell {
     (binding.hold, legend) = (hold, shown)
   }
 
-  if not tap_text.is_empty() {
+  if tap_text.strip_prefix("once:") is some(name) {
+    (armed, shown) = read_hold(name, grids)
+      else fail mistake(line_number, "expected modifiers or a layer after \"once:\"")
+
+    if armed == :layer(0) { fail mistake(line_number, "the first layer is always on") }
+    (binding, legend) = (Binding { tap: :once(armed), hold: binding.hold else armed }, shown)
+  } else if not tap_text.is_empty() {
     tap = read_combination(tap_text) else fail mistake(
       line_number,
       "\"{tap_text}\" isn't a known key. If it types nothing, write xxx",
@@ -106,7 +112,7 @@ fn read_cell(text: Str, grids: [Grid], line_number: Int) -> Cell {
 
     legend = tap.shown
     if tap.combinations[0].key is not none {
-      binding.tap = tap.combinations[0]
+      binding.tap = :send(tap.combinations[0])
     } else if hold_text is none {
       binding.hold = :modifiers(tap.combinations[0].modifiers)
     } else {

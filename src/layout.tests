@@ -20,15 +20,23 @@ test "each kind of cell" {
   (ctrl, shift) = (Modifiers { ctrl: true }, Modifiers { shift: true })
   expect binding("___") is none
   expect binding("xxx") == Binding {}
-  expect binding("a // a comment") == Binding { tap: Combination { key: "A" } }
-  expect binding("#") == Binding { tap: Combination { modifiers: shift, key: "3" } }
-  expect binding("_") == Binding { tap: Combination { modifiers: shift, key: "Minus" } }
-  expect binding("Ctrl+,") == Binding { tap: Combination { modifiers: ctrl, key: "Comma" } }
+  expect binding("a // a comment") == Binding { tap: :send(Combination { key: "A" }) }
+  expect binding("#") == Binding { tap: :send(Combination { modifiers: shift, key: "3" }) }
+  expect binding("_") == Binding { tap: :send(Combination { modifiers: shift, key: "Minus" }) }
+  expect binding("Ctrl+,") == Binding { tap: :send(Combination { modifiers: ctrl, key: "Comma" }) }
   expect binding(each("Ctrl", "(Ctrl)")) == Binding { hold: :modifiers(ctrl) }
   expect binding("(Ctrl+Shift)") == Binding { hold: :modifiers(ctrl.union(shift)) }
   expect binding("(nav)") == Binding { hold: :layer(1) }
   expect binding("((nav)")
-    == Binding { tap: Combination { modifiers: shift, key: "9" }, hold: :layer(1) }
+    == Binding { tap: :send(Combination { modifiers: shift, key: "9" }), hold: :layer(1) }
+}
+
+test "a one-shot key is held for what it arms, unless it has its own hold" {
+  ctrl_alt = Hold.modifiers(Modifiers { ctrl: true, alt: true })
+  expect binding("once:Ctrl+Alt") == Binding { tap: :once(ctrl_alt), hold: ctrl_alt }
+  expect binding("once:nav") == Binding { tap: :once(:layer(1)), hold: :layer(1) }
+  expect binding("once:⌃⌥(nav)") == Binding { tap: :once(ctrl_alt), hold: :layer(1) }
+  expect key_names("once:⇧(Alt) once:Ctrl+Alt") == ["Shift", "row 1 key 2"]
 }
 
 test "no two keys have the same name" {
@@ -97,20 +105,23 @@ test "a byte-order mark and CR LF are accepted" {
   expect parse("\u{feff}layer base\r\nA B\r\n").keys.size == 2
 }
 
-table Faulty  | text: Str                   | line_number: Int | message: Str {
-  empty       | "// nothing"                | 1                | "there are no layers"
-  no_heading  | "\nA B"                     | 2                | "expected \"layer\""
-  no_name     | "layer"                     | 1                | "expected one name"
-  odd_name    | "layer <b>"                 | 1                | "letters and digits"
-  taken_name  | "layer shift"               | 1                | "is a modifier"
-  twice       | "layer a\nA\nlayer A\nA"    | 3                | "already a layer"
-  no_keys     | "layer a"                   | 1                | "has no keys"
-  extra_row   | "layer a\nA\nlayer b\nA\nB" | 3                | "has 2 rows, but the first has 1"
-  short_row   | "layer a\nA B\nlayer b\nA"  | 4                | "has 1 key, but the first layer's has 2"
-  unknown_key | "layer a\nA Boot"           | 2                | "\"Boot\" isn't a known key"
-  sequence    | "layer a\nA,B"              | 2                | "isn't a known key"
-  bad_hold    | "layer a\nA(B)"             | 2                | "\"B\" isn't a layer or a modifier"
-  two_holds   | "layer a\nShift(a)"         | 2                | "has to be held"
+table Faulty   | text: Str                   | line_number: Int | message: Str {
+  empty        | "// nothing"                | 1                | "there are no layers"
+  no_heading   | "\nA B"                     | 2                | "expected \"layer\""
+  no_name      | "layer"                     | 1                | "expected one name"
+  odd_name     | "layer <b>"                 | 1                | "letters and digits"
+  taken_name   | "layer shift"               | 1                | "is a modifier"
+  twice        | "layer a\nA\nlayer A\nA"    | 3                | "already a layer"
+  no_keys      | "layer a"                   | 1                | "has no keys"
+  extra_row    | "layer a\nA\nlayer b\nA\nB" | 3                | "has 2 rows, but the first has 1"
+  short_row    | "layer a\nA B\nlayer b\nA"  | 4                | "has 1 key, but the first layer's has 2"
+  unknown_key  | "layer a\nA Boot"           | 2                | "\"Boot\" isn't a known key"
+  sequence     | "layer a\nA,B"              | 2                | "isn't a known key"
+  bad_hold     | "layer a\nA(B)"             | 2                | "\"B\" isn't a layer or a modifier"
+  two_holds    | "layer a\nShift(a)"         | 2                | "has to be held"
+  once_nothing | "layer a\nonce:(Alt)"       | 2                | "expected modifiers or a layer"
+  once_key     | "layer a\nonce:Ctrl+B"      | 2                | "expected modifiers or a layer"
+  once_first   | "layer a\nonce:a"           | 2                | "the first layer is always on"
 }
 
 test "a mistake is reported with its line" {

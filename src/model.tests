@@ -2,9 +2,8 @@
 // rules out none. The model shares no code with the program: they only meet in the text of layouts,
 // tutorials and notes.
 import random
-import ./fingering { Move }
 import ./layout
-import ./reader
+import ./reader { Move }
 import ./tutorial
 
 const key_count = 5

@@ -1,6 +1,8 @@
 // Follows a fingering's words as a person would, who only has the legends on her keys to go by.
 import unicode
-import ./fingering { Move }
+
+// A touch is the hold that completes a combination of modifiers alone.
+pub type Move = hold(Size) | release(Size) | tap(Size) | touch(Size)
 
 // Returns every key that `name` could mean. `rows` has each key's legend, or "" if it has none.
 pub fn keys_called(name: Str, rows: [List<Text>]) -> List<Size> {

@@ -119,7 +119,10 @@ fn search(board: Keyboard, wanted: [Combination]) -> List<Move>? {
 
 fn ending_move(board: Keyboard, state: State, wanted: Combination) -> Move? {
   if state.active.is_down(state.last_key) { return none }
-  if board.tap_of(state.last_key, state.active) == wanted { return :tap(state.last_key) }
+  if board.tap_of(state.last_key, state.active) is some(tap) {
+    if state.active.sent_by(tap) == wanted { return :tap(state.last_key) }
+  }
+
   if touch_of(board, state.last_key, state.active) == wanted { return :touch(state.last_key) }
   none
 }
@@ -133,7 +136,9 @@ fn gives_part_of(binding: Binding, wanted: Combination) -> Bool {
 
 fn may_end(binding: Binding, wanted: Combination) -> Bool {
   if wanted.key is none { return gives_part_of(binding, wanted) }
-  binding.tap is some(tap) and tap.key == wanted.key and wanted.modifiers.has_all(tap.modifiers)
+  binding.tap is some(:send(tap))
+    and tap.key == wanted.key
+    and wanted.modifiers.has_all(tap.modifiers)
 }
 
 fn keys_that_may_end(board: Keyboard, wanted: Combination) -> List<Key> {

@@ -63,24 +63,31 @@ const modifier_names: List<(Modifiers, Text)> = [
 // Says what the reader would have to change in her layout.
 fn obstacle(board: Keyboard, combinations: [Combination]) -> Text {
   for wanted in combinations {
-    if wanted.key is some(key) and not has_binding(board, binding => binding.tap?.key == key) {
+    if wanted.key is some(key) and not has_binding(board, binding => types(binding, key)) {
       return "no key types {key}"
     }
 
     for (modifier, name) in modifier_names {
       if not wanted.modifiers.has_all(modifier) { continue }
-      is_given = has_binding(board, binding => {
-        (binding.hold is some(:modifiers(held)) and held.has_all(modifier))
-          or (binding.tap is some(tap)
-            and tap.key == wanted.key
-            and tap.modifiers.has_all(modifier))
-      })
-
+      is_given = has_binding(board, binding => gives(binding, modifier, wanted))
       if not is_given { return "no key gives {name}" }
     }
   }
 
   "its keys are in the layout, but no order of presses reaches it"
+}
+
+fn types(binding: Binding, key: Str) -> Bool {
+  binding.tap is some(:send(sent)) and sent.key == key
+}
+
+fn gives(binding: Binding, modifier: Modifiers, wanted: Combination) -> Bool {
+  if binding.hold is some(:modifiers(held)) and held.has_all(modifier) { return true }
+  match binding.tap {
+    some(:send(sent)) => sent.key == wanted.key and sent.modifiers.has_all(modifier)
+    some(:once(:modifiers(armed))) => armed.has_all(modifier)
+    else => false
+  }
 }
 
 fn has_binding(board: Keyboard, is_match: fn(Binding) -> Bool) -> Bool {
