@@ -11,6 +11,11 @@ pub type Tap = send(Combination) | once(Hold)
 // What a key does on one layer. With both, it's a dual-role key.
 pub data Binding { tap: Tap? = none, hold: Hold? = none }
 
+// Whether the key has a way to turn on modifiers or a layer that match.
+pub fn Binding.can_give(self, is_match: fn(Hold) -> Bool) -> Bool {
+  (@hold is some(hold) and is_match(hold)) or (@tap is some(:once(armed)) and is_match(armed))
+}
+
 // Has a binding for each key, or none where the layers below show through.
 pub data Layer { bindings: List<Binding?> }
 

@@ -2,8 +2,13 @@
 //
 // A whole sequence is one search, since a key that stays down saves a press in the next
 // combination.
+//
+// To remember which keys were held and which were tapped would multiply the states, so that's only
+// done for watched keys. At first there are none. If the best route then misuses a key, that key is
+// watched and the search starts again. A route that misuses none is the best of all, and if there's
+// no route by the looser rules, there's no fingering.
 import ./fingering { Move, never_taps_held_key, touch_of, typed_by }
-import ./keyboard { Active, Binding, Hold, Key, Keyboard }
+import ./keyboard { Active, Binding, Hold, Key, Keyboard, Tap }
 import ./keys { Combination, Modifiers }
 
 // Returns none if there's no way to type `wanted`.
@@ -18,15 +23,17 @@ pub fn fewest_presses(board: Keyboard, wanted: [Combination]) -> List<Move>? {
   moves
 }
 
-// Each combination takes one tap or touch whatever the fingering, so only holds differ. The other
-// fields break ties, in this order. `same_hand` counts keys held by the hand that has to tap.
-data Cost { holds: Int = 0, releases: Int = 0, same_hand: Int = 0 }
+// Each combination takes one tap or touch whatever the fingering, so that one isn't counted. The
+// later fields break ties, in this order. `same_hand` counts keys held by the hand that has to tap.
+data Cost { presses: Int = 0, releases: Int = 0, holds: Int = 0, same_hand: Int = 0 }
 
 Cost is Ordered
 
 // `done` combinations have been typed. The key that will end the next is chosen in advance, so that
-// it's never held for it.
-data State { done: Size, last_key: Key, active: Active }
+// it's never held for it. `uses` has what the watched keys have done for it, in order of key.
+data State { done: Size, last_key: Key, active: Active, uses: List<Use> = [] }
+
+data Use { key: Key, is_hold: Bool }
 
 // A way to reach a state. `previous` is the route that it extends, and the move that does so.
 type Route { state: State, cost: Cost, previous: (Size, Move)? }
@@ -52,69 +59,143 @@ fn Frontier.next(edit self) -> Size? {
   }
 }
 
-fn Frontier.moves_to(self, index: Size) -> List<Move> {
-  var moves = List<Move>(), at = index
+// A move, and the state that it's made in.
+type Step { state: State, move: Move }
+
+fn Frontier.steps_to(self, index: Size) -> List<Step> {
+  var steps = List<Step>(), at = index
   while @routes[at].previous is some((previous, move)) {
-    moves.push(move)
+    steps.push(Step { state: @routes[previous].state, move })
     at = previous
   }
 
-  moves.reversed()
+  steps.reverse()
+  steps
+}
+
+// What stays the same while routes are tried.
+type Problem {
+  board: read Keyboard,
+  wanted: [Combination],
+  last_keys: List<List<Key>>,  // for each combination
+  is_useful: List<Bool>,       // for each layer
+  is_watched: List<Bool>,      // for each key
 }
 
 fn search(board: Keyboard, wanted: [Combination]) -> List<Move>? {
   if wanted.is_empty() { return List<Move>() }
   last_keys = wanted.map(combination => keys_that_may_end(board, combination))
   if last_keys.any(candidates => candidates.is_empty()) { return none }
-  is_useful = useful_layers(board, wanted)
+  var problem = Problem {
+    board,
+    wanted,
+    last_keys,
+    is_useful: useful_layers(board, wanted),
+    is_watched: List.filled(board.keys.size, false),
+  }
 
+  loop {
+    steps = try problem.cheapest_steps()
+    misused = misused_keys(steps)
+    if misused.is_empty() { return steps.map(step => step.move) }
+    for key in misused { problem.is_watched[key] = true }
+  }
+}
+
+// Returns the keys that are both held and tapped for one combination.
+fn misused_keys(steps: [Step]) -> List<Key> {
+  var misused = List<Key>()
+  for combination in steps.chunks_by(step => step.state.done) {
+    for step in combination {
+      :switch(key) = step.move else continue
+      if combination.any(other => other.move == :hold(key)) { misused.push(key) }
+    }
+  }
+
+  misused
+}
+
+fn Problem.cheapest_steps(self) -> List<Step>? {
   var frontier = Frontier {}
-  for last_key in last_keys[0] {
+  for last_key in @last_keys[0] {
     state = State { done: 0, last_key, active: Active {} }
     frontier.offer(Route { state, cost: Cost {}, previous: none })
   }
 
   while frontier.next() is some(index) {
     (state, cost) = (frontier.routes[index].state, frontier.routes[index].cost)
-    if state.done == wanted.size { return frontier.moves_to(index) }
-
-    if ending_move(board, state, wanted[state.done]) is some(move) {
-      hand = board.keys[state.last_key].hand
-      held = state.active.held
-      same_hand = cost.same_hand + held.count(down => board.keys[down.key].hand == hand)
-      done = state.done + 1
-      for last_key in if done < wanted.size { last_keys[done] } else { [state.last_key] } {
-        frontier.offer(Route {
-          state: State { done, last_key, active: state.active },
-          cost: Cost { ..cost, same_hand },
-          previous: (index, move),
-        })
-      }
-    }
-
-    for key in 0..board.keys.size {
-      if state.active.is_down(key) {
-        var next = state
-        next.active.release(key)
-        frontier.offer(Route {
-          state: next,
-          cost: Cost { ..cost, releases: cost.releases + 1 },
-          previous: (index, :release(key)),
-        })
-      } else if key != state.last_key and board.hold_of(key, state.active) is some(hold) {
-        if not may_help(hold, state.active, wanted[state.done..], is_useful) { continue }
-        var next = state
-        next.active.hold(key, hold)
-        frontier.offer(Route {
-          state: next,
-          cost: Cost { ..cost, holds: cost.holds + 1 },
-          previous: (index, :hold(key)),
-        })
-      }
-    }
+    if state.done == @wanted.size { return frontier.steps_to(index) }
+    @each_move(state, (move, next) => {
+      frontier.offer(Route {
+        state: next,
+        cost: @cost_after(cost, state, move),
+        previous: (index, move),
+      })
+    })
   }
 
   none
+}
+
+// Passes `visit` each move that's worth trying, and the state that it leads to.
+fn Problem.each_move(self, state: State, visit: fn(Move, take State)) {
+  if ending_move(@board, state, @wanted[state.done]) is some(move) {
+    (done, active) = (state.done + 1, Active { held: state.active.held })
+    for last_key in if done < @wanted.size { @last_keys[done] } else { [state.last_key] } {
+      visit(move, State { done, last_key, active })
+    }
+  }
+
+  for key in 0..@board.keys.size {
+    if state.active.is_down(key) {
+      var next = state
+      next.active.release(key)
+      visit(:release(key), next)
+    } else {
+      if take @after_hold(state, key) is some(next) { visit(:hold(key), next) }
+      if take @after_switch(state, key) is some(next) { visit(:switch(key), next) }
+    }
+  }
+}
+
+fn Problem.after_hold(self, state: State, key: Key) -> State? {
+  hold = try @board.hold_of(key, state.active)
+  if key == state.last_key or not @hold_may_help(hold, state) { return none }
+  var next = try @after_use(state, Use { key, is_hold: true })
+  next.active.hold(key, hold)
+  next
+}
+
+fn Problem.after_switch(self, state: State, key: Key) -> State? {
+  tap = try @board.tap_of(key, state.active)
+  if not @switch_may_help(tap, state) { return none }
+  if key == state.last_key and @wanted[state.done].key is none { return none }
+  var next = try @after_use(state, Use { key, is_hold: false })
+  next.active.tap(tap)
+  next
+}
+
+fn Problem.after_use(self, state: State, use: Use) -> State? {
+  if state.uses.has(Use { ..use, is_hold: not use.is_hold }) { return none }
+  var next = state
+  if @is_watched[use.key] and not next.uses.has(use) {
+    next.uses.insert(next.uses.count(other => other.key < use.key), use)
+  }
+
+  next
+}
+
+fn Problem.cost_after(self, cost: Cost, state: State, move: Move) -> Cost {
+  match move {
+    :hold(_) => Cost { ..cost, presses: cost.presses + 1, holds: cost.holds + 1 }
+    :release(_) => Cost { ..cost, releases: cost.releases + 1 }
+    :tap(key) | :touch(key) | :switch(key) => {
+      hand = @board.keys[key].hand
+      same_hand =
+        cost.same_hand + state.active.held.count(down => @board.keys[down.key].hand == hand)
+      Cost { ..cost, presses: cost.presses + if move is :switch(_) { 1 } else { 0 }, same_hand }
+    }
+  }
 }
 
 fn ending_move(board: Keyboard, state: State, wanted: Combination) -> Move? {
@@ -130,12 +211,12 @@ fn ending_move(board: Keyboard, state: State, wanted: Combination) -> Move? {
 // The rest of this file keeps the search small. It must only rule out moves that a shortest
 // fingering can do without.
 
-fn gives_part_of(binding: Binding, wanted: Combination) -> Bool {
-  binding.hold is some(:modifiers(modifiers)) and wanted.modifiers.has_all(modifiers)
+fn is_part_of(hold: Hold?, wanted: Combination) -> Bool {
+  hold is some(:modifiers(modifiers)) and wanted.modifiers.has_all(modifiers)
 }
 
 fn may_end(binding: Binding, wanted: Combination) -> Bool {
-  if wanted.key is none { return gives_part_of(binding, wanted) }
+  if wanted.key is none { return is_part_of(binding.hold, wanted) }
   binding.tap is some(:send(tap))
     and tap.key == wanted.key
     and wanted.modifiers.has_all(tap.modifiers)
@@ -157,7 +238,7 @@ fn keys_that_may_end(board: Keyboard, wanted: Combination) -> List<Key> {
 fn useful_layers(board: Keyboard, wanted: [Combination]) -> List<Bool> {
   var is_useful = board.layers.map(layer => layer.bindings.any(binding => {
     binding is some(bound)
-      and wanted.any(each => may_end(bound, each) or gives_part_of(bound, each))
+      and wanted.any(each => may_end(bound, each) or bound.can_give(hold => is_part_of(hold, each)))
   }))
 
   var has_grown = true
@@ -165,24 +246,39 @@ fn useful_layers(board: Keyboard, wanted: [Combination]) -> List<Bool> {
     has_grown = false
     for at, layer in board.layers {
       if is_useful[at] { continue }
-      if layer.bindings.any(binding => binding?.hold is some(:layer(next)) and is_useful[next]) {
-        (is_useful[at], has_grown) = (true, true)
-      }
+      leads_on = layer.bindings.any(binding => {
+        binding is some(bound) and bound.can_give(hold => hold is :layer(next) and is_useful[next])
+      })
+
+      if leads_on { (is_useful[at], has_grown) = (true, true) }
     }
   }
 
   is_useful
 }
 
-// `remaining` begins with the combination that's being typed. A second key for modifiers that are
-// already down can only help by staying down for the combination after that.
-fn may_help(hold: Hold, active: Active, remaining: [Combination], is_useful: [Bool]) -> Bool {
+// A second key for modifiers that are already down can only help by staying down for the next
+// combination.
+fn Problem.hold_may_help(self, hold: Hold, state: State) -> Bool {
   match hold {
-    :layer(layer) => is_useful[layer]
+    :layer(layer) => @is_useful[layer]
     :modifiers(modifiers) => {
-      is_wanted_next = remaining.get(1) is some(next) and next.modifiers.has_all(modifiers)
-      remaining[0].modifiers.has_all(modifiers)
-        and (is_wanted_next or not active.modifiers().has_all(modifiers))
+      is_wanted_next = @wanted.get(state.done + 1) is some(next) and is_part_of(hold, next)
+      is_part_of(hold, @wanted[state.done])
+        and (is_wanted_next or not state.active.modifiers().has_all(modifiers))
+    }
+  }
+}
+
+fn Problem.switch_may_help(self, tap: Tap, state: State) -> Bool {
+  match tap {
+    :send(_) => false
+    :once(:layer(layer)) => @is_useful[layer]
+    :once(:modifiers(modifiers)) => {
+      wanted = @wanted[state.done]
+      wanted.key is not none
+        and wanted.modifiers.has_all(modifiers)
+        and not state.active.modifiers().has_all(modifiers)
     }
   }
 }

@@ -82,12 +82,10 @@ fn types(binding: Binding, key: Str) -> Bool {
 }
 
 fn gives(binding: Binding, modifier: Modifiers, wanted: Combination) -> Bool {
-  if binding.hold is some(:modifiers(held)) and held.has_all(modifier) { return true }
-  match binding.tap {
-    some(:send(sent)) => sent.key == wanted.key and sent.modifiers.has_all(modifier)
-    some(:once(:modifiers(armed))) => armed.has_all(modifier)
-    else => false
-  }
+  binding.can_give(hold => hold is :modifiers(given) and given.has_all(modifier))
+    or (binding.tap is some(:send(sent))
+      and sent.key == wanted.key
+      and sent.modifiers.has_all(modifier))
 }
 
 fn has_binding(board: Keyboard, is_match: fn(Binding) -> Bool) -> Bool {
