@@ -3,8 +3,8 @@ import ./keyboard { Active, Key, Keyboard }
 import ./keys { Combination, Modifiers }
 
 // Each combination ends with a tap, or with a touch if it's only modifiers. A touch holds the last
-// of them down for a moment, since tapping a dual-role key would type something else. A switch is a
-// tap that types nothing, and changes what later moves do.
+// of them down for a moment, or to the end if no combination follows, since tapping a dual-role key
+// would type something else. A switch is a tap that arms or toggles, and types nothing.
 pub type Move = hold(Key) | release(Key) | tap(Key) | touch(Key) | switch(Key)
 
 // Returns the combination that touching `key` completes, if it adds a modifier and none is armed.
@@ -38,14 +38,21 @@ spec fn is_unused_since_last_combination(moves: [Move], at: Int, key: Key) -> Bo
   }
 }
 
+// The moves after this one undo toggles, and belong to the last combination too.
+fn find_last_ending(moves: [Move]) -> Size? {
+  moves.find_last_where(move => move is :tap(_) | :touch(_))
+}
+
 // Plays the moves on the keyboard, and returns what the computer receives. Returns none if a move
 // can't be made, does nothing, or uses one key for two jobs in a combination, or if the moves
-// leave anything armed.
+// leave anything armed or toggled.
 pub fn typed_by(board: Keyboard, moves: [Move]) -> List<Combination>? {
   claim if result is not none { never_taps_held_key(moves) }
 
   var typed = List<Combination>(), active = Active {}
   var newly_held = List<Key>(), newly_tapped = List<Key>()
+  last_ending = find_last_ending(moves)
+  var keeps_modifiers = false
   spec var start = 0  // where the moves for this combination begin
   for at, move in moves {
     invariant every key: Key {
@@ -67,6 +74,7 @@ pub fn typed_by(board: Keyboard, moves: [Move]) -> List<Combination>? {
       }
       :release(key) => {
         if not active.is_down(key) { return none }
+        if keeps_modifiers and active.holds_modifiers(key) { return none }
         active.release(key)
       }
       :switch(key) => {
@@ -81,12 +89,15 @@ pub fn typed_by(board: Keyboard, moves: [Move]) -> List<Combination>? {
           tap = try board.tap_of(key, active)
           typed.push(try active.sent_by(tap))
           active.tap(tap)
+          newly_tapped.push(key)
         } else {
           if newly_tapped.has(key) { return none }
           typed.push(try touch_of(board, key, active))
-          active.armed_layer = none
+          active.hold(key, try board.hold_of(key, active))
+          if at == last_ending { keeps_modifiers = true } else { active.release(key) }
         }
 
+        if at == last_ending { continue }
         newly_held.clear()
         newly_tapped.clear()
         spec start = at + 1
@@ -100,12 +111,13 @@ pub fn typed_by(board: Keyboard, moves: [Move]) -> List<Combination>? {
 // Whatever is still down after the last move is released without being mentioned.
 pub fn describe(board: Keyboard, moves: [Move]) -> Text {
   var phrases = List<Text>()
+  last_ending = find_last_ending(moves)
   for at, move in moves {
     phrases.push(match move {
       :hold(key) => "hold {board.keys[key].name}"
       :release(key) => "release {board.keys[key].name}"
       :tap(key) | :switch(key) => "tap {board.keys[key].name}"
-      :touch(key) if at == moves.size - 1 => "hold {board.keys[key].name}"
+      :touch(key) if at == last_ending => "hold {board.keys[key].name}"
       :touch(key) => "hold {board.keys[key].name}, release {board.keys[key].name}"
     })
   }

@@ -89,3 +89,27 @@ test "modifiers alone are never armed, and nothing is left armed" {
     is none
   expect with_one_shots([:tap(a), :switch(each(1, 2))]) is none
 }
+
+// The third key toggles a layer, which the fourth keeps on while it's held.
+fn toggling() -> Keyboard {
+  layout.parse("layer base\nA(num) B toggle:num(Ctrl) (num)\nlayer num\n1(num) Alt ___ ___")
+}
+
+test "a toggle lasts until it's tapped again, and has to be" {
+  (one, letter) = (Combination { key: "1" }, Combination { key: "A" })
+  expect typed_by(toggling(), [:switch(2), :tap(a), :tap(a), :switch(2), :tap(a)])
+    == [one, one, letter]
+  expect typed_by(toggling(), [:hold(3), :switch(2), :switch(2), :tap(a)]) == [one]
+  expect typed_by(toggling(), [:switch(2), :tap(a)]) is none
+}
+
+test "the moves that undo a toggle belong to the last combination" {
+  expect typed_by(toggling(), [:switch(2), :tap(a), :hold(3), :switch(2)]) is not none
+  expect typed_by(toggling(), [:switch(2), :tap(a), :hold(a), :switch(2)]) is none
+}
+
+test "modifiers alone stay down while toggles are undone" {
+  expect typed_by(toggling(), [:switch(2), :touch(b), :switch(2)]) is not none
+  expect typed_by(toggling(), [:switch(2), :touch(b), :release(b), :switch(2)]) is none
+  expect describe(toggling(), [:touch(b), :switch(a)]) == "hold B, tap A"
+}

@@ -51,3 +51,31 @@ test "a one-shot layer lasts for one hold or tap" {
     Use <kbd>Ctrl+1</kbd> (hold C, tap sym, tap A).
     """)
 }
+
+test "toggles are undone, or the list says that they can't be" {
+  description = """
+    layer base
+    A(Ctrl) B C toggle:num toggle:game
+
+    layer num
+    1 2 Alt ___ xxx
+
+    layer game
+    F1 xxx xxx xxx xxx
+    """
+  expect_output(description, """
+    Use <kbd>1</kbd> (tap num, tap A, tap num).
+    Use <kbd>1 then 2</kbd> (tap num, tap A, tap B, tap num).
+    Use <kbd>2 then B</kbd> (tap num, tap B, tap num, tap B).
+    Use <kbd>Ctrl+2</kbd> (hold A, tap num, tap B, tap num).
+    Use <kbd>Alt+B</kbd> (tap num, hold C, tap num, tap B).
+    Use <kbd>Alt</kbd> (tap num, hold C, tap num).
+    Use <kbd>F1</kbd> (can't be typed).
+    Use <kbd>Ctrl+1</kbd> (can't be typed).
+
+    ## Shortcuts that this keyboard can't type
+
+    - F1 (line 7): typing it would leave a layer toggled on
+    - Ctrl+1 (line 8): its keys are in the layout, but no order of presses reaches it
+    """)
+}

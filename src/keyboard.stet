@@ -6,14 +6,19 @@ pub type Key = Size
 pub type Hold = modifiers(Modifiers) | layer(Size)
 
 // A one-shot key's tap arms what another key would give while it's held.
-pub type Tap = send(Combination) | once(Hold)
+pub type Tap = send(Combination) | once(Hold) | toggle(Size)
 
 // What a key does on one layer. With both, it's a dual-role key.
 pub data Binding { tap: Tap? = none, hold: Hold? = none }
 
 // Whether the key has a way to turn on modifiers or a layer that match.
 pub fn Binding.can_give(self, is_match: fn(Hold) -> Bool) -> Bool {
-  (@hold is some(hold) and is_match(hold)) or (@tap is some(:once(armed)) and is_match(armed))
+  if @hold is some(hold) and is_match(hold) { return true }
+  match @tap {
+    some(:once(armed)) => is_match(armed)
+    some(:toggle(layer)) => is_match(:layer(layer))
+    some(:send(_)) | none => false
+  }
 }
 
 // Has a binding for each key, or none where the layers below show through.
@@ -39,16 +44,26 @@ pub data Active {
   held: List<Held> = [],
   armed_modifiers: Modifiers = Modifiers {},
   armed_layer: Size? = none,
+  toggled: List<Size> = [],  // in order
 }
 
 // Whether letting go of every key would leave the keyboard as it started.
-pub fn Active.is_settled(self) -> Bool { @armed_modifiers == Modifiers {} and @armed_layer is none }
+pub fn Active.is_settled(self) -> Bool {
+  @armed_modifiers == Modifiers {} and @armed_layer is none and @toggled.is_empty()
+}
 
 pub fn Active.is_on(self, layer: Size) -> Bool {
-  layer == 0 or @armed_layer == layer or @held.any(down => down.hold == :layer(layer))
+  layer == 0
+    or @armed_layer == layer
+    or @toggled.has(layer)
+    or @held.any(down => down.hold == :layer(layer))
 }
 
 pub fn Active.is_down(self, key: Key) -> Bool { @held.any(down => down.key == key) }
+
+pub fn Active.holds_modifiers(self, key: Key) -> Bool {
+  @held.any(down => down.key == key and down.hold is :modifiers(_))
+}
 
 pub fn Active.modifiers(self) -> Modifiers {
   var all = @armed_modifiers
@@ -73,6 +88,8 @@ pub fn Active.tap(edit self, tap: Tap) {
     :send(_) => @armed_modifiers = Modifiers {}
     :once(:modifiers(modifiers)) => @armed_modifiers = @armed_modifiers.union(modifiers)
     :once(:layer(layer)) => @armed_layer = layer
+    :toggle(layer) if @toggled.has(layer) => @toggled.retain(other => other != layer)
+    :toggle(layer) => @toggled.insert(@toggled.count(other => other < layer), layer)
   }
 }
 
@@ -109,4 +126,8 @@ pub fn Keyboard.hold_of(self, key: Key, active: Active) -> Hold? {
 
 pub fn Keyboard.tap_of(self, key: Key, active: Active) -> read Tap? {
   @layers[try @deciding_layer(key, active)].bindings[key]?.tap
+}
+
+pub fn Keyboard.has_binding(self, is_match: fn(Binding) -> Bool) -> Bool {
+  @layers.any(layer => layer.bindings.any(bound => bound is some(binding) and is_match(binding)))
 }

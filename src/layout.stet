@@ -102,8 +102,12 @@ fn read_cell(text: Str, grids: [Grid], line_number: Int) -> Cell {
     (armed, shown) = read_hold(name, grids)
       else fail mistake(line_number, "expected modifiers or a layer after \"once:\"")
 
-    if armed == :layer(0) { fail mistake(line_number, "the first layer is always on") }
     (binding, legend) = (Binding { tap: :once(armed), hold: binding.hold else armed }, shown)
+  } else if tap_text.strip_prefix("toggle:") is some(name) {
+    layer =
+      find_layer(name, grids) else fail mistake(line_number, "expected a layer after \"toggle:\"")
+    binding.tap = :toggle(layer)
+    legend = grids[layer].name
   } else if not tap_text.is_empty() {
     tap = read_combination(tap_text) else fail mistake(
       line_number,
@@ -118,6 +122,10 @@ fn read_cell(text: Str, grids: [Grid], line_number: Int) -> Cell {
     } else {
       fail mistake(line_number, "\"{tap_text}\" has to be held, so it can't share a key")
     }
+  }
+
+  if binding.tap is some(:once(:layer(0)) | :toggle(0)) {
+    fail mistake(line_number, "the first layer is always on, so it can't be armed or toggled")
   }
 
   // "tap Ctrl+C" would read as two presses.

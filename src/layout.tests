@@ -39,6 +39,12 @@ test "a one-shot key is held for what it arms, unless it has its own hold" {
   expect key_names("once:⇧(Alt) once:Ctrl+Alt") == ["Shift", "row 1 key 2"]
 }
 
+test "a toggle has no hold but its own" {
+  expect binding("toggle:nav") == Binding { tap: :toggle(1) }
+  expect binding("toggle:nav(Alt)")
+    == Binding { tap: :toggle(1), hold: :modifiers(Modifiers { alt: true }) }
+}
+
 test "no two keys have the same name" {
   expect key_names("Shift , xxx shift") == ["left Shift", "Comma", "row 1 key 3", "right Shift"]
   expect key_names("A A Ctrl+C (base)")
@@ -105,23 +111,26 @@ test "a byte-order mark and CR LF are accepted" {
   expect parse("\u{feff}layer base\r\nA B\r\n").keys.size == 2
 }
 
-table Faulty   | text: Str                   | line_number: Int | message: Str {
-  empty        | "// nothing"                | 1                | "there are no layers"
-  no_heading   | "\nA B"                     | 2                | "expected \"layer\""
-  no_name      | "layer"                     | 1                | "expected one name"
-  odd_name     | "layer <b>"                 | 1                | "letters and digits"
-  taken_name   | "layer shift"               | 1                | "is a modifier"
-  twice        | "layer a\nA\nlayer A\nA"    | 3                | "already a layer"
-  no_keys      | "layer a"                   | 1                | "has no keys"
-  extra_row    | "layer a\nA\nlayer b\nA\nB" | 3                | "has 2 rows, but the first has 1"
-  short_row    | "layer a\nA B\nlayer b\nA"  | 4                | "has 1 key, but the first layer's has 2"
-  unknown_key  | "layer a\nA Boot"           | 2                | "\"Boot\" isn't a known key"
-  sequence     | "layer a\nA,B"              | 2                | "isn't a known key"
-  bad_hold     | "layer a\nA(B)"             | 2                | "\"B\" isn't a layer or a modifier"
-  two_holds    | "layer a\nShift(a)"         | 2                | "has to be held"
-  once_nothing | "layer a\nonce:(Alt)"       | 2                | "expected modifiers or a layer"
-  once_key     | "layer a\nonce:Ctrl+B"      | 2                | "expected modifiers or a layer"
-  once_first   | "layer a\nonce:a"           | 2                | "the first layer is always on"
+table Faulty   | text: Str                       | line_number: Int | message: Str {
+  empty        | "// nothing"                    | 1                | "there are no layers"
+  no_heading   | "\nA B"                         | 2                | "expected \"layer\""
+  no_name      | "layer"                         | 1                | "expected one name"
+  odd_name     | "layer <b>"                     | 1                | "letters and digits"
+  taken_name   | "layer shift"                   | 1                | "is a modifier"
+  twice        | "layer a\nA\nlayer A\nA"        | 3                | "already a layer"
+  no_keys      | "layer a"                       | 1                | "has no keys"
+  extra_row    | "layer a\nA\nlayer b\nA\nB"     | 3                | "has 2 rows, but the first has 1"
+  short_row    | "layer a\nA B\nlayer b\nA"      | 4                | "has 1 key, but the first layer's has 2"
+  unknown_key  | "layer a\nA Boot"               | 2                | "\"Boot\" isn't a known key"
+  sequence     | "layer a\nA,B"                  | 2                | "isn't a known key"
+  bad_hold     | "layer a\nA(B)"                 | 2                | "\"B\" isn't a layer or a modifier"
+  two_holds    | "layer a\nShift(a)"             | 2                | "has to be held"
+  once_nothing | "layer a\nonce:(Alt)"           | 2                | "expected modifiers or a layer"
+  once_key     | "layer a\nonce:Ctrl+B"          | 2                | "expected modifiers or a layer"
+  once_first   | "layer a\nonce:a"               | 2                | "the first layer is always on"
+  toggle_none  | "layer a\ntoggle:"              | 2                | "expected a layer"
+  toggle_shift | "layer a\ntoggle:Shift"         | 2                | "expected a layer"
+  toggle_first | "layer a\nA\nlayer b\ntoggle:a" | 4                | "the first layer is always on"
 }
 
 test "a mistake is reported with its line" {

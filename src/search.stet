@@ -11,16 +11,20 @@ import ./fingering { Move, never_taps_held_key, touch_of, typed_by }
 import ./keyboard { Active, Binding, Hold, Key, Keyboard, Tap }
 import ./keys { Combination, Modifiers }
 
-// Returns none if there's no way to type `wanted`.
-pub fn fewest_presses(board: Keyboard, wanted: [Combination]) -> List<Move>? {
-  claim if result is some(moves) {
+// Why there's no fingering.
+pub type Obstacle = out_of_reach | stays_toggled
+
+pub type Outcome = found(List<Move>) | impossible(Obstacle)
+
+pub fn fewest_presses(board: Keyboard, wanted: [Combination]) -> Outcome {
+  claim if result is :found(moves) {
     typed_by(board, moves) is some(typed) and typed[..] == wanted and never_taps_held_key(moves)
   }
 
-  moves = try search(board, wanted)
+  moves = search(board, wanted) catch obstacle { return :impossible(obstacle) }
   typed = typed_by(board, moves) else panic("the search made a move that can't be made")
   if typed[..] != wanted { panic("the search's fingering types something else") }
-  moves
+  :found(moves)
 }
 
 // Each combination takes one tap or touch whatever the fingering, so that one isn't counted. The
@@ -30,7 +34,8 @@ data Cost { presses: Int = 0, releases: Int = 0, holds: Int = 0, same_hand: Int 
 Cost is Ordered
 
 // `done` combinations have been typed. The key that will end the next is chosen in advance, so that
-// it's never held for it. `uses` has what the watched keys have done for it, in order of key.
+// it's never held for it. `uses` has what the watched keys have done for it, in order of key. Once
+// all are done, the last one's key and uses are kept while toggles are undone.
 data State { done: Size, last_key: Key, active: Active, uses: List<Use> = [] }
 
 data Use { key: Key, is_hold: Bool }
@@ -80,12 +85,13 @@ type Problem {
   last_keys: List<List<Key>>,  // for each combination
   is_useful: List<Bool>,       // for each layer
   is_watched: List<Bool>,      // for each key
+  may_stay_toggled: Bool = false,
 }
 
-fn search(board: Keyboard, wanted: [Combination]) -> List<Move>? {
+fn search(board: Keyboard, wanted: [Combination]) -> List<Move> {
   if wanted.is_empty() { return List<Move>() }
   last_keys = wanted.map(combination => keys_that_may_end(board, combination))
-  if last_keys.any(candidates => candidates.is_empty()) { return none }
+  if last_keys.any(candidates => candidates.is_empty()) { fail Obstacle.out_of_reach }
   var problem = Problem {
     board,
     wanted,
@@ -94,18 +100,26 @@ fn search(board: Keyboard, wanted: [Combination]) -> List<Move>? {
     is_watched: List.filled(board.keys.size, false),
   }
 
+  if take problem.solve() is some(moves) { return moves }
+  problem.may_stay_toggled = true
+  has_toggle = board.has_binding(binding => binding.tap is some(:toggle(_)))
+  if has_toggle and problem.solve() is not none { fail Obstacle.stays_toggled }
+  fail Obstacle.out_of_reach
+}
+
+fn Problem.solve(edit self) -> List<Move>? {
   loop {
-    steps = try problem.cheapest_steps()
-    misused = misused_keys(steps)
+    steps = try @cheapest_steps()
+    misused = @misused_keys(steps)
     if misused.is_empty() { return steps.map(step => step.move) }
-    for key in misused { problem.is_watched[key] = true }
+    for key in misused { @is_watched[key] = true }
   }
 }
 
 // Returns the keys that are both held and tapped for one combination.
-fn misused_keys(steps: [Step]) -> List<Key> {
+fn Problem.misused_keys(self, steps: [Step]) -> List<Key> {
   var misused = List<Key>()
-  for combination in steps.chunks_by(step => step.state.done) {
+  for combination in steps.chunks_by(step => min(step.state.done, @wanted.size - 1)) {
     for step in combination {
       :switch(key) = step.move else continue
       if combination.any(other => other.move == :hold(key)) { misused.push(key) }
@@ -124,7 +138,10 @@ fn Problem.cheapest_steps(self) -> List<Step>? {
 
   while frontier.next() is some(index) {
     (state, cost) = (frontier.routes[index].state, frontier.routes[index].cost)
-    if state.done == @wanted.size { return frontier.steps_to(index) }
+    if state.done == @wanted.size and (@may_stay_toggled or state.active.is_settled()) {
+      return frontier.steps_to(index)
+    }
+
     @each_move(state, (move, next) => {
       frontier.offer(Route {
         state: next,
@@ -139,15 +156,21 @@ fn Problem.cheapest_steps(self) -> List<Step>? {
 
 // Passes `visit` each move that's worth trying, and the state that it leads to.
 fn Problem.each_move(self, state: State, visit: fn(Move, take State)) {
-  if ending_move(@board, state, @wanted[state.done]) is some(move) {
-    (done, active) = (state.done + 1, Active { held: state.active.held })
-    for last_key in if done < @wanted.size { @last_keys[done] } else { [state.last_key] } {
-      visit(move, State { done, last_key, active })
+  if @ending(state) is some((move, active)) {
+    done = state.done + 1
+    if done == @wanted.size {
+      visit(move, State { ..state, done, active })
+    } else {
+      for last_key in @last_keys[done] {
+        visit(move, State { done, last_key, active: copy active })
+      }
     }
   }
 
+  keeps_modifiers = state.done == @wanted.size and @is_modifiers_alone(state)
   for key in 0..@board.keys.size {
     if state.active.is_down(key) {
+      if keeps_modifiers and state.active.holds_modifiers(key) { continue }
       var next = state
       next.active.release(key)
       visit(:release(key), next)
@@ -156,6 +179,10 @@ fn Problem.each_move(self, state: State, visit: fn(Move, take State)) {
       if take @after_switch(state, key) is some(next) { visit(:switch(key), next) }
     }
   }
+}
+
+fn Problem.is_modifiers_alone(self, state: State) -> Bool {
+  @wanted[min(state.done, @wanted.size - 1)].key is none
 }
 
 fn Problem.after_hold(self, state: State, key: Key) -> State? {
@@ -169,7 +196,7 @@ fn Problem.after_hold(self, state: State, key: Key) -> State? {
 fn Problem.after_switch(self, state: State, key: Key) -> State? {
   tap = try @board.tap_of(key, state.active)
   if not @switch_may_help(tap, state) { return none }
-  if key == state.last_key and @wanted[state.done].key is none { return none }
+  if key == state.last_key and @is_modifiers_alone(state) { return none }
   var next = try @after_use(state, Use { key, is_hold: false })
   next.active.tap(tap)
   next
@@ -198,14 +225,21 @@ fn Problem.cost_after(self, cost: Cost, state: State, move: Move) -> Cost {
   }
 }
 
-fn ending_move(board: Keyboard, state: State, wanted: Combination) -> Move? {
-  if state.active.is_down(state.last_key) { return none }
-  if board.tap_of(state.last_key, state.active) is some(tap) {
-    if state.active.sent_by(tap) == wanted { return :tap(state.last_key) }
+// Returns the move that completes the next combination, if one does, and what it leaves active.
+fn Problem.ending(self, state: State) -> (Move, Active)? {
+  (wanted, key) = (try @wanted.get(state.done), state.last_key)
+  if state.active.is_down(key) { return none }
+  if @board.tap_of(key, state.active) is some(tap) and state.active.sent_by(tap) == wanted {
+    var active = state.active
+    active.tap(tap)
+    return (:tap(key), active)
   }
 
-  if touch_of(board, state.last_key, state.active) == wanted { return :touch(state.last_key) }
-  none
+  if touch_of(@board, key, state.active) != wanted { return none }
+  var active = state.active
+  active.hold(key, try @board.hold_of(key, active))
+  if state.done + 1 < @wanted.size { active.release(key) }
+  (:touch(key), active)
 }
 
 // The rest of this file keeps the search small. It must only rule out moves that a shortest
@@ -263,8 +297,9 @@ fn Problem.hold_may_help(self, hold: Hold, state: State) -> Bool {
   match hold {
     :layer(layer) => @is_useful[layer]
     :modifiers(modifiers) => {
+      wanted = @wanted.get(state.done) else return false
       is_wanted_next = @wanted.get(state.done + 1) is some(next) and is_part_of(hold, next)
-      is_part_of(hold, @wanted[state.done])
+      is_part_of(hold, wanted)
         and (is_wanted_next or not state.active.modifiers().has_all(modifiers))
     }
   }
@@ -273,9 +308,9 @@ fn Problem.hold_may_help(self, hold: Hold, state: State) -> Bool {
 fn Problem.switch_may_help(self, tap: Tap, state: State) -> Bool {
   match tap {
     :send(_) => false
-    :once(:layer(layer)) => @is_useful[layer]
+    :once(:layer(layer)) | :toggle(layer) => @is_useful[layer]
     :once(:modifiers(modifiers)) => {
-      wanted = @wanted[state.done]
+      wanted = @wanted.get(state.done) else return false
       wanted.key is not none
         and wanted.modifiers.has_all(modifiers)
         and not state.active.modifiers().has_all(modifiers)

@@ -7,7 +7,8 @@ const split34: Str = embed "../examples/split34.layout"
 fn finger_on(description: Str, shortcut: Str) -> Text {
   board = layout.parse(description)
   wanted = shortcuts.read_alternatives(terms.split(shortcut))[0].combinations
-  fingering.describe(board, fewest_presses(board, wanted) else return "impossible")
+  :found(moves) = fewest_presses(board, wanted) else return "impossible"
+  fingering.describe(board, moves)
 }
 
 fn finger(shortcut: Str) -> Text { finger_on(split34, shortcut) }

@@ -4,7 +4,7 @@ import ./keyboard { Keyboard }
 import ./keys { Combination }
 import ./marks { Format }
 import ./mentions { Mention }
-import ./search
+import ./search { Obstacle }
 import ./shortcuts { Capitals, Shortcut, Unreadable }
 import ./terms { has_unknown }
 import ./untypable { Untypable }
@@ -44,7 +44,7 @@ spec fn are_typed_or_listed(
   missing: Untypable,
 ) -> Bool {
   every shortcut in alternatives {
-    words_for(board, shortcut.combinations) is not none
+    words_for(board, shortcut.combinations) is :words(_)
       or missing.lists(shortcut.combinations, line_number)
   }
 }
@@ -124,9 +124,14 @@ fn write_note(
 
   var notes = List<Text>()
   for shortcut in alternatives {
-    words = fingerings.find(shortcut.combinations)
-    if words is none { missing.add(shortcut, line_number) }
-    presses = words else "can't be typed"
+    presses = match take fingerings.find(shortcut.combinations) {
+      :words(words) => words
+      :impossible(obstacle) => {
+        missing.add(shortcut, obstacle, line_number)
+        "can't be typed"
+      }
+    }
+
     notes.push(if alternatives.size == 1 { presses } else { "{shortcut.shown}: {presses}" })
   }
 
@@ -139,15 +144,20 @@ fn as_lines_after(text: Str, lines: Str) -> Text {
   if text.contains("\r\n") { separated.replace("\n", "\r\n") } else { separated }
 }
 
-fn words_for(board: Keyboard, combinations: [Combination]) -> Text? {
-  fingering.describe(board, try search.fewest_presses(board, combinations))
+type Answer = words(Text) | impossible(Obstacle)
+
+fn words_for(board: Keyboard, combinations: [Combination]) -> Answer {
+  match search.fewest_presses(board, combinations) {
+    :found(moves) => :words(fingering.describe(board, moves))
+    :impossible(obstacle) => :impossible(obstacle)
+  }
 }
 
 // The fingerings found so far, in words, since a tutorial repeats its shortcuts.
-type Fingerings { board: Keyboard, known: Map<List<Combination>, Text?> = Map() }
+type Fingerings { board: Keyboard, known: Map<List<Combination>, Answer> = Map() }
   claim every combinations, words in @known { words == words_for(@board, combinations) }
 
-fn Fingerings.find(edit self, combinations: [Combination]) -> Text? {
+fn Fingerings.find(edit self, combinations: [Combination]) -> Answer {
   // A shortcut that's repeated gets the fingering that a new search would give.
   claim result == words_for(@board, combinations) and @board == old @board
 

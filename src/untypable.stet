@@ -2,12 +2,13 @@
 import ./keyboard { Binding, Keyboard }
 import ./keys { Combination, Modifiers }
 import ./marks { Format }
+import ./search { Obstacle }
 import ./shortcuts { Shortcut }
 
 // A shortcut is listed once, as it was first spelled.
 pub type Untypable { entries: Map<List<Combination>, Entry> }
 
-type Entry { shown: Text, line_numbers: List<Int> }
+type Entry { shown: Text, obstacle: Obstacle, line_numbers: List<Int> }
 
 pub spec fn Untypable.lists(self, combinations: [Combination], line_number: Int) -> Bool {
   @entries.get(combinations) is some(entry) and entry.line_numbers.has(line_number)
@@ -24,7 +25,7 @@ pub fn Untypable.is_empty(self) -> Bool {
 }
 
 // Lines have to be added in order.
-pub fn Untypable.add(edit self, shortcut: Shortcut, line_number: Int) {
+pub fn Untypable.add(edit self, shortcut: Shortcut, obstacle: Obstacle, line_number: Int) {
   claim @lists(shortcut.combinations, line_number)
   claim every other: List<Combination> {
     every line: Int {
@@ -32,7 +33,7 @@ pub fn Untypable.add(edit self, shortcut: Shortcut, line_number: Int) {
     }
   }
 
-  new_entry = Entry { shown: shortcut.shown, line_numbers: [] }
+  new_entry = Entry { shown: shortcut.shown, obstacle, line_numbers: [] }
   edit entry = @entries.get_or_insert(shortcut.combinations, new_entry)
   if entry.line_numbers.last() != line_number { entry.line_numbers.push(line_number) }
 }
@@ -43,7 +44,7 @@ pub fn Untypable.section(self, board: Keyboard, format: Format) -> Text {
   items = @entries.map((combinations, entry) => {
     noun = if entry.line_numbers.size == 1 { "line" } else { "lines" }
     numbers = entry.line_numbers.map(number => "{number}").join(", ")
-    "{entry.shown} ({noun} {numbers}): {obstacle(board, combinations)}"
+    "{entry.shown} ({noun} {numbers}): {reason(board, combinations, entry.obstacle)}"
   })
 
   match format {
@@ -61,15 +62,16 @@ const modifier_names: List<(Modifiers, Text)> = [
 ]
 
 // Says what the reader would have to change in her layout.
-fn obstacle(board: Keyboard, combinations: [Combination]) -> Text {
+fn reason(board: Keyboard, combinations: [Combination], obstacle: Obstacle) -> Text {
+  if obstacle == :stays_toggled { return "typing it would leave a layer toggled on" }
   for wanted in combinations {
-    if wanted.key is some(key) and not has_binding(board, binding => types(binding, key)) {
+    if wanted.key is some(key) and not board.has_binding(binding => types(binding, key)) {
       return "no key types {key}"
     }
 
     for (modifier, name) in modifier_names {
       if not wanted.modifiers.has_all(modifier) { continue }
-      is_given = has_binding(board, binding => gives(binding, modifier, wanted))
+      is_given = board.has_binding(binding => gives(binding, modifier, wanted))
       if not is_given { return "no key gives {name}" }
     }
   }
@@ -86,10 +88,4 @@ fn gives(binding: Binding, modifier: Modifiers, wanted: Combination) -> Bool {
     or (binding.tap is some(:send(sent))
       and sent.key == wanted.key
       and sent.modifiers.has_all(modifier))
-}
-
-fn has_binding(board: Keyboard, is_match: fn(Binding) -> Bool) -> Bool {
-  board.layers.any(
-    layer => layer.bindings.any(bound => bound is some(binding) and is_match(binding))
-  )
 }
