@@ -10,23 +10,49 @@ const key_count = 5
 const layer_count = 4
 
 // Modifiers are bits: 1 for Ctrl and 2 for Shift. A `letter` or a `layer` of 0 means none.
-table Cell        | text: Str      | letter: Int | tapped: u8 | held: u8 | layer: Int {
-  see_through     | "___"          | 0           | 0          | 0        | 0
-  dead            | "xxx"          | 0           | 0          | 0        | 0
-  a               | "A"            | 1           | 0          | 0        | 0
-  equals          | "="            | 2           | 0          | 0        | 0
-  plus            | "+"            | 2           | 2          | 0        | 0
-  ctrl_a          | "Ctrl+A"       | 1           | 1          | 0        | 0
-  ctrl            | "Ctrl"         | 0           | 0          | 1        | 0
-  shift           | "Shift"        | 0           | 0          | 2        | 0
-  both            | "(Ctrl+Shift)" | 0           | 0          | 3        | 0
-  a_or_ctrl       | "A(Ctrl)"      | 1           | 0          | 1        | 0
-  equals_or_shift | "=(Shift)"     | 2           | 0          | 2        | 0
-  one             | "(n1)"         | 0           | 0          | 0        | 1
-  two             | "(n2)"         | 0           | 0          | 0        | 2
-  three           | "(n3)"         | 0           | 0          | 0        | 3
-  a_or_one        | "A(n1)"        | 1           | 0          | 0        | 1
-  equals_or_two   | "=(n2)"        | 2           | 0          | 0        | 2
+table Cell            | text: Str          | letter: Int | tapped: u8 | held: u8 | layer: Int {
+  see_through         | "___"              | 0           | 0          | 0        | 0
+  dead                | "xxx"              | 0           | 0          | 0        | 0
+  a                   | "A"                | 1           | 0          | 0        | 0
+  equals              | "="                | 2           | 0          | 0        | 0
+  plus                | "+"                | 2           | 2          | 0        | 0
+  ctrl_a              | "Ctrl+A"           | 1           | 1          | 0        | 0
+  ctrl                | "Ctrl"             | 0           | 0          | 1        | 0
+  shift               | "Shift"            | 0           | 0          | 2        | 0
+  both                | "(Ctrl+Shift)"     | 0           | 0          | 3        | 0
+  a_or_ctrl           | "A(Ctrl)"          | 1           | 0          | 1        | 0
+  equals_or_shift     | "=(Shift)"         | 2           | 0          | 2        | 0
+  one                 | "(n1)"             | 0           | 0          | 0        | 1
+  two                 | "(n2)"             | 0           | 0          | 0        | 2
+  three               | "(n3)"             | 0           | 0          | 0        | 3
+  a_or_one            | "A(n1)"            | 1           | 0          | 0        | 1
+  equals_or_two       | "=(n2)"            | 2           | 0          | 0        | 2
+  once_ctrl           | "once:Ctrl"        | 0           | 0          | 1        | 0
+  once_shift          | "once:Shift"       | 0           | 0          | 2        | 0
+  once_both           | "once:Ctrl+Shift"  | 0           | 0          | 3        | 0
+  once_shift_or_one   | "once:Shift(n1)"   | 0           | 0          | 0        | 1
+  once_one            | "once:n1"          | 0           | 0          | 0        | 1
+  once_two            | "once:n2"          | 0           | 0          | 0        | 2
+  once_three_or_ctrl  | "once:n3(Ctrl)"    | 0           | 0          | 1        | 0
+  toggle_one          | "toggle:n1"        | 0           | 0          | 0        | 0
+  toggle_two          | "toggle:n2"        | 0           | 0          | 0        | 0
+  toggle_two_or_shift | "toggle:n2(Shift)" | 0           | 0          | 2        | 0
+  toggle_one_or_three | "toggle:n1(n3)"    | 0           | 0          | 0        | 3
+}
+
+// What a tap does that types nothing.
+data Effect { arms: u8 = 0, arms_layer: Int = 0, toggles: Int = 0 }
+
+table effect_of(cell: Cell) -> Effect? {
+  :once_ctrl                          => Effect { arms: 1 }
+  :once_shift or :once_shift_or_one   => Effect { arms: 2 }
+  :once_both                          => Effect { arms: 3 }
+  :once_one                           => Effect { arms_layer: 1 }
+  :once_two                           => Effect { arms_layer: 2 }
+  :once_three_or_ctrl                 => Effect { arms_layer: 3 }
+  :toggle_one or :toggle_one_or_three => Effect { toggles: 1 }
+  :toggle_two or :toggle_two_or_shift => Effect { toggles: 2 }
+  else                                => none
 }
 
 table Goal     | text: Str      | letter: Int | modifiers: u8 {
@@ -79,64 +105,105 @@ fn Spelling.of_goal(self, goal: Goal) -> Text {
 
 fn Spelling.of_legend(self, cell: Cell) -> Text {
   match cell {
-    :see_through | :dead | :ctrl_a | :both => ""
+    :see_through | :dead | :ctrl_a | :both | :once_both => ""
     :a | :a_or_ctrl | :a_or_one => @key.legend
     :equals | :equals_or_shift | :equals_or_two => "Equals"
     :plus => "Plus"
-    :ctrl => @modifier.cell
-    :shift => "Shift"
-    :one | :two | :three => "n{cell.layer}"
+    :ctrl | :once_ctrl => @modifier.cell
+    :shift | :once_shift | :once_shift_or_one => "Shift"
+    :one | :once_one | :toggle_one | :toggle_one_or_three => "n1"
+    :two | :once_two | :toggle_two | :toggle_two_or_shift => "n2"
+    :three | :once_three_or_ctrl => "n3"
   }
 }
 
-// `down` has what each key was when it was pressed. `used` has the keys held for this combination.
-data Hands { down: [Cell?; key_count], used: [Bool; key_count], done: Int }
+// `down` has what each key was when it was pressed. `was_held` and `was_tapped` are about this
+// combination.
+data Hands {
+  down: [Cell?; key_count] = [none; key_count],
+  was_held: [Bool; key_count] = [false; key_count],
+  was_tapped: [Bool; key_count] = [false; key_count],
+  is_toggled: [Bool; layer_count] = [false; layer_count],
+  armed: u8 = 0,
+  armed_layer: Int = 0,
+  done: Int = 0,
+}
 
-const at_rest = Hands { down: [none; key_count], used: [false; key_count], done: 0 }
+const at_rest = Hands {}
+
+fn Hands.has_typed(self, goals: [Goal]) -> Bool {
+  @done == goals.size and @armed == 0 and @armed_layer == 0
+}
+
+fn Hands.has_finished(self, goals: [Goal]) -> Bool {
+  @has_typed(goals) and not @is_toggled.has(true)
+}
 
 fn after_move(grid: [List<Cell>], goals: [Goal], hands: Hands, move: Move) -> Hands? {
   key = match move {
     :hold(k) | :release(k) | :tap(k) | :touch(k) => k
   }
 
-  var cell = Cell.dead, modifiers: u8 = 0, next = hands
+  if (hands.down[key] is not none) != (move is :release(_)) { return none }
+  var cell = Cell.dead, modifiers = hands.armed, next = hands
   for layer, cells in grid {
-    is_on = layer == 0 or hands.down.any(down => down?.layer == layer)
+    is_on = layer == 0
+      or layer == hands.armed_layer
+      or hands.is_toggled[layer]
+      or hands.down.any(down => down?.layer == layer)
     if is_on and cells[key] != :see_through { cell = cells[key] }
   }
 
   for down in hands.down { modifiers |= down?.held else 0 }
-  if (hands.down[key] is not none) != (move is :release(_)) { return none }
+  if move is not :release(_) { next.armed_layer = 0 }
   match move {
-    :release(_) => next.down[key] = none
+    :release(_) => {
+      is_after_modifiers = hands.done == goals.size and goals.last()?.letter == 0
+      if is_after_modifiers and hands.down[key]?.held != 0 { return none }
+      next.down[key] = none
+    }
     :hold(_) => {
-      if cell.held == 0 and cell.layer == 0 { return none }
+      if hands.was_tapped[key] or (cell.held == 0 and cell.layer == 0) { return none }
+      if hands.done == goals.size and cell.held != 0 { return none }
       next.down[key] = cell
-      next.used[key] = true
+      next.was_held[key] = true
     }
-    :tap(_) | :touch(_) => {
-      goal = try goals.get(hands.done)
-      is_right = if move is :tap(_) {
-        cell.letter != 0
-          and cell.letter == goal.letter
-          and (modifiers | cell.tapped) == goal.modifiers
+    :tap(_) => {
+      if hands.was_held[key] { return none }
+      next.was_tapped[key] = true
+      if effect_of(cell) is some(effect) {
+        next.armed |= effect.arms
+        next.armed_layer = effect.arms_layer
+        if effect.toggles != 0 {
+          next.is_toggled[effect.toggles] = not hands.is_toggled[effect.toggles]
+        }
       } else {
-        goal.letter == 0
-          and modifiers != goal.modifiers
-          and (modifiers | cell.held) == goal.modifiers
+        goal = try goals.get(hands.done)
+        if cell.letter == 0 or cell.letter != goal.letter { return none }
+        if (modifiers | cell.tapped) != goal.modifiers { return none }
+        next.armed = 0
+        next.done += 1
       }
-
-      if hands.used[key] or not is_right { return none }
-      next.used = [false; key_count]
-      next.done += 1
     }
+    :touch(_) => {
+      goal = try goals.get(hands.done)
+      if hands.was_held[key] or hands.was_tapped[key] or hands.armed != 0 { return none }
+      if goal.letter != 0 or modifiers == goal.modifiers { return none }
+      if (modifiers | cell.held) != goal.modifiers { return none }
+      next.done += 1
+      if next.done == goals.size { next.down[key] = cell }
+    }
+  }
+
+  if hands.done < next.done < goals.size {
+    (next.was_held, next.was_tapped) = (at_rest.was_held, at_rest.was_tapped)
   }
 
   next
 }
 
 // What NOTES.md ranks fingerings by, in order.
-data Effort { presses: Int = 0, releases: Int = 0, held_by_tapping_hand: Int = 0 }
+data Effort { presses: Int = 0, releases: Int = 0, holds: Int = 0, held_by_tapping_hand: Int = 0 }
 
 Effort is Ordered
 
@@ -145,6 +212,7 @@ const is_left: [Bool; key_count] = [true, true, true, false, false]
 fn Effort.after(self, hands: Hands, move: Move) -> Effort {
   var effort = self
   if move is :release(_) { effort.releases += 1 } else { effort.presses += 1 }
+  if move is :hold(_) | :touch(_) { effort.holds += 1 }
   if move is :tap(tapped) | :touch(tapped) {
     for key, down in hands.down {
       if down is not none and is_left[key] == is_left[tapped] { effort.held_by_tapping_hand += 1 }
@@ -154,8 +222,10 @@ fn Effort.after(self, hands: Hands, move: Move) -> Effort {
   effort
 }
 
+type Verdict = least(Effort) | stays_toggled | impossible
+
 // Tries every move from every state, and again whenever it finds an easier way to that state.
-fn least_by_model(grid: [List<Cell>], goals: [Goal]) -> Effort? {
+fn least_by_model(grid: [List<Cell>], goals: [Goal]) -> Verdict {
   var least = Map.of_pairs([(at_rest, Effort {})]), waiting = Deque<Hands>()
   waiting.push_back(at_rest)
   while waiting.pop_front() is some(hands) {
@@ -165,31 +235,42 @@ fn least_by_model(grid: [List<Cell>], goals: [Goal]) -> Effort? {
         effort = least[hands].after(hands, move)
         if least.get(next) is some(known) and known <= effort { continue }
         least[next] = effort
-        if next.done < goals.size { waiting.push_back(next) }
+        if not next.has_finished(goals) { waiting.push_back(next) }
       }
     }
   }
 
-  least.filter_map((hands, effort) => if hands.done == goals.size { effort } else { none }).min()
+  efforts =
+    least.filter_map((hands, effort) => if hands.has_finished(goals) { effort } else { none })
+  if efforts.min() is some(effort) { return :least(effort) }
+  if least.any((hands, _) => hands.has_typed(goals)) { :stays_toggled } else { :impossible }
 }
 
 // Returns none unless the moves type just the goals.
 fn play(grid: [List<Cell>], goals: [Goal], moves: [Move]) -> Effort? {
   var hands = at_rest, effort = Effort {}
-  for move in moves {
+  for written in moves {
+    // The words don't say which hold completes the last combination, if other moves follow it.
+    var move = written
+    if written is :hold(key) and after_move(grid, goals, hands, :touch(key))?.done == goals.size {
+      move = :touch(key)
+    }
+
     effort = effort.after(hands, move)
     hands = try after_move(grid, goals, hands, move)
   }
 
-  if hands.done == goals.size { effort } else { none }
+  if hands.has_finished(goals) { effort } else { none }
 }
 
-fn note_for(description: Str, shortcut: Str) -> Text {
+// Returns the note, and whether the list blames a toggle.
+fn note_for(description: Str, shortcut: Str) -> (Text, Bool) {
   text = "<kbd>{shortcut}</kbd>"
   parts = tutorial.annotate(layout.parse(description), text, :markdown).parts
   [:kept(before), :note(note), ..] = parts else panic("{shortcut} has no note")
   expect before == text.bytes
-  note.trim_prefix(" (").trim_suffix(")")
+  blames_toggle = parts.any(part => part is :list(list) and list.contains("a layer toggled on"))
+  (note.trim_prefix(" (").trim_suffix(")"), blames_toggle)
 }
 
 // Returns the moves that a reader would make, after checking them against the model.
@@ -200,9 +281,11 @@ fn compare(grid: [List<Cell>], goals: [Goal], spelling: Spelling) -> List<Move>?
   }
 
   shortcut = goals.map(goal => spelling.of_goal(goal)).join(" then ")
-  note = note_for(description, shortcut)
+  (note, blames_toggle) = note_for(description, shortcut)
   context = "{shortcut} ({note}) on {description}"
-  least = least_by_model(grid, goals) else {
+  verdict = least_by_model(grid, goals)
+  expect (context, blames_toggle) == (context, verdict == :stays_toggled)
+  :least(least) = verdict else {
     expect (context, note) == (context, "can't be typed")
     return none
   }
@@ -213,9 +296,11 @@ fn compare(grid: [List<Cell>], goals: [Goal], spelling: Spelling) -> List<Move>?
   moves
 }
 
-fn compare_at_random(edit rng: random.Rng) -> List<Move>? {
+const plain_cells = Cell.all.filter(cell => effect_of(cell) is none)
+
+fn compare_at_random(edit rng: random.Rng, cells: [Cell]) -> List<Move>? {
   grid = List.filled_by(layer_count, _ => List.filled_by(key_count, _ => {
-    if rng.below(5) == 0 { Cell.see_through } else { Cell.all[rng.below(Cell.all.size)] }
+    if rng.below(5) == 0 { Cell.see_through } else { cells[rng.below(cells.size)] }
   }))
 
   goals = List.filled_by(1 + rng.below(3), _ => Goal.all[rng.below(Goal.all.size)])
@@ -228,14 +313,15 @@ fn compare_at_random(edit rng: random.Rng) -> List<Move>? {
 
 test "a fingering works and takes the least effort, and one is found if there is one" (seed: u64) {
   var rng = random.new(seed)
-  _ = compare_at_random(edit rng)
+  _ = compare_at_random(edit rng, plain_cells)
+  _ = compare_at_random(edit rng, Cell.all)
 }
 
 test "the same on many keyboards, which include the hard cases" {
   set_time_limit(120s)
   var rng = random.new(1), impossible = 0, with_releases = 0, long = 0
   for _ in 0..5_000 {
-    moves = compare_at_random(edit rng) else {
+    moves = compare_at_random(edit rng, plain_cells) else {
       impossible += 1
       continue
     }
@@ -245,4 +331,17 @@ test "the same on many keyboards, which include the hard cases" {
   }
 
   expect impossible > 500 and with_releases > 500 and long > 50
+}
+
+test "the same with one-shot keys and toggles" {
+  set_time_limit(120s)
+  var rng = random.new(2), impossible = 0, long = 0
+  for _ in 0..500 {
+    match compare_at_random(edit rng, Cell.all) {
+      none => impossible += 1
+      some(moves) => if moves.size >= 8 { long += 1 }
+    }
+  }
+
+  expect impossible > 50 and long > 20
 }
