@@ -24,12 +24,18 @@ pub fn Binding.can_give(self, is_match: fn(Hold) -> Bool) -> Bool {
 // Has a binding for each key, or none where the layers below show through.
 pub data Layer { bindings: List<Binding?> }
 
+// Keys that are pressed together, in order. `by_top_layer` has what they do while each layer is the
+// highest one on.
+pub data Combo { keys: List<Key>, by_top_layer: List<Binding?> }
+
 pub type Hand = left | right
 pub data PhysicalKey { name: Text, hand: Hand }
 
 // A fingering calls keys by name, so no two may share one.
-pub data Keyboard { keys: List<PhysicalKey>, layers: List<Layer> }
-  where layers.all(layer => layer.bindings.size == keys.size) and have_distinct_names(keys)
+pub data Keyboard { keys: List<PhysicalKey>, layers: List<Layer>, combos: List<Combo> = [] }
+  where layers.all(layer => layer.bindings.size == keys.size)
+    and have_distinct_names(keys)
+    and combos.all(combo => combo.by_top_layer.size == layers.size)
 
 fn have_distinct_names(physical: [PhysicalKey]) -> Bool {
   Set.of(physical.map(key => key.name)).size == physical.size

@@ -45,6 +45,31 @@ test "a toggle has no hold but its own" {
     == Binding { tap: :toggle(1), hold: :modifiers(Modifiers { alt: true }) }
 }
 
+fn combo_keys(names: Str) -> List<Key> {
+  parse("""
+    combo Esc {names} // a comment
+    layer base
+    Escape , once:⌘(nav) toggle:nav
+    combo Tab 1.1 2.2 2.3
+    + = . once:Ctrl+Alt
+    layer nav
+    ___ ___ ___ ___
+    ___ ___ ___ ___
+    """).combos[0].keys
+}
+
+test "a combo names its keys by any spelling of their legends, or by row and place" {
+  expect combo_keys(each("esc ,", "Comma ⎋", "1.2 1.1")) == [0, 1]
+  expect combo_keys(each("Cmd nav", "NAV win")) == [2, 3]
+  expect combo_keys(each("+ = . Ctrl+Alt", "plus equals 2.3 ⌥⌃")) == [4, 5, 6, 7]
+}
+
+test "a layer's combo replaces the one for every layer, whole" {
+  board = parse("combo Esc(Ctrl) A B\nlayer base\nA B\nlayer nav\n1 2\ncombo toggle:nav B A")
+  expect board.combos
+    == [Combo { keys: [0, 1], by_top_layer: [binding("Esc(Ctrl)"), binding("toggle:nav")] }]
+}
+
 test "no two keys have the same name" {
   expect key_names("Shift , xxx shift") == ["left Shift", "Comma", "row 1 key 3", "right Shift"]
   expect key_names("A A Ctrl+C (base)")
@@ -111,26 +136,42 @@ test "a byte-order mark and CR LF are accepted" {
   expect parse("\u{feff}layer base\r\nA B\r\n").keys.size == 2
 }
 
-table Faulty   | text: Str                       | line_number: Int | message: Str {
-  empty        | "// nothing"                    | 1                | "there are no layers"
-  no_heading   | "\nA B"                         | 2                | "expected \"layer\""
-  no_name      | "layer"                         | 1                | "expected one name"
-  odd_name     | "layer <b>"                     | 1                | "letters and digits"
-  taken_name   | "layer shift"                   | 1                | "is a modifier"
-  twice        | "layer a\nA\nlayer A\nA"        | 3                | "already a layer"
-  no_keys      | "layer a"                       | 1                | "has no keys"
-  extra_row    | "layer a\nA\nlayer b\nA\nB"     | 3                | "has 2 rows, but the first has 1"
-  short_row    | "layer a\nA B\nlayer b\nA"      | 4                | "has 1 key, but the first layer's has 2"
-  unknown_key  | "layer a\nA Boot"               | 2                | "\"Boot\" isn't a known key"
-  sequence     | "layer a\nA,B"                  | 2                | "isn't a known key"
-  bad_hold     | "layer a\nA(B)"                 | 2                | "\"B\" isn't a layer or a modifier"
-  two_holds    | "layer a\nShift(a)"             | 2                | "has to be held"
-  once_nothing | "layer a\nonce:(Alt)"           | 2                | "expected modifiers or a layer"
-  once_key     | "layer a\nonce:Ctrl+B"          | 2                | "expected modifiers or a layer"
-  once_first   | "layer a\nonce:a"               | 2                | "the first layer is always on"
-  toggle_none  | "layer a\ntoggle:"              | 2                | "expected a layer"
-  toggle_shift | "layer a\ntoggle:Shift"         | 2                | "expected a layer"
-  toggle_first | "layer a\nA\nlayer b\ntoggle:a" | 4                | "the first layer is always on"
+table Faulty   | text: Str                          | line_number: Int | message: Str {
+  empty        | "// nothing"                       | 1                | "there are no layers"
+  no_heading   | "\nA B"                            | 2                | "expected \"layer\""
+  no_name      | "layer"                            | 1                | "expected one name"
+  odd_name     | "layer <b>"                        | 1                | "letters and digits"
+  taken_name   | "layer shift"                      | 1                | "is a modifier"
+  twice        | "layer a\nA\nlayer A\nA"           | 3                | "already a layer"
+  no_keys      | "layer a"                          | 1                | "has no keys"
+  extra_row    | "layer a\nA\nlayer b\nA\nB"        | 3                | "has 2 rows, but the first has 1"
+  short_row    | "layer a\nA B\nlayer b\nA"         | 4                | "has 1 key, but the first layer's has 2"
+  unknown_key  | "layer a\nA Boot"                  | 2                | "\"Boot\" isn't a known key"
+  sequence     | "layer a\nA,B"                     | 2                | "isn't a known key"
+  bad_hold     | "layer a\nA(B)"                    | 2                | "\"B\" isn't a layer or a modifier"
+  two_holds    | "layer a\nShift(a)"                | 2                | "has to be held"
+  once_nothing | "layer a\nonce:(Alt)"              | 2                | "expected modifiers or a layer"
+  once_key     | "layer a\nonce:Ctrl+B"             | 2                | "expected modifiers or a layer"
+  once_first   | "layer a\nonce:a"                  | 2                | "the first layer is always on"
+  toggle_none  | "layer a\ntoggle:"                 | 2                | "expected a layer"
+  toggle_shift | "layer a\ntoggle:Shift"            | 2                | "expected a layer"
+  toggle_first | "layer a\nA\nlayer b\ntoggle:a"    | 4                | "the first layer is always on"
+  clear_combo  | "combo ___ A B\nlayer a\nA B"      | 1                | "has to do something"
+  dead_combo   | "layer a\nA B\ncombo xxx A B"      | 3                | "has to do something"
+  odd_combo    | "layer a\nA B\ncombo Boot A B"     | 3                | "isn't a known key"
+  bare_combo   | "layer a\nA B\ncombo"              | 3                | "two or more keys"
+  one_key      | "layer a\nA B\ncombo Esc A"        | 3                | "two or more keys"
+  same_key     | "layer a\nA B\ncombo C A B 1.1"    | 3                | "repeats a key"
+  no_legend    | "layer a\nA B\ncombo C A D"        | 3                | "has no key \"D\""
+  no_place     | "layer a\nA B\ncombo C A 1.3"      | 3                | "has no key \"1.3\""
+  two_legends  | "layer a\nB A (a)\ncombo C A B"    | 3                | "several keys"
+  two_names    | "layer a\nB ⎋ Escape\ncombo C ⎋ B" | 3                | "several keys"
+}
+
+test "two combos of the same keys, for the same layers, are a mistake" {
+  (grid, combos) = ("layer a\nA B\n", "combo C A B\ncombo D b 1.1\n")
+  expect parse(combos + grid) fails Mistake { line_number: 2, .. }
+  expect parse(grid + combos) fails Mistake { line_number: 4, .. }
 }
 
 test "a mistake is reported with its line" {

@@ -66,6 +66,22 @@ test "each failure has its message and exit code" with scenarios {
   })
 }
 
+test "a mistake in a combo or a toggle is reported with its line" with scenarios {
+  with_tool(() => {
+    write_file("combo", "layer base\nShift J K Shift\ncombo Tab 1.1 J\ncombo Esc Shift K\n")
+    expect run_command("combo in.md") == CommandResult {
+      exit_code: 1,
+      stderr: "fingerings: combo:4: several keys are \"Shift\". Give a row and place, as in 2.7\n",
+    }
+
+    write_file("toggle", "layer base\nA toggle:num\n\nlayer num\n1 toggle:base\n")
+    expect run_command("toggle in.md") == CommandResult {
+      exit_code: 1,
+      stderr: "fingerings: toggle:5: the first layer is always on, so it can't be armed or toggled\n",
+    }
+  })
+}
+
 test "a reader that goes away ends the tool with 141" with scenarios {
   with_tool(() => {
     process = start_command("keys in.md")
