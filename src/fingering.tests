@@ -113,3 +113,36 @@ test "modifiers alone stay down while toggles are undone" {
   expect typed_by(toggling(), [:switch(2), :touch(b), :release(b), :switch(2)]) is none
   expect describe(toggling(), [:touch(b), :switch(a)]) == "hold B, tap A"
 }
+
+const a_and_b = 4
+const b_and_space = 5
+
+fn with_combos() -> Keyboard {
+  layout.parse("""
+    combo Esc(Ctrl) A B
+    layer base
+    A(Alt) B Space(nav) Tab
+    combo Enter B Space
+    layer nav
+    ___ ___ ___ ___
+    """)
+}
+
+test "a layer's combo stops working when a higher layer is on" {
+  expect typed_by(with_combos(), [:tap(b_and_space)]) == [Combination { key: "Enter" }]
+  expect with_combos().tap_of(b_and_space, Active { armed_layer: 1 }) is none
+  expect typed_by(with_combos(), [:hold(space), :tap(a_and_b)]) == [Combination { key: "Esc" }]
+}
+
+test "a combo's keys have to be up, and aren't both held and tapped" {
+  expect typed_by(with_combos(), [:hold(a_and_b), :tap(tab)])
+    == [Combination { modifiers: ctrl, key: "Tab" }]
+  expect typed_by(with_combos(), [:hold(a), :hold(a_and_b), :tap(tab)]) is none
+  expect typed_by(with_combos(), [:hold(a_and_b), :tap(tab), :tap(b_and_space)]) is none
+  expect typed_by(with_combos(), [:hold(a), :release(a), :tap(a_and_b)]) is none
+  expect typed_by(with_combos(), [:hold(a_and_b), :release(a_and_b), :tap(b)]) is none
+  expect typed_by(with_combos(), [:hold(a_and_b), :release(a), :tap(tab)]) is none
+}
+
+expect describe(with_combos(), [:touch(a_and_b), :tap(b_and_space)])
+  == "hold A+B together, release A+B, tap B+Space together"

@@ -3,6 +3,10 @@ import ./keys { Combination, Modifiers }
 
 // Keys and layers are numbered in the order of the layout's file. Layer 0 is always on.
 pub type Key = Size
+
+// What one move presses: a key, or a combo. Combos are numbered after the last key.
+pub type Trigger = Size
+
 pub type Hold = modifiers(Modifiers) | layer(Size)
 
 // A one-shot key's tap arms what another key would give while it's held.
@@ -41,9 +45,9 @@ fn have_distinct_names(physical: [PhysicalKey]) -> Bool {
   Set.of(physical.map(key => key.name)).size == physical.size
 }
 
-// A key that's down. It goes on doing what it did when it was pressed, whatever happens to the
-// layer that it was pressed on.
-pub data Held { key: Key, hold: Hold }
+// A key or a combo that's down. It goes on doing what it did when it was pressed, whatever happens
+// to the layer that it was pressed on.
+pub data Held { trigger: Trigger, hold: Hold }
 
 // All that earlier moves have left in effect.
 pub data Active {
@@ -65,10 +69,19 @@ pub fn Active.is_on(self, layer: Size) -> Bool {
     or @held.any(down => down.hold == :layer(layer))
 }
 
-pub fn Active.is_down(self, key: Key) -> Bool { @held.any(down => down.key == key) }
+pub fn Active.top_layer(self) -> Size {
+  var top = max(@armed_layer else 0, @toggled.max() else 0)
+  for down in @held {
+    if down.hold is :layer(layer) { top = max(top, layer) }
+  }
 
-pub fn Active.holds_modifiers(self, key: Key) -> Bool {
-  @held.any(down => down.key == key and down.hold is :modifiers(_))
+  top
+}
+
+pub fn Active.is_down(self, trigger: Trigger) -> Bool { @held.any(down => down.trigger == trigger) }
+
+pub fn Active.holds_modifiers(self, trigger: Trigger) -> Bool {
+  @held.any(down => down.trigger == trigger and down.hold is :modifiers(_))
 }
 
 pub fn Active.modifiers(self) -> Modifiers {
@@ -81,12 +94,12 @@ pub fn Active.modifiers(self) -> Modifiers {
 }
 
 // `held` is kept in order, so that one set of keys is one value.
-pub fn Active.hold(edit self, key: Key, hold: Hold) {
-  @held.insert(@held.count(down => down.key < key), Held { key, hold })
+pub fn Active.hold(edit self, trigger: Trigger, hold: Hold) {
+  @held.insert(@held.count(down => down.trigger < trigger), Held { trigger, hold })
   @armed_layer = none
 }
 
-pub fn Active.release(edit self, key: Key) { @held.retain(down => down.key != key) }
+pub fn Active.release(edit self, trigger: Trigger) { @held.retain(down => down.trigger != trigger) }
 
 pub fn Active.tap(edit self, tap: Tap) {
   @armed_layer = none
@@ -126,14 +139,62 @@ fn Keyboard.deciding_layer(self, key: Key, active: Active) -> Size? {
   none
 }
 
-pub fn Keyboard.hold_of(self, key: Key, active: Active) -> Hold? {
-  @layers[try @deciding_layer(key, active)].bindings[key]?.hold
+pub fn Keyboard.binding_of(self, trigger: Trigger, active: Active) -> read Binding? {
+  is_combo = trigger >= @keys.size
+  @binding_on(
+    if is_combo { active.top_layer() } else { try @deciding_layer(trigger, active) },
+    trigger,
+  )
 }
 
-pub fn Keyboard.tap_of(self, key: Key, active: Active) -> read Tap? {
-  @layers[try @deciding_layer(key, active)].bindings[key]?.tap
+pub fn Keyboard.binding_on(self, layer: Size, trigger: Trigger) -> read Binding? {
+  if trigger < @keys.size { return @layers[layer].bindings[trigger] }
+  @combos[trigger - @keys.size].by_top_layer[layer]
+}
+
+pub fn Keyboard.hold_of(self, trigger: Trigger, active: Active) -> Hold? {
+  @binding_of(trigger, active)?.hold
+}
+
+pub fn Keyboard.tap_of(self, trigger: Trigger, active: Active) -> read Tap? {
+  @binding_of(trigger, active)?.tap
+}
+
+pub fn Keyboard.trigger_count(self) -> Size { @keys.size + @combos.size }
+
+pub fn Keyboard.keys_of(self, trigger: Trigger) -> List<Key> {
+  if @combos.get(trigger - @keys.size) is some(combo) { combo.keys } else { [trigger] }
+}
+
+pub fn Keyboard.presses(self, trigger: Trigger, key: Key) -> Bool {
+  if @combos.get(trigger - @keys.size) is some(combo) {
+    combo.keys.has(key)
+  } else {
+    key == trigger
+  }
+}
+
+pub fn Keyboard.share_key(self, one: Trigger, other: Trigger) -> Bool {
+  combo = @combos.get(one - @keys.size) else return @presses(other, one)
+  combo.keys.any(key => @presses(other, key))
+}
+
+pub fn Keyboard.is_up(self, trigger: Trigger, active: Active) -> Bool {
+  not active.held.any(down => @share_key(down.trigger, trigger))
+}
+
+pub fn Keyboard.has_binding_on(self, layer: Size, is_match: fn(Binding) -> Bool) -> Bool {
+  for trigger in 0..@trigger_count() {
+    if @binding_on(layer, trigger) is some(binding) and is_match(binding) { return true }
+  }
+
+  false
 }
 
 pub fn Keyboard.has_binding(self, is_match: fn(Binding) -> Bool) -> Bool {
-  @layers.any(layer => layer.bindings.any(bound => bound is some(binding) and is_match(binding)))
+  for layer in 0..@layers.size {
+    if @has_binding_on(layer, is_match) { return true }
+  }
+
+  false
 }

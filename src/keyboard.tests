@@ -18,7 +18,7 @@ fn typed(key: Key, active: Active) -> Combination? {
 }
 
 test "the highest layer that's on and binds a key decides, in whichever order they came on" {
-  (lower, upper) = (Held { key: 8, hold: :layer(1) }, Held { key: 9, hold: :layer(2) })
+  (lower, upper) = (Held { trigger: 8, hold: :layer(1) }, Held { trigger: 9, hold: :layer(2) })
   expect typed(0, Active {}) == Combination { key: "A" }
   expect typed(1, Active { held: [upper] }) == Combination { key: "B" }
   active = Active { held: each([lower, upper], [upper, lower]) }
@@ -28,6 +28,6 @@ test "the highest layer that's on and binds a key decides, in whichever order th
 }
 
 test "a tap is sent with the modifiers that are held" {
-  expect typed(1, Active { held: [Held { key: 0, hold: :modifiers(ctrl) }] })
+  expect typed(1, Active { held: [Held { trigger: 0, hold: :modifiers(ctrl) }] })
     == Combination { modifiers: ctrl, key: "B" }
 }

@@ -219,7 +219,7 @@ fn Problem.cost_after(self, cost: Cost, state: State, move: Move) -> Cost {
     :tap(key) | :touch(key) | :switch(key) => {
       hand = @board.keys[key].hand
       same_hand =
-        cost.same_hand + state.active.held.count(down => @board.keys[down.key].hand == hand)
+        cost.same_hand + state.active.held.count(down => @board.keys[down.trigger].hand == hand)
       Cost { ..cost, presses: cost.presses + if move is :switch(_) { 1 } else { 0 }, same_hand }
     }
   }

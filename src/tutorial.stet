@@ -107,7 +107,8 @@ pub fn annotate(
   Annotated { parts, warnings, missing }
 }
 
-// A note needs no escaping, since keys are named by letters, digits and spaces.
+// A note needs no escaping, since keys are named by letters, digits and spaces, and only a plus
+// sign joins those of a combo.
 fn write_note(
   edit fingerings: Fingerings,
   edit missing: Untypable,
