@@ -79,3 +79,87 @@ test "toggles are undone, or the list says that they can't be" {
     - Ctrl+1 (line 8): its keys are in the layout, but no order of presses reaches it
     """)
 }
+
+test "combos are tapped and held, on every layer or on one" {
+  description = """
+    combo Esc K J
+    combo Tab 1.1 1.2
+    combo Enter J K ,
+
+    layer base
+    S D F Space(nav) J K ,
+    combo Ctrl D F
+
+    layer nav
+    Home xxx xxx ___ Left Right Enter
+    combo End J K
+    """
+  expect_output(description, """
+    Use <kbd>Esc</kbd> (tap J+K together).
+    Use <kbd>End</kbd> (hold Space, tap J+K together).
+    Use <kbd>Enter</kbd> (hold Space, tap Comma).
+    Use <kbd>Ctrl+Left</kbd> (hold D+F together, hold Space, tap J).
+    Use <kbd>Ctrl+K then S</kbd> (hold D+F together, tap K, release D+F, tap S).
+    Use <kbd>Left then Tab</kbd> (hold Space, tap J, tap S+D together).
+    Use <kbd>Left then Esc</kbd> (hold Space, tap J, release Space, tap J+K together).
+    Use <kbd>Ctrl+Tab</kbd> (can't be typed).
+    Use <kbd>Alt+Esc</kbd> (can't be typed).
+
+    ## Shortcuts that this keyboard can't type
+
+    - Ctrl+Tab (line 8): its keys are in the layout, but no order of presses reaches it
+    - Alt+Esc (line 9): no key gives Alt
+    """)
+}
+
+test "one-shot keys and toggles may have holds of their own" {
+  description = """
+    combo Esc A B
+
+    layer base
+    A(Ctrl) B once:Shift(nav) K(Ctrl) toggle:num(Alt)
+
+    layer nav
+    xxx Left ___ xxx xxx
+
+    layer num
+    xxx 2 xxx xxx ___
+    """
+  expect_output(description, """
+    Use <kbd>Ctrl+Esc</kbd> (hold K, tap A+B together).
+    Use <kbd>Shift+Esc</kbd> (tap Shift, tap A+B together).
+    Use <kbd>Left</kbd> (hold Shift, tap B).
+    Use <kbd>Shift+2</kbd> (tap Shift, tap num, tap B, tap num).
+    Use <kbd>Shift+B then Left</kbd> (tap Shift, tap B, hold Shift, tap B).
+    Use <kbd>Shift+Left</kbd> (can't be typed).
+    Use <kbd>Alt+2</kbd> (can't be typed).
+
+    ## Shortcuts that this keyboard can't type
+
+    - Shift+Left (line 6): its keys are in the layout, but no order of presses reaches it
+    - Alt+2 (line 7): its keys are in the layout, but no order of presses reaches it
+    """)
+}
+
+test "a combo may arm or toggle" {
+  description = """
+    layer base
+    Q W E
+    A S once:nav
+    combo once:Ctrl A S
+
+    layer nav
+    toggle:pad xxx xxx
+    xxx xxx ___
+
+    layer pad
+    F1 F2 F3
+    xxx xxx xxx
+    combo toggle:pad 2.1 Q
+    """
+  expect_output(description, """
+    Use <kbd>Ctrl+A</kbd> (tap A+S together, tap A).
+    Use <kbd>F1</kbd> (tap nav, tap Q, tap Q, tap Q+A together).
+    Use <kbd>Ctrl+F3</kbd> (tap A+S together, tap nav, tap Q, tap E, tap Q+A together).
+    """)
+}

@@ -8,7 +8,7 @@
 // watched and the search starts again. A route that misuses none is the best of all, and if there's
 // no route by the looser rules, there's no fingering.
 import ./fingering { Move, never_taps_held_key, touch_of, typed_by }
-import ./keyboard { Active, Binding, Hold, Key, Keyboard, Tap }
+import ./keyboard { Active, Binding, Hold, Key, Keyboard, Tap, Trigger }
 import ./keys { Combination, Modifiers }
 
 // Why there's no fingering.
@@ -36,7 +36,7 @@ Cost is Ordered
 // `done` combinations have been typed. The key that will end the next is chosen in advance, so that
 // it's never held for it. `uses` has what the watched keys have done for it, in order of key. Once
 // all are done, the last one's key and uses are kept while toggles are undone.
-data State { done: Size, last_key: Key, active: Active, uses: List<Use> = [] }
+data State { done: Size, last: Trigger, active: Active, uses: List<Use> = [] }
 
 data Use { key: Key, is_hold: Bool }
 
@@ -82,20 +82,20 @@ fn Frontier.steps_to(self, index: Size) -> List<Step> {
 type Problem {
   board: read Keyboard,
   wanted: [Combination],
-  last_keys: List<List<Key>>,  // for each combination
-  is_useful: List<Bool>,       // for each layer
-  is_watched: List<Bool>,      // for each key
+  last_triggers: List<List<Trigger>>,  // for each combination
+  is_useful: List<Bool>,               // for each layer
+  is_watched: List<Bool>,              // for each key
   may_stay_toggled: Bool = false,
 }
 
 fn search(board: Keyboard, wanted: [Combination]) -> List<Move> {
   if wanted.is_empty() { return List<Move>() }
-  last_keys = wanted.map(combination => keys_that_may_end(board, combination))
-  if last_keys.any(candidates => candidates.is_empty()) { fail Obstacle.out_of_reach }
+  last_triggers = wanted.map(combination => triggers_that_may_end(board, combination))
+  if last_triggers.any(candidates => candidates.is_empty()) { fail Obstacle.out_of_reach }
   var problem = Problem {
     board,
     wanted,
-    last_keys,
+    last_triggers,
     is_useful: useful_layers(board, wanted),
     is_watched: List.filled(board.keys.size, false),
   }
@@ -121,8 +121,12 @@ fn Problem.misused_keys(self, steps: [Step]) -> List<Key> {
   var misused = List<Key>()
   for combination in steps.chunks_by(step => min(step.state.done, @wanted.size - 1)) {
     for step in combination {
-      :switch(key) = step.move else continue
-      if combination.any(other => other.move == :hold(key)) { misused.push(key) }
+      :switch(tapped) = step.move else continue
+      for key in @board.keys_of(tapped) {
+        if combination.any(other => other.move is :hold(held) and @board.presses(held, key)) {
+          misused.push(key)
+        }
+      }
     }
   }
 
@@ -131,8 +135,8 @@ fn Problem.misused_keys(self, steps: [Step]) -> List<Key> {
 
 fn Problem.cheapest_steps(self) -> List<Step>? {
   var frontier = Frontier {}
-  for last_key in @last_keys[0] {
-    state = State { done: 0, last_key, active: Active {} }
+  for last in @last_triggers[0] {
+    state = State { done: 0, last, active: Active {} }
     frontier.offer(Route { state, cost: Cost {}, previous: none })
   }
 
@@ -161,22 +165,20 @@ fn Problem.each_move(self, state: State, visit: fn(Move, take State)) {
     if done == @wanted.size {
       visit(move, State { ..state, done, active })
     } else {
-      for last_key in @last_keys[done] {
-        visit(move, State { done, last_key, active: copy active })
-      }
+      for last in @last_triggers[done] { visit(move, State { done, last, active: copy active }) }
     }
   }
 
   keeps_modifiers = state.done == @wanted.size and @is_modifiers_alone(state)
-  for key in 0..@board.keys.size {
-    if state.active.is_down(key) {
-      if keeps_modifiers and state.active.holds_modifiers(key) { continue }
+  for trigger in 0..@board.trigger_count() {
+    if state.active.is_down(trigger) {
+      if keeps_modifiers and state.active.holds_modifiers(trigger) { continue }
       var next = state
-      next.active.release(key)
-      visit(:release(key), next)
-    } else {
-      if take @after_hold(state, key) is some(next) { visit(:hold(key), next) }
-      if take @after_switch(state, key) is some(next) { visit(:switch(key), next) }
+      next.active.release(trigger)
+      visit(:release(trigger), next)
+    } else if @board.is_up(trigger, state.active) {
+      if take @after_hold(state, trigger) is some(next) { visit(:hold(trigger), next) }
+      if take @after_switch(state, trigger) is some(next) { visit(:switch(trigger), next) }
     }
   }
 }
@@ -185,61 +187,65 @@ fn Problem.is_modifiers_alone(self, state: State) -> Bool {
   @wanted[min(state.done, @wanted.size - 1)].key is none
 }
 
-fn Problem.after_hold(self, state: State, key: Key) -> State? {
-  hold = try @board.hold_of(key, state.active)
-  if key == state.last_key or not @hold_may_help(hold, state) { return none }
-  var next = try @after_use(state, Use { key, is_hold: true })
-  next.active.hold(key, hold)
+fn Problem.after_hold(self, state: State, trigger: Trigger) -> State? {
+  hold = try @board.hold_of(trigger, state.active)
+  if @board.share_key(trigger, state.last) or not @hold_may_help(hold, state) { return none }
+  var next = try @after_use(state, trigger, is_hold: true)
+  next.active.hold(trigger, hold)
   next
 }
 
-fn Problem.after_switch(self, state: State, key: Key) -> State? {
-  tap = try @board.tap_of(key, state.active)
+fn Problem.after_switch(self, state: State, trigger: Trigger) -> State? {
+  tap = try @board.tap_of(trigger, state.active)
   if not @switch_may_help(tap, state) { return none }
-  if key == state.last_key and @is_modifiers_alone(state) { return none }
-  var next = try @after_use(state, Use { key, is_hold: false })
+  if @is_modifiers_alone(state) and @board.share_key(trigger, state.last) { return none }
+  var next = try @after_use(state, trigger, is_hold: false)
   next.active.tap(tap)
   next
 }
 
-fn Problem.after_use(self, state: State, use: Use) -> State? {
-  if state.uses.has(Use { ..use, is_hold: not use.is_hold }) { return none }
+fn Problem.after_use(self, state: State, trigger: Trigger, is_hold: Bool) -> State? {
   var next = state
-  if @is_watched[use.key] and not next.uses.has(use) {
-    next.uses.insert(next.uses.count(other => other.key < use.key), use)
+  for key in @board.keys_of(trigger) {
+    if not @is_watched[key] or state.uses.has(Use { key, is_hold }) { continue }
+    if state.uses.any(use => use.key == key) { return none }
+    next.uses.insert(next.uses.count(use => use.key < key), Use { key, is_hold })
   }
 
   next
 }
 
-fn Problem.cost_after(self, cost: Cost, state: State, move: Move) -> Cost {
-  match move {
-    :hold(_) => Cost { ..cost, presses: cost.presses + 1, holds: cost.holds + 1 }
-    :release(_) => Cost { ..cost, releases: cost.releases + 1 }
-    :tap(key) | :touch(key) | :switch(key) => {
-      hand = @board.keys[key].hand
-      same_hand =
-        cost.same_hand + state.active.held.count(down => @board.keys[down.trigger].hand == hand)
-      Cost { ..cost, presses: cost.presses + if move is :switch(_) { 1 } else { 0 }, same_hand }
-    }
+fn Problem.cost_after(self, before: Cost, state: State, move: Move) -> Cost {
+  pressed = @board.keys_of(move.trigger())
+  count = if move is :tap(_) | :touch(_) { pressed.size - 1 } else { pressed.size }
+  is_released = move is :release(_) or (move is :touch(_) and state.done + 1 < @wanted.size)
+  var cost = before
+  if move is not :release(_) { cost.presses += count }
+  if is_released { cost.releases += count }
+  if move is :hold(_) | :touch(_) { cost.holds += count }
+  if move is :hold(_) | :release(_) { return cost }
+  for held in state.active.held.flat_map(down => @board.keys_of(down.trigger)) {
+    cost.same_hand += pressed.count(key => @board.keys[key].hand == @board.keys[held].hand)
   }
+
+  cost
 }
 
 // Returns the move that completes the next combination, if one does, and what it leaves active.
 fn Problem.ending(self, state: State) -> (Move, Active)? {
-  (wanted, key) = (try @wanted.get(state.done), state.last_key)
-  if state.active.is_down(key) { return none }
-  if @board.tap_of(key, state.active) is some(tap) and state.active.sent_by(tap) == wanted {
+  (wanted, last) = (try @wanted.get(state.done), state.last)
+  if not @board.is_up(last, state.active) { return none }
+  if @board.tap_of(last, state.active) is some(tap) and state.active.sent_by(tap) == wanted {
     var active = state.active
     active.tap(tap)
-    return (:tap(key), active)
+    return (:tap(last), active)
   }
 
-  if touch_of(@board, key, state.active) != wanted { return none }
+  if touch_of(@board, last, state.active) != wanted { return none }
   var active = state.active
-  active.hold(key, try @board.hold_of(key, active))
-  if state.done + 1 < @wanted.size { active.release(key) }
-  (:touch(key), active)
+  active.hold(last, try @board.hold_of(last, active))
+  if state.done + 1 < @wanted.size { active.release(last) }
+  (:touch(last), active)
 }
 
 // The rest of this file keeps the search small. It must only rule out moves that a shortest
@@ -256,11 +262,14 @@ fn may_end(binding: Binding, wanted: Combination) -> Bool {
     and wanted.modifiers.has_all(tap.modifiers)
 }
 
-fn keys_that_may_end(board: Keyboard, wanted: Combination) -> List<Key> {
-  var found = List<Key>()
-  for key in 0..board.keys.size {
-    if board.layers.any(layer => layer.bindings[key] is some(bound) and may_end(bound, wanted)) {
-      found.push(key)
+fn triggers_that_may_end(board: Keyboard, wanted: Combination) -> List<Trigger> {
+  var found = List<Trigger>()
+  for trigger in 0..board.trigger_count() {
+    for layer in 0..board.layers.size {
+      if board.binding_on(layer, trigger) is some(binding) and may_end(binding, wanted) {
+        found.push(trigger)
+        break
+      }
     }
   }
 
@@ -270,21 +279,23 @@ fn keys_that_may_end(board: Keyboard, wanted: Combination) -> List<Key> {
 // A layer is useful if it has a part of what's wanted, or a key for a useful layer. Any other could
 // only hide keys.
 fn useful_layers(board: Keyboard, wanted: [Combination]) -> List<Bool> {
-  var is_useful = board.layers.map(layer => layer.bindings.any(binding => {
-    binding is some(bound)
-      and wanted.any(each => may_end(bound, each) or bound.can_give(hold => is_part_of(hold, each)))
-  }))
+  var is_useful = List.filled_by(
+    board.layers.size,
+    layer => board.has_binding_on(layer, binding => {
+      wanted.any(each => may_end(binding, each) or binding.can_give(hold => is_part_of(hold, each)))
+    }),
+  )
 
   var has_grown = true
   while has_grown {
     has_grown = false
-    for at, layer in board.layers {
-      if is_useful[at] { continue }
-      leads_on = layer.bindings.any(binding => {
-        binding is some(bound) and bound.can_give(hold => hold is :layer(next) and is_useful[next])
+    for layer in 0..board.layers.size {
+      if is_useful[layer] { continue }
+      leads_on = board.has_binding_on(layer, binding => {
+        binding.can_give(hold => hold is :layer(next) and is_useful[next])
       })
 
-      if leads_on { (is_useful[at], has_grown) = (true, true) }
+      if leads_on { (is_useful[layer], has_grown) = (true, true) }
     }
   }
 
