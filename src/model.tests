@@ -3,7 +3,7 @@
 // tutorials and notes.
 import random
 import ./layout
-import ./reader { Move }
+import ./reader { Move, Verb }
 import ./tutorial
 
 const key_count = 5
@@ -117,10 +117,11 @@ fn Spelling.of_legend(self, cell: Cell) -> Text {
   }
 }
 
-// `down` has what each key was when it was pressed. `was_held` and `was_tapped` are about this
-// combination.
+// `down` has what each key was when it was pressed, and `down_with` a bit for each key of that
+// move. `was_held` and `was_tapped` are about this combination.
 data Hands {
   down: [Cell?; key_count] = [none; key_count],
+  down_with: [u8; key_count] = [0; key_count],
   was_held: [Bool; key_count] = [false; key_count],
   was_tapped: [Bool; key_count] = [false; key_count],
   is_toggled: [Bool; layer_count] = [false; layer_count],
@@ -139,38 +140,55 @@ fn Hands.has_finished(self, goals: [Goal]) -> Bool {
   @has_typed(goals) and not @is_toggled.has(true)
 }
 
-fn after_move(grid: [List<Cell>], goals: [Goal], hands: Hands, move: Move) -> Hands? {
-  key = match move {
-    :hold(k) | :release(k) | :tap(k) | :touch(k) => k
-  }
+// `layer` is none for a combo that works on every layer.
+data Combo { cell: Cell, keys: List<Size>, layer: Int? }
+data Board { grid: List<List<Cell>>, combos: List<Combo> }
 
-  if (hands.down[key] is not none) != (move is :release(_)) { return none }
-  var cell = Cell.dead, modifiers = hands.armed, next = hands
-  for layer, cells in grid {
+fn Board.cell_of(self, keys: [Size], hands: Hands) -> Cell {
+  var cell = Cell.dead, highest = 0
+  for layer, cells in @grid {
     is_on = layer == 0
       or layer == hands.armed_layer
       or hands.is_toggled[layer]
       or hands.down.any(down => down?.layer == layer)
-    if is_on and cells[key] != :see_through { cell = cells[key] }
+    if is_on { highest = layer }
+    if is_on and cells[keys[0]] != :see_through { cell = cells[keys[0]] }
   }
 
+  if keys.size == 1 { return cell }
+  own = @combos.first_where(combo => combo.keys[..] == keys and combo.layer == highest)
+  general = @combos.first_where(combo => combo.keys[..] == keys and combo.layer is none)
+  own?.cell else general?.cell else :dead
+}
+
+fn after_move(board: Board, goals: [Goal], hands: Hands, move: Move) -> Hands? {
+  group = u8(move.keys.sum(key => 1 << key))
+  if move.keys.any(key => hands.down_with[key] != if move.verb == :release { group } else { 0 }) {
+    return none
+  }
+
+  cell = board.cell_of(move.keys, hands)
+  (was_held, was_tapped) =
+    (move.keys.any(key => hands.was_held[key]), move.keys.any(key => hands.was_tapped[key]))
+  var modifiers = hands.armed, next = hands
   for down in hands.down { modifiers |= down?.held else 0 }
-  if move is not :release(_) { next.armed_layer = 0 }
-  match move {
-    :release(_) => {
+  if move.verb != :release { next.armed_layer = 0 }
+  match move.verb {
+    :release => {
       is_after_modifiers = hands.done == goals.size and goals.last()?.letter == 0
-      if is_after_modifiers and hands.down[key]?.held != 0 { return none }
-      next.down[key] = none
+      if is_after_modifiers and hands.down[move.keys[0]]?.held != 0 { return none }
+      for key in move.keys { (next.down[key], next.down_with[key]) = (none, 0) }
     }
-    :hold(_) => {
-      if hands.was_tapped[key] or (cell.held == 0 and cell.layer == 0) { return none }
+    :hold => {
+      if was_tapped or (cell.held == 0 and cell.layer == 0) { return none }
       if hands.done == goals.size and cell.held != 0 { return none }
-      next.down[key] = cell
-      next.was_held[key] = true
+      for key in move.keys {
+        (next.down[key], next.down_with[key], next.was_held[key]) = (cell, group, true)
+      }
     }
-    :tap(_) => {
-      if hands.was_held[key] { return none }
-      next.was_tapped[key] = true
+    :tap => {
+      if was_held { return none }
+      for key in move.keys { next.was_tapped[key] = true }
       if effect_of(cell) is some(effect) {
         next.armed |= effect.arms
         next.armed_layer = effect.arms_layer
@@ -185,13 +203,15 @@ fn after_move(grid: [List<Cell>], goals: [Goal], hands: Hands, move: Move) -> Ha
         next.done += 1
       }
     }
-    :touch(_) => {
+    :touch => {
       goal = try goals.get(hands.done)
-      if hands.was_held[key] or hands.was_tapped[key] or hands.armed != 0 { return none }
+      if was_held or was_tapped or hands.armed != 0 { return none }
       if goal.letter != 0 or modifiers == goal.modifiers { return none }
       if (modifiers | cell.held) != goal.modifiers { return none }
       next.done += 1
-      if next.done == goals.size { next.down[key] = cell }
+      if next.done == goals.size {
+        for key in move.keys { (next.down[key], next.down_with[key]) = (cell, group) }
+      }
     }
   }
 
@@ -209,13 +229,16 @@ Effort is Ordered
 
 const is_left: [Bool; key_count] = [true, true, true, false, false]
 
-fn Effort.after(self, hands: Hands, move: Move) -> Effort {
+// A touch is released at once, unless it completes the last combination.
+fn Effort.after(self, hands: Hands, move: Move, is_last: Bool) -> Effort {
   var effort = self
-  if move is :release(_) { effort.releases += 1 } else { effort.presses += 1 }
-  if move is :hold(_) | :touch(_) { effort.holds += 1 }
-  if move is :tap(tapped) | :touch(tapped) {
+  for pressed in move.keys {
+    if move.verb == :release or (move.verb == :touch and not is_last) { effort.releases += 1 }
+    if move.verb != :release { effort.presses += 1 }
+    if move.verb is :hold | :touch { effort.holds += 1 }
+    if move.verb is :hold | :release { continue }
     for key, down in hands.down {
-      if down is not none and is_left[key] == is_left[tapped] { effort.held_by_tapping_hand += 1 }
+      if down is not none and is_left[key] == is_left[pressed] { effort.held_by_tapping_hand += 1 }
     }
   }
 
@@ -225,18 +248,19 @@ fn Effort.after(self, hands: Hands, move: Move) -> Effort {
 type Verdict = least(Effort) | stays_toggled | impossible
 
 // Tries every move from every state, and again whenever it finds an easier way to that state.
-fn least_by_model(grid: [List<Cell>], goals: [Goal]) -> Verdict {
+fn least_by_model(board: Board, goals: [Goal]) -> Verdict {
+  groups =
+    List.filled_by(key_count, key => copy [Size(key)][..]) + board.combos.map(combo => combo.keys)
+  moves = groups.flat_map(keys => Verb.all.map(verb => Move { verb, keys }))
   var least = Map.of_pairs([(at_rest, Effort {})]), waiting = Deque<Hands>()
   waiting.push_back(at_rest)
   while waiting.pop_front() is some(hands) {
-    for key in 0..key_count {
-      for move in [Move.hold(key), Move.release(key), Move.tap(key), Move.touch(key)] {
-        next = after_move(grid, goals, hands, move) else continue
-        effort = least[hands].after(hands, move)
-        if least.get(next) is some(known) and known <= effort { continue }
-        least[next] = effort
-        if not next.has_finished(goals) { waiting.push_back(next) }
-      }
+    for move in moves {
+      next = after_move(board, goals, hands, move) else continue
+      effort = least[hands].after(hands, move, next.done == goals.size)
+      if least.get(next) is some(known) and known <= effort { continue }
+      least[next] = effort
+      if not next.has_finished(goals) { waiting.push_back(next) }
     }
   }
 
@@ -247,17 +271,15 @@ fn least_by_model(grid: [List<Cell>], goals: [Goal]) -> Verdict {
 }
 
 // Returns none unless the moves type just the goals.
-fn play(grid: [List<Cell>], goals: [Goal], moves: [Move]) -> Effort? {
+fn play(board: Board, goals: [Goal], moves: [Move]) -> Effort? {
   var hands = at_rest, effort = Effort {}
   for written in moves {
     // The words don't say which hold completes the last combination, if other moves follow it.
-    var move = written
-    if written is :hold(key) and after_move(grid, goals, hands, :touch(key))?.done == goals.size {
-      move = :touch(key)
-    }
-
-    effort = effort.after(hands, move)
-    hands = try after_move(grid, goals, hands, move)
+    touch = Move { ..written, verb: :touch }
+    is_touch = written.verb == :hold and after_move(board, goals, hands, touch)?.done == goals.size
+    move = if is_touch { touch } else { written }
+    effort = effort.after(hands, move, is_touch)
+    hands = try after_move(board, goals, hands, move)
   }
 
   if hands.has_finished(goals) { effort } else { none }
@@ -273,38 +295,62 @@ fn note_for(description: Str, shortcut: Str) -> (Text, Bool) {
   (note.trim_prefix(" (").trim_suffix(")"), blames_toggle)
 }
 
+fn combo_lines(board: Board, layer: Int?, spelling: Spelling) -> Text {
+  lines = board.combos.filter(combo => combo.layer == layer).map(combo => {
+    places = combo.keys.reversed().map(key => "1.{key + 1}")
+    "combo {spelling.of_cell(combo.cell)} {places.join(" ")}\n"
+  })
+
+  lines.join("")
+}
+
 // Returns the moves that a reader would make, after checking them against the model.
-fn compare(grid: [List<Cell>], goals: [Goal], spelling: Spelling) -> List<Move>? {
-  var description = ""
-  for layer, cells in grid {
+fn compare(board: Board, goals: [Goal], spelling: Spelling) -> List<Move>? {
+  var description = combo_lines(board, none, spelling)
+  for layer, cells in board.grid {
     description.add("layer n{layer}\n{cells.map(cell => spelling.of_cell(cell)).join(" ")}\n")
+    description.add(combo_lines(board, layer, spelling))
   }
 
   shortcut = goals.map(goal => spelling.of_goal(goal)).join(" then ")
   (note, blames_toggle) = note_for(description, shortcut)
   context = "{shortcut} ({note}) on {description}"
-  verdict = least_by_model(grid, goals)
+  verdict = least_by_model(board, goals)
   expect (context, blames_toggle) == (context, verdict == :stays_toggled)
   :least(least) = verdict else {
     expect (context, note) == (context, "can't be typed")
     return none
   }
 
-  moves = reader.moves_in(note, [grid[0].map(cell => spelling.of_legend(cell))])
+  moves = reader.moves_in(note, [board.grid[0].map(cell => spelling.of_legend(cell))])
     else panic("can't follow {context}")
-  expect (context, play(grid, goals, moves)) == (context, least)
+  expect (context, play(board, goals, moves)) == (context, least)
   moves
 }
 
 const plain_cells = Cell.all.filter(cell => effect_of(cell) is none)
 
-fn compare_at_random(edit rng: random.Rng, cells: [Cell]) -> List<Move>? {
+fn draw_combos(edit rng: random.Rng, cells: [Cell], tries: Int) -> List<Combo> {
+  var combos = List<Combo>()
+  for _ in 0..tries {
+    drawn = List.filled_by(2 + rng.below(4) / 3, _ => Size(rng.below(key_count)))
+    (cell, keys) = (cells[rng.below(cells.size)], Set.of(drawn).keys().sorted())
+    layer: Int? = if rng.below(2) == 0 { none } else { rng.below(layer_count) }
+    is_taken = combos.any(other => other.keys == keys and other.layer == layer)
+    if keys.size < 2 or is_taken or cell is :see_through | :dead { continue }
+    combos.push(Combo { cell, keys, layer })
+  }
+
+  combos
+}
+
+fn compare_at_random(edit rng: random.Rng, cells: [Cell], max_combos: Int = 0) -> List<Move>? {
   grid = List.filled_by(layer_count, _ => List.filled_by(key_count, _ => {
     if rng.below(5) == 0 { Cell.see_through } else { cells[rng.below(cells.size)] }
   }))
 
   goals = List.filled_by(1 + rng.below(3), _ => Goal.all[rng.below(Goal.all.size)])
-  compare(grid, goals, Spelling {
+  compare(Board { grid, combos: draw_combos(edit rng, cells, max_combos) }, goals, Spelling {
     key: RealKey.all[rng.below(RealKey.all.size)],
     modifier: RealModifier.all[rng.below(RealModifier.all.size)],
     joiner: joiners[rng.below(joiners.size)],
@@ -314,7 +360,7 @@ fn compare_at_random(edit rng: random.Rng, cells: [Cell]) -> List<Move>? {
 test "a fingering works and takes the least effort, and one is found if there is one" (seed: u64) {
   var rng = random.new(seed)
   _ = compare_at_random(edit rng, plain_cells)
-  _ = compare_at_random(edit rng, Cell.all)
+  _ = compare_at_random(edit rng, Cell.all, max_combos: 4)
 }
 
 test "the same on many keyboards, which include the hard cases" {
@@ -326,7 +372,7 @@ test "the same on many keyboards, which include the hard cases" {
       continue
     }
 
-    if moves.any(move => move is :release(_)) { with_releases += 1 }
+    if moves.any(move => move.verb == :release) { with_releases += 1 }
     if moves.size >= 8 { long += 1 }
   }
 
@@ -344,4 +390,15 @@ test "the same with one-shot keys and toggles" {
   }
 
   expect impossible > 50 and long > 20
+}
+
+test "the same with combos too" {
+  set_time_limit(120s)
+  var rng = random.new(3), of_combos = List<Verb>()
+  for _ in 0..300 {
+    moves = compare_at_random(edit rng, Cell.all, max_combos: 6) else continue
+    of_combos.append(moves.filter(move => move.keys.size > 1).map(move => move.verb))
+  }
+
+  expect Verb.all.all(verb => of_combos.count(made => made == verb) >= 3)
 }

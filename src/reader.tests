@@ -2,7 +2,8 @@
 import unicode
 
 // A touch is the hold that completes a combination of modifiers alone.
-pub type Move = hold(Size) | release(Size) | tap(Size) | touch(Size)
+pub type Verb = hold | release | tap | touch
+pub data Move { verb: Verb, keys: List<Size> }
 
 // Returns every key that `name` could mean. `rows` has each key's legend, or "" if it has none.
 pub fn keys_called(name: Str, rows: [List<Text>]) -> List<Size> {
@@ -20,25 +21,36 @@ pub fn keys_called(name: Str, rows: [List<Text>]) -> List<Size> {
   found
 }
 
-// Returns none unless each phrase is a move of exactly one key.
+// Returns none unless each name means exactly one key, and a combo's keys are in order.
 pub fn moves_in(words: Str, rows: [List<Text>]) -> List<Move>? {
   var moves = List<Move>()
   for phrase in words.split_text(", ") {
-    (verb, name) = phrase.cut(' ')
-    [key] = keys_called(try name, rows) else return none
-    match verb {
-      "hold" => moves.push(:hold(key))
-      "tap" => moves.push(:tap(key))
-      "release" if moves.last() == :hold(key) => moves[moves.size - 1] = :touch(key)
-      "release" => moves.push(:release(key))
-      else => return none
+    (word, some(names)) = phrase.trim_suffix(" together").cut(' ') else return none
+    verb = try Verb.from_name(word)
+    var keys = List<Size>()
+    for name in names.split('+') {
+      [key] = keys_called(name, rows) else return none
+      keys.push(key)
+    }
+
+    if verb == :touch or not keys.is_sorted() { return none }
+    if phrase.ends_with(" together") != (keys.size > 1 and verb != :release) { return none }
+    if verb == :release and moves.last() == Move { verb: :hold, keys } {
+      moves[moves.size - 1].verb = :touch
+    } else {
+      moves.push(Move { verb, keys })
     }
   }
 
-  if moves.last() is some(:hold(key)) { moves[moves.size - 1] = :touch(key) }
   moves
 }
 
 expect keys_called("Shift", [["Shift", "A"], ["", "shift"]]) == [0, 3]
-expect moves_in("hold right A, tap left A", [["A", "A"]]) == [:hold(1), :tap(0)]
+
+expect moves_in("hold right A, tap left A", [["A", "A"]])
+  == [Move { verb: :hold, keys: [1] }, Move { verb: :tap, keys: [0] }]
+
 expect moves_in("tap A", [["A", "A"]]) is none
+
+expect moves_in("hold A+B together, release A+B", [["A", "B"]])
+  == [Move { verb: :touch, keys: [0, 1] }]
