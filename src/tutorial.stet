@@ -4,7 +4,8 @@ import ./keyboard { Keyboard }
 import ./keys { Combination }
 import ./marks { Format }
 import ./mentions { Mention }
-import ./search { Obstacle }
+import ./problem { Obstacle }
+import ./search
 import ./shortcuts { Capitals, Shortcut, Unreadable }
 import ./terms { has_unknown }
 import ./untypable { Untypable }

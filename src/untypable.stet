@@ -2,7 +2,7 @@
 import ./keyboard { Binding, Keyboard }
 import ./keys { Combination, Modifiers }
 import ./marks { Format }
-import ./search { Obstacle }
+import ./problem { Obstacle }
 import ./shortcuts { Shortcut }
 
 // A shortcut is listed once, as it was first spelled.
