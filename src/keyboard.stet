@@ -166,6 +166,10 @@ pub fn Keyboard.keys_of(self, trigger: Trigger) -> List<Key> {
   if @combos.get(trigger - @keys.size) is some(combo) { combo.keys } else { [trigger] }
 }
 
+pub fn Keyboard.size_of(self, trigger: Trigger) -> Size {
+  if @combos.get(trigger - @keys.size) is some(combo) { combo.keys.size } else { 1 }
+}
+
 pub fn Keyboard.presses(self, trigger: Trigger, key: Key) -> Bool {
   if @combos.get(trigger - @keys.size) is some(combo) {
     combo.keys.has(key)
@@ -197,4 +201,8 @@ pub fn Keyboard.has_binding(self, is_match: fn(Binding) -> Bool) -> Bool {
   }
 
   false
+}
+
+pub fn Keyboard.is_plain(self) -> Bool {
+  @combos.is_empty() and not @has_binding(binding => binding.tap is some(:once(_) | :toggle(_)))
 }

@@ -21,6 +21,16 @@ pub fn Modifiers.union(self, other: Modifiers) -> Modifiers {
 
 pub fn Modifiers.has_all(self, other: Modifiers) -> Bool { @union(other) == self }
 
+// Each set of modifiers has its own number.
+pub fn Modifiers.number(self) -> Size {
+  var number = 0
+  for is_on in [@ctrl, @shift, @alt, @gui, @alt_gr] {
+    number = number * 2 + if is_on { 1 } else { 0 }
+  }
+
+  number
+}
+
 // Modifiers and a key, or modifiers alone. A key has one name here, whatever it was called, and a
 // symbol such as `+` is Shift and the key that has it in the US layout.
 pub data Combination { modifiers: Modifiers = Modifiers {}, key: Text? = none }

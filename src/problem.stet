@@ -26,44 +26,110 @@ pub type Problem {
   pub readonly wanted: [Combination],
   last_triggers: List<List<Trigger>>,  // for each combination
   is_useful: List<Bool>,               // for each layer
-  is_watched: List<Bool>,              // for each key
+  helpers: List<Trigger>,              // all that may give a useful layer or a wanted modifier
+  watched: List<Key> = [],
 }
 
 pub fn Problem.new(board: Keyboard, wanted: [Combination]) -> Problem {
   require not wanted.is_empty()
 
-  last_triggers = wanted.map(combination => triggers_that_may_end(board, combination))
+  last_triggers = wanted.map(each => triggers_with(board, binding => may_end(binding, each)))
   if last_triggers.any(candidates => candidates.is_empty()) { fail Obstacle.out_of_reach }
-  Problem {
-    board,
-    wanted,
-    last_triggers,
-    is_useful: useful_layers(board, wanted),
-    is_watched: List.filled(board.keys.size, false),
-  }
+  is_useful = useful_layers(board, wanted)
+  helpers = triggers_with(board, binding => binding.can_give(hold => {
+    if hold is :layer(layer) {
+      is_useful[layer]
+    } else {
+      wanted.any(each => is_part_of(hold, each))
+    }
+  }))
+
+  Problem { board, wanted, last_triggers, is_useful, helpers }
 }
 
 pub fn Problem.starts(self) -> List<State> {
   @last_triggers[0].map(last => State { done: 0, last, active: Active {} })
 }
 
-// Watches the keys that are both held and tapped for one combination. Returns whether there are
-// any.
+// Watches each key that's held, and pressed again for the same combination or while it's down.
+// Returns whether any of them wasn't watched yet.
 pub fn Problem.watch_misused(edit self, steps: [Step]) -> Bool {
-  var misused = List<Key>()
-  for combination in steps.chunks_by(step => min(step.state.done, @wanted.size - 1)) {
-    for step in combination {
-      :switch(tapped) = step.move else continue
-      for key in @board.keys_of(tapped) {
-        if combination.any(other => other.move is :hold(held) and @board.presses(held, key)) {
-          misused.push(key)
-        }
+  var misused = List<Key>(), start = 0
+  for at, step in steps {
+    combination = @combination_of(step.state)
+    if combination != @combination_of(steps[start].state) { start = at }
+    :hold(held) = step.move else continue
+    stand_in = @stand_in(@board.hold_of(held, step.state.active) else panic("a hold does nothing"))
+    for other in start..steps.size {
+      (state, move) = (steps[other].state, steps[other].move)
+      if @combination_of(state) != combination and not state.active.is_down(stand_in) { break }
+      if other == at or move is :release(_) or not @board.share_key(held, move.trigger()) {
+        continue
       }
+
+      misused.append(@board.keys_of(held).filter(key => @board.presses(move.trigger(), key)))
     }
   }
 
-  for key in misused { @is_watched[key] = true }
-  not misused.is_empty()
+  is_new = misused.any(key => not @watched.has(key))
+  for key in misused { @watched.push_unique(key) }
+  is_new
+}
+
+fn Problem.combination_of(self, state: State) -> Size { min(state.done, @wanted.size - 1) }
+
+// Returns the state without what can't affect the presses that remain, if keys that aren't watched
+// could be pressed again while they're down. It then doesn't matter which of them gives a hold, so
+// a stand-in does. Nor does it matter whether one combination's own modifiers are held or armed.
+pub fn Problem.outline(self, take state: State) -> State {
+  var outline = state
+  (done, is_alone) = (outline.done, @is_modifiers_alone(outline))
+  outline.uses.retain(use => @watched.has(use.key))
+  edit active = outline.active
+  active.held.retain(down => {
+    if down.hold is :layer(_) or @is_any_watched(down.trigger) { return true }
+    if done == @wanted.size { return is_alone }
+    if not @is_wanted(down.hold, done) { return false }
+    if is_alone or @is_wanted(down.hold, done - 1) or @is_wanted(down.hold, done + 1) {
+      return true
+    }
+
+    if down.hold is :modifiers(own) { active.armed_modifiers = active.armed_modifiers.union(own) }
+    false
+  })
+
+  for edit down in active.held {
+    if not @is_any_watched(down.trigger) { down.trigger = @stand_in(down.hold) }
+  }
+
+  active.held.sort_by(down => down.trigger)
+  active.held.dedup()
+  outline
+}
+
+fn Problem.is_any_watched(self, trigger: Trigger) -> Bool {
+  @watched.any(key => @board.presses(trigger, key))
+}
+
+// A stand-in is numbered after the real triggers, and has no keys.
+fn Problem.stand_in(self, hold: Hold) -> Trigger {
+  @board.trigger_count() + match hold {
+    :layer(layer) => layer
+    :modifiers(modifiers) => @board.layers.size + modifiers.number()
+  }
+}
+
+fn Problem.is_wanted(self, hold: Hold, combination: Int) -> Bool {
+  @wanted.get(combination) is some(wanted) and is_part_of(hold, wanted)
+}
+
+// Each combination takes at least one press whatever the fingering, so that one isn't counted.
+pub fn Problem.extra_presses(self, move: Move) -> Int {
+  match move {
+    :release(_) => 0
+    :hold(trigger) | :switch(trigger) => @board.size_of(trigger)
+    :tap(trigger) | :touch(trigger) => @board.size_of(trigger) - 1
+  }
 }
 
 // Passes `visit` each move that's worth trying, and the state that it leads to.
@@ -78,21 +144,30 @@ pub fn Problem.each_move(self, state: State, visit: fn(Move, take State)) {
   }
 
   keeps_modifiers = state.done == @wanted.size and @is_modifiers_alone(state)
-  for trigger in 0..@board.trigger_count() {
-    if state.active.is_down(trigger) {
-      if keeps_modifiers and state.active.holds_modifiers(trigger) { continue }
-      var next = state
-      next.active.release(trigger)
-      visit(:release(trigger), next)
-    } else if @board.is_up(trigger, state.active) {
-      if take @after_hold(state, trigger) is some(next) { visit(:hold(trigger), next) }
-      if take @after_switch(state, trigger) is some(next) { visit(:switch(trigger), next) }
+  var must_release = false
+  for down in state.active.held {
+    if down.hold is :modifiers(_) {
+      if keeps_modifiers { continue }
+      if state.done < @wanted.size and not @is_wanted(down.hold, state.done) { must_release = true }
     }
+
+    var next = state
+    next.active.release(down.trigger)
+    visit(:release(down.trigger), next)
+  }
+
+  // A modifier that's left over has to go, and may as well go first.
+  if must_release { return }
+  for trigger in @helpers {
+    if not @board.is_up(trigger, state.active) { continue }
+    if state.active.armed_layer is some(layer) and not @is_changed_by(layer, trigger) { continue }
+    if take @after_hold(state, trigger) is some(next) { visit(:hold(trigger), next) }
+    if take @after_switch(state, trigger) is some(next) { visit(:switch(trigger), next) }
   }
 }
 
 fn Problem.is_modifiers_alone(self, state: State) -> Bool {
-  @wanted[min(state.done, @wanted.size - 1)].key is none
+  @wanted[@combination_of(state)].key is none
 }
 
 fn Problem.after_hold(self, state: State, trigger: Trigger) -> State? {
@@ -114,8 +189,8 @@ fn Problem.after_switch(self, state: State, trigger: Trigger) -> State? {
 
 fn Problem.after_use(self, state: State, trigger: Trigger, is_hold: Bool) -> State? {
   var next = state
-  for key in @board.keys_of(trigger) {
-    if not @is_watched[key] or state.uses.has(Use { key, is_hold }) { continue }
+  for key in @watched {
+    if not @board.presses(trigger, key) or state.uses.has(Use { key, is_hold }) { continue }
     if state.uses.any(use => use.key == key) { return none }
     next.uses.insert(next.uses.count(use => use.key < key), Use { key, is_hold })
   }
@@ -154,11 +229,11 @@ fn may_end(binding: Binding, wanted: Combination) -> Bool {
     and wanted.modifiers.has_all(tap.modifiers)
 }
 
-fn triggers_that_may_end(board: Keyboard, wanted: Combination) -> List<Trigger> {
+fn triggers_with(board: Keyboard, is_match: fn(Binding) -> Bool) -> List<Trigger> {
   var found = List<Trigger>()
   for trigger in 0..board.trigger_count() {
     for layer in 0..board.layers.size {
-      if board.binding_on(layer, trigger) is some(binding) and may_end(binding, wanted) {
+      if board.binding_on(layer, trigger) is some(binding) and is_match(binding) {
         found.push(trigger)
         break
       }
@@ -200,10 +275,8 @@ fn Problem.hold_may_help(self, hold: Hold, state: State) -> Bool {
   match hold {
     :layer(layer) => @is_useful[layer]
     :modifiers(modifiers) => {
-      wanted = @wanted.get(state.done) else return false
-      is_wanted_next = @wanted.get(state.done + 1) is some(next) and is_part_of(hold, next)
-      is_part_of(hold, wanted)
-        and (is_wanted_next or not state.active.modifiers().has_all(modifiers))
+      @is_wanted(hold, state.done)
+        and (@is_wanted(hold, state.done + 1) or not state.active.modifiers().has_all(modifiers))
     }
   }
 }
@@ -219,4 +292,11 @@ fn Problem.switch_may_help(self, tap: Tap, state: State) -> Bool {
         and not state.active.modifiers().has_all(modifiers)
     }
   }
+}
+
+// Arming a layer is a waste, unless it can change what the next press does.
+fn Problem.is_changed_by(self, layer: Size, trigger: Trigger) -> Bool {
+  binding = @board.binding_on(layer, trigger)
+  combo = @board.combos.get(trigger - @board.keys.size) else return binding is not none
+  combo.by_top_layer[..layer].any(below => below != binding)
 }

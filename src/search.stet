@@ -6,6 +6,7 @@ import ./fingering { Move, never_taps_held_key, typed_by }
 import ./keyboard { Keyboard }
 import ./keys { Combination }
 import ./problem { Obstacle, Problem, State, Step }
+import ./survey { Survey }
 
 pub type Outcome = found(List<Move>) | impossible(Obstacle)
 
@@ -35,18 +36,23 @@ type Frontier {
   queue: Heap<(Cost, Size)> = Heap(),
 }
 
-fn Frontier.offer(edit self, take route: Route) {
+fn Frontier.offer(edit self, take route: Route, guide: Survey?) {
+  var estimate = route.cost
+  if guide is some(known) {
+    estimate.presses += known.presses_from(route.state) else return
+  }
+
   if @cheapest.get(route.state) is some(cost) and cost <= route.cost { return }
   @cheapest[route.state] = route.cost
-  @queue.push((route.cost, @routes.size), (a, b) => a < b)
+  @queue.push((estimate, @routes.size), (a, b) => a < b)
   @routes.push(route)
 }
 
 // Returns the index of the cheapest route that hasn't been extended yet.
 fn Frontier.next(edit self) -> Size? {
   loop {
-    (cost, index) = try @queue.pop((a, b) => a < b)
-    if cost == @cheapest[@routes[index].state] { return index }
+    (_, index) = try @queue.pop((a, b) => a < b)
+    if @routes[index].cost == @cheapest[@routes[index].state] { return index }
   }
 }
 
@@ -64,40 +70,40 @@ fn Frontier.steps_to(self, index: Size) -> List<Step> {
 fn search(board: Keyboard, wanted: [Combination]) -> List<Move> {
   if wanted.is_empty() { return List<Move>() }
   var task = Problem(board, wanted)
-  if take solve(edit task, may_stay_toggled: false) is some(moves) { return moves }
-  has_toggle = board.has_binding(binding => binding.tap is some(:toggle(_)))
-  if has_toggle and solve(edit task, may_stay_toggled: true) is not none {
-    fail Obstacle.stays_toggled
-  }
 
-  fail Obstacle.out_of_reach
-}
-
-fn solve(edit task: Problem, may_stay_toggled: Bool) -> List<Move>? {
+  // A plain keyboard has few enough states, and a survey would change which of two equal fingerings
+  // it gets.
+  guide: Survey? = if board.is_plain() { none } else { Survey(edit task) }
   loop {
-    steps = try cheapest_steps(task, may_stay_toggled)
+    steps = cheapest_steps(task, guide) else {
+      if guide is not none { panic("the survey found a fingering that the search didn't") }
+      fail Obstacle.out_of_reach
+    }
+
     if not task.watch_misused(steps) { return steps.map(step => step.move) }
   }
 }
 
-fn cheapest_steps(task: Problem, may_stay_toggled: Bool) -> List<Step>? {
+fn cheapest_steps(task: Problem, guide: Survey?) -> List<Step>? {
   var frontier = Frontier {}
   for state in take task.starts() {
-    frontier.offer(Route { state, cost: Cost {}, previous: none })
+    frontier.offer(Route { state, cost: Cost {}, previous: none }, guide)
   }
 
   while frontier.next() is some(index) {
     (state, cost) = (frontier.routes[index].state, frontier.routes[index].cost)
-    if state.done == task.wanted.size and (may_stay_toggled or state.active.is_settled()) {
+    if state.done == task.wanted.size and state.active.is_settled() {
       return frontier.steps_to(index)
     }
 
     task.each_move(state, (move, next) => {
-      frontier.offer(Route {
+      route = Route {
         state: next,
         cost: cost_after(task, cost, state, move),
         previous: (index, move),
-      })
+      }
+
+      frontier.offer(route, guide)
     })
   }
 
@@ -105,14 +111,15 @@ fn cheapest_steps(task: Problem, may_stay_toggled: Bool) -> List<Step>? {
 }
 
 fn cost_after(task: Problem, before: Cost, state: State, move: Move) -> Cost {
-  pressed = task.board.keys_of(move.trigger())
-  count = if move is :tap(_) | :touch(_) { pressed.size - 1 } else { pressed.size }
+  size = task.board.size_of(move.trigger())
+  count = if move is :tap(_) | :touch(_) { size - 1 } else { size }
   is_released = move is :release(_) or (move is :touch(_) and state.done + 1 < task.wanted.size)
   var cost = before
-  if move is not :release(_) { cost.presses += count }
+  cost.presses += task.extra_presses(move)
   if is_released { cost.releases += count }
   if move is :hold(_) | :touch(_) { cost.holds += count }
   if move is :hold(_) | :release(_) { return cost }
+  pressed = task.board.keys_of(move.trigger())
   for held in state.active.held.flat_map(down => task.board.keys_of(down.trigger)) {
     cost.same_hand += pressed.count(key => task.board.keys[key].hand == task.board.keys[held].hand)
   }

@@ -1,0 +1,97 @@
+// Finds out which way the fingerings with the fewest presses go, so that the search can skip the
+// rest. It works on outlines of states, of which there are far fewer, and breaks no ties.
+import ./fingering { Move }
+import ./problem { Obstacle, Problem, State, Step }
+
+// Has the presses that remain from each outline that a shortest fingering may go through.
+pub type Survey { task: Problem, presses_left: Map<State, Int> }
+
+// Fails if there's no fingering. The search has to go on watching the keys that this watches.
+pub fn Survey.new(edit task: Problem) -> Survey {
+  var may_stay_toggled = false
+  loop {
+    var graph = Graph {}
+    for state in take task.starts() { graph.offer(state, 0, none) }
+    goal = graph.next_goal(task, may_stay_toggled, max_presses: none) else {
+      if not graph.nodes.any(node => node.state.done == task.wanted.size) {
+        fail Obstacle.out_of_reach
+      }
+
+      may_stay_toggled = true
+      continue
+    }
+
+    if task.watch_misused(graph.steps_to(goal)) { continue }
+    if may_stay_toggled { fail Obstacle.stays_toggled }
+
+    fewest = graph.nodes[goal].presses
+    var goals: List<Size> = [goal]
+    while graph.next_goal(task, false, max_presses: fewest) is some(other) { goals.push(other) }
+    return Survey { task, presses_left: graph.presses_to(goals, fewest) }
+  }
+}
+
+// Returns none if no shortest fingering goes through the state.
+pub fn Survey.presses_from(self, state: State) -> Int? { @presses_left.get(@task.outline(state)) }
+
+// `ways` has each node and move that lead here in `presses`.
+type Node { state: State, presses: Int, ways: List<(Size, Move)> = [] }
+
+type Graph {
+  nodes: List<Node> = [],
+  indexes: Map<State, Size> = Map(),
+  queue: Heap<(Int, Size)> = Heap(),
+}
+
+fn Graph.offer(edit self, take state: State, presses: Int, way: (Size, Move)?) {
+  index = @indexes.get_or_insert(state, @nodes.size)
+  is_better = index == @nodes.size or presses < @nodes[index].presses
+  if index == @nodes.size { @nodes.push(Node { state, presses }) }
+  edit node = @nodes[index]
+  if is_better {
+    (node.presses, node.ways) = (presses, [])
+    @queue.push((presses, index), (a, b) => a < b)
+  }
+
+  if presses == node.presses and way is some(known) { node.ways.push(known) }
+}
+
+// Goes on with Dijkstra's algorithm, as far as the next node where a fingering could end.
+fn Graph.next_goal(edit self, task: Problem, may_stay_toggled: Bool, max_presses: Int?) -> Size? {
+  loop {
+    (presses, index) = try @queue.pop((a, b) => a < b)
+    if max_presses is some(limit) and presses > limit { return none }
+    if presses > @nodes[index].presses { continue }
+    state = @nodes[index].state
+    if state.done == task.wanted.size and (may_stay_toggled or state.active.is_settled()) {
+      return index
+    }
+
+    task.each_move(state, (move, next) => {
+      @offer(task.outline(next), presses + task.extra_presses(move), (index, move))
+    })
+  }
+}
+
+fn Graph.steps_to(self, goal: Size) -> List<Step> {
+  var steps = List<Step>(), at = goal
+  while @nodes[at].ways.first() is some((previous, move)) {
+    steps.push(Step { state: @nodes[previous].state, move })
+    at = previous
+  }
+
+  steps.reverse()
+  steps
+}
+
+fn Graph.presses_to(self, take goals: List<Size>, total: Int) -> Map<State, Int> {
+  var left = Map<State, Int>(), waiting = goals
+  while waiting.pop() is some(index) {
+    node = @nodes[index]
+    if left.has(node.state) { continue }
+    left[node.state] = total - node.presses
+    for (previous, _) in node.ways { waiting.push(previous) }
+  }
+
+  left
+}
