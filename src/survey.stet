@@ -1,5 +1,6 @@
 // Finds out which way the fingerings with the fewest presses go, so that the search can skip the
 // rest. It works on outlines of states, of which there are far fewer, and breaks no ties.
+import ./estimate { Estimate }
 import ./fingering { Move }
 import ./problem { Obstacle, Problem, State, Step }
 
@@ -8,9 +9,10 @@ pub type Survey { task: Problem, presses_left: Map<State, Int> }
 
 // Fails if there's no fingering. The search has to go on watching the keys that this watches.
 pub fn Survey.new(edit task: Problem) -> Survey {
+  bound = Estimate(task.board, task.wanted)
   var may_stay_toggled = false
   loop {
-    var graph = Graph {}
+    var graph = Graph { bound }
     for state in take task.starts() { graph.offer(state, 0, none) }
     goal = graph.next_goal(task, may_stay_toggled, max_presses: none) else {
       if not graph.nodes.any(node => node.state.done == task.wanted.size) {
@@ -38,6 +40,7 @@ pub fn Survey.presses_from(self, state: State) -> Int? { @presses_left.get(@task
 type Node { state: State, presses: Int, ways: List<(Size, Move)> = [] }
 
 type Graph {
+  bound: read Estimate,
   nodes: List<Node> = [],
   indexes: Map<State, Size> = Map(),
   queue: Heap<(Int, Size)> = Heap(),
@@ -50,19 +53,19 @@ fn Graph.offer(edit self, take state: State, presses: Int, way: (Size, Move)?) {
   edit node = @nodes[index]
   if is_better {
     (node.presses, node.ways) = (presses, [])
-    @queue.push((presses, index), (a, b) => a < b)
+    @queue.push((presses + @bound.presses_from(node.state), index), (a, b) => a < b)
   }
 
   if presses == node.presses and way is some(known) { node.ways.push(known) }
 }
 
-// Goes on with Dijkstra's algorithm, as far as the next node where a fingering could end.
+// Goes on with A*, as far as the next node where a fingering could end.
 fn Graph.next_goal(edit self, task: Problem, may_stay_toggled: Bool, max_presses: Int?) -> Size? {
   loop {
-    (presses, index) = try @queue.pop((a, b) => a < b)
-    if max_presses is some(limit) and presses > limit { return none }
-    if presses > @nodes[index].presses { continue }
-    state = @nodes[index].state
+    (total, index) = try @queue.pop((a, b) => a < b)
+    if max_presses is some(limit) and total > limit { return none }
+    (state, presses) = (@nodes[index].state, @nodes[index].presses)
+    if total > presses + @bound.presses_from(state) { continue }
     if state.done == task.wanted.size and (may_stay_toggled or state.active.is_settled()) {
       return index
     }
