@@ -170,6 +170,14 @@ pub fn Keyboard.size_of(self, trigger: Trigger) -> Size {
   if @combos.get(trigger - @keys.size) is some(combo) { combo.keys.size } else { 1 }
 }
 
+pub fn Keyboard.keys_in_hand(self, trigger: Trigger, hand: Hand) -> Int {
+  if @combos.get(trigger - @keys.size) is some(combo) {
+    return combo.keys.count(key => @keys[key].hand == hand)
+  }
+
+  if @keys[trigger].hand == hand { 1 } else { 0 }
+}
+
 pub fn Keyboard.presses(self, trigger: Trigger, key: Key) -> Bool {
   if @combos.get(trigger - @keys.size) is some(combo) {
     combo.keys.has(key)

@@ -161,8 +161,24 @@ pub fn Problem.each_move(self, state: State, visit: fn(Move, take State)) {
   for trigger in @helpers {
     if not @board.is_up(trigger, state.active) { continue }
     if state.active.armed_layer is some(layer) and not @is_changed_by(layer, trigger) { continue }
-    if take @after_hold(state, trigger) is some(next) { visit(:hold(trigger), next) }
-    if take @after_switch(state, trigger) is some(next) { visit(:switch(trigger), next) }
+    binding = @board.binding_of(trigger, state.active) else continue
+    is_needed_last = @board.share_key(trigger, state.last)
+    if binding.hold is some(hold) and @hold_may_help(hold, state) and not is_needed_last {
+      if take @uses_after(state, trigger, is_hold: true) is some(uses) {
+        var next = State { ..state, uses }
+        next.active.hold(trigger, hold)
+        visit(:hold(trigger), next)
+      }
+    }
+
+    if is_needed_last and @is_modifiers_alone(state) { continue }
+    if binding.tap is some(tap) and @switch_may_help(tap, state) {
+      if take @uses_after(state, trigger, is_hold: false) is some(uses) {
+        var next = State { ..state, uses }
+        next.active.tap(tap)
+        visit(:switch(trigger), next)
+      }
+    }
   }
 }
 
@@ -170,32 +186,16 @@ fn Problem.is_modifiers_alone(self, state: State) -> Bool {
   @wanted[@combination_of(state)].key is none
 }
 
-fn Problem.after_hold(self, state: State, trigger: Trigger) -> State? {
-  hold = try @board.hold_of(trigger, state.active)
-  if @board.share_key(trigger, state.last) or not @hold_may_help(hold, state) { return none }
-  var next = try @after_use(state, trigger, is_hold: true)
-  next.active.hold(trigger, hold)
-  next
-}
-
-fn Problem.after_switch(self, state: State, trigger: Trigger) -> State? {
-  tap = try @board.tap_of(trigger, state.active)
-  if not @switch_may_help(tap, state) { return none }
-  if @is_modifiers_alone(state) and @board.share_key(trigger, state.last) { return none }
-  var next = try @after_use(state, trigger, is_hold: false)
-  next.active.tap(tap)
-  next
-}
-
-fn Problem.after_use(self, state: State, trigger: Trigger, is_hold: Bool) -> State? {
-  var next = state
+// Returns none if a watched key would be both held and tapped.
+fn Problem.uses_after(self, state: State, trigger: Trigger, is_hold: Bool) -> List<Use>? {
+  var uses = state.uses
   for key in @watched {
-    if not @board.presses(trigger, key) or state.uses.has(Use { key, is_hold }) { continue }
-    if state.uses.any(use => use.key == key) { return none }
-    next.uses.insert(next.uses.count(use => use.key < key), Use { key, is_hold })
+    if not @board.presses(trigger, key) or uses.has(Use { key, is_hold }) { continue }
+    if uses.any(use => use.key == key) { return none }
+    uses.insert(uses.count(use => use.key < key), Use { key, is_hold })
   }
 
-  next
+  uses
 }
 
 // Returns the move that completes the next combination, if one does, and what it leaves active.

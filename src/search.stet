@@ -3,7 +3,7 @@
 // A whole sequence is one search, since a key that stays down saves a press in the next
 // combination.
 import ./fingering { Move, never_taps_held_key, typed_by }
-import ./keyboard { Keyboard }
+import ./keyboard { Hand, Keyboard }
 import ./keys { Combination }
 import ./problem { Obstacle, Problem, State, Step }
 import ./survey { Survey }
@@ -27,39 +27,40 @@ data Cost { presses: Int = 0, releases: Int = 0, holds: Int = 0, same_hand: Int 
 
 Cost is Ordered
 
-// A way to reach a state. `previous` is the route that it extends, and the move that does so.
-type Route { state: State, cost: Cost, previous: (Size, Move)? }
+// The cheapest way to a state. `previous` is the position of the state before it, and the move from
+// there. Routes are numbered as they're found, and the earlier wins a tie.
+type Route { cost: Cost, previous: (Size, Move)?, number: Int }
 
 type Frontier {
-  routes: List<Route> = [],
-  cheapest: Map<State, Cost> = Map(),
-  queue: Heap<(Cost, Size)> = Heap(),
+  routes: Map<State, Route> = Map(),
+  queue: Heap<(Cost, Int, Size)> = Heap(),  // an estimated total, and a route's number and position
+  found: Int = 0,
 }
 
-fn Frontier.offer(edit self, take route: Route, guide: Survey?) {
-  var estimate = route.cost
-  if guide is some(known) {
-    estimate.presses += known.presses_from(route.state) else return
-  }
-
-  if @cheapest.get(route.state) is some(cost) and cost <= route.cost { return }
-  @cheapest[route.state] = route.cost
-  @queue.push((estimate, @routes.size), (a, b) => a < b)
-  @routes.push(route)
+fn Frontier.offer(edit self, state: State, cost: Cost, previous: (Size, Move)?, guide: Survey?) {
+  var total = cost
+  if guide is some(known) { total.presses += known.presses_from(state) else return }
+  route = Route { cost, previous, number: @found }
+  position = @routes.position_or_insert(state, route)
+  edit best = @routes.value_at(position)
+  if best.number != route.number and best.cost <= cost { return }
+  best = route
+  @queue.push((total, route.number, position), (a, b) => a < b)
+  @found += 1
 }
 
-// Returns the index of the cheapest route that hasn't been extended yet.
+// Returns the position of the most promising route that hasn't been extended yet.
 fn Frontier.next(edit self) -> Size? {
   loop {
-    (_, index) = try @queue.pop((a, b) => a < b)
-    if @routes[index].cost == @cheapest[@routes[index].state] { return index }
+    (_, number, position) = try @queue.pop((a, b) => a < b)
+    if number == @routes.value_at(position).number { return position }
   }
 }
 
-fn Frontier.steps_to(self, index: Size) -> List<Step> {
-  var steps = List<Step>(), at = index
-  while @routes[at].previous is some((previous, move)) {
-    steps.push(Step { state: @routes[previous].state, move })
+fn Frontier.steps_to(self, position: Size) -> List<Step> {
+  var steps = List<Step>(), at = position
+  while @routes.value_at(at).previous is some((previous, move)) {
+    steps.push(Step { state: @routes.key_at(previous), move })
     at = previous
   }
 
@@ -86,24 +87,15 @@ fn search(board: Keyboard, wanted: [Combination]) -> List<Move> {
 
 fn cheapest_steps(task: Problem, guide: Survey?) -> List<Step>? {
   var frontier = Frontier {}
-  for state in take task.starts() {
-    frontier.offer(Route { state, cost: Cost {}, previous: none }, guide)
-  }
-
-  while frontier.next() is some(index) {
-    (state, cost) = (frontier.routes[index].state, frontier.routes[index].cost)
+  for state in task.starts() { frontier.offer(state, Cost {}, none, guide) }
+  while frontier.next() is some(position) {
+    (state, cost) = (copy frontier.routes.key_at(position), frontier.routes.value_at(position).cost)
     if state.done == task.wanted.size and state.active.is_settled() {
-      return frontier.steps_to(index)
+      return frontier.steps_to(position)
     }
 
     task.each_move(state, (move, next) => {
-      route = Route {
-        state: next,
-        cost: cost_after(task, cost, state, move),
-        previous: (index, move),
-      }
-
-      frontier.offer(route, guide)
+      frontier.offer(next, cost_after(task, cost, state, move), (position, move), guide)
     })
   }
 
@@ -119,9 +111,9 @@ fn cost_after(task: Problem, before: Cost, state: State, move: Move) -> Cost {
   if is_released { cost.releases += count }
   if move is :hold(_) | :touch(_) { cost.holds += count }
   if move is :hold(_) | :release(_) { return cost }
-  pressed = task.board.keys_of(move.trigger())
-  for held in state.active.held.flat_map(down => task.board.keys_of(down.trigger)) {
-    cost.same_hand += pressed.count(key => task.board.keys[key].hand == task.board.keys[held].hand)
+  for hand in Hand.all {
+    held = state.active.held.sum(down => task.board.keys_in_hand(down.trigger, hand))
+    cost.same_hand += held * task.board.keys_in_hand(move.trigger(), hand)
   }
 
   cost

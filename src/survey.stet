@@ -13,9 +13,9 @@ pub fn Survey.new(edit task: Problem) -> Survey {
   var may_stay_toggled = false
   loop {
     var graph = Graph { bound }
-    for state in take task.starts() { graph.offer(state, 0, none) }
+    for state in task.starts() { graph.offer(state, 0, none) }
     goal = graph.next_goal(task, may_stay_toggled, max_presses: none) else {
-      if not graph.nodes.any(node => node.state.done == task.wanted.size) {
+      if not graph.nodes.any((state, _) => state.done == task.wanted.size) {
         fail Obstacle.out_of_reach
       }
 
@@ -26,7 +26,7 @@ pub fn Survey.new(edit task: Problem) -> Survey {
     if task.watch_misused(graph.steps_to(goal)) { continue }
     if may_stay_toggled { fail Obstacle.stays_toggled }
 
-    fewest = graph.nodes[goal].presses
+    fewest = graph.nodes.value_at(goal).presses
     var goals: List<Size> = [goal]
     while graph.next_goal(task, false, max_presses: fewest) is some(other) { goals.push(other) }
     return Survey { task, presses_left: graph.presses_to(goals, fewest) }
@@ -37,23 +37,21 @@ pub fn Survey.new(edit task: Problem) -> Survey {
 pub fn Survey.presses_from(self, state: State) -> Int? { @presses_left.get(@task.outline(state)) }
 
 // `ways` has each node and move that lead here in `presses`.
-type Node { state: State, presses: Int, ways: List<(Size, Move)> = [] }
+type Node { presses: Int, ways: List<(Size, Move)> = [] }
 
 type Graph {
   bound: read Estimate,
-  nodes: List<Node> = [],
-  indexes: Map<State, Size> = Map(),
+  nodes: Map<State, Node> = Map(),
   queue: Heap<(Int, Size)> = Heap(),
 }
 
-fn Graph.offer(edit self, take state: State, presses: Int, way: (Size, Move)?) {
-  index = @indexes.get_or_insert(state, @nodes.size)
-  is_better = index == @nodes.size or presses < @nodes[index].presses
-  if index == @nodes.size { @nodes.push(Node { state, presses }) }
-  edit node = @nodes[index]
-  if is_better {
-    (node.presses, node.ways) = (presses, [])
-    @queue.push((presses + @bound.presses_from(node.state), index), (a, b) => a < b)
+fn Graph.offer(edit self, state: State, presses: Int, way: (Size, Move)?) {
+  count = @nodes.size
+  index = @nodes.position_or_insert(state, Node { presses })
+  edit node = @nodes.value_at(index)
+  if index == count or presses < node.presses {
+    node = Node { presses }
+    @queue.push((presses + @bound.presses_from(state), index), (a, b) => a < b)
   }
 
   if presses == node.presses and way is some(known) { node.ways.push(known) }
@@ -64,7 +62,7 @@ fn Graph.next_goal(edit self, task: Problem, may_stay_toggled: Bool, max_presses
   loop {
     (total, index) = try @queue.pop((a, b) => a < b)
     if max_presses is some(limit) and total > limit { return none }
-    (state, presses) = (@nodes[index].state, @nodes[index].presses)
+    (state, presses) = (copy @nodes.key_at(index), @nodes.value_at(index).presses)
     if total > presses + @bound.presses_from(state) { continue }
     if state.done == task.wanted.size and (may_stay_toggled or state.active.is_settled()) {
       return index
@@ -78,8 +76,8 @@ fn Graph.next_goal(edit self, task: Problem, may_stay_toggled: Bool, max_presses
 
 fn Graph.steps_to(self, goal: Size) -> List<Step> {
   var steps = List<Step>(), at = goal
-  while @nodes[at].ways.first() is some((previous, move)) {
-    steps.push(Step { state: @nodes[previous].state, move })
+  while @nodes.value_at(at).ways.first() is some((previous, move)) {
+    steps.push(Step { state: @nodes.key_at(previous), move })
     at = previous
   }
 
@@ -90,9 +88,9 @@ fn Graph.steps_to(self, goal: Size) -> List<Step> {
 fn Graph.presses_to(self, take goals: List<Size>, total: Int) -> Map<State, Int> {
   var left = Map<State, Int>(), waiting = goals
   while waiting.pop() is some(index) {
-    node = @nodes[index]
-    if left.has(node.state) { continue }
-    left[node.state] = total - node.presses
+    (state, node) = (@nodes.key_at(index), @nodes.value_at(index))
+    if left.has(state) { continue }
+    left[state] = total - node.presses
     for (previous, _) in node.ways { waiting.push(previous) }
   }
 
