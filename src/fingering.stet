@@ -1,5 +1,5 @@
 // A fingering is a list of moves. This module works out what one types, and puts it into words.
-import ./keyboard { Active, Trigger, Keyboard }
+import ./keyboard { Active, Key, Keyboard, Trigger }
 import ./keys { Combination, Modifiers }
 
 // Each combination ends with a tap, or with a touch if it's only modifiers. A touch holds the last
@@ -27,93 +27,148 @@ spec fn is_up_after(moves: [Move], trigger: Trigger) -> Bool {
   moves.count(move => move == :hold(trigger)) == moves.count(move => move == :release(trigger))
 }
 
-spec fn ends_combination(move: Move) -> Bool { move is :tap(_) | :touch(_) }
+fn Move.ends_combination(self) -> Bool { self is :tap(_) | :touch(_) }
+fn Move.is_hold(self) -> Bool { self is :hold(_) | :touch(_) }
+fn Move.is_tap(self) -> Bool { self is :tap(_) | :switch(_) }
 
-// A key is only tapped if each hold of it has been released, and was for an earlier combination.
-pub spec fn never_taps_held_key(moves: [Move]) -> Bool {
+spec fn are_apart(board: Keyboard, one: Trigger, other: Trigger) -> Bool {
+  every key: Key { not (board.presses(one, key) and board.presses(other, key)) }
+}
+
+// A key is only tapped if each hold of it, alone or in a combo, has been released.
+pub spec fn never_taps_held_key(board: Keyboard, moves: [Move]) -> Bool {
   every at in 0..moves.size {
-    if moves[at] is :tap(trigger) {
-      is_up_after(moves[..at], trigger) and is_unused_since_last_combination(moves, at, trigger)
+    if moves[at].is_tap() { are_all_up_after(board, moves[..at], moves[at].trigger()) }
+  }
+}
+
+spec fn are_all_up_after(board: Keyboard, moves: [Move], trigger: Trigger) -> Bool {
+  every held: Trigger { is_up_after(moves, held) or are_apart(board, held, trigger) }
+}
+
+// No key is both held and tapped for one combination, in either order, alone or in a combo.
+pub spec fn never_holds_and_taps(board: Keyboard, moves: [Move]) -> Bool {
+  every second in 0..moves.size {
+    every first in 0..second {
+      if are_hold_and_tap(moves[first], moves[second]) {
+        are_apart(board, moves[first].trigger(), moves[second].trigger())
+          or are_for_two_combinations(moves, first, second)
+      }
     }
   }
 }
 
-spec fn is_unused_since_last_combination(moves: [Move], at: Int, trigger: Trigger) -> Bool {
-  every earlier in 0..min(at, moves.size) {
-    if moves[earlier] == :hold(trigger) {
-      any between in earlier..min(at, moves.size) { ends_combination(moves[between]) }
-    }
-  }
+spec fn are_hold_and_tap(one: Move, other: Move) -> Bool {
+  (one, other) is (:hold(_) | :touch(_), :tap(_) | :switch(_))
+    | (:tap(_) | :switch(_), :hold(_) | :touch(_))
+}
+
+// A new combination begins after each one but the last, whose moves go on while toggles are undone.
+spec fn are_for_two_combinations(moves: [Move], first: Int, second: Int) -> Bool {
+  any end in max(first, 0)..min(second, moves.size) { is_boundary(moves, end) }
+}
+
+spec fn is_boundary(moves: [Move], end: Int) -> Bool {
+  moves.get(end) is some(:tap(_) | :touch(_))
+    and any later in end + 1..moves.size { moves[later] is :tap(_) | :touch(_) }
 }
 
 // The moves after this one undo toggles, and belong to the last combination too.
 fn find_last_ending(moves: [Move]) -> Size? {
-  moves.find_last_where(move => move is :tap(_) | :touch(_))
+  moves.find_last_where(move => move.ends_combination())
 }
 
-// Whether all the trigger's keys are up, and none is part of what's `used`.
-fn is_free(board: Keyboard, trigger: Trigger, active: Active, used: [Trigger]) -> Bool {
-  board.is_up(trigger, active) and not used.any(other => board.share_key(other, trigger))
+// Whether two moves for one combination need different keys.
+fn are_at_odds(earlier: Move, later: Move) -> Bool {
+  match later {
+    :hold(_) => earlier.is_tap()
+    :tap(_) | :switch(_) => earlier.is_hold()
+    :touch(_) => earlier.is_tap() or earlier.is_hold()
+    :release(_) => false
+  }
+}
+
+fn gives_each_key_one_job(board: Keyboard, moves: [Move]) -> Bool {
+  claim if result { never_holds_and_taps(board, moves) }
+
+  last_ending = find_last_ending(moves)
+  var start = 0  // where the moves for this combination begin
+  for at, move in moves {
+    invariant 0 <= start <= at
+    invariant start == 0 or is_boundary(moves, start - 1)
+    invariant every second in 0..at {
+      every first in 0..second {
+        if are_hold_and_tap(moves[first], moves[second]) {
+          are_apart(board, moves[first].trigger(), moves[second].trigger())
+            or are_for_two_combinations(moves, first, second)
+        }
+      }
+    }
+
+    is_reused = moves[start..at].any(earlier => {
+      are_at_odds(earlier, move) and board.share_key(earlier.trigger(), move.trigger())
+    })
+
+    if is_reused { return false }
+    if move.ends_combination() and at != last_ending { start = at + 1 }
+  }
+
+  true
 }
 
 // Plays the moves on the keyboard, and returns what the computer receives. Returns none if a move
 // can't be made, does nothing, or uses one key for two jobs in a combination, or if the moves
 // leave anything armed or toggled.
 pub fn typed_by(board: Keyboard, moves: [Move]) -> List<Combination>? {
-  claim if result is not none { never_taps_held_key(moves) }
+  claim if result is not none {
+    never_taps_held_key(board, moves) and never_holds_and_taps(board, moves)
+  }
 
-  var typed = List<Combination>(), active = Active {}
-  var newly_held = List<Trigger>(), newly_tapped = List<Trigger>()
+  if not gives_each_key_one_job(board, moves) { return none }
   last_ending = find_last_ending(moves)
-  var keeps_modifiers = false
-  spec var start = 0  // where the moves for this combination begin
+
+  // a touch that stays down
+  var typed = List<Combination>(), active = Active {}, touched: Trigger? = none
   for at, move in moves {
-    invariant every trigger: Trigger {
-      moves[..at].count(made => made == :hold(trigger))
-        == moves[..at].count(made => made == :release(trigger))
-          + if active.is_down(trigger) { 1 } else { 0 }
+    invariant every held: Trigger {
+      moves[..at].count(made => made == :hold(held))
+        == moves[..at].count(made => made == :release(held))
+          + if active.is_down(held) and held != touched { 1 } else { 0 }
     }
 
-    invariant 0 <= start <= at and (start == 0 or ends_combination(moves[start - 1]))
-    invariant every since in start..at {
-      if moves[since] is :hold(trigger) { newly_held.has(trigger) }
+    invariant if touched is some(kept) {
+      active.is_down(kept) and last_ending is some(last) and last < at
     }
 
+    invariant every earlier in 0..at {
+      if moves[earlier].is_tap() {
+        are_all_up_after(board, moves[..earlier], moves[earlier].trigger())
+      }
+    }
+
+    trigger = move.trigger()
+    if move is not :release(_) and not board.is_up(trigger, active) { return none }
+    prove if move.is_tap() { are_all_up_after(board, moves[..at], trigger) }
     match move {
-      :hold(trigger) => {
-        if not is_free(board, trigger, active, newly_tapped) { return none }
-        active.hold(trigger, try board.hold_of(trigger, active))
-        newly_held.push(trigger)
-      }
-      :release(trigger) => {
+      :hold(_) => active.hold(trigger, try board.hold_of(trigger, active))
+      :release(_) => {
         if not active.is_down(trigger) { return none }
-        if keeps_modifiers and active.holds_modifiers(trigger) { return none }
-        active.release(trigger)
-      }
-      :switch(trigger) => {
-        tap = try board.tap_of(trigger, active)
-        if not is_free(board, trigger, active, newly_held) or tap is :send(_) { return none }
-        active.tap(tap)
-        newly_tapped.push(trigger)
-      }
-      :tap(trigger) | :touch(trigger) => {
-        if not is_free(board, trigger, active, newly_held) { return none }
-        if move is :tap(_) {
-          tap = try board.tap_of(trigger, active)
-          typed.push(try active.sent_by(tap))
-          active.tap(tap)
-          newly_tapped.push(trigger)
-        } else {
-          if not is_free(board, trigger, active, newly_tapped) { return none }
-          typed.push(try touch_of(board, trigger, active))
-          active.hold(trigger, try board.hold_of(trigger, active))
-          if at == last_ending { keeps_modifiers = true } else { active.release(trigger) }
+        if touched is some(kept) and (trigger == kept or active.holds_modifiers(trigger)) {
+          return none
         }
 
-        if at == last_ending { continue }
-        newly_held.clear()
-        newly_tapped.clear()
-        spec start = at + 1
+        active.release(trigger)
+      }
+      :tap(_) | :switch(_) => {
+        tap = try board.tap_of(trigger, active)
+        if (tap is :send(_)) != (move is :tap(_)) { return none }
+        if take active.sent_by(tap) is some(sent) { typed.push(sent) }
+        active.tap(tap)
+      }
+      :touch(_) => {
+        typed.push(try touch_of(board, trigger, active))
+        active.hold(trigger, try board.hold_of(trigger, active))
+        if at == last_ending { touched = trigger } else { active.release(trigger) }
       }
     }
   }

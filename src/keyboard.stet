@@ -30,7 +30,7 @@ pub data Layer { bindings: List<Binding?> }
 
 // Keys that are pressed together, in order. `by_top_layer` has what they do while each layer is the
 // highest one on.
-pub data Combo { keys: List<Key>, by_top_layer: List<Binding?> }
+pub data Combo { keys: List<Key>, by_top_layer: List<Binding?> } where keys.size >= 2
 
 pub type Hand = left | right
 pub data PhysicalKey { name: Text, hand: Hand }
@@ -70,6 +70,11 @@ pub fn Active.is_on(self, layer: Size) -> Bool {
 }
 
 pub fn Active.top_layer(self) -> Size {
+  claim @is_on(result)
+  claim every layer: Size {
+    if @is_on(layer) { layer <= result }
+  }
+
   var top = max(@armed_layer else 0, @toggled.max() else 0)
   for down in @held {
     if down.hold is :layer(layer) { top = max(top, layer) }
@@ -95,6 +100,10 @@ pub fn Active.modifiers(self) -> Modifiers {
 
 // `held` is kept in order, so that one set of keys is one value.
 pub fn Active.hold(edit self, trigger: Trigger, hold: Hold) {
+  claim every other: Trigger {
+    @is_down(other) == (other == trigger or (old self).is_down(other))
+  }
+
   @held.insert(@held.count(down => down.trigger < trigger), Held { trigger, hold })
   @armed_layer = none
 }
@@ -102,6 +111,11 @@ pub fn Active.hold(edit self, trigger: Trigger, hold: Hold) {
 pub fn Active.release(edit self, trigger: Trigger) { @held.retain(down => down.trigger != trigger) }
 
 pub fn Active.tap(edit self, tap: Tap) {
+  claim @held == old @held
+  claim every layer: Size {
+    (@toggled.has(layer) != (old @toggled).has(layer)) == (tap == :toggle(layer))
+  }
+
   @armed_layer = none
   match tap {
     :send(_) => @armed_modifiers = Modifiers {}
@@ -187,11 +201,21 @@ pub fn Keyboard.presses(self, trigger: Trigger, key: Key) -> Bool {
 }
 
 pub fn Keyboard.share_key(self, one: Trigger, other: Trigger) -> Bool {
+  claim every key: Key {
+    if @presses(one, key) and @presses(other, key) { result }
+  }
+
+  claim if one == other { result }
+
   combo = @combos.get(one - @keys.size) else return @presses(other, one)
   combo.keys.any(key => @presses(other, key))
 }
 
 pub fn Keyboard.is_up(self, trigger: Trigger, active: Active) -> Bool {
+  claim every held: Trigger {
+    if result and active.is_down(held) { not @share_key(held, trigger) }
+  }
+
   not active.held.any(down => @share_key(down.trigger, trigger))
 }
 

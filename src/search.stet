@@ -2,7 +2,7 @@
 //
 // A whole sequence is one search, since a key that stays down saves a press in the next
 // combination.
-import ./fingering { Move, never_taps_held_key, typed_by }
+import ./fingering { Move, never_holds_and_taps, never_taps_held_key, typed_by }
 import ./keyboard { Hand, Keyboard }
 import ./keys { Combination }
 import ./problem { Obstacle, Problem, State, Step }
@@ -12,7 +12,10 @@ pub type Outcome = found(List<Move>) | impossible(Obstacle)
 
 pub fn fewest_presses(board: Keyboard, wanted: [Combination]) -> Outcome {
   claim if result is :found(moves) {
-    typed_by(board, moves) is some(typed) and typed[..] == wanted and never_taps_held_key(moves)
+    typed_by(board, moves) is some(typed)
+      and typed[..] == wanted
+      and never_taps_held_key(board, moves)
+      and never_holds_and_taps(board, moves)
   }
 
   moves = search(board, wanted) catch obstacle { return :impossible(obstacle) }
