@@ -116,6 +116,32 @@ fn gives_each_key_one_job(board: Keyboard, moves: [Move]) -> Bool {
   true
 }
 
+// Returns none if the move does nothing. Only the touch for the last combination stays down.
+pub fn after_move(board: Keyboard, take active: Active, move: Move, is_last: Bool) -> Active? {
+  var next = active
+  match move {
+    :hold(trigger) | :touch(trigger) => next.hold(trigger, try board.hold_of(trigger, next))
+    :tap(trigger) | :switch(trigger) => next.tap(try board.tap_of(trigger, next))
+    :release(trigger) => next.release(trigger)
+  }
+
+  if move is :touch(trigger) and not is_last { next.release(trigger) }
+  next
+}
+
+spec fn active_after(board: Keyboard, moves: [Move], last_ending: Size?) -> Active? {
+  move = moves.last() else return Active {}
+  before = try active_after(board, moves[..moves.size - 1], last_ending)
+  after_move(board, before, move, moves.size - 1 == last_ending)
+}
+
+pub spec fn leaves_nothing_on(board: Keyboard, moves: [Move]) -> Bool {
+  active_after(board, moves, moves.find_last_where(move => move.ends_combination())) is some(left)
+    and left.toggled.is_empty()
+    and left.armed_layer is none
+    and left.armed_modifiers == Modifiers {}
+}
+
 // Plays the moves on the keyboard, and returns what the computer receives. Returns none if a move
 // can't be made, does nothing, or uses one key for two jobs in a combination, or if the moves
 // leave anything armed or toggled.
@@ -123,6 +149,8 @@ pub fn typed_by(board: Keyboard, moves: [Move]) -> List<Combination>? {
   claim if result is not none {
     never_taps_held_key(board, moves) and never_holds_and_taps(board, moves)
   }
+
+  claim if result is not none { leaves_nothing_on(board, moves) }
 
   if not gives_each_key_one_job(board, moves) { return none }
   last_ending = find_last_ending(moves)
@@ -140,6 +168,7 @@ pub fn typed_by(board: Keyboard, moves: [Move]) -> List<Combination>? {
       active.is_down(kept) and last_ending is some(last) and last < at
     }
 
+    invariant active_after(board, moves[..at], last_ending) == active
     invariant every earlier in 0..at {
       if moves[earlier].is_tap() {
         are_all_up_after(board, moves[..earlier], moves[earlier].trigger())
@@ -150,27 +179,22 @@ pub fn typed_by(board: Keyboard, moves: [Move]) -> List<Combination>? {
     if move is not :release(_) and not board.is_up(trigger, active) { return none }
     prove if move.is_tap() { are_all_up_after(board, moves[..at], trigger) }
     match move {
-      :hold(_) => active.hold(trigger, try board.hold_of(trigger, active))
+      :hold(_) => {}
       :release(_) => {
         if not active.is_down(trigger) { return none }
         if touched is some(kept) and (trigger == kept or active.holds_modifiers(trigger)) {
           return none
         }
-
-        active.release(trigger)
       }
-      :tap(_) | :switch(_) => {
-        tap = try board.tap_of(trigger, active)
-        if (tap is :send(_)) != (move is :tap(_)) { return none }
-        if take active.sent_by(tap) is some(sent) { typed.push(sent) }
-        active.tap(tap)
-      }
+      :switch(_) => if board.tap_of(trigger, active) is some(:send(_)) { return none }
+      :tap(_) => typed.push(try active.sent_by(try board.tap_of(trigger, active)))
       :touch(_) => {
         typed.push(try touch_of(board, trigger, active))
-        active.hold(trigger, try board.hold_of(trigger, active))
-        if at == last_ending { touched = trigger } else { active.release(trigger) }
+        if at == last_ending { touched = trigger }
       }
     }
+
+    active = try after_move(board, active, move, at == last_ending)
   }
 
   if active.is_settled() { typed } else { none }

@@ -4,7 +4,7 @@
 // done for watched keys. At first there are none. If the best route then misuses a key, that key is
 // watched and the search starts again. A route that misuses none is the best of all, and if there's
 // no route by the looser rules, there's no fingering.
-import ./fingering { Move, touch_of }
+import ./fingering { Move, after_move, touch_of }
 import ./keyboard { Active, Binding, Hold, Key, Keyboard, Tap, Trigger }
 import ./keys { Combination }
 
@@ -202,17 +202,10 @@ fn Problem.uses_after(self, state: State, trigger: Trigger, is_hold: Bool) -> Li
 fn Problem.ending(self, state: State) -> (Move, Active)? {
   (wanted, last) = (try @wanted.get(state.done), state.last)
   if not @board.is_up(last, state.active) { return none }
-  if @board.tap_of(last, state.active) is some(tap) and state.active.sent_by(tap) == wanted {
-    var active = state.active
-    active.tap(tap)
-    return (:tap(last), active)
-  }
-
-  if touch_of(@board, last, state.active) != wanted { return none }
-  var active = state.active
-  active.hold(last, try @board.hold_of(last, active))
-  if state.done + 1 < @wanted.size { active.release(last) }
-  (:touch(last), active)
+  is_typed = @board.tap_of(last, state.active) is some(tap) and state.active.sent_by(tap) == wanted
+  if not is_typed and touch_of(@board, last, state.active) != wanted { return none }
+  move: Move = if is_typed { :tap(last) } else { :touch(last) }
+  (move, try after_move(@board, state.active, move, state.done + 1 == @wanted.size))
 }
 
 // The rest of this file keeps the search small. It must only rule out moves that a shortest

@@ -2,7 +2,7 @@
 //
 // A whole sequence is one search, since a key that stays down saves a press in the next
 // combination.
-import ./fingering { Move, never_holds_and_taps, never_taps_held_key, typed_by }
+import ./fingering { Move, leaves_nothing_on, never_holds_and_taps, never_taps_held_key, typed_by }
 import ./keyboard { Hand, Keyboard }
 import ./keys { Combination }
 import ./problem { Obstacle, Problem, State, Step }
@@ -16,6 +16,7 @@ pub fn fewest_presses(board: Keyboard, wanted: [Combination]) -> Outcome {
       and typed[..] == wanted
       and never_taps_held_key(board, moves)
       and never_holds_and_taps(board, moves)
+      and leaves_nothing_on(board, moves)
   }
 
   moves = search(board, wanted) catch obstacle { return :impossible(obstacle) }
