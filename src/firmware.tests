@@ -163,3 +163,44 @@ test "a combo may arm or toggle" {
     Use <kbd>Ctrl+F3</kbd> (tap A+S together, tap nav, tap Q, tap E, tap Q+A together).
     """)
 }
+
+test "the list's reasons count what one-shot keys and combos give" {
+  description = """
+    layer base
+    A B
+    layer lost
+    once:Shift(lost) toggle:lost(Ctrl)
+    combo F1(Alt) A B
+    """
+  expect_output(description, """
+    Use <kbd>Meh+F1</kbd> (can't be typed).
+    Use <kbd>Hyper+F1</kbd> (can't be typed).
+
+    ## Shortcuts that this keyboard can't type
+
+    - Meh+F1 (line 1): its keys are in the layout, but no order of presses reaches it
+    - Hyper+F1 (line 2): no key gives Cmd or Win
+    """)
+}
+
+test "a toggle isn't undone by holding the key that was tapped" {
+  expect_output(
+    "layer base\nA toggle:num\nlayer num\n1(out) 2\nlayer out\nxxx toggle:num",
+    """
+      Use <kbd>2</kbd> (tap num, tap num, hold A, tap num).
+      Use <kbd>1 then 2</kbd> (tap num, tap A, tap num, hold A, tap num).
+      Use <kbd>1</kbd> (can't be typed).
+
+      ## Shortcuts that this keyboard can't type
+
+      - 1 (line 3): typing it would leave a layer toggled on
+      """,
+  )
+}
+
+test "a tie goes to the fewest holds, for modifiers alone too" {
+  expect_output(
+    "layer base\nA once:nav\nlayer nav\nShift ___",
+    "Use <kbd>Shift</kbd> (tap nav, hold A).",
+  )
+}
