@@ -32,6 +32,8 @@
   once it's released. Otherwise `Ctrl+X, A` couldn't be typed where holding A gives Ctrl.
 - A move belongs to the next combination that's completed, even if it undoes an earlier one's
   toggle. The moves that undo the last toggles belong to the last combination.
+- A key counts as held for the combination in which it went down. So a layer key may stay down to
+  arm the next combination's modifier, and then be released and tapped for it.
 - A release doesn't use up an armed layer. Arming a modifier twice doesn't cancel or lock it.
 - The computer is taken to use the US layout, so `+` is Shift and `=`, and either a `+` key or those
   two will type it.

@@ -51,12 +51,58 @@ Left     Ctrl+C  xxx    ___
 | `Shift`, `Ctrl+Alt` | gives these modifiers while it's held |
 | `(nav)` | turns that layer on while it's held |
 | `A(Ctrl)`, `Space(nav)` | does one thing when it's tapped and another when it's held |
+| `once:Shift`, `once:Ctrl+Alt`, `once:nav` | arms these modifiers or that layer when it's tapped |
+| `toggle:num` | turns that layer on, or off again, when it's tapped |
 | `___` | does what it does on the layers below |
 | `xxx` | does nothing that a shortcut could use |
 
 As in QMK and ZMK, the first layer is always on, later layers cover earlier ones, and a held key
-keeps the job that it had when you pressed it. Toggled layers, one-shot keys, tap dances and combos
-can't be described.
+keeps the job that it had when you pressed it. Tap dances can't be described.
+
+### One-shot keys, toggles and combos
+
+```
+combo Esc J K
+
+layer base
+once:Shift  once:nav  toggle:num  J     K
+combo Ctrl  1.1 nav
+
+layer nav
+___         ___       ___         Left  Right
+
+layer num
+___         ___       ___         1     2
+```
+
+| Shortcut | Fingering |
+|-|-|
+| `Shift+J` | tap Shift, tap J |
+| `Left` | tap nav, tap J |
+| `Left Right` | hold nav, tap J, tap K |
+| `1` | tap num, tap J, tap num |
+| `Esc` | tap J+K together |
+| `Ctrl+J K` | hold Shift+nav together, tap J, release Shift+nav, tap K |
+
+[examples/split36.layout](examples/split36.layout) is a whole keyboard with all three.
+
+**One-shot keys.** Armed modifiers add up, and last through the next tap that types a key. An armed
+layer is on for just the next hold or tap, whatever that does. Firmware differs on how long a
+one-shot layer lasts, so check yours. Held, the key is an ordinary modifier or layer key. A shortcut
+of modifiers alone is held, and never armed.
+
+**Toggles.** A fingering starts and ends with nothing toggled or armed, so it includes the presses
+that toggle layers off. If only that is impossible, the list says so. A toggle or a one-shot key may
+have its own hold, as in `once:Shift(nav)`, and its legend is what follows the colon.
+
+**Combos.** Write `combo`, what it does, as for any key, and two or more keys. Name each by its
+legend on the first layer, in any spelling, or by row and place, as `2.7`. Before the first `layer`
+line, a combo works on every layer. Under a layer, it works only while that's the highest one on,
+and beats an every-layer combo of the same keys. Its keys all have to be up, and separate moves
+never set it off.
+
+Every tap and hold is a press. Ties go to the fewest releases, then the fewest holds, then the
+fewest keys held by a hand that taps. Each key of a combo counts separately.
 
 ## Spellings that it reads
 
@@ -106,15 +152,18 @@ Proved:
 
 Checked on every run, where a failure would stop the program:
 - Each fingering is played on your layout, move by move, and has to type exactly the shortcut. It's
-  proved that this check passes no fingering that taps a key that's still down, or that was held for
-  the same combination. Picking the highest layer that's on and binds a key is proved too. The rest
-  of how the keyboard is played, and putting the moves into words, are only tested.
+  proved that this check passes no fingering that taps a key that's still down, or that both holds
+  and taps a key for one combination, in either order, alone or in a combo. Nor does it pass one
+  that, as it's played here, leaves anything armed or toggled. Picking the highest layer that's on,
+  for a key or a combo, is proved too, and so is that a toggle flips just its own layer. The rest of
+  how the keyboard is played, and putting the moves into words, are only tested.
 - No two of your keys have the same name.
 
 Only tested:
-- The printed words type the shortcut, no fingering has fewer presses, ties go to the fewest
-  releases and then to the other hand, and a fingering is found whenever there is one. The words are
-  followed on a model that tries every move, on 5,000 keyboards of five keys and four layers.
+- The printed words type the shortcut, no fingering has fewer presses, ties are broken as above, a
+  fingering is found whenever there is one, and the list blames a toggle just when it should. The
+  words are followed on a model that tries every move, on keyboards of five keys and four layers:
+  5,000 plain ones, 500 with one-shot keys and toggles, and 300 with combos too.
 - A key's name means that key to a reader, and no other, on layouts whose legends clash.
 - Plus signs and commas that are keys are told from separators. Shortcuts made of those keys and
   their lookalikes are written in 16 notations and read back: all of up to two combinations, and
@@ -133,3 +182,7 @@ Only tested:
 
 A tutorial with 100,000 shortcuts takes under a second. The search's time can double with each layer
 that can be on together with all the others, and is about a second with 16 of them.
+
+On the 36-key example, 200 different shortcuts take under a second, untypable ones included. With so
+many one-shot keys and combos, one sequence whose combinations each have three or four modifiers can
+take seconds by itself.

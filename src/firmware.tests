@@ -204,3 +204,24 @@ test "a tie goes to the fewest holds, for modifiers alone too" {
     "Use <kbd>Shift</kbd> (tap nav, hold A).",
   )
 }
+
+test "the example in README.md" {
+  description = """
+    combo Esc J K
+    layer base
+    once:Shift  once:nav  toggle:num  J     K
+    combo Ctrl  1.1 nav
+    layer nav
+    ___         ___       ___         Left  Right
+    layer num
+    ___         ___       ___         1     2
+    """
+  expect_output(description, """
+    <kbd>Shift+J</kbd> (tap Shift, tap J).
+    <kbd>Left</kbd> (tap nav, tap J).
+    <kbd>Left Right</kbd> (hold nav, tap J, tap K).
+    <kbd>1</kbd> (tap num, tap J, tap num).
+    <kbd>Esc</kbd> (tap J+K together).
+    <kbd>Ctrl+J K</kbd> (hold Shift+nav together, tap J, release Shift+nav, tap K).
+    """)
+}

@@ -11,9 +11,9 @@ import ./keys { Combination }
 // Why there's no fingering.
 pub type Obstacle = out_of_reach | stays_toggled
 
-// `done` combinations have been typed. The key that will end the next is chosen in advance, so that
-// it's never held for it. `uses` has what the watched keys have done for it, in order of key. Once
-// all are done, the last one's key and uses are kept while toggles are undone.
+// `done` combinations have been typed. `last` will end the next, and is chosen in advance, so that
+// its keys are never held for it. `uses` has what the watched keys have done for it, in order of
+// key. Once all are done, both are kept while toggles are undone.
 pub data State { done: Size, last: Trigger, active: Active, uses: List<Use> = [] }
 
 pub data Use { key: Key, is_hold: Bool }

@@ -1,4 +1,5 @@
-// Finds the fingering with the fewest presses, by Dijkstra's algorithm over the keys that are down.
+// Finds the fingering with the fewest presses, by Dijkstra's algorithm over the keyboard's states.
+// If it has one-shot keys, toggles or combos, a survey first says which states are worth a visit.
 //
 // A whole sequence is one search, since a key that stays down saves a press in the next
 // combination.
@@ -25,8 +26,8 @@ pub fn fewest_presses(board: Keyboard, wanted: [Combination]) -> Outcome {
   :found(moves)
 }
 
-// Each combination takes one tap or touch whatever the fingering, so that one isn't counted. The
-// later fields break ties, in this order. `same_hand` counts keys held by the hand that has to tap.
+// Each combination takes one tap or touch whatever the fingering, so one key of it isn't counted.
+// The later fields break ties, in this order. `same_hand` counts keys held by a hand that taps.
 data Cost { presses: Int = 0, releases: Int = 0, holds: Int = 0, same_hand: Int = 0 }
 
 Cost is Ordered
