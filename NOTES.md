@@ -1,13 +1,10 @@
 # Notes
 
 ## Open questions about the spec
-- **Is a combo one tap or several, for "keys held by a hand that taps"?** It's taken to be a tap of
-  each of its keys, so a key that the right hand holds counts twice against "tap J+K together".
-- **Does the hold that completes a shortcut of modifiers alone count as a tap?** It did in two ways,
-  and old layouts keep their answers, so it does on every layout: ties prefer the other hand for it,
-  and its key can't have been held earlier for that combination.
-- **Can a combo name `LShift` if the first layer has `RShift` too?** They're taken for two spellings
-  of one legend, as `Esc` and `Escape` are, so that's a mistake, and it takes a row and place.
+- **What should `--short` say where holding the left hand's key first would type something else?**
+  F5 on examples/split34.layout needs Bspc, on the right, before Space. Rule 2 comes first, and keys
+  that share a "hold" are always listed left hand first, so these don't share one: the note stays
+  "hold Bspc, hold Space, tap T". "hold Bspc, Space, tap T" would be shorter, but out of that order.
 
 ## Rules that must always hold
 1. I'm never asked to tap a key that I'm holding, or to both hold and tap a key for one combination,
@@ -24,6 +21,7 @@
 9. I'm never told to press a key that the shortcut doesn't ask for, in the wordings with "hold" or
    in spellings like `Ctrl + / -`, `Ctrl (⌘) C`, `Left/Right Shift` and `Left Shift+Right Shift`.
 10. Once I finish a fingering and let go, nothing is armed and no layer is toggled on.
+11. A short note has just the holds, taps and releases of the full one, with none added or lost.
 
 ## Other rules
 - Shortcuts are read from `<kbd>` elements, in Markdown and in HTML.
@@ -43,13 +41,25 @@
   sequence, and a layer key may be released while a modifier from its layer stays down.
 - Among fingerings with the fewest presses, ties go to the fewest releases, then the fewest holds,
   then the fewest keys held by a hand that taps, summed over all taps. Each key of a combo counts
-  separately throughout. The first half of each row is the left hand's, with any middle key.
+  separately throughout, so a key that the right hand holds counts twice against "tap J+K together".
+  The first half of each row is the left hand's, with any middle key.
+- In choosing a fingering, the hold that completes modifiers alone counts as a tap in two ways: ties
+  prefer the other hand for it, and its key can't have been held earlier for that combination.
+- With `--short`, neighboring moves of one kind share a verb, but a combo's move never does. Taps
+  keep their order. Keys that share a "hold" or a "release" go left hand first, then row by row.
+- Holds share a verb only if, in that order, they give the same modifiers and every later press
+  still has its effect. The keys may trade jobs, as two that reach one layer in either order do.
+  Each "hold" takes as many of the full note's next holds as it can, and then the verb is repeated.
+- In a short note, the hold that completes modifiers alone is sorted like any other, and so is its
+  release: "hold O, hold A, release A, tap K" becomes "hold A, O, release A, tap K".
 - A shortcut is typed with exactly its modifiers, and no others.
 - Modifiers alone are held and not tapped, since tapping a dual-role key types something else. No
   modifier is armed at that moment. If they end the shortcut, every key that gives them stays down
   while the last toggles are undone, though layer keys may be held and released.
 - A layer's combo replaces an every-layer combo of the same keys whole, both its tap and its hold.
   A held combo's keys are released together.
+- To a combo, `LShift` and `RShift` are two spellings of one legend, as `Esc` and `Escape` are. If
+  the first layer has both, naming either is a mistake, and it takes a row and place.
 - Left and right modifiers are the same. Cmd, Win, Super and Meta are one modifier, but Emacs's `M-`
   and `Meta-` are Alt. AltGr and the number pad's keys are distinct from Alt and the main keys.
 - Between two modifiers, Left or Right is a side if the first has one too. Otherwise it's an arrow
