@@ -200,21 +200,36 @@ pub fn typed_by(board: Keyboard, moves: [Move]) -> List<Combination>? {
   if active.is_settled() { typed } else { none }
 }
 
-// Whatever is still down after the last move is released without being mentioned.
-pub fn describe(board: Keyboard, moves: [Move]) -> Text {
-  var phrases = List<Text>()
+// Returns the moves as a note gives them, where a touch stays down until its own release. Whatever
+// is still down after the last move is released without being mentioned.
+pub fn spell_out(moves: [Move]) -> List<Move> {
+  var spelled = List<Move>()
   last_ending = find_last_ending(moves)
   for at, move in moves {
-    names = board.keys_of(move.trigger()).map(key => board.keys[key].name[..])
-    name = names.join("+")
-    together = if names.size > 1 { " together" } else { "" }
-    phrases.push(match move {
-      :touch(_) if at != last_ending => "hold {name}{together}, release {name}"
-      :hold(_) | :touch(_) => "hold {name}{together}"
-      :release(_) => "release {name}"
-      :tap(_) | :switch(_) => "tap {name}{together}"
-    })
+    spelled.push(move)
+    if move is :touch(trigger) and at != last_ending { spelled.push(:release(trigger)) }
   }
 
-  phrases.join(", ")
+  spelled
+}
+
+pub type Verb = hold | release | tap
+
+pub fn Move.verb(self) -> Verb {
+  match self {
+    :hold(_) | :touch(_) => :hold
+    :release(_) => :release
+    :tap(_) | :switch(_) => :tap
+  }
+}
+
+// Returns the words that follow the move's verb.
+pub fn describe_keys(board: Keyboard, move: Move) -> Text {
+  names = board.keys_of(move.trigger()).map(key => board.keys[key].name[..])
+  together = if names.size > 1 and move is not :release(_) { " together" } else { "" }
+  "{names.join("+")}{together}"
+}
+
+pub fn describe(board: Keyboard, moves: [Move]) -> Text {
+  spell_out(moves).map(move => "{move.verb().name} {describe_keys(board, move)}").join(", ")
 }
