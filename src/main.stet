@@ -5,7 +5,7 @@ import system
 import ./layout
 import ./marks { Format }
 import ./shortcuts { Capitals }
-import ./tutorial { Part, Warning }
+import ./tutorial { Part, Warning, Wording }
 
 // Prints a tutorial with your own fingering beside each shortcut that's marked with <kbd>.
 data Options {
@@ -13,6 +13,7 @@ data Options {
   tutorial: cli.File?,  // a Markdown or HTML file. Without one, standard input is read
   format: Format?,      // by default, the tutorial's name and first line decide
   exact_case: Bool,     // a capital letter means Shift too, as in Vim and Emacs
+  short: Bool,          // moves of one kind share their verb, as in "hold A, O, tap K, L"
 }
 
 Options is cli.Cli {
@@ -54,7 +55,8 @@ fn run(options: Options) {
   (name, text) = (name_of(options.tutorial), read_text(options.tutorial))
   format = options.format else guess_format(name, text)
   capitals: Capitals = if options.exact_case { :need_shift } else { :are_legends }
-  annotated = tutorial.annotate(board, text, format, capitals)
+  wording: Wording = if options.short { :short } else { :full }
+  annotated = tutorial.annotate(board, text, format, capitals, wording)
   for warning in annotated.warnings {
     say("{name}:{warning.line_number}: left unchanged: {explain(warning)}")
   }

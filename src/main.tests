@@ -49,6 +49,38 @@ test "--exact-case tells G from g" with scenarios {
   })
 }
 
+const home_row = "layer base\nQ W O(Alt) P(Gui)\nA(Ctrl) S(Shift) K L\n"
+
+test "--short is in the help, and works with the other options" with scenarios {
+  with_tool(() => {
+    write_file("home", home_row)
+    input = "<p>Press <kbd>M-K</kbd>.</p>\n"
+    expect run_command("home --format html --short --exact-case", input: input)
+      == CommandResult { stdout: "<p>Press <kbd>M-K</kbd> (hold S, O, tap K).</p>\n" }
+    expect run_command("home --format html --exact-case", input: input)
+      == CommandResult { stdout: "<p>Press <kbd>M-K</kbd> (hold O, hold S, tap K).</p>\n" }
+    expect run_command("--help").stdout.contains("--short")
+  })
+}
+
+test "--short leaves the list and the warnings as they are" with scenarios {
+  with_tool(() => {
+    write_file("home", home_row)
+    input = "Press <kbd>Shift+Alt+W or F5</kbd>.\nPress <kbd>Ctrl+Click</kbd>.\n"
+    stdout = """
+      Press <kbd>Shift+Alt+W or F5</kbd> (Shift+Alt+W: hold S, O, tap W; F5: can't be typed).
+      Press <kbd>Ctrl+Click</kbd>.
+
+      ## Shortcuts that this keyboard can't type
+
+      - F5 (line 1): no key types F5
+
+      """
+    stderr = "fingerings: standard input:2: left unchanged: \"Click\" isn't a known key\n"
+    expect run_command("home --short", input: input) == CommandResult { stdout, stderr }
+  })
+}
+
 test "each failure has its message and exit code" with scenarios {
   with_tool(() => {
     write_file("bad", "layer base\nA(nav)")

@@ -6,9 +6,13 @@ import ./marks { Format }
 import ./mentions { Mention }
 import ./problem { Obstacle }
 import ./search
+import ./short
 import ./shortcuts { Capitals, Shortcut, Unreadable }
 import ./terms { has_unknown }
 import ./untypable { Untypable }
+
+// In a short note, neighboring moves share their verb.
+pub type Wording = full | short
 
 pub type Part = kept([u8]) | note(Text) | list(Text)
 
@@ -40,12 +44,13 @@ spec fn line_at(text: [u8], at: Size) -> Int {
 
 spec fn are_typed_or_listed(
   board: Keyboard,
+  wording: Wording,
   alternatives: [Shortcut],
   line_number: Int,
   missing: Untypable,
 ) -> Bool {
   every shortcut in alternatives {
-    words_for(board, shortcut.combinations) is :words(_)
+    words_for(board, wording, shortcut.combinations) is :words(_)
       or missing.lists(shortcut.combinations, line_number)
   }
 }
@@ -55,6 +60,7 @@ pub fn annotate(
   text: Str,
   format: Format,
   capitals: Capitals = :are_legends,
+  wording: Wording = :full,
 ) -> Annotated {
   // Without what's added, the result is the original.
   claim kept_bytes(result.parts) == text.bytes
@@ -63,24 +69,31 @@ pub fn annotate(
   // Each shortcut that has no fingering is listed, with every line that it's on.
   claim every mention in mentions.find_all(text, format) {
     if shortcuts.read_alternatives(mention.terms, capitals) returns alternatives {
-      are_typed_or_listed(board, alternatives, line_at(text.bytes, mention.start), result.missing)
+      are_typed_or_listed(
+        board,
+        wording,
+        alternatives,
+        line_at(text.bytes, mention.start),
+        result.missing,
+      )
     }
   }
 
   claim result.missing.is_empty() or result.parts.any(part => part is :list(_))
 
   var parts = List<Part>(), kept_to = 0
-  var warnings = List<Warning>(), fingerings = Fingerings { board }, missing = Untypable.new()
+  var warnings = List<Warning>(), missing = Untypable.new()
+  var fingerings = Fingerings { board, wording }
   var line_number = 1, counted_to = 0
   found = mentions.find_all(text, format)
   for at, mention in found {
     invariant 0 <= kept_to <= text.size and kept_bytes(parts) == text.bytes[..kept_to]
     invariant 0 <= counted_to <= text.size and line_number == line_at(text.bytes, counted_to)
     invariant has_no_stray_note(parts, found)
-    invariant fingerings.board == board
+    invariant fingerings.board == board and fingerings.wording == wording
     invariant every earlier in found[..at] {
       if shortcuts.read_alternatives(earlier.terms, capitals) returns read {
-        are_typed_or_listed(board, read, line_at(text.bytes, earlier.start), missing)
+        are_typed_or_listed(board, wording, read, line_at(text.bytes, earlier.start), missing)
       }
     }
 
@@ -116,8 +129,10 @@ fn write_note(
   alternatives: [Shortcut],
   line_number: Int,
 ) -> Text {
-  claim fingerings.board == old fingerings.board
-  claim are_typed_or_listed(fingerings.board, alternatives, line_number, missing)
+  claim fingerings.board == old fingerings.board and fingerings.wording == old fingerings.wording
+  claim are_typed_or_listed(
+    fingerings.board, fingerings.wording, alternatives, line_number, missing,
+  )
   claim every other: List<Combination> {
     every line: Int {
       if (old missing).lists(other, line) { missing.lists(other, line) }
@@ -148,20 +163,22 @@ fn as_lines_after(text: Str, lines: Str) -> Text {
 
 type Answer = words(Text) | impossible(Obstacle)
 
-fn words_for(board: Keyboard, combinations: [Combination]) -> Answer {
+fn words_for(board: Keyboard, wording: Wording, combinations: [Combination]) -> Answer {
   match search.fewest_presses(board, combinations) {
+    :found(moves) if wording == :short => :words(short.describe(board, moves))
     :found(moves) => :words(fingering.describe(board, moves))
     :impossible(obstacle) => :impossible(obstacle)
   }
 }
 
 // The fingerings found so far, in words, since a tutorial repeats its shortcuts.
-type Fingerings { board: Keyboard, known: Map<List<Combination>, Answer> = Map() }
-  claim every combinations, words in @known { words == words_for(@board, combinations) }
+type Fingerings { board: Keyboard, wording: Wording, known: Map<List<Combination>, Answer> = Map() }
+  claim every combinations, words in @known { words == words_for(@board, @wording, combinations) }
 
 fn Fingerings.find(edit self, combinations: [Combination]) -> Answer {
   // A shortcut that's repeated gets the fingering that a new search would give.
-  claim result == words_for(@board, combinations) and @board == old @board
+  claim result == words_for(@board, @wording, combinations)
+  claim @board == old @board and @wording == old @wording
 
-  @known.get_or_insert_by(combinations, () => words_for(@board, combinations))
+  @known.get_or_insert_by(combinations, () => words_for(@board, @wording, combinations))
 }

@@ -1,0 +1,58 @@
+// Words a fingering so that neighboring moves share their verb, as in "hold A, O, tap K, L".
+import ./fingering { Move, after_move, describe_keys, spell_out }
+import ./keyboard { Active, Keyboard }
+
+// Moves that share one verb, in the order that they're read and made.
+type Phrase = List<Move>
+
+pub fn describe(board: Keyboard, moves: [Move]) -> Text {
+  worded = phrases_of(board, spell_out(moves)).map(phrase => {
+    "{phrase[0].verb().name} {phrase.map(move => describe_keys(board, move)).join(", ")}"
+  })
+
+  worded.join(", ")
+}
+
+fn phrases_of(board: Keyboard, moves: [Move]) -> List<Phrase> {
+  var phrases = List<Phrase>(), active = Active {}, done = 0
+  while done < moves.size {
+    phrase = next_phrase(board, active, moves[done..])
+    active = after_moves(board, active, phrase) else panic("a move of a short note does nothing")
+    done += phrase.size
+    phrases.push(phrase)
+  }
+
+  phrases
+}
+
+// Returns as many of the first moves as can share a verb. Only holds can be spoiled by sorting,
+// since a key's job depends on the layers that are on as it goes down.
+fn next_phrase(board: Keyboard, active: Active, moves: [Move]) -> Phrase {
+  require not moves.is_empty()
+
+  verb = moves[0].verb()
+  end = moves.find_where(move => move.verb() != verb or board.size_of(move.trigger()) > 1)
+  for size in reverse 2..=(end else moves.size) {
+    if verb == :tap { return moves[..size] }
+    sorted = left_hand_first(board, moves[..size])
+    if verb == :release or can_replace(board, active, sorted, moves) { return sorted }
+  }
+
+  moves[..1]
+}
+
+fn left_hand_first(board: Keyboard, moves: [Move]) -> List<Move> {
+  moves.sorted_by(move => (board.keys[move.trigger()].hand == :right, move.trigger()))
+}
+
+// Whether `holds` can be made in place of the first moves.
+fn can_replace(board: Keyboard, active: Active, holds: [Move], moves: [Move]) -> Bool {
+  after_moves(board, active, holds) == after_moves(board, active, moves[..holds.size])
+}
+
+// Returns none if a move does nothing. The moves are spelled out, so every touch stays down.
+fn after_moves(board: Keyboard, take active: Active, moves: [Move]) -> Active? {
+  var next = active
+  for move in moves { next = try after_move(board, next, move, is_last: true) }
+  next
+}

@@ -1,0 +1,104 @@
+import ./layout
+import ./tutorial
+
+const split34: Str = embed "../examples/split34.layout"
+
+const home_row = """
+  layer base
+  Q        W         O(Alt)  P(Gui)
+  A(Ctrl)  S(Shift)  K       L
+  """
+
+fn note(description: Str, shortcut: Str) -> Text {
+  text = "<kbd>{shortcut}</kbd>"
+  parts = tutorial.annotate(layout.parse(description), text, :markdown, wording: :short).parts
+  [_, :note(added), ..] = parts else panic("{shortcut} has no note")
+  added.trim_prefix(" (").trim_suffix(")")
+}
+
+test "holds and releases go left hand first, and then row by row" {
+  expect note(home_row, "Q") == "tap Q"
+  expect note(home_row, "Ctrl+K") == "hold A, tap K"
+  expect note(home_row, "Ctrl+Alt+Q") == "hold A, O, tap Q"
+  expect note(home_row, "Cmd+Shift+Alt+Ctrl+L") == "hold A, S, O, P, tap L"
+  expect note(home_row, "Ctrl+Alt+K, L, Q") == "hold A, O, tap K, release A, O, tap L, Q"
+  expect note("layer base\nQ W(Alt) P(Gui)\nA(Ctrl) S L(Shift)", "Hyper+Q")
+    == "hold W, A, P, L, tap Q"
+}
+
+test "only neighbors share a verb, and a key that's tapped twice is named twice" {
+  expect note(home_row, "Ctrl+K Ctrl+K") == "hold A, tap K, K"
+  expect note(home_row, "Alt+K Ctrl+Alt+W") == "hold O, tap K, hold A, tap W"
+}
+
+test "taps keep their order, whether they type, arm or toggle" {
+  description = """
+    layer base
+    once:Shift  once:sym  toggle:num  J    K          P
+    layer sym
+    ___         ___       ___         xxx  once:Ctrl  xxx
+    layer num
+    ___         ___       ___         1    2          xxx
+    """
+  expect note(description, "Ctrl+P") == "tap sym, K, P"
+  expect note(description, "Ctrl+Shift+P") == "tap Shift, sym, K, P"
+  expect note(description, "2 1") == "tap num, K, J, num"
+  expect note(description, "Shift+J") == "tap Shift, J"
+}
+
+test "a combo's move keeps its own verb and its place" {
+  description = "combo Esc J K\ncombo Alt D F\nlayer base\nonce:Ctrl D F J K L"
+  expect note(description, "Ctrl+Esc, L, D") == "tap Ctrl, tap J+K together, tap L, D"
+  expect note(description, "Alt+L, K, J") == "hold D+F together, tap L, release D+F, tap K, J"
+  expect note(description, "Esc Esc") == "tap J+K together, tap J+K together"
+}
+
+test "no key is sorted past a combo" {
+  board = layout.parse("combo Alt D F\nlayer base\nCtrl D F Shift")
+  (ctrl, shift, alt) = (0, 3, 4)
+  holds: List<Move> = [:hold(shift), :hold(alt), :hold(ctrl)]
+  expect describe(board, holds + holds.map(move => Move.release(move.trigger())))
+    == "hold Shift, hold D+F together, hold Ctrl, release Shift, release D+F, release Ctrl"
+}
+
+test "keys keep their names, and alternatives their labels" {
+  description = "layer base\nQ Ctrl+Z(Gui) Space(Alt) P\nSpace(Ctrl) S K L"
+  expect note(description, "Ctrl/Cmd+Alt+K").split_text("; ") == [
+    "Ctrl+Alt+K: hold left Space, right Space, tap K",
+    "Cmd+Alt+K: hold row 1 key 2, right Space, tap K",
+  ]
+}
+
+test "modifiers alone are sorted like other holds" {
+  expect note(home_row, "Ctrl+Alt") == "hold A, O"
+  expect note(home_row, "Ctrl+Alt then K") == "hold A, O, release A, O, tap K"
+  expect note(home_row, "Ctrl+Alt then Alt+K") == "hold A, O, release A, tap K"
+}
+
+test "a key is never held before the layer that it needs" {
+  expect note(split34, "F5") == "hold Bspc, hold Space, tap T"
+  expect note(split34, "F5 A") == "hold Bspc, hold Space, tap T, release Space, Bspc, tap A"
+}
+
+test "a key is never held after a layer that hides it" {
+  hidden = each("xxx", "Alt", "Down")
+  expect note("layer base\n(nav) A B K(Ctrl)\nlayer nav\n___ Up ___ {hidden}", "Ctrl+Up")
+    == "hold K, hold nav, tap A"
+}
+
+test "an armed layer still goes to the hold that needs it" {
+  board = layout.parse("layer base\nA(Ctrl) once:sym B K\nlayer sym\n___ ___ ___ Alt")
+  (a, sym, b, k) = (0, 1, 2, 3)
+  expect describe(board, [:switch(sym), :hold(k), :hold(a), :tap(b)])
+    == "tap sym, hold K, hold A, tap B"
+}
+
+test "holds that can't all share a verb share it where they can" {
+  description = """
+    layer base
+    A     S      D  J   K(Alt)  (nav)
+    layer nav
+    Ctrl  Shift  D  Up  xxx     ___
+    """
+  expect note(description, "Ctrl+Shift+Alt+Up") == "hold K, nav, hold A, S, tap J"
+}
