@@ -1,6 +1,7 @@
 // Words a fingering so that neighboring moves share their verb, as in "hold A, O, tap K, L".
 import ./fingering { Move, after_move, describe_keys, spell_out }
-import ./keyboard { Active, Keyboard }
+import ./keyboard { Active, Keyboard, Tap }
+import ./keys { Modifiers }
 
 // Moves that share one verb, in the order that they're read and made.
 type Phrase = List<Move>
@@ -45,9 +46,38 @@ fn left_hand_first(board: Keyboard, moves: [Move]) -> List<Move> {
   moves.sorted_by(move => (board.keys[move.trigger()].hand == :right, move.trigger()))
 }
 
-// Whether `holds` can be made in place of the first moves.
+// Whether `holds` can be made in place of the first moves. They may leave other layers on, or give
+// the keys other jobs, so the rest is played both ways for as long as the two differ.
 fn can_replace(board: Keyboard, active: Active, holds: [Move], moves: [Move]) -> Bool {
-  after_moves(board, active, holds) == after_moves(board, active, moves[..holds.size])
+  var original = after_moves(board, active, moves[..holds.size]) else return false
+  var changed = after_moves(board, active, holds) else return false
+  if changed.modifiers() != original.modifiers() { return false }
+  for move in moves[holds.size..] {
+    if changed == original { break }
+    if effect_of(board, changed, move) != effect_of(board, original, move) { return false }
+    original = after_moves(board, original, [move]) else return false
+    changed = after_moves(board, changed, [move]) else return false
+  }
+
+  true
+}
+
+// What a move does, apart from which layer it holds. `under` are the modifiers that were on before.
+type Effect = release | hold(under: Modifiers, added: Modifiers) | tap(under: Modifiers, tap: Tap)
+
+fn effect_of(board: Keyboard, active: Active, move: Move) -> Effect? {
+  under = active.modifiers()
+  match move.verb() {
+    :release => :release
+    :hold => match try board.hold_of(move.trigger(), active) {
+      :modifiers(added) => :hold(under, added)
+      :layer(_) => :hold(under, Modifiers {})
+    }
+    :tap => {
+      tap = try board.tap_of(move.trigger(), active)
+      :tap(under, if active.sent_by(tap) is some(sent) { :send(sent) } else { tap })
+    }
+  }
 }
 
 // Returns none if a move does nothing. The moves are spelled out, so every touch stays down.

@@ -102,3 +102,57 @@ test "holds that can't all share a verb share it where they can" {
     """
   expect note(description, "Ctrl+Shift+Alt+Up") == "hold K, nav, hold A, S, tap J"
 }
+
+// Either order of the layer keys turns on `both`, but the layer that shows through it differs.
+const tri_layer = """
+  layer base
+  A        B    C    (raise)
+  (lower)  D    E    F
+  layer lower
+  xxx      1    Alt  (both)
+  ___      xxx  xxx  xxx
+  layer raise
+  xxx      2    Gui  ___
+  (both)   xxx  3    xxx
+  layer both
+  F1       ___  ___  ___
+  ___      xxx  xxx  xxx
+  """
+
+test "keys that reach a layer in either order share their verb" {
+  expect note(tri_layer, "F1") == "hold lower, raise, tap A"
+
+  (a, raise, lower, d) = (0, 3, 4, 5)
+  moves: List<Move> = [
+    :hold(raise),
+    :hold(lower),
+    :tap(a),
+    :release(raise),
+    :release(lower),
+    :tap(d),
+  ]
+  expect describe(layout.parse(tri_layer), moves)
+    == "hold lower, raise, tap A, release lower, raise, tap D"
+}
+
+test "they don't if a later tap, hold or release depends on which was first" {
+  expect note(tri_layer, "F1 2") == "hold raise, hold lower, tap A, B"
+  expect note(tri_layer, "F1 then Cmd") == "hold raise, hold lower, tap A, hold C"
+  expect note(tri_layer, "F1 3") == "hold raise, hold lower, tap A, release lower, tap E"
+}
+
+test "a sorted hold leaves no layer toggled on" {
+  board = layout.parse("""
+    layer base
+    (lower)  A    toggle:num    (raise)
+    layer num
+    ___      ___  ___           ___
+    layer lower
+    ___      1    toggle:raise  ___
+    layer raise
+    (num)    1    ___           ___
+    """)
+  (lower, a, num, raise) = (0, 1, 2, 3)
+  expect describe(board, [:switch(num), :hold(raise), :hold(lower), :tap(a), :switch(num)])
+    == "tap num, hold raise, hold lower, tap A, num"
+}
