@@ -43,15 +43,17 @@
   then the fewest keys held by a hand that taps, summed over all taps. Each key of a combo counts
   separately throughout, so a key that the right hand holds counts twice against "tap J+K together".
   The first half of each row is the left hand's, with any middle key.
-- In choosing a fingering, the hold that completes modifiers alone counts as a tap in two ways: ties
-  prefer the other hand for it, and its key can't have been held earlier for that combination.
+- The hold that completes modifiers alone counts as a tap in two ways: ties prefer the other hand
+  for it, and its key can't have been held earlier for that combination.
 - With `--short`, neighboring moves of one kind share a verb, but a combo's move never does. Taps
   keep their order. Keys that share a "hold" or a "release" go left hand first, then row by row.
 - Holds share a verb only if, in that order, they give the same modifiers and every later press
   still has its effect. The keys may trade jobs, as two that reach one layer in either order do.
   Each "hold" takes as many of the full note's next holds as it can, and then the verb is repeated.
 - In a short note, the hold that completes modifiers alone is sorted like any other, and so is its
-  release: "hold O, hold A, release A, tap K" becomes "hold A, O, release A, tap K".
+  release: "hold O, hold A, release A, tap K" becomes "hold A, O, release A, tap K". The last hold
+  to add a modifier then completes them. The holds don't share a verb if its key was held earlier
+  for that combination, or if a layer key would come after it and then be tapped for the next one.
 - A shortcut is typed with exactly its modifiers, and no others.
 - Modifiers alone are held and not tapped, since tapping a dual-role key types something else. No
   modifier is armed at that moment. If they end the shortcut, every key that gives them stays down

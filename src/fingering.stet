@@ -27,7 +27,7 @@ spec fn is_up_after(moves: [Move], trigger: Trigger) -> Bool {
   moves.count(move => move == :hold(trigger)) == moves.count(move => move == :release(trigger))
 }
 
-fn Move.ends_combination(self) -> Bool { self is :tap(_) | :touch(_) }
+pub fn Move.ends_combination(self) -> Bool { self is :tap(_) | :touch(_) }
 fn Move.is_hold(self) -> Bool { self is :hold(_) | :touch(_) }
 fn Move.is_tap(self) -> Bool { self is :tap(_) | :switch(_) }
 
@@ -88,7 +88,7 @@ fn are_at_odds(earlier: Move, later: Move) -> Bool {
   }
 }
 
-fn gives_each_key_one_job(board: Keyboard, moves: [Move]) -> Bool {
+pub fn gives_each_key_one_job(board: Keyboard, moves: [Move]) -> Bool {
   claim if result { never_holds_and_taps(board, moves) }
 
   last_ending = find_last_ending(moves)

@@ -1,5 +1,5 @@
 // Words a fingering so that neighboring moves share their verb, as in "hold A, O, tap K, L".
-import ./fingering { Move, after_move, describe_keys, spell_out }
+import ./fingering { Move, after_move, describe_keys, gives_each_key_one_job, spell_out, touch_of }
 import ./keyboard { Active, Keyboard, Tap }
 import ./keys { Modifiers }
 
@@ -15,11 +15,11 @@ pub fn describe(board: Keyboard, moves: [Move]) -> Text {
 }
 
 fn phrases_of(board: Keyboard, moves: [Move]) -> List<Phrase> {
-  var phrases = List<Phrase>(), active = Active {}, done = 0
-  while done < moves.size {
-    phrase = next_phrase(board, active, moves[done..])
+  var phrases = List<Phrase>(), made = List<Move>(), active = Active {}
+  while made.size < moves.size {
+    phrase = next_phrase(board, active, made, moves[made.size..])
     active = after_moves(board, active, phrase) else panic("a move of a short note does nothing")
-    done += phrase.size
+    made.extend(phrase)
     phrases.push(phrase)
   }
 
@@ -28,7 +28,7 @@ fn phrases_of(board: Keyboard, moves: [Move]) -> List<Phrase> {
 
 // Returns as many of the first moves as can share a verb. Only holds can be spoiled by sorting,
 // since a key's job depends on the layers that are on as it goes down.
-fn next_phrase(board: Keyboard, active: Active, moves: [Move]) -> Phrase {
+fn next_phrase(board: Keyboard, active: Active, made: [Move], moves: [Move]) -> Phrase {
   require not moves.is_empty()
 
   verb = moves[0].verb()
@@ -36,7 +36,10 @@ fn next_phrase(board: Keyboard, active: Active, moves: [Move]) -> Phrase {
   for size in reverse 2..=(end else moves.size) {
     if verb == :tap { return moves[..size] }
     sorted = left_hand_first(board, moves[..size])
-    if verb == :release or can_replace(board, active, sorted, moves) { return sorted }
+    if verb == :release { return sorted }
+    if not can_replace(board, active, sorted, moves) { continue }
+    holds = with_touch_moved(board, active, sorted)
+    if keeps_jobs_apart(board, made, holds, moves[size..]) { return holds }
   }
 
   moves[..1]
@@ -78,6 +81,32 @@ fn effect_of(board: Keyboard, active: Active, move: Move) -> Effect? {
       :tap(under, if active.sent_by(tap) is some(sent) { :send(sent) } else { tap })
     }
   }
+}
+
+// If the holds complete modifiers alone, the last one that adds a modifier becomes the touch.
+fn with_touch_moved(board: Keyboard, active: Active, sorted: [Move]) -> List<Move> {
+  if not sorted.any(move => move is :touch(_)) { return sorted }
+  var before = active, last = 0
+  for at, move in sorted {
+    if touch_of(board, move.trigger(), before) is not none { last = at }
+    before = after_moves(board, before, [move]) else panic("a sorted hold does nothing")
+  }
+
+  var holds = sorted.map(move => Move.hold(move.trigger()))
+  holds[last] = :touch(sorted[last].trigger())
+  holds
+}
+
+// A touch can't fall to a key that was held earlier, and a hold that's sorted past it belongs to
+// the next combination, which may tap that key. So this checks the moves for those two.
+fn keeps_jobs_apart(board: Keyboard, made: [Move], holds: [Move], rest: [Move]) -> Bool {
+  start = made.find_last_where(move => move.ends_combination()).map(at => at + 1) else 0
+  end = match rest.find_where(move => move.ends_combination()) {
+    some(at) if rest[at + 1..].any(move => move.ends_combination()) => at + 1
+    else => rest.size
+  }
+
+  gives_each_key_one_job(board, made[start..] + holds + rest[..end])
 }
 
 // Returns none if a move does nothing. The moves are spelled out, so every touch stays down.

@@ -156,3 +156,19 @@ test "a sorted hold leaves no layer toggled on" {
   expect describe(board, [:switch(num), :hold(raise), :hold(lower), :tap(a), :switch(num)])
     == "tap num, hold raise, hold lower, tap A, num"
 }
+
+test "a hold isn't sorted into a combination that taps its key" {
+  description = "layer base\nCtrl X A Space(nav)\nlayer nav\n___ once:Alt ___ ___"
+  expect note(description, "Ctrl then Alt+Space")
+    == "hold Space, hold Ctrl, release Ctrl, tap X, release Space, tap Space"
+
+  (ctrl, x, a, space) = (0, 1, 2, 3)
+  moves: List<Move> = [:hold(space), :touch(ctrl), :switch(x), :release(space), :tap(a)]
+  expect describe(layout.parse(description), moves)
+    == "hold Ctrl, Space, release Ctrl, tap X, release Space, tap A"
+}
+
+test "modifiers alone aren't completed by a key that was held earlier for them" {
+  description = "layer base\nZ Y X(one)\nlayer one\nxxx (two) ___\nlayer two\nShift ___ Ctrl"
+  expect note(description, "Ctrl+Shift") == "hold X, hold Y, release X, hold X, hold Z"
+}
