@@ -4,7 +4,7 @@
 import random
 import ./layout
 import ./reader { Move, Verb }
-import ./tutorial
+import ./tutorial { Wording }
 
 const key_count = 5
 const layer_count = 4
@@ -285,10 +285,59 @@ fn play(board: Board, goals: [Goal], moves: [Move]) -> Effort? {
   if hands.has_finished(goals) { effort } else { none }
 }
 
+// Plays moves just as they're written, so the hold that completes modifiers alone may stay down.
+fn types_as_written(board: Board, goals: [Goal], moves: [Move]) -> Bool {
+  var hands = at_rest
+  for move in moves {
+    is_touch = move.verb == :hold
+      and after_move(board, goals, hands, Move { ..move, verb: :touch }) is not none
+    hands = after_move(board, goals, hands, move) else return false
+    if not is_touch { continue }
+    hands.done += 1
+    if hands.done < goals.size {
+      (hands.was_held, hands.was_tapped) = (at_rest.was_held, at_rest.was_tapped)
+    }
+  }
+
+  hands.has_finished(goals)
+}
+
+// A move of a full note, and the words after its verb.
+data Written { move: Move, names: Text }
+
+// Gives each verb the most moves that still type the goals once they're sorted. There's one row, so
+// the keys' own order has the left hand's first.
+fn shortened(board: Board, goals: [Goal], note: Str, legends: List<Text>) -> Text {
+  var all = note.split_text(", ").map(words => {
+    some([move]) = reader.moves_in(words, [legends]) else panic("can't follow {words}")
+    Written { move, names: words.trim_prefix("{move.verb.name} ") }
+  })
+
+  var phrases = List<Text>(), start = 0
+  while start < all.size {
+    verb = all[start].move.verb
+    var best = copy all[start..start + 1]
+    for end in start + 2..=all.size {
+      var group = copy all[start..end]
+      if group.any(one => one.move.verb != verb or one.move.keys.size > 1) { break }
+      if verb != :tap { group.sort_by(one => one.move.keys[0]) }
+      whole = all[..start] + group + all[end..]
+      if types_as_written(board, goals, whole.map(one => one.move)) { best = group }
+    }
+
+    phrases.push("{verb.name} {best.map(one => one.names).join(", ")}")
+    all = all[..start] + best + all[start + best.size..]
+    start += best.size
+  }
+
+  expect (note, types_as_written(board, goals, all.map(one => one.move))) == (note, true)
+  phrases.join(", ")
+}
+
 // Returns the note, and whether the list blames a toggle.
-fn note_for(description: Str, shortcut: Str) -> (Text, Bool) {
+fn note_for(description: Str, shortcut: Str, wording: Wording) -> (Text, Bool) {
   text = "<kbd>{shortcut}</kbd>"
-  parts = tutorial.annotate(layout.parse(description), text, :markdown).parts
+  parts = tutorial.annotate(layout.parse(description), text, :markdown, wording: wording).parts
   [:kept(before), :note(note), ..] = parts else panic("{shortcut} has no note")
   expect before == text.bytes
   blames_toggle = parts.any(part => part is :list(list) and list.contains("a layer toggled on"))
@@ -313,18 +362,21 @@ fn compare(board: Board, goals: [Goal], spelling: Spelling) -> List<Move>? {
   }
 
   shortcut = goals.map(goal => spelling.of_goal(goal)).join(" then ")
-  (note, blames_toggle) = note_for(description, shortcut)
+  (note, blames_toggle) = note_for(description, shortcut, :full)
+  short = note_for(description, shortcut, :short)
   context = "{shortcut} ({note}) on {description}"
   verdict = least_by_model(board, goals)
   expect (context, blames_toggle) == (context, verdict == :stays_toggled)
   :least(least) = verdict else {
     expect (context, note) == (context, "can't be typed")
+    expect (context, short) == (context, (note, blames_toggle))
     return none
   }
 
-  moves = reader.moves_in(note, [board.grid[0].map(cell => spelling.of_legend(cell))])
-    else panic("can't follow {context}")
+  legends = board.grid[0].map(cell => spelling.of_legend(cell))
+  moves = reader.moves_in(note, [legends]) else panic("can't follow {context}")
   expect (context, play(board, goals, moves)) == (context, least)
+  expect (context, short.0) == (context, shortened(board, goals, note, legends))
   moves
 }
 
