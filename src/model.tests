@@ -132,6 +132,12 @@ data Hands {
 
 const at_rest = Hands {}
 
+fn Hands.modifiers(self) -> u8 {
+  var modifiers = @armed
+  for down in @down { modifiers |= down?.held else 0 }
+  modifiers
+}
+
 fn Hands.has_typed(self, goals: [Goal]) -> Bool {
   @done == goals.size and @armed == 0 and @armed_layer == 0
 }
@@ -170,8 +176,8 @@ fn after_move(board: Board, goals: [Goal], hands: Hands, move: Move) -> Hands? {
   cell = board.cell_of(move.keys, hands)
   (was_held, was_tapped) =
     (move.keys.any(key => hands.was_held[key]), move.keys.any(key => hands.was_tapped[key]))
-  var modifiers = hands.armed, next = hands
-  for down in hands.down { modifiers |= down?.held else 0 }
+  modifiers = hands.modifiers()
+  var next = hands
   if move.verb != :release { next.armed_layer = 0 }
   match move.verb {
     :release => {
@@ -287,14 +293,23 @@ fn play(board: Board, goals: [Goal], moves: [Move]) -> Effort? {
 
 // Plays moves just as they're written, so the hold that completes modifiers alone may stay down.
 fn types_as_written(board: Board, goals: [Goal], moves: [Move]) -> Bool {
-  var hands = at_rest
+  var hands = at_rest, alone: u8? = none
   for move in moves {
+    // Modifiers alone only end when one of them is released.
+    if move.verb != :release and alone.take() == hands.modifiers() { return false }
+
+    // A modifier that goes down and up again for no combination is a shortcut of its own.
+    key = move.keys[0]
+    is_stray = move.verb == :release and hands.was_held[key] and hands.down[key]?.held != 0
+    if is_stray and hands.done < goals.size { return false }
+
     is_touch = move.verb == :hold
       and after_move(board, goals, hands, Move { ..move, verb: :touch }) is not none
     hands = after_move(board, goals, hands, move) else return false
     if not is_touch { continue }
     hands.done += 1
     if hands.done < goals.size {
+      alone = hands.modifiers()
       (hands.was_held, hands.was_tapped) = (at_rest.was_held, at_rest.was_tapped)
     }
   }

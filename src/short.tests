@@ -172,3 +172,22 @@ test "modifiers alone aren't completed by a key that was held earlier for them" 
   description = "layer base\nZ Y X(one)\nlayer one\nxxx (two) ___\nlayer two\nShift ___ Ctrl"
   expect note(description, "Ctrl+Shift") == "hold X, hold Y, release X, hold X, hold Z"
 }
+
+test "sorted holds give all of their modifiers, even if a later hold would make up for them" {
+  description = """
+    layer base
+    xxx  B  Shift        C            (nav)
+    layer nav
+    A    B  (Alt+Shift)  (Alt+Shift)  ___
+    """
+  (a, shift, c, nav) = (0, 2, 3, 4)
+  expect describe(layout.parse(description), [:hold(nav), :touch(shift), :hold(c), :tap(a)])
+    == "hold nav, hold Shift, release Shift, hold C, tap row 1 key 1"
+}
+
+test "keys don't trade jobs if a modifier alone would then never be released" {
+  description = "layer base\nA(nav) B K(nav)\nlayer nav\nAlt Up Alt"
+  (a, b, k) = (0, 1, 2)
+  expect describe(layout.parse(description), [:hold(k), :touch(a), :hold(a), :tap(b)])
+    == "hold K, hold A, release A, hold A, tap B"
+}
