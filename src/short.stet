@@ -1,6 +1,8 @@
 // Words a fingering so that neighboring moves share their verb, as in "hold A, O, tap K, L".
-import ./fingering { Move, after_move, describe_keys, gives_each_key_one_job, spell_out, touch_of }
-import ./keyboard { Active, Keyboard, Tap }
+import ./fingering {
+  Move, Verb, after_move, describe_keys, gives_each_key_one_job, spell_out, touch_of,
+}
+import ./keyboard { Active, Keyboard, Tap, Trigger }
 import ./keys { Modifiers }
 
 // Moves that share one verb, in the order that they're read and made.
@@ -14,9 +16,53 @@ pub fn describe(board: Keyboard, moves: [Move]) -> Text {
   worded.join(", ")
 }
 
+spec fn times_in(moves: [Move], verb: Verb, trigger: Trigger) -> Int {
+  moves.count(move => move.verb() == verb and move.trigger() == trigger)
+}
+
+spec fn are_same_moves(one: [Move], other: [Move]) -> Bool {
+  every verb: Verb {
+    every trigger: Trigger {
+      times_in(one, verb, trigger) == times_in(other, verb, trigger)
+    }
+  }
+}
+
+// Taps and combos keep their places, and nothing crosses one, so the same keys are down for each.
+spec fn keeps_places(board: Keyboard, made: [Move], moves: [Move]) -> Bool {
+  made.size <= moves.size and every at in 0..made.size {
+    if moves[at].verb() == :tap or board.size_of(moves[at].trigger()) > 1 {
+      made[at] == moves[at] and are_same_moves(made[..at], moves[..at])
+    }
+  }
+}
+
+spec fn may_precede(board: Keyboard, one: Trigger, other: Trigger) -> Bool {
+  (some(first), some(second)) = (board.keys.get(one), board.keys.get(other)) else return false
+  if first.hand == second.hand { one <= other } else { first.hand == :left }
+}
+
+spec fn is_phrase(board: Keyboard, phrase: [Move]) -> Bool {
+  not phrase.is_empty() and every at in 1..phrase.size {
+    (one, other) = (phrase[at - 1].trigger(), phrase[at].trigger())
+    phrase[at].verb() == phrase[0].verb()
+      and board.size_of(one) == 1
+      and board.size_of(other) == 1
+      and (phrase[0].verb() == :tap or may_precede(board, one, other))
+  }
+}
+
 fn phrases_of(board: Keyboard, moves: [Move]) -> List<Phrase> {
+  claim are_same_moves(result.flat_map(phrase => phrase), moves)
+  claim keeps_places(board, result.flat_map(phrase => phrase), moves)
+  claim every phrase in result { is_phrase(board, phrase) }
+
   var phrases = List<Phrase>(), made = List<Move>(), active = Active {}
   while made.size < moves.size {
+    invariant made == phrases.flat_map(phrase => phrase)
+    invariant keeps_places(board, made, moves) and are_same_moves(made, moves[..made.size])
+    invariant every phrase in phrases { is_phrase(board, phrase) }
+
     phrase = next_phrase(board, active, made, moves[made.size..])
     active = after_moves(board, active, phrase) else panic("a move of a short note does nothing")
     made.extend(phrase)
@@ -30,6 +76,8 @@ fn phrases_of(board: Keyboard, moves: [Move]) -> List<Phrase> {
 // since a key's job depends on the layers that are on as it goes down.
 fn next_phrase(board: Keyboard, active: Active, made: [Move], moves: [Move]) -> Phrase {
   require not moves.is_empty()
+  claim keeps_places(board, result, moves) and are_same_moves(result, moves[..result.size])
+  claim is_phrase(board, result)
 
   verb = moves[0].verb()
   end = moves.find_where(move => move.verb() != verb or board.size_of(move.trigger()) > 1)
@@ -85,6 +133,9 @@ fn effect_of(board: Keyboard, active: Active, move: Move) -> Effect? {
 
 // If the holds complete modifiers alone, the last one that adds a modifier becomes the touch.
 fn with_touch_moved(board: Keyboard, active: Active, sorted: [Move]) -> List<Move> {
+  proved require every move in sorted { move.verb() == :hold }
+  claim result.size == sorted.size and are_same_moves(result, sorted)
+
   if not sorted.any(move => move is :touch(_)) { return sorted }
   var before = active, last = 0
   for at, move in sorted {
