@@ -26,6 +26,12 @@ awk 'BEGIN { printf "<kbd>"; for (n = 0; n < 10000; n++) printf "F1 "; print "</
 test "$(tr ',' '\n' < out | grep -c 'hold')" = 1
 test "$(tr ',' '\n' < out | grep -c 'tap C')" = 10000
 
+# Shortening a note mustn't play the whole sequence again for each run of holds that it sorts.
+printf 'layer base\nQ O(Alt)\nA(Ctrl) K\n' > home
+awk 'BEGIN { printf "<kbd>"; for (n = 0; n < 50000; n++) printf "C-M-k Q "; print "</kbd>" }' > runs.md
+timeout 20 "$PROGRAM" --short home runs.md > out
+test "$(grep -o 'hold A, O, tap K, release A, O, tap Q' out | wc -l)" = 50000
+
 # A is the only Ctrl key, so every set of layers is tried before this is given up.
 echo '<kbd>Ctrl+Shift+A</kbd>' | "$PROGRAM" keys > out
 grep -qF -- '- Ctrl+Shift+A (line 1): its keys are in the layout' out
