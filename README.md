@@ -31,6 +31,22 @@ gets a warning on standard error, and so does a shortcut that's only partly mark
 It exits with 0 if it printed the tutorial, even if some shortcuts can't be typed, 1 for a mistake
 in the layout, 2 for a wrong option or input that can't be read, and 3 if output was lost.
 
+### Shorter notes
+
+With `--short`, moves of one kind that follow one another share their verb. You still make them one
+at a time, as you read them.
+
+    tmp/fingerings --short examples/split34.layout examples/tutorial.md
+
+| Full | Short | |
+|-|-|-|
+| hold D, tap K, tap C | hold D, tap K, C | Taps keep their order. |
+| hold O, hold A, tap Q | hold A, O, tap Q | Holds and releases go left hand first, then row by row. |
+| tap J+K together, tap L, tap D | tap J+K together, tap L, D | A combo keeps its own verb. |
+| hold Bspc, hold Space, tap T | hold Bspc, hold Space, tap T | Space first wouldn't type F5. |
+
+As in the last row, holds don't share a verb if sorting them would spoil the fingering.
+
 ## Describing your keyboard
 
 Write `layer` and a name, and then the keys in rows, with spaces between them. Every layer has the
@@ -149,14 +165,18 @@ Proved:
   begins on, and a list is then added. Putting that record into words, and where a reader will see
   it, are only tested.
 - A shortcut that's repeated gets the fingering that a new search would give.
+- A short note has just the holds, taps and releases of the full one. Its taps and combos keep their
+  places, and no move crosses one. Only single keys' moves of one kind share a verb, and shared
+  holds and releases go left hand first, then in the layout's order. Putting them into words is
+  only tested.
 
 Checked on every run, where a failure would stop the program:
-- Each fingering is played on your layout, move by move, and has to type exactly the shortcut. It's
-  proved that this check passes no fingering that taps a key that's still down, or that both holds
-  and taps a key for one combination, in either order, alone or in a combo. Nor does it pass one
-  that, as it's played here, leaves anything armed or toggled. Picking the highest layer that's on,
-  for a key or a combo, is proved too, and so is that a toggle flips just its own layer. The rest of
-  how the keyboard is played, and putting the moves into words, are only tested.
+- Each fingering is played on your layout, in its full note's order, and has to type exactly the
+  shortcut. It's proved that this check passes no fingering that taps a key that's still down, or
+  that both holds and taps a key for one combination, in either order, alone or in a combo. Nor does
+  it pass one that, as it's played here, leaves anything armed or toggled. Picking the highest layer
+  that's on, for a key or a combo, is proved too, and so is that a toggle flips just its own layer.
+  The rest of how the keyboard is played, and putting the moves into words, are only tested.
 - No two of your keys have the same name.
 
 Only tested:
@@ -164,6 +184,8 @@ Only tested:
   fingering is found whenever there is one, and the list blames a toggle just when it should. The
   words are followed on a model that tries every move, on keyboards of five keys and four layers:
   5,000 plain ones, 500 with one-shot keys and toggles, and 300 with combos too.
+- A short note still types the shortcut once its holds are sorted, with no key both held and tapped
+  for one combination, and each verb takes as many moves as it can. The same model checks that.
 - A key's name means that key to a reader, and no other, on layouts whose legends clash.
 - Plus signs and commas that are keys are told from separators. Shortcuts made of those keys and
   their lookalikes are written in 16 notations and read back: all of up to two combinations, and
