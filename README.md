@@ -158,28 +158,34 @@ Proved:
 - Without the notes and the list, the rewritten tutorial is the original, byte for byte, and the
   function that prints it prints all of it, in order, or fails. Reading the file, and passing it
   from one step to the next, are only tested.
-- Marks that a plus sign, a hyphen, a space or "then" joins are one shortcut, whatever they hold. If
-  one of them has a name that wasn't recognized, none of them gets a note. Finding the marks, and
-  recognizing the names in them and the signs between them, are only tested.
+- Marks with a plus sign, a hyphen, a space or "then" between them are read as one shortcut. If one
+  of them has a name that wasn't recognized, none of them gets a note. Finding the marks, and
+  recognizing the names in them and what's between them, are only tested.
 - Each shortcut that was read and got no fingering is recorded for the list, with every line that it
   begins on, and a list is then added. Putting that record into words, and where a reader will see
   it, are only tested.
-- A shortcut that's repeated gets the fingering that a new search would give.
-- A short note has just the holds, taps and releases of the full one. Its taps and combos keep their
-  places, and no move crosses one. Only single keys' moves of one kind share a verb, and shared
-  holds and releases go left hand first, then in the layout's order. Putting them into words is
-  only tested.
+- Looking up a repeated shortcut gives the fingering that a new search would. Putting each fingering
+  in its own shortcut's note is only tested.
+- A short note has just the holds, taps and releases of the full one. Taps and combos keep their
+  places, and no move is sorted past one. Only moves of one kind share a verb, and a combo's never
+  does. Keys that share a "hold" or a "release" go left hand first, then in the layout's order.
+  Telling which hand a key belongs to, and putting the moves into words, are only tested.
 
 Checked on every run, where a failure would stop the program:
-- Each fingering is played on your layout, in its full note's order, and has to type exactly the
-  shortcut. It's proved that this check passes no fingering that taps a key that's still down, or
-  that both holds and taps a key for one combination, in either order, alone or in a combo. Nor does
-  it pass one that, as it's played here, leaves anything armed or toggled. Picking the highest layer
-  that's on, for a key or a combo, is proved too, and so is that a toggle flips just its own layer.
-  The rest of how the keyboard is played, and putting the moves into words, are only tested.
+- Each fingering is played on a simulation of your keyboard, and has to type exactly the shortcut as
+  it was read. The moves are played in the full note's order, even with `--short`. It's proved that
+  this check refuses a fingering that:
+  - taps a key that's still down, alone or in a combo.
+  - both holds and taps a key for one combination, in either order, alone or in a combo. A hold
+    counts only for the combination in which the key went down, so a later one in a sequence may
+    rely on that hold, release the key and then tap it.
+  - leaves anything armed or toggled in the simulation.
+
+  It's also proved that the simulation finds the highest layer that's on, and that a toggle flips
+  just its own layer. The rest of it is only tested, and so is putting the moves into words.
 - No two of your keys have the same name.
 
-Only tested:
+Only tested ([REVIEWS.md](REVIEWS.md) has tutorials that are still misread):
 - The printed words type the shortcut, no fingering has fewer presses, ties are broken as above, a
   fingering is found whenever there is one, and the list blames a toggle just when it should. The
   words are followed on a model that tries every move, on keyboards of five keys and four layers:
