@@ -1,0 +1,60 @@
+// Runs the command on pieces of real pages, whose code, brackets and icons stand among the marks.
+import server/scenarios { CommandResult, run_command }
+import ./main
+
+const layout = """
+  layer base
+  A(Gui)      S(Alt)  D(Ctrl)  J     K(Ctrl)   P
+  Space(nav)  Tab     E        Q     F(Shift)  Bspc
+
+  layer nav
+  1           2       3        Left  Right     PgDn
+  ___         F5      LT       Up    GT        Del
+  """
+
+// In `page`, « and » stand for <kbd> tags, and what the command adds is between ⟦ and ⟧.
+fn expect_rewritten(page: Str, warnings: [Text] = [], options: Str = "") {
+  var input = "", stdout = ""
+  marked = page.replace("«", "<kbd>").replace("»", "</kbd>")
+  for at, piece in marked.replace("⟧", "⟦").split_text("⟦") {
+    if at % 2 == 0 { input.add(piece) }
+    stdout.add(piece)
+  }
+
+  stderr =
+    warnings.map(reason => "fingerings: standard input:1: left unchanged: {reason}\n").join("")
+  scenarios.run(main.main, autostart: false, files: [("keys", layout)], () => {
+    expect run_command("keys {options}", input: input) == CommandResult { stdout, stderr }
+  })
+}
+
+test "an error message doesn't hide the rest of the tutorial" with scenarios {
+  expect_rewritten("""
+    Paste with «Insert»⟦ (can't be typed)⟧. The error is:
+
+        x = a[1] / b
+            ~~~~~^~~
+
+    Press «F5»⟦ (hold Space, tap Tab)⟧.
+
+    <pre>
+    ```
+    </pre>
+
+    Press «Home»⟦ (can't be typed)⟧.
+
+    1. Write this:
+
+        ~~~
+        «End»
+        ~~~
+
+    2. Press «Tab»⟦ (tap Tab)⟧.
+    ⟦
+    ## Shortcuts that this keyboard can't type
+
+    - Insert (line 1): no key types Insert
+    - Home (line 12): no key types Home
+    ⟧
+    """)
+}
