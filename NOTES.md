@@ -22,6 +22,7 @@
    in spellings like `Ctrl + / -`, `Ctrl (⌘) C`, `Left/Right Shift` and `Left Shift+Right Shift`.
 10. Once I finish a fingering and let go, nothing is armed and no layer is toggled on.
 11. A short note has just the holds, taps and releases of the full one, with none added or lost.
+12. Nothing in a piece of code hides a shortcut that I can see after that code.
 
 ## Other rules
 - Shortcuts are read from `<kbd>` elements, in Markdown and in HTML.
@@ -127,13 +128,16 @@
 - Marks in comments and scripts, and in Markdown's fenced blocks and code spans, are left alone.
   A code span that runs past its line or its table's cell hides no mark, since its backtick may be a
   stray one. In a Markdown paragraph, a `<!--` or a `<script>` that isn't closed there is only text.
-- Marks in Markdown's indented code get notes, since it can't be told from the rest of a list's item
-  without reading the list.
+- Marks in Markdown's indented code and in `<pre>` get notes. No fence begins in either, or in a
+  `<code>` in a block of HTML. Lists and quotations are followed as in CommonMark, so a fence ends
+  with its item. Indented code needs no blank line before it, and what it opens ends with it. In
+  `<pre>`, a comment or a script that isn't escaped is a real one.
 - A mark in a tag's attribute is left alone. In Markdown, only what CommonMark takes for a tag is
   one, so a less-than sign in prose hides nothing.
 - A key with no one-word legend is called by its row and place. Keys with the same legend are told
   apart by hand, or else by row and place. So `once:Ctrl+Alt` is called by its row and place, though
   a combo's line may name it `Ctrl+Alt`.
 - The list is left out if it would be empty. It gives the line of the original tutorial on which
-  each shortcut begins. It goes before any comment, script, tag or fence that's never closed.
+  each shortcut begins. It goes before any comment, script, tag or fence that's never closed, unless
+  that fence is in a list or a quotation.
 - An unknown name in a layout is a mistake, since a typo there would make shortcuts look untypable.

@@ -146,7 +146,7 @@ tap, hit* and *the*. A full stop, a blank line, a bullet or any other word ends 
   you press `D`" gets a fingering for each key.
 - `g t/g T` is read as a choice of its middle key, and not as two sequences.
 - Emacs's `DEL` is taken for Delete, though Emacs means Backspace.
-- Marks in Markdown's indented code get notes. Those in fenced code don't.
+- Marks in Markdown's indented code and in `<pre>` get notes. Those in fenced code don't.
 - A layer or modifier that two held keys give is taken to stay on until both are released. Some
   firmware turns it off with the first.
 - Left and right modifiers aren't told apart, so `Left Shift+Right Shift` stays unchanged, with a
@@ -203,7 +203,7 @@ Only tested ([REVIEWS.md](REVIEWS.md) has tutorials that are still misread):
 - A choice of sides reads as the modifier alone. Both sides of a modifier together, or another
   modifier in parentheses, get no fingering.
 - Just the marks that a reader sees are found, in random Markdown with code, tags, quotations and
-  tables.
+  tables. Nothing in indented code, a `<pre>` or a fence hides a later mark, in nested lists too.
 - Each shortcut that was read gets a note. The whole output, with its list and warnings, is as
   expected for random tutorials.
 - Reading layouts.

@@ -34,12 +34,12 @@ table Code      | sketch: Str                                | margin: Str | is_
   after_opening | "S <!--\n`````\n#\n--> H\n`````"           | ""          | false
 }
 
-table Container | first_margin: Str  | margin: Str {
-  quote         | "> "               | "> "
-  bullet        | "+ "               | "  "
-  number        | "1. "              | "   "
-  wide          | "a\n\n10)  "       | "     "
-  lazy          | "-   a\nb\n\n    " | "    "
+table Container | first_margin: Str   | margin: Str {
+  quote         | "> "                | "> "
+  bullet        | "+ "                | "  "
+  number        | "1. "               | "   "
+  wide          | "a\n\n10)  "        | "     "
+  lazy          | "-   a\n==\n\n    " | "    "
 }
 
 fn nest(sketch: Str, containers: [Container]) -> Text {

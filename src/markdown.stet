@@ -1,5 +1,5 @@
 // The parts of Markdown that change what a reader sees of a mark: escapes, quotations, tags and
-// code.
+// code spans.
 import html
 
 pub const line_blanks = ascii_set(" \t\r")
@@ -47,21 +47,17 @@ pub fn Scanner.new() -> Scanner { Scanner {} }
 // Something ends at a byte, or else would swallow whatever is added to the text.
 pub type End = at(Size) | never_closed
 
-// If a fenced block, a code span or an escape begins at `at`, returns where it ends.
-pub fn Scanner.literal_end(edit self, text: Str, at: Size) -> End? {
-  if is_line_start(text, at) {
-    if fenced_block_end(text, at) is some(end) { return end }
-    @is_table_row = text.get(text.skip(at, quote_margin)) == '|'
-  }
-
+// If a code span or an escape begins at `at`, returns where it ends.
+pub fn Scanner.literal_end(edit self, text: Str, at: Size) -> Size? {
+  if is_line_start(text, at) { @is_table_row = text.get(text.skip(at, quote_margin)) == '|' }
   match text[at] {
-    '\\' if text.get(at + 1) is some(next) and is_punctuation(next) => :at(at + 2)
-    '`' => :at(@code_span_end(text, at))
+    '\\' if text.get(at + 1) is some(next) and is_punctuation(next) => at + 2
+    '`' => @code_span_end(text, at)
     else => none
   }
 }
 
-const byte_order_mark = "\u{feff}"
+pub const byte_order_mark = "\u{feff}"
 
 fn is_line_start(text: [u8], at: Size) -> Bool {
   at == 0 or text[at - 1] == '\n' or text[..at] == byte_order_mark.bytes
@@ -92,8 +88,9 @@ pub fn Scanner.end_in_paragraph(
     @paragraph_end += 1
   }
 
-  end = find_end(text[..@paragraph_end])
-  if end is none { @unclosed_until[opener] = @paragraph_end }
+  paragraph = text.first_bytes(@paragraph_end)
+  end = find_end(paragraph)
+  if end is none { @unclosed_until[opener] = paragraph.size }
   end
 }
 
@@ -160,52 +157,13 @@ fn skip_space_in_tag(text: [u8], start: Size) -> Size {
   if text.get(at) != '\n' { return at }
   line = text[..at].cut_last('\n').1 else text[..at].strip_prefix(byte_order_mark) else text[..at]
   at = text.skip(at + 1, line_blanks)
-  for _ in 0..cut_margin(line, list_margin).0.quotes {
+  for _ in 0..line[..line.skip(0, list_margin)].count(byte => byte == '>') {
     if text.get(at) == '>' { at = text.skip(at + 1, line_blanks) }
   }
 
   at
 }
 
-// What may come before a fence that's in a list or a quotation.
+// What may come before the prose of a line that's in a list or a quotation.
 const list_margin = ascii_set(" \t>-*+.)0123456789")
 pub const quote_margin = ascii_set(" \t>")
-const fence_bytes = ascii_set("`~")
-
-fn line_from(text: [u8], start: Size) -> [u8] { text[start..].cut('\n').0 }
-
-data Margin { quotes: Int, columns: Int }
-
-fn cut_margin(line: [u8], margin_bytes: AsciiSet) -> (Margin, [u8]) {
-  size = line.skip(0, margin_bytes)
-  quotes = line[..size].count(byte => byte == '>')
-  columns = size + 3 * line[..size].count(byte => byte == '\t')
-  (Margin { quotes, columns }, line[size..])
-}
-
-// A block ends at its closing fence, or with the quotation or the item that it begins.
-fn fenced_block_end(text: [u8], start: Size) -> End? {
-  first_line = line_from(text, start)
-  (outer, opening) = cut_margin(first_line, list_margin)
-  if not opening.starts_with("```") and not opening.starts_with("~~~") { return none }
-  fence = opening[..opening.skip(0, fence_bytes)]
-  if opening[fence.size..].has('`') { return none }  // This is a code span.
-
-  begins_item = cut_margin(first_line, quote_margin).0 != outer
-  var end = start + first_line.size
-  while end < text.size {
-    line = line_from(text, end + 1)
-    (margin, rest) = cut_margin(line, quote_margin)
-    written = rest.trim()
-    leaves_item = begins_item and margin.columns < outer.columns and not written.is_empty()
-    is_closing = written.starts_with(fence)
-      and written.all(byte => byte == fence[0])
-      and margin.quotes == outer.quotes
-      and margin.columns < outer.columns + 4
-    if is_closing { return :at(end + 1 + line.size) }
-    if leaves_item or margin.quotes < outer.quotes { return :at(end) }
-    end += 1 + line.size
-  }
-
-  if begins_item or outer.quotes > 0 { :at(end) } else { :never_closed }
-}

@@ -2,6 +2,7 @@
 import html
 import unicode
 import html/scan
+import ./blocks { Kind }
 import ./markdown { End, is_before_blank_line, line_blanks, quote_margin }
 
 pub type Format = markdown | html
@@ -22,6 +23,15 @@ const inline_tags: List<Text> = [
 ]
 
 const outer_inline_tags: List<Text> = inline_tags + ["a", "u"]
+
+// The tags that set text apart from what's around it.
+pub const block_tags: List<Text> = [
+  "article", "aside", "blockquote", "body", "caption", "center", "dd", "details", "div", "dl", "dt",
+  "figcaption", "figure", "footer", "h1", "h2", "h3", "h4", "h5", "h6", "header", "hr", "li",
+  "main", "nav", "ol", "p", "pre", "section", "summary", "table", "tbody", "td", "tfoot", "th",
+  "thead", "tr", "ul",
+]
+
 const raw_text_tags: List<Text> = ["script", "style", "textarea", "title"]
 const tag_name_bytes = ascii_set_where(byte => byte.is_letter() or byte.is_digit() or byte == '-')
 
@@ -41,8 +51,13 @@ data Outline { marks: List<Mark>, body_end: Size }
 fn outline(text: Str, start: Size, format: Format) -> Outline {
   var marks = List<Mark>(), body: Size? = none, page: Size? = none
   var at = 0, scanner = markdown.Scanner.new()
+  var stretches = find_stretches(text, format), stretch = Stretch { end: 0, reach: 0 }
   while at < text.size {
-    if unseen_end(text, at, format, edit scanner) is some(end) {
+    while at >= stretch.end {
+      stretch = stretches.pop_front() else panic("they cover the text")
+    }
+
+    if unseen_end(text, at, format, stretch, edit scanner) is some(end) {
       :at(next) = end else break
       at = next
       continue
@@ -54,11 +69,11 @@ fn outline(text: Str, start: Size, format: Format) -> Outline {
     }
 
     if tag.name == "kbd" and not tag.is_closing {
-      mark = read_mark(text, at, format)
+      mark = read_mark(text[..stretch.reach], at, format)
       at = mark.end
       marks.push(mark)
     } else if format == :markdown {
-      at = markdown_tag_end(text, tag) else at + 1
+      at = markdown_tag_end(text[..stretch.reach], tag) else at + 1
     } else {
       if tag.is_closing and at >= start {
         if tag.name == "body" { body = at }
@@ -80,17 +95,55 @@ fn outline(text: Str, start: Size, format: Format) -> Outline {
   Outline { marks, body_end: end }
 }
 
-// If something that hides marks begins at `at`, returns where it ends.
-fn unseen_end(text: Str, at: Size, format: Format, edit scanner: markdown.Scanner) -> End? {
-  if format == :markdown and scanner.literal_end(text, at) is some(end) { return end }
-  opener = try hiding_opener(text, at)
-  if format == :markdown and (opener == "title" or not markdown.begins_line(text, at)) {
-    return :at(
-      try scanner.end_in_paragraph(text, at, opener, paragraph => hidden_end(paragraph, at))
-    )
+// A piece of code, or the prose between two. What opens in it can't go on past `reach`.
+type Stretch { code: Kind? = none, end: Size, reach: Size }
+
+// Nothing reaches out of indented code, or into a fence.
+fn find_stretches(text: Str, format: Format) -> Deque<Stretch> {
+  var stretches = Deque<Stretch>(), end = text.size, reach = text.size
+  found = if format == :markdown { blocks.find_code(text, at => block_end(text, at)) } else { [] }
+  for code in reverse found {
+    stretches.push_front(Stretch { end, reach })
+    own_reach = if code.kind == :element { reach } else { code.end }
+    stretches.push_front(Stretch { code: code.kind, end: code.end, reach: own_reach })
+    if code.kind is :fenced | :unclosed_fence { reach = code.start }
+    end = code.start
   }
 
+  stretches.push_front(Stretch { end, reach })
+  stretches
+}
+
+// If something that hides marks begins at `at`, returns where it ends.
+fn unseen_end(
+  text: Str,
+  at: Size,
+  format: Format,
+  stretch: Stretch,
+  edit scanner: markdown.Scanner,
+) -> End? {
+  if format == :html { return hiding_end(text, at) }
+  if stretch.code == :fenced { return :at(stretch.end) }
+  if stretch.code == :unclosed_fence { return :never_closed }
+  if stretch.code != :element and scanner.literal_end(text[..stretch.reach], at) is some(end) {
+    return :at(end)
+  }
+
+  opener = try hiding_opener(text, at)
+  if stretch.code != :indented and block_end(text, at) is some(end) { return end }
+  near = text[..stretch.reach]
+  :at(try scanner.end_in_paragraph(near, at, opener, paragraph => hidden_end(paragraph, at)))
+}
+
+fn hiding_end(text: Str, at: Size) -> End? {
+  if hiding_opener(text, at) is none { return none }
   :at(hidden_end(text, at) else return :never_closed)
+}
+
+// In Markdown, only a comment or a script that begins a line may go on past its paragraph.
+fn block_end(text: Str, at: Size) -> End? {
+  is_block = try hiding_opener(text, at) != "title" and markdown.begins_line(text, at)
+  if is_block { hiding_end(text, at) } else { none }
 }
 
 // If a comment or an element such as <script> begins at `at`, returns what it's called.
@@ -115,9 +168,9 @@ fn hidden_end(text: Str, at: Size) -> Size? {
   if is_closed { comment.end } else { none }
 }
 
-type Tag { name: Text, name_start: Size, is_closing: Bool }
+pub data Tag { name: Text, name_start: Size, is_closing: Bool }
 
-fn tag_at(text: [u8], at: Size) -> Tag? {
+pub fn tag_at(text: [u8], at: Size) -> Tag? {
   if text[at] != '<' { return none }
   is_closing = text.get(at + 1) == '/'
   name_start = at + if is_closing { 2 } else { 1 }

@@ -67,3 +67,19 @@ do
     grep -qxF '<kbd>F1</kbd> (tap F1)' out
   done
 done
+
+# Each of these lines is code, or opens some. The first line of all begins 100,000 lists, one inside
+# another, which a blank line doesn't end.
+for line in '' '    <!-- a' '    <script>' '    `' '<pre>' '<p><code>' '- ```' '> ~~~'; do
+  for ending in '' '\n' '\n\n'; do
+    LINE=$line awk -v ending="$ending" 'BEGIN {
+      for (n = 0; n < 100000; n++) printf "- "
+      print "a\n"
+      if (ENVIRON["LINE"] != "") print "a\n"
+      for (n = 0; n < 100000; n++) printf "%s%s", ENVIRON["LINE"], ending
+      print "\n\n<kbd>F1</kbd>"
+    }' > code.md
+    timeout 20 "$PROGRAM" flat code.md > out || { echo "too slow: $line$ending"; exit 1; }
+    grep -qxF '<kbd>F1</kbd> (tap F1)' out
+  done
+done
