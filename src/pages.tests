@@ -58,3 +58,26 @@ test "an error message doesn't hide the rest of the tutorial" with scenarios {
     ⟧
     """)
 }
+
+test "brackets or a line break beside a plus sign don't split a shortcut" with scenarios {
+  expect_rewritten(
+    each(
+      "Press [«Ctrl»]+[«D»⟦ (hold K, tap D)⟧].",
+      "Press \"«Ctrl»\" + \"«P»⟦ (hold D, tap P)⟧\".",
+      "Press («Alt»)+(«J»⟦ (hold S, tap J)⟧).",
+      "| Duplicate | «Ctrl»+<br>«D»⟦ (hold K, tap D)⟧ |",
+      "Press [«F5»⟦ (hold Space, tap Tab)⟧] or [«Tab»⟦ (tap Tab)⟧].",
+    )
+  )
+}
+
+const partly_marked: Text = "a sign ties the mark to text that isn't marked"
+
+test "a key after a modifier that isn't marked stays unchanged" with scenarios {
+  quit = each("Quit with ⌘«Q».", "Or with Command–«Q».")
+  expect_rewritten("{quit}\n\nThen press «Q»⟦ (tap Q)⟧.", [partly_marked])
+}
+
+test "so does all that a plus sign ties across a remark" with scenarios {
+  expect_rewritten("Press «Ctrl»+«Shift» (or «Cmd»+«Shift») + «P».", List.filled(3, partly_marked))
+}
