@@ -1,7 +1,7 @@
 // Half of a shortcut must never get a fingering. Whatever stands among its keys, it's read whole or
 // left unchanged, and prose that only looks like a part of it does no harm.
 import ./marks { Format }
-import ./sketches { readings }
+import ./sketches { page_readings, readings }
 
 const remarks: List<Text> = [
   "", " key", " (left)", " (or Cmd)", " (or [Cmd])", " ([Cmd])", " ([Cmd] on a Mac)",
@@ -46,4 +46,143 @@ test "a modifier in prose stays apart from its neighbors" {
   between = each(" (", " (or ", ", ", ", and ", " (see) ", " is one (of two), so ")
   expect readings("[Alt]{between}[Ctrl]+[D]) too") == ["Alt", "Ctrl+D"]
   expect readings("[Ctrl], [Alt], [Shift]") == ["Ctrl", "Alt", "Shift"]
+}
+
+// What may stand on either side of a plus sign, with # for each of its keys.
+table Operand | sketch: Str {
+  bare        | "#"
+  bracketed   | "[#]"
+  quoted      | "&ldquo;#&rdquo;"
+  rounded     | "( # )"
+  linked      | "[#](keys.html)"
+  struck      | "~~#~~"
+  tagged      | "<key-cap>#</key-cap>"
+  named       | "the # key"
+  pictured    | "<img src=a.png> # ⌘"
+  remarked    | "# (on the left)"
+  glossed     | "# (or #)"
+  long_gloss  | "# (on a Mac, #+# (sic))"
+  in_brackets | "# [or #]"
+  optional    | "#(+#)"
+  choice      | "(# or #)"
+  combination | "(#+#)"
+}
+
+table Plus | text: Str {
+  tight    | "+"
+  spaced   | " + "
+  lopsided | " &plus;"
+  wide     | "＋"
+  broken   | "+<br>\n"
+  hidden   | "<!---->+<!-- a -->"
+}
+
+fn expect_tied(first: Operand, rest: [(Plus, Operand)], keys: [Text], format: Format) {
+  sketch = first.sketch + rest.map(((plus, operand)) => plus.text + operand.sketch).join("")
+  var page = ""
+  for at, piece in sketch.split('#').list() {
+    page.add(if at == 0 { "{piece}" } else { "«{keys[(at - 1) % keys.size]}»{piece}" })
+  }
+
+  found = page_readings("Press {page}.", format)
+  expect (page, found.size == 1 or found.all(reading => reading == "?")) == (page, true)
+}
+
+table Key | legend: Str {
+  ctrl    | "Ctrl"
+  cmd     | "Cmd"
+  shift   | "Shift"
+  letter  | "D"
+  space   | "Space"
+  unknown | "Fn"
+}
+
+test "marks that plus signs tie share one note, or all stay unchanged" (
+  first: Operand,
+  middle: List<(Plus, Operand)>,
+  last: (Plus, Operand),
+  keys: [Key; 8],
+  format: Format,
+) {
+  // A remark after the last key is no part of the shortcut.
+  is_remark = last.1 is :glossed | :long_gloss | :in_brackets
+  rest = middle + [if is_remark { (last.0, Operand.bare) } else { last }]
+  expect_tied(first, rest, keys.map(key => copy key.legend), format)
+}
+
+test "the same for whatever stands on the two sides of each plus sign" {
+  (first, plus, format) = (each(Operand.all), each(Plus.all), each(Format.all))
+  for second in Operand.all {
+    expect_tied(first, [(plus, second), (plus, :bare)], ["Ctrl", "Cmd", "Shift", "Alt"], format)
+    expect_tied(first, [(plus, second), (plus, :bare)], ["Space", "D"], format)
+  }
+}
+
+test "brackets or quotation marks around each mark change nothing in a combination" {
+  around =
+    each("[#]", "(#)", "\"#\"", "'#'", "“#”", "„#“", "「#」", "**[#]**", "[ # ]", "&lt;#&gt;")
+  (opening, some(closing)) = around.cut('#') else panic("each has a #")
+  for sign in ["+", " + ", "-", "+<br>", " <BR />+ ", "+\\\n", " ", ""] {
+    for (page, reading) in [
+      ("«Ctrl»#«Shift»#«D»", "Ctrl+Shift+D"),
+      ("«Ctrl»#«+»", "Ctrl+Plus"),
+      ("«Ctrl» or «Cmd»#«D»", "Ctrl+D or Cmd+D"),
+      ("«Ctrl»#«1»/«2»/«3»", "Ctrl+1 or Ctrl+2 or Ctrl+3"),
+      ("«Fn»#«F5»", "?"),
+    ] {
+      enclosed = page.replace("#", sign).replace("«", "{opening}«").replace("»", "»{closing}")
+      expect (enclosed, page_readings(enclosed)) == (enclosed, ["{reading}"])
+    }
+  }
+}
+
+test "a line break, or what can't be seen, beside a plus sign changes nothing" {
+  between = each("<br>", "<br/>\n", "<!---->", "<!--[-->", "<nobr>", "\n\n")
+  page = each("«Ctrl»+#«D»", "«Ctrl»#+«D»", "«Ctrl»# + #«D»").replace("#", between)
+  expect page_readings(page, :html) == ["Ctrl+D"]
+}
+
+test "marks that no plus sign ties keep their own notes" {
+  page = each(
+    "[«Tab»] or [«Ctrl»]+[«D»]",
+    "[«Tab»] [«Ctrl»]+[«D»]",
+    "(«Tab») - («Ctrl»+«D»)",
+    "«Tab» (or «Ctrl»+«D»)",
+    "«Tab» (+) «Ctrl»+«D»",
+    "+ «Tab»<br>+ «Ctrl»+«D»",
+    "(«Tab»\n\n1) a + b, «Ctrl»+«D»",
+    "<td>«Tab»</td><td>+</td><td>«Ctrl»+«D»</td>",
+    "| «Tab» | + | «Ctrl»+«D» |",
+  )
+
+  expect page_readings(page) == ["Tab", "Ctrl+D"]
+  expect page_readings("\"«Alt»\" or \"«Shift»+«F10»\"") == ["Alt", "Shift+F10"]
+}
+
+test "no key is fingered without a modifier that's written outside its mark" {
+  key = each("«Q»", "«Shift»+«Q»", "<b>«Q»</b>")
+  for symbol in ["⌘", "⌥", "⌃", "⊞", "⌃⌘", "&#8984;"] {
+    for sign in ["", " ", "&nbsp;", "+", "–"] {
+      expect (symbol, sign, page_readings("Press {symbol}{sign}{key}")) == (symbol, sign, ["?"])
+    }
+  }
+
+  for sign in ["-", "–", "−", "‐", "‑", "+", "+<br>"] {
+    for before in ["Command#", "Command (⌘)#", "[Ctrl]#["] {
+      expect (before, sign, page_readings(before.replace("#", sign) + key)) == (before, sign, ["?"])
+    }
+  }
+
+  expect page_readings("Press {each("^", "C-", "M-")}{key}") == ["?"]
+}
+
+test "nor is a modifier fingered without such a key" {
+  page = each("«⌘»Q", "«⌘»⇧Q", "«Alt»F4", "«Cmd»–Q", "«Shift»‑click", "[«Ctrl»]+[D]")
+  expect page_readings(page) == ["?"]
+}
+
+test "a modifier or a dash in the prose beside a mark is no part of it" {
+  before = each("Command – ", "Command—", "on Windows ", "⌘\n\n", "⌘ or ", "⌘ (", "C++<br>", "ABC-")
+  expect page_readings("{before}«Alt»{each("", "s", "键", " – opens", "<sup>1</sup>")}") == ["Alt"]
+  expect page_readings(each("⌘ «Cmd»+«Q»", "⌘«Cmd»+«Q»")) == ["Cmd+Q"]
 }

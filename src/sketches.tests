@@ -5,7 +5,12 @@ import ./shortcuts
 
 // Returns how each mention is read, or "?" for one that's left unchanged.
 pub fn readings(sketch: Str, format: Format = :markdown) -> List<Text> {
-  text = sketch.replace("[", "<kbd>").replace("]", "</kbd>")
+  page_readings(sketch.replace("[", "«").replace("]", "»"), format)
+}
+
+// The same with « and » for the tags, where square brackets are needed for themselves.
+pub fn page_readings(page: Str, format: Format = :markdown) -> List<Text> {
+  text = page.replace("«", "<kbd>").replace("»", "</kbd>")
   mentions.find_all(text, format).map(mention => {
     alternatives = shortcuts.read_alternatives(mention.terms) catch _ { return "?" }
     alternatives.map(shortcut => shortcut.shown).join(" or ")
