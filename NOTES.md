@@ -23,6 +23,8 @@
 10. Once I finish a fingering and let go, nothing is armed and no layer is toggled on.
 11. A short note has just the holds, taps and releases of the full one, with none added or lost.
 12. Nothing in a piece of code hides a shortcut that I can see after that code.
+13. Where I see a plus sign tie marks together, they share one note, or they all stay unchanged,
+    with a warning.
 
 ## Other rules
 - Shortcuts are read from `<kbd>` elements, in Markdown and in HTML.
@@ -120,7 +122,16 @@
   `C-x (` and `⌘( ⌘)` are keys.
 - A shortcut that's only partly marked stays unchanged, with a warning, as "Fn+`F5`" and
   "`Shift`-click" do. A plus sign ties a mark to text if it follows a modifier, or is spaced alike
-  on both sides. A hyphen does if it follows a modifier and has no spaces.
+  on both sides. A hyphen or an en dash does if it follows a modifier and has no spaces.
+- A modifier's symbol just before a mark, as in "⌘`Q`" or "⌘ `Q`", is a part of its shortcut, unless
+  the mark is that modifier. So are `^` and Emacs's `C-` there, and a capital that clings to a marked
+  modifier, as in "`⌘`Q".
+- Brackets or quotation marks around each mark don't divide a combination, or the choices in it, and
+  nor does a `<br>` beside a plus sign. In HTML, a blank line there is only a space.
+- A plus sign ties all the marks in the brackets on either side of it, and a mark that those on its
+  left are a remark on. It ties across the words the, key, keys, button, press, tap and hit, but not
+  into another cell, item or paragraph. If what it ties can't be read as one shortcut, as in
+  "`Ctrl` + (`C` or `V`)", each part gets a warning.
 - Any run of white space in a shortcut is one space. Characters that can't be seen, and the margin
   of a Markdown quotation, are ignored.
 - A plus sign or hyphen that clings to a modifier at the end of a mark is a separator if the next

@@ -124,7 +124,7 @@ fewest keys held by a hand that taps. Each key of a combo counts separately.
 
 | | For example |
 |-|-|
-| Combinations | `Ctrl+Shift+P`, `Control-C`, `Ctrl C`, `⇧⌘P`, `C-M-f`, `<C-w>`, `^X`, or a mark for each key |
+| Combinations | `Ctrl+Shift+P`, `Control-C`, `Ctrl C`, `⇧⌘P`, `C-M-f`, `<C-w>`, `^X`, or a mark for each key, even in brackets |
 | Punctuation as keys | `Ctrl++`, `Ctrl +`, `⌘,`, `C--`, `Ctrl+"+"`, `Ctrl+Plus sign (+)` |
 | Sequences | `Ctrl+K Ctrl+C`, `Alt, F, S`, `Ctrl+B then C`, `<C-w>h` |
 | Sides | `Left Shift+A`, `Left/Right Shift`, `Right or Left Alt` |
@@ -197,7 +197,8 @@ Only tested ([REVIEWS.md](REVIEWS.md) has tutorials that are still misread):
   their lookalikes are written in 16 notations and read back: all of up to two combinations, and
   random longer ones. That leaves out spellings with two meanings, which NOTES.md describes.
 - A shortcut means the same however it's spaced, wrapped or styled, and short alternatives mean what
-  they do when written out. Keys that plus signs tie together are read whole or left unchanged.
+  they do when written out. Keys that plus signs tie together are read whole or left unchanged,
+  with random brackets, remarks and markup around each sign.
 - A sentence that says to hold modifiers gets the notes, list and warnings that the shortcut gets
   with plus signs, for random sentences in both wordings.
 - A choice of sides reads as the modifier alone. Both sides of a modifier together, or another

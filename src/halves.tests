@@ -59,6 +59,7 @@ table Operand | sketch: Str {
   tagged      | "<key-cap>#</key-cap>"
   named       | "the # key"
   pictured    | "<img src=a.png> # ⌘"
+  footnoted   | "#<sup>1</sup>"
   remarked    | "# (on the left)"
   glossed     | "# (or #)"
   long_gloss  | "# (on a Mac, #+# (sic))"

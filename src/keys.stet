@@ -188,6 +188,12 @@ pub fn find(spelling: Str) -> Name? {
   Name { meaning: Combination { key }, shown: key, is_capital: unicode.is_upper(letter) }
 }
 
+pub fn modifier_with_symbol(symbol: Str) -> Name? {
+  if symbol.is_ascii() { return none }
+  name = try names.get(symbol)
+  if name.is_modifier() { name } else { none }
+}
+
 // These take the `key` of a Combination.
 pub fn types_character(key: Str) -> Bool {
   key.char_count() == 1 or symbol_rows.any(((plain, _)) => first_spelling(plain) == key)

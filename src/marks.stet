@@ -283,6 +283,57 @@ fn styling_end(text: Str, at: Size, format: Format) -> Size? {
   if outer_inline_tags.has(tag.name) { tag_end(text, tag) } else { none }
 }
 
+// What `as_seen` writes for things that aren't text.
+pub const line_break = "\u{2028}"
+pub const block_break = "¶"
+pub const icon = "\u{fffc}"
+
+// Returns what a reader sees of the text between two marks, with no markup left at all. Any whole
+// paragraphs of Markdown are left out.
+pub fn as_seen(between: Str, format: Format) -> Text {
+  if format == :markdown and after_paragraph(between, format) is some(rest) {
+    (first, last) = (between[..between.size - rest.size], last_paragraph(rest, format))
+    return without_markup(first, format) + block_break + without_markup(last, format)
+  }
+
+  without_markup(between, format)
+}
+
+fn without_markup(between: Str, format: Format) -> Text {
+  var written = "", written_to = 0, at = 0
+  while at < between.size {
+    (end, seen): (Size, Str) = if hiding_opener(between, at) is not none {
+      (hidden_end(between, at) else break, "")
+    } else if tag_at(between, at) is some(tag) {
+      is_strict = format == :markdown and not tag.is_closing
+      end_of_tag = if is_strict { markdown_tag_end(between, tag) } else { tag_end(between, tag) }
+      if end_of_tag is some(found) { (found, seen_for(tag.name)) } else { (at + 1, "<") }
+    } else if format == :markdown
+        and between[at] == '\\'
+        and between.get(at + 1) is some('\r' | '\n') {
+      (at + 1, line_break)
+    } else {
+      at += 1
+      continue
+    }
+
+    written.add(between[written_to..at])
+    written.add(seen)
+    (at, written_to) = (end, end)
+  }
+
+  without_styling(written + between[written_to..], format)
+}
+
+// A page's styles often set <div>s side by side.
+fn seen_for(tag_name: Str) -> Str {
+  match tag_name {
+    "br" | "div" => line_break
+    "img" | "svg" => icon
+    else => if block_tags.has(tag_name) { block_break } else { "" }
+  }
+}
+
 // Whether the text between two marks has a blank line, or begins an item of a Markdown list.
 pub fn ends_paragraph(between: Str, format: Format) -> Bool {
   after_paragraph(between, format) is not none

@@ -6,6 +6,7 @@ import ./keys { Modifiers }
 import ./marks { Format, Mark, Piece }
 import ./shortcuts
 import ./terms { Separator, Term, has_unknown }
+import ./ties { Tie }
 import ./unmarked
 
 // Covers the bytes from `start` to just before `end`.
@@ -54,8 +55,9 @@ spec fn is_grouping(text: Str, format: Format, found: [Mark], mentions: [Mention
 pub fn find_all(text: Str, format: Format) -> List<Mention> {
   claim is_grouping(text, format, marks.find_all(text, format), result)
 
-  var mentions = group(text, format, marks.find_all(text, format))
-  add_unmarked_parts(text, format, edit mentions)
+  found = marks.find_all(text, format)
+  var mentions = group(text, format, found)
+  add_unmarked_parts(text, format, ties.find_all(text, format, found), edit mentions)
   join_while_holding(text, format, mentions)
 }
 
@@ -65,7 +67,8 @@ spec fn Mention.is_kept_from(self, before: Mention) -> Bool {
     and (if has_unknown(before.terms) { has_unknown(@terms) })
 }
 
-fn add_unmarked_parts(text: Str, format: Format, edit mentions: List<Mention>) {
+// A shortcut isn't whole if it goes on in the prose, or if a plus sign ties it to another.
+fn add_unmarked_parts(text: Str, format: Format, tied: [Tie], edit mentions: List<Mention>) {
   claim mentions.size == old mentions.size
   claim every at in 0..mentions.size { mentions[at].is_kept_from((old mentions)[at]) }
 
@@ -77,12 +80,13 @@ fn add_unmarked_parts(text: Str, format: Format, edit mentions: List<Mention>) {
   for at in 0..mentions.size {
     next_start = mentions.get(at + 1)?.start else text.size
     edit mention = mentions[at]
-    has_part_before = unmarked.ends_with_part(prose, format)
+    (first, last) = (mention.terms[0], mention.terms[mention.terms.size - 1])
+    has_part_before =
+      ties.is_cut_at(tied, mention.start) or unmarked.ends_with_part(prose, first, format)
     prose = marks.without_styling(text[mention.end..next_start], format)
-    follows_modifier = terms.follows_modifier(mention.terms)
-    if has_part_before or unmarked.begins_with_part(prose, follows_modifier, format) {
-      mention.terms.push(part)
-    }
+    has_part_after =
+      ties.is_cut_at(tied, mention.end) or unmarked.begins_with_part(prose, last, format)
+    if has_part_before or has_part_after { mention.terms.push(part) }
   }
 }
 
@@ -300,6 +304,7 @@ type Gap =
   | joins(Separator)
   | joins_a_modifier(Separator)
   | offers_choice(Separator)
+  | set_off(Separator)  // by brackets around each mark, or by markup such as <br>
   | comma
   | opens_choice   // the first gap of "Ctrl (or Cmd) + C"
   | closes_choice  // and the second
@@ -315,6 +320,10 @@ fn gap_before(text: Str, format: Format, start: Size, ahead: [Mark]) -> Gap {
     :opens_choice if gap_after_first(text, format, ahead) == :closes_choice => {
       :joins_a_modifier(:tight_slash)
     }
+    :set_off(separator)
+      if separator is :either | :tight_slash
+        and gap_after_first(text, format, ahead) is :set_off(:plus | :space) =>
+          :offers_choice(separator)
     else => gap
   }
 }
@@ -366,6 +375,15 @@ fn lists_modifiers(text: Str, format: Format, ahead: [Mark]) -> Bool {
 
 fn gap_between(text: Str, format: Format, start: Size, end: Size) -> Gap {
   written = text[start..end]
+  gap = plain_gap(written, format)
+  if gap == :divides and ties.separator_between(written, format) is some(separator) {
+    return :set_off(separator)
+  }
+
+  gap
+}
+
+fn plain_gap(written: Str, format: Format) -> Gap {
   if marks.ends_paragraph(written, format) { return :divides }
 
   seen = marks.without_styling(written, format)
@@ -394,6 +412,12 @@ fn link(so_far: [Term], gap: Gap, next: [Term]) -> Separator? {
     :closes_choice => if so_far.last()?.separator == :tight_slash { :plus } else { none }
     :joins(separator) => separator
     :joins_a_modifier(separator) => if may_end_with_modifier(so_far) { separator } else { none }
+    :set_off(separator) if separator is :plus | :space =>
+      link(so_far, :joins_a_modifier(separator), next)
+    :set_off(separator) => {
+      has_modifier_to_share = so_far[0].is_modifier() and not may_end_with_modifier(so_far)
+      if has_modifier_to_share { link(so_far, :offers_choice(separator), next) } else { none }
+    }
     :offers_choice(separator) => {
       sides = [try so_far.last(), Term { ..try next.first(), separator }]
       if shortcuts.starts_alternative(sides, 1) { none } else { separator }

@@ -39,8 +39,10 @@ test "only Markdown has emphasis, escapes and bullets" {
 }
 
 test "a modifier doesn't reach into the next paragraph, cell or item" {
-  between = each("\n\n", " +\r\n \r\n", "</td><td>", "</li>\n<li>", "<br>")
+  between = each("\n\n", "</td><td>", "</li>\n<li>", "<br>")
   expect readings("[Ctrl]{between}[D]", each(Format.all)) == ["Ctrl", "D"]
+  expect readings("[Ctrl] +\r\n \r\n[D]") == ["Ctrl", "D"]
+  expect readings("[Ctrl] +\r\n \r\n[D]", :html) == ["Ctrl+D"]  // There it's only a space.
 }
 
 test "punctuation in a mark of its own is a key" {

@@ -136,6 +136,8 @@ fn cut_prefix(text: Str) -> (Str, Str)? {
   none
 }
 
+pub fn is_prefix(text: Str) -> Bool { cut_prefix("{text}x") is some((_, "x")) }
+
 // Cuts off a sign that's stuck to a word, as in ":command", if the word would pass for a modifier.
 fn cut_typed_text(text: Str) -> (Str, Str)? {
   if not is_symbol(text) or begins_with_modifier(text) { return none }
@@ -212,7 +214,7 @@ fn is_symbol(text: Str) -> Bool {
 }
 
 // Cuts off a run of letters and digits, or else one character.
-fn cut_piece(text: Str) -> (Str, Str) {
+pub fn cut_piece(text: Str) -> (Str, Str) {
   if not is_symbol(text) { return unicode.split_prefix_where(text, is_word_char) }
   symbol = text.first_chars(1)
   (symbol, text[symbol.size..])

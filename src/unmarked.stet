@@ -4,30 +4,78 @@
 import unicode
 import ./keys
 import ./marks { Format }
+import ./terms { Term }
+import ./ties
 
-// Whether the text before a mark ends with a part of its shortcut.
-pub fn ends_with_part(before: Str, format: Format) -> Bool {
-  (signed, space_after) = unicode.split_suffix_where(before, char => char.is_space())
-  sign = last_char(signed)
-  unsigned = signed.trim_suffix(sign)
-  (part, space_before) = unicode.split_suffix_where(unsigned, char => char.is_space())
-  word = unicode.split_suffix_where(part, char => unicode.is_letter(char)).1
-  is_modifier = keys.find(if word.is_empty() { last_char(part) } else { word })?.is_modifier()
-  not part.is_empty() and ties(is_modifier == true, space_before, sign, space_after, format)
+// Whether the text before a mention ends with a part of its shortcut. `first` is the mention's.
+pub fn ends_with_part(before: Str, first: Term, format: Format) -> Bool {
+  (near, space) = unicode.split_suffix_where(before, is_blank)
+  symbol = last_char(near)
+  modifier = keys.modifier_with_symbol(symbol) else return ends_with_sign(before, format)
+  if symbol == "❖" and not space.is_empty() { return false }  // This is a bullet too.
+  if terms.same_modifier([first], modifier) is none { return true }
+
+  // The symbol only spells the first mark again, as in "⌘ <kbd>Cmd</kbd>".
+  earlier = near.trim_suffix(symbol)
+  keys.modifier_with_symbol(last_char(earlier)) is not none or ends_with_sign(earlier, format)
 }
 
-// Whether the text after a mark begins with a part of its shortcut.
-pub fn begins_with_part(after: Str, follows_modifier: Bool, format: Format) -> Bool {
-  (space_before, signed) = unicode.split_prefix_where(after, char => char.is_space())
+fn ends_with_sign(before: Str, format: Format) -> Bool {
+  (signed, space_after) = cut_last_space(unicode.split_suffix_where(before, ties.is_opener).0)
+  sign = last_char(signed)
+  (part, space_before) = unicode.split_suffix_where(signed.trim_suffix(sign), char => char.is_space())
+  inner = unicode.split_suffix_where(part, ties.is_closer).0
+  word = unicode.split_suffix_where(inner, char => unicode.is_letter(char)).1
+  prefix = signed.last_bytes(sign.size + if space_before.is_empty() { word.size } else { 0 })
+  if space_after.is_empty() and terms.is_prefix(prefix) { return true }
+
+  is_modifier = keys.find(if word.is_empty() { last_char(inner) } else { word })?.is_modifier()
+  not part.is_empty() and is_tie(is_modifier == true, space_before, sign, space_after, format)
+}
+
+// A <br> counts as a space.
+fn cut_last_space(text: Str) -> (Str, Str) {
+  from text
+
+  (rest, space) = unicode.split_suffix_where(text, char => char.is_space())
+  for line_break in ["<br>", "<br/>", "<br />"] {
+    line = rest.strip_suffix(line_break) else continue
+    return (line.trim_end(), " ")
+  }
+
+  (rest, space)
+}
+
+// Whether the text after a mention begins with a part of its shortcut. `last` is the mention's.
+pub fn begins_with_part(after: Str, last: Term, format: Format) -> Bool {
+  var rest = after
+  if last.is_modifier() {
+    (symbol, after_symbol) = terms.cut_piece(unicode.split_prefix_where(rest, is_blank).1)
+    if keys.modifier_with_symbol(symbol) is some(modifier) {
+      if terms.same_modifier([last], modifier) is none { return true }
+      rest = after_symbol
+    }
+
+    // A small letter may be a plural, and a digit a footnote.
+    if rest.get(0) is some('A'..='Z') and keys.find(terms.cut_piece(rest).0)?.is_modifier() == false {
+      return true
+    }
+
+    rest = unicode.split_prefix_where(rest, ties.is_closer).1
+  }
+
+  (space_before, signed) = unicode.split_prefix_where(rest, char => char.is_space())
   sign = signed.first_chars(1)
   space_after = unicode.split_prefix_where(signed[sign.size..], char => char.is_space()).0
-  ties(follows_modifier, space_before, sign, space_after, format)
+  is_tie(last.is_modifier(), space_before, sign, space_after, format)
 }
+
+fn is_blank(char: Char) -> Bool { char.is_space() and char != '\n' }
 
 fn last_char(text: Str) -> Str { text[unicode.grapheme_start(text, text.size - 1)..] }
 
 // Signs are prose in "Notepad++ has", "Tab-completion" and "Alt - opens the menu".
-fn ties(
+fn is_tie(
   follows_modifier: Bool,
   space_before: Str,
   sign: Str,
@@ -37,7 +85,7 @@ fn ties(
   is_even = space_before.is_empty() == space_after.is_empty()
   is_separator = match sign {
     "+" | "＋" => follows_modifier or is_even
-    "-" => follows_modifier and is_even and space_before.is_empty()
+    "-" | "–" | "−" | "‐" | "‑" => follows_modifier and is_even and space_before.is_empty()
     else => false
   }
 
