@@ -81,3 +81,13 @@ test "a key after a modifier that isn't marked stays unchanged" with scenarios {
 test "so does all that a plus sign ties across a remark" with scenarios {
   expect_rewritten("Press «Ctrl»+«Shift» (or «Cmd»+«Shift») + «P».", List.filled(3, partly_marked))
 }
+
+test "a remark doesn't lose an alternative" with scenarios {
+  expect_rewritten(
+    each(
+      "Press «Ctrl» (Windows) or «⌘» (Mac) + «D»⟦ (Ctrl+D: hold K, tap D; Cmd+D: hold A, tap D)⟧.",
+      "Press «Ctrl» (Windows, Linux) / «Cmd» (macOS) + «P»⟦ (Ctrl+P: hold D, tap P; Cmd+P: hold A, tap P)⟧.",
+      "Press «Ctrl»+«E»⟦ (hold K, tap E)⟧ (Windows) or «⌘»+«E»⟦ (hold A, tap E)⟧ (Mac).",
+    )
+  )
+}
