@@ -1,7 +1,7 @@
 // Alternatives that are written short mean the same as each of them written out by itself.
 import ./keys { Combination }
 import ./shortcuts { Capitals }
-import ./sketches { readings }
+import ./sketches { page_readings, readings }
 import ./terms
 
 fn meanings(text: Str, capitals: Capitals) -> Set<List<Combination>> {
@@ -81,5 +81,53 @@ test "plus and minus share any modifiers, however they're spelled and spaced" {
     }
 
     expect readings("[{held} {one}/ {other}]") == readings("[{full[0]}/{other.trim()}]")
+  }
+}
+
+// Each has # where a remark may stand, and | for "or" or a slash.
+const remarked_choices: List<Text> = [
+  "[Ctrl]#|[⌘] (Mac) + [D]",
+  "[Ctrl]#|[⌘]+[D]",
+  "[Ctrl]#|[⌘+D]",
+  "[Ctrl]#|[⌘]+[D] (Mac)",
+  "[Alt]#|[⌥]+[D]",
+  "[Ctrl]#|[⌘] (or [Alt]) + [D]",
+  "[Ctrl]#|[⌘][D]",
+  "[Ctrl]#|[⌘]# + [Shift] + [D] (duplicate)",
+  "[Shift]+[Ctrl]#|[⌘]#+[D]",
+  "[Ctrl]#|[⌘]# + [Alt]#|[Option]# + [I]",
+  "[Ctrl]#|[Alt]#|[⌘]# + [Left]/[Right]",
+  "[Ctrl]#|[⌘]# + [K], then [Ctrl]#|[⌘]# + [C]",
+  "[Ctrl]#|[Apple]# + [D]",
+  "[Fn]#|[⌘]# + [D]",
+  "[Ctrl]#|[⌘]+[Click]",
+  "Hold [Ctrl]#|[⌘] and press [D]",
+  "Hold [Ctrl]#|[⌘], press [D]",
+  "[D] while holding [Ctrl]#|[⌘] (Mac)",
+]
+
+test "a remark after any choice of modifiers changes nothing in their shortcut" {
+  remark =
+    each(" (Windows)", "(PC)", " (Windows 10+, Linux)", " <i>(a/b or c)</i>", "\n(on (old) PCs)")
+  choice = each(" or ", ", or ", " / ", "/")
+  for sketch in remarked_choices.map(it => it.replace("|", choice)) {
+    (remarked, plain) = (sketch.replace("#", remark), readings(sketch.replace("#", "")))
+    expect (remarked, plain.size, readings(remarked)) == (remarked, 1, plain)
+  }
+}
+
+test "any number of modifiers in brackets may share a key" {
+  expect page_readings("[«Ctrl»]/[«Alt»]/[«⌘»]+[«D»]") == ["Ctrl+D or Alt+D or Cmd+D"]
+}
+
+test "whole shortcuts that each have a remark stay apart" {
+  for (one, other) in [
+    ("[Ctrl]", "[⌘]"),
+    ("[Win]", "[⌘]+[Space]"),
+    ("[Alt]", "[Ctrl+F2]"),
+    ("[⌘]+[Backspace]", "[Delete]"),
+    ("[Left]", "[Right]"),
+  ] {
+    expect readings("{one} (here) or {other} (there)") == readings(one) + readings(other)
   }
 }
