@@ -1,10 +1,10 @@
 # Notes
 
 ## Open questions about the spec
-- **What should `--short` say where holding the left hand's key first would type something else?**
-  F5 on examples/split34.layout needs Bspc, on the right, before Space. Rule 2 comes first, and keys
-  that share a "hold" are always listed left hand first, so these don't share one: the note stays
-  "hold Bspc, hold Space, tap T". "hold Bspc, Space, tap T" would be shorter, but out of that order.
+- **Should a choice between whole sets of modifiers share the key after it?** "`Ctrl`+`Shift`
+  (Windows) or `⌘`+`Shift` (Mac) + `P`" gets what it gets without "(Windows)": one note for
+  Ctrl+Shift alone, and one for Cmd+Shift+P. That's how "`Alt`+`Shift` or `Win`+`Space`" has to be
+  read, but here Ctrl+Shift+P is meant, and there's no warning.
 
 ## Rules that must always hold
 1. I'm never asked to tap a key that I'm holding, or to both hold and tap a key for one combination,
@@ -53,6 +53,7 @@
 - Holds share a verb only if, in that order, they give the same modifiers and every later press
   still has its effect. The keys may trade jobs, as two that reach one layer in either order do.
   Each "hold" takes as many of the full note's next holds as it can, and then the verb is repeated.
+  So F5 on examples/split34.layout stays "hold Bspc, hold Space, tap T".
 - In a short note, the hold that completes modifiers alone is sorted like any other, and so is its
   release: "hold O, hold A, release A, tap K" becomes "hold A, O, release A, tap K". The last hold
   to add a modifier then completes them. The holds don't share a verb if its key was held earlier
@@ -117,6 +118,9 @@
   `Shift`, and `D`" gets its own fingering.
 - A remark in parentheses may stand between a modifier and its plus sign. A mark that begins the
   remark is an alternative, as in "`Ctrl` (or `Cmd`) + `C`".
+- A remark between a modifier and "or" or a slash is ignored if the next choice goes on to a key, as
+  in "`Ctrl` (Windows) or `⌘` (Mac) + `D`". With no key, each modifier has its own note. So does a
+  lone Alt or Win, if the next remark is after the key: "`Win` (Windows) or `⌘`+`Space` (Mac)".
 - Inside one mark, modifiers in parentheses count as an unknown name, so `Ctrl (⌘) C` stays
   unchanged, with a warning. But `Shift (⇧) Tab` only spells Shift again, and the parentheses of
   `C-x (` and `⌘( ⌘)` are keys.

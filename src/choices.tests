@@ -99,7 +99,6 @@ const remarked_choices: List<Text> = [
   "[Ctrl]#|[Alt]#|[⌘]# + [Left]/[Right]",
   "[Ctrl]#|[⌘]# + [K], then [Ctrl]#|[⌘]# + [C]",
   "[Ctrl]#|[Apple]# + [D]",
-  "[Fn]#|[⌘]# + [D]",
   "[Ctrl]#|[⌘]+[Click]",
   "Hold [Ctrl]#|[⌘] and press [D]",
   "Hold [Ctrl]#|[⌘], press [D]",
@@ -114,6 +113,9 @@ test "a remark after any choice of modifiers changes nothing in their shortcut" 
     (remarked, plain) = (sketch.replace("#", remark), readings(sketch.replace("#", "")))
     expect (remarked, plain.size, readings(remarked)) == (remarked, 1, plain)
   }
+
+  // After an unknown name, "or" begins another shortcut either way.
+  expect readings("[Fn]{remark}{choice}[⌘] + [D]") == readings("[Fn]{choice}[⌘] + [D]")
 }
 
 test "any number of modifiers in brackets may share a key" {

@@ -116,9 +116,9 @@ fn group(text: Str, format: Format, found: [Mark]) -> List<Mention> {
       modifiers += holding.count_modifiers(last.terms[modifiers..])
       has_key = modifiers < last.terms.size
       gap = if has_key or last.purpose == :none_given {
-        gap_before(text, format, last.end, found[done..])
+        gap_before(text, format, last, found[done..])
       } else {
-        gap_after_held(text, format, last.end, found[done..], last.purpose)
+        gap_after_held(text, format, last, found[done..])
       }
 
       if link(last.terms, gap, own) is some(separator) {
@@ -305,39 +305,102 @@ type Gap =
   | joins_a_modifier(Separator)
   | offers_choice(Separator)
   | set_off(Separator)  // by brackets around each mark, or by markup such as <br>
+  | choice_after_remark(Separator)
   | comma
   | opens_choice   // the first gap of "Ctrl (or Cmd) + C"
   | closes_choice  // and the second
 
-// Returns the gap from `start` to the first of the marks `ahead`. What a comma or a parenthesis
-// does depends on how those go on.
-fn gap_before(text: Str, format: Format, start: Size, ahead: [Mark]) -> Gap {
+// Returns the gap from `last` to the first of the marks `ahead`. What a comma or a parenthesis does
+// depends on how those go on.
+fn gap_before(text: Str, format: Format, last: Mention, ahead: [Mark]) -> Gap {
   require not ahead.is_empty()
 
-  gap = gap_between(text, format, start, ahead[0].start)
+  gap = gap_between(text, format, last.end, ahead[0].start)
   match gap {
     :comma if lists_modifiers(text, format, ahead) => :joins_a_modifier(:plus)
     :opens_choice if gap_after_first(text, format, ahead) == :closes_choice => {
       :joins_a_modifier(:tight_slash)
     }
-    :set_off(separator)
-      if separator is :either | :tight_slash
-        and gap_after_first(text, format, ahead) is :set_off(:plus | :space) =>
-          :offers_choice(separator)
+    :set_off(:plus | :space) => gap
+    :set_off(separator) => {
+      is_shared = if may_end_with_modifier(last.terms) {
+        find_sequel(text, format, ahead) == :shared_key
+      } else {
+        last.terms[0].is_modifier()
+      }
+
+      if is_shared { :offers_choice(separator) } else { :divides }
+    }
+    :choice_after_remark(separator) if may_end_with_modifier(last.terms) => {
+      match find_sequel(text, format, ahead) {
+        :nothing => gap
+        :key_and_remark if is_shortcut_by_itself(last.terms) => :divides
+        :shared_key | :key | :key_and_remark => :offers_choice(separator)
+      }
+    }
     else => gap
   }
 }
 
 // The same, after modifiers that the reader was told to hold.
-fn gap_after_held(text: Str, format: Format, start: Size, ahead: [Mark], purpose: Purpose) -> Gap {
+fn gap_after_held(text: Str, format: Format, last: Mention, ahead: [Mark]) -> Gap {
   require not ahead.is_empty()
 
-  gap = gap_before(text, format, start, ahead)
-  if purpose == :last_key and not gap.is_tight() and reaches_key(text, format, ahead) {
+  var gap = gap_before(text, format, last, ahead)
+  if gap is :choice_after_remark(separator) {
+    leads_on = ahead is [one, next, ..] and holding.is_filler(text[one.end..next.start], format)
+    if leads_on or last.purpose != :next_key { gap = :offers_choice(separator) }
+  }
+
+  if last.purpose == :last_key and not gap.is_tight() and reaches_key(text, format, ahead) {
     return if gap is :joins(_) { gap } else { :divides }  // They have their key already.
   }
 
-  if holding.is_filler(text[start..ahead[0].start], format) { :joins(:plus) } else { gap }
+  if holding.is_filler(text[last.end..ahead[0].start], format) { :joins(:plus) } else { gap }
+}
+
+// What comes after a choice of modifiers.
+type Sequel =
+  | nothing         // Ctrl (Windows) or ⌘ (Mac)
+  | shared_key      // Ctrl (Windows) or ⌘ (Mac) + D
+  | key             // Ctrl (Windows) or ⌘ + D
+  | key_and_remark  // Win (Windows) or ⌘ + Space (Mac)
+
+// `ahead` begins with the second choice.
+fn find_sequel(text: Str, format: Format, ahead: [Mark]) -> Sequel {
+  var offered = Set<Text>(), is_joined = false
+  for at, mark in ahead {
+    own = read_pieces(mark.pieces)
+    has_key = own.any(term => term.is_key())
+    match if has_key { Gap.divides } else { gap_after_first(text, format, ahead[at..]) } {
+      :joins_a_modifier(:plus) | :set_off(:plus | :space) | :closes_choice => return :shared_key
+      :joins(_) | :joins_a_modifier(_) => is_joined = true
+
+      // No choice is offered twice, which keeps this from looking far ahead.
+      :offers_choice(_) | :set_off(_) | :choice_after_remark(_) | :opens_choice => {
+        :known(name) = own[0].word else return :nothing
+        if offered.has(name.shown) {
+          return if is_joined { :key } else { :nothing }
+        }
+
+        offered.add(name.shown)
+      }
+      :divides | :comma => {
+        if not is_joined and own.size == 1 { return :nothing }
+        after =
+          marks.without_styling(text[mark.end..(ahead.get(at + 1)?.start else text.size)], format)
+        return if unicode.trim(after).starts_with("(") { :key_and_remark } else { :key }
+      }
+    }
+  }
+
+  :nothing
+}
+
+// Alt and Win each open a menu when they're pressed alone.
+fn is_shortcut_by_itself(named: [Term]) -> Bool {
+  [Term { word: :known(name), .. }] = named else return false
+  name.meaning.modifiers.alt or name.meaning.modifiers.gui
 }
 
 fn Gap.is_tight(self) -> Bool {
@@ -393,10 +456,14 @@ fn plain_gap(written: Str, format: Format) -> Gap {
   if words == "," { return :comma }
   if words is "(" | "(or" { return :opens_choice }
   if holding_phrases.has(words) { return :joins_a_modifier(:plus) }
-  if words.cut(')') is (remark, some("+" | " +")) {
-    if remark.starts_with("(") { return :joins_a_modifier(:plus) }
-    if not remark.has('(') { return :closes_choice }
+  if after_remark(words) is some(after) {
+    if after is "+" | " +" { return :joins_a_modifier(:plus) }
+    if terms.separator_between(after) is some(separator) and separator is :either | :tight_slash {
+      return if after.has('|') { :divides } else { :choice_after_remark(separator) }
+    }
   }
+
+  if words.cut(')') is (remark, some("+" | " +")) and not remark.has('(') { return :closes_choice }
 
   // A line break may divide a list, or be where a combination was wrapped.
   if words.is_empty() and seen.has('\n') { return :joins_a_modifier(:space) }
@@ -404,19 +471,30 @@ fn plain_gap(written: Str, format: Format) -> Gap {
   if separator is :either | :tight_slash { :offers_choice(separator) } else { :joins(separator) }
 }
 
+// If the text begins with a remark in parentheses, returns what follows that.
+fn after_remark(text: Str) -> Str? {
+  var depth = 0
+  for at, byte in text.bytes {
+    if byte == '(' { depth += 1 }
+    if depth == 0 { break }
+    if byte == ')' { depth -= 1 }
+    if depth == 0 { return text[at + 1..] }
+  }
+
+  none
+}
+
 // Returns the separator by which the mark `next` continues the mention `so_far`. A mark that can't
 // be read is joined like any other, or its neighbors would get fingerings for half a shortcut.
 fn link(so_far: [Term], gap: Gap, next: [Term]) -> Separator? {
   match gap {
-    :divides | :comma | :opens_choice => none
+    :divides | :comma | :opens_choice | :choice_after_remark(_) => none
     :closes_choice => if so_far.last()?.separator == :tight_slash { :plus } else { none }
     :joins(separator) => separator
-    :joins_a_modifier(separator) => if may_end_with_modifier(so_far) { separator } else { none }
-    :set_off(separator) if separator is :plus | :space =>
-      link(so_far, :joins_a_modifier(separator), next)
-    :set_off(separator) => {
-      has_modifier_to_share = so_far[0].is_modifier() and not may_end_with_modifier(so_far)
-      if has_modifier_to_share { link(so_far, :offers_choice(separator), next) } else { none }
+    :joins_a_modifier(separator) | :set_off(separator) => if may_end_with_modifier(so_far) {
+      separator
+    } else {
+      none
     }
     :offers_choice(separator) => {
       sides = [try so_far.last(), Term { ..try next.first(), separator }]

@@ -55,7 +55,8 @@ done
 # This times reading it, so the keyboard has no layers to search.
 printf 'layer base\nCtrl Shift Alt F1 F2\n' > flat
 for marks in '<kbd>Ctrl</kbd>, then ' '<kbd>Ctrl</kbd> while holding ' '<kbd>F1</kbd> or ' \
-  '<kbd>Ctrl+Shift</kbd> or ' '<kbd>F1</kbd> while holding <kbd>Ctrl</kbd>, then ' '<kbd>Fn</kbd> '
+  '<kbd>Ctrl+Shift</kbd> or ' '<kbd>F1</kbd> while holding <kbd>Ctrl</kbd>, then ' '<kbd>Fn</kbd> ' \
+  '<kbd>Ctrl</kbd> (a) or ' '<kbd>Fn</kbd> (a) or ' '<kbd>Ctrl</kbd>]/['
 do
   for opening in 'Hold' '<kbd>F1</kbd> while holding'; do
     OPENING=$opening MARKS=$marks awk 'BEGIN {
