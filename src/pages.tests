@@ -91,3 +91,18 @@ test "a remark doesn't lose an alternative" with scenarios {
     )
   )
 }
+
+test "a key that's written with its symbol and its name is pressed once" with scenarios {
+  expect_rewritten(
+    each(
+      "Press «Ctrl+Right Arrow →»⟦ (hold D, hold Space, tap K)⟧.",
+      "Press «⇟ Page Down»⟦ (hold Space, tap P)⟧.",
+      "Press «← Left Arrow»⟦ (hold Space, tap J)⟧.",
+      "Press «␣ Space Bar»⟦ (tap Space)⟧.",
+      "Press «⇧ Left Shift»+«A»⟦ (hold F, tap A)⟧.",
+      "Press «⌘ Command»+«⌫ Delete»⟦ (hold A, tap Bspc)⟧.",
+      "Press «Delete ⌫»⟦ (tap Bspc)⟧, and not «⌦ Delete»⟦ (hold Space, tap Bspc)⟧.",
+      "Press «→ →»⟦ (hold Space, tap K, tap K)⟧.",
+    )
+  )
+}
