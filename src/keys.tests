@@ -1,3 +1,4 @@
+import ./mentions
 import ./shortcuts
 import ./terms
 
@@ -120,3 +121,83 @@ test "a caret is Ctrl before the symbol of any other modifier" {
 
 expect shown("⌘") == "Cmd" and shown(",") == "Comma" and shown("control") == "Control"
 test "other names are unknown" { expect find(each("", "Fn", "F25", "gg", "☃")) is none }
+
+// In `page`, « and » stand for <kbd> tags. Returns the alternatives of each shortcut.
+fn read_page(page: Str) -> List<List<List<Combination>>> {
+  text = page.replace("<", "&lt;").replace("«", "<kbd>").replace("»", "</kbd>")
+  mentions.find_all(text, :html).map(mention => {
+    alternatives = shortcuts.read_alternatives(mention.terms) catch _ { [] }
+    alternatives.map(shortcut => shortcut.combinations)
+  })
+}
+
+// Returns each name in words, with each symbol of the same key.
+fn keycaps() -> List<(Text, Text)> {
+  symbols = names.keys().filter(it => it.char_count() == 1 and not it[0].is_digit())
+  names.keys().filter(it => is_word(it.replace("_", "")) and it != "_").flat_map(spelling => {
+    own = symbols.filter(symbol => meaning(symbol) == meaning(spelling))
+    own.map(symbol => (spelling.replace("_", " "), copy symbol))
+  })
+}
+
+test "any name beside its symbol reads as the name alone does, in any place" {
+  place = each("«#»", "«Meh+#»", "«#»+«A»", "«F5, #, then A»", "«F5 or #»", "«#, #»")
+  for (name, symbol) in keycaps() {
+    plain = read_page(place.replace("#", name))
+    var ways: List<Text> = ["{symbol} {name}", "{name} {symbol}", "{name} ( {symbol} )"]
+    if not symbol.is_ascii() {
+      ways += ["{symbol}{name}", "{name}{symbol}", "{name} key {symbol}"]
+    }
+
+    for keycap in ways {
+      page = place.replace("#", keycap)
+      expect (page, read_page(page)) == (page, plain)
+    }
+  }
+}
+
+test "so it does with a mark for each, but a symbol or a name that's repeated is pressed twice" {
+  for (name, symbol) in keycaps() {
+    [[[key]]] = read_page("«{name}»") else panic("{name} is one key")
+    for page in ["«{symbol}» «{name}»", "«{name}» «{symbol}»"] {
+      expect (page, read_page(page)) == (page, [[[key]]])
+    }
+
+    both = "«{symbol}» «{name}»"
+    for page in ["«{symbol} {symbol}»", "«{name}» «{name}»", "{both} {both}"] {
+      expect (page, read_page(page)) == (page, [[[key, key]]])
+    }
+  }
+}
+
+test "a keycap may have the symbol of a key that's like it" {
+  for (keycap, name) in [
+    ("⌫ Delete", "Backspace"),
+    ("Del (⌫)", "Backspace"),
+    ("Back Space ←", "Backspace"),
+    ("← Backspace", "Backspace"),
+    ("^ Control", "Ctrl"),
+    ("⎇ Alt Gr", "AltGr"),
+    ("Numpad Enter ↵", "NumpadEnter"),
+    ("+ Num Add", "NumpadPlus"),
+    ("⇧ Left/Right Shift", "Shift"),
+    ("⌘ Command ⌘", "Cmd"),
+    ("Page Up ⇞/Down ⇟", "PageUp/PageDown"),
+    ("Ctrl+← Left Shift+→ Right", "Ctrl+Left, Shift+Right"),
+  ] {
+    expect (keycap, read_page("«{keycap}»")) == (keycap, read_page("«{name}»"))
+  }
+}
+
+test "another key's symbol, or a separator, is no part of a name" {
+  for (page, plain) in [
+    ("«Right Right»", "«Right, Right»"),
+    ("«⇧ Left»", "«Shift+Left»"),
+    ("«Ctrl ^»", "«Ctrl+Caret»"),
+    ("«Slash / F5»", "«Slash or F5»"),
+    ("«←» «Backspace»", "«Left, Backspace»"),
+    ("«^Ctrl»", "«gg»"),
+  ] {
+    expect (page, read_page(page)) == (page, read_page(plain))
+  }
+}
