@@ -25,6 +25,7 @@
 12. Nothing in a piece of code hides a shortcut that I can see after that code.
 13. Where I see a plus sign tie marks together, they share one note, or they all stay unchanged,
     with a warning.
+14. Writing a key's symbol beside its name never adds a press.
 
 ## Other rules
 - Shortcuts are read from `<kbd>` elements, in Markdown and in HTML.
@@ -75,6 +76,10 @@
 - `Left/Right Shift` and `Right or Left Shift` are just Shift, and so for any modifier, unless the
   combination has that modifier already. Both sides of one modifier, joined by a plus sign, stay
   unchanged, with a warning. `Shift Shift` is Shift twice.
+- A key's symbol beside its name is that one key, even with a mark for each. `⌫ Delete` is Backspace.
+  Punctuation counts if a space sets it off and it isn't a separator, as in `Plus +`. In one mark,
+  `←` also goes with Backspace, `^` before Ctrl, Alt's symbols with AltGr, and a main key's symbol
+  with the number pad's key. `→ →` and `Right Right` are two taps.
 - Any single letter, such as Ö, is a key. It can only be typed if the layout has it.
 - Emacs's `DEL` is taken for Delete, though Emacs means Backspace.
 - With `--exact-case`, a capital letter still doesn't add Shift to a combination that has Ctrl.

@@ -126,6 +126,7 @@ fewest keys held by a hand that taps. Each key of a combo counts separately.
 |-|-|
 | Combinations | `Ctrl+Shift+P`, `Control-C`, `Ctrl C`, `⇧⌘P`, `C-M-f`, `<C-w>`, `^X`, or a mark for each key, even in brackets |
 | Punctuation as keys | `Ctrl++`, `Ctrl +`, `⌘,`, `C--`, `Ctrl+"+"`, `Ctrl+Plus sign (+)` |
+| A symbol and its name | `⇟ Page Down`, `Right Arrow →`, `Command (⌘)`, and `⌫ Delete` for Backspace |
 | Sequences | `Ctrl+K Ctrl+C`, `Alt, F, S`, `Ctrl+B then C`, `<C-w>h` |
 | Sides | `Left Shift+A`, `Left/Right Shift`, `Right or Left Alt` |
 | Alternatives | `F5 or Ctrl+R`, `Ctrl+C / Esc`, `Ctrl/Cmd+S`, `Alt+↑/↓`, `Page Up/Down`, `Ctrl + / -`, "`Ctrl` (Windows) or `⌘` (Mac) + `D`" |
@@ -199,6 +200,7 @@ Only tested ([REVIEWS.md](REVIEWS.md) has tutorials that are still misread):
 - A shortcut means the same however it's spaced, wrapped or styled, and short alternatives mean what
   they do when written out. Keys that plus signs tie together are read whole or left unchanged,
   with random brackets, remarks and markup around each sign.
+- Every name beside each of its symbols reads as the name alone does.
 - A remark after a choice of modifiers changes nothing in their shortcut.
 - A sentence that says to hold modifiers gets the notes, list and warnings that the shortcut gets
   with plus signs, for random sentences in both wordings.

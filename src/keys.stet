@@ -74,7 +74,7 @@ const key_rows: List<Text> = [
   "Esc Escape ⎋",
   "Tab ⇥ ↹",
   "Space Space_Bar Spc ␣",
-  "Backspace Back_Space Bksp Bspc BS ⌫ ←_Backspace",
+  "Backspace Back_Space Bksp Bspc BS ⌫",
   "Delete Del Forward_Delete ⌦",
   "Insert Ins",
   "Home ↖",
@@ -186,6 +186,23 @@ pub fn find(spelling: Str) -> Name? {
   capital = unicode.upper_char(letter)
   key = "{if unicode.lower_char(capital) == letter { capital } else { letter }}"
   Name { meaning: Combination { key }, shown: key, is_capital: unicode.is_upper(letter) }
+}
+
+// Returns the key whose cap has both this name and this symbol, if there is one.
+pub fn with_symbol(name: Name, symbol: Str) -> Name? {
+  own = try names.get(symbol)
+  if own.meaning == name.meaning { return name }
+  if symbol == "⌫" and name.shown is "Delete" | "Del" { return own }  // as on a Mac
+  is_borrowed = match symbol {
+    "←" => name.meaning.key == "Backspace"
+    "^" => name.meaning == Combination { modifiers: Modifiers { ctrl: true } }
+    "⎇" | "⌥" => name.meaning.modifiers.alt_gr
+    else => name.meaning.key is some(key)
+      and stem_of(key) == "Numpad"
+      and [symbol, own.shown].any(ending => find("Numpad_{ending}")?.meaning == name.meaning)
+  }
+
+  if is_borrowed { name } else { none }
 }
 
 pub fn modifier_with_symbol(symbol: Str) -> Name? {

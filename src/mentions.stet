@@ -251,7 +251,15 @@ fn append(edit whole: List<Term>, separator: Separator, part: [Term]) {
     whole.truncate(whole.size - 1)
   }
 
-  terms.attach(edit whole, separator, part)
+  if separator == :space
+      and whole.last() is some(last)
+      and part.first() is some(first)
+      and terms.as_one_key(last, first) is some(key) {
+    whole[whole.size - 1] = Term { separator: last.separator, word: :known(key) }
+    whole.extend(part[1..])
+  } else {
+    terms.attach(edit whole, separator, part)
+  }
 }
 
 // In <kbd>Ctrl+</kbd><kbd>C</kbd>, the first mark's plus sign turns out to be a separator.

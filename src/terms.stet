@@ -17,8 +17,11 @@ pub type Separator =
 // `unmarked` stands for a part of the shortcut that's in no mark.
 pub type Word = known(Name) | unknown(Text) | blank | unmarked
 
+// Whether a key is written with just its name, or just its symbol.
+pub type Spelling = name | symbol(Char) | other
+
 // A word, and what separates it from the one before. The first has a space.
-pub data Term { separator: Separator, word: Word }
+pub data Term { separator: Separator, word: Word, spelling: Spelling = :other }
 
 pub spec fn has_unknown(terms: [Term]) -> Bool {
   any term in terms { term.word is not :known(_) }
@@ -93,10 +96,11 @@ fn split_in_style(text: Str, style: Style) -> List<Term> {
     } else {
       is_choice = separator is :either | :tight_slash
       (alone, after_word) = read_word(rest, if is_choice { [] } else { terms })
-      word = with_shared_stem(terms, separator, rest.trim_suffix(after_word)) else alone
-      after = skip_gloss(after_word, word)
-      terms.push(Term { separator, word })
-      modifier: Previous = if is_symbol(rest) { :modifier_symbol } else { :modifier }
+      written = rest.trim_suffix(after_word)
+      stemmed = with_shared_stem(terms, separator, written) else alone
+      (word, after, spelling) = finish_word(stemmed, written, after_word)
+      terms.push(Term { separator, word, spelling })
+      modifier: Previous = if spelling is :symbol(_) { :modifier_symbol } else { :modifier }
       (separator, rest) = if not follows_modifier(terms) {
         read_separator(after, :key)
       } else if is_modified_sign(after, modifier, terms, style) {
@@ -124,7 +128,8 @@ const emacs_prefixes: List<(Text, Text)> = [
 // A caret stands in for ⌃ too, as in "^⌘F".
 fn cut_prefix(text: Str) -> (Str, Str)? {
   if text.strip_prefix("^") is some(after)
-      and (after.get(0) is some('@'..='_' | 'a'..='z') or begins_with_modifier(after)) {
+      and (after.get(0) is some('@'..='_' | 'a'..='z') or begins_with_modifier(after))
+      and cut_name_for("^", after) is none {
     return ("Ctrl", after)
   }
 
@@ -233,15 +238,119 @@ fn read_word(text: Str, earlier: [Term]) -> (Word, Str) {
   }
 
   (first, after_first) = cut_piece(text)
-  has_gap = after_first.get(0) is some(' ' | '_' | '-')
-  (second, after_second) = cut_piece(if has_gap { after_first[1..] } else { after_first })
-  if (has_gap or is_symbol(first) != is_symbol(second)) and find_pair(first, second) is some(name) {
-    if not (has_side(name) and is_side_an_arrow(earlier, name, after_second)) {
-      return (:known(name), after_second)
-    }
+  if is_symbol(first) and name_after(first, after_first) is some((name, after)) {
+    return (:known(name), after)
+  }
+
+  if cut_pair(text) is some((name, after))
+      and not (has_side(name) and is_side_an_arrow(earlier, name, after)) {
+    return (:known(name), after)
   }
 
   (word_for(first), after_first)
+}
+
+fn skip_gap(text: Str) -> Str {
+  if text.get(0) is some(' ' | '_' | '-') { text[1..] } else { text }
+}
+
+// Cuts off a name of two words.
+fn cut_pair(text: Str) -> (Name, Str)? {
+  (first, after_first) = cut_piece(text)
+  next = skip_gap(after_first)
+  (second, after) = cut_piece(next)
+  is_apart = next.size < after_first.size or is_symbol(first) != is_symbol(second)
+  if second.is_empty() or not is_apart { return none }
+  (try keys.find("{first}_{second}"), after)
+}
+
+// Cuts off the name that follows its key's symbol, as in "⇟ Page Down". Punctuation needs a space
+// there, since ".dot" is text.
+fn name_after(symbol: Str, text: Str) -> (Name, Str)? {
+  from text
+
+  if symbol.is_ascii() and not text.starts_with(" ") { return none }
+  (name, after) = try cut_name_for(symbol, skip_gap(text))
+
+  // A key is shown as it's first spelled, unless that would lose its side.
+  own = try keys.find(symbol)
+  (if own.meaning == name.meaning and name.side == :unsaid { own } else { name }, after)
+}
+
+// Cuts off the longest name in words that goes with the symbol. In "← Left Shift", that's Left.
+fn cut_name_for(symbol: Str, text: Str) -> (Name, Str)? {
+  from text
+
+  if is_symbol(text) { return none }
+  (word, after_word) = cut_piece(text)
+  for found in [cut_sided(text), cut_pair(text), keys.find(word).map(name => (name, after_word))] {
+    (name, after) = found else continue
+    if is_in_words(text.trim_suffix(after)) and keys.with_symbol(name, symbol) is some(key) {
+      return (key, after)
+    }
+  }
+
+  none
+}
+
+fn ends_with_word(text: Str) -> Bool {
+  not unicode.split_suffix_where(text, is_word_char).1.is_empty()
+}
+
+fn is_in_words(name: Str) -> Bool {
+  name.is_ascii() and not is_symbol(name) and ends_with_word(name)
+}
+
+// Goes past what may follow a word that's spelled `written`: a gloss, and its key's symbol.
+fn finish_word(word: Word, written: Str, text: Str) -> (Word, Str, Spelling) {
+  from text
+
+  rest = skip_gloss(text, word)
+  :known(name) = word else return (word, rest, :other)
+  if is_symbol(written) and written.char_count() == 1 {
+    return (word, rest, :symbol(written.char_list()[0]))
+  }
+
+  // In "Ctrl ^", the caret is a key.
+  if ends_with_word(written)
+      and cut_symbol(rest) is some((symbol, after))
+      and not (symbol == "^" and name.is_modifier())
+      and keys.with_symbol(name, symbol) is some(key) {
+    return (:known(key), skip_gloss(after, :known(key)), :other)
+  }
+
+  (word, rest, if is_in_words(written) { :name } else { :other })
+}
+
+// Cuts off a symbol that follows a name, unless it's a separator or a part of what comes next.
+fn cut_symbol(text: Str) -> (Str, Str)? {
+  if text.strip_prefix(" (") is some(inside) {
+    (enclosed, rest) = cut_piece(inside.trim_start())
+    if is_symbol(enclosed) and rest.trim_start().strip_prefix(")") is some(after_gloss) {
+      return (enclosed, after_gloss)
+    }
+  }
+
+  (symbol, after) = cut_piece(skip_gap(text))
+  if not is_symbol(symbol) { return none }
+  if not symbol.is_ascii() { return (symbol, after) }
+  stands_alone = text.starts_with(" ") and (after.is_empty() or is_symbol(after))
+  is_key = after.starts_with(", ") or read_separator(text, :key).0 == :space
+  if stands_alone and is_key { (symbol, after) } else { none }
+}
+
+// Returns the one key that two neighboring marks spell, if one has its symbol and one its name.
+pub fn as_one_key(one: Term, other: Term) -> Name? {
+  (:known(first), :known(second)) = (one.word, other.word) else return none
+  (name, symbol, own) = match (one.spelling, other.spelling) {
+    (:name, :symbol(char)) => (first, char, second)
+    (:symbol(char), :name) => (second, char, first)
+    else => return none
+  }
+
+  // A symbol that's only borrowed is a key of its own here, as in "←" and then "Backspace".
+  key = try keys.with_symbol(name, "{symbol}")
+  if key.meaning == own.meaning { key } else { none }
 }
 
 fn cut_side(text: Str) -> (Side, Str)? {
@@ -252,7 +361,7 @@ fn cut_side(text: Str) -> (Side, Str)? {
 fn cut_modifier(text: Str) -> (Name, Str)? {
   if not begins_with_modifier(text) { return none }
   (:known(name), after) = read_word(text, []) else return none
-  (name, skip_gloss(after, :known(name)))
+  (name, finish_word(:known(name), text.trim_suffix(after), after).1)
 }
 
 // Cuts off what may be a modifier with a side, or with either, as "Left/Right Shift" is.
@@ -324,15 +433,6 @@ fn skip_gloss(text: Str, word: Word) -> Str {
   (gloss, after) = cut_piece(rest.strip_prefix(" (") else return rest)
   if keys.find(gloss)?.meaning != name.meaning { return rest }
   after.strip_prefix(")") else rest
-}
-
-// Finds a name of two words, or a keycap that has a symbol beside its name, such as "⇧ Shift".
-fn find_pair(first: Str, second: Str) -> Name? {
-  if second.is_empty() { return none }
-  if keys.find("{first}_{second}") is some(name) { return name }
-  if first.is_ascii() == second.is_ascii() or is_symbol(first) == is_symbol(second) { return none }
-  name = try keys.find(first)
-  if keys.find(second)?.meaning == name.meaning { name } else { none }
 }
 
 // Reads the text between two keycaps, where punctuation is never a key.
