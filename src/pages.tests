@@ -106,3 +106,22 @@ test "a key that's written with its symbol and its name is pressed once" with sc
     )
   )
 }
+
+test "an icon beside text in a mark is an unknown name" with scenarios {
+  page = each(
+    "<p>Go back with «Alt + <i class=\"fa fa-arrow-left\"></i>».</p>",
+    "<p>Show the desktop with «<i class=\"fa fa-windows\"></i> + D».</p>",
+    "<p>Save with «<span class=\"icon-cmd\"></span>S».</p>",
+  )
+
+  expect_rewritten(page, ["an icon isn't a known key"], "--format html")
+}
+
+test "but it may stand beside one modifier, and styling is no icon" with scenarios {
+  page = each(
+    "<p>Explore with «<i class=\"fa fa-windows\"></i> Win»+«E»⟦ (hold A, tap E)⟧.</p>",
+    "<p>Duplicate with «<b>Ctrl</b>+<wbr><i>D</i>»⟦ (hold K, tap D)⟧.</p>",
+  )
+
+  expect_rewritten(page, options: "--format html")
+}
