@@ -101,8 +101,9 @@
   shortcuts.
 - One unknown name leaves its whole mark unchanged, with any alternatives in that mark and every
   mark that's joined to it. It may be a modifier, so "hold `Fn` and press `F5`" is joined too.
-  A mark with no text, such as an icon, counts as an unknown name. `Fn` can't be told from text such
-  as `gg`, so in "`:wq` then `Enter`", Enter gets no fingering either.
+  A mark with no text counts as an unknown name. `Fn` can't be told from text such as `gg`, so in
+  "`:wq` then `Enter`", Enter gets no fingering either.
+- An icon in a mark is an `<img>`, an `<svg>`, an empty element, or one with a class and only spaces.
 - Neighboring marks are one shortcut if a plus sign, a hyphen, a space or "then" joins them, or
   "and", "and press" or a line break after a modifier. Styling between them is ignored. A comma
   between marks is prose, so each gets its own fingering, as it does after a blank line or a bullet.

@@ -148,6 +148,9 @@ tap, hit* and *the*. A full stop, a blank line, a bullet or any other word ends 
 - `g t/g T` is read as a choice of its middle key, and not as two sequences.
 - Emacs's `DEL` is taken for Delete, though Emacs means Backspace.
 - Marks in Markdown's indented code and in `<pre>` get notes. Those in fenced code don't.
+- An icon in a mark, such as an empty `<i>` or `<span>`, counts as an unknown name, so its shortcut
+  stays unchanged, with a warning. The one exception is a mark whose only text is one modifier, such
+  as an icon and "Win". That's read as the modifier, even if the icon was meant as another key.
 - A layer or modifier that two held keys give is taken to stay on until both are released. Some
   firmware turns it off with the first.
 - Left and right modifiers aren't told apart, so `Left Shift+Right Shift` stays unchanged, with a
@@ -201,6 +204,7 @@ Only tested ([REVIEWS.md](REVIEWS.md) has tutorials that are still misread):
   they do when written out. Keys that plus signs tie together are read whole or left unchanged,
   with random brackets, remarks and markup around each sign.
 - Every name beside each of its symbols reads as the name alone does.
+- An icon at any place in a mark that has a key leaves its shortcut unchanged.
 - A remark after a choice of modifiers changes nothing in their shortcut.
 - A sentence that says to hold modifiers gets the notes, list and warnings that the shortcut gets
   with plus signs, for random sentences in both wordings.

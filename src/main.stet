@@ -40,6 +40,7 @@ fn guess_format(file_name: Str, text: Str) -> Format {
 
 fn explain(warning: Warning) -> Text {
   match warning.reason {
+    :unknown_name(name) if name == marks.icon => "an icon isn't a known key"
     :unknown_name(name) => "\"{name}\" isn't a known key"
     :not_a_shortcut => "the mark isn't a shortcut, or isn't closed"
     :partly_marked => "a sign ties the mark to text that isn't marked"

@@ -7,6 +7,9 @@ import ./markdown { End, is_before_blank_line, line_blanks, quote_margin }
 
 pub type Format = markdown | html
 
+// Stands for a picture in the text that a reader sees.
+pub const icon = "\u{fffc}"
+
 // A run of text between two <kbd> tags, with its escapes decoded. It's a keycap if it's all of an
 // element, and otherwise stands between nested ones.
 pub data Piece { text: Text, is_keycap: Bool }
@@ -202,6 +205,13 @@ fn read_mark(text: Str, start: Size, format: Format) -> Mark {
   var depth = 0, has_just_opened = false
   while at < text.size and not is_before_blank_line(text, at) {
     if tag_at(text, at) is some(tag) {
+      if icon_end(text, tag) is some(end) {
+        written.add(text[written_to..at])
+        written.add(icon)
+        (at, written_to) = (end, end)
+        continue
+      }
+
       if tag.name == "kbd" or inline_tags.has(tag.name) {
         written.add(text[written_to..at])
         at = tag_end(text, tag)
@@ -227,6 +237,34 @@ fn read_mark(text: Str, start: Size, format: Format) -> Mark {
   }
 
   Mark { start, end: at, pieces: [] }
+}
+
+// If the tag begins a picture, or an empty element that a page's styles would fill with one,
+// returns where that ends.
+fn icon_end(text: Str, tag: Tag) -> Size? {
+  if tag.is_closing or tag.name is "kbd" | "wbr" { return none }
+  name_end = tag.name_start + tag.name.size
+  is_inline = inline_tags.has(tag.name)
+  opened = if is_inline { tag_end(text, tag) } else { try markdown.opening_tag_end(text, name_end) }
+  attributes = text[name_end..opened]
+
+  // Vim's <C-/> has no attributes.
+  if tag.name == "img" or (attributes.ends_with("/>") and (is_inline or attributes.has('='))) {
+    return opened
+  }
+
+  var at = opened + try text[opened..].find('<')
+  while tag.name == "svg" and tag_at(text, at)?.name is not some("svg" | "kbd") {
+    at += 1 + try text[at + 1..].find('<')
+  }
+
+  closing = try tag_at(text, at)
+  if not closing.is_closing or closing.name != tag.name { return none }
+
+  // With no class, an element that holds a space is only that space.
+  inside = decode(text[opened..at], :html)
+  is_empty = inside.is_empty() or (unicode.trim(inside).is_empty() and attributes.contains("class"))
+  if is_empty or tag.name == "svg" { tag_end(text, closing) } else { none }
 }
 
 // Returns the characters that a reader sees.
@@ -283,10 +321,9 @@ fn styling_end(text: Str, at: Size, format: Format) -> Size? {
   if outer_inline_tags.has(tag.name) { tag_end(text, tag) } else { none }
 }
 
-// What `as_seen` writes for things that aren't text.
+// What `as_seen` writes for the end of a line, and of a paragraph or a cell.
 pub const line_break = "\u{2028}"
 pub const block_break = "¶"
-pub const icon = "\u{fffc}"
 
 // Returns what a reader sees of the text between two marks, with no markup left at all. Any whole
 // paragraphs of Markdown are left out.

@@ -293,11 +293,19 @@ fn read_pieces(pieces: [Piece]) -> List<Term> {
 }
 
 fn read_as_one(pieces: [Piece]) -> List<Term> {
-  split_or_blank(pieces.map(piece => piece.text).join(""))
+  texts = pieces.map(piece => if piece.is_keycap { without_logo(piece.text) } else { piece.text })
+  split_or_blank(texts.join(""))
+}
+
+// An icon beside one modifier is taken for its logo. Any other stays, as an unknown name.
+fn without_logo(text: Str) -> Text {
+  if not text.contains(marks.icon) { return text }
+  rest = text.replace(marks.icon, "")
+  if terms.split(rest) is [only] and only.is_modifier() { rest } else { text }
 }
 
 fn split_or_blank(text: Str) -> List<Term> {
-  found = terms.split(text)
+  found = terms.split(without_logo(text))
   if found.is_empty() { [Term { separator: :space, word: :blank }] } else { found }
 }
 

@@ -13,7 +13,7 @@ pub type Separator =
   | either       // F5 or Ctrl+R
   | tight_slash  // Ctrl/Cmd
 
-// A blank stands for a mark with no text to read, such as an icon, or one that's never closed.
+// A blank stands for a mark with no text to read, or one that's never closed.
 // `unmarked` stands for a part of the shortcut that's in no mark.
 pub type Word = known(Name) | unknown(Text) | blank | unmarked
 

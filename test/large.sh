@@ -39,7 +39,8 @@ grep -qF -- '- Ctrl+Shift+A (line 1): its keys are in the layout' out
 # Each of these opens something that nothing closes, or leads a look ahead on. Searching the rest
 # of the text for each would take minutes. The first is a code span after an escaped backtick.
 for opener in '\`` ' '<!-- ' '<title> ' '<script ' '<a b="c" ' '<kbd>Alt</kbd>, ' '<kbd>A</kbd> (' '+ ' \
-  '<a b="' "<a b='\" c=\"" '<a b ' '+ <!-- ' '+ <a b="' '+ </a ' '(<kbd>A</kbd>) + (' '<kbd>A</kbd>) + '
+  '<a b="' "<a b='\" c=\"" '<a b ' '+ <!-- ' '+ <a b="' '+ </a ' '(<kbd>A</kbd>) + (' '<kbd>A</kbd>) + ' \
+  '<kbd><svg></kbd> ' '<kbd><a b="</kbd> ' '<kbd><i></i></kbd> '
 do
   for ending in '' '\n' '\n\n'; do
     OPENER=$opener awk -v ending="$ending" 'BEGIN {
