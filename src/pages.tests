@@ -125,3 +125,16 @@ test "but it may stand beside one modifier, and styling is no icon" with scenari
 
   expect_rewritten(page, options: "--format html")
 }
+
+test "Vim's gt, gT and lt are typed text" with scenarios {
+  (page, text) = each(
+    ("Change tabs with «gt».", "gt"),
+    ("Go back with «gT».", "gT"),
+    ("Jump with «lt».", "lt"),
+    ("In a terminal, use «&lt;C-w&gt;gt».", "gt"),
+  )
+
+  expect_rewritten("{page}\n\nMap «&lt;lt&gt;»⟦ (hold Space, tap E)⟧.", [
+    "\"{text}\" isn't a known key",
+  ])
+}
