@@ -201,3 +201,15 @@ test "another key's symbol, or a separator, is no part of a name" {
     expect (page, read_page(page)) == (page, read_page(plain))
   }
 }
+
+// Vim has a command for nearly any two letters.
+test "two letters that begin with a small one are text, apart from a few well-known names" {
+  place = each("#", "<C-w>#", "Esc, #", "Ctrl+#")
+  for first in "abcdefghijklmnopqrstuvwxyz".chars {
+    for second in "abcdefghijklmnopqrstuvwxyzABCDEFGHIJKLMNOPQRSTUVWXYZ".chars {
+      letters = "{first}{second}"
+      if letters.lower_ascii() is "up" | "cr" | "bs" { continue }
+      expect (letters, read_whole(place.replace("#", letters))) == (letters, none)
+    }
+  }
+}

@@ -183,3 +183,8 @@ test "a mistake is reported with its line" {
 
   panic("the layout was accepted")
 }
+
+test "LT and GT are signs in a layout, in any case" {
+  cells = each("LT GT Ctrl+GT", "lt gt Ctrl+gt", "Lt gT Ctrl+Gt")
+  expect parse("layer base\n{cells}").layers == parse("layer base\n< > Ctrl+>").layers
+}
