@@ -98,7 +98,8 @@
 - After another modifier, a spaced slash or "or" offers a choice of modifiers only between a Mac's
   and its counterpart, as in `Shift+Ctrl or Cmd+P`. `Alt+Shift or Win+Space` is two shortcuts.
 - Two keys joined by a plus sign, as in `A+B`, and typed text, such as `gg` or `:w`, aren't
-  shortcuts.
+  shortcuts. In a tutorial, `gt` and `lt` are text if they begin with a small letter, but `GT` and
+  Vim's `<lt>` are signs.
 - One unknown name leaves its whole mark unchanged, with any alternatives in that mark and every
   mark that's joined to it. It may be a modifier, so "hold `Fn` and press `F5`" is joined too.
   A mark with no text counts as an unknown name. `Fn` can't be told from text such as `gg`, so in

@@ -101,7 +101,7 @@ fn with_ctrl(plain: Combination) -> Combination {
 
 test "any other spelling of a key may follow its name in parentheses" {
   for one, name in names {
-    if not is_word(one) { continue }
+    if not is_word(one) or one is "lt" | "gt" { continue }  // Those two are typed text.
     for other, gloss in names {
       if gloss.meaning != name.meaning or not (is_word(other) or other.char_count() == 1) {
         continue
@@ -134,7 +134,9 @@ fn read_page(page: Str) -> List<List<List<Combination>>> {
 // Returns each name in words, with each symbol of the same key.
 fn keycaps() -> List<(Text, Text)> {
   symbols = names.keys().filter(it => it.char_count() == 1 and not it[0].is_digit())
-  names.keys().filter(it => is_word(it.replace("_", "")) and it != "_").flat_map(spelling => {
+  spellings =
+    names.keys().filter(it => is_word(it.replace("_", "")) and it is not ("_" | "lt" | "gt"))
+  spellings.flat_map(spelling => {
     own = symbols.filter(symbol => meaning(symbol) == meaning(spelling))
     own.map(symbol => (spelling.replace("_", " "), copy symbol))
   })

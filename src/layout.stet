@@ -160,7 +160,7 @@ fn read_hold(name: Str, grids: [Grid]) -> (Hold, Legend)? {
 }
 
 fn read_combination(text: Str) -> Shortcut? {
-  alternatives = shortcuts.read_alternatives(terms.split(text)) catch _ { return none }
+  alternatives = shortcuts.read_alternatives(terms.split(text, :layout)) catch _ { return none }
   [only] = alternatives else return none
   if only.combinations.size == 1 { only } else { none }
 }

@@ -62,21 +62,23 @@ const phrases: List<(Text, Separator)> = [
 // Whether a text puts a sign between a modifier and its key, as "⌘+K" does and "⌘K" doesn't.
 type Style = with_signs | without_signs
 
+pub type Source = tutorial | layout
+
 // Any run of white space counts as one space, since that's how a reader sees it.
-pub fn split(written: Str) -> List<Term> {
+pub fn split(written: Str, source: Source = :tutorial) -> List<Term> {
   text = unicode.words(written).join(" ")
-  terms = split_in_style(text, :with_signs)
+  terms = split_in_style(text, source, :with_signs)
   for at in 1..terms.size {
     has_no_sign = terms[at].separator is :space | :nothing
     if has_no_sign and terms[at - 1].is_modifier() and terms[at].is_key() {
-      return split_in_style(text, :without_signs)
+      return split_in_style(text, source, :without_signs)
     }
   }
 
   terms
 }
 
-fn split_in_style(text: Str, style: Style) -> List<Term> {
+fn split_in_style(text: Str, source: Source, style: Style) -> List<Term> {
   var terms = List<Term>(), rest = text, separator = Separator.space
   while not rest.is_empty() {
     if cut_brackets(rest) is some((inside, after)) {
@@ -91,6 +93,9 @@ fn split_in_style(text: Str, style: Style) -> List<Term> {
       (separator, rest) = read_separator(after, :key)
     } else if cut_typed_text(rest) is some((typed, after))
         and (not follows_modifier(terms) or separator is :space | :then) {
+      terms.push(Term { separator, word: :unknown(typed) })
+      (separator, rest) = read_separator(after, :key)
+    } else if source == :tutorial and cut_vim_command(rest) is some((typed, after)) {
       terms.push(Term { separator, word: :unknown(typed) })
       (separator, rest) = read_separator(after, :key)
     } else {
@@ -150,6 +155,12 @@ fn cut_typed_text(text: Str) -> (Str, Str)? {
   if is_symbol(word_on) or not begins_with_modifier(word_on) { return none }
   after = cut_piece(word_on).1
   (text.trim_suffix(after), after)
+}
+
+// Firmware calls two signs LT and GT, but in Vim, "gt" is typed as it's written.
+fn cut_vim_command(text: Str) -> (Str, Str)? {
+  (word, after) = cut_piece(text)
+  if word is "gt" | "gT" | "lt" | "lT" { (word, after) } else { none }
 }
 
 const parentheses = ascii_set("()")
