@@ -138,3 +138,16 @@ test "Vim's gt, gT and lt are typed text" with scenarios {
     "\"{text}\" isn't a known key",
   ])
 }
+
+test "digits that are listed with a last \"or\" are choices" with scenarios {
+  choices = "Ctrl+1: hold K, hold Space, tap A; Ctrl+2: hold K, hold Space, tap S; "
+    + "Ctrl+3: hold K, hold Space, tap D"
+  expect_rewritten(
+    each(
+      "Focus a group with «Ctrl+1, 2, or 3»⟦ ({choices})⟧.",
+      "Or with «Ctrl+1, 2 or 3»⟦ ({choices})⟧.",
+      "Press «Ctrl+1, 2»⟦ (hold K, hold Space, tap A, release K, tap S)⟧.",
+      "Press «Q, 1 or 2»⟦ (Q then 1: tap Q, hold Space, tap A; Q then 2: tap Q, hold Space, tap S)⟧.",
+    )
+  )
+}
