@@ -133,3 +133,32 @@ test "whole shortcuts that each have a remark stay apart" {
     expect readings("{one} (here) or {other} (there)") == readings(one) + readings(other)
   }
 }
+
+test "digits that are listed mean what they do with \"or\" between each two" {
+  place =
+    each("[#]", "[Ctrl+#]", "[⌘#]", "[C-#]", "[Ctrl+K, #]", "[F5 or Alt + #, then V]", "[Num #]")
+  for count in 2..=9 {
+    digits = List.filled_by(count, at => "{(at * 7) % 10}")
+    full = readings(place.replace("#", digits.join(" or ")))
+    for (comma, last) in [(", ", " or "), (", ", ", or "), (",", " OR "), (",\n", ",&nbsp;or ")] {
+      sketch = place.replace("#", "{digits[..count - 1].join(comma)}{last}{digits[count - 1]}")
+      expect (sketch, readings(sketch)) == (sketch, full)
+    }
+  }
+
+  expect readings("[[Ctrl]+[1], [2], or [3]]") == ["Ctrl+1 or Ctrl+2 or Ctrl+3"]
+}
+
+test "any other comma before a digit begins the next combination" {
+  sketch = each(
+    "Ctrl+1# 2",
+    "Ctrl+K# 1 or 2",
+    "F1# 2 or 3",
+    "Ctrl+1# 2 or F3",
+    "Ctrl+1# 2 / 3",
+    "1 or 2# 3 or 4",
+    "1# A or B",
+  )
+
+  expect readings("[{sketch.replace("#", ",")}]") == readings("[{sketch.replace("#", " then")}]")
+}
