@@ -88,6 +88,8 @@
 - A sign that stands alone between two names is a separator. So `Ctrl + K` is never Ctrl and plus
   and then K, `G / K` is G or K, and Emacs's `C-x + C-f` stays unchanged, as `A+B` does.
 - `1 2 or 3 4` and `g t/g T` offer a choice of their middle key, and not two sequences.
+- In one mark, digits that are listed with commas and a last "or" are choices, as in `Ctrl+1, 2, or 3`.
+  `Ctrl+1, 2`, `Ctrl+K, 1 or 2` and `1 or 2, 3 or 4` are sequences.
 - If a mark puts a key straight after its modifier anywhere, a sign that could be read either way is
   a key. So `⌘+, ⌘-` begins with Cmd and plus, and `⌘+, ⌘+-` with Cmd and comma.
 - After a modifier, plus and minus with a slash between them are two alternatives, in the order

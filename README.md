@@ -129,7 +129,7 @@ fewest keys held by a hand that taps. Each key of a combo counts separately.
 | A symbol and its name | `⇟ Page Down`, `Right Arrow →`, `Command (⌘)`, and `⌫ Delete` for Backspace |
 | Sequences | `Ctrl+K Ctrl+C`, `Alt, F, S`, `Ctrl+B then C`, `<C-w>h` |
 | Sides | `Left Shift+A`, `Left/Right Shift`, `Right or Left Alt` |
-| Alternatives | `F5 or Ctrl+R`, `Ctrl+C / Esc`, `Ctrl/Cmd+S`, `Alt+↑/↓`, `Page Up/Down`, `Ctrl + / -`, "`Ctrl` (Windows) or `⌘` (Mac) + `D`" |
+| Alternatives | `F5 or Ctrl+R`, `Ctrl+C / Esc`, `Ctrl/Cmd+S`, `Alt+↑/↓`, `Page Up/Down`, `Ctrl + / -`, `Ctrl+1, 2, or 3`, "`Ctrl` (Windows) or `⌘` (Mac) + `D`" |
 
 [src/keys.stet](src/keys.stet) lists the names of the keys.
 

@@ -273,8 +273,10 @@ fn ends_with_loose_sign(whole: [Term], next: Term) -> Bool {
 }
 
 // Nested marks say which text is keys and which is separators. If there's other text between them,
-// all of it is read as one.
+// or a list of digits, all of it is read as one.
 fn read_pieces(pieces: [Piece]) -> List<Term> {
+  if lists_digits(pieces) { return read_as_one(pieces) }
+
   var whole = List<Term>(), between = ""
   for piece in pieces {
     if not piece.is_keycap {
@@ -290,6 +292,12 @@ fn read_pieces(pieces: [Piece]) -> List<Term> {
 
   ends_with_keycap = not whole.is_empty() and terms.separator_between(between) == :space
   if ends_with_keycap { whole } else { read_as_one(pieces) }
+}
+
+fn lists_digits(pieces: [Piece]) -> Bool {
+  if not pieces.any(piece => not piece.is_keycap and piece.text.has(',')) { return false }
+  text = pieces.map(piece => piece.text).join("")
+  terms.spell_out_lists(unicode.words(text).join(" ")) is not none
 }
 
 fn read_as_one(pieces: [Piece]) -> List<Term> {

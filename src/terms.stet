@@ -66,7 +66,8 @@ pub type Source = tutorial | layout
 
 // Any run of white space counts as one space, since that's how a reader sees it.
 pub fn split(written: Str, source: Source = :tutorial) -> List<Term> {
-  text = unicode.words(written).join(" ")
+  var text = unicode.words(written).join(" ")
+  if spell_out_lists(text) is some(spelled_out) { text = spelled_out }
   terms = split_in_style(text, source, :with_signs)
   for at in 1..terms.size {
     has_no_sign = terms[at].separator is :space | :nothing
@@ -76,6 +77,50 @@ pub fn split(written: Str, source: Source = :tutorial) -> List<Term> {
   }
 
   terms
+}
+
+// Writes "Ctrl+1, 2, or 3" as "Ctrl+1 or 2, or 3". Returns none if no digits are listed so.
+pub fn spell_out_lists(text: Str) -> Text? {
+  if not text.has(',') { return none }
+
+  var spelled = "", rest = text, has_list = false
+  while not rest.is_empty() {
+    var (piece, after) = cut_piece(rest)
+    if is_digit(piece) {
+      // In "1 or 2, 3 or 4", the comma is between two choices.
+      var is_choice = false
+      while after_digit([" or ", "/", " / "], after) is some(next) {
+        (after, is_choice) = (next, true)
+      }
+
+      while after_digit([", ", ","], after) is some(next) { after = next }
+      piece = rest.trim_suffix(after)
+      if piece.has(',') and not is_choice and after_digit([" or ", ", or "], after) is not none {
+        spelled.add(piece.replace(",", " or ").replace("  ", " "))
+        (rest, has_list) = (after, true)
+        continue
+      }
+    }
+
+    spelled.add(piece)
+    rest = after
+  }
+
+  if has_list { spelled } else { none }
+}
+
+fn is_digit(piece: Str) -> Bool { piece.bytes is ['0'..='9'] }
+
+// If the text begins with one of the `links` and then a digit, returns what follows that.
+fn after_digit(links: [Text], text: Str) -> Str? {
+  from text, links
+
+  for link in links {
+    (piece, after) = cut_piece(strip_phrase(text, link) else continue)
+    if is_digit(piece) { return after }
+  }
+
+  none
 }
 
 fn split_in_style(text: Str, source: Source, style: Style) -> List<Term> {

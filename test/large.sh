@@ -32,6 +32,12 @@ awk 'BEGIN { printf "<kbd>"; for (n = 0; n < 50000; n++) printf "C-M-k Q "; prin
 timeout 20 "$PROGRAM" --short home runs.md > out
 test "$(grep -o 'hold A, O, tap K, release A, O, tap Q' out | wc -l)" = 50000
 
+# Nor may each comma in a run of digits look ahead for a last "or".
+printf 'layer base\n1 2\n' > digits
+awk 'BEGIN { printf "<kbd>"; for (n = 0; n < 100000; n++) printf "1, "; print "2</kbd>" }' > list.md
+timeout 20 "$PROGRAM" digits list.md > out
+test "$(grep -o 'tap 1' out | wc -l)" = 100000
+
 # A is the only Ctrl key, so every set of layers is tried before this is given up.
 echo '<kbd>Ctrl+Shift+A</kbd>' | "$PROGRAM" keys > out
 grep -qF -- '- Ctrl+Shift+A (line 1): its keys are in the layout' out
