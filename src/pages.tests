@@ -151,3 +151,9 @@ test "digits that are listed with a last \"or\" are choices" with scenarios {
     )
   )
 }
+
+test "a side before a modifier's symbol isn't an arrow" with scenarios {
+  expect_rewritten(
+    each("Type «Right ⌥+E»⟦ (hold S, tap E)⟧.", "Explore with «Left ⌘»+«E»⟦ (hold A, tap E)⟧.")
+  )
+}
