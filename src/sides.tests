@@ -31,8 +31,6 @@ test "both sides of a modifier are never fingered as one combination" {
   (one, other) = each(("Left", "Right"), ("Right", "Left"))
   sign = each("+", " + ", "-", "]+[", "+Meh+")
   for modifier in modifiers {
-    // In a mark of its own, "Left ⌘" is the arrow and then Cmd.
-    if sign == "]+[" and modifier is "⌘" | "⇧" | "Alt Gr" { continue }
     for place in places + ["[Meh+#+A]"] {
       sketch = place.replace("#", "{one} {modifier}{sign}{other} {modifier}")
       expect (sketch, readings(sketch)) == (sketch, ["?"])
@@ -50,4 +48,34 @@ test "arrows, and sides that are pressed one after the other, are still read" {
   expect readings(each("[Left Shift, Right Shift]", "[Left Shift Right Shift]"))
     == ["LeftShift then RightShift"]
   expect readings("[Left Shift+Left Shift]") == ["LeftShift then LeftShift"]
+}
+
+const symbols: List<(Text, Text)> = [
+  ("⌘", "Cmd"),
+  ("⌥", "Option"),
+  ("⌃", "Ctrl"),
+  ("⇧", "Shift"),
+  ("⎇", "Alt"),
+  ("⊞", "Win"),
+]
+
+// In each, $ is Left or Right. It's a side in some, and an arrow in others.
+const sided_places: List<Text> = [
+  "[$ #]", "[$#+E]", "[$-#-E]", "[$ # E]", "[$ #]+[E]", "[$ #, then E]", "[F5 or $ # + E]",
+  "[AltGr + $ # + E]", "[AltGr+$ #+E]", "[#+$ #+$]", "[# $ # $]", "[Left Ctrl+$ #+E]", "[$ #/$ #]",
+  "[$, #]", "[$] [#]",
+]
+
+test "Left or Right means the same before a modifier's symbol as before its name" {
+  (side, place) = (each("Left", "right"), each(sided_places))
+  for (symbol, name) in symbols {
+    sketch = place.replace("$", side)
+    meant = readings(sketch.replace("#", name))
+    expect (sketch, symbol, readings(sketch.replace("#", symbol))) == (sketch, symbol, meant)
+  }
+}
+
+test "so it does before both, and a key may cling to the symbol" {
+  expect readings(each("[Right ⌥ Option+E]", "[Right ⌥E]")) == ["RightOption+E"]
+  expect readings("[⌥Left ⌘Right]") == ["Option+Left then Cmd+Right"]
 }
