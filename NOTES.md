@@ -71,8 +71,8 @@
   and `Meta-` are Alt. AltGr and the number pad's keys are distinct from Alt and the main keys.
 - Between two modifiers, Left or Right is a side if the first has one too. Otherwise it's an arrow
   if the modifier is repeated or a sign clings to the second, as in `Ctrl+Left Shift+Right`.
-  After a slash or "or" it's a side, as in `Cmd or Right Alt+X`. One side before a symbol, as in
-  `Left ⌘`, is an arrow.
+  After a slash or "or" it's a side, as in `Cmd or Right Alt+X`. All that holds before a symbol
+  too, as in `Left ⌘`, and there a key that clings counts as a sign does, as in `⌥Left ⌘Right`.
 - `Left/Right Shift` and `Right or Left Shift` are just Shift, and so for any modifier, unless the
   combination has that modifier already. Both sides of one modifier, joined by a plus sign, stay
   unchanged, with a warning. `Shift Shift` is Shift twice.

@@ -128,7 +128,7 @@ fewest keys held by a hand that taps. Each key of a combo counts separately.
 | Punctuation as keys | `Ctrl++`, `Ctrl +`, `⌘,`, `C--`, `Ctrl+"+"`, `Ctrl+Plus sign (+)` |
 | A symbol and its name | `⇟ Page Down`, `Right Arrow →`, `Command (⌘)`, and `⌫ Delete` for Backspace |
 | Sequences | `Ctrl+K Ctrl+C`, `Alt, F, S`, `Ctrl+B then C`, `<C-w>h` |
-| Sides | `Left Shift+A`, `Left/Right Shift`, `Right or Left Alt` |
+| Sides | `Left Shift+A`, `Right ⌥+E`, `Left/Right Shift`, `Right or Left Alt` |
 | Alternatives | `F5 or Ctrl+R`, `Ctrl+C / Esc`, `Ctrl/Cmd+S`, `Alt+↑/↓`, `Page Up/Down`, `Ctrl + / -`, `Ctrl+1, 2, or 3`, "`Ctrl` (Windows) or `⌘` (Mac) + `D`" |
 
 [src/keys.stet](src/keys.stet) lists the names of the keys.
@@ -209,7 +209,7 @@ Only tested ([REVIEWS.md](REVIEWS.md) has tutorials that are still misread):
 - A sentence that says to hold modifiers gets the notes, list and warnings that the shortcut gets
   with plus signs, for random sentences in both wordings.
 - A choice of sides reads as the modifier alone. Both sides of a modifier together, or another
-  modifier in parentheses, get no fingering.
+  modifier in parentheses, get no fingering. A side means the same before a symbol as before a name.
 - Just the marks that a reader sees are found, in random Markdown with code, tags, quotations and
   tables. Nothing in indented code, a `<pre>` or a fence hides a later mark, in nested lists too.
 - Each shortcut that was read gets a note. The whole output, with its list and warnings, is as

@@ -289,8 +289,14 @@ fn read_word(text: Str, earlier: [Term]) -> (Word, Str) {
     return (word_for(text[1..2]), text[3..])  // Ctrl+"+"
   }
 
-  if cut_sided(text) is some((name, after)) and names_two_sides(earlier, name, after) {
-    return (:known(name), after)
+  if cut_sided(text) is some((name, after)) {
+    // The table of names has the sides of those in words. A key that clings to a symbol, as in
+    // "⌥Left ⌘Right", counts as the sign that a name would need.
+    clings = after.get(0) is some(next) and next is not (' ' | ',' | '/')
+    is_side = name.side != :either
+      and is_symbol(skip_gap(cut_piece(text).1))
+      and not is_side_an_arrow(earlier, name, clings)
+    if is_side or names_two_sides(earlier, name, after) { return (:known(name), after) }
   }
 
   (first, after_first) = cut_piece(text)
@@ -299,7 +305,8 @@ fn read_word(text: Str, earlier: [Term]) -> (Word, Str) {
   }
 
   if cut_pair(text) is some((name, after))
-      and not (has_side(name) and is_side_an_arrow(earlier, name, after)) {
+      and not (has_side(name)
+        and is_side_an_arrow(earlier, name, after.get(0) is some('+' | '-'))) {
     return (:known(name), after)
   }
 
@@ -337,9 +344,15 @@ fn name_after(symbol: Str, text: Str) -> (Name, Str)? {
 fn cut_name_for(symbol: Str, text: Str) -> (Name, Str)? {
   from text
 
-  if is_symbol(text) { return none }
-  (word, after_word) = cut_piece(text)
-  for found in [cut_sided(text), cut_pair(text), keys.find(word).map(name => (name, after_word))] {
+  name_on = if cut_sides(text) is some((:either, rest)) and begins_with_modifier(rest) {
+    rest
+  } else {
+    text
+  }
+
+  if is_symbol(name_on) { return none }
+  (word, after_word) = cut_piece(name_on)
+  for found in [cut_pair(name_on), keys.find(word).map(name => (name, after_word))] {
     (name, after) = found else continue
     if is_in_words(text.trim_suffix(after)) and keys.with_symbol(name, symbol) is some(key) {
       return (key, after)
@@ -420,17 +433,22 @@ fn cut_modifier(text: Str) -> (Name, Str)? {
   (name, finish_word(:known(name), text.trim_suffix(after), after).1)
 }
 
-// Cuts off what may be a modifier with a side, or with either, as "Left/Right Shift" is.
-fn cut_sided(text: Str) -> (Name, Str)? {
-  var (side, rest) = try cut_side(text)
+// Cuts off Left, Right or a choice of them, and the gap after that.
+fn cut_sides(text: Str) -> (Side, Str)? {
+  (side, rest) = try cut_side(text)
   if read_separator(rest, :key) is (:either | :tight_slash, next)
       and cut_side(next) is some((other, after_other))
       and other != side {
-    (side, rest) = (:either, after_other)
+    return (:either, skip_gap(after_other))
   }
 
-  if rest.get(0) is not some(' ' | '_' | '-') { return none }
-  (name, after) = try cut_modifier(rest[1..])
+  (side, skip_gap(rest))
+}
+
+// Cuts off what may be a modifier with a side, or with either, as "Left/Right Shift" is.
+fn cut_sided(text: Str) -> (Name, Str)? {
+  (side, rest) = try cut_sides(text)
+  (name, after) = try cut_modifier(rest)
   (Name { ..name, shown: "{side.prefix}{name.shown}", side }, after)
 }
 
@@ -455,11 +473,11 @@ fn has_side(name: Name) -> Bool {
 }
 
 // Right is the arrow key in "Shift+Right Shift+Left", but a side in "Right Alt+Right Shift+K".
-fn is_side_an_arrow(earlier: [Term], sided: Name, after: Str) -> Bool {
+fn is_side_an_arrow(earlier: [Term], sided: Name, clings_to_next: Bool) -> Bool {
   some(:known(previous)) = earlier.last()?.word else return false
   previous.is_modifier()
     and not has_side(previous)
-    and (after.get(0) is some('+' | '-') or repeats_modifier(earlier, :known(sided)))
+    and (clings_to_next or repeats_modifier(earlier, :known(sided)))
 }
 
 // Returns the key that `ending` stands for, if it's the last part of "Page Up/Down" or "F1/2".

@@ -38,6 +38,12 @@ awk 'BEGIN { printf "<kbd>"; for (n = 0; n < 100000; n++) printf "1, "; print "2
 timeout 20 "$PROGRAM" digits list.md > out
 test "$(grep -o 'tap 1' out | wc -l)" = 100000
 
+# Nor may a side or a symbol look further than the name beside it.
+printf 'layer base\nCmd Left Right\n' > arrows
+awk 'BEGIN { printf "<kbd>"; for (n = 0; n < 100000; n++) printf "⌘ Left "; print "</kbd>" }' > sides.md
+timeout 20 "$PROGRAM" arrows sides.md > out
+test "$(grep -o 'tap Left' out | wc -l)" = 100000
+
 # A is the only Ctrl key, so every set of layers is tried before this is given up.
 echo '<kbd>Ctrl+Shift+A</kbd>' | "$PROGRAM" keys > out
 grep -qF -- '- Ctrl+Shift+A (line 1): its keys are in the layout' out
