@@ -48,6 +48,9 @@ pub fn body_end(text: Str, start: Size, format: Format) -> Size {
   outline(text, start, format).body_end
 }
 
+// These open nothing, and end no line.
+const plain_bytes = ascii_set_where(byte => byte is not ('<' | '`' | '\\' | '\n'))
+
 data Outline { marks: List<Mark>, body_end: Size }
 
 // Reads the whole text, but takes no closing tag before `start` for the end of the page.
@@ -67,7 +70,12 @@ fn outline(text: Str, start: Size, format: Format) -> Outline {
     }
 
     tag = tag_at(text, at) else {
-      at += 1
+      at = if text[at] == '\n' {
+        at + 1
+      } else {
+        text.bytes[..stretch.end].skip(at + 1, plain_bytes)
+      }
+
       continue
     }
 

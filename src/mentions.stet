@@ -462,6 +462,8 @@ fn lists_modifiers(text: Str, format: Format, ahead: [Mark]) -> Bool {
 
 fn gap_between(text: Str, format: Format, start: Size, end: Size) -> Gap {
   written = text[start..end]
+  if written == "+" { return :joins(:plus) }  // By far the commonest needs no decoding.
+
   gap = plain_gap(written, format)
   if gap == :divides and ties.separator_between(written, format) is some(separator) {
     return :set_off(separator)

@@ -381,7 +381,8 @@ fn finish_word(word: Word, written: Str, text: Str) -> (Word, Str, Spelling) {
   }
 
   // In "Ctrl ^", the caret is a key.
-  if ends_with_word(written)
+  if not rest.is_empty()
+      and ends_with_word(written)
       and cut_symbol(rest) is some((symbol, after))
       and not (symbol == "^" and name.is_modifier())
       and keys.with_symbol(name, symbol) is some(key) {
