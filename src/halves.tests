@@ -157,6 +157,7 @@ test "marks that no plus sign ties keep their own notes" {
   )
 
   expect page_readings(page) == ["Tab", "Ctrl+D"]
+  expect page_readings("\"«⌘»+«Bksp»\" or \"«Delete»\"") == ["Cmd+Bksp", "Delete"]
   expect page_readings("\"«Alt»\" or \"«Shift»+«F10»\"") == ["Alt", "Shift+F10"]
 }
 

@@ -10,7 +10,13 @@ import ./ties { Tie }
 import ./unmarked
 
 // Covers the bytes from `start` to just before `end`.
-pub data Mention { start: Size, end: Size, terms: List<Term>, purpose: Purpose = :none_given }
+pub data Mention {
+  start: Size,
+  end: Size,
+  terms: List<Term>,
+  purpose: Purpose = :none_given,
+  is_set_off: Bool = false,  // Its marks are joined across brackets or markup.
+}
 
 spec fn Mention.covers(self, mark: Mark) -> Bool { @start <= mark.start and mark.end <= @end }
 
@@ -124,6 +130,7 @@ fn group(text: Str, format: Format, found: [Mark]) -> List<Mention> {
       if link(last.terms, gap, own) is some(separator) {
         append(edit last.terms, separator, own)
         last.end = mark.end
+        if gap is :set_off(_) { last.is_set_off = true }
         continue
       }
 
@@ -350,7 +357,7 @@ fn gap_before(text: Str, format: Format, last: Mention, ahead: [Mark]) -> Gap {
       is_shared = if may_end_with_modifier(last.terms) {
         find_sequel(text, format, ahead) == :shared_key
       } else {
-        last.terms[0].is_modifier()
+        last.is_set_off
       }
 
       if is_shared { :offers_choice(separator) } else { :divides }
