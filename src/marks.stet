@@ -60,7 +60,13 @@ fn outline(text: Str, start: Size, format: Format) -> Outline {
   var stretches = find_stretches(text, format), stretch = Stretch { end: 0, reach: 0 }
   while at < text.size {
     while at >= stretch.end {
+      has_missed_start = at > stretch.end
       stretch = stretches.pop_front() else panic("they cover the text")
+
+      // A fence that begins in a comment or a script is none.
+      if has_missed_start and stretch.code is some(:fenced | :unclosed_fence) {
+        stretch.code = none
+      }
     }
 
     if unseen_end(text, at, format, stretch, edit scanner) is some(end) {

@@ -139,6 +139,13 @@ test "the same where a script before the last mark is never closed" {
   expect_visible_list([:script, :comment, :ctrl, :script, :fence, :end_script], :markdown)
 }
 
+test "the same where a comment ends inside what would be a fence" {
+  expect_visible_list(
+    [:comment, :line, :script, :end_comment, :line, :comment, :end_script, :fence, :end_comment],
+    :markdown,
+  )
+}
+
 test "the same for every ending of three fragments" {
   (format, one) = (each(Format.all), each(Fragment.all))
   for two in Fragment.all {
