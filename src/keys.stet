@@ -192,9 +192,12 @@ pub fn find(spelling: Str) -> Name? {
 pub fn with_symbol(name: Name, symbol: Str) -> Name? {
   own = try names.get(symbol)
   if own.meaning == name.meaning { return name }
-  if symbol == "⌫" and name.shown is "Delete" | "Del" { return own }  // as on a Mac
+
+  // Backspace is "⌫ Delete" on a Mac, and "← Backspace" on a PC.
+  if symbol == "⌫" and name.shown is "Delete" | "Del" { return own }
+  if symbol == "←" and name.meaning.key == "Backspace" { return find("⌫") }
+
   is_borrowed = match symbol {
-    "←" => name.meaning.key == "Backspace"
     "^" => name.meaning == Combination { modifiers: Modifiers { ctrl: true } }
     "⎇" | "⌥" => name.meaning.modifiers.alt_gr
     else => name.meaning.key is some(key)

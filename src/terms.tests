@@ -71,6 +71,7 @@ test "a mark may have both styles" {
 test "a name may have two words" {
   expect sketch(each("Page Up", "page-up", "Page_Up")) == "PageUp"
   expect sketch("⇧ Shift + Tab ↹") == "Shift+Tab"
+  expect sketch("← Backspace") == "Backspace"
   expect sketch("Right Ctrl+Left Arrow") == "RightCtrl+LeftArrow"
   expect sketch("Shift+Right Shift+Left") == "Shift+Right Shift+Left"
   expect sketch("Shift+Alt Gr+E") == "Shift+AltGr+E"
