@@ -1,10 +1,10 @@
 # Notes
 
 ## Open questions about the spec
-- **Should a choice between whole sets of modifiers share the key after it?** "`Ctrl`+`Shift`
-  (Windows) or `⌘`+`Shift` (Mac) + `P`" gets what it gets without "(Windows)": one note for
-  Ctrl+Shift alone, and one for Cmd+Shift+P. That's how "`Alt`+`Shift` or `Win`+`Space`" has to be
-  read, but here Ctrl+Shift+P is meant, and there's no warning.
+- **Should whole sets of modifiers share the key after them?** "`Ctrl`+`Shift` (Windows) or
+  `⌘`+`Shift` (Mac) + `P`" stays unchanged, with warnings, with or without "(Windows)". With no remark
+  before its last plus sign, it's read as "`Alt`+`Shift` or `Win`+`Space`" is: Ctrl+Shift alone, and
+  then Cmd+Shift+P. That gets no warning, though Ctrl+Shift+P is probably meant.
 
 ## Rules that must always hold
 1. I'm never asked to tap a key that I'm holding, or to both hold and tap a key for one combination,

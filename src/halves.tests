@@ -188,3 +188,15 @@ test "a modifier or a dash in the prose beside a mark is no part of it" {
   expect page_readings("{before}«Alt»{each("", "s", "键", " – opens", "<sup>1</sup>")}") == ["Alt"]
   expect page_readings(each("⌘ «Cmd»+«Q»", "⌘«Cmd»+«Q»")) == ["Cmd+Q"]
 }
+
+test "whole sets of modifiers that share a key after a remark all stay unchanged" {
+  (remark, choice) = (each("", " (Windows)"), each(" or ", " / "))
+  for (one, other) in [("[Ctrl]+[Shift]", "[⌘]+[Shift]"), ("[Ctrl+Alt]", "[⌘+Option]")] {
+    expect readings("{one}{remark}{choice}{other} (Mac) + [P]") == ["?", "?"]
+  }
+
+  expect readings("[Alt]+[Shift]{remark}{choice}[Win] (logo) + [Space]")
+    == ["Alt+Shift", "Win+Space"]
+  expect readings("[Alt]+[Shift]{remark}{choice}[Ctrl]+[Win]+[Space] (Mac)")
+    == ["Alt+Shift", "Ctrl+Win+Space"]
+}

@@ -80,6 +80,7 @@ fn add_unmarked_parts(text: Str, format: Format, tied: [Tie], edit mentions: Lis
 
   if mentions.is_empty() { return }
   part = Term { separator: :plus, word: :unmarked }
+  sharing = find_shared_keys(text, format, mentions)
 
   // The first line may be an item of a list, like any other.
   var prose = marks.without_styling("\n{text[..mentions[0].start]}", format)
@@ -92,8 +93,28 @@ fn add_unmarked_parts(text: Str, format: Format, tied: [Tie], edit mentions: Lis
     prose = marks.without_styling(text[mention.end..next_start], format)
     has_part_after =
       ties.is_cut_at(tied, mention.end) or unmarked.begins_with_part(prose, last, format)
-    if has_part_before or has_part_after { mention.terms.push(part) }
+    shares_key = ties.is_cut_at(sharing, mention.start) or ties.is_cut_at(sharing, mention.end)
+    if has_part_before or has_part_after or shares_key { mention.terms.push(part) }
   }
+}
+
+// In "Ctrl+Alt or ⌘+Option (Mac) + D", the last plus sign ties both sets of modifiers to the key.
+fn find_shared_keys(text: Str, format: Format, mentions: [Mention]) -> List<Tie> {
+  var found = List<Tie>()
+  for at in 1..mentions.size {
+    (one, other) = (mentions[at - 1], mentions[at])
+    if one.terms.any(term => term.is_key()) or holding.count_modifiers(other.terms) < 2 { continue }
+
+    seen = unicode.words(marks.without_styling(text[other.start..other.end], format)).join("")
+    gap = gap_between(text, format, one.end, other.start)
+    if gap is :offers_choice(_) | :choice_after_remark(_)
+        and seen.contains(")+")
+        and not other.is_set_off {
+      found.push(Tie { start: one.start, end: other.end })
+    }
+  }
+
+  found
 }
 
 fn group(text: Str, format: Format, found: [Mark]) -> List<Mention> {
