@@ -2,9 +2,9 @@
 
 ## Open questions about the spec
 - **Should whole sets of modifiers share the key after them?** "`Ctrl`+`Shift` (Windows) or
-  `⌘`+`Shift` (Mac) + `P`" stays unchanged, with warnings, with or without "(Windows)". With no remark
-  before its last plus sign, it's read as "`Alt`+`Shift` or `Win`+`Space`" is: Ctrl+Shift alone, and
-  then Cmd+Shift+P. That gets no warning, though Ctrl+Shift+P is probably meant.
+  `⌘`+`Shift` (Mac) + `P`" stays unchanged, with warnings, with or without "(Windows)". With no
+  remark before its last plus sign, it's read as "`Alt`+`Shift` or `Win`+`Space`" is: Ctrl+Shift
+  alone, and then Cmd+Shift+P. That gets no warning, though Ctrl+Shift+P is probably meant.
 
 ## Rules that must always hold
 1. I'm never asked to tap a key that I'm holding, or to both hold and tap a key for one combination,
@@ -76,10 +76,10 @@
 - `Left/Right Shift` and `Right or Left Shift` are just Shift, and so for any modifier, unless the
   combination has that modifier already. Both sides of one modifier, joined by a plus sign, stay
   unchanged, with a warning. `Shift Shift` is Shift twice.
-- A key's symbol beside its name is that one key, even with a mark for each. `⌫ Delete` is Backspace.
-  Punctuation counts if a space sets it off and it isn't a separator, as in `Plus +`. In one mark,
-  `←` also goes with Backspace, `^` before Ctrl, Alt's symbols with AltGr, and a main key's symbol
-  with the number pad's key. `→ →` and `Right Right` are two taps.
+- A key's symbol beside its name is that one key, even with a mark for each. `⌫ Delete` is
+  Backspace. Punctuation counts if a space sets it off and it isn't a separator, as in `Plus +`. In
+  one mark, `←` also goes with Backspace, `^` before Ctrl, Alt's symbols with AltGr, and a main
+  key's symbol with the number pad's key. `→ →` and `Right Right` are two taps.
 - Any single letter, such as Ö, is a key. It can only be typed if the layout has it.
 - Emacs's `DEL` is taken for Delete, though Emacs means Backspace.
 - With `--exact-case`, a capital letter still doesn't add Shift to a combination that has Ctrl.
@@ -88,8 +88,8 @@
 - A sign that stands alone between two names is a separator. So `Ctrl + K` is never Ctrl and plus
   and then K, `G / K` is G or K, and Emacs's `C-x + C-f` stays unchanged, as `A+B` does.
 - `1 2 or 3 4` and `g t/g T` offer a choice of their middle key, and not two sequences.
-- In one mark, digits that are listed with commas and a last "or" are choices, as in `Ctrl+1, 2, or 3`.
-  `Ctrl+1, 2`, `Ctrl+K, 1 or 2` and `1 or 2, 3 or 4` are sequences.
+- In one mark, digits that are listed with commas and a last "or" are choices, as in
+  `Ctrl+1, 2, or 3`. `Ctrl+1, 2`, `Ctrl+K, 1 or 2` and `1 or 2, 3 or 4` are sequences.
 - If a mark puts a key straight after its modifier anywhere, a sign that could be read either way is
   a key. So `⌘+, ⌘-` begins with Cmd and plus, and `⌘+, ⌘+-` with Cmd and comma.
 - After a modifier, plus and minus with a slash between them are two alternatives, in the order
@@ -106,7 +106,8 @@
   mark that's joined to it. It may be a modifier, so "hold `Fn` and press `F5`" is joined too.
   A mark with no text counts as an unknown name. `Fn` can't be told from text such as `gg`, so in
   "`:wq` then `Enter`", Enter gets no fingering either.
-- An icon in a mark is an `<img>`, an `<svg>`, an empty element, or one with a class and only spaces.
+- An icon in a mark is an `<img>`, an `<svg>`, an empty element, or one with a class and only
+  spaces.
 - Neighboring marks are one shortcut if a plus sign, a hyphen, a space or "then" joins them, or
   "and", "and press" or a line break after a modifier. Styling between them is ignored. A comma
   between marks is prose, so each gets its own fingering, as it does after a blank line or a bullet.
@@ -137,8 +138,8 @@
   "`Shift`-click" do. A plus sign ties a mark to text if it follows a modifier, or is spaced alike
   on both sides. A hyphen or an en dash does if it follows a modifier and has no spaces.
 - A modifier's symbol just before a mark, as in "⌘`Q`" or "⌘ `Q`", is a part of its shortcut, unless
-  the mark is that modifier. So are `^` and Emacs's `C-` there, and a capital that clings to a marked
-  modifier, as in "`⌘`Q".
+  the mark is that modifier. So are `^` and Emacs's `C-` there, and a capital that clings to a
+  marked modifier, as in "`⌘`Q".
 - Brackets or quotation marks around each mark don't divide a combination, or the choices in it, and
   nor does a `<br>` beside a plus sign. In HTML, a blank line there is only a space.
 - A plus sign ties all the marks in the brackets on either side of it, and a mark that those on its

@@ -162,9 +162,10 @@ Proved:
 - Without the notes and the list, the rewritten tutorial is the original, byte for byte, and the
   function that prints it prints all of it, in order, or fails. Reading the file, and passing it
   from one step to the next, are only tested.
-- Marks with a plus sign, a hyphen, a space or "then" between them are read as one shortcut. If one
-  of them has a name that wasn't recognized, none of them gets a note. Finding the marks, and
-  recognizing the names in them and what's between them, are only tested.
+- Marks with just a plus sign, a hyphen, a space or "then" between them are read as one shortcut. If
+  one of them has a name that wasn't recognized, none of them gets a note. Finding the marks,
+  recognizing the names in them and what's between them, and joining them across brackets, remarks
+  or a `<br>`, are only tested.
 - Each shortcut that was read and got no fingering is recorded for the list, with every line that it
   begins on, and a list is then added. Putting that record into words, and where a reader will see
   it, are only tested.
@@ -205,7 +206,7 @@ Only tested ([REVIEWS.md](REVIEWS.md) has tutorials that are still misread):
   with random brackets, remarks and markup around each sign.
 - Every name beside each of its symbols reads as the name alone does.
 - An icon at any place in a mark that has a key leaves its shortcut unchanged.
-- A remark after a choice of modifiers changes nothing in their shortcut.
+- A remark after a choice of modifiers changes nothing in the shortcut whose key they share.
 - A sentence that says to hold modifiers gets the notes, list and warnings that the shortcut gets
   with plus signs, for random sentences in both wordings.
 - A choice of sides reads as the modifier alone. Both sides of a modifier together, or another

@@ -1,5 +1,8 @@
 # Reviews
 
+Since these reviews, bugs 1 and 2 of the first have been mended, and so have bugs 1, 2 and 4 of the
+second, its bug 3 apart from a blank line inside a mark, and the side of «Right ⌥». The rest stand.
+
 ## 2027-01-08, at c4d519b
 
 Below, «X» stands for `<kbd>X</kbd>`. Tutorials are Markdown, and the layout is

@@ -23,7 +23,8 @@ pub fn ends_with_part(before: Str, first: Term, format: Format) -> Bool {
 fn ends_with_sign(before: Str, format: Format) -> Bool {
   (signed, space_after) = cut_last_space(unicode.split_suffix_where(before, ties.is_opener).0)
   sign = last_char(signed)
-  (part, space_before) = unicode.split_suffix_where(signed.trim_suffix(sign), char => char.is_space())
+  (part, space_before) =
+    unicode.split_suffix_where(signed.trim_suffix(sign), char => char.is_space())
   inner = unicode.split_suffix_where(part, ties.is_closer).0
   word = unicode.split_suffix_where(inner, char => unicode.is_letter(char)).1
   prefix = signed.last_bytes(sign.size + if space_before.is_empty() { word.size } else { 0 })
@@ -57,7 +58,8 @@ pub fn begins_with_part(after: Str, last: Term, format: Format) -> Bool {
     }
 
     // A small letter may be a plural, and a digit a footnote.
-    if rest.get(0) is some('A'..='Z') and keys.find(terms.cut_piece(rest).0)?.is_modifier() == false {
+    if rest.get(0) is some('A'..='Z')
+        and keys.find(terms.cut_piece(rest).0)?.is_modifier() == false {
       return true
     }
 
