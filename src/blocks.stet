@@ -98,6 +98,7 @@ fn Line.fence(self) -> [u8]? {
 
 fn Line.begins_html(self) -> Bool {
   if @rest.is_empty() { return false }
+  if @rest.trim().ends_with("<pre>") { return true }  // CommonMark would let a fence break into it.
   tag = tag_at(@rest, 0) else return false
   block_tags.has(tag.name) or @rest.find('>') == @rest.trim().size - 1
 }

@@ -94,8 +94,9 @@ test "code that isn't closed ends with its item or its quotation" {
   expect_seen("{nest(code, [container])}\n{each("", "\n", "- ")}{sequel}")
 }
 
-test "a <pre> or a <code> may stand in a line of other HTML" {
-  (opening, closing) = each(("<td>a <pre>", "</pre></td>"), ("<code>", "</code>"))
+test "a <pre> or a <code> may stand in a line of other HTML, and a <pre> may end a line of prose" {
+  (opening, closing) =
+    each(("<td>a <pre>", "</pre></td>"), ("a: <pre>", "</pre>"), ("<code>", "</code>"))
   expect_seen("{opening}\n{each("~~~~~^~~", "```", "`")}\n{closing} {sequel}")
 }
 
