@@ -1,11 +1,5 @@
 # Notes
 
-## Open questions about the spec
-- **Should whole sets of modifiers share the key after them?** "`Ctrl`+`Shift` (Windows) or
-  `⌘`+`Shift` (Mac) + `P`" stays unchanged, with warnings, with or without "(Windows)". With no
-  remark before its last plus sign, it's read as "`Alt`+`Shift` or `Win`+`Space`" is: Ctrl+Shift
-  alone, and then Cmd+Shift+P. That gets no warning, though Ctrl+Shift+P is probably meant.
-
 ## Rules that must always hold
 1. I'm never asked to tap a key that I'm holding, or to both hold and tap a key for one combination,
    in either order, alone or in a combo.
@@ -99,6 +93,8 @@
   In one mark, Page, Volume and Numpad are shared too, as in `Page Up/Down`, and so is `F1/2`'s F.
 - After another modifier, a spaced slash or "or" offers a choice of modifiers only between a Mac's
   and its counterpart, as in `Shift+Ctrl or Cmd+P`. `Alt+Shift or Win+Space` is two shortcuts.
+- Whole sets of modifiers don't share the key after them, so `Ctrl+Shift or ⌘+Shift+P` is Ctrl+Shift
+  alone, or Cmd+Shift+P. With a remark before its last plus sign, it stays unchanged, with warnings.
 - Two keys joined by a plus sign, as in `A+B`, and typed text, such as `gg` or `:w`, aren't
   shortcuts. In a tutorial, `gt` and `lt` are text if they begin with a small letter, but `GT` and
   Vim's `<lt>` are signs.
