@@ -1,32 +1,6 @@
 // Runs the command on pieces of real pages, whose code, brackets and icons stand among the marks.
-import server/scenarios { CommandResult, run_command }
-import ./main
-
-const layout = """
-  layer base
-  A(Gui)      S(Alt)  D(Ctrl)  J     K(Ctrl)   P
-  Space(nav)  Tab     E        Q     F(Shift)  Bspc
-
-  layer nav
-  1           2       3        Left  Right     PgDn
-  ___         F5      LT       Up    GT        Del
-  """
-
-// In `page`, « and » stand for <kbd> tags, and what the command adds is between ⟦ and ⟧.
-fn expect_rewritten(page: Str, warnings: [Text] = [], options: Str = "") {
-  var input = "", stdout = ""
-  marked = page.replace("«", "<kbd>").replace("»", "</kbd>")
-  for at, piece in marked.replace("⟧", "⟦").split_text("⟦") {
-    if at % 2 == 0 { input.add(piece) }
-    stdout.add(piece)
-  }
-
-  stderr =
-    warnings.map(reason => "fingerings: standard input:1: left unchanged: {reason}\n").join("")
-  scenarios.run(main.main, autostart: false, files: [("keys", layout)], () => {
-    expect run_command("keys {options}", input: input) == CommandResult { stdout, stderr }
-  })
-}
+import server/scenarios
+import ./command { expect_rewritten, partly_marked }
 
 test "an error message doesn't hide the rest of the tutorial" with scenarios {
   expect_rewritten("""
@@ -70,8 +44,6 @@ test "brackets or a line break beside a plus sign don't split a shortcut" with s
     )
   )
 }
-
-const partly_marked: Text = "a sign ties the mark to text that isn't marked"
 
 test "a key after a modifier that isn't marked stays unchanged" with scenarios {
   quit = each("Quit with ⌘«Q».", "Or with Command–«Q».")

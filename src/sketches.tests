@@ -10,9 +10,10 @@ pub fn readings(sketch: Str, format: Format = :markdown) -> List<Text> {
 
 // The same with « and » for the tags, where square brackets are needed for themselves.
 pub fn page_readings(page: Str, format: Format = :markdown) -> List<Text> {
-  text = page.replace("«", "<kbd>").replace("»", "</kbd>")
-  mentions.find_all(text, format).map(mention => {
+  mentions.find_all(with_tags(page), format).map(mention => {
     alternatives = shortcuts.read_alternatives(mention.terms) catch _ { return "?" }
     alternatives.map(shortcut => shortcut.shown).join(" or ")
   })
 }
+
+pub fn with_tags(page: Str) -> Text { page.replace("«", "<kbd>").replace("»", "</kbd>") }

@@ -1,0 +1,45 @@
+// Runs the command on a page, and checks all that it prints.
+import server/scenarios { CommandResult, run_command }
+import ./main
+import ./sketches { with_tags }
+
+const two_rows = """
+  layer base
+  A(Gui)      S(Alt)  D(Ctrl)  J     K(Ctrl)   P
+  Space(nav)  Tab     E        Q     F(Shift)  Bspc
+
+  layer nav
+  1           2       3        Left  Right     PgDn
+  ___         F5      LT       Up    GT        Del
+  """
+
+pub const one_row = """
+  layer base
+  A(Alt) D(Ctrl) F(Shift) Space(nav) J K(Ctrl) C Tab
+
+  layer nav
+  Left Right F5 ___ + - / (
+  """
+
+pub const partly_marked: Text = "a sign ties the mark to text that isn't marked"
+
+// In `page`, « and » stand for <kbd> tags, and what the command adds is between ⟦ and ⟧. Each of
+// the warnings is about the first line.
+pub fn expect_rewritten(
+  page: Str,
+  warnings: [Text] = [],
+  options: Str = "",
+  layout: Str = two_rows,
+) {
+  var input = "", stdout = ""
+  for at, piece in with_tags(page).replace("⟧", "⟦").split_text("⟦") {
+    if at % 2 == 0 { input.add(piece) }
+    stdout.add(piece)
+  }
+
+  stderr =
+    warnings.map(reason => "fingerings: standard input:1: left unchanged: {reason}\n").join("")
+  scenarios.run(main.main, autostart: false, files: [("keys", layout)], () => {
+    expect run_command("keys {options}", input: input) == CommandResult { stdout, stderr }
+  })
+}
