@@ -21,6 +21,20 @@ pub const one_row = """
   Left Right F5 ___ + - / (
   """
 
+pub const no_layers = """
+  layer base
+  Ctrl  Shift  Alt  Cmd    X  W  H  G
+  C     F      Tab  Enter  ,  .  +  -
+  """
+
+pub const four_keys = """
+  layer base
+  A(Ctrl)  B   Tab  Space(nav)
+
+  layer nav
+  Left     F5  xxx  ___
+  """
+
 pub const partly_marked: Text = "a sign ties the mark to text that isn't marked"
 
 // In `page`, « and » stand for <kbd> tags, and what the command adds is between ⟦ and ⟧. Each of

@@ -1,5 +1,7 @@
 // Half of a shortcut must never get a fingering. Whatever stands among its keys, it's read whole or
 // left unchanged, and prose that only looks like a part of it does no harm.
+import server/scenarios
+import ./command { expect_rewritten, no_layers, partly_marked }
 import ./marks { Format }
 import ./sketches { page_readings, readings }
 
@@ -199,4 +201,17 @@ test "whole sets of modifiers that share a key after a remark all stay unchanged
     == ["Alt+Shift", "Win+Space"]
   expect readings("[Alt]+[Shift]{remark}{choice}[Ctrl]+[Win]+[Space] (Mac)")
     == ["Alt+Shift", "Ctrl+Win+Space"]
+}
+
+test "in HTML, tied marks share one note, or each gets a warning" with scenarios {
+  page = """
+    <p>Send with «Enter» «↵»⟦ (tap Enter)⟧.</p>
+    <p>Copy with «Ctrl»<!---->+<!---->«C»⟦ (hold Ctrl, tap C)⟧.</p>
+    <p>Find with «Ctrl» (or «Cmd») + «F»⟦ (Ctrl+F: hold Ctrl, tap F; Cmd+F: hold Cmd, tap F)⟧.</p>
+    <p>Switch with ««Alt»+«Tab»»⟦ (hold Alt, tap Tab)⟧.</p>
+    """
+  expect_rewritten(page, [], "--format html", no_layers)
+
+  choice = "<p>Copy or cut with «Ctrl» + («C» or «X»).</p>"
+  expect_rewritten(choice, List.filled(3, partly_marked), "--format html", no_layers)
 }

@@ -98,6 +98,16 @@ test "each failure has its message and exit code" with scenarios {
   })
 }
 
+test "a typo in a layout is a mistake, even if no shortcut needs that key" with scenarios {
+  with_tool(() => {
+    write_file("typo", "layer base\nA(Ctrl) B Space(nav)\n\nlayer nav\nLeft Rihgt ___\n")
+    expect run_command("typo", input: "Press <kbd>Left</kbd>.\n") == CommandResult {
+      exit_code: 1,
+      stderr: "fingerings: typo:5: \"Rihgt\" isn't a known key. If it types nothing, write xxx\n",
+    }
+  })
+}
+
 test "a mistake in a combo or a toggle is reported with its line" with scenarios {
   with_tool(() => {
     write_file("combo", "layer base\nShift J K Shift\ncombo Tab 1.1 J\ncombo Esc Shift K\n")

@@ -1,5 +1,7 @@
 // Builds documents from blocks whose meaning CommonMark and its tables settle, and expects just the
 // marks that a reader sees. Each is sketched as S if it's seen, and as H if it's hidden.
+import server/scenarios
+import ./command { expect_rewritten, four_keys }
 import ./marks
 
 table Inline    | sketch: Str {
@@ -83,4 +85,24 @@ test "the same for every two blocks, and every two pieces of a paragraph" {
       expect_seen([:paragraph([one, :seen, two])], is_from_windows)
     }
   }
+}
+
+test "code gets no notes, and the list comes before a fence that's never closed" with scenarios {
+  page = """
+    Write `«Home»` to mark a key.
+
+    > Press «Ctrl» +
+    > «B»⟦ (hold A, tap B)⟧.
+
+    Paste with «Insert»⟦ (can't be typed)⟧.
+
+    ⟦
+    ## Shortcuts that this keyboard can't type
+
+    - Insert (line 6): no key types Insert
+    ⟧```
+    «End»
+
+    """
+  expect_rewritten(page, layout: four_keys)
 }

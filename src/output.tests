@@ -1,5 +1,6 @@
 // Draws tutorials, and compares all that the command prints with what's worked out here.
 import server/scenarios { CommandResult, run_command }
+import ./command { expect_rewritten, four_keys }
 import ./main
 import ./marks { Format }
 
@@ -110,4 +111,42 @@ test "each shortcut that can't be typed is listed once, with all of its lines" (
 test "the same when every passage follows every other" with scenarios {
   passages = Passage.all.flat_map(one => Passage.all.flat_map(other => [one, other]))
   expect_output(passages, each(Format.all), each(false, true))
+}
+
+test "a page's list gives each reason, and leaves out comments and scripts" with scenarios {
+  page = """
+    <html><body>
+    <p>Paste with «Insert»⟦ (can't be typed)⟧.</p>
+    <!-- «Home» -->
+    <p>Go back with «Alt+Left»⟦ (can't be typed)⟧.</p>
+    <p>Select with «Ctrl+A»⟦ (can't be typed)⟧.</p>
+    <script>show("«End»")</script>
+    <p>Paste again with «Ins»⟦ (can't be typed)⟧, and run with «F5»⟦ (hold Space, tap B)⟧.</p>
+    ⟦<h2>Shortcuts that this keyboard can't type</h2>
+    <ul>
+    <li>Insert (lines 2, 7): no key types Insert</li>
+    <li>Alt+Left (line 4): no key gives Alt</li>
+    <li>Ctrl+A (line 5): its keys are in the layout, but no order of presses reaches it</li>
+    </ul>
+    ⟧</body></html>
+    """
+  expect_rewritten(page, layout: four_keys)
+}
+
+test "a key is called by its hand or its place if its legend isn't enough" with scenarios {
+  layout = """
+    layer base
+    Space(nav)  A       B    Space
+    xxx         Ctrl+C  Tab  Enter
+
+    layer nav
+    ___         ___     ___  Left
+    F5          ___     ___  ___
+    """
+  page = """
+    Go back with «Left»⟦ (hold left Space, tap right Space)⟧.
+    Run with «F5»⟦ (hold left Space, tap row 2 key 1)⟧.
+    Copy with «Ctrl+C»⟦ (tap row 2 key 2)⟧.
+    """
+  expect_rewritten(page, layout: layout)
 }

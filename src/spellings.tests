@@ -1,5 +1,7 @@
 // Writes shortcuts in each notation, and expects them to read back as they were meant. Nearly all
 // of their keys look like separators.
+import server/scenarios
+import ./command { expect_rewritten, no_layers }
 import ./keys { Combination, Modifiers }
 import ./mentions
 import ./shortcuts
@@ -122,4 +124,27 @@ test "every shortcut of one or two combinations reads back, in every notation" {
 
 test "so do longer ones" (first: Step, rest: List<(Link, Step)>) {
   for notation in Notation.all { expect_read_back(first, rest, notation) }
+}
+
+test "the notations of Emacs, Vim and terminals get notes" with scenarios {
+  page = """
+    Open a file with «C-x C-f»⟦ (hold Ctrl, tap X, tap F)⟧.
+    Run a command with «M-x»⟦ (hold Alt, tap X)⟧.
+    Go left with «&lt;C-w&gt;h»⟦ (hold Ctrl, tap W, release Ctrl, tap H)⟧.
+    Leave with «^X»⟦ (hold Ctrl, tap X)⟧.
+    Go to the end with «G»⟦ (hold Shift, tap G)⟧, and not «g»⟦ (tap G)⟧.
+    """
+  expect_rewritten(page, options: "--exact-case", layout: no_layers)
+}
+
+test "a plus sign or a comma that's a key is tapped" with scenarios {
+  page = """
+    Zoom in with «Ctrl++»⟦ (hold Ctrl, tap Plus)⟧.
+    Or with «Ctrl»+«+»⟦ (hold Ctrl, tap Plus)⟧.
+    Zoom out with «C--»⟦ (hold Ctrl, tap Minus)⟧.
+    Open the settings with «⌘,»⟦ (hold Cmd, tap Comma)⟧.
+    Go on with «Ctrl+, Ctrl+.»⟦ (hold Ctrl, tap Comma, tap Period)⟧.
+    Leave with «Alt, F, X»⟦ (hold Alt, release Alt, tap F, tap X)⟧.
+    """
+  expect_rewritten(page, layout: no_layers)
 }
