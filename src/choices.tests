@@ -2,10 +2,10 @@
 import ./keys { Combination }
 import ./shortcuts { Capitals }
 import ./sketches { page_readings, readings }
-import ./terms
+import ./splitting
 
 fn meanings(text: Str, capitals: Capitals) -> Set<List<Combination>> {
-  alternatives = shortcuts.read_alternatives(terms.split(text), capitals)
+  alternatives = shortcuts.read_alternatives(splitting.split(text), capitals)
   Set.of(alternatives.map(shortcut => shortcut.combinations))
 }
 

@@ -1,5 +1,6 @@
 // Reads prose that says to hold modifiers, as "Hold <kbd>Ctrl</kbd>, then press <kbd>D</kbd>" does.
 import unicode
+import ./cutting
 import ./marks { Format }
 import ./shortcuts
 import ./terms { Term, has_unknown }
@@ -50,7 +51,7 @@ pub fn read_purpose(before: Str, format: Format, earlier: Earlier) -> Purpose {
   }
 
   last = words.last_where(word => word is not ("down" | "the")) else return :none_given
-  verb = unicode.split_suffix_where(last, char => terms.is_word_char(char)).1
+  verb = unicode.split_suffix_where(last, char => cutting.is_word_char(char)).1
   if verb is "hold" | "holding" { :next_key } else { :none_given }
 }
 

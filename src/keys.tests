@@ -1,6 +1,6 @@
 import ./mentions
 import ./shortcuts
-import ./terms
+import ./splitting
 
 fn meaning(spelling: Str) -> Combination? { find(spelling)?.meaning }
 
@@ -54,7 +54,8 @@ test "a name is shown in letters and digits, which read back as the same key" {
 }
 
 fn read_whole(text: Str) -> List<Combination>? {
-  [only] = shortcuts.read_alternatives(terms.split(text)) catch _ { return none } else return none
+  [only] =
+    shortcuts.read_alternatives(splitting.split(text)) catch _ { return none } else return none
   only.combinations
 }
 
@@ -81,7 +82,7 @@ test "nor is any other modifier in parentheses, however it's spelled and spaced"
     if not name.is_modifier() or name.meaning == meaning("Ctrl") { continue }
     for after in [" C", "C", "+C", ""] {
       text = "{before}{opening}{spelling.replace("_", " ")}{closing}{after}"
-      read = shortcuts.read_alternatives(terms.split(text)) catch _ { [] }
+      read = shortcuts.read_alternatives(splitting.split(text)) catch _ { [] }
       expect (text, read) == (text, [])
     }
   }

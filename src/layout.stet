@@ -3,7 +3,7 @@ import unicode
 import ./keyboard { Binding, Combo, Hand, Hold, Key, Keyboard, Layer, PhysicalKey }
 import ./keys { Combination }
 import ./shortcuts { Shortcut }
-import ./terms
+import ./splitting
 
 pub data Mistake { line_number: Int, message: Text }
 
@@ -160,7 +160,7 @@ fn read_hold(name: Str, grids: [Grid]) -> (Hold, Legend)? {
 }
 
 fn read_combination(text: Str) -> Shortcut? {
-  alternatives = shortcuts.read_alternatives(terms.split(text, :layout)) catch _ { return none }
+  alternatives = shortcuts.read_alternatives(splitting.split(text, :layout)) catch _ { return none }
   [only] = alternatives else return none
   if only.combinations.size == 1 { only } else { none }
 }

@@ -1,10 +1,12 @@
 // Groups a tutorial's marks into the shortcuts that it mentions. One shortcut often has a mark for
 // each key, as in <kbd>Ctrl</kbd>+<kbd>C</kbd>.
 import unicode
+import ./cutting { single_spaced }
 import ./holding { Earlier, Purpose }
 import ./keys { Modifiers }
 import ./marks { Format, Mark, Piece }
 import ./shortcuts
+import ./splitting
 import ./terms { Separator, Term, has_unknown }
 import ./ties { Tie }
 import ./unmarked
@@ -282,7 +284,7 @@ fn append(edit whole: List<Term>, separator: Separator, part: [Term]) {
   if separator == :space
       and whole.last() is some(last)
       and part.first() is some(first)
-      and terms.as_one_key(last, first) is some(key) {
+      and splitting.as_one_key(last, first) is some(key) {
     whole[whole.size - 1] = Term { separator: last.separator, word: :known(key) }
     whole.extend(part[1..])
   } else {
@@ -312,20 +314,20 @@ fn read_pieces(pieces: [Piece]) -> List<Term> {
       continue
     }
 
-    separator = terms.separator_between(between) else return read_as_one(pieces)
+    separator = splitting.separator_between(between) else return read_as_one(pieces)
     if whole.is_empty() and separator != :space { return read_as_one(pieces) }
     append(edit whole, separator, split_or_blank(piece.text))
     between.clear()
   }
 
-  ends_with_keycap = not whole.is_empty() and terms.separator_between(between) == :space
+  ends_with_keycap = not whole.is_empty() and splitting.separator_between(between) == :space
   if ends_with_keycap { whole } else { read_as_one(pieces) }
 }
 
 fn lists_digits(pieces: [Piece]) -> Bool {
   if not pieces.any(piece => not piece.is_keycap and piece.text.has(',')) { return false }
   text = pieces.map(piece => piece.text).join("")
-  terms.spell_out_lists(unicode.words(text).join(" ")) is not none
+  splitting.spell_out_lists(single_spaced(text)) is not none
 }
 
 fn read_as_one(pieces: [Piece]) -> List<Term> {
@@ -337,11 +339,11 @@ fn read_as_one(pieces: [Piece]) -> List<Term> {
 fn without_logo(text: Str) -> Text {
   if not text.contains(marks.icon) { return text }
   rest = text.replace(marks.icon, "")
-  if terms.split(rest) is [only] and only.is_modifier() { rest } else { text }
+  if splitting.split(rest) is [only] and only.is_modifier() { rest } else { text }
 }
 
 fn split_or_blank(text: Str) -> List<Term> {
-  found = terms.split(without_logo(text))
+  found = splitting.split(without_logo(text))
   if found.is_empty() { [Term { separator: :space, word: :blank }] } else { found }
 }
 
@@ -504,7 +506,7 @@ fn plain_gap(written: Str, format: Format) -> Gap {
   if marks.ends_paragraph(written, format) { return :divides }
 
   seen = marks.without_styling(written, format)
-  words = unicode.words(seen).join(" ").lower_ascii()
+  words = single_spaced(seen).lower_ascii()
 
   if words == "|" { return :divides }  // A bar divides the cells of a table.
   if words == "," { return :comma }
@@ -512,7 +514,8 @@ fn plain_gap(written: Str, format: Format) -> Gap {
   if holding_phrases.has(words) { return :joins_a_modifier(:plus) }
   if after_remark(words) is some(after) {
     if after is "+" | " +" { return :joins_a_modifier(:plus) }
-    if terms.separator_between(after) is some(separator) and separator is :either | :tight_slash {
+    if splitting.separator_between(after) is some(separator)
+        and separator is :either | :tight_slash {
       return if after.has('|') { :divides } else { :choice_after_remark(separator) }
     }
   }
@@ -521,7 +524,7 @@ fn plain_gap(written: Str, format: Format) -> Gap {
 
   // A line break may divide a list, or be where a combination was wrapped.
   if words.is_empty() and seen.has('\n') { return :joins_a_modifier(:space) }
-  separator = terms.separator_between(seen) else return :divides
+  separator = splitting.separator_between(seen) else return :divides
   if separator is :either | :tight_slash { :offers_choice(separator) } else { :joins(separator) }
 }
 

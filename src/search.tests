@@ -1,12 +1,12 @@
 import ./layout
 import ./shortcuts
-import ./terms
+import ./splitting
 
 const split34: Str = embed "../examples/split34.layout"
 
 fn finger_on(description: Str, shortcut: Str) -> Text {
   board = layout.parse(description)
-  wanted = shortcuts.read_alternatives(terms.split(shortcut))[0].combinations
+  wanted = shortcuts.read_alternatives(splitting.split(shortcut))[0].combinations
   :found(moves) = fewest_presses(board, wanted) else return "impossible"
   fingering.describe(board, moves)
 }

@@ -1,6 +1,7 @@
 import ./keys { Modifiers }
+import ./splitting
 
-fn parse(text: Str) -> List<Shortcut> { read_alternatives(terms.split(text)) }
+fn parse(text: Str) -> List<Shortcut> { read_alternatives(splitting.split(text)) }
 
 fn shown(text: Str) -> Text { parse(text).map(shortcut => shortcut.shown).join(" or ") }
 
@@ -60,7 +61,7 @@ test "a choice of modifiers needn't come first" {
 }
 
 test "a capital is a choice of its own if it needs Shift" {
-  expect read_alternatives(terms.split("h/l/H/L"), :need_shift).map(shortcut => shortcut.shown)
+  expect read_alternatives(splitting.split("h/l/H/L"), :need_shift).map(shortcut => shortcut.shown)
     == ["H", "L", "Shift+H", "Shift+L"]
 }
 
@@ -81,7 +82,7 @@ test "the notations of Emacs, Vim and terminals" {
 
 test "a capital letter needs Shift if that's asked for, unless it follows Ctrl" {
   alternatives =
-    read_alternatives(terms.split("n/N or <C-W>H or M-F or Shift+A or Esc"), :need_shift)
+    read_alternatives(splitting.split("n/N or <C-W>H or M-F or Shift+A or Esc"), :need_shift)
   expect alternatives.map(shortcut => shortcut.shown)
     == ["N", "Shift+N", "Ctrl+W then Shift+H", "Alt+Shift+F", "Shift+A", "Esc"]
   expect alternatives[1].combinations == meanings("Shift+n")[0]

@@ -1,9 +1,5 @@
-// Splits a shortcut's text into names and the separators between them.
-//
-// Position decides what punctuation is. Where a name is due, it's a key. After a name, it's a
-// separator, unless it has nothing to separate or its spacing says otherwise.
-import unicode
-import ./keys { Name, Side }
+// A shortcut as it's written: a list of names, each with what separates it from the one before.
+import ./keys { Name }
 
 pub type Separator =
   | space        // Ctrl C, g g
@@ -36,224 +32,7 @@ pub fn attach(edit whole: List<Term>, separator: Separator, part: [Term]) {
   }
 }
 
-// A phrase comes before any that it begins with.
-const phrases: List<(Text, Separator)> = [
-  (", and then", :then),
-  (", then", :then),
-  (", followed by", :then),
-  (", or", :either),
-  (",", :then),
-  ("and then", :then),
-  ("then", :then),
-  ("followed by", :then),
-  ("or", :either),
-  ("/", :either),
-  ("|", :either),
-  ("+", :plus),
-  ("plus", :plus),
-  ("-", :plus),
-  ("–", :plus),
-  ("−", :plus),
-  ("‐", :plus),  // U+2010, a hyphen
-  ("‑", :plus),  // U+2011, one that doesn't break
-  ("＋", :plus),
-]
-
-// Whether a text puts a sign between a modifier and its key, as "⌘+K" does and "⌘K" doesn't.
-type Style = with_signs | without_signs
-
-pub type Source = tutorial | layout
-
-// Any run of white space counts as one space, since that's how a reader sees it.
-pub fn split(written: Str, source: Source = :tutorial) -> List<Term> {
-  var text = unicode.words(written).join(" ")
-  if spell_out_lists(text) is some(spelled_out) { text = spelled_out }
-  terms = split_in_style(text, source, :with_signs)
-  for at in 1..terms.size {
-    has_no_sign = terms[at].separator is :space | :nothing
-    if has_no_sign and terms[at - 1].is_modifier() and terms[at].is_key() {
-      return split_in_style(text, source, :without_signs)
-    }
-  }
-
-  terms
-}
-
-// Writes "Ctrl+1, 2, or 3" as "Ctrl+1 or 2, or 3". Returns none if no digits are listed so.
-pub fn spell_out_lists(text: Str) -> Text? {
-  if not text.has(',') { return none }
-
-  var spelled = "", rest = text, has_list = false
-  while not rest.is_empty() {
-    var (piece, after) = cut_piece(rest)
-    if is_digit(piece) {
-      // In "1 or 2, 3 or 4", the comma is between two choices.
-      var is_choice = false
-      while after_digit([" or ", "/", " / "], after) is some(next) {
-        (after, is_choice) = (next, true)
-      }
-
-      while after_digit([", ", ","], after) is some(next) { after = next }
-      piece = rest.trim_suffix(after)
-      if piece.has(',') and not is_choice and after_digit([" or ", ", or "], after) is not none {
-        spelled.add(piece.replace(",", " or ").replace("  ", " "))
-        (rest, has_list) = (after, true)
-        continue
-      }
-    }
-
-    spelled.add(piece)
-    rest = after
-  }
-
-  if has_list { spelled } else { none }
-}
-
-fn is_digit(piece: Str) -> Bool { piece.bytes is ['0'..='9'] }
-
-// If the text begins with one of the `links` and then a digit, returns what follows that.
-fn after_digit(links: [Text], text: Str) -> Str? {
-  from text, links
-
-  for link in links {
-    (piece, after) = cut_piece(strip_phrase(text, link) else continue)
-    if is_digit(piece) { return after }
-  }
-
-  none
-}
-
-fn split_in_style(text: Str, source: Source, style: Style) -> List<Term> {
-  var terms = List<Term>(), rest = text, separator = Separator.space
-  while not rest.is_empty() {
-    if cut_brackets(rest) is some((inside, after)) {
-      add_bracketed(edit terms, separator, inside)
-      (separator, rest) = read_separator(after, :key)
-      if separator == :nothing { separator = :space }  // <C-w>h is a sequence.
-    } else if cut_prefix(rest) is some((modifier, after)) {
-      terms.push(Term { separator, word: word_for(modifier) })
-      (separator, rest) = (:plus, after)
-    } else if cut_modifier_remark(rest, terms) is some((remark, after)) {
-      terms.push(Term { separator, word: :unknown(remark) })
-      (separator, rest) = read_separator(after, :key)
-    } else if cut_typed_text(rest) is some((typed, after))
-        and (not follows_modifier(terms) or separator is :space | :then) {
-      terms.push(Term { separator, word: :unknown(typed) })
-      (separator, rest) = read_separator(after, :key)
-    } else if source == :tutorial and cut_vim_command(rest) is some((typed, after)) {
-      terms.push(Term { separator, word: :unknown(typed) })
-      (separator, rest) = read_separator(after, :key)
-    } else {
-      is_choice = separator is :either | :tight_slash
-      (alone, after_word) = read_word(rest, if is_choice { [] } else { terms })
-      written = rest.trim_suffix(after_word)
-      stemmed = with_shared_stem(terms, separator, written) else alone
-      (word, after, spelling) = finish_word(stemmed, written, after_word)
-      terms.push(Term { separator, word, spelling })
-      modifier: Previous = if spelling is :symbol(_) { :modifier_symbol } else { :modifier }
-      (separator, rest) = if not follows_modifier(terms) {
-        read_separator(after, :key)
-      } else if is_modified_sign(after, modifier, terms, style) {
-        read_gap(after)
-      } else {
-        read_separator(after, modifier)
-      }
-
-      if separator == :nothing and cut_brackets(rest) is not none { separator = :space }
-    }
-  }
-
-  terms
-}
-
-const emacs_prefixes: List<(Text, Text)> = [
-  ("C-", "Ctrl"),
-  ("M-", "Alt"),
-  ("Meta-", "Alt"),
-  ("S-", "Shift"),
-  ("s-", "Super"),
-]
-
-// Cuts off a modifier that's written as Emacs does, as in "C-x", or as a terminal does, as in "^C".
-// A caret stands in for ⌃ too, as in "^⌘F".
-fn cut_prefix(text: Str) -> (Str, Str)? {
-  if text.strip_prefix("^") is some(after)
-      and (after.get(0) is some('@'..='_' | 'a'..='z') or begins_with_modifier(after))
-      and cut_name_for("^", after) is none {
-    return ("Ctrl", after)
-  }
-
-  for (prefix, modifier) in emacs_prefixes {
-    after = text.strip_prefix(prefix) else continue
-    if after.get(0) is some(next) and not next.is_space() { return (modifier, after) }
-  }
-
-  none
-}
-
-pub fn is_prefix(text: Str) -> Bool { cut_prefix("{text}x") is some((_, "x")) }
-
-// Cuts off a sign that's stuck to a word, as in ":command", if the word would pass for a modifier.
-fn cut_typed_text(text: Str) -> (Str, Str)? {
-  if not is_symbol(text) or begins_with_modifier(text) { return none }
-  word_on = cut_piece(text).1
-  if is_symbol(word_on) or not begins_with_modifier(word_on) { return none }
-  after = cut_piece(word_on).1
-  (text.trim_suffix(after), after)
-}
-
-// Firmware calls two signs LT and GT, but in Vim, "gt" is typed as it's written.
-fn cut_vim_command(text: Str) -> (Str, Str)? {
-  (word, after) = cut_piece(text)
-  if word is "gt" | "gT" | "lt" | "lT" { (word, after) } else { none }
-}
-
-const parentheses = ascii_set("()")
-
-// Cuts off modifiers in parentheses, as in "Ctrl (⌘) C". But "⌘( ⌘)" is two combinations.
-fn cut_modifier_remark(text: Str, earlier: [Term]) -> (Str, Str)? {
-  from text
-
-  body = try text.strip_prefix("(")
-  inside = body[..try body.find_in(parentheses)]
-  after = try body[inside.size..].strip_prefix(")")
-  named = split(strip_phrase(inside, "or") else inside)
-  if not named.all(term => term.is_modifier()) { return none }
-  is_repeat = repeats_modifier(earlier.last_items(1), (try named.last()).word)
-  if is_repeat and inside.starts_with(" ") { return none }
-  (text.trim_suffix(after), after)
-}
-
-const bracket_ends = ascii_set("<> ")
-
-// Cuts off a key in angle brackets, as Vim writes <C-w> and Emacs writes <f5>.
-fn cut_brackets(text: Str) -> (Str, Str)? {
-  body = try text.strip_prefix("<")
-  if not (try body.get(0)).is_letter() { return none }
-  var end = try body.find_in(bracket_ends)
-  if body[end - 1] == '-' and body[end..].starts_with(">>") { end += 1 }  // <C->>
-  (body[..end], try body[end..].strip_prefix(">"))
-}
-
-table vim_modifier(letter: u8) -> Str? {
-  'c'        => "Ctrl"
-  's'        => "Shift"
-  'm' or 'a' => "Alt"
-  'd'        => "Cmd"
-  else       => none
-}
-
-fn add_bracketed(edit terms: List<Term>, first_separator: Separator, inside: Str) {
-  var rest = inside, separator = first_separator
-  while rest.size > 2 and rest[1] == '-' and vim_modifier(rest[0].lower_ascii()) is some(modifier) {
-    terms.push(Term { separator, word: word_for(modifier) })
-    (separator, rest) = (:plus, rest[2..])
-  }
-
-  terms.push(Term { separator, word: word_for(rest) })
-}
-
-fn word_for(spelling: Str) -> Word {
+pub fn word_for(spelling: Str) -> Word {
   if keys.find(spelling) is some(name) { :known(name) } else { :unknown(spelling) }
 }
 
@@ -266,340 +45,6 @@ pub fn Term.is_shift(self) -> Bool {
 }
 
 pub fn follows_modifier(terms: [Term]) -> Bool { terms.last()?.is_modifier() == true }
-
-pub fn is_word_char(char: Char) -> Bool { unicode.is_letter(char) or char.is_digit() }
-
-fn is_symbol(text: Str) -> Bool {
-  for char in text.chars { return not is_word_char(char) }
-  false
-}
-
-// Cuts off a run of letters and digits, or else one character.
-pub fn cut_piece(text: Str) -> (Str, Str) {
-  if not is_symbol(text) { return unicode.split_prefix_where(text, is_word_char) }
-  symbol = text.first_chars(1)
-  (symbol, text[symbol.size..])
-}
-
-// `earlier` is the terms that the word goes on from, which an alternative to them doesn't.
-fn read_word(text: Str, earlier: [Term]) -> (Word, Str) {
-  from text
-
-  if text.get(0) is some('"' | '\'') and text.get(2) == text[0] and text[1] != ' ' {
-    return (word_for(text[1..2]), text[3..])  // Ctrl+"+"
-  }
-
-  if cut_sided(text) is some((name, after)) {
-    // The table of names has the sides of those in words. A key that clings to a symbol, as in
-    // "⌥Left ⌘Right", counts as the sign that a name would need.
-    clings = after.get(0) is some(next) and next is not (' ' | ',' | '/')
-    is_side = name.side != :either
-      and is_symbol(skip_gap(cut_piece(text).1))
-      and not is_side_an_arrow(earlier, name, clings)
-    if is_side or names_two_sides(earlier, name, after) { return (:known(name), after) }
-  }
-
-  (first, after_first) = cut_piece(text)
-  if is_symbol(first) and name_after(first, after_first) is some((name, after)) {
-    return (:known(name), after)
-  }
-
-  if cut_pair(text) is some((name, after))
-      and not (has_side(name)
-        and is_side_an_arrow(earlier, name, after.get(0) is some('+' | '-'))) {
-    return (:known(name), after)
-  }
-
-  (word_for(first), after_first)
-}
-
-fn skip_gap(text: Str) -> Str {
-  if text.get(0) is some(' ' | '_' | '-') { text[1..] } else { text }
-}
-
-// Cuts off a name of two words.
-fn cut_pair(text: Str) -> (Name, Str)? {
-  (first, after_first) = cut_piece(text)
-  next = skip_gap(after_first)
-  (second, after) = cut_piece(next)
-  is_apart = next.size < after_first.size or is_symbol(first) != is_symbol(second)
-  if second.is_empty() or not is_apart { return none }
-  (try keys.find("{first}_{second}"), after)
-}
-
-// Cuts off the name that follows its key's symbol, as in "⇟ Page Down". Punctuation needs a space
-// there, since ".dot" is text.
-fn name_after(symbol: Str, text: Str) -> (Name, Str)? {
-  from text
-
-  if symbol.is_ascii() and not text.starts_with(" ") { return none }
-  (name, after) = try cut_name_for(symbol, skip_gap(text))
-
-  // A key is shown as it's first spelled, unless that would lose its side.
-  own = try keys.find(symbol)
-  (if own.meaning == name.meaning and name.side == :unsaid { own } else { name }, after)
-}
-
-// Cuts off the longest name in words that goes with the symbol. In "← Left Shift", that's Left.
-fn cut_name_for(symbol: Str, text: Str) -> (Name, Str)? {
-  from text
-
-  name_on = if cut_sides(text) is some((:either, rest)) and begins_with_modifier(rest) {
-    rest
-  } else {
-    text
-  }
-
-  if is_symbol(name_on) { return none }
-  (word, after_word) = cut_piece(name_on)
-  for found in [cut_pair(name_on), keys.find(word).map(name => (name, after_word))] {
-    (name, after) = found else continue
-    if is_in_words(text.trim_suffix(after)) and keys.with_symbol(name, symbol) is some(key) {
-      return (key, after)
-    }
-  }
-
-  none
-}
-
-fn ends_with_word(text: Str) -> Bool {
-  not unicode.split_suffix_where(text, is_word_char).1.is_empty()
-}
-
-fn is_in_words(name: Str) -> Bool {
-  name.is_ascii() and not is_symbol(name) and ends_with_word(name)
-}
-
-// Goes past what may follow a word that's spelled `written`: a gloss, and its key's symbol.
-fn finish_word(word: Word, written: Str, text: Str) -> (Word, Str, Spelling) {
-  from text
-
-  rest = skip_gloss(text, word)
-  :known(name) = word else return (word, rest, :other)
-  if is_symbol(written) and written.char_count() == 1 {
-    return (word, rest, :symbol(written.char_list()[0]))
-  }
-
-  // In "Ctrl ^", the caret is a key.
-  if not rest.is_empty()
-      and ends_with_word(written)
-      and cut_symbol(rest) is some((symbol, after))
-      and not (symbol == "^" and name.is_modifier())
-      and keys.with_symbol(name, symbol) is some(key) {
-    return (:known(key), skip_gloss(after, :known(key)), :other)
-  }
-
-  (word, rest, if is_in_words(written) { :name } else { :other })
-}
-
-// Cuts off a symbol that follows a name, unless it's a separator or a part of what comes next.
-fn cut_symbol(text: Str) -> (Str, Str)? {
-  if text.strip_prefix(" (") is some(inside) {
-    (enclosed, rest) = cut_piece(inside.trim_start())
-    if is_symbol(enclosed) and rest.trim_start().strip_prefix(")") is some(after_gloss) {
-      return (enclosed, after_gloss)
-    }
-  }
-
-  (symbol, after) = cut_piece(skip_gap(text))
-  if not is_symbol(symbol) { return none }
-  if not symbol.is_ascii() { return (symbol, after) }
-  stands_alone = text.starts_with(" ") and (after.is_empty() or is_symbol(after))
-  is_key = after.starts_with(", ") or read_separator(text, :key).0 == :space
-  if stands_alone and is_key { (symbol, after) } else { none }
-}
-
-// Returns the one key that two neighboring marks spell, if one has its symbol and one its name.
-pub fn as_one_key(one: Term, other: Term) -> Name? {
-  (:known(first), :known(second)) = (one.word, other.word) else return none
-  (name, symbol, own) = match (one.spelling, other.spelling) {
-    (:name, :symbol(char)) => (first, char, second)
-    (:symbol(char), :name) => (second, char, first)
-    else => return none
-  }
-
-  // A symbol that's only borrowed is a key of its own here, as in "←" and then "Backspace".
-  key = try keys.with_symbol(name, "{symbol}")
-  if key.meaning == own.meaning { key } else { none }
-}
-
-fn cut_side(text: Str) -> (Side, Str)? {
-  if strip_phrase(text, "left") is some(after) { return (:left, after) }
-  (:right, try strip_phrase(text, "right"))
-}
-
-fn cut_modifier(text: Str) -> (Name, Str)? {
-  if not begins_with_modifier(text) { return none }
-  (:known(name), after) = read_word(text, []) else return none
-  (name, finish_word(:known(name), text.trim_suffix(after), after).1)
-}
-
-// Cuts off Left, Right or a choice of them, and the gap after that.
-fn cut_sides(text: Str) -> (Side, Str)? {
-  (side, rest) = try cut_side(text)
-  if read_separator(rest, :key) is (:either | :tight_slash, next)
-      and cut_side(next) is some((other, after_other))
-      and other != side {
-    return (:either, skip_gap(after_other))
-  }
-
-  (side, skip_gap(rest))
-}
-
-// Cuts off what may be a modifier with a side, or with either, as "Left/Right Shift" is.
-fn cut_sided(text: Str) -> (Name, Str)? {
-  (side, rest) = try cut_sides(text)
-  (name, after) = try cut_modifier(rest)
-  (Name { ..name, shown: "{side.prefix}{name.shown}", side }, after)
-}
-
-// Where a combination has both sides of a modifier, or a choice of them, neither is an arrow key.
-fn names_two_sides(earlier: [Term], sided: Name, after: Str) -> Bool {
-  if same_modifier(earlier, sided) is some(before) { return before.is_other_side_of(sided) }
-  if sided.side == :either { return true }
-
-  var rest = after
-  while read_separator(rest, :modifier) is (:plus, next) {
-    if cut_sided(next) is some((later, _)) { return later.is_other_side_of(sided) }
-    rest = (cut_modifier(next) else break).1
-  }
-
-  false
-}
-
-// Whether a modifier is written with a word that could be an arrow key.
-fn has_side(name: Name) -> Bool {
-  is_spelled_out = name.shown.starts_with("Left") or name.shown.starts_with("Right")
-  name.is_modifier() and (is_spelled_out or name.side == :either)
-}
-
-// Right is the arrow key in "Shift+Right Shift+Left", but a side in "Right Alt+Right Shift+K".
-fn is_side_an_arrow(earlier: [Term], sided: Name, clings_to_next: Bool) -> Bool {
-  some(:known(previous)) = earlier.last()?.word else return false
-  previous.is_modifier()
-    and not has_side(previous)
-    and (clings_to_next or repeats_modifier(earlier, :known(sided)))
-}
-
-// Returns the key that `ending` stands for, if it's the last part of "Page Up/Down" or "F1/2".
-fn with_shared_stem(terms: [Term], separator: Separator, ending: Str) -> Word? {
-  if separator is not (:either | :tight_slash) { return none }
-  :known(before) = (try terms.last()).word else return none
-  key = try before.meaning.key
-  is_numbered = separator == :tight_slash and keys.is_function_key(key)
-  stem = if is_numbered { "F" } else { try keys.stem_of(key) }
-  name = try keys.find("{stem}{ending}")
-
-  // "PgDn/Down" and "Num 0 or Enter" name their second keys in full.
-  if name.meaning == before.meaning or name.meaning.key == "NumpadEnter" {
-    none
-  } else {
-    :known(name)
-  }
-}
-
-// Skips what manuals add to a name, as in "Windows logo key", "Plus sign (+)" and "Command (⌘)".
-fn skip_gloss(text: Str, word: Word) -> Str {
-  from text
-
-  :known(name) = word else return text
-  var rest = text
-  for noun in [" logo", " sign", " key"] { rest = strip_phrase(rest, noun) else rest }
-  (gloss, after) = cut_piece(rest.strip_prefix(" (") else return rest)
-  if keys.find(gloss)?.meaning != name.meaning { return rest }
-  after.strip_prefix(")") else rest
-}
-
-// Reads the text between two keycaps, where punctuation is never a key.
-pub fn separator_between(text: Str) -> Separator? {
-  if text == "/" { return :tight_slash }
-  words = unicode.words(text).join(" ")
-  if words.is_empty() { return :space }
-  phrases.first_where(((phrase, _)) => words.equals_no_case_ascii(phrase))?.1
-}
-
-// What kind of word a separator would follow.
-type Previous = key | modifier | modifier_symbol
-
-fn read_gap(text: Str) -> (Separator, Str) {
-  trimmed = unicode.trim(text)
-  (if trimmed.size < text.size { :space } else { :nothing }, trimmed)
-}
-
-// Returns the separator at the start of `text`, and the text from the next word on.
-fn read_separator(text: Str, previous: Previous) -> (Separator, Str) {
-  (gap, trimmed) = read_gap(text)
-  is_spaced = gap == :space
-  is_key = is_comma_key(trimmed, is_spaced, previous)
-    or is_sign_key(trimmed, is_spaced, previous)
-    or (previous == :modifier_symbol and not is_spaced and trimmed.get(1) == ' ')  // ⌘+ ⌘/
-  if is_key { return (gap, trimmed) }
-
-  for (phrase, separator) in phrases {
-    after = strip_phrase(trimmed, phrase) else continue
-    next = unicode.trim(after)
-    if next.is_empty() or ["or", "then"].any(word => strip_phrase(next, word) is not none) { break }
-    is_tight = phrase == "/" and not is_spaced and next.size == after.size
-    return (if is_tight { :tight_slash } else { separator }, next)
-  }
-
-  (gap, trimmed)
-}
-
-// A separating comma clings to the word before it, unlike the keys of "Space , a" and "Ctrl ,". But
-// "⌘," has a key, and "Ctrl+K , Ctrl+C" a separator.
-fn is_comma_key(text: Str, is_spaced: Bool, previous: Previous) -> Bool {
-  after = text.strip_prefix(",") else return false
-  match previous {
-    :modifier_symbol => true
-    :modifier => is_spaced
-    :key => is_spaced and not begins_with_modifier(unicode.trim(after))
-  }
-}
-
-// Whether `text` begins with a plus or minus key that more follows, as after the first Ctrl of
-// "Ctrl+/-", "Ctrl +, Ctrl -" and "Ctrl Plus sign", or the first W of "^W + / ^W -".
-fn is_sign_key(text: Str, is_spaced: Bool, previous: Previous) -> Bool {
-  if strip_phrase(text, "plus") is some(rest) {
-    return skip_gloss(rest, word_for("+")).size < rest.size
-  }
-
-  if text.get(0) is not some('+' | '-') { return false }
-  after = text[1..]
-  other_sign = if text.starts_with("+") { "-" } else { "+" }
-  is_pair = after.starts_with(" / ") and after.ends_with(other_sign) and is_operand(after[3..])
-  after.starts_with("/{other_sign}")
-    or (is_spaced and after.starts_with(", "))
-    or (previous == :key and is_pair)
-}
-
-// Whether `text` begins with a sign that's the key for the modifiers that end `terms`. The rest of
-// the text may decide: "⌘+," has a plus key in "⌘+, ⌘-", but a comma key in "⌘+, ⌘+K".
-fn is_modified_sign(text: Str, previous: Previous, terms: [Term], style: Style) -> Bool {
-  (gap, trimmed) = read_gap(text)
-  if trimmed.starts_with("/, ") or trimmed.starts_with("|, ") or is_sign_pair(text) { return true }
-  if style == :with_signs { return false }
-
-  (sign, after) = cut_piece(trimmed)
-  if not ["+", "-", "/", "|", "plus"].any(each => sign.equals_no_case_ascii(each)) { return false }
-  if after.strip_prefix(" / ") is some(alternative) { return is_operand(alternative) }
-  if after.strip_prefix("/") is some(alternative) and begins_with_modifier(alternative) {
-    return true
-  }
-
-  // One mark often has both styles, as "Ctrl+, / ⌘," does.
-  if gap == :nothing and previous == :modifier { return false }
-  after.starts_with(", ") or repeats_modifier(terms, word_for(cut_piece(unicode.trim(after)).0))
-}
-
-// Whether `text` begins with a choice of plus or minus, as after the Ctrl of "Ctrl + / -". The sign
-// of "Ctrl+/ -" clings to both of its neighbors, so that has a slash key.
-fn is_sign_pair(text: Str) -> Bool {
-  (one, after) = cut_piece(unicode.trim(text))
-  rest = unicode.trim(after).strip_prefix("/") else return false
-  signs = [one, cut_piece(unicode.trim(rest)).0].filter_map(sign => keys.find(sign)?.shown)
-  signs.has("Plus") and signs.has("Minus") and not text.starts_with("{one}/ ")
-}
 
 // Whether `word` is one of the modifiers that end `terms`, and so begins another combination.
 pub fn repeats_modifier(terms: [Term], word: Word) -> Bool {
@@ -614,20 +59,4 @@ pub fn same_modifier(terms: [Term], name: Name) -> Name? {
   }
 
   none
-}
-
-fn begins_with_modifier(text: Str) -> Bool { keys.find(cut_piece(text).0)?.is_modifier() == true }
-
-fn is_operand(text: Str) -> Bool {
-  phrases.all(((phrase, _)) => strip_phrase(text, phrase) is none)
-}
-
-// Ignores case, and doesn't match the start of a longer word.
-fn strip_phrase(text: Str, phrase: Str) -> Str? {
-  start = try text.slice(0, phrase.size)
-  if not start.equals_no_case_ascii(phrase) { return none }
-  after = text[phrase.size..]
-  splits_word =
-    phrase[phrase.size - 1].is_letter() and not after.is_empty() and not is_symbol(after)
-  if splits_word { none } else { after }
 }

@@ -1,7 +1,9 @@
 // Finds the marks that plus signs tie together for a reader, whatever stands around those signs.
 import unicode
+import ./cutting
 import ./keys
 import ./marks { Format, Mark }
+import ./splitting
 import ./terms { Separator }
 
 const quotation_marks = "\"'“”„‘’‚«»‹›"
@@ -24,11 +26,11 @@ pub fn separator_between(written: Str, format: Format) -> Separator? {
   trimmed = unicode.trim(seen)
   is_enclosed = trimmed.char_list() is [first, .., last] and is_closer(first) and is_opener(last)
   if not is_enclosed {
-    return if terms.separator_between(seen) == :plus { :plus } else { none }
+    return if splitting.separator_between(seen) == :plus { :plus } else { none }
   }
 
   inner = unicode.trim_where(trimmed, char => is_opener(char) or is_closer(char))
-  match try terms.separator_between(inner) {
+  match try splitting.separator_between(inner) {
     :then | :nothing => none
     :space => if inner.has('\n') or inner.contains(marks.line_break) { none } else { :space }
     :either if inner.has('|') => none  // A bar divides the cells of a table.
@@ -66,7 +68,7 @@ fn tokens_in(seen: Str) -> List<Token> {
   var tokens = List<Token>(), rest = unicode.split_prefix_where(seen, is_footnote).1
   plus: Token = if bullet_of(seen) == '+' { :prose } else { :plus }
   while not rest.is_empty() {
-    (piece, after) = terms.cut_piece(rest)
+    (piece, after) = cutting.cut_piece(rest)
     rest = after
     match piece {
       "+" | "＋" => tokens.push(plus)

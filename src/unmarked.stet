@@ -2,8 +2,10 @@
 //
 // Both functions take text as a reader sees it.
 import unicode
+import ./cutting
 import ./keys
 import ./marks { Format }
+import ./splitting
 import ./terms { Term }
 import ./ties
 
@@ -28,7 +30,7 @@ fn ends_with_sign(before: Str, format: Format) -> Bool {
   inner = unicode.split_suffix_where(part, ties.is_closer).0
   word = unicode.split_suffix_where(inner, char => unicode.is_letter(char)).1
   prefix = signed.last_bytes(sign.size + if space_before.is_empty() { word.size } else { 0 })
-  if space_after.is_empty() and terms.is_prefix(prefix) { return true }
+  if space_after.is_empty() and splitting.is_prefix(prefix) { return true }
 
   is_modifier = keys.find(if word.is_empty() { last_char(inner) } else { word })?.is_modifier()
   not part.is_empty() and is_tie(is_modifier == true, space_before, sign, space_after, format)
@@ -51,7 +53,7 @@ fn cut_last_space(text: Str) -> (Str, Str) {
 pub fn begins_with_part(after: Str, last: Term, format: Format) -> Bool {
   var rest = after
   if last.is_modifier() {
-    (symbol, after_symbol) = terms.cut_piece(unicode.split_prefix_where(rest, is_blank).1)
+    (symbol, after_symbol) = cutting.cut_piece(unicode.split_prefix_where(rest, is_blank).1)
     if keys.modifier_with_symbol(symbol) is some(modifier) {
       if terms.same_modifier([last], modifier) is none { return true }
       rest = after_symbol
@@ -59,7 +61,7 @@ pub fn begins_with_part(after: Str, last: Term, format: Format) -> Bool {
 
     // A small letter may be a plural, and a digit a footnote.
     if rest.get(0) is some('A'..='Z')
-        and keys.find(terms.cut_piece(rest).0)?.is_modifier() == false {
+        and keys.find(cutting.cut_piece(rest).0)?.is_modifier() == false {
       return true
     }
 
