@@ -5,6 +5,7 @@ import ./cutting { single_spaced }
 import ./holding { Earlier, Purpose }
 import ./keys { Modifiers }
 import ./marks { Format, Mark, Piece }
+import ./separators
 import ./shortcuts
 import ./splitting
 import ./terms { Separator, Term, has_unknown }
@@ -314,13 +315,13 @@ fn read_pieces(pieces: [Piece]) -> List<Term> {
       continue
     }
 
-    separator = splitting.separator_between(between) else return read_as_one(pieces)
+    separator = separators.spelled_by(between) else return read_as_one(pieces)
     if whole.is_empty() and separator != :space { return read_as_one(pieces) }
     append(edit whole, separator, split_or_blank(piece.text))
     between.clear()
   }
 
-  ends_with_keycap = not whole.is_empty() and splitting.separator_between(between) == :space
+  ends_with_keycap = not whole.is_empty() and separators.spelled_by(between) == :space
   if ends_with_keycap { whole } else { read_as_one(pieces) }
 }
 
@@ -514,8 +515,7 @@ fn plain_gap(written: Str, format: Format) -> Gap {
   if holding_phrases.has(words) { return :joins_a_modifier(:plus) }
   if after_remark(words) is some(after) {
     if after is "+" | " +" { return :joins_a_modifier(:plus) }
-    if splitting.separator_between(after) is some(separator)
-        and separator is :either | :tight_slash {
+    if separators.spelled_by(after) is some(separator) and separator is :either | :tight_slash {
       return if after.has('|') { :divides } else { :choice_after_remark(separator) }
     }
   }
@@ -524,7 +524,7 @@ fn plain_gap(written: Str, format: Format) -> Gap {
 
   // A line break may divide a list, or be where a combination was wrapped.
   if words.is_empty() and seen.has('\n') { return :joins_a_modifier(:space) }
-  separator = splitting.separator_between(seen) else return :divides
+  separator = separators.spelled_by(seen) else return :divides
   if separator is :either | :tight_slash { :offers_choice(separator) } else { :joins(separator) }
 }
 

@@ -1,41 +1,13 @@
 // Splits a shortcut's text into names and the separators between them.
-//
-// Position decides what punctuation is. Where a name is due, it's a key. After a name, it's a
-// separator, unless it has nothing to separate or its spacing says otherwise.
-import unicode
 import ./cutting {
   begins_with_modifier, cut_piece, ends_with_word, is_symbol, single_spaced, skip_gap, strip_phrase,
 }
+import ./glosses
 import ./keys { Name, Side }
+import ./separators { Style }
 import ./terms {
   Separator, Spelling, Term, Word, follows_modifier, repeats_modifier, same_modifier, word_for,
 }
-
-// A phrase comes before any that it begins with.
-const phrases: List<(Text, Separator)> = [
-  (", and then", :then),
-  (", then", :then),
-  (", followed by", :then),
-  (", or", :either),
-  (",", :then),
-  ("and then", :then),
-  ("then", :then),
-  ("followed by", :then),
-  ("or", :either),
-  ("/", :either),
-  ("|", :either),
-  ("+", :plus),
-  ("plus", :plus),
-  ("-", :plus),
-  ("–", :plus),
-  ("−", :plus),
-  ("‐", :plus),  // U+2010, a hyphen
-  ("‑", :plus),  // U+2011, one that doesn't break
-  ("＋", :plus),
-]
-
-// Whether a text puts a sign between a modifier and its key, as "⌘+K" does and "⌘K" doesn't.
-type Style = with_signs | without_signs
 
 pub type Source = tutorial | layout
 
@@ -102,21 +74,21 @@ fn split_in_style(text: Str, source: Source, style: Style) -> List<Term> {
   while not rest.is_empty() {
     if cut_brackets(rest) is some((inside, after)) {
       add_bracketed(edit terms, separator, inside)
-      (separator, rest) = read_separator(after, :key)
+      (separator, rest) = separators.cut_after_key(after)
       if separator == :nothing { separator = :space }  // <C-w>h is a sequence.
     } else if cut_prefix(rest) is some((modifier, after)) {
       terms.push(Term { separator, word: word_for(modifier) })
       (separator, rest) = (:plus, after)
     } else if cut_modifier_remark(rest, terms) is some((remark, after)) {
       terms.push(Term { separator, word: :unknown(remark) })
-      (separator, rest) = read_separator(after, :key)
+      (separator, rest) = separators.cut_after_key(after)
     } else if cut_typed_text(rest) is some((typed, after))
         and (not follows_modifier(terms) or separator is :space | :then) {
       terms.push(Term { separator, word: :unknown(typed) })
-      (separator, rest) = read_separator(after, :key)
+      (separator, rest) = separators.cut_after_key(after)
     } else if source == :tutorial and cut_vim_command(rest) is some((typed, after)) {
       terms.push(Term { separator, word: :unknown(typed) })
-      (separator, rest) = read_separator(after, :key)
+      (separator, rest) = separators.cut_after_key(after)
     } else {
       is_choice = separator is :either | :tight_slash
       (alone, after_word) = read_word(rest, if is_choice { [] } else { terms })
@@ -124,13 +96,10 @@ fn split_in_style(text: Str, source: Source, style: Style) -> List<Term> {
       stemmed = with_shared_stem(terms, separator, written) else alone
       (word, after, spelling) = finish_word(stemmed, written, after_word)
       terms.push(Term { separator, word, spelling })
-      modifier: Previous = if spelling is :symbol(_) { :modifier_symbol } else { :modifier }
-      (separator, rest) = if not follows_modifier(terms) {
-        read_separator(after, :key)
-      } else if is_modified_sign(after, modifier, terms, style) {
-        read_gap(after)
+      (separator, rest) = if follows_modifier(terms) {
+        separators.cut_after_modifiers(after, terms, style)
       } else {
-        read_separator(after, modifier)
+        separators.cut_after_key(after)
       }
 
       if separator == :nothing and cut_brackets(rest) is not none { separator = :space }
@@ -312,8 +281,8 @@ fn is_in_words(name: Str) -> Bool {
 fn finish_word(word: Word, written: Str, text: Str) -> (Word, Str, Spelling) {
   from text
 
-  rest = skip_gloss(text, word)
-  :known(name) = word else return (word, rest, :other)
+  :known(name) = word else return (word, text, :other)
+  rest = glosses.skip(text, name)
   if is_symbol(written) and written.char_count() == 1 {
     return (word, rest, :symbol(written.char_list()[0]))
   }
@@ -324,7 +293,7 @@ fn finish_word(word: Word, written: Str, text: Str) -> (Word, Str, Spelling) {
       and cut_symbol(rest) is some((symbol, after))
       and not (symbol == "^" and name.is_modifier())
       and keys.with_symbol(name, symbol) is some(key) {
-    return (:known(key), skip_gloss(after, :known(key)), :other)
+    return (:known(key), glosses.skip(after, key), :other)
   }
 
   (word, rest, if is_in_words(written) { :name } else { :other })
@@ -332,18 +301,15 @@ fn finish_word(word: Word, written: Str, text: Str) -> (Word, Str, Spelling) {
 
 // Cuts off a symbol that follows a name, unless it's a separator or a part of what comes next.
 fn cut_symbol(text: Str) -> (Str, Str)? {
-  if text.strip_prefix(" (") is some(inside) {
-    (enclosed, rest) = cut_piece(inside.trim_start())
-    if is_symbol(enclosed) and rest.trim_start().strip_prefix(")") is some(after_gloss) {
-      return (enclosed, after_gloss)
-    }
+  if glosses.cut_parenthesis(text) is some((inside, after)) and is_symbol(inside.trim()) {
+    return (inside.trim(), after)
   }
 
   (symbol, after) = cut_piece(skip_gap(text))
   if not is_symbol(symbol) { return none }
   if not symbol.is_ascii() { return (symbol, after) }
   stands_alone = text.starts_with(" ") and (after.is_empty() or is_symbol(after))
-  is_key = after.starts_with(", ") or read_separator(text, :key).0 == :space
+  is_key = after.starts_with(", ") or separators.cut_after_key(text).0 == :space
   if stands_alone and is_key { (symbol, after) } else { none }
 }
 
@@ -375,7 +341,7 @@ fn cut_modifier(text: Str) -> (Name, Str)? {
 // Cuts off Left, Right or a choice of them, and the gap after that.
 fn cut_sides(text: Str) -> (Side, Str)? {
   (side, rest) = try cut_side(text)
-  if read_separator(rest, :key) is (:either | :tight_slash, next)
+  if separators.cut_after_key(rest) is (:either | :tight_slash, next)
       and cut_side(next) is some((other, after_other))
       and other != side {
     return (:either, skip_gap(after_other))
@@ -397,7 +363,7 @@ fn names_two_sides(earlier: [Term], sided: Name, after: Str) -> Bool {
   if sided.side == :either { return true }
 
   var rest = after
-  while read_separator(rest, :modifier) is (:plus, next) {
+  while separators.skip_plus(rest) is some(next) {
     if cut_sided(next) is some((later, _)) { return later.is_other_side_of(sided) }
     rest = (cut_modifier(next) else break).1
   }
@@ -434,111 +400,4 @@ fn with_shared_stem(terms: [Term], separator: Separator, ending: Str) -> Word? {
   } else {
     :known(name)
   }
-}
-
-// Skips what manuals add to a name, as in "Windows logo key", "Plus sign (+)" and "Command (⌘)".
-fn skip_gloss(text: Str, word: Word) -> Str {
-  from text
-
-  :known(name) = word else return text
-  var rest = text
-  for noun in [" logo", " sign", " key"] { rest = strip_phrase(rest, noun) else rest }
-  (gloss, after) = cut_piece(rest.strip_prefix(" (") else return rest)
-  if keys.find(gloss)?.meaning != name.meaning { return rest }
-  after.strip_prefix(")") else rest
-}
-
-// Reads the text between two keycaps, where punctuation is never a key.
-pub fn separator_between(text: Str) -> Separator? {
-  if text == "/" { return :tight_slash }
-  words = single_spaced(text)
-  if words.is_empty() { return :space }
-  phrases.first_where(((phrase, _)) => words.equals_no_case_ascii(phrase))?.1
-}
-
-// What kind of word a separator would follow.
-type Previous = key | modifier | modifier_symbol
-
-fn read_gap(text: Str) -> (Separator, Str) {
-  trimmed = unicode.trim(text)
-  (if trimmed.size < text.size { :space } else { :nothing }, trimmed)
-}
-
-// Returns the separator at the start of `text`, and the text from the next word on.
-fn read_separator(text: Str, previous: Previous) -> (Separator, Str) {
-  (gap, trimmed) = read_gap(text)
-  is_spaced = gap == :space
-  is_key = is_comma_key(trimmed, is_spaced, previous)
-    or is_sign_key(trimmed, is_spaced, previous)
-    or (previous == :modifier_symbol and not is_spaced and trimmed.get(1) == ' ')  // ⌘+ ⌘/
-  if is_key { return (gap, trimmed) }
-
-  for (phrase, separator) in phrases {
-    after = strip_phrase(trimmed, phrase) else continue
-    next = unicode.trim(after)
-    if next.is_empty() or ["or", "then"].any(word => strip_phrase(next, word) is not none) { break }
-    is_tight = phrase == "/" and not is_spaced and next.size == after.size
-    return (if is_tight { :tight_slash } else { separator }, next)
-  }
-
-  (gap, trimmed)
-}
-
-// A separating comma clings to the word before it, unlike the keys of "Space , a" and "Ctrl ,". But
-// "⌘," has a key, and "Ctrl+K , Ctrl+C" a separator.
-fn is_comma_key(text: Str, is_spaced: Bool, previous: Previous) -> Bool {
-  after = text.strip_prefix(",") else return false
-  match previous {
-    :modifier_symbol => true
-    :modifier => is_spaced
-    :key => is_spaced and not begins_with_modifier(unicode.trim(after))
-  }
-}
-
-// Whether `text` begins with a plus or minus key that more follows, as after the first Ctrl of
-// "Ctrl+/-", "Ctrl +, Ctrl -" and "Ctrl Plus sign", or the first W of "^W + / ^W -".
-fn is_sign_key(text: Str, is_spaced: Bool, previous: Previous) -> Bool {
-  if strip_phrase(text, "plus") is some(rest) {
-    return skip_gloss(rest, word_for("+")).size < rest.size
-  }
-
-  if text.get(0) is not some('+' | '-') { return false }
-  after = text[1..]
-  other_sign = if text.starts_with("+") { "-" } else { "+" }
-  is_pair = after.starts_with(" / ") and after.ends_with(other_sign) and is_operand(after[3..])
-  after.starts_with("/{other_sign}")
-    or (is_spaced and after.starts_with(", "))
-    or (previous == :key and is_pair)
-}
-
-// Whether `text` begins with a sign that's the key for the modifiers that end `terms`. The rest of
-// the text may decide: "⌘+," has a plus key in "⌘+, ⌘-", but a comma key in "⌘+, ⌘+K".
-fn is_modified_sign(text: Str, previous: Previous, terms: [Term], style: Style) -> Bool {
-  (gap, trimmed) = read_gap(text)
-  if trimmed.starts_with("/, ") or trimmed.starts_with("|, ") or is_sign_pair(text) { return true }
-  if style == :with_signs { return false }
-
-  (sign, after) = cut_piece(trimmed)
-  if not ["+", "-", "/", "|", "plus"].any(each => sign.equals_no_case_ascii(each)) { return false }
-  if after.strip_prefix(" / ") is some(alternative) { return is_operand(alternative) }
-  if after.strip_prefix("/") is some(alternative) and begins_with_modifier(alternative) {
-    return true
-  }
-
-  // One mark often has both styles, as "Ctrl+, / ⌘," does.
-  if gap == :nothing and previous == :modifier { return false }
-  after.starts_with(", ") or repeats_modifier(terms, word_for(cut_piece(unicode.trim(after)).0))
-}
-
-// Whether `text` begins with a choice of plus or minus, as after the Ctrl of "Ctrl + / -". The sign
-// of "Ctrl+/ -" clings to both of its neighbors, so that has a slash key.
-fn is_sign_pair(text: Str) -> Bool {
-  (one, after) = cut_piece(unicode.trim(text))
-  rest = unicode.trim(after).strip_prefix("/") else return false
-  signs = [one, cut_piece(unicode.trim(rest)).0].filter_map(sign => keys.find(sign)?.shown)
-  signs.has("Plus") and signs.has("Minus") and not text.starts_with("{one}/ ")
-}
-
-fn is_operand(text: Str) -> Bool {
-  phrases.all(((phrase, _)) => strip_phrase(text, phrase) is none)
 }

@@ -3,7 +3,7 @@ import unicode
 import ./cutting
 import ./keys
 import ./marks { Format, Mark }
-import ./splitting
+import ./separators
 import ./terms { Separator }
 
 const quotation_marks = "\"'“”„‘’‚«»‹›"
@@ -26,11 +26,11 @@ pub fn separator_between(written: Str, format: Format) -> Separator? {
   trimmed = unicode.trim(seen)
   is_enclosed = trimmed.char_list() is [first, .., last] and is_closer(first) and is_opener(last)
   if not is_enclosed {
-    return if splitting.separator_between(seen) == :plus { :plus } else { none }
+    return if separators.spelled_by(seen) == :plus { :plus } else { none }
   }
 
   inner = unicode.trim_where(trimmed, char => is_opener(char) or is_closer(char))
-  match try splitting.separator_between(inner) {
+  match try separators.spelled_by(inner) {
     :then | :nothing => none
     :space => if inner.has('\n') or inner.contains(marks.line_break) { none } else { :space }
     :either if inner.has('|') => none  // A bar divides the cells of a table.
