@@ -3,6 +3,7 @@
 import unicode
 import ./cutting { single_spaced }
 import ./holding { Earlier, Purpose }
+import ./keycaps
 import ./keys { Modifiers }
 import ./marks { Format, Mark, Piece }
 import ./separators
@@ -285,7 +286,7 @@ fn append(edit whole: List<Term>, separator: Separator, part: [Term]) {
   if separator == :space
       and whole.last() is some(last)
       and part.first() is some(first)
-      and splitting.as_one_key(last, first) is some(key) {
+      and keycaps.as_one_key(last, first) is some(key) {
     whole[whole.size - 1] = Term { separator: last.separator, word: :known(key) }
     whole.extend(part[1..])
   } else {

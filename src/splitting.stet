@@ -1,13 +1,10 @@
 // Splits a shortcut's text into names and the separators between them.
-import ./cutting {
-  begins_with_modifier, cut_piece, ends_with_word, is_symbol, single_spaced, skip_gap, strip_phrase,
-}
-import ./glosses
-import ./keys { Name, Side }
+import ./cutting { begins_with_modifier, cut_piece, is_symbol, single_spaced, strip_phrase }
+import ./keycaps
+import ./names
 import ./separators { Style }
-import ./terms {
-  Separator, Spelling, Term, Word, follows_modifier, repeats_modifier, same_modifier, word_for,
-}
+import ./sides
+import ./terms { Separator, Term, Word, follows_modifier, repeats_modifier, word_for }
 
 pub type Source = tutorial | layout
 
@@ -91,10 +88,10 @@ fn split_in_style(text: Str, source: Source, style: Style) -> List<Term> {
       (separator, rest) = separators.cut_after_key(after)
     } else {
       is_choice = separator is :either | :tight_slash
-      (alone, after_word) = read_word(rest, if is_choice { [] } else { terms })
+      (alone, after_word) = cut_word(rest, if is_choice { [] } else { terms })
       written = rest.trim_suffix(after_word)
-      stemmed = with_shared_stem(terms, separator, written) else alone
-      (word, after, spelling) = finish_word(stemmed, written, after_word)
+      stemmed = names.with_shared_stem(terms, separator, written) else alone
+      (word, spelling, after) = keycaps.cut_rest(stemmed, written, after_word)
       terms.push(Term { separator, word, spelling })
       (separator, rest) = if follows_modifier(terms) {
         separators.cut_after_modifiers(after, terms, style)
@@ -122,7 +119,7 @@ const emacs_prefixes: List<(Text, Text)> = [
 fn cut_prefix(text: Str) -> (Str, Str)? {
   if text.strip_prefix("^") is some(after)
       and (after.get(0) is some('@'..='_' | 'a'..='z') or begins_with_modifier(after))
-      and cut_name_for("^", after) is none {
+      and keycaps.cut_name_for("^", after) is none {
     return ("Ctrl", after)
   }
 
@@ -197,207 +194,12 @@ fn add_bracketed(edit terms: List<Term>, first_separator: Separator, inside: Str
 }
 
 // `earlier` is the terms that the word goes on from, which an alternative to them doesn't.
-fn read_word(text: Str, earlier: [Term]) -> (Word, Str) {
+fn cut_word(text: Str, earlier: [Term]) -> (Word, Str) {
   from text
 
   if text.get(0) is some('"' | '\'') and text.get(2) == text[0] and text[1] != ' ' {
     return (word_for(text[1..2]), text[3..])  // Ctrl+"+"
   }
 
-  if cut_sided(text) is some((name, after)) {
-    // The table of names has the sides of those in words. A key that clings to a symbol, as in
-    // "⌥Left ⌘Right", counts as the sign that a name would need.
-    clings = after.get(0) is some(next) and next is not (' ' | ',' | '/')
-    is_side = name.side != :either
-      and is_symbol(skip_gap(cut_piece(text).1))
-      and not is_side_an_arrow(earlier, name, clings)
-    if is_side or names_two_sides(earlier, name, after) { return (:known(name), after) }
-  }
-
-  (first, after_first) = cut_piece(text)
-  if is_symbol(first) and name_after(first, after_first) is some((name, after)) {
-    return (:known(name), after)
-  }
-
-  if cut_pair(text) is some((name, after))
-      and not (has_side(name)
-        and is_side_an_arrow(earlier, name, after.get(0) is some('+' | '-'))) {
-    return (:known(name), after)
-  }
-
-  (word_for(first), after_first)
-}
-
-// Cuts off a name of two words.
-fn cut_pair(text: Str) -> (Name, Str)? {
-  (first, after_first) = cut_piece(text)
-  next = skip_gap(after_first)
-  (second, after) = cut_piece(next)
-  is_apart = next.size < after_first.size or is_symbol(first) != is_symbol(second)
-  if second.is_empty() or not is_apart { return none }
-  (try keys.find("{first}_{second}"), after)
-}
-
-// Cuts off the name that follows its key's symbol, as in "⇟ Page Down". Punctuation needs a space
-// there, since ".dot" is text.
-fn name_after(symbol: Str, text: Str) -> (Name, Str)? {
-  from text
-
-  if symbol.is_ascii() and not text.starts_with(" ") { return none }
-  (name, after) = try cut_name_for(symbol, skip_gap(text))
-
-  // A key is shown as it's first spelled, unless that would lose its side.
-  own = try keys.find(symbol)
-  (if own.meaning == name.meaning and name.side == :unsaid { own } else { name }, after)
-}
-
-// Cuts off the longest name in words that goes with the symbol. In "← Left Shift", that's Left.
-fn cut_name_for(symbol: Str, text: Str) -> (Name, Str)? {
-  from text
-
-  name_on = if cut_sides(text) is some((:either, rest)) and begins_with_modifier(rest) {
-    rest
-  } else {
-    text
-  }
-
-  if is_symbol(name_on) { return none }
-  (word, after_word) = cut_piece(name_on)
-  for found in [cut_pair(name_on), keys.find(word).map(name => (name, after_word))] {
-    (name, after) = found else continue
-    if is_in_words(text.trim_suffix(after)) and keys.with_symbol(name, symbol) is some(key) {
-      return (key, after)
-    }
-  }
-
-  none
-}
-
-fn is_in_words(name: Str) -> Bool {
-  name.is_ascii() and not is_symbol(name) and ends_with_word(name)
-}
-
-// Goes past what may follow a word that's spelled `written`: a gloss, and its key's symbol.
-fn finish_word(word: Word, written: Str, text: Str) -> (Word, Str, Spelling) {
-  from text
-
-  :known(name) = word else return (word, text, :other)
-  rest = glosses.skip(text, name)
-  if is_symbol(written) and written.char_count() == 1 {
-    return (word, rest, :symbol(written.char_list()[0]))
-  }
-
-  // In "Ctrl ^", the caret is a key.
-  if not rest.is_empty()
-      and ends_with_word(written)
-      and cut_symbol(rest) is some((symbol, after))
-      and not (symbol == "^" and name.is_modifier())
-      and keys.with_symbol(name, symbol) is some(key) {
-    return (:known(key), glosses.skip(after, key), :other)
-  }
-
-  (word, rest, if is_in_words(written) { :name } else { :other })
-}
-
-// Cuts off a symbol that follows a name, unless it's a separator or a part of what comes next.
-fn cut_symbol(text: Str) -> (Str, Str)? {
-  if glosses.cut_parenthesis(text) is some((inside, after)) and is_symbol(inside.trim()) {
-    return (inside.trim(), after)
-  }
-
-  (symbol, after) = cut_piece(skip_gap(text))
-  if not is_symbol(symbol) { return none }
-  if not symbol.is_ascii() { return (symbol, after) }
-  stands_alone = text.starts_with(" ") and (after.is_empty() or is_symbol(after))
-  is_key = after.starts_with(", ") or separators.cut_after_key(text).0 == :space
-  if stands_alone and is_key { (symbol, after) } else { none }
-}
-
-// Returns the one key that two neighboring marks spell, if one has its symbol and one its name.
-pub fn as_one_key(one: Term, other: Term) -> Name? {
-  (:known(first), :known(second)) = (one.word, other.word) else return none
-  (name, symbol, own) = match (one.spelling, other.spelling) {
-    (:name, :symbol(char)) => (first, char, second)
-    (:symbol(char), :name) => (second, char, first)
-    else => return none
-  }
-
-  // A symbol that's only borrowed is a key of its own here, as in "←" and then "Backspace".
-  key = try keys.with_symbol(name, "{symbol}")
-  if key.meaning == own.meaning { key } else { none }
-}
-
-fn cut_side(text: Str) -> (Side, Str)? {
-  if strip_phrase(text, "left") is some(after) { return (:left, after) }
-  (:right, try strip_phrase(text, "right"))
-}
-
-fn cut_modifier(text: Str) -> (Name, Str)? {
-  if not begins_with_modifier(text) { return none }
-  (:known(name), after) = read_word(text, []) else return none
-  (name, finish_word(:known(name), text.trim_suffix(after), after).1)
-}
-
-// Cuts off Left, Right or a choice of them, and the gap after that.
-fn cut_sides(text: Str) -> (Side, Str)? {
-  (side, rest) = try cut_side(text)
-  if separators.cut_after_key(rest) is (:either | :tight_slash, next)
-      and cut_side(next) is some((other, after_other))
-      and other != side {
-    return (:either, skip_gap(after_other))
-  }
-
-  (side, skip_gap(rest))
-}
-
-// Cuts off what may be a modifier with a side, or with either, as "Left/Right Shift" is.
-fn cut_sided(text: Str) -> (Name, Str)? {
-  (side, rest) = try cut_sides(text)
-  (name, after) = try cut_modifier(rest)
-  (Name { ..name, shown: "{side.prefix}{name.shown}", side }, after)
-}
-
-// Where a combination has both sides of a modifier, or a choice of them, neither is an arrow key.
-fn names_two_sides(earlier: [Term], sided: Name, after: Str) -> Bool {
-  if same_modifier(earlier, sided) is some(before) { return before.is_other_side_of(sided) }
-  if sided.side == :either { return true }
-
-  var rest = after
-  while separators.skip_plus(rest) is some(next) {
-    if cut_sided(next) is some((later, _)) { return later.is_other_side_of(sided) }
-    rest = (cut_modifier(next) else break).1
-  }
-
-  false
-}
-
-// Whether a modifier is written with a word that could be an arrow key.
-fn has_side(name: Name) -> Bool {
-  is_spelled_out = name.shown.starts_with("Left") or name.shown.starts_with("Right")
-  name.is_modifier() and (is_spelled_out or name.side == :either)
-}
-
-// Right is the arrow key in "Shift+Right Shift+Left", but a side in "Right Alt+Right Shift+K".
-fn is_side_an_arrow(earlier: [Term], sided: Name, clings_to_next: Bool) -> Bool {
-  some(:known(previous)) = earlier.last()?.word else return false
-  previous.is_modifier()
-    and not has_side(previous)
-    and (clings_to_next or repeats_modifier(earlier, :known(sided)))
-}
-
-// Returns the key that `ending` stands for, if it's the last part of "Page Up/Down" or "F1/2".
-fn with_shared_stem(terms: [Term], separator: Separator, ending: Str) -> Word? {
-  if separator is not (:either | :tight_slash) { return none }
-  :known(before) = (try terms.last()).word else return none
-  key = try before.meaning.key
-  is_numbered = separator == :tight_slash and keys.is_function_key(key)
-  stem = if is_numbered { "F" } else { try keys.stem_of(key) }
-  name = try keys.find("{stem}{ending}")
-
-  // "PgDn/Down" and "Num 0 or Enter" name their second keys in full.
-  if name.meaning == before.meaning or name.meaning.key == "NumpadEnter" {
-    none
-  } else {
-    :known(name)
-  }
+  sides.cut_word(text, earlier) else keycaps.cut_word(text)
 }
