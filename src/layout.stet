@@ -1,5 +1,6 @@
 // Reads the description of a keyboard. README.md gives the format.
 import unicode
+import ./editors
 import ./keyboard { Binding, Combo, Hand, Hold, Key, Keyboard, Layer, PhysicalKey }
 import ./keys { Combination }
 import ./shortcuts { Shortcut }
@@ -160,7 +161,8 @@ fn read_hold(name: Str, grids: [Grid]) -> (Hold, Legend)? {
 }
 
 fn read_combination(text: Str) -> Shortcut? {
-  alternatives = shortcuts.read_alternatives(splitting.split(text, :layout)) catch _ { return none }
+  named = splitting.split(editors.without_vim_commands(text))
+  alternatives = shortcuts.read_alternatives(named) catch _ { return none }
   [only] = alternatives else return none
   if only.combinations.size == 1 { only } else { none }
 }

@@ -3,9 +3,9 @@
 // Both functions take text as a reader sees it.
 import unicode
 import ./cutting
+import ./editors
 import ./keys
 import ./marks { Format }
-import ./splitting
 import ./terms { Term }
 import ./ties
 
@@ -30,7 +30,7 @@ fn ends_with_sign(before: Str, format: Format) -> Bool {
   inner = unicode.split_suffix_where(part, ties.is_closer).0
   word = unicode.split_suffix_where(inner, char => unicode.is_letter(char)).1
   prefix = signed.last_bytes(sign.size + if space_before.is_empty() { word.size } else { 0 })
-  if space_after.is_empty() and splitting.is_prefix(prefix) { return true }
+  if space_after.is_empty() and editors.is_prefix(prefix) { return true }
 
   is_modifier = keys.find(if word.is_empty() { last_char(inner) } else { word })?.is_modifier()
   not part.is_empty() and is_tie(is_modifier == true, space_before, sign, space_after, format)
