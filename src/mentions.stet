@@ -2,6 +2,7 @@
 // each key, as in <kbd>Ctrl</kbd>+<kbd>C</kbd>.
 import unicode
 import ./cutting { single_spaced }
+import ./digit_lists
 import ./holding { Earlier, Purpose }
 import ./keycaps
 import ./keys { Modifiers }
@@ -329,7 +330,7 @@ fn read_pieces(pieces: [Piece]) -> List<Term> {
 fn lists_digits(pieces: [Piece]) -> Bool {
   if not pieces.any(piece => not piece.is_keycap and piece.text.has(',')) { return false }
   text = pieces.map(piece => piece.text).join("")
-  splitting.spell_out_lists(single_spaced(text)) is not none
+  not digit_lists.find_commas(single_spaced(text)).is_empty()
 }
 
 fn read_as_one(pieces: [Piece]) -> List<Term> {

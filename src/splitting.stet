@@ -1,5 +1,6 @@
 // Splits a shortcut's text into names and the separators between them.
-import ./cutting { cut_piece, single_spaced, strip_phrase }
+import ./cutting { single_spaced, strip_phrase }
+import ./digit_lists
 import ./editors
 import ./keycaps
 import ./names
@@ -7,65 +8,23 @@ import ./separators { Style }
 import ./sides
 import ./terms { Separator, Term, Word, follows_modifier, repeats_modifier, word_for }
 
+// The text is read with a sign before each key. If a key then turns out to follow its modifier
+// with none, it's read again in that style.
 pub fn split(written: Str) -> List<Term> {
-  var text = single_spaced(written)
-  if spell_out_lists(text) is some(spelled_out) { text = spelled_out }
-  terms = split_in_style(text, :with_signs)
+  text = single_spaced(written)
+  list_commas = digit_lists.find_commas(text)
+  terms = split_in_style(text, list_commas, :with_signs)
   for at in 1..terms.size {
     has_no_sign = terms[at].separator is :space | :nothing
     if has_no_sign and terms[at - 1].is_modifier() and terms[at].is_key() {
-      return split_in_style(text, :without_signs)
+      return split_in_style(text, list_commas, :without_signs)
     }
   }
 
   terms
 }
 
-// Writes "Ctrl+1, 2, or 3" as "Ctrl+1 or 2, or 3". Returns none if no digits are listed so.
-pub fn spell_out_lists(text: Str) -> Text? {
-  if not text.has(',') { return none }
-
-  var spelled = "", rest = text, has_list = false
-  while not rest.is_empty() {
-    var (piece, after) = cut_piece(rest)
-    if is_digit(piece) {
-      // In "1 or 2, 3 or 4", the comma is between two choices.
-      var is_choice = false
-      while after_digit([" or ", "/", " / "], after) is some(next) {
-        (after, is_choice) = (next, true)
-      }
-
-      while after_digit([", ", ","], after) is some(next) { after = next }
-      piece = rest.trim_suffix(after)
-      if piece.has(',') and not is_choice and after_digit([" or ", ", or "], after) is not none {
-        spelled.add(piece.replace(",", " or ").replace("  ", " "))
-        (rest, has_list) = (after, true)
-        continue
-      }
-    }
-
-    spelled.add(piece)
-    rest = after
-  }
-
-  if has_list { spelled } else { none }
-}
-
-fn is_digit(piece: Str) -> Bool { piece.bytes is ['0'..='9'] }
-
-// If the text begins with one of the `links` and then a digit, returns what follows that.
-fn after_digit(links: [Text], text: Str) -> Str? {
-  from text, links
-
-  for link in links {
-    (piece, after) = cut_piece(strip_phrase(text, link) else continue)
-    if is_digit(piece) { return after }
-  }
-
-  none
-}
-
-fn split_in_style(text: Str, style: Style) -> List<Term> {
+fn split_in_style(text: Str, list_commas: Set<Size>, style: Style) -> List<Term> {
   var terms = List<Term>(), rest = text, separator = Separator.space
   while not rest.is_empty() {
     if editors.cut_brackets(rest) is some((inside, after)) {
@@ -91,6 +50,7 @@ fn split_in_style(text: Str, style: Style) -> List<Term> {
         separators.cut_after_key(after)
       }
 
+      if separator == :then and list_commas.has(text.size - after.size) { separator = :either }
       if separator == :nothing and editors.cut_brackets(rest) is not none { separator = :space }
     }
   }
