@@ -2,6 +2,7 @@
 import unicode
 import ./cutting
 import ./marks { Format }
+import ./mentions { Purpose }
 import ./shortcuts
 import ./terms { Term, has_unknown }
 
@@ -21,14 +22,6 @@ fn are_filler(words: [Text]) -> Bool { words.all(word => filler_words.has(word))
 pub fn is_filler(between: Str, format: Format) -> Bool {
   not marks.ends_paragraph(between, format) and are_filler(words_in(between, format))
 }
-
-// What the words before marked modifiers say to hold them for.
-pub type Purpose =
-  | none_given
-  | next_key        // Hold Ctrl, then press D
-  | last_key        // D while holding Ctrl
-  | next_or_last    // Esc, then while holding Ctrl, press D
-  | last_modifiers  // Hold Alt while holding Ctrl, then press D
 
 // What the shortcut before those words has got to.
 pub type Earlier = no_mark | modifiers | held_modifiers | key

@@ -1,4 +1,4 @@
-import ./mentions
+import ./grouping
 import ./shortcuts
 import ./splitting
 
@@ -126,7 +126,7 @@ test "other names are unknown" { expect find(each("", "Fn", "F25", "gg", "☃"))
 // In `page`, « and » stand for <kbd> tags. Returns the alternatives of each shortcut.
 fn read_page(page: Str) -> List<List<List<Combination>>> {
   text = page.replace("<", "&lt;").replace("«", "<kbd>").replace("»", "</kbd>")
-  mentions.find_all(text, :html).map(mention => {
+  grouping.find_all(text, :html).map(mention => {
     alternatives = shortcuts.read_alternatives(mention.terms) catch _ { [] }
     alternatives.map(shortcut => shortcut.combinations)
   })

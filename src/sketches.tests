@@ -1,6 +1,6 @@
 // A sketch is a piece of a tutorial, with square brackets for <kbd> tags.
+import ./grouping
 import ./marks { Format }
-import ./mentions
 import ./shortcuts
 
 // Returns how each mention is read, or "?" for one that's left unchanged.
@@ -10,7 +10,7 @@ pub fn readings(sketch: Str, format: Format = :markdown) -> List<Text> {
 
 // The same with « and » for the tags, where square brackets are needed for themselves.
 pub fn page_readings(page: Str, format: Format = :markdown) -> List<Text> {
-  mentions.find_all(with_tags(page), format).map(mention => {
+  grouping.find_all(with_tags(page), format).map(mention => {
     alternatives = shortcuts.read_alternatives(mention.terms) catch _ { return "?" }
     alternatives.map(shortcut => shortcut.shown).join(" or ")
   })

@@ -2,8 +2,8 @@
 // of their keys look like separators.
 import server/scenarios
 import ./command { expect_rewritten, no_layers }
+import ./grouping
 import ./keys { Combination, Modifiers }
-import ./mentions
 import ./shortcuts
 
 table Key | sign: Str | word: Str | sent: Str   | needs_shift: Bool {
@@ -105,7 +105,7 @@ fn expect_read_back(first: Step, rest: [(Link, Step)], notation: Notation) {
 
 fn read(sketch: Str) -> List<List<Combination>> {
   text = sketch.replace("[", "<kbd>").replace("]", "</kbd>")
-  [mention] = mentions.find_all(text, :markdown) else return []
+  [mention] = grouping.find_all(text, :markdown) else return []
   alternatives = shortcuts.read_alternatives(mention.terms) catch _ { return [] }
   alternatives.map(shortcut => shortcut.combinations)
 }

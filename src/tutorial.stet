@@ -1,5 +1,6 @@
 // Puts a reader's fingerings into a tutorial.
 import ./fingering
+import ./grouping
 import ./keyboard { Keyboard }
 import ./keys { Combination }
 import ./marks { Format }
@@ -64,10 +65,10 @@ pub fn annotate(
 ) -> Annotated {
   // Without what's added, the result is the original.
   claim kept_bytes(result.parts) == text.bytes
-  claim has_no_stray_note(result.parts, mentions.find_all(text, format))
+  claim has_no_stray_note(result.parts, grouping.find_all(text, format))
 
   // Each shortcut that has no fingering is listed, with every line that it's on.
-  claim every mention in mentions.find_all(text, format) {
+  claim every mention in grouping.find_all(text, format) {
     if shortcuts.read_alternatives(mention.terms, capitals) returns alternatives {
       are_typed_or_listed(
         board,
@@ -85,7 +86,7 @@ pub fn annotate(
   var warnings = List<Warning>(), missing = Untypable.new()
   var fingerings = Fingerings { board, wording }
   var line_number = 1, counted_to = 0
-  found = mentions.find_all(text, format)
+  found = grouping.find_all(text, format)
   for at, mention in found {
     invariant 0 <= kept_to <= text.size and kept_bytes(parts) == text.bytes[..kept_to]
     invariant 0 <= counted_to <= text.size and line_number == line_at(text.bytes, counted_to)
