@@ -2,14 +2,12 @@
 // each key, as in <kbd>Ctrl</kbd>+<kbd>C</kbd>.
 import unicode
 import ./contents { append, read_pieces }
-import ./cutting { single_spaced }
+import ./gaps { Gap }
 import ./holding { Earlier }
-import ./keys { Modifiers }
+import ./links
 import ./marks { Format, Mark }
 import ./mentions { Mention, Purpose, are_apart }
-import ./separators
-import ./shortcuts
-import ./terms { Separator, Term, has_unknown }
+import ./terms { Term, has_unknown }
 import ./ties { Tie }
 import ./unmarked
 
@@ -30,7 +28,7 @@ spec fn stay_together(
   next: Mark,
   mentions: [Mention],
 ) -> Bool {
-  if gap_between(text, format, one.end, next.start) is :joins(_) {
+  if gaps.between(text, format, one.end, next.start) is :joins(_) {
     any mention in mentions { mention.covers(one) and mention.covers(next) }
   }
 }
@@ -87,8 +85,8 @@ fn find_shared_keys(text: Str, format: Format, mentions: [Mention]) -> List<Tie>
     if one.terms.any(term => term.is_key()) or holding.count_modifiers(other.terms) < 2 { continue }
 
     seen = unicode.words(marks.without_styling(text[other.start..other.end], format)).join("")
-    gap = gap_between(text, format, one.end, other.start)
-    if gap is :offers_choice(_) | :choice_after_remark(_)
+    gap = gaps.between(text, format, one.end, other.start)
+    if gap is :choice(_) | :choice_after_remark(_)
         and seen.contains(")+")
         and not other.is_set_off {
       found.push(Tie { start: one.start, end: other.end })
@@ -123,13 +121,12 @@ fn group(text: Str, format: Format, found: [Mark]) -> List<Mention> {
     if edit mentions.last() is some(last) {
       modifiers += holding.count_modifiers(last.terms[modifiers..])
       has_key = modifiers < last.terms.size
-      gap = if has_key or last.purpose == :none_given {
-        gap_before(text, format, last, found[done..])
-      } else {
-        gap_after_held(text, format, last, found[done..])
+      var gap = gaps.between(text, format, last.end, mark.start)
+      if not has_key and last.purpose != :none_given {
+        gap = gap_after_held(text, format, last, gap, found[done..])
       }
 
-      if link(last.terms, gap, own) is some(separator) {
+      if links.separator_for(text, format, last, gap, found[done..], own) is some(separator) {
         append(edit last.terms, separator, own)
         last.end = mark.end
         if gap is :set_off(_) { last.is_set_off = true }
@@ -210,8 +207,7 @@ fn find_joins(text: Str, format: Format, mentions: [Mention]) -> List<Bool> {
 
     // A comma sets the first shortcut apart in "F5, or R while holding Ctrl".
     (start, end) = (mentions[at - 1].end, mentions[at].start)
-    if gap_between(text, format, start, end) is :offers_choice(_)
-        and not text[start..end].has(',') {
+    if gaps.between(text, format, start, end) is :choice(_) and not text[start..end].has(',') {
       joins_last[at] = true
     }
   }
@@ -249,223 +245,39 @@ fn combine(parts: [Mention]) -> List<Term> {
   whole + holding.with_modifiers(held, pressed)
 }
 
-// After a modifier, these make a combination, as in "hold Ctrl and press C".
-const holding_phrases: List<Text> = [
-  "and", "and press", "key and press", "and tap", "and hit", "while pressing", "key +",
-]
-
-// What the text between two marks does to them.
-type Gap =
-  | divides
-  | joins(Separator)
-  | joins_a_modifier(Separator)
-  | offers_choice(Separator)
-  | set_off(Separator)  // by brackets around each mark, or by markup such as <br>
-  | choice_after_remark(Separator)
-  | comma
-  | opens_choice   // the first gap of "Ctrl (or Cmd) + C"
-  | closes_choice  // and the second
-
-// Returns the gap from `last` to the first of the marks `ahead`. What a comma or a parenthesis does
-// depends on how those go on.
-fn gap_before(text: Str, format: Format, last: Mention, ahead: [Mark]) -> Gap {
+// Returns what a gap amounts to after modifiers that the reader was told to hold. `ahead` begins
+// with the mark after it.
+fn gap_after_held(text: Str, format: Format, last: Mention, gap: Gap, ahead: [Mark]) -> Gap {
   require not ahead.is_empty()
 
-  gap = gap_between(text, format, last.end, ahead[0].start)
-  match gap {
-    :comma if lists_modifiers(text, format, ahead) => :joins_a_modifier(:plus)
-    :opens_choice if gap_after_first(text, format, ahead) == :closes_choice => {
-      :joins_a_modifier(:tight_slash)
-    }
-    :set_off(:plus | :space) => gap
-    :set_off(separator) => {
-      is_shared = if may_end_with_modifier(last.terms) {
-        find_sequel(text, format, ahead) == :shared_key
-      } else {
-        last.is_set_off
-      }
+  // The modifiers of "D while holding Ctrl, press C" have their key, so they take no other.
+  clings =
+    is_tight(gap) or gap is :choice_in_brackets(:tight_slash) | :choice_after_remark(:tight_slash)
+  if last.purpose == :last_key and not clings and reaches_key(text, format, ahead) {
+    return if gap is :joins(_) { gap } else { :divides }
+  }
 
-      if is_shared { :offers_choice(separator) } else { :divides }
-    }
-    :choice_after_remark(separator) if may_end_with_modifier(last.terms) => {
-      match find_sequel(text, format, ahead) {
-        :nothing => gap
-        :key_and_remark if is_shortcut_by_itself(last.terms) => :divides
-        :shared_key | :key | :key_and_remark => :offers_choice(separator)
-      }
-    }
-    else => gap
+  if holding.is_filler(text[last.end..ahead[0].start], format) { return :joins(:plus) }
+
+  // In "Hold Ctrl (Windows) or ⌘, press D", the choice has a key, though no plus sign leads to it.
+  :choice_after_remark(separator) = gap else return gap
+  has_key = last.purpose != :next_key
+    or (ahead is [one, next, ..] and holding.is_filler(text[one.end..next.start], format))
+  if has_key and not links.stands_alone(last, links.find_sequel(text, format, ahead)) {
+    :choice(separator)
+  } else {
+    gap
   }
 }
 
-// The same, after modifiers that the reader was told to hold.
-fn gap_after_held(text: Str, format: Format, last: Mention, ahead: [Mark]) -> Gap {
-  require not ahead.is_empty()
-
-  var gap = gap_before(text, format, last, ahead)
-  if gap is :choice_after_remark(separator) {
-    leads_on = ahead is [one, next, ..] and holding.is_filler(text[one.end..next.start], format)
-    if leads_on or last.purpose != :next_key { gap = :offers_choice(separator) }
-  }
-
-  if last.purpose == :last_key and not gap.is_tight() and reaches_key(text, format, ahead) {
-    return if gap is :joins(_) { gap } else { :divides }  // They have their key already.
-  }
-
-  if holding.is_filler(text[last.end..ahead[0].start], format) { :joins(:plus) } else { gap }
-}
-
-// What comes after a choice of modifiers.
-type Sequel =
-  | nothing         // Ctrl (Windows) or ⌘ (Mac)
-  | shared_key      // Ctrl (Windows) or ⌘ (Mac) + D
-  | key             // Ctrl (Windows) or ⌘ + D
-  | key_and_remark  // Win (Windows) or ⌘ + Space (Mac)
-
-// `ahead` begins with the second choice.
-fn find_sequel(text: Str, format: Format, ahead: [Mark]) -> Sequel {
-  var offered = Set<Text>(), is_joined = false
-  for at, mark in ahead {
-    own = read_pieces(mark.pieces)
-    has_key = own.any(term => term.is_key())
-    match if has_key { Gap.divides } else { gap_after_first(text, format, ahead[at..]) } {
-      :joins_a_modifier(:plus) | :set_off(:plus | :space) | :closes_choice => return :shared_key
-      :joins(_) | :joins_a_modifier(_) => is_joined = true
-
-      // No choice is offered twice, which keeps this from looking far ahead.
-      :offers_choice(_) | :set_off(_) | :choice_after_remark(_) | :opens_choice => {
-        :known(name) = own[0].word else return :nothing
-        if offered.has(name.shown) {
-          return if is_joined { :key } else { :nothing }
-        }
-
-        offered.add(name.shown)
-      }
-      :divides | :comma => {
-        if not is_joined and own.size == 1 { return :nothing }
-        after =
-          marks.without_styling(text[mark.end..(ahead.get(at + 1)?.start else text.size)], format)
-        return if unicode.trim(after).starts_with("(") { :key_and_remark } else { :key }
-      }
-    }
-  }
-
-  :nothing
-}
-
-// Alt and Win each open a menu when they're pressed alone.
-fn is_shortcut_by_itself(named: [Term]) -> Bool {
-  [Term { word: :known(name), .. }] = named else return false
-  name.meaning.modifiers.alt or name.meaning.modifiers.gui
-}
-
-fn Gap.is_tight(self) -> Bool {
-  self is :joins(:plus | :space) | :offers_choice(:tight_slash)
-}
+fn is_tight(gap: Gap) -> Bool { gap is :joins(:plus | :space) | :choice(:tight_slash) }
 
 // Whether the marks begin with a combination that has a key.
 fn reaches_key(text: Str, format: Format, ahead: [Mark]) -> Bool {
   for at, mark in ahead {
     if read_pieces(mark.pieces).any(term => term.is_key()) { return true }
-    if not gap_after_first(text, format, ahead[at..]).is_tight() { break }
+    if not is_tight(gaps.after_first(text, format, ahead[at..])) { break }
   }
 
   false
-}
-
-fn gap_after_first(text: Str, format: Format, ahead: [Mark]) -> Gap {
-  [first, second, ..] = ahead else return :divides
-  gap_between(text, format, first.end, second.start)
-}
-
-// Whether the marks begin as the rest of "Ctrl, Alt, Shift and Del" does.
-fn lists_modifiers(text: Str, format: Format, ahead: [Mark]) -> Bool {
-  var listed = Modifiers {}
-  for at, mark in ahead {
-    [Term { word: :known(name), .. }] = read_pieces(mark.pieces) else return false
-    if not name.is_modifier() or listed.has_all(name.meaning.modifiers) { return false }
-    listed = listed.union(name.meaning.modifiers)
-    gap = gap_after_first(text, format, ahead[at..])
-    if gap != :comma { return gap == :joins_a_modifier(:plus) }
-  }
-
-  false
-}
-
-fn gap_between(text: Str, format: Format, start: Size, end: Size) -> Gap {
-  written = text[start..end]
-  if written == "+" { return :joins(:plus) }  // By far the commonest needs no decoding.
-
-  gap = plain_gap(written, format)
-  if gap == :divides and ties.separator_between(written, format) is some(separator) {
-    return :set_off(separator)
-  }
-
-  gap
-}
-
-fn plain_gap(written: Str, format: Format) -> Gap {
-  if marks.ends_paragraph(written, format) { return :divides }
-
-  seen = marks.without_styling(written, format)
-  words = single_spaced(seen).lower_ascii()
-
-  if words == "|" { return :divides }  // A bar divides the cells of a table.
-  if words == "," { return :comma }
-  if words is "(" | "(or" { return :opens_choice }
-  if holding_phrases.has(words) { return :joins_a_modifier(:plus) }
-  if after_remark(words) is some(after) {
-    if after is "+" | " +" { return :joins_a_modifier(:plus) }
-    if separators.spelled_by(after) is some(separator) and separator is :either | :tight_slash {
-      return if after.has('|') { :divides } else { :choice_after_remark(separator) }
-    }
-  }
-
-  if words.cut(')') is (remark, some("+" | " +")) and not remark.has('(') { return :closes_choice }
-
-  // A line break may divide a list, or be where a combination was wrapped.
-  if words.is_empty() and seen.has('\n') { return :joins_a_modifier(:space) }
-  separator = separators.spelled_by(seen) else return :divides
-  if separator is :either | :tight_slash { :offers_choice(separator) } else { :joins(separator) }
-}
-
-// If the text begins with a remark in parentheses, returns what follows that.
-fn after_remark(text: Str) -> Str? {
-  var depth = 0
-  for at, byte in text.bytes {
-    if byte == '(' { depth += 1 }
-    if depth == 0 { break }
-    if byte == ')' { depth -= 1 }
-    if depth == 0 { return text[at + 1..] }
-  }
-
-  none
-}
-
-// Returns the separator by which the mark `next` continues the mention `so_far`. A mark that can't
-// be read is joined like any other, or its neighbors would get fingerings for half a shortcut.
-fn link(so_far: [Term], gap: Gap, next: [Term]) -> Separator? {
-  match gap {
-    :divides | :comma | :opens_choice | :choice_after_remark(_) => none
-    :closes_choice => if so_far.last()?.separator == :tight_slash { :plus } else { none }
-    :joins(separator) => separator
-    :joins_a_modifier(separator) | :set_off(separator) => if may_end_with_modifier(so_far) {
-      separator
-    } else {
-      none
-    }
-    :offers_choice(separator) => {
-      sides = [try so_far.last(), Term { ..try next.first(), separator }]
-      if shortcuts.starts_alternative(sides, 1) { none } else { separator }
-    }
-  }
-}
-
-// An unknown name may be a modifier, as Fn is, unless it clings to a key, as in the text ":wq".
-fn may_end_with_modifier(so_far: [Term]) -> Bool {
-  if so_far.last_items(2) is [before, last] and last.word is not :known(_) {
-    return last.separator != :nothing or not before.is_key()
-  }
-
-  so_far.last()?.is_key() == false
 }

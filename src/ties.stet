@@ -3,8 +3,6 @@ import unicode
 import ./cutting
 import ./keys
 import ./marks { Format, Mark }
-import ./separators
-import ./terms { Separator }
 
 const quotation_marks = "\"'“”„‘’‚«»‹›"
 
@@ -16,37 +14,8 @@ pub fn is_closer(char: Char) -> Bool {
   char is ')' | ']' | '}' | '>' | '）' | '」' | '】' or quotation_marks.chars.any(it => it == char)
 }
 
-// Returns the separator between two marks that each have brackets or quotation marks around them,
-// or a plus sign that has only markup beside it.
-pub fn separator_between(written: Str, format: Format) -> Separator? {
-  if is_plainly_prose(written) { return none }
-
-  seen = marks.as_seen(written, format)
-  if bullet_of(seen) == '-' { return none }
-  trimmed = unicode.trim(seen)
-  is_enclosed = trimmed.char_list() is [first, .., last] and is_closer(first) and is_opener(last)
-  if not is_enclosed {
-    return if separators.spelled_by(seen) == :plus { :plus } else { none }
-  }
-
-  inner = unicode.trim_where(trimmed, char => is_opener(char) or is_closer(char))
-  match try separators.spelled_by(inner) {
-    :then | :nothing => none
-    :space => if inner.has('\n') or inner.contains(marks.line_break) { none } else { :space }
-    :either if inner.has('|') => none  // A bar divides the cells of a table.
-    separator => separator
-  }
-}
-
-// Passes over most of what's between marks by its two ends.
-fn is_plainly_prose(written: Str) -> Bool {
-  trimmed = written.trim()
-  [trimmed.get(0), trimmed.bytes.last()].any(end => end is some('a'..='z' | '.'))
-    or ["</td>", "</li>", "</p>", "|"].any(ending => trimmed.starts_with(ending))
-}
-
 // A table's cell may hold a list, with a <br> and a sign before each item.
-fn bullet_of(seen: Str) -> u8? {
+pub fn bullet_of(seen: Str) -> u8? {
   [_, .., last_line] = seen.split_text(marks.line_break) else return none
   if last_line.trim_start().bytes is [sign, ' ', ..] and sign is '+' | '-' { sign } else { none }
 }
