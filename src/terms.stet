@@ -60,3 +60,8 @@ pub fn same_modifier(terms: [Term], name: Name) -> Name? {
 
   none
 }
+
+// Counts the terms before the first key. An unknown name may be a modifier.
+pub fn count_modifiers(named: [Term]) -> Size {
+  named.find_where(term => term.is_key()) else named.size
+}
