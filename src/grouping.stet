@@ -1,15 +1,16 @@
 // Groups a tutorial's marks into the shortcuts that it mentions. One shortcut often has a mark for
 // each key, as in <kbd>Ctrl</kbd>+<kbd>C</kbd>.
-import unicode
+//
+// Two marks are joined in three steps. gaps.stet says what kind of text is between them, words
+// about holding may change what that amounts to, and links.stet decides.
 import ./contents { append, read_pieces }
 import ./gaps
 import ./holding
+import ./incomplete
 import ./links
 import ./marks { Format, Mark }
 import ./mentions { Mention, Purpose, are_apart }
-import ./terms { Term, count_modifiers, has_unknown }
-import ./ties { Tie }
-import ./unmarked
+import ./terms { count_modifiers, has_unknown }
 
 // The mark is in a mention, which has an unknown name if the mark has.
 spec fn is_gathered(mark: Mark, mentions: [Mention]) -> Bool {
@@ -48,52 +49,8 @@ pub fn find_all(text: Str, format: Format) -> List<Mention> {
 
   found = marks.find_all(text, format)
   var mentions = group(text, format, found)
-  add_unmarked_parts(text, format, ties.find_all(text, format, found), edit mentions)
+  incomplete.add_missing_parts(text, format, found, edit mentions)
   holding.join_while_holding(text, format, mentions)
-}
-
-// A shortcut isn't whole if it goes on in the prose, or if a plus sign ties it to another.
-fn add_unmarked_parts(text: Str, format: Format, tied: [Tie], edit mentions: List<Mention>) {
-  claim mentions.size == old mentions.size
-  claim every at in 0..mentions.size { mentions[at].is_kept_from((old mentions)[at]) }
-
-  if mentions.is_empty() { return }
-  part = Term { separator: :plus, word: :unmarked }
-  sharing = find_shared_keys(text, format, mentions)
-
-  // The first line may be an item of a list, like any other.
-  var prose = marks.without_styling("\n{text[..mentions[0].start]}", format)
-  for at in 0..mentions.size {
-    next_start = mentions.get(at + 1)?.start else text.size
-    edit mention = mentions[at]
-    (first, last) = (mention.terms[0], mention.terms[mention.terms.size - 1])
-    has_part_before =
-      ties.is_cut_at(tied, mention.start) or unmarked.ends_with_part(prose, first, format)
-    prose = marks.without_styling(text[mention.end..next_start], format)
-    has_part_after =
-      ties.is_cut_at(tied, mention.end) or unmarked.begins_with_part(prose, last, format)
-    shares_key = ties.is_cut_at(sharing, mention.start) or ties.is_cut_at(sharing, mention.end)
-    if has_part_before or has_part_after or shares_key { mention.terms.push(part) }
-  }
-}
-
-// In "Ctrl+Alt or ⌘+Option (Mac) + D", the last plus sign ties both sets of modifiers to the key.
-fn find_shared_keys(text: Str, format: Format, mentions: [Mention]) -> List<Tie> {
-  var found = List<Tie>()
-  for at in 1..mentions.size {
-    (one, other) = (mentions[at - 1], mentions[at])
-    if one.terms.any(term => term.is_key()) or count_modifiers(other.terms) < 2 { continue }
-
-    seen = unicode.words(marks.without_styling(text[other.start..other.end], format)).join("")
-    gap = gaps.between(text, format, one.end, other.start)
-    if gap is :choice(_) | :choice_after_remark(_)
-        and seen.contains(")+")
-        and not other.is_set_off {
-      found.push(Tie { start: one.start, end: other.end })
-    }
-  }
-
-  found
 }
 
 fn group(text: Str, format: Format, found: [Mark]) -> List<Mention> {

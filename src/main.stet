@@ -43,7 +43,7 @@ fn explain(warning: Warning) -> Text {
     :unknown_name(name) if name == marks.icon => "an icon isn't a known key"
     :unknown_name(name) => "\"{name}\" isn't a known key"
     :not_a_shortcut => "the mark isn't a shortcut, or isn't closed"
-    :partly_marked => "a sign ties the mark to text that isn't marked"
+    :incomplete => "a sign ties the mark to text that isn't marked"
     :both_sides => "left and right modifiers aren't told apart"
   }
 }

@@ -5,7 +5,7 @@ import ./terms { Separator, Term, Word, has_unknown }
 // One combination, or a sequence of them. `shown` is as safe to print as a Name's.
 pub data Shortcut { combinations: List<Combination>, shown: Text }
 
-pub type Unreadable = unknown_name(Text) | not_a_shortcut | partly_marked | both_sides
+pub type Unreadable = unknown_name(Text) | not_a_shortcut | incomplete | both_sides
 
 // Most tutorials write G for the key with that legend. Vim's and Emacs's mean Shift too.
 pub type Capitals = are_legends | need_shift
@@ -24,7 +24,7 @@ pub fn read_alternatives(terms: [Term], capitals: Capitals = :are_legends) -> Li
       :known(name) => name
       :unknown(word) => fail Unreadable.unknown_name(word)
       :blank => fail Unreadable.not_a_shortcut
-      :unmarked => fail Unreadable.partly_marked
+      :missing_part => fail Unreadable.incomplete
     }
 
     if starts_alternative(terms, at) { alternatives.push([]) }

@@ -12,7 +12,7 @@ fn sketch(text: Str) -> Text {
   sketches = split(text).map(term => match term.word {
     :known(name) => "{sign(term.separator)}{name.shown}"
     :unknown(word) => "{sign(term.separator)}?{word}"
-    :blank | :unmarked => panic("only a mention has these")
+    :blank | :missing_part => panic("only a mention has these")
   })
 
   sketches.join("").trim()

@@ -10,8 +10,8 @@ pub type Separator =
   | tight_slash  // Ctrl/Cmd
 
 // A blank stands for a mark with no text to read, or one that's never closed.
-// `unmarked` stands for a part of the shortcut that's in no mark.
-pub type Word = known(Name) | unknown(Text) | blank | unmarked
+// `missing_part` stands for a part of the shortcut that's in the prose, or in another mention.
+pub type Word = known(Name) | unknown(Text) | blank | missing_part
 
 // Whether a key is written with just its name, or just its symbol.
 pub type Spelling = name | symbol(Char) | other
