@@ -1,7 +1,8 @@
 // Finds Markdown's blocks of code. What a line begins depends on the quotations and the items of
 // lists that it's in, so this follows those as CommonMark does.
-import ./markdown { End, byte_order_mark }
-import ./marks { block_tags, tag_at }
+import ./invisible
+import ./markdown { byte_order_mark }
+import ./tags { block_tags, tag_at }
 
 pub type Kind =
   | fenced
@@ -118,11 +119,10 @@ type Reader {
   found: List<Code> = [],
 }
 
-// Returns the code in order. If a line's prose begins with something that hides the lines below,
-// as a comment does, `hidden_end` says where that ends.
-pub fn find_code(text: Str, hidden_end: fn(Size) -> End?) -> List<Code> {
+// Returns the code in order.
+pub fn find_code(text: Str) -> List<Code> {
   var reader = Reader { text, next_line: text.size - text.trim_prefix(byte_order_mark).size }
-  while reader.next_line < text.size { reader.read_block(hidden_end) }
+  while reader.next_line < text.size { reader.read_block() }
   reader.found
 }
 
@@ -182,7 +182,7 @@ fn Reader.open_containers(edit self, edit line: Line, entered: Size) -> Size {
   }
 }
 
-fn Reader.read_block(edit self, hidden_end: fn(Size) -> End?) {
+fn Reader.read_block(edit self) {
   (text, start) = (@text, @next_line)
   var (line, depth) = @enter(text, start)
   depth = @open_containers(edit line, depth)
@@ -202,8 +202,9 @@ fn Reader.read_block(edit self, hidden_end: fn(Size) -> End?) {
       or (@open == :paragraph and not is_lazy and line.is_underline()) {
     @leave(depth)
     @open = :nothing
-  } else if hidden_end(line.start()) is some(end) {
+  } else if markdown.may_span_paragraphs(text, line.start()) {
     @leave(depth)
+    end = invisible.find_close(text, line.start())  // No code begins in a comment or a script.
     @next_line = if end is :at(last) { line_from(text, last).end + 1 } else { text.size }
     if @open == :paragraph { @open = :nothing }
   } else if @open == :html or line.begins_html() {

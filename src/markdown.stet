@@ -1,6 +1,7 @@
 // The parts of Markdown that change what a reader sees of a mark: escapes, quotations, tags and
 // code spans.
 import html
+import ./invisible
 
 pub const line_blanks = ascii_set(" \t\r")
 
@@ -44,9 +45,6 @@ pub type Scanner {
 
 pub fn Scanner.new() -> Scanner { Scanner {} }
 
-// Something ends at a byte, or else would swallow whatever is added to the text.
-pub type End = at(Size) | never_closed
-
 // If a code span or an escape begins at `at`, returns where it ends.
 pub fn Scanner.literal_end(edit self, text: Str, at: Size) -> Size? {
   if is_line_start(text, at) { @is_table_row = text.get(text.skip(at, quote_margin)) == '|' }
@@ -64,9 +62,15 @@ fn is_line_start(text: [u8], at: Size) -> Bool {
 }
 
 // Whether nothing but a margin comes before `at` on its line.
-pub fn begins_line(text: [u8], at: Size) -> Bool {
+fn begins_line(text: [u8], at: Size) -> Bool {
   margin_start = text[..at].find_last_where(byte => not quote_margin.has(byte)) else return true
   is_line_start(text, margin_start + 1)
+}
+
+// Whether a comment or a script begins a line at `at`. Only such a one may go on past its
+// paragraph.
+pub fn may_span_paragraphs(text: Str, at: Size) -> Bool {
+  invisible.opener_at(text, at) is some(opener) and opener != "title" and begins_line(text, at)
 }
 
 fn Scanner.is_unclosed(self, opener: Str, at: Size) -> Bool {
@@ -74,14 +78,7 @@ fn Scanner.is_unclosed(self, opener: Str, at: Size) -> Bool {
 }
 
 // A comment or a script in the middle of a paragraph has to close in it, or it's only text.
-// `find_end` is given the text up to the end of the paragraph.
-pub fn Scanner.end_in_paragraph(
-  edit self,
-  text: Str,
-  at: Size,
-  opener: Str,
-  find_end: fn(Str) -> Size?,
-) -> Size? {
+pub fn Scanner.find_close_in_paragraph(edit self, text: Str, at: Size, opener: Str) -> Size? {
   if @is_unclosed(opener, at) { return none }
   @paragraph_end = max(@paragraph_end, at)
   while @paragraph_end < text.size and not is_before_blank_line(text, @paragraph_end) {
@@ -89,9 +86,9 @@ pub fn Scanner.end_in_paragraph(
   }
 
   paragraph = text.first_bytes(@paragraph_end)
-  end = find_end(paragraph)
-  if end is none { @unclosed_until[opener] = paragraph.size }
-  end
+  if invisible.find_close(paragraph, at) is :at(end) { return end }
+  @unclosed_until[opener] = paragraph.size
+  none
 }
 
 // A span may be wrapped. But a backtick may also be a stray one, with a new block on the next line,

@@ -3,7 +3,9 @@ import html
 import unicode
 import html/scan
 import ./blocks { Kind }
-import ./markdown { End, is_before_blank_line, line_blanks, quote_margin }
+import ./invisible { End }
+import ./markdown { is_before_blank_line, line_blanks, quote_margin }
+import ./tags { Tag, block_tags, inline_tags, outer_inline_tags, scan_tag, tag_at, tag_end }
 
 pub type Format = markdown | html
 
@@ -17,26 +19,6 @@ pub data Piece { text: Text, is_keycap: Bool }
 // An outermost <kbd> element, from the byte at `start` to just before `end`. It has no pieces if
 // it's never closed.
 pub data Mark { start: Size, end: Size, pieces: List<Piece> } where start < end
-
-// The tags that may style a key's name. Links and underlines only count between marks, since <A>
-// and <U> may be keys.
-const inline_tags: List<Text> = [
-  "abbr", "b", "code", "em", "font", "i", "mark", "samp", "small", "span", "strong", "sub", "sup",
-  "tt", "var", "wbr",
-]
-
-const outer_inline_tags: List<Text> = inline_tags + ["a", "u"]
-
-// The tags that set text apart from what's around it.
-pub const block_tags: List<Text> = [
-  "article", "aside", "blockquote", "body", "caption", "center", "dd", "details", "div", "dl", "dt",
-  "figcaption", "figure", "footer", "h1", "h2", "h3", "h4", "h5", "h6", "header", "hr", "li",
-  "main", "nav", "ol", "p", "pre", "section", "summary", "table", "tbody", "td", "tfoot", "th",
-  "thead", "tr", "ul",
-]
-
-const raw_text_tags: List<Text> = ["script", "style", "textarea", "title"]
-const tag_name_bytes = ascii_set_where(byte => byte.is_letter() or byte.is_digit() or byte == '-')
 
 // Returns the marks in order. Those in tags, comments, scripts and Markdown's code aren't shown as
 // keys to a reader, so they're left out.
@@ -69,7 +51,7 @@ fn outline(text: Str, start: Size, format: Format) -> Outline {
       }
     }
 
-    if unseen_end(text, at, format, stretch, edit scanner) is some(end) {
+    if skip_hidden(text, at, format, stretch, edit scanner) is some(end) {
       :at(next) = end else break
       at = next
       continue
@@ -118,7 +100,7 @@ type Stretch { code: Kind? = none, end: Size, reach: Size }
 // Nothing reaches out of indented code, or into a fence.
 fn find_stretches(text: Str, format: Format) -> Deque<Stretch> {
   var stretches = Deque<Stretch>(), end = text.size, reach = text.size
-  found = if format == :markdown { blocks.find_code(text, at => block_end(text, at)) } else { [] }
+  found = if format == :markdown { blocks.find_code(text) } else { [] }
   for code in reverse found {
     stretches.push_front(Stretch { end, reach })
     own_reach = if code.kind == :element { reach } else { code.end }
@@ -131,75 +113,29 @@ fn find_stretches(text: Str, format: Format) -> Deque<Stretch> {
   stretches
 }
 
-// If something that hides marks begins at `at`, returns where it ends.
-fn unseen_end(
+// If something that hides marks begins at `at`, returns where the search for them goes on. That's a
+// comment or a script, and in Markdown also a fence, a code span or an escape.
+fn skip_hidden(
   text: Str,
   at: Size,
   format: Format,
   stretch: Stretch,
   edit scanner: markdown.Scanner,
 ) -> End? {
-  if format == :html { return hiding_end(text, at) }
   if stretch.code == :fenced { return :at(stretch.end) }
   if stretch.code == :unclosed_fence { return :never_closed }
-  if stretch.code != :element and scanner.literal_end(text[..stretch.reach], at) is some(end) {
+  if format == :markdown
+      and stretch.code != :element
+      and scanner.literal_end(text[..stretch.reach], at) is some(end) {
     return :at(end)
   }
 
-  opener = try hiding_opener(text, at)
-  if stretch.code != :indented and block_end(text, at) is some(end) { return end }
-  near = text[..stretch.reach]
-  :at(try scanner.end_in_paragraph(near, at, opener, paragraph => hidden_end(paragraph, at)))
-}
-
-fn hiding_end(text: Str, at: Size) -> End? {
-  if hiding_opener(text, at) is none { return none }
-  :at(hidden_end(text, at) else return :never_closed)
-}
-
-// In Markdown, only a comment or a script that begins a line may go on past its paragraph.
-fn block_end(text: Str, at: Size) -> End? {
-  is_block = try hiding_opener(text, at) != "title" and markdown.begins_line(text, at)
-  if is_block { hiding_end(text, at) } else { none }
-}
-
-// If a comment or an element such as <script> begins at `at`, returns what it's called.
-fn hiding_opener(text: [u8], at: Size) -> Text? {
-  if text[at] != '<' { return none }
-  if text[at..].starts_with("<!--") { return "comment" }
-  tag = try tag_at(text, at)
-  if not tag.is_closing and raw_text_tags.has(tag.name) { tag.name } else { none }
-}
-
-// Returns where what such an opener hides ends, unless it's never closed.
-fn hidden_end(text: Str, at: Size) -> Size? {
-  if tag_at(text, at) is some(tag) {
-    opening = try scan_tag(text, tag)
-    if opening.is_self_closing { return opening.end }  // as SVG's <title/> is
-    end = scan.raw_text_end(text, opening.end, tag.name)
-    return if end < text.size { end } else { none }
+  opener = try invisible.opener_at(text, at)
+  if format == :html or (stretch.code != :indented and markdown.may_span_paragraphs(text, at)) {
+    return invisible.find_close(text, at)
   }
 
-  comment = scan.comment(text, at)
-  is_closed = comment.text_end < comment.end and text[comment.end - 1] == '>'
-  if is_closed { comment.end } else { none }
-}
-
-pub data Tag { name: Text, name_start: Size, is_closing: Bool }
-
-pub fn tag_at(text: [u8], at: Size) -> Tag? {
-  if text[at] != '<' { return none }
-  is_closing = text.get(at + 1) == '/'
-  name_start = at + if is_closing { 2 } else { 1 }
-  if not (try text.get(name_start)).is_letter() { return none }
-  name = text[name_start..text.skip(name_start, tag_name_bytes)].utf8_lossy().lower_ascii()
-  Tag { name, name_start, is_closing }
-}
-
-// Returns none if the tag is never closed.
-fn scan_tag(text: Str, tag: Tag) -> scan.Tag? {
-  var attributes = List<scan.Attribute>()
-  scan.tag(text, tag.name_start, edit attributes)
+  :at(try scanner.find_close_in_paragraph(text[..stretch.reach], at, opener))
 }
 
 // Returns none for what only begins like a tag, as "if a<b" does, and for a closing tag.
@@ -208,9 +144,6 @@ fn markdown_tag_end(text: Str, tag: Tag) -> Size? {
   end = try markdown.opening_tag_end(text, tag.name_start + tag.name.size)
   if ends_paragraph(text[tag.name_start..end], :markdown) { none } else { end }
 }
-
-// As in a browser, a tag that's never closed runs to the end of the text.
-fn tag_end(text: Str, tag: Tag) -> Size { scan_tag(text, tag)?.end else text.size }
 
 // Reads the element whose <kbd> tag is at `start`. A blank line or another element's closing tag
 // ends one that was left open. Any other tag may be a key, such as Vim's <C-w>.
@@ -353,8 +286,9 @@ pub fn as_seen(between: Str, format: Format) -> Text {
 fn without_markup(between: Str, format: Format) -> Text {
   var written = "", written_to = 0, at = 0
   while at < between.size {
-    (end, seen): (Size, Str) = if hiding_opener(between, at) is not none {
-      (hidden_end(between, at) else break, "")
+    (end, seen): (Size, Str) = if invisible.opener_at(between, at) is not none {
+      :at(close) = invisible.find_close(between, at) else break
+      (close, "")
     } else if tag_at(between, at) is some(tag) {
       is_strict = format == :markdown and not tag.is_closing
       end_of_tag = if is_strict { markdown_tag_end(between, tag) } else { tag_end(between, tag) }

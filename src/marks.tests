@@ -1,3 +1,5 @@
+import ./invisible { raw_text_tags }
+
 // Returns the text of each mark, with brackets around its keycaps.
 fn found(text: Str, format: Format = :markdown) -> List<Text> {
   find_all(text, format).map(mark => {
