@@ -1,5 +1,6 @@
 // Finds Markdown's blocks of code. What a line begins depends on the quotations and the items of
 // lists that it's in, so this follows those as CommonMark does.
+import ./formats
 import ./invisible
 import ./markdown { byte_order_mark }
 import ./tags { block_tags, tag_at }
@@ -29,7 +30,7 @@ fn line_from(text: [u8], start: Size) -> Line {
 
 // Goes past a marker of `size` bytes, and the blanks after it.
 fn Line.pass(edit self, size: Size) {
-  blanks_end = @rest.skip(size, markdown.line_blanks)
+  blanks_end = @rest.skip(size, formats.line_blanks)
   marker_end = @column + size
   @column = marker_end
   for blank in @rest[size..blanks_end] {

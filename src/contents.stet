@@ -6,6 +6,7 @@ import ./marks { Piece }
 import ./separators
 import ./splitting
 import ./terms { Separator, Term, has_unknown }
+import ./visible
 
 // Nested marks say which text is keys and which is separators. If there's other text between them,
 // or a list of digits, all of it is read as one.
@@ -42,8 +43,8 @@ fn read_as_one(pieces: [Piece]) -> List<Term> {
 
 // An icon beside one modifier is taken for its logo. Any other stays, as an unknown name.
 fn without_logo(text: Str) -> Text {
-  if not text.contains(marks.icon) { return text }
-  rest = text.replace(marks.icon, "")
+  if not text.contains(visible.icon) { return text }
+  rest = text.replace(visible.icon, "")
   if splitting.split(rest) is [only] and only.is_modifier() { rest } else { text }
 }
 

@@ -2,10 +2,12 @@
 // that whether they're one shortcut.
 import unicode
 import ./cutting { single_spaced }
-import ./marks { Format, Mark }
+import ./formats { Format }
+import ./marks { Mark }
 import ./separators
 import ./terms { Separator }
 import ./ties { bullet_of, is_closer, is_opener }
+import ./visible
 
 // In each example, the gap is the text between the first two keys.
 pub type Gap =
@@ -49,9 +51,9 @@ const holding_phrases: List<Text> = [
 
 // Reads a gap that has no markup but styling. Returns none if its words don't link two marks.
 fn read_words(written: Str, format: Format) -> Gap? {
-  if marks.ends_paragraph(written, format) { return none }
+  if formats.ends_paragraph(written, format) { return none }
 
-  seen = marks.without_styling(written, format)
+  seen = visible.without_styling(written, format)
   words = single_spaced(seen).lower_ascii()
 
   if words == "|" { return none }  // A bar divides the cells of a table.
@@ -91,7 +93,7 @@ fn after_remark(text: Str) -> Str? {
 fn read_around_markup(written: Str, format: Format) -> Gap? {
   if is_plainly_prose(written) { return none }
 
-  seen = marks.as_seen(written, format)
+  seen = visible.without_markup(written, format)
   if bullet_of(seen) == '-' { return none }
   trimmed = unicode.trim(seen)
   is_enclosed = trimmed.char_list() is [first, .., last] and is_closer(first) and is_opener(last)
@@ -103,7 +105,7 @@ fn read_around_markup(written: Str, format: Format) -> Gap? {
   separator = try separators.spelled_by(inner)
   match separator {
     :then | :nothing => none
-    :space if inner.has('\n') or inner.contains(marks.line_break) => none
+    :space if inner.has('\n') or inner.contains(visible.line_break) => none
     :space | :plus => :set_off(separator)
     :either if inner.has('|') => none  // A bar divides the cells of a table.
     :either | :tight_slash => :choice_in_brackets(separator)

@@ -4,11 +4,12 @@
 // Two marks are joined in three steps. gaps.stet says what kind of text is between them, words
 // about holding may change what that amounts to, and links.stet decides.
 import ./contents { append, read_pieces }
+import ./formats { Format }
 import ./gaps
 import ./holding
 import ./incomplete
 import ./links
-import ./marks { Format, Mark }
+import ./marks { Mark }
 import ./mentions { Mention, Purpose, are_apart }
 import ./terms { count_modifiers, has_unknown }
 

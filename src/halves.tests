@@ -2,7 +2,7 @@
 // left unchanged, and prose that only looks like a part of it does no harm.
 import server/scenarios
 import ./command { expect_rewritten, no_layers, partly_marked }
-import ./marks { Format }
+import ./formats { Format }
 import ./sketches { page_readings, readings }
 
 const remarks: List<Text> = [

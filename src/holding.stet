@@ -6,12 +6,14 @@
 import unicode
 import ./contents { read_pieces }
 import ./cutting
+import ./formats { Format }
 import ./gaps { Gap }
 import ./links
-import ./marks { Format, Mark }
+import ./marks { Mark }
 import ./mentions { Mention, Purpose, are_apart }
 import ./shortcuts
 import ./terms { Term, count_modifiers, has_unknown }
+import ./visible
 
 // These may stand between a modifier that's held and the next mark.
 const filler_words: List<Text> = [
@@ -20,14 +22,14 @@ const filler_words: List<Text> = [
 
 // Returns the words that a reader sees, in lower case. A comma counts as a word.
 fn words_in(written: Str, format: Format) -> List<Text> {
-  seen = marks.without_styling(written, format).lower_ascii().replace(",", " , ")
+  seen = visible.without_styling(written, format).lower_ascii().replace(",", " , ")
   unicode.words(seen).map(word => copy word)
 }
 
 fn are_filler(words: [Text]) -> Bool { words.all(word => filler_words.has(word)) }
 
 fn is_filler(between: Str, format: Format) -> Bool {
-  not marks.ends_paragraph(between, format) and are_filler(words_in(between, format))
+  not formats.ends_paragraph(between, format) and are_filler(words_in(between, format))
 }
 
 // Returns what the modifiers that begin the mark at `start` are held for. `earlier` is the mentions
@@ -36,7 +38,7 @@ pub fn read_purpose(text: Str, format: Format, earlier: [Mention], start: Size) 
   before = text[(earlier.last()?.end else 0)..start]
   if not may_say_hold(before) { return :none_given }
 
-  paragraph = marks.last_paragraph(before, format)
+  paragraph = formats.last_paragraph(before, format)
   words = words_in(paragraph, format)
   if earlier.last() is some(last)
       and paragraph.size == before.size

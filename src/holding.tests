@@ -1,6 +1,6 @@
 // A sentence that says to hold modifiers means what the same shortcut does with plus signs.
+import ./formats { Format }
 import ./layout
-import ./marks { Format }
 import ./sketches { readings }
 import ./tutorial { Warning }
 

@@ -1,5 +1,5 @@
 // An icon in a mark may be any key, so the shortcut is never fingered without it.
-import ./marks { Format }
+import ./formats { Format }
 import ./sketches { readings }
 
 const icons: List<Text> = [

@@ -1,11 +1,13 @@
 // Finds the mentions that are only a part of a shortcut, so that they're left unchanged.
 import unicode
+import ./formats { Format }
 import ./gaps
-import ./marks { Format, Mark }
+import ./marks { Mark }
 import ./mentions { Mention }
 import ./terms { Term, count_modifiers }
 import ./ties { Tie }
 import ./unmarked
+import ./visible
 
 // Adds a term for the missing part to each mention that goes on in the prose, or that a plus sign
 // ties to another mention.
@@ -19,14 +21,14 @@ pub fn add_missing_parts(text: Str, format: Format, found: [Mark], edit mentions
   sharing = find_shared_keys(text, format, mentions)
 
   // The first line may be an item of a list, like any other.
-  var prose = marks.without_styling("\n{text[..mentions[0].start]}", format)
+  var prose = visible.without_styling("\n{text[..mentions[0].start]}", format)
   for at in 0..mentions.size {
     next_start = mentions.get(at + 1)?.start else text.size
     edit mention = mentions[at]
     (first, last) = (mention.terms[0], mention.terms[mention.terms.size - 1])
     has_part_before =
       ties.is_cut_at(tied, mention.start) or unmarked.ends_with_part(prose, first, format)
-    prose = marks.without_styling(text[mention.end..next_start], format)
+    prose = visible.without_styling(text[mention.end..next_start], format)
     has_part_after =
       ties.is_cut_at(tied, mention.end) or unmarked.begins_with_part(prose, last, format)
     shares_key = ties.is_cut_at(sharing, mention.start) or ties.is_cut_at(sharing, mention.end)
@@ -54,6 +56,6 @@ fn find_shared_keys(text: Str, format: Format, mentions: [Mention]) -> List<Tie>
 // a plus sign, with any spaces between. In "(⌘)+(Option)+(D)", those don't end a remark.
 fn has_remark_before_plus(text: Str, format: Format, mention: Mention) -> Bool {
   if mention.is_set_off { return false }
-  seen = marks.without_styling(text[mention.start..mention.end], format)
+  seen = visible.without_styling(text[mention.start..mention.end], format)
   unicode.words(seen).join("").contains(")+")
 }

@@ -4,12 +4,14 @@
 // half a shortcut.
 import unicode
 import ./contents { read_pieces }
+import ./formats { Format }
 import ./gaps { Gap }
 import ./keys { Modifiers }
-import ./marks { Format, Mark }
+import ./marks { Mark }
 import ./mentions { Mention }
 import ./shortcuts
 import ./terms { Separator, Term }
+import ./visible
 
 // Returns the separator by which the first of the marks `ahead` continues the mention `last`, if
 // it does. `gap` stands between the two, and `next` is that mark's terms.
@@ -118,7 +120,7 @@ pub fn find_sequel(text: Str, format: Format, ahead: [Mark]) -> Sequel {
       :divides | :comma => {
         if not is_joined and own.size == 1 { return :nothing }
         after =
-          marks.without_styling(text[mark.end..(ahead.get(at + 1)?.start else text.size)], format)
+          visible.without_styling(text[mark.end..(ahead.get(at + 1)?.start else text.size)], format)
         return if unicode.trim(after).starts_with("(") { :key_and_remark } else { :key }
       }
     }

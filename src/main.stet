@@ -2,10 +2,11 @@
 import cli
 import io
 import system
+import ./formats { Format }
 import ./layout
-import ./marks { Format }
 import ./shortcuts { Capitals }
 import ./tutorial { Part, Warning, Wording }
+import ./visible
 
 // Prints a tutorial with your own fingering beside each shortcut that's marked with <kbd>.
 data Options {
@@ -40,7 +41,7 @@ fn guess_format(file_name: Str, text: Str) -> Format {
 
 fn explain(warning: Warning) -> Text {
   match warning.reason {
-    :unknown_name(name) if name == marks.icon => "an icon isn't a known key"
+    :unknown_name(name) if name == visible.icon => "an icon isn't a known key"
     :unknown_name(name) => "\"{name}\" isn't a known key"
     :not_a_shortcut => "the mark isn't a shortcut, or isn't closed"
     :incomplete => "a sign ties the mark to text that isn't marked"

@@ -1,13 +1,9 @@
 // The parts of Markdown that change what a reader sees of a mark: escapes, quotations, tags and
 // code spans.
 import html
+import ./formats { ends_paragraph, is_before_blank_line, line_blanks, quote_margin }
 import ./invisible
-
-pub const line_blanks = ascii_set(" \t\r")
-
-pub fn is_before_blank_line(text: [u8], at: Size) -> Bool {
-  text[at] == '\n' and text.get(text.skip(at + 1, line_blanks)) == '\n'
-}
+import ./tags { Tag }
 
 fn is_punctuation(byte: u8) -> Bool {
   byte is '!'..='~' and not byte.is_letter() and not byte.is_digit()
@@ -118,6 +114,13 @@ fn Scanner.code_span_end(edit self, text: Str, start: Size) -> Size {
   opened
 }
 
+// Returns none for what only begins like a tag, as "if a<b" does, and for a closing tag.
+pub fn strict_tag_end(text: Str, tag: Tag) -> Size? {
+  if tag.is_closing { return none }
+  end = try opening_tag_end(text, tag.name_start + tag.name.size)
+  if ends_paragraph(text[tag.name_start..end], :markdown) { none } else { end }
+}
+
 const attribute_starts = ascii_set_where(byte => byte.is_letter() or byte is '_' | ':')
 
 const attribute_bytes =
@@ -163,4 +166,3 @@ fn skip_space_in_tag(text: [u8], start: Size) -> Size {
 
 // What may come before the prose of a line that's in a list or a quotation.
 const list_margin = ascii_set(" \t>-*+.)0123456789")
-pub const quote_margin = ascii_set(" \t>")

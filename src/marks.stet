@@ -1,16 +1,11 @@
 // Finds the <kbd> elements of a tutorial.
-import html
 import unicode
-import html/scan
 import ./blocks { Kind }
+import ./formats { Format, is_before_blank_line }
 import ./invisible { End }
-import ./markdown { is_before_blank_line, line_blanks, quote_margin }
-import ./tags { Tag, block_tags, inline_tags, outer_inline_tags, scan_tag, tag_at, tag_end }
-
-pub type Format = markdown | html
-
-// Stands for a picture in the text that a reader sees.
-pub const icon = "\u{fffc}"
+import ./markdown
+import ./tags { Tag, inline_tags, scan_tag, tag_at, tag_end }
+import ./visible
 
 // A run of text between two <kbd> tags, with its escapes decoded. It's a keycap if it's all of an
 // element, and otherwise stands between nested ones.
@@ -72,7 +67,7 @@ fn outline(text: Str, start: Size, format: Format) -> Outline {
       at = mark.end
       marks.push(mark)
     } else if format == :markdown {
-      at = markdown_tag_end(text[..stretch.reach], tag) else at + 1
+      at = markdown.strict_tag_end(text[..stretch.reach], tag) else at + 1
     } else {
       if tag.is_closing and at >= start {
         if tag.name == "body" { body = at }
@@ -138,13 +133,6 @@ fn skip_hidden(
   :at(try scanner.find_close_in_paragraph(text[..stretch.reach], at, opener))
 }
 
-// Returns none for what only begins like a tag, as "if a<b" does, and for a closing tag.
-fn markdown_tag_end(text: Str, tag: Tag) -> Size? {
-  if tag.is_closing { return none }
-  end = try markdown.opening_tag_end(text, tag.name_start + tag.name.size)
-  if ends_paragraph(text[tag.name_start..end], :markdown) { none } else { end }
-}
-
 // Reads the element whose <kbd> tag is at `start`. A blank line or another element's closing tag
 // ends one that was left open. Any other tag may be a key, such as Vim's <C-w>.
 fn read_mark(text: Str, start: Size, format: Format) -> Mark {
@@ -154,7 +142,7 @@ fn read_mark(text: Str, start: Size, format: Format) -> Mark {
     if tag_at(text, at) is some(tag) {
       if icon_end(text, tag) is some(end) {
         written.add(text[written_to..at])
-        written.add(icon)
+        written.add(visible.icon)
         (at, written_to) = (end, end)
         continue
       }
@@ -167,7 +155,7 @@ fn read_mark(text: Str, start: Size, format: Format) -> Mark {
 
         is_keycap = has_just_opened and tag.is_closing
         if depth > 0 {
-          pieces.push(Piece { text: decode(written, format), is_keycap })
+          pieces.push(Piece { text: visible.decode(written, format), is_keycap })
         }
 
         written.clear()
@@ -209,135 +197,7 @@ fn icon_end(text: Str, tag: Tag) -> Size? {
   if not closing.is_closing or closing.name != tag.name { return none }
 
   // With no class, an element that holds a space is only that space.
-  inside = decode(text[opened..at], :html)
+  inside = visible.decode(text[opened..at], :html)
   is_empty = inside.is_empty() or (unicode.trim(inside).is_empty() and attributes.contains("class"))
   if is_empty or tag.name == "svg" { tag_end(text, closing) } else { none }
-}
-
-// Returns the characters that a reader sees.
-fn decode(written: Str, format: Format) -> Text {
-  decoded = match format {
-    :html => html.unescape(written)
-    :markdown => markdown.decode(written)
-  }
-
-  if decoded.is_ascii() { return decoded }
-  unicode.split_where(decoded, char => unicode.is_default_ignorable(char)).join("")
-}
-
-// Returns what a reader sees of the text between two marks. Either mark may be in bold, and some
-// tools put each plus sign in a <span>, or between empty comments.
-pub fn without_styling(between: Str, format: Format) -> Text {
-  // A less-than sign that nothing closes is prose, as in "if a <b".
-  tags_end = between.find_last('>') else 0
-  var written = "", written_to = 0, at = 0
-  while at < between.size {
-    if (between[at] != '<' or at < tags_end) and styling_end(between, at, format) is some(end) {
-      written.add(between[written_to..at])
-      (at, written_to) = (end, end)
-    } else if format == :markdown
-        and between[at] == '`'
-        and between[at + 1..].cut('`') is (code, some(_))
-        and not code.is_empty() {
-      // What's in a code span is seen as it's written.
-      written.add(between[written_to..at])
-      written.add(code)
-      at += code.size + 2
-      written_to = at
-    } else {
-      at += 1
-    }
-  }
-
-  written.add(between[written_to..])
-  decode(written, format)
-}
-
-const emphasis = ascii_set("*_")
-
-// If a styling tag, an empty comment or Markdown's emphasis begins at `at`, returns where it ends.
-fn styling_end(text: Str, at: Size, format: Format) -> Size? {
-  if format == :markdown and emphasis.has(text[at]) {
-    stands_alone = text.get(at - 1)?.is_space() == true and text.get(at + 1)?.is_space() == true
-    return if stands_alone { none } else { at + 1 }
-  }
-
-  if text[at] != '<' { return none }
-  if text.bytes[at..].starts_with("<!-- -->") { return scan.comment(text, at).end }
-  tag = try tag_at(text, at)
-  if outer_inline_tags.has(tag.name) { tag_end(text, tag) } else { none }
-}
-
-// What `as_seen` writes for the end of a line, and of a paragraph or a cell.
-pub const line_break = "\u{2028}"
-pub const block_break = "¶"
-
-// Returns what a reader sees of the text between two marks, with no markup left at all. Any whole
-// paragraphs of Markdown are left out.
-pub fn as_seen(between: Str, format: Format) -> Text {
-  if format == :markdown and after_paragraph(between, format) is some(rest) {
-    (first, last) = (between[..between.size - rest.size], last_paragraph(rest, format))
-    return without_markup(first, format) + block_break + without_markup(last, format)
-  }
-
-  without_markup(between, format)
-}
-
-fn without_markup(between: Str, format: Format) -> Text {
-  var written = "", written_to = 0, at = 0
-  while at < between.size {
-    (end, seen): (Size, Str) = if invisible.opener_at(between, at) is not none {
-      :at(close) = invisible.find_close(between, at) else break
-      (close, "")
-    } else if tag_at(between, at) is some(tag) {
-      is_strict = format == :markdown and not tag.is_closing
-      end_of_tag = if is_strict { markdown_tag_end(between, tag) } else { tag_end(between, tag) }
-      if end_of_tag is some(found) { (found, seen_for(tag.name)) } else { (at + 1, "<") }
-    } else if format == :markdown
-        and between[at] == '\\'
-        and between.get(at + 1) is some('\r' | '\n') {
-      (at + 1, line_break)
-    } else {
-      at += 1
-      continue
-    }
-
-    written.add(between[written_to..at])
-    written.add(seen)
-    (at, written_to) = (end, end)
-  }
-
-  without_styling(written + between[written_to..], format)
-}
-
-// A page's styles often set <div>s side by side.
-fn seen_for(tag_name: Str) -> Str {
-  match tag_name {
-    "br" | "div" => line_break
-    "img" | "svg" => icon
-    else => if block_tags.has(tag_name) { block_break } else { "" }
-  }
-}
-
-// Whether the text between two marks has a blank line, or begins an item of a Markdown list.
-pub fn ends_paragraph(between: Str, format: Format) -> Bool {
-  after_paragraph(between, format) is not none
-}
-
-// Returns the part of that text which is in the second mark's paragraph or item.
-pub fn last_paragraph(between: Str, format: Format) -> Str {
-  var rest = between
-  while after_paragraph(rest, format) is some(after) { rest = after }
-  rest
-}
-
-fn after_paragraph(between: Str, format: Format) -> Str? {
-  var rest = between
-  while rest.cut('\n').1 is some(after) {
-    rest = if format == :markdown { after[after.skip(0, quote_margin)..] } else { after }
-    if rest.get(rest.skip(0, line_blanks)) == '\n' { return rest }
-    if format == :markdown and rest.bytes is ['+' | '-' | '*', ' ' | '\t', ..] { return rest }
-  }
-
-  none
 }

@@ -1,8 +1,8 @@
 // Draws tutorials, and compares all that the command prints with what's worked out here.
 import server/scenarios { CommandResult, run_command }
 import ./command { expect_rewritten, four_keys }
+import ./formats { Format }
 import ./main
-import ./marks { Format }
 
 const two_keys = "layer base\nA(Ctrl) B"
 

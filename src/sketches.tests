@@ -1,6 +1,6 @@
 // A sketch is a piece of a tutorial, with square brackets for <kbd> tags.
+import ./formats { Format }
 import ./grouping
-import ./marks { Format }
 import ./shortcuts
 
 // Returns how each mention is read, or "?" for one that's left unchanged.

@@ -1,8 +1,10 @@
 // Finds the marks that plus signs tie together for a reader, whatever stands around those signs.
 import unicode
 import ./cutting
+import ./formats { Format }
 import ./keys
-import ./marks { Format, Mark }
+import ./marks { Mark }
+import ./visible
 
 const quotation_marks = "\"'“”„‘’‚«»‹›"
 
@@ -16,7 +18,7 @@ pub fn is_closer(char: Char) -> Bool {
 
 // A table's cell may hold a list, with a <br> and a sign before each item.
 pub fn bullet_of(seen: Str) -> u8? {
-  [_, .., last_line] = seen.split_text(marks.line_break) else return none
+  [_, .., last_line] = seen.split_text(visible.line_break) else return none
   if last_line.trim_start().bytes is [sign, ' ', ..] and sign is '+' | '-' { sign } else { none }
 }
 
@@ -43,7 +45,7 @@ fn tokens_in(seen: Str) -> List<Token> {
       "+" | "＋" => tokens.push(plus)
       "(" | "[" | "\{" | "（" => tokens.push(:opener)
       ")" | "]" | "}" | "）" => tokens.push(:closer)
-      _ if piece == marks.block_break => tokens.push(:block_break)
+      _ if piece == visible.block_break => tokens.push(:block_break)
       else => if tokens.last() != :prose and not is_passed_over(piece) { tokens.push(:prose) }
     }
   }
@@ -58,7 +60,7 @@ fn is_passed_over(piece: Str) -> Bool {
     char => char.is_space() or char is '~' | '*' or is_opener(char) or is_closer(char)
   )
     or passing_words.any(word => word.equals_no_case_ascii(piece))
-    or piece == marks.icon
+    or piece == visible.icon
     or keys.modifier_with_symbol(piece) is not none
 }
 
@@ -87,7 +89,10 @@ pub fn find_all(text: Str, format: Format, found: [Mark]) -> List<Tie> {
   var walk = Walk { found }
   for next in 0..=found.size {
     written = text_before(text, found, next)
-    if written.trim() != "+" { walk.read(tokens_in(marks.as_seen(written, format)), next) }
+    if written.trim() != "+" {
+      walk.read(tokens_in(visible.without_markup(written, format)), next)
+    }
+
     if next < found.size and walk.waiting is some(first) { walk.tie(first, next) }
     (walk.operand, walk.waiting) = (next, none)
   }

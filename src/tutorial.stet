@@ -1,9 +1,10 @@
 // Puts a reader's fingerings into a tutorial.
 import ./fingering
+import ./formats { Format }
 import ./grouping
 import ./keyboard { Keyboard }
 import ./keys { Combination }
-import ./marks { Format }
+import ./marks
 import ./mentions { Mention }
 import ./problem { Obstacle }
 import ./search

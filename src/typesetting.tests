@@ -1,5 +1,5 @@
 // A shortcut that looks the same to a reader means the same, however its source is set.
-import ./marks { Format }
+import ./formats { Format }
 import ./sketches { readings }
 
 // Each space may be set in another way, and so may nothing at a ~, which is outside the marks.

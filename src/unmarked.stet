@@ -1,13 +1,14 @@
 // Notices a shortcut that goes on outside its marks, as "Fn+<kbd>F5</kbd>" does.
 //
-// Both functions take text as a reader sees it.
+// Both functions take text as `visible.without_styling` returns it.
 import unicode
 import ./cutting
 import ./editors
+import ./formats { Format }
 import ./keys
-import ./marks { Format }
 import ./terms { Term }
 import ./ties
+import ./visible
 
 // Whether the text before a mention ends with a part of its shortcut. `first` is the mention's.
 pub fn ends_with_part(before: Str, first: Term, format: Format) -> Bool {
@@ -23,7 +24,8 @@ pub fn ends_with_part(before: Str, first: Term, format: Format) -> Bool {
 }
 
 fn ends_with_sign(before: Str, format: Format) -> Bool {
-  (signed, space_after) = cut_last_space(unicode.split_suffix_where(before, ties.is_opener).0)
+  (signed, space_after) =
+    visible.cut_last_space(unicode.split_suffix_where(before, ties.is_opener).0)
   sign = last_char(signed)
   (part, space_before) =
     unicode.split_suffix_where(signed.trim_suffix(sign), char => char.is_space())
@@ -34,19 +36,6 @@ fn ends_with_sign(before: Str, format: Format) -> Bool {
 
   is_modifier = keys.find(if word.is_empty() { last_char(inner) } else { word })?.is_modifier()
   not part.is_empty() and is_tie(is_modifier == true, space_before, sign, space_after, format)
-}
-
-// A <br> counts as a space.
-fn cut_last_space(text: Str) -> (Str, Str) {
-  from text
-
-  (rest, space) = unicode.split_suffix_where(text, char => char.is_space())
-  for line_break in ["<br>", "<br/>", "<br />"] {
-    line = rest.strip_suffix(line_break) else continue
-    return (line.trim_end(), " ")
-  }
-
-  (rest, space)
 }
 
 // Whether the text after a mention begins with a part of its shortcut. `last` is the mention's.
@@ -93,5 +82,5 @@ fn is_tie(
     else => false
   }
 
-  is_separator and not marks.ends_paragraph("{space_before}{sign}{space_after}", format)
+  is_separator and not formats.ends_paragraph("{space_before}{sign}{space_after}", format)
 }

@@ -1,7 +1,7 @@
 // The list, for the end of a tutorial, of the shortcuts that a keyboard can't type.
+import ./formats { Format }
 import ./keyboard { Binding, Keyboard }
 import ./keys { Combination, Modifiers }
-import ./marks { Format }
 import ./problem { Obstacle }
 import ./shortcuts { Shortcut }
 
