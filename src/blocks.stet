@@ -1,8 +1,9 @@
 // Finds Markdown's blocks of code. What a line begins depends on the quotations and the items of
 // lists that it's in, so this follows those as CommonMark does.
+import ./characters { byte_order_mark }
 import ./formats
 import ./invisible
-import ./markdown { byte_order_mark }
+import ./markdown
 import ./tags { block_tags, tag_at }
 
 pub type Kind =

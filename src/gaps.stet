@@ -1,12 +1,14 @@
 // Says what kind of text stands between two marks, whatever those hold. links.stet decides from
 // that whether they're one shortcut.
 import unicode
+import ./characters { is_closer, is_opener }
 import ./cutting { single_spaced }
 import ./formats { Format }
 import ./marks { Mark }
+import ./prose
 import ./separators
 import ./terms { Separator }
-import ./ties { bullet_of, is_closer, is_opener }
+import ./ties { bullet_of }
 import ./visible
 
 // In each example, the gap is the text between the first two keys.
@@ -44,11 +46,6 @@ pub fn after_first(text: Str, format: Format, ahead: [Mark]) -> Gap {
   between(text, format, first.end, second.start)
 }
 
-// After a modifier, these make a combination, as in "hold Ctrl and press C".
-const holding_phrases: List<Text> = [
-  "and", "and press", "key and press", "and tap", "and hit", "while pressing", "key +",
-]
-
 // Reads a gap that has no markup but styling. Returns none if its words don't link two marks.
 fn read_words(written: Str, format: Format) -> Gap? {
   if formats.ends_paragraph(written, format) { return none }
@@ -59,7 +56,7 @@ fn read_words(written: Str, format: Format) -> Gap? {
   if words == "|" { return none }  // A bar divides the cells of a table.
   if words == "," { return :comma }
   if words is "(" | "(or" { return :opens_choice }
-  if holding_phrases.has(words) { return :joins_a_modifier(:plus) }
+  if prose.joining_phrases.has(words) { return :joins_a_modifier(:plus) }
   if after_remark(words) is some(after) {
     if after is "+" | " +" { return :joins_a_modifier(:plus) }
     if separators.spelled_by(after) is some(separator) and separator is :either | :tight_slash {

@@ -11,14 +11,10 @@ import ./gaps { Gap }
 import ./links
 import ./marks { Mark }
 import ./mentions { Mention, Purpose, are_apart }
+import ./prose
 import ./shortcuts
 import ./terms { Term, count_modifiers, has_unknown }
 import ./visible
-
-// These may stand between a modifier that's held and the next mark.
-const filler_words: List<Text> = [
-  ",", "key", "keys", "down", "and", "then", "press", "tap", "hit", "the",
-]
 
 // Returns the words that a reader sees, in lower case. A comma counts as a word.
 fn words_in(written: Str, format: Format) -> List<Text> {
@@ -26,7 +22,7 @@ fn words_in(written: Str, format: Format) -> List<Text> {
   unicode.words(seen).map(word => copy word)
 }
 
-fn are_filler(words: [Text]) -> Bool { words.all(word => filler_words.has(word)) }
+fn are_filler(words: [Text]) -> Bool { words.all(word => prose.words_after_hold.has(word)) }
 
 fn is_filler(between: Str, format: Format) -> Bool {
   not formats.ends_paragraph(between, format) and are_filler(words_in(between, format))
@@ -73,7 +69,7 @@ fn may_say_hold(before: Str) -> Bool {
       return true
     }
 
-    if not word.words().all(each => filler_words.has(each)) { return false }
+    if not word.words().all(each => prose.words_after_hold.has(each)) { return false }
     rest = rest[..rest.size - word.size].trim_end()
   }
 

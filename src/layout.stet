@@ -1,5 +1,6 @@
 // Reads the description of a keyboard. README.md gives the format.
 import unicode
+import ./characters { byte_order_mark }
 import ./editors
 import ./keyboard { Binding, Combo, Hand, Hold, Key, Keyboard, Layer, PhysicalKey }
 import ./keys { Combination }
@@ -19,7 +20,7 @@ type Legend { shown: Text, meaning: Combination? = none }
 type Cell { binding: Binding?, legend: Legend? = none }
 
 pub fn parse(text: Str) -> Keyboard {
-  (grids, combo_lines) = read_grids(text.trim_prefix("\u{feff}"))
+  (grids, combo_lines) = read_grids(text.trim_prefix(byte_order_mark))
   base = grids.first() else fail mistake(1, "there are no layers. Begin one with \"layer base\"")
   var layers = List<Layer>()
   for grid in grids {

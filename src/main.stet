@@ -2,6 +2,7 @@
 import cli
 import io
 import system
+import ./characters { byte_order_mark }
 import ./formats { Format }
 import ./layout
 import ./shortcuts { Capitals }
@@ -33,7 +34,7 @@ fn name_of(file: cli.File?) -> Text { file?.text() else "standard input" }
 
 fn guess_format(file_name: Str, text: Str) -> Format {
   name = file_name.lower_ascii()
-  start = text.trim_prefix("\u{feff}").trim_start().first_bytes(16).lower_ascii()
+  start = text.trim_prefix(byte_order_mark).trim_start().first_bytes(16).lower_ascii()
   is_html = [".html", ".htm"].any(ending => name.ends_with(ending))
     or ["<!doctype html", "<html"].any(opening => start.starts_with(opening))
   if is_html { :html } else { :markdown }

@@ -1,6 +1,7 @@
 // The parts of Markdown that change what a reader sees of a mark: escapes, quotations, tags and
 // code spans.
 import html
+import ./characters { byte_order_mark }
 import ./formats { ends_paragraph, is_before_blank_line, line_blanks, quote_margin }
 import ./invisible
 import ./tags { Tag }
@@ -50,8 +51,6 @@ pub fn Scanner.literal_end(edit self, text: Str, at: Size) -> Size? {
     else => none
   }
 }
-
-pub const byte_order_mark = "\u{feff}"
 
 fn is_line_start(text: [u8], at: Size) -> Bool {
   at == 0 or text[at - 1] == '\n' or text[..at] == byte_order_mark.bytes

@@ -3,6 +3,7 @@
 // Position decides what punctuation is. Where a name is due, it's a key. After a name, it's a
 // separator, unless it has nothing to separate or its spacing says otherwise.
 import unicode
+import ./characters { dashes, plus_signs }
 import ./cutting { begins_with_modifier, cut_piece, single_spaced, strip_phrase }
 import ./glosses
 import ./keys
@@ -21,15 +22,11 @@ const phrases: List<(Text, Separator)> = [
   ("or", :either),
   ("/", :either),
   ("|", :either),
-  ("+", :plus),
-  ("plus", :plus),
-  ("-", :plus),
-  ("–", :plus),
-  ("−", :plus),
-  ("‐", :plus),  // U+2010, a hyphen
-  ("‑", :plus),  // U+2011, one that doesn't break
-  ("＋", :plus),
-]
+] + (plus_signs + ["plus"] + dashes).map(sign => (copy sign, Separator.plus))
+
+// These may be keys too, as a comma may. The other signs are on no keyboard, so an author who sets
+// one between two names means a separator.
+const key_phrases: List<Text> = ["+", "-", "/", "|", "plus"]
 
 // Returns the separator that the whole text spells. Between two marks, punctuation is never a key.
 pub fn spelled_by(text: Str) -> Separator? {
@@ -125,7 +122,7 @@ fn is_modified_sign(text: Str, previous: Previous, terms: [Term], style: Style) 
   if style == :with_signs { return false }
 
   (sign, after) = cut_piece(trimmed)
-  if not ["+", "-", "/", "|", "plus"].any(each => sign.equals_no_case_ascii(each)) { return false }
+  if not key_phrases.any(phrase => sign.equals_no_case_ascii(phrase)) { return false }
   if after.strip_prefix(" / ") is some(alternative) { return is_operand(alternative) }
   if after.strip_prefix("/") is some(alternative) and begins_with_modifier(alternative) {
     return true

@@ -1,20 +1,12 @@
 // Finds the marks that plus signs tie together for a reader, whatever stands around those signs.
 import unicode
+import ./characters { closes_group, is_closer, is_opener, opens_group, plus_signs }
 import ./cutting
 import ./formats { Format }
 import ./keys
 import ./marks { Mark }
+import ./prose
 import ./visible
-
-const quotation_marks = "\"'“”„‘’‚«»‹›"
-
-pub fn is_opener(char: Char) -> Bool {
-  char is '(' | '[' | '{' | '<' | '（' | '「' | '【' or quotation_marks.chars.any(it => it == char)
-}
-
-pub fn is_closer(char: Char) -> Bool {
-  char is ')' | ']' | '}' | '>' | '）' | '」' | '】' or quotation_marks.chars.any(it => it == char)
-}
 
 // A table's cell may hold a list, with a <br> and a sign before each item.
 pub fn bullet_of(seen: Str) -> u8? {
@@ -32,21 +24,22 @@ pub fn is_cut_at(ties: [Tie], at: Size) -> Bool {
 
 type Token = plus | opener | closer | prose | block_break
 
-// These may stand between a mark and its plus sign.
-const passing_words: List<Text> = ["the", "key", "keys", "button", "press", "tap", "hit"]
-
 fn tokens_in(seen: Str) -> List<Token> {
   var tokens = List<Token>(), rest = unicode.split_prefix_where(seen, is_footnote).1
   plus: Token = if bullet_of(seen) == '+' { :prose } else { :plus }
   while not rest.is_empty() {
     (piece, after) = cutting.cut_piece(rest)
     rest = after
-    match piece {
-      "+" | "＋" => tokens.push(plus)
-      "(" | "[" | "\{" | "（" => tokens.push(:opener)
-      ")" | "]" | "}" | "）" => tokens.push(:closer)
-      _ if piece == visible.block_break => tokens.push(:block_break)
-      else => if tokens.last() != :prose and not is_passed_over(piece) { tokens.push(:prose) }
+    if plus_signs.has(piece) {
+      tokens.push(plus)
+    } else if piece.chars.all(opens_group) {
+      tokens.push(:opener)
+    } else if piece.chars.all(closes_group) {
+      tokens.push(:closer)
+    } else if piece == visible.block_break {
+      tokens.push(:block_break)
+    } else if tokens.last() != :prose and not is_passed_over(piece) {
+      tokens.push(:prose)
     }
   }
 
@@ -59,7 +52,7 @@ fn is_passed_over(piece: Str) -> Bool {
   piece.chars.all(
     char => char.is_space() or char is '~' | '*' or is_opener(char) or is_closer(char)
   )
-    or passing_words.any(word => word.equals_no_case_ascii(piece))
+    or prose.words_beside_plus.any(word => word.equals_no_case_ascii(piece))
     or piece == visible.icon
     or keys.modifier_with_symbol(piece) is not none
 }
@@ -77,9 +70,12 @@ type Walk {
   ties: List<Tie> = [],
 }
 
+// Any numbered entity may be a plus sign too.
+const written_plus_signs: List<Text> = plus_signs + ["&#", "&plus"]
+
 // Marks with just a plus sign between them are always read together, so that sign doesn't count.
 fn may_have_plus(written: Str) -> Bool {
-  written.trim() != "+" and ["+", "＋", "&#", "&plus"].any(sign => written.contains(sign))
+  written.trim() != "+" and written_plus_signs.any(sign => written.contains(sign))
 }
 
 // Returns the ties in order, and none of them overlap.

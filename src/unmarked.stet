@@ -2,12 +2,12 @@
 //
 // Both functions take text as `visible.without_styling` returns it.
 import unicode
+import ./characters { dashes, is_closer, is_opener, plus_signs }
 import ./cutting
 import ./editors
 import ./formats { Format }
 import ./keys
 import ./terms { Term }
-import ./ties
 import ./visible
 
 // Whether the text before a mention ends with a part of its shortcut. `first` is the mention's.
@@ -24,12 +24,11 @@ pub fn ends_with_part(before: Str, first: Term, format: Format) -> Bool {
 }
 
 fn ends_with_sign(before: Str, format: Format) -> Bool {
-  (signed, space_after) =
-    visible.cut_last_space(unicode.split_suffix_where(before, ties.is_opener).0)
+  (signed, space_after) = visible.cut_last_space(unicode.split_suffix_where(before, is_opener).0)
   sign = last_char(signed)
   (part, space_before) =
     unicode.split_suffix_where(signed.trim_suffix(sign), char => char.is_space())
-  inner = unicode.split_suffix_where(part, ties.is_closer).0
+  inner = unicode.split_suffix_where(part, is_closer).0
   word = unicode.split_suffix_where(inner, char => unicode.is_letter(char)).1
   prefix = signed.last_bytes(sign.size + if space_before.is_empty() { word.size } else { 0 })
   if space_after.is_empty() and editors.is_prefix(prefix) { return true }
@@ -54,7 +53,7 @@ pub fn begins_with_part(after: Str, last: Term, format: Format) -> Bool {
       return true
     }
 
-    rest = unicode.split_prefix_where(rest, ties.is_closer).1
+    rest = unicode.split_prefix_where(rest, is_closer).1
   }
 
   (space_before, signed) = unicode.split_prefix_where(rest, char => char.is_space())
@@ -76,10 +75,10 @@ fn is_tie(
   format: Format,
 ) -> Bool {
   is_even = space_before.is_empty() == space_after.is_empty()
-  is_separator = match sign {
-    "+" | "＋" => follows_modifier or is_even
-    "-" | "–" | "−" | "‐" | "‑" => follows_modifier and is_even and space_before.is_empty()
-    else => false
+  is_separator = if plus_signs.has(sign) {
+    follows_modifier or is_even
+  } else {
+    follows_modifier and is_even and space_before.is_empty() and dashes.has(sign)
   }
 
   is_separator and not formats.ends_paragraph("{space_before}{sign}{space_after}", format)
