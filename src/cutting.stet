@@ -44,4 +44,7 @@ pub fn strip_phrase(text: Str, phrase: Str) -> Str? {
 }
 
 // Any run of white space counts as one space, since that's how a reader sees it.
-pub fn single_spaced(text: Str) -> Text { unicode.words(text).join(" ") }
+pub fn single_spaced(text: Str) -> Text {
+  if text.bytes.all(byte => byte is '!'..='~') { return text }  // Most marks have no space at all.
+  unicode.words(text).join(" ")
+}

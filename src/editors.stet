@@ -70,8 +70,10 @@ pub fn cut_typed_text(text: Str) -> (Str, Str)? {
 
 // Firmware calls two signs LT and GT, but in Vim, these are typed as they're written.
 const vim_commands: List<Text> = ["gt", "gT", "lt", "lT"]
+const command_starts = ascii_set("gl")  // Most text is passed over by these.
 
 pub fn cut_vim_command(text: Str) -> (Str, Str)? {
+  if not command_starts.has(try text.get(0)) { return none }
   (word, after) = cut_piece(text)
   if vim_commands.has(word) { (word, after) } else { none }
 }
@@ -80,6 +82,7 @@ pub fn cut_vim_command(text: Str) -> (Str, Str)? {
 // letters in it, as Alt does, means what it did.
 pub fn without_vim_commands(text: Str) -> Text {
   var signs: Text = text
+  if text.find_in(command_starts) is none { return signs }
   for command in vim_commands {
     if signs.contains(command) { signs = signs.replace(command, command.upper_ascii()) }
   }

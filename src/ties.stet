@@ -29,7 +29,7 @@ fn tokens_in(seen: Str) -> List<Token> {
   plus: Token = if bullet_of(seen) == '+' { :prose } else { :plus }
   while not rest.is_empty() {
     (piece, after) = cutting.cut_piece(rest)
-    rest = after
+    rest = after.trim_start()
     if plus_signs.has(piece) {
       tokens.push(plus)
     } else if piece.chars.all(opens_group) {
