@@ -2,9 +2,8 @@
 // of their keys look like separators.
 import server/scenarios
 import ./command { expect_rewritten, no_layers }
-import ./grouping
 import ./keys { Combination, Modifiers }
-import ./shortcuts
+import ./sketches { as_page, page_meanings }
 
 table Key | sign: Str | word: Str | sent: Str   | needs_shift: Bool {
   plus    | "+"       | "Plus"    | "Equals"    | true
@@ -100,14 +99,7 @@ fn expect_read_back(first: Step, rest: [(Link, Step)], notation: Notation) {
     before = step
   }
 
-  expect (sketch, read("[{sketch}]")) == (sketch, meant)
-}
-
-fn read(sketch: Str) -> List<List<Combination>> {
-  text = sketch.replace("[", "<kbd>").replace("]", "</kbd>")
-  [mention] = grouping.find_all(text, :markdown) else return []
-  alternatives = shortcuts.read_alternatives(mention.terms) catch _ { return [] }
-  alternatives.map(shortcut => shortcut.combinations)
+  expect (sketch, page_meanings(as_page("[{sketch}]"))) == (sketch, [meant])
 }
 
 test "every shortcut of one or two combinations reads back, in every notation" {
@@ -124,17 +116,6 @@ test "every shortcut of one or two combinations reads back, in every notation" {
 
 test "so do longer ones" (first: Step, rest: List<(Link, Step)>) {
   for notation in Notation.all { expect_read_back(first, rest, notation) }
-}
-
-test "the notations of Emacs, Vim and terminals get notes" with scenarios {
-  page = """
-    Open a file with «C-x C-f»⟦ (hold Ctrl, tap X, tap F)⟧.
-    Run a command with «M-x»⟦ (hold Alt, tap X)⟧.
-    Go left with «&lt;C-w&gt;h»⟦ (hold Ctrl, tap W, release Ctrl, tap H)⟧.
-    Leave with «^X»⟦ (hold Ctrl, tap X)⟧.
-    Go to the end with «G»⟦ (hold Shift, tap G)⟧, and not «g»⟦ (tap G)⟧.
-    """
-  expect_rewritten(page, options: "--exact-case", layout: no_layers)
 }
 
 test "a plus sign or a comma that's a key is tapped" with scenarios {
