@@ -1,4 +1,6 @@
 // Alternatives that are written short mean the same as each of them written out by itself.
+import server/scenarios
+import ./command { expect_rewritten, one_row }
 import ./keys { Combination }
 import ./shortcuts { Capitals }
 import ./sketches { page_readings, readings }
@@ -161,4 +163,38 @@ test "any other comma before a digit begins the next combination" {
   )
 
   expect readings("[{sketch.replace("#", ",")}]") == readings("[{sketch.replace("#", " then")}]")
+}
+
+test "two signs with a spaced slash between them are the keys that zoom" with scenarios {
+  expect_rewritten(
+    each(
+      "Zoom with «Ctrl + / -»⟦ (Ctrl+Plus: hold D, hold Space, tap J; Ctrl+Minus: hold D, hold Space, tap K)⟧.",
+      "Or with «Alt - / +»⟦ (Alt+Minus: hold A, hold Space, tap K; Alt+Plus: hold A, hold Space, tap J)⟧.",
+      "Comment with «Ctrl + /»⟦ (hold D, hold Space, tap C)⟧.",
+    ),
+    layout: one_row,
+  )
+}
+
+test "a remark doesn't lose an alternative" with scenarios {
+  expect_rewritten(
+    each(
+      "Press «Ctrl» (Windows) or «⌘» (Mac) + «D»⟦ (Ctrl+D: hold K, tap D; Cmd+D: hold A, tap D)⟧.",
+      "Press «Ctrl» (Windows, Linux) / «Cmd» (macOS) + «P»⟦ (Ctrl+P: hold D, tap P; Cmd+P: hold A, tap P)⟧.",
+      "Press «Ctrl»+«E»⟦ (hold K, tap E)⟧ (Windows) or «⌘»+«E»⟦ (hold A, tap E)⟧ (Mac).",
+    )
+  )
+}
+
+test "digits that are listed with a last \"or\" are choices" with scenarios {
+  choices = "Ctrl+1: hold K, hold Space, tap A; Ctrl+2: hold K, hold Space, tap S; "
+    + "Ctrl+3: hold K, hold Space, tap D"
+  expect_rewritten(
+    each(
+      "Focus a group with «Ctrl+1, 2, or 3»⟦ ({choices})⟧.",
+      "Or with «Ctrl+1, 2 or 3»⟦ ({choices})⟧.",
+      "Press «Ctrl+1, 2»⟦ (hold K, hold Space, tap A, release K, tap S)⟧.",
+      "Press «Q, 1 or 2»⟦ (Q then 1: tap Q, hold Space, tap A; Q then 2: tap Q, hold Space, tap S)⟧.",
+    )
+  )
 }

@@ -39,3 +39,16 @@ test "two letters that begin with a small one are text, apart from a few well-kn
     }
   }
 }
+
+test "Vim's gt, gT and lt are typed text" with scenarios {
+  (page, text) = each(
+    ("Change tabs with «gt».", "gt"),
+    ("Go back with «gT».", "gT"),
+    ("Jump with «lt».", "lt"),
+    ("In a terminal, use «&lt;C-w&gt;gt».", "gt"),
+  )
+
+  expect_rewritten("{page}\n\nMap «&lt;lt&gt;»⟦ (hold Space, tap E)⟧.", [
+    "\"{text}\" isn't a known key",
+  ])
+}

@@ -1,4 +1,6 @@
 // What stands in parentheses after a name is never typed, unless the parenthesis is a key.
+import server/scenarios
+import ./command { expect_rewritten, one_row }
 import ./keys { Combination, Modifiers, all_names, is_word, meaning }
 import ./shortcuts
 import ./sketches { read_whole }
@@ -47,4 +49,9 @@ test "a parenthesis that's a key is still typed" {
 
 fn with_ctrl(plain: Combination) -> Combination {
   Combination { ..plain, modifiers: Modifiers { ..plain.modifiers, ctrl: true } }
+}
+
+test "parentheses around another modifier aren't typed" with scenarios {
+  expect_rewritten("Copy with «Ctrl (⌘) C».", ["\"(⌘)\" isn't a known key"], layout: one_row)
+  expect_rewritten("Go back with «Shift (⇧) Tab»⟦ (hold F, tap Tab)⟧.", layout: one_row)
 }

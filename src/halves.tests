@@ -215,3 +215,24 @@ test "in HTML, tied marks share one note, or each gets a warning" with scenarios
   choice = "<p>Copy or cut with «Ctrl» + («C» or «X»).</p>"
   expect_rewritten(choice, List.filled(3, partly_marked), "--format html", no_layers)
 }
+
+test "brackets or a line break beside a plus sign don't split a shortcut" with scenarios {
+  expect_rewritten(
+    each(
+      "Press [«Ctrl»]+[«D»⟦ (hold K, tap D)⟧].",
+      "Press \"«Ctrl»\" + \"«P»⟦ (hold D, tap P)⟧\".",
+      "Press («Alt»)+(«J»⟦ (hold S, tap J)⟧).",
+      "| Duplicate | «Ctrl»+<br>«D»⟦ (hold K, tap D)⟧ |",
+      "Press [«F5»⟦ (hold Space, tap Tab)⟧] or [«Tab»⟦ (tap Tab)⟧].",
+    )
+  )
+}
+
+test "a key after a modifier that isn't marked stays unchanged" with scenarios {
+  quit = each("Quit with ⌘«Q».", "Or with Command–«Q».")
+  expect_rewritten("{quit}\n\nThen press «Q»⟦ (tap Q)⟧.", [partly_marked])
+}
+
+test "so does all that a plus sign ties across a remark" with scenarios {
+  expect_rewritten("Press «Ctrl»+«Shift» (or «Cmd»+«Shift») + «P».", List.filled(3, partly_marked))
+}

@@ -1,4 +1,6 @@
 // Whatever a piece of code holds, and wherever it stands, it ends where a reader sees it end.
+import server/scenarios
+import ./command { expect_rewritten }
 import ./marks
 
 // Each of these would open or close something if it weren't in code.
@@ -108,4 +110,35 @@ test "a tag in prose opens no code" {
 
 test "only a list's marker may come before a fence" {
   expect_seen("{each("+", "--- ", "12 ", ") ", "a\n2. ")}~~~\n\n{sequel}")
+}
+
+test "an error message doesn't hide the rest of the tutorial" with scenarios {
+  expect_rewritten("""
+    Paste with «Insert»⟦ (can't be typed)⟧. The error is:
+
+        x = a[1] / b
+            ~~~~~^~~
+
+    Press «F5»⟦ (hold Space, tap Tab)⟧.
+
+    <pre>
+    ```
+    </pre>
+
+    Press «Home»⟦ (can't be typed)⟧.
+
+    1. Write this:
+
+        ~~~
+        «End»
+        ~~~
+
+    2. Press «Tab»⟦ (tap Tab)⟧.
+    ⟦
+    ## Shortcuts that this keyboard can't type
+
+    - Insert (line 1): no key types Insert
+    - Home (line 12): no key types Home
+    ⟧
+    """)
 }

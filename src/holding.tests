@@ -1,4 +1,6 @@
 // A sentence that says to hold modifiers means what the same shortcut does with plus signs.
+import server/scenarios
+import ./command { expect_rewritten, one_row }
 import ./formats { Format }
 import ./layout
 import ./sketches { readings }
@@ -204,4 +206,55 @@ test "it joins only marked modifiers, within one sentence" {
   expect readings("[D] while holding [Space]") == ["D", "Space"]
   expect readings("[D] while holding [Ctrl]+[K]") == ["D", "Ctrl+K"]
   expect readings(each("Fn+[D] while holding [Ctrl]", "[D] while holding [Ctrl]+Fn")) == ["?"]
+}
+
+test "a modifier that I'm told to hold stays down for the next key" with scenarios {
+  expect_rewritten(
+    each(
+      "Hold «Ctrl», then press «D»⟦ (hold K, tap D)⟧.",
+      "Hold down the «Ctrl» key and press the «D»⟦ (hold K, tap D)⟧ key.",
+      "While holding «Ctrl», press «D»⟦ (hold K, tap D)⟧.",
+      "Press and HOLD «Ctrl», then «D»⟦ (hold K, tap D)⟧.",
+      "Hold «Ctrl» and then tap «Left»/«Right»⟦ (Ctrl+Left: hold K, hold Space, tap A; Ctrl+Right: hold K, hold Space, tap D)⟧.",
+    ),
+    layout: one_row,
+  )
+}
+
+test "what's held gets the list entry or the warning of a whole shortcut" with scenarios {
+  expect_rewritten("Hold «Fn», then press «F5».", ["\"Fn\" isn't a known key"], layout: one_row)
+  expect_rewritten(
+    """
+      Hold «Shift», then press «F»⟦ (can't be typed)⟧.
+      ⟦
+      ## Shortcuts that this keyboard can't type
+
+      - Shift+F (line 1): its keys are in the layout, but no order of presses reaches it
+      ⟧
+      """,
+    layout: one_row,
+  )
+}
+
+test "other wordings don't hold a modifier" with scenarios {
+  expect_rewritten(
+    each(
+      "Press «Alt», then «F»⟦ (hold A, release A, tap F)⟧.",
+      "Hold «Shift»⟦ (hold F)⟧. Then press «J»⟦ (tap J)⟧.",
+      "Hold «Shift»⟦ (hold F)⟧ to select, and press «C»⟦ (tap C)⟧ to cut.",
+      "The threshold «Alt», then «F»⟦ (hold A, release A, tap F)⟧.",
+    ),
+    layout: one_row,
+  )
+}
+
+test "the modifiers to hold may come after the key" with scenarios {
+  expect_rewritten(
+    each(
+      "Press «D» while holding «Ctrl»⟦ (hold K, tap D)⟧.",
+      "Press the «Tab» key while holding down the «Alt»⟦ (hold A, tap Tab)⟧ key.",
+      "Tap «Left/Right» while holding «Shift»⟦ (Shift+Left: hold F, hold Space, tap A; Shift+Right: hold F, hold Space, tap D)⟧.",
+    ),
+    layout: one_row,
+  )
 }

@@ -1,4 +1,6 @@
 // An icon in a mark may be any key, so the shortcut is never fingered without it.
+import server/scenarios
+import ./command { expect_rewritten }
 import ./formats { Format }
 import ./sketches { readings }
 
@@ -46,4 +48,23 @@ test "what shows no picture is no icon" {
   unseen = each("<wbr>", "<wbr/>", "<wbr></wbr>", "<span> </span>", "<b class=a>", "&#8203;")
   expect readings("[Ctrl+{unseen}D]", each(Format.all)) == ["Ctrl+D"]
   expect readings("[<C-/>]", each(Format.all)) == ["Ctrl+Slash"]
+}
+
+test "an icon beside text in a mark is an unknown name" with scenarios {
+  page = each(
+    "<p>Go back with «Alt + <i class=\"fa fa-arrow-left\"></i>».</p>",
+    "<p>Show the desktop with «<i class=\"fa fa-windows\"></i> + D».</p>",
+    "<p>Save with «<span class=\"icon-cmd\"></span>S».</p>",
+  )
+
+  expect_rewritten(page, ["an icon isn't a known key"], "--format html")
+}
+
+test "but it may stand beside one modifier, and styling is no icon" with scenarios {
+  page = each(
+    "<p>Explore with «<i class=\"fa fa-windows\"></i> Win»+«E»⟦ (hold A, tap E)⟧.</p>",
+    "<p>Duplicate with «<b>Ctrl</b>+<wbr><i>D</i>»⟦ (hold K, tap D)⟧.</p>",
+  )
+
+  expect_rewritten(page, options: "--format html")
 }

@@ -1,4 +1,6 @@
 // A key's symbol beside its name never adds a press.
+import server/scenarios
+import ./command { expect_rewritten }
 import ./keys { all_names, is_word, meaning }
 import ./sketches { page_meanings }
 
@@ -74,4 +76,19 @@ test "another key's symbol, or a separator, is no part of a name" {
   ] {
     expect (page, page_meanings(page, :html)) == (page, page_meanings(plain, :html))
   }
+}
+
+test "a key that's written with its symbol and its name is pressed once" with scenarios {
+  expect_rewritten(
+    each(
+      "Press «Ctrl+Right Arrow →»⟦ (hold D, hold Space, tap K)⟧.",
+      "Press «⇟ Page Down»⟦ (hold Space, tap P)⟧.",
+      "Press «← Left Arrow»⟦ (hold Space, tap J)⟧.",
+      "Press «␣ Space Bar»⟦ (tap Space)⟧.",
+      "Press «⇧ Left Shift»+«A»⟦ (hold F, tap A)⟧.",
+      "Press «⌘ Command»+«⌫ Delete»⟦ (hold A, tap Bspc)⟧.",
+      "Press «Delete ⌫»⟦ (tap Bspc)⟧, and not «⌦ Delete»⟦ (hold Space, tap Bspc)⟧.",
+      "Press «→ →»⟦ (hold Space, tap K, tap K)⟧.",
+    )
+  )
 }

@@ -1,7 +1,7 @@
 // Builds documents from blocks whose meaning CommonMark and its tables settle, and expects just the
 // marks that a reader sees. Each is sketched as S if it's seen, and as H if it's hidden.
 import server/scenarios
-import ./command { expect_rewritten, four_keys }
+import ./command { expect_rewritten, four_keys, one_row }
 import ./marks
 
 table Inline    | sketch: Str {
@@ -105,4 +105,14 @@ test "code gets no notes, and the list comes before a fence that's never closed"
 
     """
   expect_rewritten(page, layout: four_keys)
+}
+
+test "no note lands inside a tag in Markdown" with scenarios {
+  expect_rewritten(
+    each(
+      "# Keys\n\nSee <img alt=\"«F5»\" src=\"a.png\"> and press «F5»⟦ (hold Space, tap F)⟧.\n",
+      "If a <b, press «J»⟦ (tap J)⟧ until a > b.\n",
+    ),
+    layout: one_row,
+  )
 }

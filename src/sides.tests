@@ -1,4 +1,6 @@
 // A word that names a modifier's side is never pressed as an arrow key.
+import server/scenarios
+import ./command { expect_rewritten, one_row }
 import ./sketches { readings }
 
 const modifiers: List<Text> = [
@@ -78,4 +80,28 @@ test "Left or Right means the same before a modifier's symbol as before its name
 test "so it does before both, and a key may cling to the symbol" {
   expect readings(each("[Right ⌥ Option+E]", "[Right ⌥E]")) == ["RightOption+E"]
   expect readings("[⌥Left ⌘Right]") == ["Option+Left then Cmd+Right"]
+}
+
+test "either side of a modifier is just that modifier" with scenarios {
+  expect_rewritten(
+    each(
+      "Run with «Left/Right Shift»⟦ (hold F)⟧.",
+      "Walk with «Right or Left Alt»⟦ (hold A)⟧.",
+      "Jump with «Left/Right Shift+J»⟦ (hold F, tap J)⟧.",
+      "Select with «Shift+Left/Right»⟦ (Shift+Left: hold F, hold Space, tap A; Shift+Right: hold F, hold Space, tap D)⟧.",
+    ),
+    layout: one_row,
+  )
+}
+
+test "both sides of a modifier can't be told apart" with scenarios {
+  warning = "left and right modifiers aren't told apart"
+  expect_rewritten("Switch with «Left Shift+Right Shift».", [warning], layout: one_row)
+  expect_rewritten("Search with «Shift Shift»⟦ (hold F, release F, hold F)⟧.", layout: one_row)
+}
+
+test "a side before a modifier's symbol isn't an arrow" with scenarios {
+  expect_rewritten(
+    each("Type «Right ⌥+E»⟦ (hold S, tap E)⟧.", "Explore with «Left ⌘»+«E»⟦ (hold A, tap E)⟧.")
+  )
 }
