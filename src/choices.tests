@@ -1,7 +1,8 @@
 // Alternatives that are written short mean the same as each of them written out by itself.
 import server/scenarios
-import ./command { expect_rewritten, one_row }
+import ./command { expect_rewritten }
 import ./keys { Combination }
+import ./sample_layouts { one_row }
 import ./shortcuts { Capitals }
 import ./sketches { page_readings, readings }
 import ./splitting

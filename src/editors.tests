@@ -1,6 +1,7 @@
 import server/scenarios
-import ./command { expect_rewritten, no_layers }
+import ./command { expect_rewritten }
 import ./keys { all_names, is_word }
+import ./sample_layouts { no_layers }
 import ./sketches { read_whole }
 
 test "the notations of Emacs, Vim and terminals get notes" with scenarios {

@@ -1,20 +1,11 @@
 // Whole tutorials, on keyboards whose keys do more than type when tapped and modify when held.
-import ./layout
-import ./tutorial
+import ./sketches { rewritten }
 
 // The tutorial is what's expected, without its notes and its list.
 fn expect_output(description: Str, expected: Str) {
   marked = expected.lines().filter(line => line.contains("<kbd>"))
   text = marked.map(line => "{line.cut_text(" (").0}.\n").join("")
-  var output = List<u8>()
-  for part in tutorial.annotate(layout.parse(description), text, :markdown).parts {
-    match part {
-      :kept(bytes) => output.extend(bytes)
-      :note(added) | :list(added) => output.extend(added)
-    }
-  }
-
-  expect output.into_text() == "{expected}\n"
+  expect rewritten(text, :markdown, description) == "{expected}\n"
 }
 
 test "one-shot modifiers are tapped, unless holding them saves a press" {

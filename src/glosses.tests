@@ -1,7 +1,8 @@
 // What stands in parentheses after a name is never typed, unless the parenthesis is a key.
 import server/scenarios
-import ./command { expect_rewritten, one_row }
+import ./command { expect_rewritten }
 import ./keys { Combination, Modifiers, all_names, is_word, meaning }
+import ./sample_layouts { one_row }
 import ./shortcuts
 import ./sketches { read_whole }
 import ./splitting

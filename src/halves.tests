@@ -1,8 +1,9 @@
 // Half of a shortcut must never get a fingering. Whatever stands among its keys, it's read whole or
 // left unchanged, and prose that only looks like a part of it does no harm.
 import server/scenarios
-import ./command { expect_rewritten, no_layers, partly_marked }
+import ./command { expect_rewritten, partly_marked }
 import ./formats { Format }
+import ./sample_layouts { no_layers }
 import ./sketches { page_readings, readings }
 
 const remarks: List<Text> = [

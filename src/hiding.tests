@@ -1,7 +1,7 @@
 // Whatever a piece of code holds, and wherever it stands, it ends where a reader sees it end.
 import server/scenarios
 import ./command { expect_rewritten }
-import ./marks
+import ./sketches { expect_seen }
 
 // Each of these would open or close something if it weren't in code.
 table Line  | text: Str {
@@ -58,14 +58,6 @@ fn write(code: Code, lines: [Line]) -> Text {
   texts =
     lines.map(line => code.margin + line.text.replace("<", if code.is_html { "&lt;" } else { "<" }))
   code.sketch.replace("#", "{code.margin}a\n{texts.join("\n")}")
-}
-
-fn expect_seen(sketch: Str, is_from_windows: Bool = false) {
-  text = sketch.replace("S", "<kbd>S</kbd>").replace("H", "<kbd>H</kbd>")
-  file = if is_from_windows { "\u{feff}" + text.replace("\n", "\r\n") } else { text }
-  found = marks.find_all(file, :markdown).flat_map(mark => mark.pieces.map(piece => piece.text))
-  expect (sketch, found.join("")) == (sketch, "S".repeat(sketch.count("S")))
-  expect (sketch, marks.body_end(file, 0, :markdown)) == (sketch, file.size)
 }
 
 // This would close anything that the code had left open, and so hide the mark.

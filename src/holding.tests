@@ -1,16 +1,15 @@
 // A sentence that says to hold modifiers means what the same shortcut does with plus signs.
 import server/scenarios
-import ./command { expect_rewritten, one_row }
+import ./command { expect_rewritten }
 import ./formats { Format }
 import ./layout
-import ./sketches { readings }
+import ./sample_layouts { one_row, split34 }
+import ./sketches { as_page, readings, with_tags }
 import ./tutorial { Warning }
-
-const split34: Str = embed "../examples/split34.layout"
 
 // Returns the notes and the list, and the warnings.
 fn added(sketch: Str, format: Format) -> (List<Text>, List<Warning>) {
-  text = sketch.replace("[", "<kbd>").replace("]", "</kbd>")
+  text = with_tags(as_page(sketch))
   annotated = tutorial.annotate(layout.parse(split34), text, format)
   parts = annotated.parts.filter_map(part => if part is :note(new) | :list(new) {
     copy new

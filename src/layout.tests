@@ -1,7 +1,6 @@
 import ./keys { Combination, Modifiers }
 import ./reader
-
-const split34: Str = embed "../examples/split34.layout"
+import ./sample_layouts { split34 }
 
 fn binding(cell: Str) -> Binding? {
   parse("layer base\n{cell}\nlayer Nav\n___").layers[0].bindings[0]

@@ -1,7 +1,6 @@
 // These tests run the real main on a simulated machine.
 import server/scenarios { CommandResult, run_command, start_command, write_file }
-
-const split34: Str = embed "../examples/split34.layout"
+import ./sample_layouts { split34 }
 
 fn with_tool(scene: fn()) {
   scenarios.run(

@@ -1,12 +1,13 @@
 // Builds documents from blocks whose meaning CommonMark and its tables settle, and expects just the
-// marks that a reader sees. Each is sketched as S if it's seen, and as H if it's hidden.
+// marks that a reader sees. They're sketched as `expect_seen` takes them.
 import server/scenarios
-import ./command { expect_rewritten, four_keys, one_row }
-import ./marks
+import ./command { expect_rewritten }
+import ./sample_layouts { four_keys, one_row }
+import ./sketches { expect_seen }
 
 table Inline    | sketch: Str {
   seen          | "S"
-  backtick_key  | "<kbd>`</kbd>"
+  backtick_key  | "K"
   span          | "`H`"
   double_span   | "`` ` H ``"
   span_with_bar | "`H | H`"
@@ -58,31 +59,28 @@ fn Passage.sketch(self) -> Text {
   }
 }
 
-fn expect_seen(passages: [Passage], is_from_windows: Bool) {
-  sketch = passages.map(passage => passage.sketch()).join("\n\n") + "\n\nS"
-  text = sketch.replace("S", "<kbd>S</kbd>").replace("H", "<kbd>H</kbd>")
-  file = if is_from_windows { "\u{feff}" + text.replace("\n", "\r\n") } else { text }
-  found = marks.find_all(file, :markdown).flat_map(mark => mark.pieces.map(piece => piece.text))
-  expect (sketch, found.filter(key => key != "`").join(""))
-    == (sketch, "S".repeat(sketch.count("S")))
+fn expect_passages_seen(passages: [Passage], is_from_windows: Bool) {
+  expect_seen(passages.map(passage => passage.sketch()).join("\n\n") + "\n\nS", is_from_windows)
 }
 
 test "just the marks that a reader sees are found" (
   passages: List<Passage>,
   is_from_windows: Bool,
 ) {
-  expect_seen(passages, is_from_windows)
+  expect_passages_seen(passages, is_from_windows)
 }
 
 test "the same for every two blocks, and every two pieces of a paragraph" {
   is_from_windows = each(false, true)
   for one in Block.all {
-    for two in Block.all { expect_seen([:block(one), :block(two)], is_from_windows) }
+    for two in Block.all {
+      expect_passages_seen([:block(one), :block(two)], is_from_windows)
+    }
   }
 
   for one in Inline.all {
     for two in Inline.all {
-      expect_seen([:paragraph([one, :seen, two])], is_from_windows)
+      expect_passages_seen([:paragraph([one, :seen, two])], is_from_windows)
     }
   }
 }

@@ -1,8 +1,10 @@
 // Draws tutorials, and compares all that the command prints with what's worked out here.
 import server/scenarios { CommandResult, run_command }
-import ./command { expect_rewritten, four_keys }
+import ./command { expect_rewritten }
 import ./formats { Format }
 import ./main
+import ./sample_layouts { four_keys }
+import ./sketches { as_file, as_page, with_tags }
 
 const two_keys = "layer base\nA(Ctrl) B"
 
@@ -71,12 +73,6 @@ fn expected_list(sightings: [Sighting], format: Format) -> Text {
   }
 }
 
-// Windows's editors begin a file with a byte-order mark, and end its lines with CR LF.
-fn as_file(sketch: Str, is_from_windows: Bool) -> Text {
-  text = sketch.replace("[", "<kbd>").replace("]", "</kbd>")
-  if is_from_windows { "\u{feff}" + text.replace("\n", "\r\n") } else { text }
-}
-
 fn expect_output(passages: [Passage], format: Format, is_from_windows: Bool) {
   var input = "", output = "", stderr = "", sightings = List<Sighting>()
   for passage in passages {
@@ -92,8 +88,11 @@ fn expect_output(passages: [Passage], format: Format, is_from_windows: Bool) {
   }
 
   ending = if format == :html { "</body></html>" } else { "" }
-  input = as_file("{input}\n{ending}", is_from_windows)
-  stdout = as_file("{output}\n{expected_list(sightings, format)}{ending}", is_from_windows)
+  input = as_file(with_tags(as_page("{input}\n{ending}")), is_from_windows)
+  stdout = as_file(
+    with_tags(as_page("{output}\n{expected_list(sightings, format)}{ending}")),
+    is_from_windows,
+  )
   scenarios.run(main.main, autostart: false, files: [("keys", two_keys)], () => {
     expect run_command("keys --format {format.name}", input: input)
       == CommandResult { stdout, stderr }

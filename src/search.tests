@@ -1,8 +1,7 @@
 import ./layout
+import ./sample_layouts { split34 }
 import ./shortcuts
 import ./splitting
-
-const split34: Str = embed "../examples/split34.layout"
 
 fn finger_on(description: Str, shortcut: Str) -> Text {
   board = layout.parse(description)

@@ -1,7 +1,6 @@
 import ./layout
+import ./sample_layouts { split34 }
 import ./tutorial
-
-const split34: Str = embed "../examples/split34.layout"
 
 const home_row = """
   layer base

@@ -1,6 +1,7 @@
 // A word that names a modifier's side is never pressed as an arrow key.
 import server/scenarios
-import ./command { expect_rewritten, one_row }
+import ./command { expect_rewritten }
+import ./sample_layouts { one_row }
 import ./sketches { readings }
 
 const modifiers: List<Text> = [

@@ -1,8 +1,9 @@
 // Writes shortcuts in each notation, and expects them to read back as they were meant. Nearly all
 // of their keys look like separators.
 import server/scenarios
-import ./command { expect_rewritten, no_layers }
+import ./command { expect_rewritten }
 import ./keys { Combination, Modifiers }
+import ./sample_layouts { no_layers }
 import ./sketches { as_page, page_meanings }
 
 table Key | sign: Str | word: Str | sent: Str   | needs_shift: Bool {

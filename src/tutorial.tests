@@ -1,18 +1,6 @@
 import ./layout
-
-const split34: Str = embed "../examples/split34.layout"
-
-fn rewritten(text: Str, format: Format = :markdown, description: Str = split34) -> Text {
-  var output = List<u8>()
-  for part in annotate(layout.parse(description), text, format).parts {
-    match part {
-      :kept(bytes) => output.extend(bytes)
-      :note(added) | :list(added) => output.extend(added)
-    }
-  }
-
-  output.into_text() else panic("a note split a character")
-}
+import ./sample_layouts { split34 }
+import ./sketches { rewritten }
 
 test "a fingering follows its shortcut" {
   expect rewritten("Save: <kbd>Ctrl</kbd>+<kbd>S</kbd>.\r\nQuit: <kbd>⎋</kbd>", each(Format.all))
