@@ -21,6 +21,23 @@ pub data Use { key: Key, is_hold: Bool }
 // A move, and the state that it's made in.
 pub data Step { state: State, move: Move }
 
+// Follows a route back from the state at `goal`, and returns its steps from the first on. `way_to`
+// gives the position of the state before a visited one, and the move from there.
+pub fn steps_to<T>(
+  visited: Map<State, T>,
+  goal: Size,
+  way_to: fn(T) -> (Size, Move)?,
+) -> List<Step> {
+  var steps = List<Step>(), at = goal
+  while way_to(visited.value_at(at)) is some((previous, move)) {
+    steps.push(Step { state: visited.key_at(previous), move })
+    at = previous
+  }
+
+  steps.reverse()
+  steps
+}
+
 pub type Problem {
   pub readonly board: read Keyboard,
   pub readonly wanted: [Combination],

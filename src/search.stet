@@ -62,17 +62,6 @@ fn Frontier.next(edit self) -> Size? {
   }
 }
 
-fn Frontier.steps_to(self, position: Size) -> List<Step> {
-  var steps = List<Step>(), at = position
-  while @routes.value_at(at).previous is some((previous, move)) {
-    steps.push(Step { state: @routes.key_at(previous), move })
-    at = previous
-  }
-
-  steps.reverse()
-  steps
-}
-
 fn search(board: Keyboard, wanted: [Combination]) -> List<Move> {
   if wanted.is_empty() { return List<Move>() }
   var task = Problem(board, wanted)
@@ -96,7 +85,7 @@ fn cheapest_steps(task: Problem, guide: Survey?) -> List<Step>? {
   while frontier.next() is some(position) {
     (state, cost) = (copy frontier.routes.key_at(position), frontier.routes.value_at(position).cost)
     if state.done == task.wanted.size and state.active.is_settled() {
-      return frontier.steps_to(position)
+      return problem.steps_to(frontier.routes, position, route => route.previous)
     }
 
     task.each_move(state, (move, next) => {

@@ -2,7 +2,7 @@
 // rest. It works on outlines of states, of which there are far fewer, and breaks no ties.
 import ./estimate { Estimate }
 import ./fingering { Move }
-import ./problem { Obstacle, Problem, State, Step }
+import ./problem { Obstacle, Problem, State }
 
 // Has the presses that remain from each outline that a shortest fingering may go through.
 pub type Survey { task: Problem, presses_left: Map<State, Int> }
@@ -23,7 +23,8 @@ pub fn Survey.new(edit task: Problem) -> Survey {
       continue
     }
 
-    if task.watch_misused(graph.steps_to(goal)) { continue }
+    steps = problem.steps_to(graph.nodes, goal, node => node.ways.first())
+    if task.watch_misused(steps) { continue }
     if may_stay_toggled { fail Obstacle.stays_toggled }
 
     fewest = graph.nodes.value_at(goal).presses
@@ -72,17 +73,6 @@ fn Graph.next_goal(edit self, task: Problem, may_stay_toggled: Bool, max_presses
       @offer(task.outline(next), presses + task.extra_presses(move), (index, move))
     })
   }
-}
-
-fn Graph.steps_to(self, goal: Size) -> List<Step> {
-  var steps = List<Step>(), at = goal
-  while @nodes.value_at(at).ways.first() is some((previous, move)) {
-    steps.push(Step { state: @nodes.key_at(previous), move })
-    at = previous
-  }
-
-  steps.reverse()
-  steps
 }
 
 fn Graph.presses_to(self, take goals: List<Size>, total: Int) -> Map<State, Int> {
