@@ -155,8 +155,8 @@ pub fn typed_by(board: Keyboard, moves: [Move]) -> List<Combination>? {
   if not gives_each_key_one_job(board, moves) { return none }
   last_ending = find_last_ending(moves)
 
-  // a touch that stays down
-  var typed = List<Combination>(), active = Active {}, touched: Trigger? = none
+  var typed = List<Combination>(), active = Active {}
+  var touched: Trigger? = none  // a touch that stays down
   for at, move in moves {
     invariant every held: Trigger {
       moves[..at].count(made => made == :hold(held))

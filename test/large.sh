@@ -1,5 +1,7 @@
 #!/bin/sh
-# Runs a long tutorial, a long sequence and a keyboard with many layers through $PROGRAM.
+# Runs very large inputs through $PROGRAM, to show that none of them makes it slow or wrong: a
+# keyboard with many layers, long tutorials, marks and sentences, and markup that's deeply nested or
+# never closed. The comment above each check says what it guards against.
 set -eu
 
 # Each of 12 layers has a key that works on all the others, so any set of them can be on at once.
@@ -14,6 +16,7 @@ awk 'BEGIN {
   }
 }' > keys
 
+# Each of 100,000 shortcuts gets its note, and the rest of the tutorial is kept.
 awk 'BEGIN {
   for (n = 0; n < 100000; n++) printf "Press <kbd>Ctrl</kbd>+<kbd>F%d</kbd> now.\n", n % 10 + 1
 }' > long.md
@@ -21,6 +24,7 @@ awk 'BEGIN {
 test "$(grep -c '</kbd> (hold n[0-9]*, hold A, tap C) now\.$' out)" = 100000
 sed 's/ ([^)]*)//' out | cmp - long.md
 
+# One layer key stays down through a whole long sequence.
 awk 'BEGIN { printf "<kbd>"; for (n = 0; n < 10000; n++) printf "F1 "; print "</kbd>" }' > sequence.md
 "$PROGRAM" keys sequence.md > out
 test "$(tr ',' '\n' < out | grep -c 'hold')" = 1
