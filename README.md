@@ -26,7 +26,8 @@ fingering ends. A key is called by its legend on your first layer.
 The tutorial is Markdown or HTML, from a file or standard input. `--format html` or
 `--format markdown` overrides the guess at which. `--exact-case` makes `G` mean Shift and G, as
 Vim's and Emacs's tutorials do. A mark that can't be read, such as `Ctrl+Click`, stays unchanged and
-gets a warning on standard error, and so does a shortcut that's only partly marked.
+gets a warning on standard error. So does a mark that a sign ties to unmarked text, as in
+`Fn+<kbd>F5</kbd>`.
 
 It exits with 0 if it printed the tutorial, even if some shortcuts can't be typed, 1 for a mistake
 in the layout, 2 for a wrong option or input that can't be read, and 3 if output was lost.
@@ -133,7 +134,8 @@ fewest keys held by a hand that taps. Each key of a combo counts separately.
 
 [src/keys.stet](src/keys.stet) lists the names of the keys.
 
-Two wordings say to hold a modifier, and each gets one note, after its last mark:
+In the sentences below, each key in code type stands for a mark. Two wordings say to hold a modifier,
+and each gets one note, after its last mark:
 - "Hold `Ctrl`, then press `D`". "Hold" or "holding" has to come before the marked modifiers, with
   at most "down" and "the" between.
 - "`D` while holding `Ctrl`".
@@ -141,18 +143,47 @@ Two wordings say to hold a modifier, and each gets one note, after its last mark
 Between the marks there may be only commas, spaces and the words *key, keys, down, and, then, press,
 tap, hit* and *the*. A full stop, a blank line, a bullet or any other word ends the shortcut.
 
+Without "hold", only a few phrases join a modifier to the next mark, as in "`Ctrl` and press `D`".
+
 ## Limits
 
-- No other wording holds a modifier. "Press `Alt`, then `F`" is a sequence, and "Keep `Ctrl` down as
-  you press `D`" gets a fingering for each key.
+The program goes by a few words and signs, and doesn't understand prose. So a note can be for another
+shortcut than the author meant, with no warning. These readings mislead most:
+- "Release `Ctrl` and press `D`" gets the fingering for Ctrl+D, since "and press" joins a modifier to
+  the next key whatever comes before it.
+- `Ctrl+B, then n or p` offers P with no Ctrl+B before it, since "or" divides the whole sequence.
+- `Ctrl+Left Alt+Del` is read as Ctrl with the left arrow, and then Alt+Del. With spaces around its
+  plus signs, it's one combination.
+- `Ctrl+Shift or ⌘+Shift+P` is read as Ctrl+Shift alone, or else Cmd+Shift+P, as `Alt+Shift or
+  Win+Space` is. It doesn't offer Ctrl+Shift+P.
+- "Press `Alt`, then `F`" is a sequence, and "Keep `Ctrl` down as you press `D`" gets a fingering
+  for each key.
 - `g t/g T` is read as a choice of its middle key, and not as two sequences.
 - Emacs's `DEL` is taken for Delete, though Emacs means Backspace.
+
+These bugs are known:
+- In an HTML table in Markdown, two backticks hide the marks between them, which get no note or
+  warning and aren't listed.
+- `Ctrl+, Ctrl-` and `Cmd+, Cmd-` begin with a comma key, where a plus key is meant.
+- "`Meta`-`x`", with a mark for each key, is read as Cmd+X, though `Meta-x` is Alt+X.
+- A modifier that ends a Markdown heading is joined to a mark that begins the very next line.
+- In HTML, a mark with a blank line inside it is taken for one that isn't closed, and gets no note.
+- `Ctrl+Left/Right Bracket` is read as Ctrl with the left arrow, or else `]` with no Ctrl.
+- If your layout has `{` but not `[`, or `Ctrl+C` but not `C`, the list says that the missing key is
+  in the layout.
+- A mark in a comment that begins an item of a Markdown list gets a note, and may be listed, if the
+  comment has a blank line.
+- After an unmarked "Ctrl+", a `<BR>` in capitals or with attributes lets the next mark get a
+  fingering without Ctrl.
+
+These are by design:
 - Marks in Markdown's indented code and in `<pre>` get notes. Those in fenced code don't.
-- An icon in a mark, such as an empty `<i>` or `<span>`, counts as an unknown name, so its shortcut
-  stays unchanged, with a warning. The one exception is a mark whose only text is one modifier, such
-  as an icon and "Win". That's read as the modifier, even if the icon was meant as another key.
-- A layer or modifier that two held keys give is taken to stay on until both are released. Some
-  firmware turns it off with the first.
+- An icon in a mark counts as an unknown name, so its shortcut stays unchanged, with a warning. An
+  icon is an `<img>`, an `<svg>`, an empty element, or one with a class and only spaces. The one
+  exception is a mark whose only text is one modifier, such as an icon and "Win". That's read as the
+  modifier, even if the icon was meant as another key.
+- A layer or modifier that two held keys give is taken to stay on until both are released, and a
+  sequence's fingering may rely on that. Some firmware turns it off with the first.
 - Left and right modifiers aren't told apart, so `Left Shift+Right Shift` stays unchanged, with a
   warning. So does a mark with another modifier in parentheses, such as `Ctrl (⌘) C`.
 
@@ -190,7 +221,8 @@ Checked on every run, where a failure would stop the program:
   just its own layer. The rest of it is only tested, and so is putting the moves into words.
 - No two of your keys have the same name.
 
-Only tested ([REVIEWS.md](REVIEWS.md) has tutorials that are still misread):
+The rest is only tested, on the inputs that each line gives. [Limits](#limits) has the cases that are
+known to go wrong.
 - The printed words type the shortcut, no fingering has fewer presses, ties are broken as above, a
   fingering is found whenever there is one, and the list blames a toggle just when it should. The
   words are followed on a model that tries every move, on keyboards of five keys and four layers:
@@ -198,24 +230,27 @@ Only tested ([REVIEWS.md](REVIEWS.md) has tutorials that are still misread):
 - A short note still types the shortcut once its holds are sorted, with no key both held and tapped
   for one combination, and each verb takes as many moves as it can. The same model checks that.
 - A key's name means that key to a reader, and no other, on layouts whose legends clash.
-- Plus signs and commas that are keys are told from separators. Shortcuts made of those keys and
-  their lookalikes are written in 16 notations and read back: all of up to two combinations, and
-  random longer ones. That leaves out spellings with two meanings, which NOTES.md describes.
-- A shortcut means the same however it's spaced, wrapped or styled, and short alternatives mean what
-  they do when written out. Keys that plus signs tie together are read whole or left unchanged,
-  with random brackets, remarks and markup around each sign.
+- Shortcuts whose keys are plus signs, commas and their lookalikes are written in 16 notations and
+  read back: all of up to two combinations, and random longer ones. That leaves out spellings with
+  two meanings, and `Ctrl+, Ctrl-`, which is misread.
+- Ten sample shortcuts mean the same with other spaces, line breaks and styling. Short alternatives
+  of characters, digits, modifiers and keys such as `Page Up/Down` mean what they do when written out.
+- Marks that plus signs tie together are read whole or left unchanged, with random brackets, remarks
+  and markup around each sign.
 - Every name beside each of its symbols reads as the name alone does.
-- An icon at any place in a mark that has a key leaves its shortcut unchanged.
-- A remark after a choice of modifiers changes nothing in the shortcut whose key they share.
+- An icon leaves a shortcut unchanged, at every place in sample marks that have a key.
+- In sample shortcuts, a remark after a choice of single modifiers changes nothing.
 - A sentence that says to hold modifiers gets the notes, list and warnings that the shortcut gets
   with plus signs, for random sentences in both wordings.
-- A choice of sides reads as the modifier alone. Both sides of a modifier together, or another
-  modifier in parentheses, get no fingering. A side means the same before a symbol as before a name.
-- Just the marks that a reader sees are found, in random Markdown with code, tags, quotations and
-  tables. Nothing in indented code, a `<pre>` or a fence hides a later mark, in nested lists too.
+- A choice of sides reads as the modifier alone. Both sides of a modifier that a plus sign joins, or
+  another modifier in parentheses, get no fingering. A side means the same before a symbol as before
+  a name.
+- Just the marks that a reader sees are found, in random Markdown that's built from samples of code,
+  tags, quotations and Markdown's own tables. Nothing in indented code or a fence hides a later mark,
+  in nested lists too, and nor does escaped text in a `<pre>`.
 - Each shortcut that was read gets a note. The whole output, with its list and warnings, is as
   expected for random tutorials.
-- Reading layouts.
+- Sample layouts are read as they're described above, and their mistakes are reported.
 
 A tutorial with 100,000 shortcuts takes under a second. The search's time can double with each layer
 that can be on together with all the others, and is about a second with 16 of them.
