@@ -1,13 +1,22 @@
 # fingerings
 
-Give it a description of your small, layered keyboard and a tutorial whose shortcuts are marked with
-`<kbd>`. It prints the tutorial with your shortest fingering beside each shortcut, and a list of any
-that you can't type.
+A small keyboard reaches its missing keys through layers, so a shortcut in a tutorial seldom says
+what your fingers have to do. This command reads a description of your keyboard, and a tutorial
+whose shortcuts are marked with `<kbd>`. It prints the tutorial with a note beside each shortcut
+that it can read. The note gives a fingering, which is the fewest presses that type that shortcut on
+your keyboard. Those that you can't type are listed at the end.
+
+## Running it
+
+Build the command, and give it a layout and a tutorial:
 
     stet build -o tmp/fingerings
     tmp/fingerings examples/split34.layout examples/tutorial.md
 
+It prints this. The first line is a warning, which goes to standard error.
+
 ```
+fingerings: examples/tutorial.md:6: left unchanged: "Click" isn't a known key
 Zoom in with <kbd>Ctrl</kbd>+<kbd>+</kbd> (hold K, hold Bspc, tap F).
 Open the settings with <kbd>Ctrl/⌘+,</kbd> (Ctrl+Comma: hold D, tap Comma; Cmd+Comma: hold A, tap Comma).
 Comment a line with <kbd>C-k C-c</kbd> (hold D, tap K, tap C).
@@ -21,16 +30,21 @@ Follow a link with <kbd>Ctrl+Click</kbd>.
 ```
 
 Make the moves in order, and keep each held key down until you're told to release it or the
-fingering ends. A key is called by its legend on your first layer.
+fingering ends. A key is called by its legend on your first layer, or by where it is if that isn't
+enough.
 
-The tutorial is Markdown or HTML, from a file or standard input. `--format html` or
-`--format markdown` overrides the guess at which. `--exact-case` makes `G` mean Shift and G, as
-Vim's and Emacs's tutorials do. A mark that can't be read, such as `Ctrl+Click`, stays unchanged and
-gets a warning on standard error. So does a mark that a sign ties to unmarked text, as in
+Each `<kbd>` element is called a mark. A mark that can't be read, such as `Ctrl+Click`, stays
+unchanged and gets a warning. So does a mark that a sign ties to unmarked text, as in
 `Fn+<kbd>F5</kbd>`.
 
-It exits with 0 if it printed the tutorial, even if some shortcuts can't be typed, 1 for a mistake
-in the layout, 2 for a wrong option or input that can't be read, and 3 if output was lost.
+The tutorial may be Markdown or HTML, from a file or standard input. It's taken for HTML if its name
+ends in .html or .htm, or if it begins with `<html` or `<!doctype html`. You can choose for yourself
+with `--format html` or `--format markdown`. With `--exact-case`, `G` means Shift and G, as it does
+in Vim's and Emacs's tutorials.
+
+The command exits with 0 if it printed the tutorial, even if some shortcuts can't be typed. It exits
+with 1 for a mistake in the layout, 2 for a wrong option or input that can't be read, and 3 if
+output was lost, or 141 if that's because a pipe was closed.
 
 ### Shorter notes
 
@@ -123,6 +137,8 @@ fewest keys held by a hand that taps. Each key of a combo counts separately.
 
 ## Spellings that it reads
 
+A combination is a key with any modifiers, and a sequence is several of those, one after another.
+
 | | For example |
 |-|-|
 | Combinations | `Ctrl+Shift+P`, `Control-C`, `Ctrl C`, `⇧⌘P`, `C-M-f`, `<C-w>`, `^X`, or a mark for each key, even in brackets |
@@ -134,8 +150,8 @@ fewest keys held by a hand that taps. Each key of a combo counts separately.
 
 [src/keys.stet](src/keys.stet) lists the names of the keys.
 
-In the sentences below, each key in code type stands for a mark. Two wordings say to hold a modifier,
-and each gets one note, after its last mark:
+In the quoted sentences on this page, each key stands for a mark of its own. Two wordings say to
+hold a modifier, and each gets one note, after its last mark:
 - "Hold `Ctrl`, then press `D`". "Hold" or "holding" has to come before the marked modifiers, with
   at most "down" and "the" between.
 - "`D` while holding `Ctrl`".
@@ -147,10 +163,10 @@ Without "hold", only a few phrases join a modifier to the next mark, as in "`Ctr
 
 ## Limits
 
-The program goes by a few words and signs, and doesn't understand prose. So a note can be for another
-shortcut than the author meant, with no warning. These readings mislead most:
-- "Release `Ctrl` and press `D`" gets the fingering for Ctrl+D, since "and press" joins a modifier to
-  the next key whatever comes before it.
+The program goes by a few words and signs, and doesn't understand prose. So a note can be for
+another shortcut than the author meant, with no warning. These readings mislead most:
+- "Release `Ctrl` and press `D`" gets the fingering for Ctrl+D, since "and press" joins a modifier
+  to the next key whatever comes before it.
 - `Ctrl+B, then n or p` offers P with no Ctrl+B before it, since "or" divides the whole sequence.
 - `Ctrl+Left Alt+Del` is read as Ctrl with the left arrow, and then Alt+Del. With spaces around its
   plus signs, it's one combination.
@@ -164,7 +180,7 @@ shortcut than the author meant, with no warning. These readings mislead most:
 These bugs are known:
 - In an HTML table in Markdown, two backticks hide the marks between them, which get no note or
   warning and aren't listed.
-- `Ctrl+, Ctrl-` and `Cmd+, Cmd-` begin with a comma key, where a plus key is meant.
+- `Ctrl+, Ctrl-` and `Cmd+, Cmd-` are read with a comma key, where a plus key is meant.
 - "`Meta`-`x`", with a mark for each key, is read as Cmd+X, though `Meta-x` is Alt+X.
 - A modifier that ends a Markdown heading is joined to a mark that begins the very next line.
 - In HTML, a mark with a blank line inside it is taken for one that isn't closed, and gets no note.
@@ -189,7 +205,10 @@ These are by design:
 
 ## What's proved and what's tested
 
-Proved:
+`stet prove` proves the claims in the code for every input, and `stet test --scripts` runs the
+tests.
+
+These things are proved:
 - Without the notes and the list, the rewritten tutorial is the original, byte for byte, and the
   function that prints it prints all of it, in order, or fails. Reading the file, and passing it
   from one step to the next, are only tested.
@@ -207,7 +226,7 @@ Proved:
   does. Keys that share a "hold" or a "release" go left hand first, then in the layout's order.
   Telling which hand a key belongs to, and putting the moves into words, are only tested.
 
-Checked on every run, where a failure would stop the program:
+These are checked on every run, and a failure would stop the program:
 - Each fingering is played on a simulation of your keyboard, and has to type exactly the shortcut as
   it was read. The moves are played in the full note's order, even with `--short`. It's proved that
   this check refuses a fingering that:
@@ -221,8 +240,8 @@ Checked on every run, where a failure would stop the program:
   just its own layer. The rest of it is only tested, and so is putting the moves into words.
 - No two of your keys have the same name.
 
-The rest is only tested, on the inputs that each line gives. [Limits](#limits) has the cases that are
-known to go wrong.
+The rest is only tested, on the inputs that each line gives. [Limits](#limits) has the cases that
+are known to go wrong.
 - The printed words type the shortcut, no fingering has fewer presses, ties are broken as above, a
   fingering is found whenever there is one, and the list blames a toggle just when it should. The
   words are followed on a model that tries every move, on keyboards of five keys and four layers:
@@ -234,7 +253,8 @@ known to go wrong.
   read back: all of up to two combinations, and random longer ones. That leaves out spellings with
   two meanings, and `Ctrl+, Ctrl-`, which is misread.
 - Ten sample shortcuts mean the same with other spaces, line breaks and styling. Short alternatives
-  of characters, digits, modifiers and keys such as `Page Up/Down` mean what they do when written out.
+  of characters, digits, modifiers and keys such as `Page Up/Down` mean what they do when written
+  out.
 - Marks that plus signs tie together are read whole or left unchanged, with random brackets, remarks
   and markup around each sign.
 - Every name beside each of its symbols reads as the name alone does.
@@ -246,14 +266,16 @@ known to go wrong.
   another modifier in parentheses, get no fingering. A side means the same before a symbol as before
   a name.
 - Just the marks that a reader sees are found, in random Markdown that's built from samples of code,
-  tags, quotations and Markdown's own tables. Nothing in indented code or a fence hides a later mark,
-  in nested lists too, and nor does escaped text in a `<pre>`.
+  tags, quotations and Markdown's own tables. Nothing in indented code or a fence hides a later
+  mark, in nested lists too, and nor does escaped text in a `<pre>`.
 - Each shortcut that was read gets a note. The whole output, with its list and warnings, is as
   expected for random tutorials.
 - Sample layouts are read as they're described above, and their mistakes are reported.
 
-A tutorial with 100,000 shortcuts takes under a second. The search's time can double with each layer
-that can be on together with all the others, and is about a second with 16 of them.
+## Speed
+
+A tutorial with 100,000 ordinary shortcuts takes under a second. The search's time can double with
+each layer that can be on together with all the others, and is about a second with 16 of them.
 
 On the 36-key example, 200 different shortcuts take under a second, untypable ones included. With so
 many one-shot keys and combos, one sequence whose combinations each have three or four modifiers can

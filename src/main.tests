@@ -19,6 +19,21 @@ test "the tutorial is a file or standard input" with scenarios {
   })
 }
 
+const readme: Str = embed "../README.md"
+const example: Str = embed "../examples/tutorial.md"
+
+test "README.md shows all that its example prints" with scenarios {
+  scenarios.run(
+    main,
+    autostart: false,
+    files: [("examples/split34.layout", split34), ("examples/tutorial.md", example)],
+    () => {
+      result = run_command("examples/split34.layout examples/tutorial.md")
+      expect readme.contains("```\n{result.stderr}{result.stdout}```")
+    },
+  )
+}
+
 test "an unknown name is reported, and isn't a failure" with scenarios {
   with_tool(() => {
     expect run_command("keys", input: "\n<kbd>Ctrl+Click</kbd>") == CommandResult {
