@@ -82,9 +82,9 @@ pub fn gap_after_held(text: Str, format: Format, last: Mention, gap: Gap, ahead:
   require not ahead.is_empty()
 
   // The modifiers of "D while holding Ctrl, press C" have their key, so they take no other.
-  clings =
-    is_tight(gap) or gap is :choice_in_brackets(:tight_slash) | :choice_after_remark(:tight_slash)
-  if last.purpose == :last_key and not clings and reaches_key(text, format, ahead) {
+  if last.purpose == :last_key
+      and not clings(text, format, gap, ahead)
+      and reaches_key(text, format, ahead) {
     return if gap is :joins(_) { gap } else { :divides }
   }
 
@@ -98,6 +98,15 @@ pub fn gap_after_held(text: Str, format: Format, last: Mention, gap: Gap, ahead:
     :choice(separator)
   } else {
     gap
+  }
+}
+
+// Whether the marks `ahead` are written as one combination with the modifiers before the gap.
+fn clings(text: Str, format: Format, gap: Gap, ahead: [Mark]) -> Bool {
+  match gap {
+    :choice_in_brackets(:tight_slash) => links.find_sequel(text, format, ahead) == :shared_key
+    :choice_after_remark(:tight_slash) => true
+    else => is_tight(gap)
   }
 }
 

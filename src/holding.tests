@@ -181,6 +181,11 @@ test "they go to no other shortcut" {
   }
 }
 
+test "nor across brackets and a slash, even where broken tags make those look like filler" {
+  between = each(")/(", "<b ! <!-- > the <b x=\"--> > )/(")
+  expect readings("[D] while holding [Ctrl]{between}[K]") == ["Ctrl+D", "K"]
+}
+
 test "a sequence may go on after them" {
   expect readings("[D] while holding [Ctrl], then [C]") == ["Ctrl+D then C"]
   expect readings("[D] while holding [Ctrl], then [C] while holding [Alt]") == ["Ctrl+D then Alt+C"]
